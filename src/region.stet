@@ -1,0 +1,99 @@
+// The stores, the travel times between them, and the market around each one.
+import unicode
+import ./owners { OwnerId, Owners }
+
+pub type Money = Decimal(2)
+
+// Up to this total, squares of sales fit in 128 bits, so concentration can be worked out exactly.
+pub const max_total_sales: Money = 1_000_000_000_000_000
+
+pub type Sales = Money where 0 <= it <= max_total_sales, "must be from 0 to 10^15"
+pub type TravelTime = Decimal(2)
+pub type Minutes = TravelTime where it >= 0, "can't be negative"
+
+pub type StoreId = index of Region.stores
+pub data Store { name: Text, town: Text, owner: OwnerId, sales: Sales }
+
+// A trip that isn't `is_given` was taken from the opposite direction.
+pub data Trip { minutes: Minutes, is_given: Bool }
+
+pub type Region {
+  pub readonly owners: Owners,
+  pub readonly stores: List<Store> = [],
+  trips: List<Map<StoreId, Trip>> = [],  // The trips from each store, in the order of `stores`.
+  by_key: Map<Text, StoreId> = Map(),
+  total_sales: Sales = 0,
+}
+
+pub type RegionError =
+  | blank_name
+  | listed_twice(Text)
+  | unknown_store(Text)
+  | too_much_in_sales
+  | conflicting_times(from: Text, to: Text)
+
+pub RegionError is Shown {
+  fn text(self) -> Text {
+    match self {
+      :blank_name => "a store's name or town is blank"
+      :listed_twice(name) => "the store {name} is listed twice"
+      :unknown_store(name) => "{name} isn't in the list of stores"
+      :too_much_in_sales => "the sales add up to more than 10^15, so give them in a larger unit"
+      :conflicting_times(from, to) => "there's already a different time from {from} to {to}"
+    }
+  }
+}
+
+pub fn Region.new(take owners: Owners) -> Region { Region { owners } }
+
+pub fn Region.add_store(edit self, name: Str, town: Str, owner: Str, sales: Sales) {
+  key = unicode.name_key(name)
+  if key.is_empty() or unicode.trim(town).is_empty() { fail RegionError.blank_name }
+  if @by_key.has(key) { fail RegionError.listed_twice(name) }
+  store = Store {
+    name: unicode.trim(name),
+    town: unicode.trim(town),
+    owner: @owners.find(owner),
+    sales,
+  }
+
+  @total_sales = Sales.of(@total_sales + sales) else fail RegionError.too_much_in_sales
+  @stores.push(store)
+  @trips.push(Map())
+  @by_key[key] = StoreId.at(@stores, @stores.size - 1)
+}
+
+pub fn Region.find(self, name: Str) -> StoreId {
+  @by_key.get(unicode.name_key(name)) else fail RegionError.unknown_store(name)
+}
+
+// The time holds for the way back too, unless that's given as well, before or after this call.
+pub fn Region.add_travel_time(edit self, from: StoreId, to: StoreId, minutes: Minutes) {
+  if from == to { return }  // A full matrix has these, and a store is always in its own market.
+  if @trips[Int(from)].get(to) is some(trip) and trip.is_given and trip.minutes != minutes {
+    fail RegionError.conflicting_times(from.name, to.name)
+  }
+
+  @trips[Int(from)][to] = Trip { minutes, is_given: true }
+  _ = @trips[Int(to)].get_or_insert(from, Trip { minutes, is_given: false })
+}
+
+pub fn Region.travel_time(self, from: StoreId, to: StoreId) -> Minutes? {
+  if from == to { 0 } else { @trips[Int(from)].get(to)?.minutes }
+}
+
+// Returns `center`, and then every other store that can be reached from it within `limit`.
+pub fn Region.market(self, center: StoreId, limit: Minutes) -> List<StoreId> {
+  // Each store within the limit is there exactly once, and no other is there at all.
+  claim every store: StoreId {
+    result.count_of(store)
+      == if @travel_time(center, store) is some(minutes) and minutes <= limit { 1 } else { 0 }
+  }
+
+  var members: List<StoreId> = [center]
+  for store, trip in @trips[Int(center)] {
+    if store != center and trip.minutes <= limit { members.push(store) }
+  }
+
+  members
+}

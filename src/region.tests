@@ -1,0 +1,52 @@
+import ./owners { Company }
+
+fn three_stores() -> Region {
+  var region = Region(Owners([Company { name: "Acorn" }]))
+  for name in ["a", "b", "c"] { region.add_store(name, "Ashby", "Acorn", 100) }
+  region
+}
+
+fn Region.link(edit self, from: Str, to: Str, minutes: Minutes) {
+  @add_travel_time(@find(from), @find(to), minutes)
+}
+
+fn Region.around(self, center: Str, limit: Minutes) -> Text {
+  @market(@find(center), limit).map(store => @stores[store].name).join(" ")
+}
+
+test "a market reaches up to the limit, and not on through another store" {
+  var region = three_stores()
+  region.link("a", "b", 10)
+  region.link("b", "c", 1)
+  expect region.around("a", 9.99) == "a"
+  expect region.around("a", each<Minutes>(10, 60)) == "a b"
+  expect region.around("b", 10) == "b a c"
+}
+
+test "each direction keeps its own time, whichever is given first" {
+  var region = three_stores()
+  is_outward_first = each(true, false)
+  if is_outward_first { region.link("a", "b", 5) }
+  region.link("b", "a", 15)
+  if not is_outward_first { region.link("a", "b", 5) }
+  expect region.around("a", 10) == "a b" and region.around("b", 10) == "b"
+}
+
+test "repeated times and times to oneself add no store twice" {
+  var region = three_stores()
+  for (from, to) in [("a", "b"), ("a", "b"), ("b", "a"), ("a", "a")] { region.link(from, to, 3) }
+  expect region.around("a", 10) == "a b"
+  expect region.link("a", "b", 4) fails :conflicting_times("a", "b")
+}
+
+test "a store that's refused isn't added" {
+  var region = three_stores()
+  expect region.add_store(" A", "Ashby", "Acorn", 1) fails RegionError.listed_twice(" A")
+  expect region.add_store("", "Ashby", "Acorn", 1) fails RegionError.blank_name
+  expect region.add_store("d", " ", "Acorn", 1) fails RegionError.blank_name
+  expect region.add_store("d", "Ashby", "Acron", 1) fails :unknown("Acron")
+  expect region.add_store("d", "Ashby", "Acorn", max_total_sales - 299.99) fails :too_much_in_sales
+  expect region.find("d") fails :unknown_store("d")
+  region.add_store("d", "Ashby", "Acorn", max_total_sales - 300)
+  expect region.stores.size == 4
+}
