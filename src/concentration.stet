@@ -1,0 +1,188 @@
+// Shares, competitors and concentration in one market, before and after a deal.
+//
+// Concentration is the Herfindahl-Hirschman index (HHI): the sum of the owners' squared percentage
+// shares, which is 10,000 for a monopoly.
+//
+// Every figure is worked out exactly, and then rounded up to the precision of its threshold. A
+// figure is then above its threshold exactly when the unrounded one is, which rounding to the
+// nearest wouldn't give.
+import ./owners { OwnerId }
+import ./region { Money, Sales, StoreId }
+
+pub type Percent = Decimal(2)
+pub type Stage = before | after
+
+// A store in a market, with its ultimate owner on either side of the deal.
+pub data Outlet { store: StoreId, sales: Sales, owner_before: OwnerId, owner_after: OwnerId }
+
+pub fn Outlet.owner(self, stage: Stage) -> OwnerId {
+  match stage {
+    :before => @owner_before
+    :after => @owner_after
+  }
+}
+
+// An owner that the deal gives stores of formerly separate competitors, with its share after the
+// deal, and how many other owners it then competes with.
+pub data Overlap { owner: OwnerId, share: Percent, rivals: Int }
+
+// If the deal makes several overlaps in the market, `overlap` is the one with the largest share.
+pub data Measures { overlap: Overlap?, hhi_before: Int, hhi_after: Int, hhi_change: Int }
+
+// The spec functions count sales in hundredths, as `units` does.
+pub spec fn total_of(outlets: [Outlet]) -> Int { outlets.sum(outlet => outlet.sales.units) }
+
+pub spec fn held_by(outlets: [Outlet], stage: Stage, owner: OwnerId) -> Int {
+  outlets.sum(outlet => if outlet.owner(stage) == owner { outlet.sales.units } else { 0 })
+}
+
+pub spec fn has_overlap(outlets: [Outlet], owner: OwnerId) -> Bool {
+  any a in outlets {
+    any b in outlets {
+      a.sales > 0
+        and b.sales > 0
+        and a.owner_before != b.owner_before
+        and a.owner_after == owner
+        and b.owner_after == owner
+    }
+  }
+}
+
+pub spec fn squares_of(holdings: Map<OwnerId, Money>) -> Int {
+  holdings.values().sum(sales => sales.units * sales.units)
+}
+
+// Whether `rounded` is `numerator / denominator`, rounded up.
+pub spec fn is_rounded_up(rounded: Int, numerator: Int, denominator: Int) -> Bool {
+  (rounded - 1) * denominator < numerator <= rounded * denominator
+}
+
+// Returns the competitors in a market, which are the owners with any sales there.
+pub fn sales_by_owner(outlets: [Outlet], stage: Stage) -> Map<OwnerId, Money> {
+  // An owner is one competitor, with the sales of all of its stores.
+  claim every owner: OwnerId {
+    if result.get(owner) is some(sales) {
+      sales > 0 and sales.units == held_by(outlets, stage, owner)
+    } else {
+      held_by(outlets, stage, owner) == 0
+    }
+  }
+
+  // No sales are lost or counted twice.
+  claim result.values().sum(sales => sales.units) == total_of(outlets)
+
+  var holdings = Map<OwnerId, Money>()
+  for outlet in outlets {
+    if outlet.sales > 0 {
+      holdings.get_or_insert(outlet.owner(stage), 0) += outlet.sales
+    }
+  }
+
+  holdings
+}
+
+pub fn share_of(sales: Money, total: Money) -> Percent {
+  require total > 0
+  claim is_rounded_up(result.units, 10_000 * sales.units, total.units)
+
+  Percent.units(ten_thousandths(sales.units, total.units))
+}
+
+// A market with no sales has no competitors, and its concentration is given as 0.
+pub fn measure(outlets: [Outlet]) -> Measures {
+  spec whole = total_of(outlets)
+  spec squares_before = squares_of(sales_by_owner(outlets, :before))
+  spec squares_after = squares_of(sales_by_owner(outlets, :after))
+  claim if whole > 0 {
+    is_rounded_up(result.hhi_before, 10_000 * squares_before, whole * whole)
+      and is_rounded_up(result.hhi_after, 10_000 * squares_after, whole * whole)
+      and is_rounded_up(result.hhi_change, 10_000 * (squares_after - squares_before), whole * whole)
+  }
+
+  claim if result.overlap is some(overlap) {
+    has_overlap(outlets, overlap.owner)
+      and is_rounded_up(
+        overlap.share.units,
+        10_000 * held_by(outlets, :after, overlap.owner),
+        whole,
+      )
+      and overlap.rivals == sales_by_owner(outlets, :after).size - 1
+  }
+
+  // No overlap is missed, and none has a larger share than the one that's reported.
+  claim every owner: OwnerId {
+    if has_overlap(outlets, owner) {
+      result.overlap is some(overlap)
+        and 10_000 * held_by(outlets, :after, owner) <= overlap.share.units * whole
+    }
+  }
+
+  total: Money = outlets.sum(outlet => outlet.sales)
+  if total == 0 {
+    return Measures { overlap: none, hhi_before: 0, hhi_after: 0, hhi_change: 0 }
+  }
+
+  holdings = sales_by_owner(outlets, :after)
+  before = sum_of_squares(sales_by_owner(outlets, :before))
+  after = sum_of_squares(holdings)
+  monopoly = i128(total.units) * total.units
+
+  Measures {
+    overlap: largest_overlap(outlets, holdings).map(owner => Overlap {
+      owner,
+      share: share_of(holdings[owner], total),
+      rivals: holdings.size - 1,
+    }),
+    hhi_before: ten_thousandths(before, monopoly),
+    hhi_after: ten_thousandths(after, monopoly),
+    hhi_change: ten_thousandths(after - before, monopoly),
+  }
+}
+
+fn largest_overlap(outlets: [Outlet], holdings: Map<OwnerId, Money>) -> OwnerId? {
+  proved require every outlet in outlets { outlet.sales == 0 or holdings.has(outlet.owner_after) }
+  claim if result is some(largest) { has_overlap(outlets, largest) }
+  claim every owner: OwnerId {
+    if has_overlap(outlets, owner) {
+      result is some(largest) and holdings[owner] <= holdings[largest]
+    }
+  }
+
+  // Of two stores that are brought together, at least one has changed hands.
+  var largest: OwnerId? = none
+  for at, outlet in outlets {
+    invariant if largest is some(owner) { has_overlap(outlets, owner) }
+    invariant every done in outlets[..at] {
+      if done.sales > 0
+          and done.owner_before != done.owner_after
+          and outlets.any(other => joins_a_competitor(done, other)) {
+        largest is some(owner) and holdings[done.owner_after] <= holdings[owner]
+      }
+    }
+
+    if outlet.sales == 0 or outlet.owner_before == outlet.owner_after { continue }
+    if largest is some(owner) and holdings[owner] >= holdings[outlet.owner_after] { continue }
+    if outlets.any(other => joins_a_competitor(outlet, other)) { largest = outlet.owner_after }
+  }
+
+  largest
+}
+
+fn joins_a_competitor(outlet: Outlet, other: Outlet) -> Bool {
+  other.sales > 0
+    and other.owner_after == outlet.owner_after
+    and other.owner_before != outlet.owner_before
+}
+
+fn sum_of_squares(holdings: Map<OwnerId, Money>) -> i128 {
+  claim result == squares_of(holdings)
+
+  holdings.values().sum(sales => i128(sales.units) * sales.units)
+}
+
+fn ten_thousandths(part: i128, whole: i128) -> Int {
+  require whole > 0
+  claim is_rounded_up(result, 10_000 * part, whole)
+
+  Int((10_000 * part).div_round(whole, :ceiling) else never)
+}
