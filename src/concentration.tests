@@ -1,19 +1,5 @@
+import ./fixtures { market }
 import ./region { max_total_sales }
-
-// Each row has a store's sales, and the numbers of its owners before and after the deal.
-fn market(rows: [(Sales, u8, u8)]) -> List<Outlet> {
-  var outlets = List<Outlet>()
-  for at, (sales, before, after) in rows {
-    outlets.push(Outlet {
-      store: StoreId(at),
-      sales,
-      owner_before: OwnerId(before),
-      owner_after: OwnerId(after),
-    })
-  }
-
-  outlets
-}
 
 test "a merger of shares of 30 and 20 adds 2 * 30 * 20 points" {
   expect measure(market([(30, 0, 0), (20, 1, 0), (30, 2, 2), (20, 3, 3)])) == Measures {

@@ -1,0 +1,97 @@
+// The analysts' thresholds, and the verdict that they give on one market.
+import ./concentration { Measures, Outlet, Percent, has_overlap, held_by, measure }
+import ./concentration { sales_by_owner, squares_of, total_of }
+import ./owners { OwnerId }
+
+pub type Share = Percent where 0 <= it <= 100, "must be a percentage from 0 to 100"
+pub type Points = Int where 0 <= it <= 10_000
+pub type Rivals = Int where it >= 0
+
+// Concentration is too high only if both the index and its rise are above their thresholds.
+pub data Thresholds {
+  max_share: Share,
+  min_rivals: Rivals,
+  max_hhi: Points,
+  max_hhi_change: Points,
+}
+
+// The largest rises in the index that count as small and as moderate.
+pub data Bands { small: Points, moderate: Points }
+  where small <= moderate, "small can't be above moderate"
+
+pub type Band = no_rise | small | moderate | large
+
+pub fn Bands.band(self, hhi_change: Int) -> Band {
+  if hhi_change <= 0 { return :no_rise }
+  if hhi_change <= @small { :small } else if hhi_change <= @moderate { :moderate } else { :large }
+}
+
+// A market's figures, and which thresholds they break.
+pub data Verdict {
+  measures: Measures,
+  share_too_high: Bool,
+  too_few_rivals: Bool,
+  too_concentrated: Bool,
+}
+
+pub fn Verdict.is_flagged(self) -> Bool { @share_too_high or @too_few_rivals or @too_concentrated }
+
+// These three state each threshold on the sales themselves, with no division and no rounding.
+pub spec fn breaks_share(outlets: [Outlet], thresholds: Thresholds) -> Bool {
+  any owner: OwnerId {
+    has_overlap(outlets, owner)
+      and 10_000 * held_by(outlets, :after, owner) > thresholds.max_share.units * total_of(outlets)
+  }
+}
+
+pub spec fn breaks_rivals(outlets: [Outlet], thresholds: Thresholds) -> Bool {
+  sales_by_owner(outlets, :after).size - 1 < thresholds.min_rivals
+    and any owner: OwnerId { has_overlap(outlets, owner) }
+}
+
+pub spec fn breaks_concentration(outlets: [Outlet], thresholds: Thresholds) -> Bool {
+  monopoly = total_of(outlets) * total_of(outlets)
+  before = squares_of(sales_by_owner(outlets, :before))
+  after = squares_of(sales_by_owner(outlets, :after))
+  monopoly > 0
+    and 10_000 * after > thresholds.max_hhi * monopoly
+    and 10_000 * (after - before) > thresholds.max_hhi_change * monopoly
+}
+
+pub spec fn breaks_any(outlets: [Outlet], thresholds: Thresholds) -> Bool {
+  breaks_share(outlets, thresholds)
+    or breaks_rivals(outlets, thresholds)
+    or breaks_concentration(outlets, thresholds)
+}
+
+pub fn Thresholds.judge(self, outlets: [Outlet]) -> Verdict {
+  claim result.measures == measure(outlets)
+  claim result.share_too_high == breaks_share(outlets, self)
+  claim result.too_few_rivals == breaks_rivals(outlets, self)
+  claim result.too_concentrated == breaks_concentration(outlets, self)
+  claim result.is_flagged() == breaks_any(outlets, self)
+
+  measures = measure(outlets)
+  Verdict {
+    measures,
+    share_too_high: measures.overlap is some(overlap) and overlap.share > @max_share,
+    too_few_rivals: measures.overlap is some(overlap) and overlap.rivals < @min_rivals,
+    too_concentrated: measures.hhi_after > @max_hhi and measures.hhi_change > @max_hhi_change,
+  }
+}
+
+// A deal that leaves shoppers one owner, where they had a choice, is never waved through.
+pub proof fn a_new_monopoly_is_flagged(
+  thresholds: Thresholds,
+  outlets: [Outlet],
+  a: Outlet,
+  b: Outlet,
+) {
+  require thresholds.max_share < 100
+  require outlets.has(a), outlets.has(b), a.sales > 0, b.sales > 0, a.owner_before != b.owner_before
+  require every outlet in outlets { outlet.owner_after == a.owner_after }
+  claim thresholds.judge(outlets).is_flagged()
+
+  prove has_overlap(outlets, a.owner_after)
+  prove held_by(outlets, :after, a.owner_after) == total_of(outlets)
+}
