@@ -1,0 +1,118 @@
+// Small generated worlds, and a slow, obvious model of the rules in SPEC.md and NOTES.md. The model
+// works on the world's own numbers, and calls none of the library.
+import ./deal { Deal }
+import ./owners { Company, Owners }
+import ./region { Minutes, Region, Sales, StoreId }
+import ./screening { Rules }
+import ./thresholds { Bands, Share, Thresholds }
+
+// Acorn and Birch merge. Twig belongs to Birch, and Cone to Cedar.
+pub table Chain | owner: Str {
+  acorn         | "acorn"
+  birch         | "birch"
+  twig          | "birch"
+  cedar         | "cedar"
+  cone          | "cedar"
+  damson        | "damson"
+}
+
+pub type Small = Int where 0 <= it <= 6
+
+// The stores stand along one road, a minute for each step, and going up it takes one more if
+// `uphill`.
+pub data Shop { chain: Chain, sales: Small, place: Small }
+
+pub data World {
+  shops: List<Shop>,
+  uphill: Bool = false,
+  limit: Small = 0,
+  share_tenths: Small = 0,
+  min_rivals: Small = 0,
+  hhi_thousands: Small = 0,
+  change_hundreds: Small = 0,
+}
+
+fn World.minutes(self, from: Int, to: Int) -> Int {
+  steps = @shops[to].place - @shops[from].place
+  steps.abs() + if @uphill and steps > 0 { 1 } else { 0 }
+}
+
+fn World.max_share(self) -> Int { 40 + 10 * @share_tenths }
+fn World.rivals_needed(self) -> Int { @min_rivals / 2 }
+fn World.max_hhi(self) -> Int { 3000 + 1000 * @hhi_thousands }
+
+pub fn World.build(self) -> (Region, Deal, Rules) {
+  var companies = Chain.all.map(chain => Company {
+    name: chain.name,
+    parent: if chain.owner == chain.name { none } else { chain.owner },
+  })
+
+  companies.push(Company { name: "newcomer" })
+  var region = Region(Owners(companies))
+  for at, shop in @shops {
+    region.add_store("s{at}", "town", shop.chain.name, Sales(shop.sales))
+  }
+
+  for from in 0..@shops.size {
+    for to in 0..@shops.size {
+      region.add_travel_time(StoreId(from), StoreId(to), Minutes(@minutes(from, to)))
+    }
+  }
+
+  rules = Rules {
+    travel_limit: Minutes(@limit),
+    thresholds: Thresholds {
+      max_share: Share(@max_share()),
+      min_rivals: @rivals_needed(),
+      max_hhi: @max_hhi(),
+      max_hhi_change: 100 * @change_hundreds,
+    },
+    bands: Bands { small: 100, moderate: 250 },
+  }
+
+  deal = Deal.merger(region, "acorn", "birch")
+  (region, deal, rules)
+}
+
+pub fn World.is_merging(self, shop: Int) -> Bool { @shops[shop].chain is :acorn | :birch | :twig }
+
+fn World.owner_after(self, shop: Int) -> Text {
+  if @is_merging(shop) { "merged" } else { @shops[shop].chain.owner }
+}
+
+fn World.members(self, center: Int) -> List<Int> {
+  List.filled_by(@shops.size, shop => shop).filter(shop => @minutes(center, shop) <= @limit)
+}
+
+fn World.is_flagged(self, center: Int) -> Bool {
+  trading = @members(center).filter(shop => @shops[shop].sales > 0)
+  total = trading.sum(shop => Int(@shops[shop].sales))
+  competitors = Set.of(trading.map(shop => @owner_after(shop))).size
+
+  // An owner's squared sales are the sum of the products over all pairs of its stores.
+  var before = 0, after = 0
+  for a in trading {
+    held = trading.filter(b => @owner_after(b) == @owner_after(a))
+    for b in trading {
+      product = @shops[a].sales * @shops[b].sales
+      if @shops[a].chain.owner == @shops[b].chain.owner { before += product }
+      if held.has(b) { after += product }
+    }
+
+    if held.any(b => @shops[b].chain.owner != @shops[a].chain.owner) {
+      if 100 * held.sum(b => Int(@shops[b].sales)) > @max_share() * total { return true }
+      if competitors - 1 < @rivals_needed() { return true }
+    }
+  }
+
+  10_000 * after > @max_hhi() * total * total
+    and 10_000 * (after - before) > 100 * @change_hundreds * total * total
+}
+
+// Returns each affected store, and whether its area is flagged.
+pub fn World.screen(self) -> List<(Int, Bool)> {
+  List
+    .filled_by(@shops.size, shop => shop)
+    .filter(shop => @is_merging(shop))
+    .map(shop => (shop, @is_flagged(shop)))
+}

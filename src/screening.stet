@@ -1,0 +1,59 @@
+// Builds the market around each store that a deal affects, and judges it.
+import ./concentration { Outlet }
+import ./deal { Deal }
+import ./region { Minutes, Region, StoreId }
+import ./thresholds { Band, Bands, Thresholds, Verdict, breaks_any }
+
+pub data Rules { travel_limit: Minutes, thresholds: Thresholds, bands: Bands }
+
+// The market around the store `center`.
+pub data Area { center: StoreId, outlets: List<Outlet>, verdict: Verdict, band: Band }
+
+pub fn Area.is_flagged(self) -> Bool { @verdict.is_flagged() }
+
+pub spec fn is_within(region: Region, center: StoreId, store: StoreId, limit: Minutes) -> Bool {
+  region.travel_time(center, store) is some(minutes) and minutes <= limit
+}
+
+pub fn outlets_around(region: Region, deal: Deal, center: StoreId, limit: Minutes) -> List<Outlet> {
+  // Every store in reach counts exactly once, whoever owns it, and no other store counts.
+  claim every store: StoreId {
+    result.count(outlet => outlet.store == store)
+      == if is_within(region, center, store, limit) { 1 } else { 0 }
+  }
+
+  claim every outlet in result {
+    outlet.sales == region.stores[outlet.store].sales
+      and outlet.owner_before == region.stores[outlet.store].owner
+      and outlet.owner_after
+        == if outlet.owner_before == deal.second { deal.first } else { outlet.owner_before }
+  }
+
+  region.market(center, limit).map(store => Outlet {
+    store,
+    sales: store.sales,
+    owner_before: store.owner,
+    owner_after: deal.owner_after(region, store),
+  })
+}
+
+// Judges the market around any store, whether or not the deal affects it.
+pub fn assess(region: Region, deal: Deal, rules: Rules, center: StoreId) -> Area {
+  claim result.center == center
+  claim result.outlets == outlets_around(region, deal, center, rules.travel_limit)
+  claim result.is_flagged() == breaks_any(result.outlets, rules.thresholds)
+
+  outlets = outlets_around(region, deal, center, rules.travel_limit)
+  verdict = rules.thresholds.judge(outlets)
+  Area { center, outlets, verdict, band: rules.bands.band(verdict.measures.hhi_change) }
+}
+
+// Returns the area around each affected store, flagged or not, in the order of the stores.
+pub fn screen(region: Region, deal: Deal, rules: Rules) -> List<Area> {
+  var areas = List<Area>()
+  for center: StoreId, store in region.stores {
+    if deal.is_party(store.owner) { areas.push(assess(region, deal, rules, center)) }
+  }
+
+  areas
+}
