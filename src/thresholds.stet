@@ -1,4 +1,5 @@
 // The analysts' thresholds, and the verdict that they give on one market.
+import json { Json }
 import ./concentration { Measures, Outlet, Percent, has_overlap, held_by, measure }
 import ./concentration { sales_by_owner, squares_of, total_of }
 import ./owners { OwnerId }
@@ -8,7 +9,7 @@ pub type Points = Int where 0 <= it <= 10_000
 pub type Rivals = Int where it >= 0
 
 // Concentration is too high only if both the index and its rise are above their thresholds.
-pub data Thresholds {
+pub data Thresholds is Json {
   max_share: Share,
   min_rivals: Rivals,
   max_hhi: Points,
@@ -16,7 +17,7 @@ pub data Thresholds {
 }
 
 // The largest rises in the index that count as small and as moderate.
-pub data Bands { small: Points, moderate: Points }
+pub data Bands is Json { small: Points, moderate: Points }
   where small <= moderate, "small can't be above moderate"
 
 pub type Band = no_rise | small | moderate | large

@@ -1,0 +1,105 @@
+// Reads the analysts' files. It takes their text, and opens nothing itself.
+import csv
+import json { Json }
+import ./deal { Deal }
+import ./owners { Company, Owners }
+import ./region { Minutes, Region, Sales, TravelTime }
+import ./screening { Rules }
+import ./thresholds { Bands, Thresholds }
+
+// The text of owners.csv, stores.csv, travel.csv and merger.json.
+pub data Files { owners: Text, stores: Text, travel: Text, merger: Text }
+
+pub data Study { region: Region, merger: Deal, rules: Rules }
+
+// The message begins with the file's name, and its line if that's known.
+pub data InputError { message: Text }
+
+// The parent column has to be there even if it's empty. If it were optional, a misspelled heading
+// would turn every subsidiary into a rival.
+data OwnerRow is csv.Csv { owner: Text, parent: Text? }
+data StoreRow is csv.Csv { store: Text, town: Text, owner: Text, sales: Sales }
+data TravelRow is csv.Csv { from: Text, to: Text, minutes: F64 }
+
+data MergerFile is Json {
+  merging: (Text, Text),
+  travel_minutes: Minutes,
+  thresholds: Thresholds,
+  bands: Bands,
+}
+
+pub fn read_study(files: Files) -> Study {
+  var region = Region(read_owners(files.owners))
+  each_row<StoreRow>("stores.csv", files.stores, row => {
+    region.add_store(row.store, row.town, row.owner, row.sales)
+  })
+
+  each_row<TravelRow>("travel.csv", files.travel, row => {
+    region.add_travel_time(region.find(row.from), region.find(row.to), round_up(row.minutes))
+  })
+
+  file = json.decode_strict<MergerFile>(files.merger) catch e {
+    fail InputError { message: "merger.json: {e}" }
+  }
+
+  merger = Deal.merger(region, file.merging.0, file.merging.1) catch e {
+    fail InputError { message: "merger.json: {e}" }
+  }
+
+  rules = Rules {
+    travel_limit: file.travel_minutes,
+    thresholds: file.thresholds,
+    bands: file.bands,
+  }
+
+  Study { region, merger, rules }
+}
+
+data NotATime {}
+
+NotATime is Shown {
+  fn text(self) -> Text { "minutes must be from 0 to 9 * 10^16" }
+}
+
+// Route planners give many decimal places. A limit has only two, so rounding a time up to two
+// never moves it to the other side of one.
+fn round_up(minutes: F64) -> Minutes {
+  if minutes < 0.0 { fail NotATime {} }
+  Minutes(TravelTime.from_float(minutes, :ceiling) else fail NotATime {})
+}
+
+fn read_owners(text: Str) -> Owners {
+  var companies = List<Company>()
+  each_row<OwnerRow>("owners.csv", text, row => {
+    companies.push(Company { name: row.owner, parent: row.parent })
+  })
+
+  Owners(companies) catch e { fail InputError { message: "owners.csv: {e}" } }
+}
+
+fn each_row<Row: csv.Csv + Owned, E: Shown>(file: Str, text: Str, handle: fn(Row) fails E) {
+  var reader = open_table(text) catch e { fail InputError { message: "{file}: {e}" } }
+  for column in csv.column_names<Row>() {
+    if not reader.names.has(column) {
+      fail InputError { message: "{file}: the first line has no column named {column}" }
+    }
+  }
+
+  loop {
+    row = next_row<Row>(edit reader) catch e { fail InputError { message: "{file}: {e}" } }
+    handle(row else return) catch e {
+      fail InputError { message: "{file}: line {reader.line}: {e}" }
+    }
+  }
+}
+
+fn open_table(text: Str) -> csv.Reader {
+  var reader = csv.named_reader(text, ',')
+  reader.rename_columns(name => name.trim().lower_ascii())
+  reader
+}
+
+fn next_row<Row: csv.Csv + Owned>(edit reader: csv.Reader) -> Row? {
+  if not reader.next() { return none }
+  reader.decode<Row>(csv.RecordOptions { trim_cells: true, unescape_formulas: true })
+}

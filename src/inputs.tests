@@ -1,0 +1,92 @@
+import ./fixtures { example_files }
+import ./screening { screen }
+
+// Changes some text in whichever of the example's files have it, and returns the complaint.
+fn complaint(from: Str, to: Str) -> Text {
+  files = example_files()
+  _ = read_study(Files {
+    owners: files.owners.replace(from, to),
+    stores: files.stores.replace(from, to),
+    travel: files.travel.replace(from, to),
+    merger: files.merger.replace(from, to),
+  }) catch e {
+    return e.message
+  }
+
+  "accepted"
+}
+
+test "reads the example" {
+  study = read_study(example_files())
+  expect study.region.stores.size == 16
+  expect study.region.travel_time(study.region.find("F1"), study.region.find("A2")) == 9.5
+  expect study.rules == Rules {
+    travel_limit: 10,
+    thresholds: Thresholds { max_share: 35, min_rivals: 2, max_hhi: 1800, max_hhi_change: 100 },
+    bands: Bands { small: 100, moderate: 250 },
+  }
+}
+
+test "a time is rounded up to hundredths, and one in hundredths is kept" (hundredths: u32) {
+  exact = TravelTime.units(hundredths)
+  expect round_up(exact.text().to_float() else panic("a number")) == exact
+  expect round_up("{exact}001".to_float() else panic("a number")) == exact + 0.01
+}
+
+expect round_up(each(-0.001, F64.infinity(), 1e17)) fails NotATime {}
+
+test "a spreadsheet's headings, extra columns and line endings are accepted" {
+  stores = "\u{feff}Sales, Owner,Notes,Town,Store\r\n 1.5 ,birch local,,\"Ash, Upper\",X\r\n"
+  study = read_study(Files { ..example_files(), stores, travel: "from,to,minutes" })
+  store = study.region.stores[0]
+  expect store.town == "Ash, Upper" and store.sales == 1.5 and store.owner == study.merger.second
+}
+
+test "a mistake is reported with its file and place" {
+  expect complaint("owner,parent", "owner,parents")
+    == "owners.csv: the first line has no column named parent"
+  expect complaint("Local,Birch", "Local,Brich") == "owners.csv: Brich isn't in the list of owners"
+  expect complaint("Ashby,Damson", "Ashby,Damsen")
+    == "stores.csv: line 6: Damsen isn't in the list of owners"
+  expect complaint("C2,Ashby", "c1,Ashby") == "stores.csv: line 5: the store c1 is listed twice"
+  expect complaint("Acorn,30", "Acorn,-30")
+    == "stores.csv: sales: must be from 0 to 10^15, on line 2"
+  expect complaint("Acorn,30", "Acorn,30,000")
+    == "stores.csv: a row has a different number of cells than the header, on line 2"
+  expect complaint("Acorn,30", "Acorn,30.001")
+    == "stores.csv: sales: must be a number with at most 2 decimal places, on line 2"
+  expect complaint("A1,B1,4", "A1,B9,4") == "travel.csv: line 2: B9 isn't in the list of stores"
+  expect complaint("A1,B1,4", "A1,B1,")
+    == "travel.csv: minutes: is empty, but must be a number, on line 2"
+  expect complaint("A1,B1,4", "A1,B1,-4")
+    == "travel.csv: line 2: minutes must be from 0 to 9 * 10^16"
+  expect complaint("A1,B1,4", "A1,C1,4")
+    == "travel.csv: line 3: there's already a different time from A1 to C1"
+  expect complaint(`"Acorn"`, `"Birch Local"`)
+    == "merger.json: Birch Local and Birch already have the same owner"
+  expect complaint(`"Acorn"`, `"Acorn", "Fir"`)
+    == `merger.json: "merging[2]": has the wrong number of items`
+  expect complaint("min_rivals", "min_rival")
+    == `merger.json: "thresholds": line 4: min_rival isn't allowed here. Did you mean min_rivals?`
+  expect complaint(": 35", ": 135")
+    == `merger.json: "thresholds.max_share": must be a percentage from 0 to 100`
+  expect complaint(": 250", ": 25") == `merger.json: "bands": small can't be above moderate`
+}
+
+test "damaged files are refused or screened, and never cause a panic" (
+  position: u16,
+  replacement: Char,
+) {
+  var files = example_files()
+  edit text = match each(0..4) {
+    0 => files.owners
+    1 => files.stores
+    2 => files.travel
+    else => files.merger
+  }
+
+  at = Int(position) % text.size
+  text = "{text[..at]}{replacement}{text[at + 1..]}"
+  study = read_study(files) catch _ { return }
+  _ = screen(study.region, study.merger, study.rules)
+}
