@@ -15,6 +15,10 @@ pub data Study { region: Region, merger: Deal, rules: Rules }
 // The message begins with the file's name, and its line if that's known.
 pub data InputError { message: Text }
 
+pub InputError is Shown {
+  fn text(self) -> Text { @message }
+}
+
 // The parent column has to be there even if it's empty. If it were optional, a misspelled heading
 // would turn every subsidiary into a rival.
 data OwnerRow is csv.Csv { owner: Text, parent: Text? }

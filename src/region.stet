@@ -82,6 +82,8 @@ pub fn Region.travel_time(self, from: StoreId, to: StoreId) -> Minutes? {
   if from == to { 0 } else { @trips[Int(from)].get(to)?.minutes }
 }
 
+pub fn Region.has_travel_times(self, store: StoreId) -> Bool { not @trips[Int(store)].is_empty() }
+
 // Returns `center`, and then every other store that can be reached from it within `limit`.
 pub fn Region.market(self, center: StoreId, limit: Minutes) -> List<StoreId> {
   // Each store within the limit is there exactly once, and no other is there at all.

@@ -1,0 +1,127 @@
+// Lays out the library's answers for the command to print.
+import csv
+import printf
+import unicode
+import ./inputs { Study }
+import ./region { Region, StoreId }
+import ./screening { Area }
+import ./thresholds { Verdict }
+
+pub data Column { title: Text, align: unicode.Align }
+
+// A table, and the sentences that go below it.
+pub data Report {
+  columns: List<Column>,
+  rows: List<List<Text>>,
+  notes: List<Text>,
+  needs_attention: Bool,
+}
+
+pub fn Report.text(self) -> Text {
+  if @rows.is_empty() { return @notes_text() }
+  var lines: List<List<Text>> = [@titles()]
+  lines.extend(@rows)
+  "{unicode.format_table(lines, @columns.map(column => column.align))}\n{@notes_text()}"
+}
+
+pub fn Report.csv(self) -> Text {
+  var writer = csv.Writer.for_people(',', line_ending: :lf)
+  writer.write_row(@titles())
+  for row in @rows { writer.write_row(row) }
+  writer.take_text()
+}
+
+pub fn Report.notes_text(self) -> Text {
+  @notes.map(note => "{printf.replace_control_chars(note)}\n").join("")
+}
+
+fn Report.titles(self) -> List<Text> { @columns.map(column => column.title) }
+
+fn words(title: Str) -> Column { Column { title, align: :left } }
+fn figures(title: Str) -> Column { Column { title, align: :right } }
+
+pub fn of_screening(study: Study, areas: [Area], shows_all: Bool) -> Report {
+  region = study.region
+  flagged = areas.filter(area => area.is_flagged())
+  var notes: List<Text> = [
+    "Flagged: {flagged.size} of {areas.size.with_noun("area", "areas")}, at {minutes(study)}.",
+  ]
+
+  if not flagged.is_empty() {
+    notes.push("Towns that need a closer look: {towns(region, flagged)}.")
+  }
+
+  notes.append(missing_times(region, areas.map(area => area.center)))
+
+  Report {
+    columns: area_columns(),
+    rows: by_town(
+      areas.filter(area => shows_all or area.is_flagged()).map(area => area_row(region, area))
+    ),
+    notes,
+    needs_attention: not flagged.is_empty(),
+  }
+}
+
+fn area_columns() -> List<Column> {
+  [
+    words("town"),
+    words("store"),
+    words("owner"),
+    figures("stores"),
+    figures("share"),
+    figures("rivals"),
+    figures("hhi_before"),
+    figures("hhi_after"),
+    figures("change"),
+    words("band"),
+    words("flags"),
+  ]
+}
+
+fn area_row(region: Region, area: Area) -> List<Text> {
+  measures = area.verdict.measures
+  [
+    area.center.town,
+    area.center.name,
+    region.owners.name(area.center.owner),
+    "{area.outlets.size}",
+    measures.overlap.map(overlap => "{overlap.share}") else "",
+    measures.overlap.map(overlap => "{overlap.rivals}") else "",
+    "{measures.hhi_before}",
+    "{measures.hhi_after}",
+    "{measures.hhi_change}",
+    area.band.name,
+    flags(area.verdict),
+  ]
+}
+
+fn flags(verdict: Verdict) -> Text {
+  var names = List<Text>()
+  if verdict.share_too_high { names.push("share") }
+  if verdict.too_few_rivals { names.push("rivals") }
+  if verdict.too_concentrated { names.push("hhi") }
+  names.join(" ")
+}
+
+// Each row begins with its town. The rows of one town stay in the order that they had.
+fn by_town(rows: [List<Text>]) -> List<List<Text>> {
+  rows.sorted_by(row => unicode.name_key(row[0]))
+}
+
+fn towns(region: Region, areas: [Area]) -> Text {
+  var names = areas.map(area => area.center.town).sorted_by(town => unicode.name_key(town))
+  names.dedup_by(town => unicode.name_key(town))
+  names.join(", ")
+}
+
+fn minutes(study: Study) -> Text {
+  "a travel limit of {study.rules.travel_limit.text().without_trailing_zeros()} minutes"
+}
+
+// A store that was left out of the travel times looks harmless, so say which those are.
+fn missing_times(region: Region, stores: [StoreId]) -> List<Text> {
+  names = stores.filter(store => not region.has_travel_times(store)).map(store => store.name)
+  if names.is_empty() { return [] }
+  ["No travel times were given for these, so each was taken to stand alone: {names.join(", ")}."]
+}
