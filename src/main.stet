@@ -16,6 +16,7 @@ data Options {
 
 type Command =
   | screen(ScreenOptions)  // list the flagged areas
+  | market(store: Text)    // show the stores and owners in the market around one store
 
 data ScreenOptions {
   all: Bool,  // list the areas that aren't flagged too
@@ -38,6 +39,10 @@ fn run(options: Options) -> Report {
     :screen(screen) => {
       areas = screening.screen(study.region, study.merger, study.rules)
       report.of_screening(study, areas, screen.all)
+    }
+    :market(store) => {
+      center = study.region.find(store)
+      report.of_market(study, screening.assess(study.region, study.merger, study.rules, center))
     }
   }
 }

@@ -41,6 +41,27 @@ test "--all adds the clear areas, and --csv keeps the summary out of the table" 
   })
 }
 
+test "market shows the working for one area" with scenarios {
+  with_example(() => {
+    stdout = """
+      town   store  owner   minutes  sales
+      Ashby  A1     Acorn      0.00  30.00
+      Ashby  C2     Cedar      3.00   5.00
+      Ashby  B1     Birch      4.00  20.00
+      Ashby  C1     Cedar      6.00  25.00
+      Ashby  D1     Damson     9.00  20.00
+
+      Before: Acorn 30.00%, Cedar 30.00%, Birch 20.00%, Damson 20.00%. HHI 2600.
+      After: Acorn + Birch 50.00%, Cedar 30.00%, Damson 20.00%. HHI 3800.
+      Change: 1200 (large), at a travel limit of 10 minutes. Flagged for: share hhi.
+
+      """
+    expect run_command("study market a1") == CommandResult { exit_code: 1, stdout }
+    expect run_command("study market A4").exit_code == 0
+    expect run_command("study market Z") == refusal("Z isn't in the list of stores")
+  })
+}
+
 test "stores with no travel times are pointed out" with scenarios {
   with_example(() => {
     write_file("study/travel.csv", "from,to,minutes\nA1,C1,1\nB1,A2,20\nB2,A3,20\n")

@@ -2,8 +2,10 @@
 import csv
 import printf
 import unicode
+import ./concentration { Outlet, Stage, sales_by_owner, share_of }
 import ./inputs { Study }
-import ./region { Region, StoreId }
+import ./owners { OwnerId }
+import ./region { Money, Region, StoreId }
 import ./screening { Area }
 import ./thresholds { Verdict }
 
@@ -60,6 +62,56 @@ pub fn of_screening(study: Study, areas: [Area], shows_all: Bool) -> Report {
     ),
     notes,
     needs_attention: not flagged.is_empty(),
+  }
+}
+
+pub fn of_market(study: Study, area: Area) -> Report {
+  region = study.region
+  var rows = List<List<Text>>()
+  trips = area.outlets.map(outlet => {
+    time =
+      region.travel_time(area.center, outlet.store) else panic("a market's stores are in reach")
+    (time, outlet.store)
+  })
+
+  for (time, id) in trips.sorted() {
+    store = region.stores[id]
+    rows.push([store.town, store.name, region.owners.name(store.owner), "{time}", "{store.sales}"])
+  }
+
+  measures = area.verdict.measures
+  verdict = if area.is_flagged() { "Flagged for: {flags(area.verdict)}." } else { "Not flagged." }
+  var notes: List<Text> = [
+    "Before: {shares(study, area.outlets, :before)}. HHI {measures.hhi_before}.",
+    "After: {shares(study, area.outlets, :after)}. HHI {measures.hhi_after}.",
+    "Change: {measures.hhi_change} ({area.band.name}), at {minutes(study)}. {verdict}",
+  ]
+
+  notes.append(missing_times(region, [area.center]))
+  Report {
+    columns: [words("town"), words("store"), words("owner"), figures("minutes"), figures("sales")],
+    rows,
+    notes,
+    needs_attention: area.is_flagged(),
+  }
+}
+
+fn shares(study: Study, outlets: [Outlet], stage: Stage) -> Text {
+  total: Money = outlets.sum(outlet => outlet.sales)
+  if total == 0 { return "no sales" }
+  sales_by_owner(outlets, stage)
+    .entry_list()
+    .sorted_by(holding => -holding.value)
+    .map(holding => "{owner_name(study, holding.key, stage)} {share_of(holding.value, total)}%")
+    .join(", ")
+}
+
+fn owner_name(study: Study, owner: OwnerId, stage: Stage) -> Text {
+  owners = study.region.owners
+  if stage is :after and owner == study.merger.first {
+    "{owners.name(owner)} + {owners.name(study.merger.second)}"
+  } else {
+    owners.name(owner)
   }
 }
 
