@@ -3,8 +3,10 @@ import cli
 import io
 import system
 import ./inputs { Files, InputError, Study }
+import ./region { Minutes }
 import ./report { Report }
 import ./screening
+import ./sensitivity { vary_limit }
 
 // Screens a merger of two store chains. DIR holds owners.csv, stores.csv, travel.csv and
 // merger.json.
@@ -15,8 +17,11 @@ data Options {
 }
 
 type Command =
-  | screen(ScreenOptions)  // list the flagged areas
-  | market(store: Text)    // show the stores and owners in the market around one store
+  | screen(ScreenOptions)         // list the flagged areas
+  | market(store: Text)           // show the stores and owners in the market around one store
+  | sensitivity(minutes: Limits)  // compare the verdicts at these travel limits too
+
+type Limits = List<Minutes> where it.size > 0
 
 data ScreenOptions {
   all: Bool,  // list the areas that aren't flagged too
@@ -43,6 +48,9 @@ fn run(options: Options) -> Report {
     :market(store) => {
       center = study.region.find(store)
       report.of_market(study, screening.assess(study.region, study.merger, study.rules, center))
+    }
+    :sensitivity(limits) => {
+      report.of_sensitivity(study, vary_limit(study.region, study.merger, study.rules, limits))
     }
   }
 }

@@ -62,6 +62,27 @@ test "market shows the working for one area" with scenarios {
   })
 }
 
+test "sensitivity shows flags that come and go with the limit" with scenarios {
+  with_example(() => {
+    stdout = """
+      town   store  owner  5_min  10_min  20_min  flagged
+      Ashby  A1     Acorn  flag   flag    flag    always
+      Ashby  B1     Birch  flag   flag    flag    always
+      Brill  A2     Acorn  flag   clear   clear   sometimes
+      Brill  B2     Birch  flag   clear   clear   sometimes
+      Colne  A3     Acorn  clear  flag    flag    sometimes
+      Colne  B3     Birch  clear  flag    flag    sometimes
+      Dent   A4     Acorn  clear  clear   flag    sometimes
+
+      Areas flagged at every limit: 2. At only some: 5. At none: 0.
+      The longest travel time given is 19 minutes, so a wider limit adds no store.
+
+      """
+    expect run_command("study sensitivity 20 5") == CommandResult { exit_code: 1, stdout }
+    expect run_command(each("study sensitivity", "study sensitivity -1")).exit_code == 2
+  })
+}
+
 test "stores with no travel times are pointed out" with scenarios {
   with_example(() => {
     write_file("study/travel.csv", "from,to,minutes\nA1,C1,1\nB1,A2,20\nB2,A3,20\n")

@@ -84,6 +84,10 @@ pub fn Region.travel_time(self, from: StoreId, to: StoreId) -> Minutes? {
 
 pub fn Region.has_travel_times(self, store: StoreId) -> Bool { not @trips[Int(store)].is_empty() }
 
+pub fn Region.longest_travel_time(self) -> Minutes? {
+  @trips.filter_map(trips => trips.map((_, trip) => trip.minutes).max()).max()
+}
+
 // Returns `center`, and then every other store that can be reached from it within `limit`.
 pub fn Region.market(self, center: StoreId, limit: Minutes) -> List<StoreId> {
   // Each store within the limit is there exactly once, and no other is there at all.

@@ -5,8 +5,9 @@ import unicode
 import ./concentration { Outlet, Stage, sales_by_owner, share_of }
 import ./inputs { Study }
 import ./owners { OwnerId }
-import ./region { Money, Region, StoreId }
+import ./region { Minutes, Money, Region, StoreId }
 import ./screening { Area }
+import ./sensitivity { Sensitivity }
 import ./thresholds { Verdict }
 
 pub data Column { title: Text, align: unicode.Align }
@@ -46,7 +47,7 @@ pub fn of_screening(study: Study, areas: [Area], shows_all: Bool) -> Report {
   region = study.region
   flagged = areas.filter(area => area.is_flagged())
   var notes: List<Text> = [
-    "Flagged: {flagged.size} of {areas.size.with_noun("area", "areas")}, at {minutes(study)}.",
+    "Flagged: {flagged.size} of {areas.size.with_noun("area", "areas")}, at {limit_phrase(study)}.",
   ]
 
   if not flagged.is_empty() {
@@ -74,9 +75,8 @@ pub fn of_market(study: Study, area: Area) -> Report {
     (time, outlet.store)
   })
 
-  for (time, id) in trips.sorted() {
-    store = region.stores[id]
-    rows.push([store.town, store.name, region.owners.name(store.owner), "{time}", "{store.sales}"])
+  for (time, store) in trips.sorted() {
+    rows.push(store_cells(region, store) + ["{time}", "{region.stores[store].sales}"])
   }
 
   measures = area.verdict.measures
@@ -84,7 +84,7 @@ pub fn of_market(study: Study, area: Area) -> Report {
   var notes: List<Text> = [
     "Before: {shares(study, area.outlets, :before)}. HHI {measures.hhi_before}.",
     "After: {shares(study, area.outlets, :after)}. HHI {measures.hhi_after}.",
-    "Change: {measures.hhi_change} ({area.band.name}), at {minutes(study)}. {verdict}",
+    "Change: {measures.hhi_change} ({area.band.name}), at {limit_phrase(study)}. {verdict}",
   ]
 
   notes.append(missing_times(region, [area.center]))
@@ -94,6 +94,44 @@ pub fn of_market(study: Study, area: Area) -> Report {
     notes,
     needs_attention: area.is_flagged(),
   }
+}
+
+pub fn of_sensitivity(study: Study, sensitivity: Sensitivity) -> Report {
+  region = study.region
+  var columns: List<Column> = [words("town"), words("store"), words("owner")]
+  for limit in sensitivity.limits { columns.push(words("{short(limit)}_min")) }
+  columns.push(words("flagged"))
+
+  trends = sensitivity.trends.filter(trend => trend.is_ever_flagged())
+  rows = trends.map(trend => {
+    var row = store_cells(region, trend.center)
+    for is_flagged in trend.flagged {
+      row.push(if is_flagged { "flag" } else { "clear" })
+    }
+
+    row.push(if trend.is_always_flagged() { "always" } else { "sometimes" })
+    row
+  })
+
+  always = trends.count(trend => trend.is_always_flagged())
+  clear = sensitivity.trends.size - trends.size
+  var notes: List<Text> = [
+    "Areas flagged at every limit: {always}. At only some: {trends.size - always}. At none: {clear}.",
+  ]
+
+  if region.longest_travel_time() is some(longest)
+      and sensitivity.limits.any(limit => limit > longest) {
+    notes.push(
+      "The longest travel time given is {short(longest)} minutes, so a wider limit adds no store."
+    )
+  }
+
+  notes.append(missing_times(region, sensitivity.trends.map(trend => trend.center)))
+  Report { columns, rows: by_town(rows), notes, needs_attention: not trends.is_empty() }
+}
+
+fn store_cells(region: Region, store: StoreId) -> List<Text> {
+  [store.town, store.name, region.owners.name(store.owner)]
 }
 
 fn shares(study: Study, outlets: [Outlet], stage: Stage) -> Text {
@@ -133,10 +171,7 @@ fn area_columns() -> List<Column> {
 
 fn area_row(region: Region, area: Area) -> List<Text> {
   measures = area.verdict.measures
-  [
-    area.center.town,
-    area.center.name,
-    region.owners.name(area.center.owner),
+  store_cells(region, area.center) + [
     "{area.outlets.size}",
     measures.overlap.map(overlap => "{overlap.share}") else "",
     measures.overlap.map(overlap => "{overlap.rivals}") else "",
@@ -167,9 +202,11 @@ fn towns(region: Region, areas: [Area]) -> Text {
   names.join(", ")
 }
 
-fn minutes(study: Study) -> Text {
-  "a travel limit of {study.rules.travel_limit.text().without_trailing_zeros()} minutes"
+fn limit_phrase(study: Study) -> Text {
+  "a travel limit of {short(study.rules.travel_limit)} minutes"
 }
+
+fn short(time: Minutes) -> Text { time.text().without_trailing_zeros() }
 
 // A store that was left out of the travel times looks harmless, so say which those are.
 fn missing_times(region: Region, stores: [StoreId]) -> List<Text> {

@@ -1,0 +1,35 @@
+// Shows which verdicts depend on the travel limit.
+import ./deal { Deal }
+import ./region { Minutes, Region, StoreId }
+import ./screening { Rules, assess, screen }
+
+// `flagged` has the verdict on the area around `center` at each limit.
+pub data Trend { center: StoreId, flagged: List<Bool> }
+
+pub data Sensitivity { limits: List<Minutes>, trends: List<Trend> }
+
+pub fn Trend.is_always_flagged(self) -> Bool { not @flagged.has(false) }
+pub fn Trend.is_ever_flagged(self) -> Bool { @flagged.has(true) }
+
+// Judges every area that `screen` does at the rules' own limit and at the others, from the shortest
+// up. Every limit is tried, since a wider market can bring in a rival or the other merging chain.
+pub fn vary_limit(
+  region: Region,
+  deal: Deal,
+  rules: Rules,
+  other_limits: [Minutes],
+) -> Sensitivity {
+  var limits: List<Minutes> = [rules.travel_limit]
+  limits.extend(other_limits)
+  limits.sort()
+  limits.dedup()
+
+  trends = screen(region, deal, rules).map(area => Trend {
+    center: area.center,
+    flagged: limits.map(travel_limit => {
+      assess(region, deal, Rules { ..rules, travel_limit }, area.center).is_flagged()
+    }),
+  })
+
+  Sensitivity { limits, trends }
+}
