@@ -2,15 +2,29 @@
 import ./owners { OwnerId }
 import ./region { Region, StoreId }
 
-// A merger of two ultimate owners. The merged firm goes by the id of the first.
-pub type Deal { pub readonly first: OwnerId, pub readonly second: OwnerId }
+// A merger of two ultimate owners, and the buyer of each store that they sell as a remedy. The
+// merged firm goes by the id of the first.
+pub type Deal {
+  pub readonly first: OwnerId,
+  pub readonly second: OwnerId,
+  pub readonly buyers: Map<StoreId, OwnerId> = Map(),
+}
+  // No store is "sold" to the merging owners themselves.
+  claim every _, buyer in @buyers { buyer != @first and buyer != @second }
 
-pub type DealError = already_one_owner(Text, Text)
+pub type DealError =
+  | already_one_owner(Text, Text)
+  | not_theirs_to_sell(store: Text)
+  | buyer_is_merging(owner: Text)
+  | sold_twice(store: Text)
 
 pub DealError is Shown {
   fn text(self) -> Text {
     match self {
       :already_one_owner(first, second) => "{first} and {second} already have the same owner"
+      :not_theirs_to_sell(store) => "{store} doesn't belong to either merging owner"
+      :buyer_is_merging(owner) => "the buyer is, or belongs to, the merging owner {owner}"
+      :sold_twice(store) => "{store} is sold twice"
     }
   }
 }
@@ -24,6 +38,24 @@ pub fn Deal.merger(region: Region, first: Str, second: Str) -> Deal {
 
 pub fn Deal.is_party(self, owner: OwnerId) -> Bool { owner == @first or owner == @second }
 
+pub fn Deal.sell(edit self, region: Region, store: StoreId, buyer: OwnerId) {
+  claim succeeds
+    == (@is_party(region.stores[store].owner)
+      and not @is_party(buyer)
+      and not (old @buyers).has(store))
+  claim if succeeds { @buyers.get(store) == buyer } else { identical(self, old self) }
+  claim every other: StoreId {
+    other == store or @buyers.get(other) == (old @buyers).get(other)
+  }
+
+  if not @is_party(store.owner) { fail DealError.not_theirs_to_sell(store.name) }
+  if @is_party(buyer) { fail DealError.buyer_is_merging(region.owners.name(buyer)) }
+  if @buyers.has(store) { fail DealError.sold_twice(store.name) }
+  @buyers[store] = buyer
+}
+
+pub fn Deal.without_sales(self) -> Deal { Deal { first: @first, second: @second } }
+
 pub fn Deal.owner_after(self, region: Region, store: StoreId) -> OwnerId {
-  if @is_party(store.owner) { @first } else { store.owner }
+  @buyers.get(store) else if @is_party(store.owner) { @first } else { store.owner }
 }

@@ -16,11 +16,18 @@ pub table Chain | owner: Str {
   damson        | "damson"
 }
 
+// Cone stands for its owner Cedar, and the newcomer has no stores.
+pub table Buyer | owner: Str {
+  cone          | "cedar"
+  damson        | "damson"
+  newcomer      | "newcomer"
+}
+
 pub type Small = Int where 0 <= it <= 6
 
 // The stores stand along one road, a minute for each step, and going up it takes one more if
 // `uphill`.
-pub data Shop { chain: Chain, sales: Small, place: Small }
+pub data Shop { chain: Chain, sales: Small, place: Small, sold_to: Buyer? = none }
 
 pub data World {
   shops: List<Shop>,
@@ -70,13 +77,33 @@ pub fn World.build(self) -> (Region, Deal, Rules) {
     bands: Bands { small: 100, moderate: 250 },
   }
 
-  deal = Deal.merger(region, "acorn", "birch")
+  var deal = Deal.merger(region, "acorn", "birch")
+  for shop in 0..@shops.size {
+    if @buyer(shop) is some(buyer) {
+      deal.sell(region, StoreId(shop), region.owners.find(buyer.name))
+    }
+  }
+
   (region, deal, rules)
 }
 
 pub fn World.is_merging(self, shop: Int) -> Bool { @shops[shop].chain is :acorn | :birch | :twig }
 
+fn World.buyer(self, shop: Int) -> Buyer? {
+  if @is_merging(shop) { @shops[shop].sold_to } else { none }
+}
+
+pub fn World.without_sales(self) -> World {
+  World { ..self, shops: @shops.map(shop => Shop { ..shop, sold_to: none }) }
+}
+
+fn World.is_affected(self, center: Int) -> Bool {
+  @is_merging(center)
+    or @members(center).any(shop => @buyer(shop)?.owner == @shops[center].chain.owner)
+}
+
 fn World.owner_after(self, shop: Int) -> Text {
+  if @buyer(shop) is some(buyer) { return buyer.owner }
   if @is_merging(shop) { "merged" } else { @shops[shop].chain.owner }
 }
 
@@ -113,6 +140,6 @@ fn World.is_flagged(self, center: Int) -> Bool {
 pub fn World.screen(self) -> List<(Int, Bool)> {
   List
     .filled_by(@shops.size, shop => shop)
-    .filter(shop => @is_merging(shop))
+    .filter(shop => @is_affected(shop))
     .map(shop => (shop, @is_flagged(shop)))
 }

@@ -1,6 +1,7 @@
 // Builds the market around each store that a deal affects, and judges it.
 import ./concentration { Outlet }
 import ./deal { Deal }
+import ./owners { OwnerId }
 import ./region { Minutes, Region, StoreId }
 import ./thresholds { Band, Bands, Thresholds, Verdict, breaks_any }
 
@@ -15,6 +16,27 @@ pub spec fn is_within(region: Region, center: StoreId, store: StoreId, limit: Mi
   region.travel_time(center, store) is some(minutes) and minutes <= limit
 }
 
+pub spec fn final_owner(region: Region, deal: Deal, store: StoreId) -> OwnerId {
+  if deal.buyers.get(store) is some(buyer) { return buyer }
+  if region.stores[store].owner == deal.second { deal.first } else { region.stores[store].owner }
+}
+
+// A deal affects each store of the merging owners, and each of a buyer's existing stores that has a
+// store in reach which that buyer takes.
+pub spec fn affects(region: Region, deal: Deal, center: StoreId, limit: Minutes) -> Bool {
+  owner = region.stores[center].owner
+  owner == deal.first
+    or owner == deal.second
+    or any sold, buyer in deal.buyers { buyer == owner and is_within(region, center, sold, limit) }
+}
+
+pub fn is_affected(region: Region, deal: Deal, center: StoreId, limit: Minutes) -> Bool {
+  claim result == affects(region, deal, center, limit)
+
+  deal.is_party(center.owner)
+    or region.market(center, limit).any(store => deal.buyers.get(store) == center.owner)
+}
+
 pub fn outlets_around(region: Region, deal: Deal, center: StoreId, limit: Minutes) -> List<Outlet> {
   // Every store in reach counts exactly once, whoever owns it, and no other store counts.
   claim every store: StoreId {
@@ -25,8 +47,7 @@ pub fn outlets_around(region: Region, deal: Deal, center: StoreId, limit: Minute
   claim every outlet in result {
     outlet.sales == region.stores[outlet.store].sales
       and outlet.owner_before == region.stores[outlet.store].owner
-      and outlet.owner_after
-        == if outlet.owner_before == deal.second { deal.first } else { outlet.owner_before }
+      and outlet.owner_after == final_owner(region, deal, outlet.store)
   }
 
   region.market(center, limit).map(store => Outlet {
@@ -50,9 +71,25 @@ pub fn assess(region: Region, deal: Deal, rules: Rules, center: StoreId) -> Area
 
 // Returns the area around each affected store, flagged or not, in the order of the stores.
 pub fn screen(region: Region, deal: Deal, rules: Rules) -> List<Area> {
+  claim every center: StoreId {
+    result.count(area => area.center == center)
+      == if Int(center) < region.stores.size and affects(region, deal, center, rules.travel_limit) {
+        1
+      } else {
+        0
+      }
+  }
+
+  claim every area in result {
+    area.outlets == outlets_around(region, deal, area.center, rules.travel_limit)
+      and area.is_flagged() == breaks_any(area.outlets, rules.thresholds)
+  }
+
   var areas = List<Area>()
-  for center: StoreId, store in region.stores {
-    if deal.is_party(store.owner) { areas.push(assess(region, deal, rules, center)) }
+  for center: StoreId, _ in region.stores {
+    if is_affected(region, deal, center, rules.travel_limit) {
+      areas.push(assess(region, deal, rules, center))
+    }
   }
 
   areas

@@ -1,7 +1,7 @@
 // Shows which verdicts depend on the travel limit.
 import ./deal { Deal }
 import ./region { Minutes, Region, StoreId }
-import ./screening { Rules, assess, screen }
+import ./screening { Rules, assess, is_affected, screen }
 
 // `flagged` has the verdict on the area around `center` at each limit.
 pub data Trend { center: StoreId, flagged: List<Bool> }
@@ -11,8 +11,8 @@ pub data Sensitivity { limits: List<Minutes>, trends: List<Trend> }
 pub fn Trend.is_always_flagged(self) -> Bool { not @flagged.has(false) }
 pub fn Trend.is_ever_flagged(self) -> Bool { @flagged.has(true) }
 
-// Judges every area that `screen` does at the rules' own limit and at the others, from the shortest
-// up. Every limit is tried, since a wider market can bring in a rival or the other merging chain.
+// Screens the deal at the rules' own limit and at the others, from the shortest up. Every limit is
+// tried, since a wider market can bring in a rival or the other merging chain.
 pub fn vary_limit(
   region: Region,
   deal: Deal,
@@ -24,10 +24,13 @@ pub fn vary_limit(
   limits.sort()
   limits.dedup()
 
-  trends = screen(region, deal, rules).map(area => Trend {
+  // A buyer's store may be affected only at the wider limits.
+  widest = Rules { ..rules, travel_limit: limits[limits.size - 1] }
+  trends = screen(region, deal, widest).map(area => Trend {
     center: area.center,
     flagged: limits.map(travel_limit => {
-      assess(region, deal, Rules { ..rules, travel_limit }, area.center).is_flagged()
+      is_affected(region, deal, area.center, travel_limit)
+        and assess(region, deal, Rules { ..rules, travel_limit }, area.center).is_flagged()
     }),
   })
 

@@ -1,4 +1,4 @@
-import ./model { Small, World }
+import ./model { Shop, Small, World }
 
 test "each limit gives the model's verdicts for that limit" (world: World, others: List<Small>) {
   (region, deal, rules) = world.build()
@@ -8,8 +8,24 @@ test "each limit gives the model's verdicts for that limit" (world: World, other
     .filled_by(7, limit => Small(limit))
     .filter(limit => limit == world.limit or others.has(limit))
   expect sensitivity.limits == limits.map(limit => Minutes(limit))
+
+  centers = World { ..world, limit: limits[limits.size - 1] }.screen().map(((center, _)) => center)
+  expect sensitivity.trends.map(trend => Int(trend.center)) == centers
   for at, limit in limits {
-    expect sensitivity.trends.map(trend => (Int(trend.center), trend.flagged[at]))
-      == World { ..world, limit }.screen()
+    verdicts = World { ..world, limit }.screen()
+    expect sensitivity.trends.map(trend => trend.flagged[at])
+      == centers.map(center => verdicts.has((center, true)))
   }
+}
+
+test "a buyer's market counts from the limit at which it reaches the store that's bought" {
+  (region, deal, rules) = World {
+    shops: [
+      Shop { chain: :acorn, sales: 1, place: 0, sold_to: :damson },
+      Shop { chain: :damson, sales: 1, place: 2 },
+    ],
+    limit: 1,
+  }.build()
+
+  expect vary_limit(region, deal, rules, [2]).trends[1].flagged == [false, true]
 }
