@@ -1,0 +1,94 @@
+// Tests a proposed sale of stores, by judging every affected market afresh.
+import ./concentration { has_overlap, held_by, total_of }
+import ./deal { Deal }
+import ./region { Region, StoreId }
+import ./screening { Area, Rules, affects, assess, is_within, outlets_around, screen }
+import ./thresholds { breaks_any }
+
+pub type Effect = stays_clear | cleared | still_flagged | newly_flagged
+
+// An area after the merger and the sales, and how it compares with the merger alone.
+pub data Recheck { area: Area, effect: Effect }
+
+// Only `review` can make one, so `passes` always comes from a full check of `deal`.
+pub type Review {
+  pub readonly deal: Deal,
+  pub readonly rechecks: List<Recheck>,
+  pub readonly passes: Bool,
+}
+
+table effect(was_flagged: Bool, is_flagged: Bool) -> Effect {
+  false | false => :stays_clear
+  true  | false => :cleared
+  true  | true  => :still_flagged
+  false | true  => :newly_flagged
+}
+
+pub spec fn clears_every_market(region: Region, deal: Deal, rules: Rules) -> Bool {
+  every center: StoreId {
+    if Int(center) < region.stores.size and affects(region, deal, center, rules.travel_limit) {
+      not breaks_any(outlets_around(region, deal, center, rules.travel_limit), rules.thresholds)
+    }
+  }
+}
+
+pub fn review(region: Region, deal: Deal, rules: Rules) -> Review {
+  claim identical(result.deal, deal)
+  claim result.passes == clears_every_market(region, deal, rules)
+
+  merger = deal.without_sales()
+  areas = screen(region, deal, rules)
+  passes = not areas.any(area => area.is_flagged())
+  prove every center: StoreId {
+    if Int(center) < region.stores.size and affects(region, deal, center, rules.travel_limit) {
+      any area in areas { area.center == center }
+    }
+  } by {
+    prove areas.count(area => area.center == center) == 1
+  }
+
+  rechecks = areas.map(area => {
+    was_flagged = merger.is_party(region.stores[area.center].owner)
+      and assess(region, merger, rules, area.center).is_flagged()
+    Recheck { area, effect: effect(was_flagged, area.is_flagged()) }
+  })
+
+  Review { deal, rechecks, passes }
+}
+
+// A remedy that passes never just moves the problem to the buyer. If a buyer takes a store that's
+// in reach of one of its own, then all that it holds around its own store is within the share
+// threshold.
+pub proof fn no_buyer_is_made_dominant(
+  region: Region,
+  deal: Deal,
+  rules: Rules,
+  own: StoreId,
+  bought: StoreId,
+) {
+  require Int(own) < region.stores.size, Int(bought) < region.stores.size
+
+  spec buyer = region.stores[own].owner
+
+  require outlets_around(region, deal, own, rules.travel_limit) returns _
+
+  spec market = outlets_around(region, deal, own, rules.travel_limit)
+
+  require deal.buyers.get(bought) == buyer,
+    not deal.buyers.has(own),
+    region.stores[bought].owner != buyer
+  require region.stores[own].sales > 0, region.stores[bought].sales > 0
+  require is_within(region, own, bought, rules.travel_limit)
+
+  claim if clears_every_market(region, deal, rules) {
+    10_000 * held_by(market, :after, buyer) <= rules.thresholds.max_share.units * total_of(market)
+  }
+
+  prove affects(region, deal, own, rules.travel_limit)
+  prove is_within(region, own, own, rules.travel_limit)
+  prove market.count(outlet => outlet.store == own) == 1
+  prove market.count(outlet => outlet.store == bought) == 1
+  prove market.any(outlet => outlet.store == own)
+  prove market.any(outlet => outlet.store == bought)
+  prove has_overlap(market, buyer)
+}

@@ -1,0 +1,55 @@
+import ./model { Buyer, Shop, World }
+
+fn effects(world: World) -> (Bool, List<(Int, Effect)>) {
+  (region, deal, rules) = world.build()
+  reviewed = review(region, deal, rules)
+  (reviewed.passes, reviewed.rechecks.map(recheck => (Int(recheck.area.center), recheck.effect)))
+}
+
+test "a review agrees with the model" (world: World) {
+  before = world.without_sales().screen()
+  after = world.screen()
+  expected = after.map(((center, is_flagged)) => {
+    if before.has((center, true)) {
+      (center, if is_flagged { Effect.still_flagged } else { Effect.cleared })
+    } else {
+      (center, if is_flagged { Effect.newly_flagged } else { Effect.stays_clear })
+    }
+  })
+
+  expect effects(world) == (after.all(((_, is_flagged)) => not is_flagged), expected)
+}
+
+// Birch's store is sold. Damson's store reaches it, but only Damson's market is small enough for
+// that to matter, since the large Cedar store is beyond its reach.
+fn sale_to(buyer: Buyer) -> World {
+  World {
+    shops: [
+      Shop { chain: :acorn, sales: 4, place: 1 },
+      Shop { chain: :birch, sales: 2, place: 1, sold_to: buyer },
+      Shop { chain: :damson, sales: 2, place: 2 },
+      Shop { chain: :cedar, sales: 6, place: 0 },
+    ],
+    limit: 1,
+    hhi_thousands: 6,
+  }
+}
+
+test "a sale that clears both merging stores' markets can fail in the buyer's own" {
+  expect effects(sale_to(:damson)) == (false, [(0, :cleared), (1, :cleared), (2, :newly_flagged)])
+}
+
+test "a buyer's stores include those of its parent's other chains" {
+  expect effects(sale_to(:cone))
+    == (false, [(0, :still_flagged), (1, :still_flagged), (3, :newly_flagged)])
+}
+
+test "a sale to a newcomer removes the overlap" {
+  expect effects(sale_to(:newcomer)) == (true, [(0, :cleared), (1, :cleared)])
+}
+
+test "selling both chains' stores to one newcomer makes the same overlap again" {
+  var world = sale_to(:newcomer)
+  world.shops[0].sold_to = :newcomer
+  expect effects(world) == (false, [(0, :still_flagged), (1, :still_flagged)])
+}
