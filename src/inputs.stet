@@ -24,6 +24,7 @@ pub InputError is Shown {
 data OwnerRow is csv.Csv { owner: Text, parent: Text? }
 data StoreRow is csv.Csv { store: Text, town: Text, owner: Text, sales: Sales }
 data TravelRow is csv.Csv { from: Text, to: Text, minutes: F64 }
+data SaleRow is csv.Csv { store: Text, buyer: Text }
 
 data MergerFile is Json {
   merging: (Text, Text),
@@ -57,6 +58,17 @@ pub fn read_study(files: Files) -> Study {
   }
 
   Study { region, merger, rules }
+}
+
+// Returns the study's merger, with the sales that `text` lists. `file` names it in messages.
+pub fn read_sales(study: Study, file: Str, text: Str) -> Deal {
+  region = study.region
+  var deal = study.merger
+  each_row<SaleRow>(file, text, row => {
+    deal.sell(region, region.find(row.store), region.owners.find(row.buyer))
+  })
+
+  deal
 }
 
 data NotATime {}

@@ -4,6 +4,7 @@ import io
 import system
 import ./inputs { Files, InputError, Study }
 import ./region { Minutes }
+import ./remedy
 import ./report { Report }
 import ./screening
 import ./sensitivity { vary_limit }
@@ -17,14 +18,16 @@ data Options {
 }
 
 type Command =
-  | screen(ScreenOptions)         // list the flagged areas
+  | screen(Listing)               // list the flagged areas
   | market(store: Text)           // show the stores and owners in the market around one store
   | sensitivity(minutes: Limits)  // compare the verdicts at these travel limits too
+  // test the sales in a CSV file with the columns store and buyer
+  | check(sales: cli.File, Listing)
 
 type Limits = List<Minutes> where it.size > 0
 
-data ScreenOptions {
-  all: Bool,  // list the areas that aren't flagged too
+data Listing {
+  all: Bool,  // list the areas that were never flagged too
 }
 
 Options is cli.Cli { dir as "DIR", command as "COMMAND" }
@@ -41,9 +44,9 @@ fn read_study(dir: Path) -> Study {
 fn run(options: Options) -> Report {
   study = read_study(options.dir.path())
   match options.command {
-    :screen(screen) => {
+    :screen(listing) => {
       areas = screening.screen(study.region, study.merger, study.rules)
-      report.of_screening(study, areas, screen.all)
+      report.of_screening(study, areas, listing.all)
     }
     :market(store) => {
       center = study.region.find(store)
@@ -51,6 +54,10 @@ fn run(options: Options) -> Report {
     }
     :sensitivity(limits) => {
       report.of_sensitivity(study, vary_limit(study.region, study.merger, study.rules, limits))
+    }
+    :check(sales, listing) => {
+      deal = inputs.read_sales(study, "{sales}", io.read_text(sales.path()))
+      report.of_review(study, remedy.review(study.region, deal, study.rules), listing.all)
     }
   }
 }

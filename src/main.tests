@@ -83,6 +83,55 @@ test "sensitivity shows flags that come and go with the limit" with scenarios {
   })
 }
 
+test "check passes sales to buyers from out of town" with scenarios {
+  with_example(() => {
+    write_file("sales.csv", "store,buyer\nB1,Elder\nB3,Newcomer\n")
+    outcome = run_command("study check sales.csv")
+    expect outcome.exit_code == 0
+    expect outcome.stdout.ends_with(
+      "Areas checked: 7. Cleared: 4. Still flagged: 0. Newly flagged: 0.\nThe remedy passes.\n"
+    )
+  })
+}
+
+test "check fails a sale to a buyer that's already in town" with scenarios {
+  with_example(() => {
+    write_file("sales.csv", "store,buyer\nB1,Newcomer\nB3,Elder\n")
+    stdout = """
+      town,store,owner,stores,share,rivals,hhi_before,hhi_after,change,band,flags,share_of,effect
+      Ashby,A1,Acorn,5,,,2600,2600,0,no_rise,,,cleared
+      Ashby,B1,Birch,5,,,2600,2600,0,no_rise,,,cleared
+      Colne,A3,Acorn,3,55.00,1,3850,5050,1200,large,share rivals hhi,Elder,still_flagged
+      Colne,B3,Birch,3,55.00,1,3850,5050,1200,large,share rivals hhi,Elder,still_flagged
+      Colne,E2,Elder,3,55.00,1,3850,5050,1200,large,share rivals hhi,Elder,newly_flagged
+
+      """
+    stderr = """
+      Areas checked: 8. Cleared: 2. Still flagged: 2. Newly flagged: 1.
+      The remedy fails in: Colne.
+
+      """
+    expect run_command("study check sales.csv --csv")
+      == CommandResult { exit_code: 1, stdout, stderr }
+  })
+}
+
+test "check points out a buyer's store that has no travel times" with scenarios {
+  with_example(() => {
+    write_file("study/stores.csv", example_files().stores + "N1,Colne,Newcomer,50\n")
+    write_file("sales.csv", "store,buyer\nB3,Newcomer\n")
+    expect run_command("study check sales.csv").stdout.ends_with("stand alone: N1.\n")
+  })
+}
+
+test "a misspelled buyer isn't taken for a newcomer" with scenarios {
+  with_example(() => {
+    write_file("sales.csv", "store,buyer\nB3,Eldar\n")
+    expect run_command("study check sales.csv")
+      == refusal("sales.csv: line 2: Eldar isn't in the list of owners")
+  })
+}
+
 test "stores with no travel times are pointed out" with scenarios {
   with_example(() => {
     write_file("study/travel.csv", "from,to,minutes\nA1,C1,1\nB1,A2,20\nB2,A3,20\n")

@@ -6,6 +6,7 @@ import ./concentration { Outlet, Stage, sales_by_owner, share_of }
 import ./inputs { Study }
 import ./owners { OwnerId }
 import ./region { Minutes, Money, Region, StoreId }
+import ./remedy { Review }
 import ./screening { Area }
 import ./sensitivity { Sensitivity }
 import ./thresholds { Verdict }
@@ -128,6 +129,48 @@ pub fn of_sensitivity(study: Study, sensitivity: Sensitivity) -> Report {
 
   notes.append(missing_times(region, sensitivity.trends.map(trend => trend.center)))
   Report { columns, rows: by_town(rows), notes, needs_attention: not trends.is_empty() }
+}
+
+pub fn of_review(study: Study, review: Review, shows_all: Bool) -> Report {
+  rows = review.rechecks
+    .filter(recheck => shows_all or recheck.effect is not :stays_clear)
+    .map(recheck => {
+      overlap = recheck.area.verdict.measures.overlap
+      holder = overlap.map(found => owner_name(study, found.owner, :after)) else ""
+      area_row(study.region, recheck.area) + [holder, recheck.effect.name]
+    })
+
+  Report {
+    columns: area_columns() + [words("share_of"), words("effect")],
+    rows: by_town(rows),
+    notes: review_notes(study, review, review.deal.buyers.values()),
+    needs_attention: not review.passes,
+  }
+}
+
+fn review_notes(study: Study, review: Review, buyers: [OwnerId]) -> List<Text> {
+  region = study.region
+  rechecks = review.rechecks
+  cleared = rechecks.count(recheck => recheck.effect is :cleared)
+  still = rechecks.count(recheck => recheck.effect is :still_flagged)
+  newly = rechecks.count(recheck => recheck.effect is :newly_flagged)
+  var notes: List<Text> = [
+    "Areas checked: {rechecks.size}. Cleared: {cleared}. Still flagged: {still}. Newly flagged: {newly}.",
+  ]
+
+  if review.passes {
+    notes.push("The remedy passes.")
+  } else {
+    flagged = rechecks.map(recheck => recheck.area).filter(area => area.is_flagged())
+    notes.push("The remedy fails in: {towns(region, flagged)}.")
+  }
+
+  var involved = List<StoreId>()
+  for id: StoreId, store in region.stores {
+    if review.deal.is_party(store.owner) or buyers.has(store.owner) { involved.push(id) }
+  }
+
+  notes + missing_times(region, involved)
 }
 
 fn store_cells(region: Region, store: StoreId) -> List<Text> {
