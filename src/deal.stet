@@ -54,6 +54,8 @@ pub fn Deal.sell(edit self, region: Region, store: StoreId, buyer: OwnerId) {
   @buyers[store] = buyer
 }
 
+pub fn Deal.cancel_sale(edit self, store: StoreId) { _ = @buyers.swap_remove(store) }
+
 pub fn Deal.without_sales(self) -> Deal { Deal { first: @first, second: @second } }
 
 pub fn Deal.owner_after(self, region: Region, store: StoreId) -> OwnerId {

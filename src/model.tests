@@ -29,8 +29,11 @@ pub type Small = Int where 0 <= it <= 6
 // `uphill`.
 pub data Shop { chain: Chain, sales: Small, place: Small, sold_to: Buyer? = none }
 
+// The model is slow, so larger studies are left to the scripts in test/.
+pub type Shops = List<Shop> where it.size <= 14
+
 pub data World {
-  shops: List<Shop>,
+  shops: Shops,
   uphill: Bool = false,
   limit: Small = 0,
   share_tenths: Small = 0,

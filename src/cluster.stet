@@ -1,0 +1,105 @@
+// Splits the search for a remedy into parts that can't affect each other, and keeps track of which
+// areas are flagged as sales are tried in one of them.
+import graph
+import ./deal { Deal }
+import ./owners { OwnerId }
+import ./region { Region, StoreId }
+import ./screening { Area, Rules, assess, is_affected }
+
+// Markets that are linked by merging stores that they share, and share none with any other market.
+// A market goes by the store at its center.
+pub data Cluster {
+  stores_in: Map<StoreId, List<StoreId>> = Map(),   // The merging stores in each market.
+  markets_of: Map<StoreId, List<StoreId>> = Map(),  // The markets that hold each merging store.
+}
+
+// Between them, the clusters have every market that a sale to one of `buyers` could affect.
+pub fn clusters(region: Region, merger: Deal, rules: Rules, buyers: [OwnerId]) -> List<Cluster> {
+  var markets = Map<StoreId, List<StoreId>>(), links = graph.UnionFind()
+  for center: StoreId, store in region.stores {
+    if not merger.is_party(store.owner) and not buyers.has(store.owner) { continue }
+    merging =
+      region.market(center, rules.travel_limit).filter(member => merger.is_party(member.owner))
+    for member in merging { _ = links.union(Int(center), Int(member)) }
+    if not merging.is_empty() { markets[center] = merging }
+  }
+
+  var by_root = Map<Int, Cluster>()
+  for center, merging in markets {
+    edit cluster = by_root.get_or_insert(links.find(Int(center)), Cluster {})
+    for member in merging { cluster.markets_of.get_or_insert(member, []).push(center) }
+    cluster.stores_in[center] = merging
+  }
+
+  by_root.values()
+}
+
+// Some sales in one cluster, and the centers of the areas that are flagged after them.
+pub type Trial {
+  pub readonly region: read Region,
+  pub readonly cluster: read Cluster,
+  pub readonly rules: Rules,
+  pub readonly deal: Deal,
+  pub readonly flagged: Set<StoreId> = Set(),
+}
+
+pub fn Trial.new(region: Region, cluster: Cluster, rules: Rules, take deal: Deal) -> Trial {
+  var trial = Trial { region, cluster, rules, deal }
+  for center, _ in cluster.stores_in { trial.judge_again(center) }
+  trial
+}
+
+// Returns the merging stores in a market that haven't been sold.
+pub fn Trial.unsold_in(self, center: StoreId) -> List<StoreId> {
+  @cluster.stores_in[center].filter(store => not @deal.buyers.has(store))
+}
+
+// Sells a merging store to `buyer`, or keeps it if that's none.
+pub fn Trial.assign(edit self, store: StoreId, buyer: OwnerId?) {
+  reassign(edit @deal, @region, store, buyer)
+  for center in @cluster.markets_of[store] { @judge_again(center) }
+}
+
+// Does as `assign` does, unless that would flag an area that's clear. Returns whether it did.
+pub fn Trial.assign_if_harmless(edit self, store: StoreId, buyer: OwnerId?) -> Bool {
+  former = copy @deal.buyers.get(store)
+  reassign(edit @deal, @region, store, buyer)
+  markets = @cluster.markets_of[store]
+  if markets.any(center => not @flagged.has(center) and @is_flagged(center)) {
+    reassign(edit @deal, @region, store, former)
+    return false
+  }
+
+  for center in markets {
+    if @flagged.has(center) { @judge_again(center) }
+  }
+
+  true
+}
+
+// Returns the area around `center` as it would be after one more sale, and leaves the trial as it
+// was.
+pub fn Trial.preview(edit self, center: StoreId, store: StoreId, buyer: OwnerId) -> Area {
+  require not @deal.buyers.has(store)
+
+  reassign(edit @deal, @region, store, buyer)
+  area = assess(@region, @deal, @rules, center)
+  @deal.cancel_sale(store)
+  area
+}
+
+fn Trial.is_flagged(self, center: StoreId) -> Bool {
+  is_affected(@region, @deal, center, @rules.travel_limit)
+    and assess(@region, @deal, @rules, center).is_flagged()
+}
+
+fn Trial.judge_again(edit self, center: StoreId) {
+  if @is_flagged(center) { _ = @flagged.add(center) } else { _ = @flagged.swap_remove(center) }
+}
+
+pub fn reassign(edit deal: Deal, region: Region, store: StoreId, buyer: OwnerId?) {
+  deal.cancel_sale(store)
+  if buyer is some(outsider) {
+    deal.sell(region, store, outsider) catch e { panic("the search only tries valid sales: {e}") }
+  }
+}

@@ -1,0 +1,40 @@
+import ./model { Buyer, Shop, World }
+
+test "trials flag what the model flags, however their sales were reached" (
+  world: World,
+  detour: Buyer?,
+) {
+  (region, deal, rules) = world.build()
+  merger = deal.without_sales()
+  buyers = Buyer.all.map(buyer => region.owners.find(buyer.name))
+
+  var flagged = List<Int>()
+  for cluster in clusters(region, merger, rules, buyers) {
+    var trial = Trial(region, cluster, rules, merger)
+    for store, _ in cluster.markets_of {
+      before = copy trial.flagged
+      _ = trial.assign_if_harmless(store, detour.map(buyer => buyers[Int(buyer)]))
+      expect before.has_all(trial.flagged)
+      expect trial.flagged == Trial(region, cluster, rules, trial.deal).flagged
+      trial.assign(store, deal.buyers.get(store))
+    }
+
+    for center in trial.flagged { flagged.push(Int(center)) }
+  }
+
+  expect flagged.sorted() == world.screen().filter(area => area.1).map(area => area.0)
+}
+
+test "a buyer's store between two towns joins them into one cluster" {
+  (region, merger, rules) = World {
+    shops: [
+      Shop { chain: :acorn, sales: 1, place: 0 },
+      Shop { chain: :damson, sales: 1, place: 1 },
+      Shop { chain: :birch, sales: 1, place: 2 },
+    ],
+    limit: 1,
+  }.build()
+
+  expect clusters(region, merger, rules, [region.owners.find("cedar")]).size == 2
+  expect clusters(region, merger, rules, [region.owners.find("damson")]).size == 1
+}
