@@ -146,3 +146,17 @@ pub fn World.screen(self) -> List<(Int, Bool)> {
     .filter(shop => @is_affected(shop))
     .map(shop => (shop, @is_flagged(shop)))
 }
+
+pub fn World.passes(self) -> Bool { @screen().all(((_, is_flagged)) => not is_flagged) }
+
+// Returns this world with the sales of one of the library's deals in place of its own.
+pub fn World.with_sales_of(self, region: Region, deal: Deal) -> World {
+  var world = @without_sales()
+  for store, buyer in deal.buyers {
+    world.shops[Int(store)].sold_to = Buyer.all.first_where(
+      known => known.owner == region.owners.name(buyer)
+    ) else panic("that's not a buyer")
+  }
+
+  world
+}

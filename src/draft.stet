@@ -1,0 +1,89 @@
+// Quick ways to a good set of sales in one cluster. They can miss the smallest set, or any.
+import ./cluster { Trial, reassign }
+import ./owners { OwnerId }
+import ./region { StoreId }
+import ./screening { Area }
+
+// Returns the draft that leaves the fewest areas flagged, and of those the one with the fewest
+// sales. It never flags an area that's clear in `start`.
+pub fn best_draft(start: Trial, buyers: [OwnerId]) -> Trial {
+  var best = start
+  for center in start.flagged { clear_area(edit best, center, buyers) }
+  drop_needless_sales(edit best)
+
+  // Selling one whole side to a buyer with no stores nearby always works, where clearing one area
+  // at a time can reach a dead end.
+  for seller in [start.deal.first, start.deal.second] {
+    for buyer in buyers {
+      var draft = sell_everything(start, seller, buyer)
+      if not draft.flagged.is_empty() { continue }
+      drop_needless_sales(edit draft)
+      if not best.flagged.is_empty() or draft.deal.buyers.size < best.deal.buyers.size {
+        best = draft
+      }
+    }
+  }
+
+  best
+}
+
+// Sells stores in one area until it's clear, and takes those sales back if it never is.
+fn clear_area(edit trial: Trial, center: StoreId, buyers: [OwnerId]) {
+  var sold = List<StoreId>()
+  while trial.flagged.has(center) {
+    store = sell_one(edit trial, center, buyers) else {
+      for undone in sold { trial.assign(undone, none) }
+      return
+    }
+
+    sold.push(store)
+  }
+}
+
+// Makes the most promising sale in an area that flags no other area, and returns the store.
+fn sell_one(edit trial: Trial, center: StoreId, buyers: [OwnerId]) -> StoreId? {
+  var options = List<((Int, Int, Int), StoreId, OwnerId)>()
+  for store in trial.unsold_in(center) {
+    reach = trial.cluster.markets_of[store].count(market => trial.flagged.has(market))
+    for buyer in buyers {
+      area = trial.preview(center, store, buyer)
+      options.push(
+        ((sales_to_go(trial, area), -reach, area.verdict.measures.hhi_change), store, buyer)
+      )
+    }
+  }
+
+  for (_, store, buyer) in options.sorted() {
+    if trial.assign_if_harmless(store, buyer) { return store }
+  }
+
+  none
+}
+
+// A guess at how far an area is from clear, by how many stores keep the merger's overlap alive.
+fn sales_to_go(trial: Trial, area: Area) -> Int {
+  if not area.is_flagged() { return 0 }
+  kept = area.outlets.filter(outlet => outlet.owner_after == trial.deal.first)
+  of_first = kept.count(outlet => outlet.owner_before == trial.deal.first)
+  1 + min(of_first, kept.size - of_first)
+}
+
+fn sell_everything(start: Trial, seller: OwnerId, buyer: OwnerId) -> Trial {
+  var deal = start.deal
+  for store, _ in start.cluster.markets_of {
+    if start.region.stores[store].owner == seller {
+      reassign(edit deal, start.region, store, buyer)
+    }
+  }
+
+  Trial(start.region, start.cluster, start.rules, deal)
+}
+
+// Small stores are taken back first, since large ones do more to clear an area.
+fn drop_needless_sales(edit trial: Trial) {
+  loop {
+    sold = trial.deal.buyers.keys().sorted_by(store => trial.region.stores[store].sales)
+    for store in sold { _ = trial.assign_if_harmless(store, none) }
+    if trial.deal.buyers.size == sold.size { return }
+  }
+}
