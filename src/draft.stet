@@ -80,7 +80,7 @@ fn sell_everything(start: Trial, seller: OwnerId, buyer: OwnerId) -> Trial {
 }
 
 // Small stores are taken back first, since large ones do more to clear an area.
-fn drop_needless_sales(edit trial: Trial) {
+pub fn drop_needless_sales(edit trial: Trial) {
   loop {
     sold = trial.deal.buyers.keys().sorted_by(store => trial.region.stores[store].sales)
     for store in sold { _ = trial.assign_if_harmless(store, none) }

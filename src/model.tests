@@ -160,3 +160,22 @@ pub fn World.with_sales_of(self, region: Region, deal: Deal) -> World {
 
   world
 }
+
+// Tries every way to keep or sell the stores from `first` on, and returns the fewest sales that
+// pass.
+pub fn World.fewest_sales(self, buyers: [Buyer], first: Int = 0) -> Int? {
+  if first == @shops.size {
+    return if @passes() { @shops.count(shop => shop.sold_to is not none) } else { none }
+  }
+
+  var counts: List<Int?> = [@fewest_sales(buyers, first + 1)]
+  if @is_merging(first) {
+    for buyer in buyers {
+      var next = copy self
+      next.shops[first].sold_to = buyer
+      counts.push(next.fewest_sales(buyers, first + 1))
+    }
+  }
+
+  counts.filter_map(count => count).min()
+}

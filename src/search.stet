@@ -4,30 +4,63 @@ import ./deal { Deal, DealError }
 import ./draft { best_draft }
 import ./owners { OwnerId }
 import ./region { Region }
-import ./remedy { Review }
+import ./remedy { Review, clears_every_market }
 import ./screening { Rules }
+import ./smallest { find_smallest }
 
-// Returns the review of the best sales that were found. If they don't pass, they clear as many
-// areas as the search could without flagging another. A buyer may take any number of stores.
-pub fn find_remedy(region: Region, merger: Deal, rules: Rules, buyers: [OwnerId]) -> Review {
+pub const default_effort = 2000
+
+pub type Outcome =
+  | fewest      // The sales pass, and no smaller set of sales to these buyers does.
+  | enough      // The sales pass, and each is needed, but the effort ran out before a full search.
+  | impossible  // No set of sales to these buyers passes.
+  | gave_up     // The effort ran out before any set of sales had passed.
+
+// If the sales in `review` don't pass, they clear what the search could, and flag no other area.
+pub data Finding { outcome: Outcome, review: Review }
+
+table outcome_of(passes: Bool, is_all_searched: Bool, is_hopeless: Bool) -> Outcome {
+  true  | true  | _     => :fewest
+  true  | false | _     => :enough
+  false | _     | true  => :impossible
+  false | _     | false => :gave_up
+}
+
+// A buyer may take any number of stores. A full search can take exponential time, so after a quick
+// draft, at most `effort` more sales are tried in each cluster of linked markets.
+pub fn find_remedy(
+  region: Region,
+  merger: Deal,
+  rules: Rules,
+  buyers: [OwnerId],
+  effort: Size = default_effort,
+) -> Finding {
   require merger.buyers.is_empty()
+  claim if succeeds {
+    (result.outcome is :fewest | :enough) == clears_every_market(region, result.review.deal, rules)
+  }
 
   for buyer in buyers {
     if merger.is_party(buyer) { fail DealError.buyer_is_merging(region.owners.name(buyer)) }
   }
 
   outsiders = Set.of(buyers).keys()
-  var deal = merger, is_all_clear = true
+  var deal = merger, is_all_clear = true, is_all_searched = true, is_hopeless = false
   for cluster in clusters(region, merger, rules, outsiders) {
-    start = Trial(region, cluster, rules, merger)
+    start = Trial(region, cluster, rules, copy merger)
     if start.flagged.is_empty() { continue }
-    best = best_draft(start, outsiders)
-    if not best.flagged.is_empty() { is_all_clear = false }
-    for store, buyer in best.deal.buyers { reassign(edit deal, region, store, buyer) }
+    draft = best_draft(start, outsiders)
+    smallest = find_smallest(start, draft, outsiders, effort)
+    if smallest.best is none { is_all_clear = false }
+    if smallest.best is none and smallest.is_complete { is_hopeless = true }
+    if not smallest.is_complete { is_all_searched = false }
+    for store, buyer in (smallest.best else draft.deal).buyers {
+      reassign(edit deal, region, store, buyer)
+    }
   }
 
   // The search only proposes. The verdict comes from the check that any other remedy gets.
   review = remedy.review(region, deal, rules)
   if review.passes != is_all_clear { panic("the search and the review disagree") }
-  review
+  Finding { outcome: outcome_of(review.passes, is_all_searched, is_hopeless), review }
 }

@@ -1,18 +1,61 @@
-import ./model { Buyer, Shop, World }
+import random
+import ./model { Buyer, Chain, Shop, Small, World }
 
-// Returns the review, and the world with the sales that were found.
-fn search(world: World, buyers: [Buyer]) -> (Review, World) {
+// Returns the finding, and the world with the sales that were found.
+fn search(world: World, buyers: [Buyer], effort: Size) -> (Finding, World) {
   (region, merger, rules) = world.without_sales().build()
-  review = find_remedy(region, merger, rules, buyers.map(buyer => region.owners.find(buyer.name)))
-  (review, world.with_sales_of(region, review.deal))
+  ids = buyers.map(buyer => region.owners.find(buyer.name))
+  finding = find_remedy(region, merger, rules, ids, effort)
+  (finding, world.with_sales_of(region, finding.review.deal))
+}
+
+// Generated worlds are often too sparse to need a remedy. These have a store of each merging chain
+// at most places, and few enough that the model can try every set of sales.
+fn crowded_world(seed: u32) -> World {
+  var rng = random.new(seed)
+  chains = [Chain.acorn, :birch, :acorn, :twig, :acorn, :birch, :cedar, :damson, :cone]
+  World {
+    shops: chains.map(chain => Shop {
+      chain,
+      sales: Small(1 + rng.below(6)),
+      place: Small(rng.below(5)),
+    }),
+    uphill: rng.below(2) == 0,
+    limit: Small(1 + rng.below(2)),
+    share_tenths: Small(rng.below(5)),
+    min_rivals: Small(rng.below(6)),
+    hhi_thousands: Small(rng.below(7)),
+    change_hundreds: Small(rng.below(7)),
+  }
+}
+
+test "fewest and impossible are said only when trying every set of sales agrees" (
+  seed: u32,
+  first: Buyer,
+  second: Buyer,
+) {
+  world = crowded_world(seed)
+  buyers = Set.of([first, second]).keys()
+  fewest = world.fewest_sales(buyers)
+  for effort in [0, 3, 1_000_000] {
+    (finding, after) = search(world, buyers, effort)
+    expect after.passes() == finding.review.passes
+    match finding.outcome {
+      :fewest => expect after.passes() and finding.review.deal.buyers.size == fewest
+      :impossible => expect fewest is none
+      :enough => expect after.passes() and effort < 1_000_000
+      :gave_up => expect not after.passes() and effort < 1_000_000
+    }
+  }
 }
 
 test "the sales go to the given buyers, flag nothing new, and are all needed" (
   world: World,
   buyers: Set<Buyer>,
+  effort: u8,
 ) {
-  (review, after) = search(world, buyers.keys())
-  expect review.passes == after.passes()
+  (finding, after) = search(world, buyers.keys(), effort)
+  expect finding.review.passes == after.passes()
 
   flagged = after.screen().filter(area => area.1)
   expect flagged.all(area => world.without_sales().screen().has(area))
@@ -25,11 +68,11 @@ test "the sales go to the given buyers, flag nothing new, and are all needed" (
 }
 
 test "with a newcomer among the buyers, a remedy is always found" (world: World, other: Buyer) {
-  expect search(world, [other, :newcomer]).1.passes()
+  expect search(world, [other, :newcomer], effort: 0).1.passes()
 }
 
 test "one town can be cleared though another can't" {
-  (review, after) = search(
+  (finding, after) = search(
     World {
       shops: [
         Shop { chain: :acorn, sales: 2, place: 0 },
@@ -40,9 +83,10 @@ test "one town can be cleared though another can't" {
       ],
     },
     [:damson],
+    default_effort,
   )
 
-  expect not review.passes
+  expect finding.outcome == :impossible
   expect after.screen() == [(0, false), (1, false), (2, true), (3, true)]
 }
 

@@ -1,0 +1,91 @@
+// A branch-and-bound search for the fewest sales that clear one cluster.
+//
+// An area's verdict depends only on who owns its stores. So if it's flagged, any remedy that has
+// the sales so far must also sell one of its unsold stores. The search tries each of those with
+// each buyer, and then rules that store out for the branches that follow.
+import ./cluster { Trial }
+import ./deal { Deal }
+import ./draft { drop_needless_sales }
+import ./owners { OwnerId }
+import ./region { StoreId }
+
+// If `is_complete`, no remedy has fewer sales than `best`, and there's no remedy if that's none.
+pub data Smallest { best: Deal?, is_complete: Bool }
+
+type Search {
+  buyers: [OwnerId],
+  stuck: Set<StoreId>,  // The areas that the draft couldn't clear.
+  tries_left: Int,
+  best: Deal?,
+  is_complete: Bool = true,
+  ruled_out: Set<StoreId> = Set(),
+}
+
+// Tries at most `effort` sales, in search of something better than `draft`.
+pub fn find_smallest(take start: Trial, draft: Trial, buyers: [OwnerId], effort: Size) -> Smallest {
+  var search = Search {
+    buyers,
+    stuck: draft.flagged,
+    tries_left: effort,
+    best: if draft.flagged.is_empty() { draft.deal } else { none },
+  }
+
+  search.explore(edit start)
+  Smallest { best: search.best, is_complete: search.is_complete }
+}
+
+// Leaves the trial as it found it, unless the tries run out.
+fn Search.explore(edit self, edit trial: Trial) {
+  // Areas with the fewest choices come first. Ahead of them go those that the draft couldn't clear,
+  // since they're the likeliest to show quickly that nothing works.
+  var areas = trial.flagged.map(center => {
+    (center, trial.unsold_in(center).filter(store => not @ruled_out.has(store)))
+  })
+
+  areas.sort_by(((center, choices)) => (not @stuck.has(center), choices.size))
+  if areas.any(((_, choices)) => choices.is_empty()) { return }
+  at_least = trial.deal.buyers.size + separate_areas(areas)
+  if not @could_improve(at_least) { return }
+  (_, choices) = areas.first() else {
+    var found = copy trial
+    drop_needless_sales(edit found)
+    @best = found.deal
+    return
+  }
+
+  for store in choices {
+    for buyer in @buyers {
+      if not @could_improve(at_least) { break }
+      if @tries_left == 0 {
+        @is_complete = false
+        return
+      }
+
+      @tries_left -= 1
+      trial.assign(store, buyer)
+      @explore(edit trial)
+      if not @is_complete { return }
+      trial.assign(store, none)
+    }
+
+    _ = @ruled_out.add(store)
+  }
+
+  for store in choices { _ = @ruled_out.swap_remove(store) }
+}
+
+fn Search.could_improve(self, sales: Int) -> Bool {
+  if @best is some(best) { sales < best.buyers.size } else { true }
+}
+
+// Counts some areas that have no choice in common. Each of those needs a sale of its own.
+fn separate_areas(areas: [(StoreId, List<StoreId>)]) -> Int {
+  var taken = Set<StoreId>(), count = 0
+  for (_, choices) in areas {
+    if choices.any(store => taken.has(store)) { continue }
+    taken.extend(choices)
+    count += 1
+  }
+
+  count
+}
