@@ -7,6 +7,7 @@ import ./region { Minutes }
 import ./remedy
 import ./report { Report }
 import ./screening
+import ./search { default_effort, find_remedy }
 import ./sensitivity { vary_limit }
 
 // Screens a merger of two store chains. DIR holds owners.csv, stores.csv, travel.csv and
@@ -23,11 +24,17 @@ type Command =
   | sensitivity(minutes: Limits)  // compare the verdicts at these travel limits too
   // test the sales in a CSV file with the columns store and buyer
   | check(sales: cli.File, Listing)
+  | find(buyers: Buyers, SearchOptions)  // find sales to these owners that would pass
 
+type Buyers = List<Text> where it.size > 0
 type Limits = List<Minutes> where it.size > 0
 
 data Listing {
   all: Bool,  // list the areas that were never flagged too
+}
+
+data SearchOptions {
+  effort: Size = default_effort,  // how many sales to try in each cluster of linked markets
 }
 
 Options is cli.Cli { dir as "DIR", command as "COMMAND" }
@@ -58,6 +65,11 @@ fn run(options: Options) -> Report {
     :check(sales, listing) => {
       deal = inputs.read_sales(study, "{sales}", io.read_text(sales.path()))
       report.of_review(study, remedy.review(study.region, deal, study.rules), listing.all)
+    }
+    :find(names, search) => {
+      buyers = names.map(name => study.region.owners.find(name))
+      finding = find_remedy(study.region, study.merger, study.rules, buyers, search.effort)
+      report.of_finding(study, finding, buyers)
     }
   }
 }

@@ -22,7 +22,7 @@ test "screen lists the flagged areas and their towns" with scenarios {
       Colne  A3     Acorn       3  60.00       1        3850       5200    1350  large  share rivals hhi
       Colne  B3     Birch       3  60.00       1        3850       5200    1350  large  share rivals hhi
 
-      Flagged: 4 of 7 areas, at a travel limit of 10 minutes.
+      Areas flagged: 4 of 7, at a travel limit of 10 minutes.
       Towns that need a closer look: Ashby, Colne.
 
       """
@@ -37,7 +37,7 @@ test "--all adds the clear areas, and --csv keeps the summary out of the table" 
     expect rows.size == 8
     expect rows[3] == "Brill,A2,Acorn,6,16.00,4,1928,2024,96,small,"
     expect rows[7] == "Dent,A4,Acorn,2,,,6250,6250,0,no_rise,"
-    expect outcome.stderr.starts_with("Flagged: 4 of 7 areas")
+    expect outcome.stderr.starts_with("Areas flagged: 4 of 7")
   })
 }
 
@@ -132,11 +132,41 @@ test "a misspelled buyer isn't taken for a newcomer" with scenarios {
   })
 }
 
+test "find sends each store to a buyer from out of town, and check accepts its list"
+    with scenarios {
+  with_example(() => {
+    stdout = """
+      town   store  owner  buyer  sales
+      Ashby  A1     Acorn  Elder  30.00
+      Colne  A3     Acorn  Cedar  18.00
+
+      Stores sold: 2. No remedy with these buyers sells fewer.
+      Areas checked: 7. Cleared: 4. Still flagged: 0. Newly flagged: 0.
+      The remedy passes.
+
+      """
+    expect run_command("study find Cedar Elder") == CommandResult { stdout }
+    write_file("sales.csv", run_command("study find Cedar Elder --csv").stdout)
+    expect run_command("study check sales.csv").exit_code == 0
+  })
+}
+
+test "find says where the buyers can't help, or that it stopped early" with scenarios {
+  with_example(() => {
+    outcome = run_command("study find Cedar")
+    expect outcome.exit_code == 1
+    expect outcome.stdout.contains("Stores sold: 1. No sales to these buyers clear every area.")
+    expect outcome.stdout.ends_with("The remedy fails in: Ashby.\n")
+    expect run_command("study find Cedar --effort 0").stdout.contains("No full remedy was found")
+    expect run_command("study find Eldar") == refusal("Eldar isn't in the list of owners")
+  })
+}
+
 test "stores with no travel times are pointed out" with scenarios {
   with_example(() => {
     write_file("study/travel.csv", "from,to,minutes\nA1,C1,1\nB1,A2,20\nB2,A3,20\n")
     stdout = """
-      Flagged: 0 of 7 areas, at a travel limit of 10 minutes.
+      Areas flagged: 0 of 7, at a travel limit of 10 minutes.
       No travel times were given for these, so each was taken to stand alone: B3, A4.
 
       """

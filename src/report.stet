@@ -8,6 +8,7 @@ import ./owners { OwnerId }
 import ./region { Minutes, Money, Region, StoreId }
 import ./remedy { Review }
 import ./screening { Area }
+import ./search { Finding, Outcome }
 import ./sensitivity { Sensitivity }
 import ./thresholds { Verdict }
 
@@ -48,7 +49,7 @@ pub fn of_screening(study: Study, areas: [Area], shows_all: Bool) -> Report {
   region = study.region
   flagged = areas.filter(area => area.is_flagged())
   var notes: List<Text> = [
-    "Flagged: {flagged.size} of {areas.size.with_noun("area", "areas")}, at {limit_phrase(study)}.",
+    "Areas flagged: {flagged.size} of {areas.size}, at {limit_phrase(study)}.",
   ]
 
   if not flagged.is_empty() {
@@ -146,6 +147,30 @@ pub fn of_review(study: Study, review: Review, shows_all: Bool) -> Report {
     notes: review_notes(study, review, review.deal.buyers.values()),
     needs_attention: not review.passes,
   }
+}
+
+// As CSV, this is a file of sales that `inputs.read_sales` accepts.
+pub fn of_finding(study: Study, finding: Finding, buyers: [OwnerId]) -> Report {
+  region = study.region
+  sold = finding.review.deal.buyers
+  rows = sold.keys().sorted().map(store => {
+    store_cells(region, store) + [region.owners.name(sold[store]), "{region.stores[store].sales}"]
+  })
+
+  Report {
+    columns: [words("town"), words("store"), words("owner"), words("buyer"), figures("sales")],
+    rows: by_town(rows),
+    notes: ["Stores sold: {sold.size}. {explain(finding.outcome)}"]
+      + review_notes(study, finding.review, buyers),
+    needs_attention: not finding.review.passes,
+  }
+}
+
+table explain(outcome: Outcome) -> Str {
+  :fewest     => "No remedy with these buyers sells fewer."
+  :enough     => "Each is needed, but a higher --effort might find a shorter list."
+  :impossible => "No sales to these buyers clear every area."
+  :gave_up    => "No full remedy was found, but a higher --effort or another buyer might give one."
 }
 
 fn review_notes(study: Study, review: Review, buyers: [OwnerId]) -> List<Text> {
