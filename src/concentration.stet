@@ -15,7 +15,7 @@ pub type Stage = before | after
 // A store in a market, with its ultimate owner on either side of the deal.
 pub data Outlet { store: StoreId, sales: Sales, owner_before: OwnerId, owner_after: OwnerId }
 
-pub fn Outlet.owner(self, stage: Stage) -> OwnerId {
+fn Outlet.owner(self, stage: Stage) -> OwnerId {
   match stage {
     :before => @owner_before
     :after => @owner_after
@@ -33,7 +33,10 @@ pub data Measures { overlap: Overlap?, hhi_before: Int, hhi_after: Int, hhi_chan
 pub spec fn total_of(outlets: [Outlet]) -> Int { outlets.sum(outlet => outlet.sales.units) }
 
 pub spec fn held_by(outlets: [Outlet], stage: Stage, owner: OwnerId) -> Int {
-  outlets.sum(outlet => if outlet.owner(stage) == owner { outlet.sales.units } else { 0 })
+  outlets.sum(outlet => {
+    holder = if stage is :before { outlet.owner_before } else { outlet.owner_after }
+    if holder == owner { outlet.sales.units } else { 0 }
+  })
 }
 
 pub spec fn has_overlap(outlets: [Outlet], owner: OwnerId) -> Bool {

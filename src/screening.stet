@@ -62,6 +62,7 @@ pub fn outlets_around(region: Region, deal: Deal, center: StoreId, limit: Minute
 pub fn assess(region: Region, deal: Deal, rules: Rules, center: StoreId) -> Area {
   claim result.center == center
   claim result.outlets == outlets_around(region, deal, center, rules.travel_limit)
+  claim result.verdict == rules.thresholds.judge(result.outlets)
   claim result.is_flagged() == breaks_any(result.outlets, rules.thresholds)
 
   outlets = outlets_around(region, deal, center, rules.travel_limit)
@@ -82,6 +83,7 @@ pub fn screen(region: Region, deal: Deal, rules: Rules) -> List<Area> {
 
   claim every area in result {
     area.outlets == outlets_around(region, deal, area.center, rules.travel_limit)
+      and area.verdict == rules.thresholds.judge(area.outlets)
       and area.is_flagged() == breaks_any(area.outlets, rules.thresholds)
   }
 

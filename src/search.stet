@@ -37,6 +37,10 @@ pub fn find_remedy(
 ) -> Finding {
   require merger.buyers.is_empty()
   claim if succeeds {
+    result.review.deal.first == merger.first and result.review.deal.second == merger.second
+  }
+
+  claim if succeeds {
     (result.outcome is :fewest | :enough) == clears_every_market(region, result.review.deal, rules)
   }
 
