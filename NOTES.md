@@ -24,3 +24,23 @@ SPEC.md is a brief, so these were decided here. Each can change which areas are 
    existing stores included.
 6. Sales that the search offers as a remedy pass that same check. It says "fewest" or "impossible"
    only when that's so.
+
+## Other rules
+- Names of stores and owners match whatever their case or outer spaces.
+- Naming a subsidiary, as a merging chain or as a buyer, means its ultimate owner and all of that
+  owner's stores. Tables show ultimate owners, as they were before the deal.
+- A store with no sales gets a market, but makes neither a rival nor an overlap. A market with no
+  sales has an HHI of 0.
+- Sales have at most two decimal places, and add up to at most 10^15, which keeps the arithmetic
+  exact.
+- Travel times are rounded up to hundredths of a minute. Two different times for one direction are
+  refused, and a store's time to itself is ignored.
+- Each of `hhi_before`, `hhi_after` and `change` is rounded up separately, so they can be a point
+  apart from adding up.
+- If a deal makes several overlaps in a market, the table shows the one with the largest share.
+- In a buyer's market, every overlap is judged, including one between the merging owners.
+- Only a merging owner's store can be sold, once, and only to an owner outside the merger.
+- The search counts stores, and not their sales. It may sell either side's stores, and any number
+  to one buyer. Among equally short lists, its choice means nothing.
+- A merging owner's or a buyer's store with no travel times at all is named below the table. It
+  doesn't change the exit code.

@@ -1,0 +1,29 @@
+// The library example from README.md. Keep the two alike.
+import ./deal { Deal }
+import ./owners { Company, Owners }
+import ./region { Region }
+import ./remedy { review }
+import ./screening { Rules, screen }
+import ./search { find_remedy }
+import ./thresholds { Bands, Thresholds }
+
+test "the README's example" {
+  var region = Region(Owners(["Acorn", "Birch", "Cedar"].map(name => Company { name })))
+  region.add_store("A1", "Ashby", "Acorn", 30)
+  region.add_store("B1", "Ashby", "Birch", 20)
+  region.add_travel_time(region.find("A1"), region.find("B1"), 4)
+  rules = Rules {
+    travel_limit: 10,
+    thresholds: Thresholds { max_share: 35, min_rivals: 2, max_hhi: 1800, max_hhi_change: 100 },
+    bands: Bands { small: 100, moderate: 250 },
+  }
+
+  var deal = Deal.merger(region, "Acorn", "Birch")
+  expect screen(region, deal, rules).count(area => area.is_flagged()) == 2
+
+  cedar = region.owners.find("Cedar")
+  expect find_remedy(region, deal, rules, [cedar]).outcome == :fewest
+
+  deal.sell(region, region.find("B1"), cedar)
+  expect review(region, deal, rules).passes
+}
