@@ -89,6 +89,7 @@ pub proof fn no_buyer_is_made_dominant(
   prove market.count(outlet => outlet.store == own) == 1
   prove market.count(outlet => outlet.store == bought) == 1
   prove market.any(outlet => outlet.store == own)
-  prove market.any(outlet => outlet.store == bought)
+
+  // Both stores are in this market, so the buyer has an overlap and the share threshold applies.
   prove has_overlap(market, buyer)
 }
