@@ -31,6 +31,12 @@ pub DealError is Shown {
 
 // Naming a chain that has a parent brings in all of that parent's stores.
 pub fn Deal.merger(region: Region, first: Str, second: Str) -> Deal {
+  spec owners = (region.owners.owner_of(first), region.owners.owner_of(second))
+  claim succeeds == (owners is (some(a), some(b)) and a != b)
+  claim if succeeds {
+    result.first == owners.0 and result.second == owners.1 and result.buyers.is_empty()
+  }
+
   deal = Deal { first: region.owners.find(first), second: region.owners.find(second) }
   if deal.first == deal.second { fail DealError.already_one_owner(first, second) }
   deal

@@ -1,6 +1,6 @@
 // The stores, the travel times between them, and the market around each one.
 import unicode
-import ./owners { OwnerId, Owners }
+import ./owners { OwnerId, Owners, is_same_name }
 
 pub type Money = Decimal(2)
 
@@ -24,6 +24,17 @@ pub type Region {
   by_key: Map<Text, StoreId> = Map(),
   total_sales: Sales = 0,
 }
+  // Each store has one name that leads to it, so a store can't be added again under that name.
+  claim @by_key.size == @stores.size
+  claim every _, store in @by_key { Int(store) < @stores.size }
+  claim every a, first in @by_key {
+    every b, second in @by_key { a == b or first != second }
+  }
+
+  // The limit on the total applies to the sales of all the stores, each counted once.
+  claim @total_sales.units == @stores.sum(store => store.sales.units)
+
+pub spec fn Region.store_named(self, name: Str) -> StoreId? { @by_key.get(unicode.name_key(name)) }
 
 pub type RegionError =
   | blank_name
@@ -44,9 +55,38 @@ pub RegionError is Shown {
   }
 }
 
-pub fn Region.new(take owners: Owners) -> Region { Region { owners } }
+pub fn Region.new(take owners: Owners) -> Region {
+  claim identical(result.owners, old owners) and result.stores.is_empty()
+
+  Region { owners }
+}
 
 pub fn Region.add_store(edit self, name: Str, town: Str, owner: Str, sales: Sales) {
+  claim succeeds
+    == (not unicode.name_key(name).is_empty()
+      and not unicode.trim(town).is_empty()
+      and (old self).store_named(name) is none
+      and @owners.owner_of(owner) is not none
+      and (old @stores).sum(store => store.sales.units) + sales.units <= max_total_sales.units)
+  claim if fails { identical(self, old self) }
+  claim identical(@owners, old @owners)
+
+  // One store is added, under its ultimate owner, and the others stay as they were.
+  claim if succeeds {
+    @stores.size == (old @stores).size + 1
+      and (old @stores).is_prefix_of(@stores)
+      and @store_named(name) is some(id)
+      and Int(id) == (old @stores).size
+      and @stores[id].name == unicode.trim(name)
+      and @stores[id].town == unicode.trim(town)
+      and @stores[id].owner == @owners.owner_of(owner)
+      and @stores[id].sales == sales
+  }
+
+  claim every other: Text {
+    is_same_name(other, name) or @store_named(other) == (old self).store_named(other)
+  }
+
   key = unicode.name_key(name)
   if key.is_empty() or unicode.trim(town).is_empty() { fail RegionError.blank_name }
   if @by_key.has(key) { fail RegionError.listed_twice(name) }
@@ -64,6 +104,8 @@ pub fn Region.add_store(edit self, name: Str, town: Str, owner: Str, sales: Sale
 }
 
 pub fn Region.find(self, name: Str) -> StoreId {
+  claim if @store_named(name) is some(store) { succeeds and result == store } else { fails }
+
   @by_key.get(unicode.name_key(name)) else fail RegionError.unknown_store(name)
 }
 

@@ -50,3 +50,12 @@ test "a store that's refused isn't added" {
   region.add_store("d", "Ashby", "Acorn", max_total_sales - 300)
   expect region.stores.size == 4
 }
+
+test "a store can't be added again under another spelling, town or owner" {
+  var region = Region(Owners([Company { name: "Acorn" }, Company { name: "Birch" }]))
+  region.add_store("\u{a0}Marché 1 ", "Ashby", "Acorn", 100)
+  again = each("Marché 1", "MARCHÉ 1\t", "marche\u{301} 1", "\u{2003}Marché 1")
+  expect region.add_store(again, "Brill", "Birch", 5) fails RegionError.listed_twice(again)
+  expect region.stores.map(store => store.name) == ["Marché 1"]
+  expect region.find(again) == StoreId(0)
+}
