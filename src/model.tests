@@ -26,8 +26,14 @@ pub table Buyer | owner: Str {
 pub type Small = Int where 0 <= it <= 6
 
 // The stores stand along one road, a minute for each step, and going up it takes one more if
-// `uphill`.
-pub data Shop { chain: Chain, sales: Small, place: Small, sold_to: Buyer? = none }
+// `uphill`. If bit n of `missing_rows` is set, no time is given from this shop to shop n.
+pub data Shop {
+  chain: Chain,
+  sales: Small,
+  place: Small,
+  sold_to: Buyer? = none,
+  missing_rows: u16 = 0,
+}
 
 // The model is slow, so larger studies are left to the scripts in test/.
 pub type Shops = List<Shop> where it.size <= 14
@@ -42,9 +48,14 @@ pub data World {
   change_hundreds: Small = 0,
 }
 
-fn World.minutes(self, from: Int, to: Int) -> Int {
+fn World.row(self, from: Int, to: Int) -> Int? {
+  if ((@shops[from].missing_rows >> to) & 1) == 1 { return none }
   steps = @shops[to].place - @shops[from].place
   steps.abs() + if @uphill and steps > 0 { 1 } else { 0 }
+}
+
+fn World.is_in_reach(self, from: Int, to: Int) -> Bool {
+  from == to or ((@row(from, to) else @row(to, from)) is some(minutes) and minutes <= @limit)
 }
 
 fn World.max_share(self) -> Int { 40 + 10 * @share_tenths }
@@ -65,7 +76,7 @@ pub fn World.build(self) -> (Region, Deal, Rules) {
 
   for from in 0..@shops.size {
     for to in 0..@shops.size {
-      region.add_travel_time(StoreId(from), StoreId(to), Minutes(@minutes(from, to)))
+      region.add_travel_time(StoreId(from), StoreId(to), Minutes(@row(from, to) else continue))
     }
   }
 
@@ -110,8 +121,8 @@ fn World.owner_after(self, shop: Int) -> Text {
   if @is_merging(shop) { "merged" } else { @shops[shop].chain.owner }
 }
 
-fn World.members(self, center: Int) -> List<Int> {
-  List.filled_by(@shops.size, shop => shop).filter(shop => @minutes(center, shop) <= @limit)
+pub fn World.members(self, center: Int) -> List<Int> {
+  List.filled_by(@shops.size, shop => shop).filter(shop => @is_in_reach(center, shop))
 }
 
 fn World.is_flagged(self, center: Int) -> Bool {

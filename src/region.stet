@@ -34,6 +34,25 @@ pub type Region {
   // The limit on the total applies to the sales of all the stores, each counted once.
   claim @total_sales.units == @stores.sum(store => store.sales.units)
 
+  // A trip that wasn't given has the time that was given for the way back, and no time that was
+  // given lacks a way back.
+  claim @trips.size == @stores.size
+  claim every from, trips in @trips {
+    every to, trip in trips {
+      Int(to) < @trips.size
+        and Int(to) != from
+        and @trips[Int(to)].get(StoreId(from)) is some(back)
+        and (trip.is_given or (back.is_given and back.minutes == trip.minutes))
+    }
+  }
+
+// The time that `add_travel_time` was given for this very direction.
+pub spec fn Region.given_time(self, from: StoreId, to: StoreId) -> Minutes? {
+  trips = try @trips.get(Int(from))
+  trip = try trips.get(to)
+  if trip.is_given { trip.minutes } else { none }
+}
+
 pub spec fn Region.store_named(self, name: Str) -> StoreId? { @by_key.get(unicode.name_key(name)) }
 
 pub type RegionError =
@@ -57,6 +76,9 @@ pub RegionError is Shown {
 
 pub fn Region.new(take owners: Owners) -> Region {
   claim identical(result.owners, old owners) and result.stores.is_empty()
+  claim every from: StoreId {
+    every to: StoreId { result.given_time(from, to) is none }
+  }
 
   Region { owners }
 }
@@ -87,6 +109,10 @@ pub fn Region.add_store(edit self, name: Str, town: Str, owner: Str, sales: Sale
     is_same_name(other, name) or @store_named(other) == (old self).store_named(other)
   }
 
+  claim every from: StoreId {
+    every to: StoreId { @given_time(from, to) == (old self).given_time(from, to) }
+  }
+
   key = unicode.name_key(name)
   if key.is_empty() or unicode.trim(town).is_empty() { fail RegionError.blank_name }
   if @by_key.has(key) { fail RegionError.listed_twice(name) }
@@ -111,6 +137,22 @@ pub fn Region.find(self, name: Str) -> StoreId {
 
 // The time holds for the way back too, unless that's given as well, before or after this call.
 pub fn Region.add_travel_time(edit self, from: StoreId, to: StoreId, minutes: Minutes) {
+  claim fails == ((old self).given_time(from, to) is some(earlier) and earlier != minutes)
+  claim if fails or from == to {
+    identical(self, old self)
+  } else {
+    @given_time(from, to) == minutes
+  }
+
+  // No other direction's time changes, not even that of the way back.
+  claim every a: StoreId {
+    every b: StoreId {
+      (a == from and b == to) or @given_time(a, b) == (old self).given_time(a, b)
+    }
+  }
+
+  claim identical(self, Region { ..old self, trips: @trips })
+
   if from == to { return }  // A full matrix has these, and a store is always in its own market.
   if @trips[Int(from)].get(to) is some(trip) and trip.is_given and trip.minutes != minutes {
     fail RegionError.conflicting_times(from.name, to.name)
@@ -121,10 +163,18 @@ pub fn Region.add_travel_time(edit self, from: StoreId, to: StoreId, minutes: Mi
 }
 
 pub fn Region.travel_time(self, from: StoreId, to: StoreId) -> Minutes? {
+  claim result == if from == to { 0 } else { @given_time(from, to) else @given_time(to, from) }
+
   if from == to { 0 } else { @trips[Int(from)].get(to)?.minutes }
 }
 
-pub fn Region.has_travel_times(self, store: StoreId) -> Bool { not @trips[Int(store)].is_empty() }
+pub fn Region.has_travel_times(self, store: StoreId) -> Bool {
+  claim result == any other: StoreId {
+    @given_time(store, other) is not none or @given_time(other, store) is not none
+  }
+
+  not @trips[Int(store)].is_empty()
+}
 
 pub fn Region.longest_travel_time(self) -> Minutes? {
   @trips.filter_map(trips => trips.map((_, trip) => trip.minutes).max()).max()

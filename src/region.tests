@@ -59,3 +59,17 @@ test "a store can't be added again under another spelling, town or owner" {
   expect region.stores.map(store => store.name) == ["Marché 1"]
   expect region.find(again) == StoreId(0)
 }
+
+test "a one-way time holds both ways, and a pair with no time is out of reach at any limit" {
+  var region = three_stores()
+  region.link("b", "a", 5)
+  expect ["a", "b", "c"].map(center => region.around(center, 1_000_000)) == ["a b", "b a", "c"]
+}
+
+test "a time that was only taken from the way back is no conflict, and a refused one is dropped" {
+  var region = three_stores()
+  region.link("a", "b", 5)
+  region.link("b", "a", 15)
+  expect region.link("b", "a", 5) fails :conflicting_times("b", "a")
+  expect region.around("a", 10) == "a b" and region.around("b", 10) == "b"
+}

@@ -6,6 +6,14 @@ test "screening agrees with the model" (world: World) {
     == world.screen()
 }
 
+test "the market around any store holds the model's stores" (world: World) {
+  (region, deal, rules) = world.build()
+  for center: StoreId, _ in region.stores {
+    outlets = assess(region, deal, rules, center).outlets
+    expect outlets.map(outlet => Int(outlet.store)).sorted() == world.members(Int(center))
+  }
+}
+
 test "neighbouring stores get markets of their own" {
   (region, deal, rules) = World {
     shops: [
