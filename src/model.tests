@@ -6,22 +6,40 @@ import ./region { Minutes, Region, Sales, StoreId }
 import ./screening { Rules }
 import ./thresholds { Bands, Share, Thresholds }
 
-// Acorn and Birch merge. Twig belongs to Birch, and Cone to Cedar.
-pub table Chain | owner: Str {
-  acorn         | "acorn"
-  birch         | "birch"
-  twig          | "birch"
-  cedar         | "cedar"
-  cone          | "cedar"
-  damson        | "damson"
+// Acorn and Birch merge.
+pub type Chain = acorn | birch | twig | oak | cedar | cone | damson | elder
+
+// A buyer stands for its ultimate owner, and the newcomer has no stores.
+pub table Buyer | chain: Chain? {
+  cone          | :cone
+  damson        | :damson
+  elder         | :elder
+  newcomer      | none
 }
 
-// Cone stands for its owner Cedar, and the newcomer has no stores.
-pub table Buyer | owner: Str {
-  cone          | "cedar"
-  damson        | "damson"
-  newcomer      | "newcomer"
+type Outsider = Chain where it is :cedar | :damson | :elder
+type Party = Chain where it is :acorn | :birch
+
+// Who owns whom. The longest line is Twig, Cone, Cedar and Elder, and no buyer can end up with a
+// merging owner.
+pub data Tree {
+  twig_parent: Chain? = :birch,  // If that's Twig itself, it has none.
+  cone_parent: Outsider? = :cedar,
+  oak_owns: Party? = none,
+  elder_owns_cedar: Bool = false,
 }
+
+fn Tree.parent(self, chain: Chain) -> Chain? {
+  match chain {
+    :acorn | :birch => if @oak_owns == chain { :oak } else { none }
+    :twig => if @twig_parent == :twig { none } else { @twig_parent }
+    :cone => @cone_parent
+    :cedar => if @elder_owns_cedar { :elder } else { none }
+    :oak | :damson | :elder => none
+  }
+}
+
+fn Tree.top(self, chain: Chain) -> Chain { @top(@parent(chain) else return chain) }
 
 pub type Small = Int where 0 <= it <= 6
 
@@ -40,6 +58,7 @@ pub type Shops = List<Shop> where it.size <= 14
 
 pub data World {
   shops: Shops,
+  tree: Tree = Tree {},
   uphill: Bool = false,
   limit: Small = 0,
   share_tenths: Small = 0,
@@ -65,7 +84,7 @@ fn World.max_hhi(self) -> Int { 3000 + 1000 * @hhi_thousands }
 pub fn World.build(self) -> (Region, Deal, Rules) {
   var companies = Chain.all.map(chain => Company {
     name: chain.name,
-    parent: if chain.owner == chain.name { none } else { chain.owner },
+    parent: @tree.parent(chain).map(parent => parent.name),
   })
 
   companies.push(Company { name: "newcomer" })
@@ -101,7 +120,16 @@ pub fn World.build(self) -> (Region, Deal, Rules) {
   (region, deal, rules)
 }
 
-pub fn World.is_merging(self, shop: Int) -> Bool { @shops[shop].chain is :acorn | :birch | :twig }
+pub fn World.is_merging(self, shop: Int) -> Bool {
+  top = @tree.top(@shops[shop].chain)
+  top == @tree.top(:acorn) or top == @tree.top(:birch)
+}
+
+pub fn World.owner_before(self, shop: Int) -> Str { @tree.top(@shops[shop].chain).name }
+
+pub fn World.owner_of(self, buyer: Buyer) -> Str {
+  @tree.top(buyer.chain else return buyer.name).name
+}
 
 fn World.buyer(self, shop: Int) -> Buyer? {
   if @is_merging(shop) { @shops[shop].sold_to } else { none }
@@ -113,12 +141,13 @@ pub fn World.without_sales(self) -> World {
 
 fn World.is_affected(self, center: Int) -> Bool {
   @is_merging(center)
-    or @members(center).any(shop => @buyer(shop)?.owner == @shops[center].chain.owner)
+    or @members(center)
+      .any(shop => @buyer(shop) is some(buyer) and @owner_of(buyer) == @owner_before(center))
 }
 
-fn World.owner_after(self, shop: Int) -> Text {
-  if @buyer(shop) is some(buyer) { return buyer.owner }
-  if @is_merging(shop) { "merged" } else { @shops[shop].chain.owner }
+fn World.owner_after(self, shop: Int) -> Str {
+  if @buyer(shop) is some(buyer) { return @owner_of(buyer) }
+  if @is_merging(shop) { "merged" } else { @owner_before(shop) }
 }
 
 pub fn World.members(self, center: Int) -> List<Int> {
@@ -136,11 +165,11 @@ fn World.is_flagged(self, center: Int) -> Bool {
     held = trading.filter(b => @owner_after(b) == @owner_after(a))
     for b in trading {
       product = @shops[a].sales * @shops[b].sales
-      if @shops[a].chain.owner == @shops[b].chain.owner { before += product }
+      if @owner_before(a) == @owner_before(b) { before += product }
       if held.has(b) { after += product }
     }
 
-    if held.any(b => @shops[b].chain.owner != @shops[a].chain.owner) {
+    if held.any(b => @owner_before(b) != @owner_before(a)) {
       if 100 * held.sum(b => Int(@shops[b].sales)) > @max_share() * total { return true }
       if competitors - 1 < @rivals_needed() { return true }
     }
@@ -165,7 +194,7 @@ pub fn World.with_sales_of(self, region: Region, deal: Deal) -> World {
   var world = @without_sales()
   for store, buyer in deal.buyers {
     world.shops[Int(store)].sold_to = Buyer.all.first_where(
-      known => known.owner == region.owners.name(buyer)
+      known => @owner_of(known) == region.owners.name(buyer)
     ) else panic("that's not a buyer")
   }
 

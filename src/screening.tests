@@ -1,4 +1,4 @@
-import ./model { Shop, World }
+import ./model { Shop, Tree, World }
 
 test "screening agrees with the model" (world: World) {
   (region, deal, rules) = world.build()
@@ -6,11 +6,14 @@ test "screening agrees with the model" (world: World) {
     == world.screen()
 }
 
-test "the market around any store holds the model's stores" (world: World) {
+test "the market around any store holds the model's stores and owners" (world: World) {
   (region, deal, rules) = world.build()
   for center: StoreId, _ in region.stores {
     outlets = assess(region, deal, rules, center).outlets
     expect outlets.map(outlet => Int(outlet.store)).sorted() == world.members(Int(center))
+    expect outlets.all(
+      outlet => region.owners.name(outlet.owner_before) == world.owner_before(Int(outlet.store))
+    )
   }
 }
 
@@ -31,6 +34,25 @@ test "neighbouring stores get markets of their own" {
     == [(0, 2, Band.large), (1, 4, :large), (4, 1, :no_rise)]
   expect areas.map(area => area.verdict.measures.hhi_after) == [10_000, 5000, 10_000]
   expect areas.map(area => area.is_flagged()) == [true, true, false]
+}
+
+test "the stores of a merging chain's parent and of its subsidiaries are one competitor" {
+  (region, deal, rules) = World {
+    shops: [
+      Shop { chain: :oak, sales: 1, place: 0 },
+      Shop { chain: :twig, sales: 1, place: 0 },
+      Shop { chain: :birch, sales: 2, place: 0 },
+      Shop { chain: :cone, sales: 3, place: 0 },
+      Shop { chain: :elder, sales: 3, place: 0 },
+    ],
+    tree: Tree { twig_parent: :acorn, oak_owns: :acorn, elder_owns_cedar: true },
+  }.build()
+
+  areas = screen(region, deal, rules)
+  expect areas.map(area => Int(area.center)) == [0, 1, 2]
+  measures = areas[0].verdict.measures
+  expect measures.overlap?.share == 40 and measures.overlap?.rivals == 1
+  expect (measures.hhi_before, measures.hhi_after) == (4400, 5200)
 }
 
 test "chains that have one owner can't merge" {

@@ -60,7 +60,8 @@ test "the sales go to the given buyers, flag nothing new, and are all needed" (
   flagged = after.screen().filter(area => area.1)
   expect flagged.all(area => world.without_sales().screen().has(area))
   for at, shop in after.shops {
-    expect buyers.has(shop.sold_to else continue)
+    taker = shop.sold_to else continue
+    expect buyers.any(buyer => world.owner_of(buyer) == world.owner_of(taker))
     var fewer = copy after
     fewer.shops[at].sold_to = none
     expect fewer.screen().any(area => area.1 and not flagged.has(area))
