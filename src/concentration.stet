@@ -100,6 +100,8 @@ pub fn measure(outlets: [Outlet]) -> Measures {
     is_rounded_up(result.hhi_before, 10_000 * squares_before, whole * whole)
       and is_rounded_up(result.hhi_after, 10_000 * squares_after, whole * whole)
       and is_rounded_up(result.hhi_change, 10_000 * (squares_after - squares_before), whole * whole)
+  } else {
+    result.hhi_before == 0 and result.hhi_after == 0 and result.hhi_change == 0
   }
 
   claim if result.overlap is some(overlap) {

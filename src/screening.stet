@@ -3,7 +3,7 @@ import ./concentration { Outlet }
 import ./deal { Deal }
 import ./owners { OwnerId }
 import ./region { Minutes, Region, StoreId }
-import ./thresholds { Band, Bands, Thresholds, Verdict, breaks_any }
+import ./thresholds { Band, Bands, Thresholds, Verdict, breaks_any, exact_band }
 
 pub data Rules { travel_limit: Minutes, thresholds: Thresholds, bands: Bands }
 
@@ -64,6 +64,7 @@ pub fn assess(region: Region, deal: Deal, rules: Rules, center: StoreId) -> Area
   claim result.outlets == outlets_around(region, deal, center, rules.travel_limit)
   claim result.verdict == rules.thresholds.judge(result.outlets)
   claim result.is_flagged() == breaks_any(result.outlets, rules.thresholds)
+  claim result.band == exact_band(result.outlets, rules.bands)
 
   outlets = outlets_around(region, deal, center, rules.travel_limit)
   verdict = rules.thresholds.judge(outlets)
@@ -85,6 +86,7 @@ pub fn screen(region: Region, deal: Deal, rules: Rules) -> List<Area> {
     area.outlets == outlets_around(region, deal, area.center, rules.travel_limit)
       and area.verdict == rules.thresholds.judge(area.outlets)
       and area.is_flagged() == breaks_any(area.outlets, rules.thresholds)
+      and area.band == exact_band(area.outlets, rules.bands)
   }
 
   var areas = List<Area>()

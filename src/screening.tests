@@ -1,4 +1,5 @@
 import ./model { Shop, Tree, World }
+import ./region { Sales }
 
 test "screening agrees with the model" (world: World) {
   (region, deal, rules) = world.build()
@@ -53,6 +54,28 @@ test "the stores of a merging chain's parent and of its subsidiaries are one com
   measures = areas[0].verdict.measures
   expect measures.overlap?.share == 40 and measures.overlap?.rivals == 1
   expect (measures.hhi_before, measures.hhi_after) == (4400, 5200)
+}
+
+test "an area is banded by its rise, and a rise just past an edge is in the next band" {
+  (second, band) = each<(Sales, Band)>(
+    (0, :no_rise),
+    (0.01, :small),
+    (50, :small),
+    (50.01, :moderate),
+    (125, :moderate),
+    (125.01, :large),
+  )
+
+  // Acorn has 10% of the market, so each 1% of Birch's adds 20 points.
+  var (region, deal, rules) = World { shops: [] }.build()
+  region.add_store("a", "town", "acorn", 100)
+  region.add_store("b", "town", "birch", second)
+  region.add_store("c", "town", "cedar", 900 - second)
+  for other in ["b", "c"] {
+    region.add_travel_time(region.find("a"), region.find(other), 0)
+  }
+
+  expect screen(region, deal, rules)[0].band == band
 }
 
 test "chains that have one owner can't merge" {

@@ -22,6 +22,17 @@ pub data Bands is Json { small: Points, moderate: Points }
 
 pub type Band = no_rise | small | moderate | large
 
+// The band of a market's unrounded rise.
+pub spec fn exact_band(outlets: [Outlet], bands: Bands) -> Band {
+  monopoly = total_of(outlets) * total_of(outlets)
+  rise = 10_000
+    * (squares_of(sales_by_owner(outlets, :after)) - squares_of(sales_by_owner(outlets, :before)))
+  if monopoly == 0 { return :no_rise }
+  if rise > bands.moderate * monopoly { return :large }
+  if rise > bands.small * monopoly { return :moderate }
+  if rise > 0 { :small } else { :no_rise }
+}
+
 pub fn Bands.band(self, hhi_change: Int) -> Band {
   if hhi_change <= 0 { return :no_rise }
   if hhi_change <= @small { :small } else if hhi_change <= @moderate { :moderate } else { :large }
