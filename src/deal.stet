@@ -62,7 +62,11 @@ pub fn Deal.sell(edit self, region: Region, store: StoreId, buyer: OwnerId) {
 
 pub fn Deal.cancel_sale(edit self, store: StoreId) { _ = @buyers.swap_remove(store) }
 
-pub fn Deal.without_sales(self) -> Deal { Deal { first: @first, second: @second } }
+pub fn Deal.without_sales(self) -> Deal {
+  claim result.first == @first and result.second == @second and result.buyers.is_empty()
+
+  Deal { first: @first, second: @second }
+}
 
 pub fn Deal.owner_after(self, region: Region, store: StoreId) -> OwnerId {
   @buyers.get(store) else if @is_party(store.owner) { @first } else { store.owner }

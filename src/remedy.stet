@@ -3,7 +3,7 @@ import ./concentration { has_overlap, held_by, total_of }
 import ./deal { Deal }
 import ./region { Region, StoreId }
 import ./screening { Area, Rules, affects, assess, is_within, outlets_around, screen }
-import ./thresholds { breaks_any }
+import ./thresholds { breaks_any, exact_band }
 
 pub type Effect = stays_clear | cleared | still_flagged | newly_flagged
 
@@ -16,6 +16,8 @@ pub type Review {
   pub readonly rechecks: List<Recheck>,
   pub readonly passes: Bool,
 }
+  // The verdict never contradicts the areas that are listed with it.
+  claim @passes == every recheck in @rechecks { recheck.effect is :stays_clear | :cleared }
 
 table effect(was_flagged: Bool, is_flagged: Bool) -> Effect {
   false | false => :stays_clear
@@ -32,9 +34,43 @@ pub spec fn clears_every_market(region: Region, deal: Deal, rules: Rules) -> Boo
   }
 }
 
+pub spec fn is_flagged_by(region: Region, deal: Deal, rules: Rules, center: StoreId) -> Bool {
+  affects(region, deal, center, rules.travel_limit)
+    and breaks_any(outlets_around(region, deal, center, rules.travel_limit), rules.thresholds)
+}
+
 pub fn review(region: Region, deal: Deal, rules: Rules) -> Review {
   claim identical(result.deal, deal)
   claim result.passes == clears_every_market(region, deal, rules)
+
+  // Each affected market is listed once, and no other is.
+  claim every center: StoreId {
+    result.rechecks.count(recheck => recheck.area.center == center)
+      == if Int(center) < region.stores.size and affects(region, deal, center, rules.travel_limit) {
+        1
+      } else {
+        0
+      }
+  }
+
+  // Its figures are those after the sales.
+  claim every recheck in result.rechecks {
+    area = recheck.area
+    area.outlets == outlets_around(region, deal, area.center, rules.travel_limit)
+      and area.verdict == rules.thresholds.judge(area.outlets)
+      and area.band == exact_band(area.outlets, rules.bands)
+  }
+
+  // Its effect says whether it's flagged now, and whether it was under the merger alone.
+  claim every recheck in result.rechecks {
+    (recheck.effect is :still_flagged | :newly_flagged)
+      == breaks_any(recheck.area.outlets, rules.thresholds)
+  }
+
+  claim every recheck in result.rechecks {
+    (recheck.effect is :still_flagged | :cleared)
+      == is_flagged_by(region, deal.without_sales(), rules, recheck.area.center)
+  }
 
   merger = deal.without_sales()
   areas = screen(region, deal, rules)
