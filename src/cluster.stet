@@ -44,6 +44,8 @@ pub type Trial {
 }
 
 pub fn Trial.new(region: Region, cluster: Cluster, rules: Rules, take deal: Deal) -> Trial {
+  claim identical(result.deal, old deal)
+
   var trial = Trial { region, cluster, rules, deal }
   for center, _ in cluster.stores_in { trial.judge_again(center) }
   trial
@@ -56,12 +58,21 @@ pub fn Trial.unsold_in(self, center: StoreId) -> List<StoreId> {
 
 // Sells a merging store to `buyer`, or keeps it if that's none.
 pub fn Trial.assign(edit self, store: StoreId, buyer: OwnerId?) {
+  claim is_reassigned(old @deal, @deal, store, buyer)
+
   reassign(edit @deal, @region, store, buyer)
   for center in @cluster.markets_of[store] { @judge_again(center) }
 }
 
 // Does as `assign` does, unless that would flag an area that's clear. Returns whether it did.
 pub fn Trial.assign_if_harmless(edit self, store: StoreId, buyer: OwnerId?) -> Bool {
+  claim is_reassigned(
+    old @deal,
+    @deal,
+    store,
+    if result { buyer } else { (old @deal).buyers.get(store) },
+  )
+
   former = copy @deal.buyers.get(store)
   reassign(edit @deal, @region, store, buyer)
   markets = @cluster.markets_of[store]
@@ -81,6 +92,7 @@ pub fn Trial.assign_if_harmless(edit self, store: StoreId, buyer: OwnerId?) -> B
 // was.
 pub fn Trial.preview(edit self, center: StoreId, store: StoreId, buyer: OwnerId) -> Area {
   require not @deal.buyers.has(store)
+  claim is_reassigned(old @deal, @deal, store, none)
 
   reassign(edit @deal, @region, store, buyer)
   area = assess(@region, @deal, @rules, center)
@@ -97,7 +109,17 @@ fn Trial.judge_again(edit self, center: StoreId) {
   if @is_flagged(center) { _ = @flagged.add(center) } else { _ = @flagged.swap_remove(center) }
 }
 
+// Whether `store` now goes to `buyer`, or is kept if that's none, and no other sale has changed.
+pub spec fn is_reassigned(before: Deal, after: Deal, store: StoreId, buyer: OwnerId?) -> Bool {
+  every other: StoreId {
+    after.buyers.get(other) == if other == store { buyer } else { before.buyers.get(other) }
+  }
+}
+
 pub fn reassign(edit deal: Deal, region: Region, store: StoreId, buyer: OwnerId?) {
+  claim is_reassigned(old deal, deal, store, buyer)
+  claim if (old deal).sells_only_its_own(region) { deal.sells_only_its_own(region) }
+
   deal.cancel_sale(store)
   if buyer is some(outsider) {
     deal.sell(region, store, outsider) catch e { panic("the search only tries valid sales: {e}") }

@@ -44,6 +44,16 @@ pub fn Deal.merger(region: Region, first: Str, second: Str) -> Deal {
 
 pub fn Deal.is_party(self, owner: OwnerId) -> Bool { owner == @first or owner == @second }
 
+pub spec fn Deal.sells_only_its_own(self, region: Region) -> Bool {
+  every store, _ in @buyers {
+    Int(store) < region.stores.size and @is_party(region.stores[store].owner)
+  }
+}
+
+pub spec fn Deal.sells_only_to(self, buyers: [OwnerId]) -> Bool {
+  every _, buyer in @buyers { buyers.has(buyer) }
+}
+
 pub fn Deal.sell(edit self, region: Region, store: StoreId, buyer: OwnerId) {
   claim succeeds
     == (@is_party(region.stores[store].owner)

@@ -7,6 +7,9 @@ import ./screening { Area }
 // Returns the draft that leaves the fewest areas flagged, and of those the one with the fewest
 // sales. It never flags an area that's clear in `start`.
 pub fn best_draft(start: Trial, buyers: [OwnerId]) -> Trial {
+  proved require start.deal.sells_only_to(buyers)
+  claim result.deal.sells_only_to(buyers)
+
   var best = start
   for center in start.flagged { clear_area(edit best, center, buyers) }
   drop_needless_sales(edit best)
@@ -29,6 +32,9 @@ pub fn best_draft(start: Trial, buyers: [OwnerId]) -> Trial {
 
 // Sells stores in one area until it's clear, and takes those sales back if it never is.
 fn clear_area(edit trial: Trial, center: StoreId, buyers: [OwnerId]) {
+  proved require trial.deal.sells_only_to(buyers)
+  claim trial.deal.sells_only_to(buyers)
+
   var sold = List<StoreId>()
   while trial.flagged.has(center) {
     store = sell_one(edit trial, center, buyers) else {
@@ -42,10 +48,19 @@ fn clear_area(edit trial: Trial, center: StoreId, buyers: [OwnerId]) {
 
 // Makes the most promising sale in an area that flags no other area, and returns the store.
 fn sell_one(edit trial: Trial, center: StoreId, buyers: [OwnerId]) -> StoreId? {
+  proved require trial.deal.sells_only_to(buyers)
+  claim trial.deal.sells_only_to(buyers)
+
   var options = List<((Int, Int, Int), StoreId, OwnerId)>()
   for store in trial.unsold_in(center) {
+    invariant trial.deal.sells_only_to(buyers)
+    invariant every option in options { buyers.has(option.2) }
+
     reach = trial.cluster.markets_of[store].count(market => trial.flagged.has(market))
     for buyer in buyers {
+      invariant trial.deal.sells_only_to(buyers)
+      invariant every option in options { buyers.has(option.2) }
+
       area = trial.preview(center, store, buyer)
       options.push(
         ((sales_to_go(trial, area), -reach, area.verdict.measures.hhi_change), store, buyer)
@@ -54,6 +69,9 @@ fn sell_one(edit trial: Trial, center: StoreId, buyers: [OwnerId]) -> StoreId? {
   }
 
   for (_, store, buyer) in options.sorted() {
+    invariant trial.deal.sells_only_to(buyers)
+
+    prove buyers.has(buyer)
     if trial.assign_if_harmless(store, buyer) { return store }
   }
 
@@ -69,6 +87,10 @@ fn sales_to_go(trial: Trial, area: Area) -> Int {
 }
 
 fn sell_everything(start: Trial, seller: OwnerId, buyer: OwnerId) -> Trial {
+  claim every store, taker in result.deal.buyers {
+    taker == buyer or start.deal.buyers.get(store) == taker
+  }
+
   var deal = start.deal
   for store, _ in start.cluster.markets_of {
     if start.region.stores[store].owner == seller {
@@ -81,6 +103,8 @@ fn sell_everything(start: Trial, seller: OwnerId, buyer: OwnerId) -> Trial {
 
 // Small stores are taken back first, since large ones do more to clear an area.
 pub fn drop_needless_sales(edit trial: Trial) {
+  claim every store, buyer in trial.deal.buyers { (old trial).deal.buyers.get(store) == buyer }
+
   loop {
     sold = trial.deal.buyers.keys().sorted_by(store => trial.region.stores[store].sales)
     for store in sold { _ = trial.assign_if_harmless(store, none) }

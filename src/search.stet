@@ -44,6 +44,21 @@ pub fn find_remedy(
     (result.outcome is :fewest | :enough) == clears_every_market(region, result.review.deal, rules)
   }
 
+  // The review is the one that these sales would get by themselves, and the outcome agrees with it.
+  claim if succeeds {
+    identical(result.review, remedy.review(region, result.review.deal, rules))
+  }
+
+  claim if succeeds {
+    (result.outcome is :fewest | :enough) == result.review.passes
+  }
+
+  // Only the merging owners' stores are sold, and only to the given buyers.
+  claim if succeeds { result.review.deal.sells_only_its_own(region) }
+  claim if succeeds { result.review.deal.sells_only_to(buyers) }
+
+  claim succeeds == every buyer in buyers { not merger.is_party(buyer) }
+
   for buyer in buyers {
     if merger.is_party(buyer) { fail DealError.buyer_is_merging(region.owners.name(buyer)) }
   }
@@ -51,6 +66,8 @@ pub fn find_remedy(
   outsiders = Set.of(buyers).keys()
   var deal = merger, is_all_clear = true, is_all_searched = true, is_hopeless = false
   for cluster in clusters(region, merger, rules, outsiders) {
+    invariant deal.sells_only_its_own(region) and deal.sells_only_to(buyers)
+
     start = Trial(region, cluster, rules, copy merger)
     if start.flagged.is_empty() { continue }
     draft = best_draft(start, outsiders)
@@ -59,6 +76,8 @@ pub fn find_remedy(
     if smallest.best is none and smallest.is_complete { is_hopeless = true }
     if not smallest.is_complete { is_all_searched = false }
     for store, buyer in (smallest.best else draft.deal).buyers {
+      invariant deal.sells_only_its_own(region) and deal.sells_only_to(buyers)
+
       reassign(edit deal, region, store, buyer)
     }
   }

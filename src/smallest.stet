@@ -20,9 +20,13 @@ type Search {
   is_complete: Bool = true,
   ruled_out: Set<StoreId> = Set(),
 }
+  claim if @best is some(best) { best.sells_only_to(@buyers) }
 
 // Tries at most `effort` sales, in search of something better than `draft`.
 pub fn find_smallest(take start: Trial, draft: Trial, buyers: [OwnerId], effort: Size) -> Smallest {
+  proved require start.deal.sells_only_to(buyers), draft.deal.sells_only_to(buyers)
+  claim if result.best is some(best) { best.sells_only_to(buyers) }
+
   var search = Search {
     buyers,
     stuck: draft.flagged,
@@ -36,6 +40,9 @@ pub fn find_smallest(take start: Trial, draft: Trial, buyers: [OwnerId], effort:
 
 // Leaves the trial as it found it, unless the tries run out.
 fn Search.explore(edit self, edit trial: Trial) {
+  proved require trial.deal.sells_only_to(@buyers)
+  claim @buyers == old @buyers and trial.deal.sells_only_to(@buyers)
+
   // Areas with the fewest choices come first. Ahead of them go those that the draft couldn't clear,
   // since they're the likeliest to show quickly that nothing works.
   var areas = trial.flagged.map(center => {
