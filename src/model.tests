@@ -1,5 +1,6 @@
 // Small generated worlds, and a slow, obvious model of the rules in SPEC.md and NOTES.md. The model
 // works on the world's own numbers, and calls none of the library.
+import random
 import ./deal { Deal }
 import ./owners { Company, Owners }
 import ./region { Minutes, Region, Sales, StoreId }
@@ -40,6 +41,10 @@ fn Tree.parent(self, chain: Chain) -> Chain? {
 }
 
 fn Tree.top(self, chain: Chain) -> Chain { @top(@parent(chain) else return chain) }
+
+fn Tree.is_merging(self, chain: Chain) -> Bool {
+  @top(chain) == @top(:acorn) or @top(chain) == @top(:birch)
+}
 
 pub type Small = Int where 0 <= it <= 6
 
@@ -120,10 +125,7 @@ pub fn World.build(self) -> (Region, Deal, Rules) {
   (region, deal, rules)
 }
 
-pub fn World.is_merging(self, shop: Int) -> Bool {
-  top = @tree.top(@shops[shop].chain)
-  top == @tree.top(:acorn) or top == @tree.top(:birch)
-}
+pub fn World.is_merging(self, shop: Int) -> Bool { @tree.is_merging(@shops[shop].chain) }
 
 pub fn World.owner_before(self, shop: Int) -> Str { @tree.top(@shops[shop].chain).name }
 
@@ -187,7 +189,13 @@ pub fn World.screen(self) -> List<(Int, Bool)> {
     .map(shop => (shop, @is_flagged(shop)))
 }
 
-pub fn World.passes(self) -> Bool { @screen().all(((_, is_flagged)) => not is_flagged) }
+pub fn World.passes(self) -> Bool {
+  for shop in 0..@shops.size {
+    if @is_affected(shop) and @is_flagged(shop) { return false }
+  }
+
+  true
+}
 
 // Returns this world with the sales of one of the library's deals in place of its own.
 pub fn World.with_sales_of(self, region: Region, deal: Deal) -> World {
@@ -201,21 +209,70 @@ pub fn World.with_sales_of(self, region: Region, deal: Deal) -> World {
   world
 }
 
-// Tries every way to keep or sell the stores from `first` on, and returns the fewest sales that
-// pass.
-pub fn World.fewest_sales(self, buyers: [Buyer], first: Int = 0) -> Int? {
-  if first == @shops.size {
-    return if @passes() { @shops.count(shop => shop.sold_to is not none) } else { none }
-  }
+// Tries every set of sales, from the smallest up, and returns the size of the first that passes.
+pub fn World.fewest_sales(self, buyers: [Buyer]) -> Int? {
+  List.filled_by(@shops.size + 1, sales => sales).first_where(sales => @can_pass(buyers, sales, 0))
+}
 
-  var counts: List<Int?> = [@fewest_sales(buyers, first + 1)]
-  if @is_merging(first) {
+// Whether it passes with exactly `sales` more sales, of shops from `first` on.
+fn World.can_pass(self, buyers: [Buyer], sales: Int, first: Int) -> Bool {
+  if sales == 0 { return @passes() }
+  for shop in first..@shops.size {
+    if not @is_merging(shop) { continue }
     for buyer in buyers {
       var next = copy self
-      next.shops[first].sold_to = buyer
-      counts.push(next.fewest_sales(buyers, first + 1))
+      next.shops[shop].sold_to = buyer
+      if next.can_pass(buyers, sales - 1, shop + 1) { return true }
     }
   }
 
-  counts.filter_map(count => count).min()
+  false
+}
+
+// The most merging stores for which every set of sales can be tried, by the number of buyers.
+const most_to_sell = [9, 9, 7, 6, 6]
+
+// Returns a world that's likely to need a remedy, and from none to four buyers. Its size, owners,
+// order of stores and missing times all vary.
+pub fn search_case(seed: u32) -> (World, List<Buyer>) {
+  var rng = random.new(seed)
+  var buyers = Buyer.all.filter(buyer => rng.below(8) < if buyer is :newcomer { 2 } else { 5 })
+  rng.shuffle(edit buyers)
+  var world = World {
+    shops: [],
+    tree: Tree {
+      twig_parent: rng.choice(Chain.all),
+      cone_parent: if rng.below(4) == 0 { :damson } else { :cedar },
+      oak_owns: if rng.below(4) == 0 { :acorn } else { none },
+      elder_owns_cedar: rng.below(4) == 0,
+    },
+    uphill: rng.below(2) == 0,
+    limit: Small(rng.below(3)),
+    share_tenths: Small(rng.below(3)),
+    min_rivals: Small(rng.below(7)),
+    hhi_thousands: Small(rng.below(7)),
+    change_hundreds: Small(rng.below(7)),
+  }
+
+  var merging_left = most_to_sell[buyers.size] - rng.below(2), others_left = 1 + rng.below(5)
+  road = 2 + rng.below(6)
+  has_gaps = rng.below(2) == 0
+  while merging_left + others_left > 0 {
+    chain = Chain.all[rng.below(Chain.all.size)]
+    edit left = if world.tree.is_merging(chain) { merging_left } else { others_left }
+    if left == 0 { continue }
+    left -= 1
+
+    missing_rows = if has_gaps { u16(rng.below(1 << 16)) } else { 0 }
+    shop = Shop {
+      chain,
+      sales: Small(min(rng.below(9), 6)),
+      place: Small(rng.below(road)),
+      missing_rows,
+    }
+
+    world.shops.insert(rng.below(world.shops.size + 1), shop)
+  }
+
+  (world, buyers)
 }

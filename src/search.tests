@@ -1,5 +1,5 @@
 import random
-import ./model { Buyer, Chain, Shop, Small, World }
+import ./model { Buyer, Chain, Shop, Small, World, search_case }
 
 // Returns the finding, and the world with the sales that were found.
 fn search(world: World, buyers: [Buyer], effort: Size) -> (Finding, World) {
@@ -29,15 +29,12 @@ fn crowded_world(seed: u32) -> World {
   }
 }
 
-test "fewest and impossible are said only when trying every set of sales agrees" (
-  seed: u32,
-  first: Buyer,
-  second: Buyer,
-) {
-  world = crowded_world(seed)
-  buyers = Set.of([first, second]).keys()
+// Compares the search, at several efforts, with trying every set of sales. Returns the outcomes,
+// with the number of sales for each.
+fn check_outcomes(world: World, buyers: [Buyer]) -> List<(Outcome, Int)> {
   fewest = world.fewest_sales(buyers)
-  for effort in [0, 3, 1_000_000] {
+  var outcomes = List<(Outcome, Int)>()
+  for effort in [0, 3, 12, 1_000_000] {
     (finding, after) = search(world, buyers, effort)
     expect after.passes() == finding.review.passes
     match finding.outcome {
@@ -46,7 +43,58 @@ test "fewest and impossible are said only when trying every set of sales agrees"
       :enough => expect after.passes() and effort < 1_000_000
       :gave_up => expect not after.passes() and effort < 1_000_000
     }
+
+    check_sales(after, buyers)
+    outcomes.push((finding.outcome, finding.review.deal.buyers.size))
   }
+
+  outcomes
+}
+
+// The sales go to the given buyers, flag nothing new, and are all needed.
+fn check_sales(after: World, buyers: [Buyer]) {
+  before = after.without_sales().screen()
+  flagged = after.screen().filter(area => area.1)
+  expect flagged.all(area => before.has(area))
+  for at, shop in after.shops {
+    taker = shop.sold_to else continue
+    expect buyers.any(buyer => after.owner_of(buyer) == after.owner_of(taker))
+    var fewer = copy after
+    fewer.shops[at].sold_to = none
+    expect fewer.screen().any(area => area.1 and not flagged.has(area))
+  }
+}
+
+test "fewest and impossible are said only when trying every set of sales agrees" (
+  seed: u32,
+  first: Buyer,
+  second: Buyer,
+) {
+  _ = check_outcomes(crowded_world(seed), Set.of([first, second]).keys())
+}
+
+test "so they are in worlds of every shape, with from none to four buyers" (seed: u32) {
+  (world, buyers) = search_case(seed)
+  _ = check_outcomes(world, buyers)
+}
+
+// The draft is already the best in 99 cases of 100, so a few generated cases would miss the rest.
+test "so they are where the draft is too long, or finds nothing" {
+  set_time_limit(120s)
+  var shortened = 0, rescued = 0, impossible = 0
+  for seed in 0..2000 {
+    (world, buyers) = search_case(u32(seed))
+    outcomes = check_outcomes(world, buyers)
+    match (outcomes[0], outcomes[outcomes.size - 1]) {
+      ((:enough, drafted), (:fewest, needed)) if needed < drafted => shortened += 1
+      ((:gave_up, _), (:fewest, _)) => rescued += 1
+      ((:gave_up, _), (:impossible, _)) => impossible += 1
+      else => {}
+    }
+  }
+
+  // If a better draft makes this fail, find harder cases.
+  expect shortened > 0 and rescued > 0 and impossible > 0
 }
 
 test "the sales go to the given buyers, flag nothing new, and are all needed" (
@@ -56,16 +104,7 @@ test "the sales go to the given buyers, flag nothing new, and are all needed" (
 ) {
   (finding, after) = search(world, buyers.keys(), effort)
   expect finding.review.passes == after.passes()
-
-  flagged = after.screen().filter(area => area.1)
-  expect flagged.all(area => world.without_sales().screen().has(area))
-  for at, shop in after.shops {
-    taker = shop.sold_to else continue
-    expect buyers.any(buyer => world.owner_of(buyer) == world.owner_of(taker))
-    var fewer = copy after
-    fewer.shops[at].sold_to = none
-    expect fewer.screen().any(area => area.1 and not flagged.has(area))
-  }
+  check_sales(after, buyers.keys())
 }
 
 test "with a newcomer among the buyers, a remedy is always found" (world: World, other: Buyer) {

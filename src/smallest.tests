@@ -1,0 +1,31 @@
+import ./cluster { clusters }
+import ./model { search_case }
+
+// A good draft would hide a branch that's wrongly cut off, so here the search gets none.
+test "with no draft, the search alone finds what trying every set of sales finds" {
+  set_time_limit(120s)
+  for seed in 2000..4000 {
+    (world, named) = search_case(u32(seed))
+    (region, merger, rules) = world.build()
+    buyers = Set.of(named.map(buyer => region.owners.find(buyer.name))).keys()
+
+    var sales = 0, is_possible = true
+    for cluster in clusters(region, merger, rules, buyers) {
+      start = Trial(region, cluster, rules, merger)
+      full = find_smallest(start, start, buyers, 1_000_000)
+      expect full.is_complete
+      if full.best is some(best) { sales += best.buyers.size } else { is_possible = false }
+
+      // Wherever it's stopped, what it has found passes, and it doesn't claim to be done too soon.
+      for effort in 0..8 {
+        partial = find_smallest(start, start, buyers, effort)
+        if partial.is_complete { expect partial.best == full.best }
+        if partial.best is some(best) {
+          expect Trial(region, cluster, rules, best).flagged.is_empty()
+        }
+      }
+    }
+
+    expect (seed, if is_possible { sales } else { none }) == (seed, world.fewest_sales(named))
+  }
+}
