@@ -130,6 +130,37 @@ test "one town can be cleared though another can't" {
   expect after.screen() == [(0, false), (1, false), (2, true), (3, true)]
 }
 
+test "a list isn't called the fewest while any town's search is unfinished" {
+  hard: List<Shop> = [
+    Shop { chain: :damson, sales: 4, place: 2 },
+    Shop { chain: :acorn, sales: 3, place: 1 },
+    Shop { chain: :birch, sales: 2, place: 1 },
+    Shop { chain: :acorn, sales: 5, place: 1 },
+    Shop { chain: :acorn, sales: 2, place: 1 },
+    Shop { chain: :birch, sales: 6, place: 2 },
+    Shop { chain: :birch, sales: 6, place: 0 },
+    Shop { chain: :birch, sales: 6, place: 2 },
+  ]
+
+  easy: List<Shop> = [
+    Shop { chain: :acorn, sales: 1, place: 6 },
+    Shop { chain: :birch, sales: 1, place: 6 },
+  ]
+
+  world = World {
+    shops: if each(true, false) { hard + easy } else { easy + hard },
+    uphill: true,
+    limit: 1,
+    share_tenths: 2,
+    min_rivals: 5,
+    hhi_thousands: 3,
+    change_hundreds: 4,
+  }
+
+  outcomes = check_outcomes(world, [:damson, :elder])
+  expect outcomes.first() == (Outcome.enough, 4) and outcomes.last() == (Outcome.fewest, 3)
+}
+
 test "a merging owner's own chain can't be a buyer" {
   (region, merger, rules) = World { shops: [] }.build()
   expect find_remedy(region, merger, rules, [region.owners.find("twig")]) fails :buyer_is_merging(

@@ -16,12 +16,17 @@ test "with no draft, the search alone finds what trying every set of sales finds
       expect full.is_complete
       if full.best is some(best) { sales += best.buyers.size } else { is_possible = false }
 
-      // Wherever it's stopped, what it has found passes, and it doesn't claim to be done too soon.
+      // Wherever it's stopped, it has a list with nothing to spare or none, and knows if it's done.
       for effort in 0..8 {
         partial = find_smallest(start, start, buyers, effort)
         if partial.is_complete { expect partial.best == full.best }
         if partial.best is some(best) {
           expect Trial(region, cluster, rules, best).flagged.is_empty()
+          for store, _ in best.buyers {
+            var fewer = copy best
+            fewer.cancel_sale(store)
+            expect not Trial(region, cluster, rules, fewer).flagged.is_empty()
+          }
         }
       }
     }

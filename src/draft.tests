@@ -1,0 +1,25 @@
+import ./cluster { clusters }
+import ./model { search_case }
+
+// Taking one sale back can make room at a buyer, or remove the reason for an earlier sale.
+test "however many stores were sold, none that's left sold can be taken back" {
+  for seed in 0..1000 {
+    (world, named) = search_case(u32(seed))
+    if named.is_empty() { continue }
+    (region, merger, rules) = world.build()
+    buyers = named.map(buyer => region.owners.find(buyer.name))
+    for cluster in clusters(region, merger, rules, buyers) {
+      var trial = Trial(region, cluster, rules, merger)
+      for store, _ in cluster.markets_of { trial.assign(store, buyers[Int(store) % buyers.size]) }
+      flagged_before = copy trial.flagged
+      drop_needless_sales(edit trial)
+      expect flagged_before.has_all(trial.flagged)
+
+      for store, _ in trial.deal.buyers {
+        var fewer = copy trial.deal
+        fewer.cancel_sale(store)
+        expect not trial.flagged.has_all(Trial(region, cluster, rules, fewer).flagged)
+      }
+    }
+  }
+}
