@@ -2,7 +2,9 @@
 import ./concentration { has_overlap, held_by, total_of }
 import ./deal { Deal }
 import ./region { Region, StoreId }
-import ./screening { Area, Rules, affects, assess, is_within, outlets_around, screen }
+import ./screening {
+  Area, Rules, affects, assess, is_flagged_by, is_within, outlets_around, screen,
+}
 import ./thresholds { breaks_any, exact_band }
 
 pub type Effect = stays_clear | cleared | still_flagged | newly_flagged
@@ -32,11 +34,6 @@ pub spec fn clears_every_market(region: Region, deal: Deal, rules: Rules) -> Boo
       not breaks_any(outlets_around(region, deal, center, rules.travel_limit), rules.thresholds)
     }
   }
-}
-
-pub spec fn is_flagged_by(region: Region, deal: Deal, rules: Rules, center: StoreId) -> Bool {
-  affects(region, deal, center, rules.travel_limit)
-    and breaks_any(outlets_around(region, deal, center, rules.travel_limit), rules.thresholds)
 }
 
 pub fn review(region: Region, deal: Deal, rules: Rules) -> Review {

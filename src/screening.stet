@@ -58,6 +58,11 @@ pub fn outlets_around(region: Region, deal: Deal, center: StoreId, limit: Minute
   })
 }
 
+pub spec fn is_flagged_by(region: Region, deal: Deal, rules: Rules, center: StoreId) -> Bool {
+  affects(region, deal, center, rules.travel_limit)
+    and breaks_any(outlets_around(region, deal, center, rules.travel_limit), rules.thresholds)
+}
+
 // Judges the market around any store, whether or not the deal affects it.
 pub fn assess(region: Region, deal: Deal, rules: Rules, center: StoreId) -> Area {
   claim result.center == center

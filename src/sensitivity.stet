@@ -1,7 +1,7 @@
 // Shows which verdicts depend on the travel limit.
 import ./deal { Deal }
 import ./region { Minutes, Region, StoreId }
-import ./screening { Rules, assess, is_affected, screen }
+import ./screening { Rules, affects, assess, is_affected, is_flagged_by, screen }
 
 // `flagged` has the verdict on the area around `center` at each limit.
 pub data Trend { center: StoreId, flagged: List<Bool> }
@@ -19,6 +19,27 @@ pub fn vary_limit(
   rules: Rules,
   other_limits: [Minutes],
 ) -> Sensitivity {
+  claim every limit: Minutes {
+    result.limits.has(limit) == (limit == rules.travel_limit or other_limits.has(limit))
+  }
+
+  // Each verdict is the one that a screening at that limit gives.
+  claim every trend in result.trends {
+    trend.flagged.size == result.limits.size and every at, travel_limit in result.limits {
+      trend.flagged[at]
+        == is_flagged_by(region, deal, Rules { ..rules, travel_limit }, trend.center)
+    }
+  }
+
+  // An area that's affected at any of the limits is listed, once.
+  claim every center: StoreId {
+    every limit in result.limits {
+      if Int(center) < region.stores.size and affects(region, deal, center, limit) {
+        result.trends.count(trend => trend.center == center) == 1
+      }
+    }
+  }
+
   var limits: List<Minutes> = [rules.travel_limit]
   limits.extend(other_limits)
   limits.sort()
