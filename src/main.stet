@@ -49,6 +49,27 @@ fn read_study(dir: Path) -> Study {
 }
 
 fn run(options: Options) -> Report {
+  // This gives the exit code, so it has to follow the library's answer.
+  claim if succeeds {
+    match options.command {
+      :screen(_) => any screening.screen(_, _, _) returned areas {
+        result.needs_attention == areas.any(area => area.is_flagged())
+      }
+      :market(_) => any screening.assess(_, _, _, _) returned area {
+        result.needs_attention == area.is_flagged()
+      }
+      :sensitivity(_) => any vary_limit(_, _, _, _) returned varied {
+        result.needs_attention == varied.trends.any(trend => trend.flagged.has(true))
+      }
+      :check(_, _) => any remedy.review(_, _, _) returned review {
+        result.needs_attention == not review.passes
+      }
+      :find(_, _) => any find_remedy(_, _, _, _, _) returned finding {
+        result.needs_attention == (finding.outcome is :impossible | :gave_up)
+      }
+    }
+  }
+
   study = read_study(options.dir.path())
   match options.command {
     :screen(listing) => {
@@ -81,6 +102,10 @@ fn print(answer: Report, as_csv: Bool) {
 }
 
 fn main() -> u8 {
+  claim every run(_) returned answer {
+    result == 3 or result == if answer.needs_attention { 1 } else { 0 }
+  }
+
   options = cli.read<Options>("merger-screen") catch e { return cli.report(e) }
   answer = run(options) catch e {
     return io.report(2, "merger-screen: {system.unquoted_line("{e}")}")

@@ -46,6 +46,8 @@ fn words(title: Str) -> Column { Column { title, align: :left } }
 fn figures(title: Str) -> Column { Column { title, align: :right } }
 
 pub fn of_screening(study: Study, areas: [Area], shows_all: Bool) -> Report {
+  claim result.needs_attention == areas.any(area => area.is_flagged())
+
   region = study.region
   flagged = areas.filter(area => area.is_flagged())
   var notes: List<Text> = [
@@ -69,6 +71,8 @@ pub fn of_screening(study: Study, areas: [Area], shows_all: Bool) -> Report {
 }
 
 pub fn of_market(study: Study, area: Area) -> Report {
+  claim result.needs_attention == area.is_flagged()
+
   region = study.region
   var rows = List<List<Text>>()
   trips = area.outlets.map(outlet => {
@@ -99,6 +103,8 @@ pub fn of_market(study: Study, area: Area) -> Report {
 }
 
 pub fn of_sensitivity(study: Study, sensitivity: Sensitivity) -> Report {
+  claim result.needs_attention == sensitivity.trends.any(trend => trend.flagged.has(true))
+
   region = study.region
   var columns: List<Column> = [words("town"), words("store"), words("owner")]
   for limit in sensitivity.limits { columns.push(words("{short(limit)}_min")) }
@@ -133,6 +139,8 @@ pub fn of_sensitivity(study: Study, sensitivity: Sensitivity) -> Report {
 }
 
 pub fn of_review(study: Study, review: Review, shows_all: Bool) -> Report {
+  claim result.needs_attention == not review.passes
+
   rows = review.rechecks
     .filter(recheck => shows_all or recheck.effect is not :stays_clear)
     .map(recheck => {
@@ -151,6 +159,8 @@ pub fn of_review(study: Study, review: Review, shows_all: Bool) -> Report {
 
 // As CSV, this is a file of sales that `inputs.read_sales` accepts.
 pub fn of_finding(study: Study, finding: Finding, buyers: [OwnerId]) -> Report {
+  claim result.needs_attention == not finding.review.passes
+
   region = study.region
   sold = finding.review.deal.buyers
   rows = sold.keys().sorted().map(store => {
