@@ -1,9 +1,12 @@
-// These tests run the real main on a simulated machine, with the example in the folder "study".
+// These tests run the real main on a simulated machine, with a study in the folder "study".
+import csv
 import server/scenarios { CommandResult, run_command, write_file }
 import ./fixtures { example_files }
+import ./model { Buyer, World, search_case }
 
-fn with_example(scene: fn()) {
-  files = example_files()
+fn with_example(scene: fn()) { with_study(example_files(), scene) }
+
+fn with_study(files: Files, scene: fn()) {
   scenarios.run(main, autostart: false, () => {
     write_file("study/owners.csv", files.owners)
     write_file("study/stores.csv", files.stores)
@@ -180,6 +183,80 @@ test "input that can't be used ends with 2" with scenarios {
     write_file("study/travel.csv", "from,to,minutes\nA1,Z,1\n")
     expect run_command("study screen")
       == refusal("travel.csv: line 2: Z isn't in the list of stores")
+  })
+}
+
+data AreaRow is csv.Csv { store: Text, owner: Text, stores: Int, flags: Text?, effect: Text = "" }
+
+// Runs a command, and compares its table of areas and its exit code with the model's.
+fn check_areas(command: Str, world: World) {
+  outcome = run_command("study {command} --all --csv")
+  before = world.without_sales().screen()
+  areas = world.screen()
+  rows = csv.decode<AreaRow>(outcome.stdout, ',', csv.RecordOptions { allow_missing: ["effect"] })
+  expect rows.size == areas.size
+  for at, (shop, is_flagged) in areas {
+    row = rows[at]
+    expect row.store == "s{shop}" and row.owner == world.owner_before(shop)
+    expect row.stores == world.members(shop).size
+    expect (row.flags is not none) == is_flagged
+    if command == "screen" { continue }
+    expect row.effect == match (before.has((shop, true)), is_flagged) {
+      (false, false) => "stays_clear"
+      (false, true) => "newly_flagged"
+      (true, false) => "cleared"
+      (true, true) => "still_flagged"
+    }
+  }
+
+  expect outcome.exit_code == if world.passes() { 0 } else { 1 }
+}
+
+fn check_commands(world: World) {
+  check_areas("screen", world.without_sales())
+  write_file("sales.csv", world.sales_file())
+  check_areas("check sales.csv", world)
+}
+
+test "screen and check print the model's areas, from any study's files" (world: World)
+    with scenarios {
+  with_study(world.files(), () => check_commands(world))
+}
+
+test "so they do in crowded studies, where find's list and exit code are the model's too"
+    with scenarios {
+  (merger, buyers) = search_case(u32(each(0..60)))
+  var world = copy merger
+  for at, edit shop in world.shops { shop.sold_to = Buyer.all.get(at % 7) }
+  with_study(world.files(), () => {
+    check_commands(world)
+    if buyers.is_empty() { return }
+    found = run_command("study find {buyers.map(buyer => buyer.name).join(" ")} --csv")
+    write_file("sales.csv", found.stdout)
+    expect run_command("study check sales.csv").exit_code == found.exit_code
+    if merger.fewest_sales(buyers) is some(sales) {
+      expect found.exit_code == 0 and found.stdout.lines().size == 1 + sales
+    } else {
+      expect found.exit_code == 1 and found.stderr.contains("No sales to these buyers clear")
+    }
+  })
+}
+
+test "check reads back find's list, even with names that a spreadsheet would change"
+    with scenarios {
+  name = each("=A1", "-A1", "'t Hoekje", "\"A1, east\"", "007", "@A1")
+  files = example_files()
+  renamed = Files {
+    ..files,
+    stores: files.stores.replace("A1", name),
+    travel: files.travel.replace("A1", name),
+  }
+
+  with_study(renamed, () => {
+    found = run_command("study find Cedar Elder --csv").stdout
+    expect found.contains(name.trim_chars("\""))
+    write_file("sales.csv", found)
+    expect run_command("study check sales.csv").exit_code == 0
   })
 }
 

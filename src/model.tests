@@ -2,6 +2,7 @@
 // works on the world's own numbers, and calls none of the library.
 import random
 import ./deal { Deal }
+import ./inputs { Files }
 import ./owners { Company, Owners }
 import ./region { Minutes, Region, Sales, StoreId }
 import ./screening { Rules }
@@ -123,6 +124,43 @@ pub fn World.build(self) -> (Region, Deal, Rules) {
   }
 
   (region, deal, rules)
+}
+
+// The same study as the analysts would supply it, with names in whatever case.
+pub fn World.files(self) -> Files {
+  var owners = "owner,parent\nnewcomer,\n", stores = "store,town,owner,sales\n"
+  var travel = "from,to,minutes\n"
+  for chain in Chain.all {
+    owners.add(
+      "{chain.name},{@tree.parent(chain).map(parent => parent.name.upper_ascii()) else ""}\n"
+    )
+  }
+
+  for from, shop in @shops {
+    stores.add("s{from},town,{shop.chain.name.upper_ascii()},{shop.sales}\n")
+    for to in 0..@shops.size { travel.add("S{from},s{to},{@row(from, to) else continue}\n") }
+  }
+
+  merger = """
+    \{
+      "merging": ["Acorn", "Birch"],
+      "travel_minutes": {@limit},
+      "thresholds": \{
+        "max_share": {@max_share()},
+        "min_rivals": {@rivals_needed()},
+        "max_hhi": {@max_hhi()},
+        "max_hhi_change": {100 * @change_hundreds}
+      },
+      "bands": \{ "small": 100, "moderate": 250 }
+    }
+    """
+  Files { owners, stores, travel, merger }
+}
+
+pub fn World.sales_file(self) -> Text {
+  var text = "store,buyer\n"
+  for shop in 0..@shops.size { text.add("s{shop},{(@buyer(shop) else continue).name}\n") }
+  text
 }
 
 pub fn World.is_merging(self, shop: Int) -> Bool { @tree.is_merging(@shops[shop].chain) }

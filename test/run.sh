@@ -26,5 +26,11 @@ expect_text out 'Towns that need a closer look: Ashby, Colne.'
 expect_exit 2 "$PROGRAM" missing screen
 expect_text err 'no such file or folder'
 
+# A table that couldn't be written mustn't look like a verdict.
+if [ -w /dev/full ]; then
+  expect_exit 3 sh -c '"$PROGRAM" example screen > /dev/full'
+  expect_text err 'output was lost'
+fi
+
 expect_exit 0 "$PROGRAM" --help
 expect_text out usage
