@@ -2,7 +2,7 @@
 import csv
 import server/scenarios { CommandResult, run_command, write_file }
 import ./fixtures { example_files }
-import ./model { Buyer, World, search_case }
+import ./model { Buyer, World, hard_town, search_case }
 
 fn with_example(scene: fn()) { with_study(example_files(), scene) }
 
@@ -82,6 +82,7 @@ test "sensitivity shows flags that come and go with the limit" with scenarios {
 
       """
     expect run_command("study sensitivity 20 5") == CommandResult { exit_code: 1, stdout }
+    expect not run_command("study sensitivity 19").stdout.contains("The longest travel time")
     expect run_command(each("study sensitivity", "study sensitivity -1")).exit_code == 2
   })
 }
@@ -165,6 +166,15 @@ test "find says where the buyers can't help, or that it stopped early" with scen
   })
 }
 
+test "find doesn't call a list the shortest if it stopped early" with scenarios {
+  with_study(hard_town().files(), () => {
+    early = run_command("study find damson elder --effort 0")
+    expect early.exit_code == 0
+    expect early.stdout.contains("Stores sold: 3. Each is needed, but a higher --effort might")
+    expect run_command("study find damson elder").stdout.contains("Stores sold: 2. No remedy with")
+  })
+}
+
 test "stores with no travel times are pointed out" with scenarios {
   with_example(() => {
     write_file("study/travel.csv", "from,to,minutes\nA1,C1,1\nB1,A2,20\nB2,A3,20\n")
@@ -174,6 +184,49 @@ test "stores with no travel times are pointed out" with scenarios {
 
       """
     expect run_command("study screen") == CommandResult { stdout }
+  })
+}
+
+test "every command points them out, since they'd look harmless" with scenarios {
+  stores = example_files().stores + "A9,Colne,Acorn,50\nN1,Colne,Newcomer,50\n"
+  with_study(Files { ..example_files(), stores }, () => {
+    write_file("sales.csv", "store,buyer\nB3,Newcomer\n")
+    (command, names) = each(
+      ("market A9", "A9"),
+      ("sensitivity 5", "A9"),
+      ("check sales.csv", "A9, N1"),
+      ("find Newcomer", "A9, N1"),
+    )
+
+    expect run_command("study {command}").stdout.ends_with("stand alone: {names}.\n")
+  })
+}
+
+test "market shows the times from its own store, and says if there are no sales" with scenarios {
+  stores = "store,town,owner,sales\nA,Ashby,Acorn,0\nB,Ashby,Birch,0\n"
+  with_study(
+    Files { ..example_files(), stores, travel: "from,to,minutes\nA,B,4\nB,A,11\n" },
+    () => {
+      stdout = """
+        town   store  owner  minutes  sales
+        Ashby  A      Acorn     0.00   0.00
+        Ashby  B      Birch     4.00   0.00
+
+        Before: no sales. HHI 0.
+        After: no sales. HHI 0.
+        Change: 0 (no_rise), at a travel limit of 10 minutes. Not flagged.
+
+        """
+      expect run_command("study market A") == CommandResult { stdout }
+      expect run_command("study market B --csv").stdout.lines().size == 2
+    },
+  )
+}
+
+test "a town is named once, whatever its case" with scenarios {
+  stores = example_files().stores.replace("B1,Ashby", "B1,ASHBY")
+  with_study(Files { ..example_files(), stores }, () => {
+    expect run_command("study screen").stdout.ends_with("closer look: Ashby, Colne.\n")
   })
 }
 

@@ -314,3 +314,25 @@ pub fn search_case(seed: u32) -> (World, List<Buyer>) {
 
   (world, buyers)
 }
+
+// With Damson and Elder as buyers, the draft sells three stores here, where two would do.
+pub fn hard_town() -> World {
+  World {
+    shops: [
+      Shop { chain: :damson, sales: 4, place: 2 },
+      Shop { chain: :acorn, sales: 3, place: 1 },
+      Shop { chain: :birch, sales: 2, place: 1 },
+      Shop { chain: :acorn, sales: 5, place: 1 },
+      Shop { chain: :acorn, sales: 2, place: 1 },
+      Shop { chain: :birch, sales: 6, place: 2 },
+      Shop { chain: :birch, sales: 6, place: 0 },
+      Shop { chain: :birch, sales: 6, place: 2 },
+    ],
+    uphill: true,
+    limit: 1,
+    share_tenths: 2,
+    min_rivals: 5,
+    hhi_thousands: 3,
+    change_hundreds: 4,
+  }
+}

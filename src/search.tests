@@ -1,5 +1,5 @@
 import random
-import ./model { Buyer, Chain, Shop, Small, World, search_case }
+import ./model { Buyer, Chain, Shop, Small, World, hard_town, search_case }
 
 // Returns the finding, and the world with the sales that were found.
 fn search(world: World, buyers: [Buyer], effort: Size) -> (Finding, World) {
@@ -131,30 +131,15 @@ test "one town can be cleared though another can't" {
 }
 
 test "a list isn't called the fewest while any town's search is unfinished" {
-  hard: List<Shop> = [
-    Shop { chain: :damson, sales: 4, place: 2 },
-    Shop { chain: :acorn, sales: 3, place: 1 },
-    Shop { chain: :birch, sales: 2, place: 1 },
-    Shop { chain: :acorn, sales: 5, place: 1 },
-    Shop { chain: :acorn, sales: 2, place: 1 },
-    Shop { chain: :birch, sales: 6, place: 2 },
-    Shop { chain: :birch, sales: 6, place: 0 },
-    Shop { chain: :birch, sales: 6, place: 2 },
-  ]
-
+  hard = hard_town()
   easy: List<Shop> = [
     Shop { chain: :acorn, sales: 1, place: 6 },
     Shop { chain: :birch, sales: 1, place: 6 },
   ]
 
   world = World {
-    shops: if each(true, false) { hard + easy } else { easy + hard },
-    uphill: true,
-    limit: 1,
-    share_tenths: 2,
-    min_rivals: 5,
-    hhi_thousands: 3,
-    change_hundreds: 4,
+    ..hard,
+    shops: if each(true, false) { hard.shops + easy } else { easy + hard.shops },
   }
 
   outcomes = check_outcomes(world, [:damson, :elder])
