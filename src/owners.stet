@@ -99,17 +99,9 @@ fn trace_owners(listed: Map<Text, Company>, tops: Owners) -> Map<Text, OwnerId> 
   }
 
   var by_key = Map<Text, OwnerId>()
-  for key, company in listed {
-    invariant every done, traced in listed {
-      if not _rest.has(done) and traced.parent is some(parent) {
-        unicode.name_key(parent) returns _
-      }
-    }
+  for key, company in listed { by_key[key] = tops.find(ultimate_owner(listed, company)) }
 
-    by_key[key] = tops.find(ultimate_owner(listed, company))
-  }
-
-  prove every key: Text { by_key.has(key) == listed.has(key) }
+  // Each company has the owner at the top of its chain, and its parent's chain has the same top.
   prove every key, company in listed {
     tops.owner_of(ancestor(listed, company, listed.size).name) == by_key.get(key)
       and ancestor(listed, company, listed.size).parent is none
@@ -132,6 +124,7 @@ fn trace_owners(listed: Map<Text, Company>, tops: Owners) -> Map<Text, OwnerId> 
   by_key
 }
 
+// Returns the companies by the keys of their names.
 fn by_name(companies: [Company]) -> Map<Text, Company> {
   claim if succeeds {
     every company in companies { result.get(unicode.name_key(company.name)) == company }
@@ -147,7 +140,6 @@ fn by_name(companies: [Company]) -> Map<Text, Company> {
 
   var listed = Map<Text, Company>()
   for at, company in companies {
-    invariant are_names_usable(companies[..at])
     invariant every done in companies[..at] { listed.get(unicode.name_key(done.name)) == done }
     invariant every key, done in listed {
       key == unicode.name_key(done.name) and companies[..at].has(done)
@@ -186,10 +178,6 @@ fn Owners.of_top_companies(listed: Map<Text, Company>) -> Owners {
   var owners = Owners { names: [], by_key: Map() }
   for key, company in listed {
     invariant every _, owner in owners.by_key { Int(owner) < owners.names.size }
-    invariant every a, first in owners.by_key {
-      every b, second in owners.by_key { a == b or first != second }
-    }
-
     invariant every done, top in listed {
       if not _rest.has(done) and top.parent is none {
         owners.by_key.get(done) is some(owner) and owners.names[owner] == unicode.trim(top.name)

@@ -117,11 +117,8 @@ pub proof fn no_buyer_is_made_dominant(
     10_000 * held_by(market, :after, buyer) <= rules.thresholds.max_share.units * total_of(market)
   }
 
-  prove affects(region, deal, own, rules.travel_limit)
-  prove is_within(region, own, own, rules.travel_limit)
   prove market.count(outlet => outlet.store == own) == 1
   prove market.count(outlet => outlet.store == bought) == 1
-  prove market.any(outlet => outlet.store == own)
 
   // Both stores are in this market, so the buyer has an overlap and the share threshold applies.
   prove has_overlap(market, buyer)
