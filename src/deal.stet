@@ -42,7 +42,11 @@ pub fn Deal.merger(region: Region, first: Str, second: Str) -> Deal {
   deal
 }
 
-pub fn Deal.is_party(self, owner: OwnerId) -> Bool { owner == @first or owner == @second }
+pub fn Deal.is_party(self, owner: OwnerId) -> Bool {
+  claim result == [@first, @second].has(owner)
+
+  owner == @first or owner == @second
+}
 
 pub spec fn Deal.sells_only_its_own(self, region: Region) -> Bool {
   every store, _ in @buyers {
