@@ -33,8 +33,10 @@ SPEC.md is a brief, so these were decided here. Each can change which areas are 
   sales has an HHI of 0.
 - Sales have at most two decimal places, and add up to at most 10^15, which keeps the arithmetic
   exact.
-- Travel times are rounded up to hundredths of a minute. Two different times for one direction are
-  refused, and a store's time to itself is ignored.
+- Travel times are read to about 16 digits, and rounded up to hundredths of a minute. Two times for
+  one direction are refused if they then differ, and a store's time to itself is ignored.
+- In a CSV file, the `'` that guards a cell in a spreadsheet, as in `'=A1` or `'007`, isn't part of
+  the name. Any other is, as in `'t Hoekje`.
 - Each of `hhi_before`, `hhi_after` and `change` is rounded up separately, so they can be a point
   apart from adding up.
 - If a deal makes several overlaps in a market, the table shows the one with the largest share.

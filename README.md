@@ -95,25 +95,49 @@ test "the README's example" {
 
 ## What's proved, and what's tested
 
-Proved, for any stores, ultimate owners and travel times that the library holds, whenever a call
+Proved, for any companies, stores and travel times that the library is given, whenever a call
 returns:
 
-- A market has each store within the limit exactly once, and no other.
-- Each owner in a market is one competitor, with the sales of all its stores there. No sales are
-  lost or counted twice.
-- Shares and HHIs are the exact figures, rounded up. An area is flagged exactly when the unrounded
-  figures break a threshold. A deal that makes a monopoly out of competitors is flagged under any
-  share threshold below 100%.
-- Screening covers each affected store once. A remedy passes exactly when no affected market breaks
-  a threshold, counting the buyers' existing stores and the markets around them.
+- **Owners.** If a list of companies is accepted, each has the same ultimate owner as its parent,
+  and different companies with no parent are different owners. An unlisted name has no owner.
+- **Stores.** A store is recorded with its sales and its ultimate owner. It's refused exactly when
+  its name is taken, its name or town is blank, its owner is unlisted or the sales would pass 10^15,
+  and then nothing changes.
+- **Travel times.** Each direction has the time that was given for it, or else the one for the way
+  back, or else none. A time is refused exactly when that direction was already given another.
+- **Markets.** A market has each store within the limit exactly once, and no other. Each owner in it
+  is one competitor, with the sales of all its stores there. No sales are lost or counted twice.
+- **Verdicts.** Shares and HHIs are the exact figures, rounded up. An area's flags and its band are
+  those of the unrounded figures. A deal that makes a monopoly out of competitors is flagged under
+  any share threshold below 100%.
+- **Screening** covers each affected store once. Sensitivity covers each store that's affected at
+  any of the limits, and gives it the verdict of a screening at each one.
+- **Remedies.** A remedy passes exactly when no affected market breaks a threshold, counting the
+  buyers' existing stores and the markets around them. Its review lists each of those markets once,
+  with its figures after the sales and the right label, such as `cleared`.
 - If a remedy passes, and a buyer takes a store in reach of its own, that buyer is within the share
   threshold around its own store, provided that both stores have sales.
+- **The search** sells only the merging owners' stores, and only to the buyers that it was given.
+- **Exit codes.** Once a command has the library's answer, it exits with 1 if that has a flagged area
+  or a failed remedy, and otherwise with 0, unless its output is lost.
 
-Checked on every call: `find` puts its sales through that same test, and only calls them a remedy if
-they pass.
+Checked on every call: `find` puts its sales through the same review as `check`, and calls them a
+remedy exactly when they pass. It panics if the search had expected otherwise.
 
-Only tested: reading the files, tracing chains to their ultimate owners, recording travel times, the
-bands, sensitivity, labels such as `cleared`, and the printed tables. So is the search, including
-its word that a list is the shortest or that none exists, which is compared with trying every set of
-sales in small cases. Screening and remedies are also compared with a plain model, and on 10,000
-stores with a separate calculation in exact fractions.
+Only tested:
+
+- The search's word that a list is the shortest, that each sale is needed, or that no remedy exists.
+  It's compared with trying every set of sales in 4,000 fixed studies and in generated ones, with up
+  to nine merging stores and up to four buyers. Half of the 4,000 run the exact search without its
+  quick first draft, which could hide a mistake.
+- That a sound list of companies is accepted, and that one with a circle of parents is refused.
+  Every family tree of four companies is tried.
+- Which spellings are the same name. The proofs take that from Stet's `unicode.name_key`.
+- Reading the files and the command line, rounding travel times, passing all that to the library,
+  and the printed tables and warnings.
+- That no files cause a panic. A caller that passes the library an id from another study can get a
+  panic, or an answer about the wrong store or owner.
+
+Screening, remedies and the command are also compared with a plain model, in generated studies with
+varied family trees and one-way or missing times. On 10,000 stores, they're compared with a separate
+calculation in exact fractions.
