@@ -37,12 +37,14 @@ pub type Region {
   // A trip that wasn't given has the time that was given for the way back, and no time that was
   // given lacks a way back.
   claim @trips.size == @stores.size
-  claim every from, trips in @trips {
-    every to, trip in trips {
-      Int(to) < @trips.size
-        and Int(to) != from
-        and @trips[Int(to)].get(StoreId(from)) is some(back)
-        and (trip.is_given or (back.is_given and back.minutes == trip.minutes))
+  claim every from: StoreId {
+    if @trips.get(Int(from)) is some(trips) {
+      every to, trip in trips {
+        Int(to) < @trips.size
+          and to != from
+          and @trips[Int(to)].get(from) is some(back)
+          and (trip.is_given or (back.is_given and back.minutes == trip.minutes))
+      }
     }
   }
 
