@@ -61,13 +61,13 @@ Everything in src/ but main.stet and report.stet is the library, which reads no 
 nothing. `inputs.read_study` takes the four files' text, or you can build a study yourself:
 
 ```stet
-import ./deal { Deal }
-import ./owners { Company, Owners }
-import ./region { Region }
-import ./remedy { review }
-import ./screening { Rules, screen }
-import ./search { find_remedy }
-import ./thresholds { Bands, Thresholds }
+import merger_screen/deal { Deal }
+import merger_screen/owners { Company, Owners }
+import merger_screen/region { Region }
+import merger_screen/remedy { review }
+import merger_screen/screening { Rules, screen }
+import merger_screen/search { find_remedy }
+import merger_screen/thresholds { Bands, Thresholds }
 
 test "the README's example" {
   var region = Region(Owners(["Acorn", "Birch", "Cedar"].map(name => Company { name })))

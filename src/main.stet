@@ -2,13 +2,13 @@
 import cli
 import io
 import system
-import ./inputs { Files, InputError, Study }
-import ./region { Minutes }
-import ./remedy
+import merger_screen/inputs { Files, InputError, Study }
+import merger_screen/region { Minutes }
+import merger_screen/remedy
+import merger_screen/screening
+import merger_screen/search { default_effort, find_remedy }
+import merger_screen/sensitivity { vary_limit }
 import ./report { Report }
-import ./screening
-import ./search { default_effort, find_remedy }
-import ./sensitivity { vary_limit }
 
 // Screens a merger of two store chains. DIR holds owners.csv, stores.csv, travel.csv and
 // merger.json.

@@ -1,11 +1,11 @@
 // The library example from README.md. Keep the two alike.
-import ./deal { Deal }
-import ./owners { Company, Owners }
-import ./region { Region }
-import ./remedy { review }
-import ./screening { Rules, screen }
-import ./search { find_remedy }
-import ./thresholds { Bands, Thresholds }
+import merger_screen/deal { Deal }
+import merger_screen/owners { Company, Owners }
+import merger_screen/region { Region }
+import merger_screen/remedy { review }
+import merger_screen/screening { Rules, screen }
+import merger_screen/search { find_remedy }
+import merger_screen/thresholds { Bands, Thresholds }
 
 test "the README's example" {
   var region = Region(Owners(["Acorn", "Birch", "Cedar"].map(name => Company { name })))

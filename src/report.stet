@@ -2,15 +2,15 @@
 import csv
 import printf
 import unicode
-import ./concentration { Outlet, Stage, sales_by_owner, share_of }
-import ./inputs { Study }
-import ./owners { OwnerId }
-import ./region { Minutes, Money, Region, StoreId }
-import ./remedy { Review }
-import ./screening { Area }
-import ./search { Finding, Outcome }
-import ./sensitivity { Sensitivity }
-import ./thresholds { Verdict }
+import merger_screen/concentration { Outlet, Stage, sales_by_owner, share_of }
+import merger_screen/inputs { Study }
+import merger_screen/owners { OwnerId }
+import merger_screen/region { Minutes, Money, Region, StoreId }
+import merger_screen/remedy { Review }
+import merger_screen/screening { Area }
+import merger_screen/search { Finding, Outcome }
+import merger_screen/sensitivity { Sensitivity }
+import merger_screen/thresholds { Verdict }
 
 pub data Column { title: Text, align: unicode.Align }
 
