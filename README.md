@@ -57,17 +57,18 @@ stores and 650,000 travel times, `screen` took a quarter of a second and `find` 
 
 ## The library
 
-Everything in src/ but main.stet and report.stet is the library, which reads no file and prints
-nothing. `inputs.read_study` takes the four files' text, or you can build a study yourself:
+The modules at the top of this folder are the library, which reads no file and prints nothing, and
+src/ is the command. In a project of your own, run `stet add THIS_FOLDER local/merger_screen`.
+`inputs.read_study` takes the four files' text, or you can build a study yourself:
 
 ```stet
-import merger_screen/deal { Deal }
-import merger_screen/owners { Company, Owners }
-import merger_screen/region { Region }
-import merger_screen/remedy { review }
-import merger_screen/screening { Rules, screen }
-import merger_screen/search { find_remedy }
-import merger_screen/thresholds { Bands, Thresholds }
+import local/merger_screen/deal { Deal }
+import local/merger_screen/owners { Company, Owners }
+import local/merger_screen/region { Region }
+import local/merger_screen/remedy { review }
+import local/merger_screen/screening { Rules, screen }
+import local/merger_screen/search { find_remedy }
+import local/merger_screen/thresholds { Bands, Thresholds }
 
 test "the README's example" {
   var region = Region(Owners(["Acorn", "Birch", "Cedar"].map(name => Company { name })))
@@ -91,7 +92,8 @@ test "the README's example" {
 }
 ```
 
-`sensitivity.vary_limit` compares travel limits.
+`sensitivity.vary_limit` compares travel limits. [merger_screen.stet](merger_screen.stet) lists the
+modules.
 
 ## What's proved, and what's tested
 

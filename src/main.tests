@@ -1,8 +1,8 @@
 // These tests run the real main on a simulated machine, with a study in the folder "study".
 import csv
 import server/scenarios { CommandResult, run_command, write_file }
-import ./fixtures { example_files }
-import ./model { Buyer, World, hard_town, search_case }
+import /fixtures { example_files }
+import /model { Buyer, World, hard_town, search_case }
 
 fn with_example(scene: fn()) { with_study(example_files(), scene) }
 

@@ -1,4 +1,7 @@
 // Shows which verdicts depend on the travel limit.
+
+pub module
+
 import ./deal { Deal }
 import ./region { Minutes, Region, StoreId }
 import ./screening { Rules, affects, assess, is_affected, is_flagged_by, screen }

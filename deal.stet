@@ -1,5 +1,8 @@
 // Who owns each store once the deal is done.
-import ./owners { OwnerId }
+
+pub module
+
+import ./owners { OwnerError, OwnerId }
 import ./region { Region, StoreId }
 
 // A merger of two ultimate owners, and the buyer of each store that they sell as a remedy. The
@@ -30,7 +33,7 @@ pub DealError is Shown {
 }
 
 // Naming a chain that has a parent brings in all of that parent's stores.
-pub fn Deal.merger(region: Region, first: Str, second: Str) -> Deal {
+pub fn Deal.merger(region: Region, first: Str, second: Str) -> Deal fails DealError | OwnerError {
   spec owners = (region.owners.owner_of(first), region.owners.owner_of(second))
   claim succeeds == (owners is (some(a), some(b)) and a != b)
   claim if succeeds {
@@ -58,7 +61,7 @@ pub spec fn Deal.sells_only_to(self, buyers: [OwnerId]) -> Bool {
   every _, buyer in @buyers { buyers.has(buyer) }
 }
 
-pub fn Deal.sell(edit self, region: Region, store: StoreId, buyer: OwnerId) {
+pub fn Deal.sell(edit self, region: Region, store: StoreId, buyer: OwnerId) fails DealError {
   claim succeeds
     == (@is_party(region.stores[store].owner)
       and not @is_party(buyer)

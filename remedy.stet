@@ -1,4 +1,7 @@
 // Tests a proposed sale of stores, by judging every affected market afresh.
+
+pub module
+
 import ./concentration { has_overlap, held_by, total_of }
 import ./deal { Deal }
 import ./region { Region, StoreId }

@@ -1,4 +1,7 @@
 // Finds store sales that bring every affected area under the thresholds.
+
+pub module
+
 import ./cluster { Trial, clusters, reassign }
 import ./deal { Deal, DealError }
 import ./draft { best_draft }
@@ -34,7 +37,7 @@ pub fn find_remedy(
   rules: Rules,
   buyers: [OwnerId],
   effort: Size = default_effort,
-) -> Finding {
+) -> Finding fails DealError {
   require merger.buyers.is_empty()
   claim if succeeds {
     result.review.deal.first == merger.first and result.review.deal.second == merger.second

@@ -1,4 +1,7 @@
 // Builds the market around each store that a deal affects, and judges it.
+
+pub module
+
 import ./concentration { Outlet }
 import ./deal { Deal }
 import ./owners { OwnerId }

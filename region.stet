@@ -1,6 +1,9 @@
 // The stores, the travel times between them, and the market around each one.
+
+pub module
+
 import unicode
-import ./owners { OwnerId, Owners, is_same_name }
+import ./owners { OwnerError, OwnerId, Owners, is_same_name }
 
 pub type Money = Decimal(2)
 
@@ -85,7 +88,8 @@ pub fn Region.new(take owners: Owners) -> Region {
   Region { owners }
 }
 
-pub fn Region.add_store(edit self, name: Str, town: Str, owner: Str, sales: Sales) {
+pub fn Region.add_store(edit self, name: Str, town: Str, owner: Str, sales: Sales)
+    fails RegionError | OwnerError {
   claim succeeds
     == (not unicode.name_key(name).is_empty()
       and not unicode.trim(town).is_empty()
@@ -131,14 +135,15 @@ pub fn Region.add_store(edit self, name: Str, town: Str, owner: Str, sales: Sale
   @by_key[key] = StoreId.at(@stores, @stores.size - 1)
 }
 
-pub fn Region.find(self, name: Str) -> StoreId {
+pub fn Region.find(self, name: Str) -> StoreId fails RegionError {
   claim if @store_named(name) is some(store) { succeeds and result == store } else { fails }
 
   @by_key.get(unicode.name_key(name)) else fail RegionError.unknown_store(name)
 }
 
 // The time holds for the way back too, unless that's given as well, before or after this call.
-pub fn Region.add_travel_time(edit self, from: StoreId, to: StoreId, minutes: Minutes) {
+pub fn Region.add_travel_time(edit self, from: StoreId, to: StoreId, minutes: Minutes)
+    fails RegionError {
   claim fails == ((old self).given_time(from, to) is some(earlier) and earlier != minutes)
   claim if fails or from == to {
     identical(self, old self)

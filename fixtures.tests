@@ -19,10 +19,10 @@ pub fn market(rows: [(Sales, u8, u8)]) -> List<Outlet> {
   outlets
 }
 
-const example_owners: [u8] = embed "../example/owners.csv"
-const example_stores: [u8] = embed "../example/stores.csv"
-const example_travel: [u8] = embed "../example/travel.csv"
-const example_merger: [u8] = embed "../example/merger.json"
+const example_owners: [u8] = embed "example/owners.csv"
+const example_stores: [u8] = embed "example/stores.csv"
+const example_travel: [u8] = embed "example/travel.csv"
+const example_merger: [u8] = embed "example/merger.json"
 
 pub fn example_files() -> Files {
   Files {

@@ -1,5 +1,8 @@
 // Who owns whom. Every name leads to its ultimate owner, and only ultimate owners have ids, so two
 // chains with one parent can't be counted as two competitors.
+
+pub module
+
 import unicode
 
 pub type OwnerId = index of Owners.names
@@ -28,7 +31,7 @@ pub OwnerError is Shown {
 }
 
 // A parent has to be among the companies too, in any position.
-pub fn Owners.new(companies: [Company]) -> Owners {
+pub fn Owners.new(companies: [Company]) -> Owners fails OwnerError {
   // The listed companies have owners, and no other name does.
   claim if succeeds {
     every name: Text {
@@ -240,7 +243,7 @@ proof fn shares_its_parents_top(listed: Map<Text, Company>, company: Company, st
 
 // Returns the ultimate owner of the company with this name. An unlisted name fails, since a
 // misspelling would otherwise count as one more rival, or as a buyer with no stores.
-pub fn Owners.find(self, name: Str) -> OwnerId {
+pub fn Owners.find(self, name: Str) -> OwnerId fails OwnerError {
   claim if @owner_of(name) is some(owner) { succeeds and result == owner } else { fails }
 
   @by_key.get(unicode.name_key(name)) else fail OwnerError.unknown(name)

@@ -1,4 +1,7 @@
 // The analysts' thresholds, and the verdict that they give on one market.
+
+pub module
+
 import json { Json }
 import ./concentration { Measures, Outlet, Percent, has_overlap, held_by, measure }
 import ./concentration { sales_by_owner, squares_of, total_of }

@@ -6,6 +6,9 @@
 // Every figure is worked out exactly, and then rounded up to the precision of its threshold. A
 // figure is then above its threshold exactly when the unrounded one is, which rounding to the
 // nearest wouldn't give.
+
+pub module
+
 import ./owners { OwnerId }
 import ./region { Money, Sales, StoreId }
 

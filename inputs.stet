@@ -1,4 +1,7 @@
 // Reads the analysts' files. It takes their text, and opens nothing itself.
+
+pub module
+
 import csv
 import json { Json }
 import ./deal { Deal }
@@ -33,7 +36,7 @@ data MergerFile is Json {
   bands: Bands,
 }
 
-pub fn read_study(files: Files) -> Study {
+pub fn read_study(files: Files) -> Study fails InputError {
   var region = Region(read_owners(files.owners))
   each_row<StoreRow>("stores.csv", files.stores, row => {
     region.add_store(row.store, row.town, row.owner, row.sales)
@@ -61,7 +64,7 @@ pub fn read_study(files: Files) -> Study {
 }
 
 // Returns the study's merger, with the sales that `text` lists. `file` names it in messages.
-pub fn read_sales(study: Study, file: Str, text: Str) -> Deal {
+pub fn read_sales(study: Study, file: Str, text: Str) -> Deal fails InputError {
   region = study.region
   var deal = study.merger
   each_row<SaleRow>(file, text, row => {
