@@ -298,19 +298,28 @@ test "so they do in crowded studies, where find's list and exit code are the mod
 test "check reads back find's list, even with names that a spreadsheet would change"
     with scenarios {
   name = each("=A1", "-A1", "'t Hoekje", "\"A1, east\"", "007", "@A1")
-  files = example_files()
-  renamed = Files {
-    ..files,
-    stores: files.stores.replace("A1", name),
-    travel: files.travel.replace("A1", name),
-  }
-
-  with_study(renamed, () => {
+  with_study(renamed_example("A1", name), () => {
     found = run_command("study find Cedar Elder --csv").stdout
     expect found.contains(name.trim_chars("\""))
     write_file("sales.csv", found)
     expect run_command("study check sales.csv").exit_code == 0
   })
+}
+
+test "a name keeps its own apostrophe, even if it has a digit" with scenarios {
+  with_study(renamed_example("Acorn", "'76 Market"), () => {
+    expect run_command("study screen").stdout.contains("A1     '76 Market")
+  })
+}
+
+fn renamed_example(from: Str, to: Str) -> Files {
+  files = example_files()
+  Files {
+    owners: files.owners.replace(from, to),
+    stores: files.stores.replace(from, to),
+    travel: files.travel.replace(from, to),
+    merger: files.merger.replace(from, to),
+  }
 }
 
 fn refusal(message: Str) -> CommandResult {
