@@ -42,6 +42,24 @@ test "a spreadsheet's headings, extra columns and line endings are accepted" {
   expect store.town == "Ash, Upper" and store.sales == 1.5 and store.owner == study.merger.second
 }
 
+type Piece = Int where 0 <= it < pieces.size
+
+const pieces: List<Text> = [
+  "'", "'", "=", "+", "-", "@", "007", "1", "t", "true", " ", ",", ";", "\"",
+]
+
+test "a name that was guarded for a spreadsheet is read as it was" (picks: List<Piece>) {
+  name = picks.map(pick => pieces[pick]).join("").trim()
+  if name.is_empty() { return }
+  format = each(csv.ColumnFormat.general, :words)
+  var writer = csv.Writer.for_people(',', [format, format])
+  writer.write_row(["store", "town", "owner", "sales"])
+  writer.write_row([name, name, "Acorn", "1"])
+  files = Files { ..example_files(), stores: writer.take_text(), travel: "from,to,minutes" }
+  store = read_study(files).region.stores[0]
+  expect store.name == name and store.town == name
+}
+
 test "a mistake is reported with its file and place" {
   expect complaint("owner,parent", "owner,parents")
     == "owners.csv: the first line has no column named parent"

@@ -312,6 +312,23 @@ test "a name keeps its own apostrophe, even if it has a digit" with scenarios {
   })
 }
 
+// No spreadsheet would take words like these for a number or a formula, so none needs a guard.
+test "a name is shown as it's written, and means the same in each file and argument"
+    with scenarios {
+  name = "{each("", "'")}{each("t", "s-Hertogen", "76", "7-11")} Hoek{each("", " 2")}"
+  former = each("Acorn", "Elder", "Ashby", "A1")
+  store = if former == "A1" { name } else { "A1" }
+  buyer = if former == "Elder" { name } else { "Elder" }
+  with_study(renamed_example(former, name), () => {
+    found = run_command("study find Cedar \"{buyer}\"").stdout
+    expect found.lines().any(row => "  {row}".contains("  {name}  "))
+    expect run_command("study market \"{store}\"").exit_code == 1
+
+    write_file("sales.csv", "store,buyer\n{store},{buyer}\nA3,Cedar\n")
+    expect run_command("study check sales.csv").exit_code == 0
+  })
+}
+
 fn renamed_example(from: Str, to: Str) -> Files {
   files = example_files()
   Files {
