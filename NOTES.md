@@ -35,8 +35,9 @@ SPEC.md is a brief, so these were decided here. Each can change which areas are 
   exact.
 - Travel times are read to about 16 digits, and rounded up to hundredths of a minute. Two times for
   one direction are refused if they then differ, and a store's time to itself is ignored.
-- In a CSV file, the `'` that guards a cell in a spreadsheet, as in `'=A1` or `'007`, isn't part of
-  the name. Any other is, as in `'t Hoekje`.
+- In a CSV file, a `'` that stops a spreadsheet from taking a name for a formula or a number, as in
+  `'=A1` or `'007`, isn't part of the name. Any other is, as in `'t Hoekje 2`, which `--csv` writes
+  as `''t Hoekje 2`. Both are read as that name.
 - Each of `hhi_before`, `hhi_after` and `change` is rounded up separately, so they can be a point
   apart from adding up.
 - If a deal makes several overlaps in a market, the table shows the one with the largest share.

@@ -39,11 +39,13 @@ data MergerFile is Json {
 pub fn read_study(files: Files) -> Study fails InputError {
   var region = Region(read_owners(files.owners))
   each_row<StoreRow>("stores.csv", files.stores, row => {
-    region.add_store(row.store, row.town, row.owner, row.sales)
+    region.add_store(name_in(row.store), name_in(row.town), name_in(row.owner), row.sales)
   })
 
   each_row<TravelRow>("travel.csv", files.travel, row => {
-    region.add_travel_time(region.find(row.from), region.find(row.to), round_up(row.minutes))
+    from = region.find(name_in(row.from))
+    to = region.find(name_in(row.to))
+    region.add_travel_time(from, to, round_up(row.minutes))
   })
 
   file = json.decode_strict<MergerFile>(files.merger) catch e {
@@ -68,10 +70,24 @@ pub fn read_sales(study: Study, file: Str, text: Str) -> Deal fails InputError {
   region = study.region
   var deal = study.merger
   each_row<SaleRow>(file, text, row => {
-    deal.sell(region, region.find(row.store), region.owners.find(row.buyer))
+    deal.sell(region, region.find(name_in(row.store)), region.owners.find(name_in(row.buyer)))
   })
 
   deal
+}
+
+// Drops a ' only where a name needs one, to stop a spreadsheet from running it or taking it for a
+// number. By itself, `unescape_formula` would also drop the one in 't Hoekje 2.
+fn name_in(cell: Str) -> Text {
+  name = csv.unescape_formula(cell)
+  if name == cell or guarded_spellings(name).has(cell) { name } else { cell }
+}
+
+fn guarded_spellings(name: Str) -> List<Text> {
+  var writer = csv.Writer.for_people(',', [:general, :words])
+  writer.write_row([name, name])
+  rows = csv.rows(writer.take_text(), ',') catch e { panic("a Writer's text is CSV: {e}") }
+  rows[0]
 }
 
 data NotATime {}
@@ -90,7 +106,7 @@ fn round_up(minutes: F64) -> Minutes {
 fn read_owners(text: Str) -> Owners {
   var companies = List<Company>()
   each_row<OwnerRow>("owners.csv", text, row => {
-    companies.push(Company { name: row.owner, parent: row.parent })
+    companies.push(Company { name: name_in(row.owner), parent: row.parent.map(name_in) })
   })
 
   Owners(companies) catch e { fail InputError { message: "owners.csv: {e}" } }
@@ -120,5 +136,5 @@ fn open_table(text: Str) -> csv.Reader {
 
 fn next_row<Row: csv.Csv + Owned>(edit reader: csv.Reader) -> Row? {
   if not reader.next() { return none }
-  reader.decode<Row>(csv.RecordOptions { trim_cells: true, unescape_formulas: true })
+  reader.decode<Row>(csv.RecordOptions { trim_cells: true })
 }
