@@ -30,6 +30,9 @@ expect_text err 'no such file or folder'
 if [ -w /dev/full ]; then
   expect_exit 3 sh -c '"$PROGRAM" example screen > /dev/full'
   expect_text err 'output was lost'
+
+  # With --csv, the summary and its warnings are on standard error.
+  expect_exit 3 sh -c '"$PROGRAM" example find Cedar Elder --csv 2> /dev/full'
 fi
 
 expect_exit 0 "$PROGRAM" --help
