@@ -96,6 +96,10 @@ fn run(options: Options) -> Report {
 }
 
 fn print(answer: Report, as_csv: Bool) {
+  // No write fails unnoticed.
+  claim if succeeds { io.write_stdout returned _ }
+  claim if succeeds and as_csv { Stderr.write returned :done }
+
   if not as_csv { return io.write_stdout(answer.text()) }
   io.write_stdout(answer.csv())
   io.print_error(answer.notes_text().trim_end())
@@ -103,7 +107,7 @@ fn print(answer: Report, as_csv: Bool) {
 
 fn main() -> u8 {
   claim every run(_) returned answer {
-    result == 3 or result == if answer.needs_attention { 1 } else { 0 }
+    result == if not (print returned _) { 3 } else if answer.needs_attention { 1 } else { 0 }
   }
 
   options = cli.read<Options>("merger-screen") catch e { return cli.report(e) }
