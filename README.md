@@ -120,8 +120,8 @@ returns:
 - If a remedy passes, and a buyer takes a store in reach of its own, that buyer is within the share
   threshold around its own store, provided that both stores have sales.
 - **The search** sells only the merging owners' stores, and only to the buyers that it was given.
-- **Exit codes.** Once a command has the library's answer, it exits with 1 if that has a flagged area
-  or a failed remedy, and otherwise with 0, unless its output is lost.
+- **Exit codes.** Once a command has the library's answer, it exits with 3 if writing the table or
+  the summary fails. Otherwise it exits with 1 for a flagged area or a failed remedy, or else with 0.
 
 Checked on every call: `find` puts its sales through the same review as `check`, and calls them a
 remedy exactly when they pass. It panics if the search had expected otherwise.

@@ -102,7 +102,9 @@ fn print(answer: Report, as_csv: Bool) {
 
   if not as_csv { return io.write_stdout(answer.text()) }
   io.write_stdout(answer.csv())
-  io.print_error(answer.notes_text().trim_end())
+  if Stderr.write(answer.notes_text()) is :failed(reason) {
+    fail io.error("standard error", reason)
+  }
 }
 
 fn main() -> u8 {
