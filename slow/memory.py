@@ -1,0 +1,47 @@
+#!/usr/bin/env python3
+"""Measures find's peak memory. Run it by hand, after stet build: slow/memory.py tmp/main
+
+The search goes one level deeper for each sale, so what it keeps at each level mustn't grow with the
+study. Each study here is one road, which links all of its markets into one cluster.
+"""
+import os
+import random
+import shutil
+import subprocess
+import sys
+import tempfile
+
+EXAMPLE = os.path.join(os.path.dirname(__file__), "..", "example")
+OWNERS = 2 * ["Acorn", "Birch"] + ["Cedar", "Damson", "Elder", "Fir"]
+
+
+def write_road(folder, stores, reach):
+    shutil.copytree(EXAMPLE, folder, dirs_exist_ok=True)
+    rng = random.Random(1)
+    with open(f"{folder}/stores.csv", "w") as file:
+        file.write("store,town,owner,sales\n")
+        for n in range(stores):
+            file.write(f"S{n},Town,{rng.choice(OWNERS)},{rng.randint(10, 60)}\n")
+    with open(f"{folder}/travel.csv", "w") as file:
+        file.write("from,to,minutes\n")
+        for n in range(stores):
+            file.writelines(f"S{n},S{other},5\n" for other in range(max(n - reach, 0), n))
+
+
+def peak_megabytes(folder, buyers, effort):
+    command = [sys.argv[1], folder, "find", *buyers, "--effort", str(effort)]
+    child = subprocess.Popen(command, stdout=subprocess.DEVNULL)
+    _, status, usage = os.wait4(child.pid, 0)
+    assert os.waitstatus_to_exitcode(status) == 0
+    return usage.ru_maxrss // 1024
+
+
+def is_lean(stores, reach, buyers):
+    with tempfile.TemporaryDirectory() as folder:
+        write_road(folder, stores, reach)
+        drafted, searched = (peak_megabytes(folder, buyers, effort) for effort in (0, 10_000))
+    print(f"{stores} stores, {reach} each way: {drafted} MB to draft, {searched} MB to search")
+    return searched <= 2 * drafted
+
+
+sys.exit(0 if is_lean(20_000, 20, ["Newcomer"]) else 1)
