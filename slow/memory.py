@@ -44,4 +44,9 @@ def is_lean(stores, reach, buyers):
     return searched <= 2 * drafted
 
 
-sys.exit(0 if is_lean(20_000, 20, ["Newcomer"]) else 1)
+STUDIES = [
+    (20_000, 20, ["Newcomer"]),
+    (10_000, 20, ["Newcomer", "Cedar", "Damson"]),
+    (8_000, 50, ["Newcomer", "Elder"]),
+]
+sys.exit(0 if all([is_lean(*study) for study in STUDIES]) else 1)
