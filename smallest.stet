@@ -43,17 +43,10 @@ fn Search.explore(edit self, edit trial: Trial) {
   proved require trial.deal.sells_only_to(@buyers)
   claim @buyers == old @buyers and trial.deal.sells_only_to(@buyers)
 
-  // Areas with the fewest choices come first. Ahead of them go those that the draft couldn't clear,
-  // since they're the likeliest to show quickly that nothing works.
-  var areas = trial.flagged.map(center => {
-    (center, trial.unsold_in(center).filter(store => not @ruled_out.has(store)))
-  })
-
-  areas.sort_by(((center, choices)) => (not @stuck.has(center), choices.size))
-  if areas.any(((_, choices)) => choices.is_empty()) { return }
-  at_least = trial.deal.buyers.size + separate_areas(areas)
+  (choices, sales_to_go) = @next_choices(trial) else return
+  at_least = trial.deal.buyers.size + sales_to_go
   if not @could_improve(at_least) { return }
-  (_, choices) = areas.first() else {
+  if choices.is_empty() {
     var found = copy trial
     drop_needless_sales(edit found)
     @best = found.deal
@@ -79,6 +72,23 @@ fn Search.explore(edit self, edit trial: Trial) {
   }
 
   for store in choices { _ = @ruled_out.swap_remove(store) }
+}
+
+// Returns the stores to try next, and how many more sales are needed at the least. There are no
+// stores if every area is clear, and the result is none if some area can't be cleared.
+//
+// This is apart from `explore` so that the list of all the areas isn't kept at each of its levels.
+fn Search.next_choices(self, trial: Trial) -> (List<StoreId>, Int)? {
+  // Areas with the fewest choices come first. Ahead of them go those that the draft couldn't clear,
+  // since they're the likeliest to show quickly that nothing works.
+  var areas = trial.flagged.map(center => {
+    (center, trial.unsold_in(center).filter(store => not @ruled_out.has(store)))
+  })
+
+  areas.sort_by(((center, choices)) => (not @stuck.has(center), choices.size))
+  if areas.any(((_, choices)) => choices.is_empty()) { return none }
+  (_, first) = areas.first() else return ([], 0)
+  (first, separate_areas(areas))
 }
 
 fn Search.could_improve(self, sales: Int) -> Bool {
