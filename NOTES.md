@@ -8,12 +8,19 @@ SPEC.md is a brief, so these were decided here. Each can change which areas are 
    to different owners. So a remedy can clear an area by removing the overlap, even if one chain was
    over the share threshold there already. While any overlap remains, every threshold has to be met.
 2. **Which stores are "affected"?** Every store of the two merging owners, sold or not. A remedy
-   adds each of a buyer's existing stores whose market holds a store that this buyer takes. No
-   market is built around anyone else's store.
+   adds each of a buyer's existing stores whose market holds a store that this buyer takes. Only
+   `market` looks around anyone else's store. So if two merging stores are out of each other's reach
+   with a rival between them, `screen` can pass while `market` flags the rival's area. The
+   alternative is to screen every market that holds a merging store.
 3. **Does one threshold flag an area, or must all three be broken?** One is enough. A figure that's
    exactly on a threshold passes.
 4. **What does a missing travel time mean?** The two stores are out of each other's reach. Times
-   aren't added up through a third store.
+   aren't added up through a third store. So a remedy can pass because the row between a sold store
+   and its buyer's store was left out, and there's no warning if each has some other row. The
+   alternative is to require a time for any two stores in one town.
+5. **What if a merging owner has no stores, or none with sales?** The study is screened as it is, so
+   nothing is flagged, and there's no warning. That's also what happens if the chain's `parent` was
+   left blank by mistake, or unknown sales were given as 0. The alternative is to refuse the study.
 
 ## Rules that must always hold
 1. Stores under one owner always count as a single competitor.
@@ -26,7 +33,8 @@ SPEC.md is a brief, so these were decided here. Each can change which areas are 
    only when that's so.
 
 ## Other rules
-- Names of stores and owners match whatever their case or outer spaces.
+- Names of stores and owners match whatever their case or outer spaces, except that Turkish `ı` and
+  `İ` don't match `I` and `i`.
 - Naming a subsidiary, as a merging chain or as a buyer, means its ultimate owner and all of that
   owner's stores. Tables show ultimate owners, as they were before the deal.
 - A store with no sales gets a market, but makes neither a rival nor an overlap. A market with no

@@ -39,6 +39,8 @@ A folder like [example/](example), with four files:
 | travel.csv | `from,to,minutes`. A time holds both ways, unless the way back has a row too. A pair with no row is out of reach. |
 | merger.json | The two `merging` chains, `travel_minutes`, the `thresholds` and the `bands`. |
 
+The files have to be UTF-8, and none can be a link to a file outside the folder.
+
 A market is a store and all the stores within `travel_minutes` of it. Its concentration (HHI) is the
 sum of its owners' squared percentage shares. Where the deal brings competitors under one owner, the
 area is flagged for:
@@ -53,7 +55,9 @@ was decided where the spec is silent.
 
 `find` looks for the fewest stores to sell. That can take exponential time, so it stops after
 `--effort` tries in each cluster of linked markets, and says whether its answer is final. For 40,000
-stores and 650,000 travel times, `screen` took a quarter of a second and `find` under four.
+stores and 650,000 travel times, `screen` took under a second. `find` took under four seconds where
+the towns were separate, and about eight where all the markets were linked. In a cluster that large,
+expect a list that passes, but may not be the shortest.
 
 ## The library
 
@@ -94,6 +98,9 @@ test "the README's example" {
 
 `sensitivity.vary_limit` compares travel limits. [merger_screen.stet](merger_screen.stet) lists the
 modules.
+
+Use a deal, or the id of a store or an owner, only with the region that it came from. That isn't
+checked. With another region it can cause a panic, or a wrong answer such as "nothing is flagged".
 
 ## What's proved, and what's tested
 
@@ -137,9 +144,9 @@ Only tested:
 - Which spellings are the same name. The proofs take that from Stet's `unicode.name_key`.
 - Reading the files and the command line, rounding travel times, passing all that to the library,
   and the printed tables and warnings.
-- That no files cause a panic. A caller that passes the library an id from another study can get a
-  panic, or an answer about the wrong store or owner.
+- That no files cause a panic.
 
 Screening, remedies and the command are also compared with a plain model, in generated studies with
 varied family trees and one-way or missing times. On 10,000 stores, they're compared with a separate
-calculation in exact fractions.
+calculation in exact fractions. A script runs the example above from a separate project, and
+slow/memory.py, which is run by hand, measures the search's memory.

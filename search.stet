@@ -30,7 +30,8 @@ table outcome_of(passes: Bool, is_all_searched: Bool, is_hopeless: Bool) -> Outc
 }
 
 // A buyer may take any number of stores. A full search can take exponential time, so after a quick
-// draft, at most `effort` more sales are tried in each cluster of linked markets.
+// draft, at most `effort` more sales are tried in each cluster of linked markets. `merger` can't
+// have any sales yet, so pass `deal.without_sales()` for one that has.
 pub fn find_remedy(
   region: Region,
   merger: Deal,
