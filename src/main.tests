@@ -16,6 +16,15 @@ fn with_study(files: Files, scene: fn()) {
   })
 }
 
+// The example's owners and merger, with these rows of stores and travel times.
+fn study_of(stores: [Str], times: [Str]) -> Files {
+  Files {
+    ..example_files(),
+    stores: "store,town,owner,sales\n{stores.join("\n")}",
+    travel: "from,to,minutes\n{times.join("\n")}",
+  }
+}
+
 test "screen lists the flagged areas and their towns" with scenarios {
   with_example(() => {
     stdout = """
@@ -113,6 +122,76 @@ test "check fails a sale to a buyer that's already in town" with scenarios {
     stderr = """
       Areas checked: 8. Cleared: 2. Still flagged: 2. Newly flagged: 1.
       The remedy fails in: Colne.
+
+      """
+    expect run_command("study check sales.csv --csv")
+      == CommandResult { exit_code: 1, stdout, stderr }
+  })
+}
+
+// Acorn and Birch are out of each other's reach, and Cedar reaches both.
+fn rival_halfway() -> Files {
+  study_of(
+    ["A1,Ashby,Acorn,45", "B1,Ashby,Birch,45", "C1,Ashby,Cedar,10"],
+    ["A1,C1,6", "B1,C1,6", "A1,B1,12"],
+  )
+}
+
+test "the market around a rival's store is screened if the merger overlaps there" with scenarios {
+  with_study(rival_halfway(), () => {
+    screened = """
+      town   store  owner  stores  share  rivals  hhi_before  hhi_after  change  band   flags
+      Ashby  C1     Cedar       3  90.00       1        4150       8200    4050  large  share rivals hhi
+
+      Areas flagged: 1 of 3, at a travel limit of 10 minutes.
+      Towns that need a closer look: Ashby.
+
+      """
+    expect run_command("study screen") == CommandResult { exit_code: 1, stdout: screened }
+
+    varied = run_command("study sensitivity 5 15 --csv")
+    expect varied.exit_code == 1
+    expect varied.stdout.lines()[1..] == [
+      "Ashby,A1,Acorn,clear,clear,flag,sometimes",
+      "Ashby,B1,Birch,clear,clear,flag,sometimes",
+      "Ashby,C1,Cedar,clear,flag,flag,sometimes",
+    ]
+  })
+}
+
+test "a remedy has to clear the market around a rival's store" with scenarios {
+  with_study(rival_halfway(), () => {
+    write_file("sales.csv", "store,buyer\nB1,Newcomer\n")
+    checked = run_command("study check sales.csv --csv")
+    expect checked.exit_code == 0 and checked.stderr.starts_with("Areas checked: 3. Cleared: 1.")
+    expect checked.stdout.lines()[1..] == ["Ashby,C1,Cedar,3,,,4150,4150,0,no_rise,,,cleared"]
+
+    found = run_command("study find Newcomer")
+    expect found.exit_code == 0
+    expect found.stdout.contains("Stores sold: 1. No remedy with these buyers sells fewer.")
+
+    hopeless = run_command("study find Cedar")
+    expect hopeless.exit_code == 1
+    expect hopeless.stdout.contains("No sales to these buyers clear every area.")
+  })
+}
+
+test "check fails a sale that makes an overlap around a third owner's store" with scenarios {
+  files = study_of(
+    ["A1,Ashby,Acorn,30", "C1,Ashby,Cedar,20", "D1,Ashby,Damson,50", "B2,Brill,Birch,10"],
+    ["A1,C1,6", "C1,D1,6", "A1,D1,12", "A1,B2,30"],
+  )
+
+  with_study(files, () => {
+    write_file("sales.csv", "store,buyer\nA1,Damson\n")
+    stdout = """
+      town,store,owner,stores,share,rivals,hhi_before,hhi_after,change,band,flags,share_of,effect
+      Ashby,C1,Cedar,3,80.00,1,3800,6800,3000,large,share rivals hhi,Damson,newly_flagged
+
+      """
+    stderr = """
+      Areas checked: 3. Cleared: 0. Still flagged: 0. Newly flagged: 1.
+      The remedy fails in: Ashby.
 
       """
     expect run_command("study check sales.csv --csv")
