@@ -229,7 +229,7 @@ pub fn World.screen(self) -> List<(Int, Bool)> {
 
 pub fn World.passes(self) -> Bool {
   for shop in 0..@shops.size {
-    if @is_affected(shop) and @is_flagged(shop) { return false }
+    if @is_flagged(shop) { return false }
   }
 
   true

@@ -33,9 +33,7 @@ table effect(was_flagged: Bool, is_flagged: Bool) -> Effect {
 
 pub spec fn clears_every_market(region: Region, deal: Deal, rules: Rules) -> Bool {
   every center: StoreId {
-    if Int(center) < region.stores.size and affects(region, deal, center, rules.travel_limit) {
-      not breaks_any(outlets_around(region, deal, center, rules.travel_limit), rules.thresholds)
-    }
+    if Int(center) < region.stores.size { not is_flagged_by(region, deal, rules, center) }
   }
 }
 

@@ -61,9 +61,9 @@ pub fn outlets_around(region: Region, deal: Deal, center: StoreId, limit: Minute
   })
 }
 
+// Whether the market around a store breaks a threshold, whoever owns that store.
 pub spec fn is_flagged_by(region: Region, deal: Deal, rules: Rules, center: StoreId) -> Bool {
-  affects(region, deal, center, rules.travel_limit)
-    and breaks_any(outlets_around(region, deal, center, rules.travel_limit), rules.thresholds)
+  breaks_any(outlets_around(region, deal, center, rules.travel_limit), rules.thresholds)
 }
 
 // Judges the market around any store, whether or not the deal affects it.
@@ -88,6 +88,13 @@ pub fn screen(region: Region, deal: Deal, rules: Rules) -> List<Area> {
       } else {
         0
       }
+  }
+
+  // No market that breaks a threshold is left out.
+  claim every center: StoreId {
+    if Int(center) < region.stores.size and is_flagged_by(region, deal, rules, center) {
+      result.count(area => area.center == center) == 1
+    }
   }
 
   claim every area in result {

@@ -26,7 +26,7 @@ pub fn vary_limit(
     result.limits.has(limit) == (limit == rules.travel_limit or other_limits.has(limit))
   }
 
-  // Each verdict is the one that a screening at that limit gives.
+  // Each verdict is that of the market at that limit.
   claim every trend in result.trends {
     trend.flagged.size == result.limits.size and every at, travel_limit in result.limits {
       trend.flagged[at]
@@ -38,6 +38,16 @@ pub fn vary_limit(
   claim every center: StoreId {
     every limit in result.limits {
       if Int(center) < region.stores.size and affects(region, deal, center, limit) {
+        result.trends.count(trend => trend.center == center) == 1
+      }
+    }
+  }
+
+  // No market that breaks a threshold at any of the limits is left out.
+  claim every center: StoreId {
+    every travel_limit in result.limits {
+      if Int(center) < region.stores.size
+          and is_flagged_by(region, deal, Rules { ..rules, travel_limit }, center) {
         result.trends.count(trend => trend.center == center) == 1
       }
     }
