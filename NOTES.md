@@ -3,22 +3,11 @@
 ## Open questions about the spec
 SPEC.md is a brief, so these were decided here. Each can change which areas are flagged.
 
-1. **Is an area flagged if it's over a threshold, but the deal combines nobody there?** No. The
-   thresholds apply where there's an *overlap*: after the deal, one owner holds stores that belonged
-   to different owners. So a remedy can clear an area by removing the overlap, even if one chain was
-   over the share threshold there already. While any overlap remains, every threshold has to be met.
-2. **Which stores are "affected"?** Every store of the two merging owners, sold or not. A remedy
-   adds each of a buyer's existing stores whose market holds a store that this buyer takes. Only
-   `market` looks around anyone else's store. So if two merging stores are out of each other's reach
-   with a rival between them, `screen` can pass while `market` flags the rival's area. The
-   alternative is to screen every market that holds a merging store.
-3. **Does one threshold flag an area, or must all three be broken?** One is enough. A figure that's
-   exactly on a threshold passes.
-4. **What does a missing travel time mean?** The two stores are out of each other's reach. Times
+1. **What does a missing travel time mean?** The two stores are out of each other's reach. Times
    aren't added up through a third store. So a remedy can pass because the row between a sold store
    and its buyer's store was left out, and there's no warning if each has some other row. The
    alternative is to require a time for any two stores in one town.
-5. **What if a merging owner has no stores, or none with sales?** The study is screened as it is, so
+2. **What if a merging owner has no stores, or none with sales?** The study is screened as it is, so
    nothing is flagged, and there's no warning. That's also what happens if the chain's `parent` was
    left blank by mistake, or unknown sales were given as 0. The alternative is to refuse the study.
 
@@ -31,8 +20,17 @@ SPEC.md is a brief, so these were decided here. Each can change which areas are 
    existing stores included.
 6. Sales that the search offers as a remedy pass that same check. It says "fewest" or "impossible"
    only when that's so.
+7. If `market` flags any store's area, `screen` lists it. A remedy passes only if no market, around
+   anyone's store, breaks a threshold after the sales.
 
 ## Other rules
+- The thresholds apply only where there's an *overlap*: after the deal, one owner holds stores that
+  belonged to different owners. So a remedy can clear an area by removing the overlap, even if one
+  chain was over the share threshold there already.
+- Any one threshold flags an area. A figure that's exactly on a threshold passes.
+- The affected stores are those of the two merging owners, sold or not, each of a buyer's existing
+  stores whose market holds a store that this buyer takes, and any store whose market has an
+  overlap, under the merger alone or after the sales.
 - Names of stores and owners match whatever their case or outer spaces, except that Turkish `ı` and
   `İ` don't match `I` and `i`.
 - Naming a subsidiary, as a merging chain or as a buyer, means its ultimate owner and all of that
@@ -49,7 +47,7 @@ SPEC.md is a brief, so these were decided here. Each can change which areas are 
 - Each of `hhi_before`, `hhi_after` and `change` is rounded up separately, so they can be a point
   apart from adding up.
 - If a deal makes several overlaps in a market, the table shows the one with the largest share.
-- In a buyer's market, every overlap is judged, including one between the merging owners.
+- In any market, every overlap is judged, whether it's a buyer's or the merging owners'.
 - Only a merging owner's store can be sold, once, and only to an owner outside the merger.
 - The search counts stores, and not their sales. It may sell either side's stores, and any number
   to one buyer. Among equally short lists, its choice means nothing.

@@ -10,20 +10,27 @@ and tests or finds sales of stores that clear them. It's a Stet library, with a 
     tmp/main example screen                # the flagged areas and their towns; --all for every area
     tmp/main example market A1             # the stores and shares around one store
     tmp/main example sensitivity 5 20      # the verdicts at these travel limits too
-    tmp/main example find Cedar Elder      # sales to these buyers that clear every area
-    tmp/main example find Cedar Elder --csv > tmp/sales.csv
+    tmp/main example find Cedar Newcomer   # sales to these buyers that clear every area
+    tmp/main example find Cedar Newcomer --csv > tmp/sales.csv
     tmp/main example check tmp/sales.csv   # test any list of sales, with the columns store and buyer
 
 The first of those commands prints:
 
-    town   store  owner  stores  share  rivals  hhi_before  hhi_after  change  band   flags
-    Ashby  A1     Acorn       5  50.00       2        2600       3800    1200  large  share hhi
-    Ashby  B1     Birch       5  50.00       2        2600       3800    1200  large  share hhi
-    Colne  A3     Acorn       3  60.00       1        3850       5200    1350  large  share rivals hhi
-    Colne  B3     Birch       3  60.00       1        3850       5200    1350  large  share rivals hhi
+    town   store  owner   stores  share  rivals  hhi_before  hhi_after  change  band      flags
+    Ashby  A1     Acorn        5  50.00       2        2600       3800    1200  large     share hhi
+    Ashby  B1     Birch        5  50.00       2        2600       3800    1200  large     share hhi
+    Ashby  C1     Cedar        4  62.50       1        3438       5313    1875  large     share rivals hhi
+    Ashby  C2     Cedar        5  50.00       2        2600       3800    1200  large     share hhi
+    Ashby  D1     Damson       4  66.67       2        3067       5200    2134  large     share hhi
+    Brill  C3     Cedar        5  20.00       3        2388       2538     150  moderate  hhi
+    Brill  E1     Elder        5  20.00       3        2388       2538     150  moderate  hhi
+    Brill  F1     Fir          4  27.59       2        3104       3389     286  large     hhi
+    Colne  A3     Acorn        3  60.00       1        3850       5200    1350  large     share rivals hhi
+    Colne  B3     Birch        3  60.00       1        3850       5200    1350  large     share rivals hhi
+    Colne  E2     Elder        3  60.00       1        3850       5200    1350  large     share rivals hhi
 
-    Areas flagged: 4 of 7, at a travel limit of 10 minutes.
-    Towns that need a closer look: Ashby, Colne.
+    Areas flagged: 11 of 15, at a travel limit of 10 minutes.
+    Towns that need a closer look: Ashby, Brill, Colne.
 
 Every command takes `--csv`. It exits with 0 if nothing is flagged or the remedy passes, 1 if
 something is flagged, 2 for input that it can't use, and 3 if its output was lost.
@@ -48,6 +55,11 @@ area is flagged for:
 - `share`, if that owner's share is above `max_share` percent
 - `rivals`, if fewer than `min_rivals` other owners remain
 - `hhi`, if the HHI is above `max_hhi` and has risen by more than `max_hhi_change`
+
+A store is affected if it's a merging owner's, or a buyer's with a store in reach that this buyer
+takes. So is anyone's store whose market has such an *overlap* of competitors, under the merger alone
+or after the sales. In `check`, an area's `effect` compares it with the same market under the merger
+alone, so `newly_flagged` means that the sales caused it.
 
 A rise is banded `small` or `moderate` up to those two `bands`, and `large` above them. Figures are
 shown rounded up, so one that looks within its threshold really is. [NOTES.md](NOTES.md) lists what
@@ -118,12 +130,13 @@ returns:
   is one competitor, with the sales of all its stores there. No sales are lost or counted twice.
 - **Verdicts.** Shares and HHIs are the exact figures, rounded up. An area's flags and its band are
   those of the unrounded figures. A deal that makes a monopoly out of competitors is flagged under
-  any share threshold below 100%.
-- **Screening** covers each affected store once. Sensitivity covers each store that's affected at
-  any of the limits, and gives it the verdict of a screening at each one.
-- **Remedies.** A remedy passes exactly when no affected market breaks a threshold, counting the
-  buyers' existing stores and the markets around them. Its review lists each of those markets once,
-  with its figures after the sales and the right label, such as `cleared`.
+  any share threshold below 100%. A market with no overlap is never flagged.
+- **Screening** covers each affected store once, and leaves out no market that would be flagged,
+  whoever owns its store. Sensitivity does the same for all of its limits, and gives each store the
+  verdict on its market at each one.
+- **Remedies.** A remedy passes exactly when no market, around anyone's store, breaks a threshold
+  after the sales. Its review lists each affected market once, with its figures after the sales and
+  the right label, such as `cleared`.
 - If a remedy passes, and a buyer takes a store in reach of its own, that buyer is within the share
   threshold around its own store, provided that both stores have sales.
 - **The search** sells only the merging owners' stores, and only to the buyers that it was given.

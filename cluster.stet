@@ -4,7 +4,7 @@ import graph
 import ./deal { Deal }
 import ./owners { OwnerId }
 import ./region { Region, StoreId }
-import ./screening { Area, Rules, assess, is_affected }
+import ./screening { Area, Rules, assess }
 
 // Markets that are linked by merging stores that they share, and share none with any other market.
 // A market goes by the store at its center.
@@ -13,13 +13,20 @@ pub data Cluster {
   markets_of: Map<StoreId, List<StoreId>> = Map(),  // The markets that hold each merging store.
 }
 
-// Between them, the clusters have every market that a sale to one of `buyers` could affect.
+// Between them, the clusters have every market that could be flagged, whatever is sold to `buyers`.
 pub fn clusters(region: Region, merger: Deal, rules: Rules, buyers: [OwnerId]) -> List<Cluster> {
   var markets = Map<StoreId, List<StoreId>>(), links = graph.UnionFind()
-  for center: StoreId, store in region.stores {
-    if not merger.is_party(store.owner) and not buyers.has(store.owner) { continue }
-    merging =
-      region.market(center, rules.travel_limit).filter(member => merger.is_party(member.owner))
+  for center: StoreId, _ in region.stores {
+    involved = region.market(center, rules.travel_limit)
+      .filter(member => merger.is_party(member.owner) or buyers.has(member.owner))
+
+    // An overlap takes two of these owners, and a rival's market without them would only join
+    // clusters that can be searched apart.
+    if not involved.has(center) and involved.all(member => member.owner == involved[0].owner) {
+      continue
+    }
+
+    merging = involved.filter(member => merger.is_party(member.owner))
     for member in merging { _ = links.union(Int(center), Int(member)) }
     if not merging.is_empty() { markets[center] = merging }
   }
@@ -101,8 +108,7 @@ pub fn Trial.preview(edit self, center: StoreId, store: StoreId, buyer: OwnerId)
 }
 
 fn Trial.is_flagged(self, center: StoreId) -> Bool {
-  is_affected(@region, @deal, center, @rules.travel_limit)
-    and assess(@region, @deal, @rules, center).is_flagged()
+  assess(@region, @deal, @rules, center).is_flagged()
 }
 
 fn Trial.judge_again(edit self, center: StoreId) {

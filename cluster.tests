@@ -1,4 +1,4 @@
-import ./model { Buyer, Shop, World }
+import ./model { Buyer, Chain, Shop, World }
 
 test "trials flag what the model flags, however their sales were reached" (
   world: World,
@@ -25,16 +25,25 @@ test "trials flag what the model flags, however their sales were reached" (
   expect flagged.sorted() == world.screen().filter(area => area.1).map(area => area.0)
 }
 
-test "a buyer's store between two towns joins them into one cluster" {
+// Counts the clusters where Damson's store is in reach of Acorn's and of one on its other side.
+fn clusters_across(far_side: Chain, buyer: Str) -> Int {
   (region, merger, rules) = World {
     shops: [
       Shop { chain: :acorn, sales: 1, place: 0 },
       Shop { chain: :damson, sales: 1, place: 1 },
-      Shop { chain: :birch, sales: 1, place: 2 },
+      Shop { chain: far_side, sales: 1, place: 2 },
     ],
     limit: 1,
   }.build()
 
-  expect clusters(region, merger, rules, [region.owners.find("cedar")]).size == 2
-  expect clusters(region, merger, rules, [region.owners.find("damson")]).size == 1
+  clusters(region, merger, rules, [region.owners.find(buyer)]).size
+}
+
+test "a buyer's store between two towns joins them into one cluster" {
+  expect clusters_across(each(Chain.acorn, :birch), "damson") == 1
+}
+
+test "a rival's store joins them only if there can be an overlap around it" {
+  expect clusters_across(:birch, "cedar") == 1
+  expect clusters_across(:acorn, "cedar") == 2
 }

@@ -54,8 +54,34 @@ pub spec fn has_overlap(outlets: [Outlet], owner: OwnerId) -> Bool {
   }
 }
 
+pub spec fn has_any_overlap(outlets: [Outlet]) -> Bool {
+  any owner: OwnerId { has_overlap(outlets, owner) }
+}
+
 pub spec fn squares_of(holdings: Map<OwnerId, Money>) -> Int {
   holdings.values().sum(sales => sales.units * sales.units)
+}
+
+// The sum of the owners' squared sales, built up one store at a time.
+spec fn squares_held(outlets: [Outlet], stage: Stage) -> Int {
+  last = outlets.last() else return 0
+  rest = outlets[..outlets.size - 1]
+  held = held_by(rest, stage, last.owner(stage))
+  squares_held(rest, stage) - held * held + (held + last.sales.units) * (held + last.sales.units)
+}
+
+// Only an overlap can raise concentration.
+pub proof fn no_rise_without_overlap(outlets: [Outlet]) {
+  claim has_any_overlap(outlets) or squares_held(outlets, :after) <= squares_held(outlets, :before)
+
+  if outlets.last() is some(last) and not has_any_overlap(outlets) {
+    rest = outlets[..outlets.size - 1]
+    no_rise_without_overlap(rest)
+    if last.sales > 0 {
+      prove not has_overlap(outlets, last.owner_after)
+      prove held_by(rest, :after, last.owner_after) <= held_by(rest, :before, last.owner_before)
+    }
+  }
 }
 
 // Whether `rounded` is `numerator / denominator`, rounded up.
@@ -77,10 +103,29 @@ pub fn sales_by_owner(outlets: [Outlet], stage: Stage) -> Map<OwnerId, Money> {
   // No sales are lost or counted twice.
   claim result.values().sum(sales => sales.units) == total_of(outlets)
 
+  claim squares_of(result) == squares_held(outlets, stage)
+
   var holdings = Map<OwnerId, Money>()
-  for outlet in outlets {
+  for at, outlet in outlets {
+    invariant holdings.values().sum(sales => sales.units) == total_of(outlets[..at])
+    invariant every _, sales in holdings { sales > 0 }
+    invariant squares_of(holdings) == squares_held(outlets[..at], stage)
+    invariant every owner: OwnerId {
+      (holdings.get(owner) else 0).units == held_by(outlets[..at], stage, owner)
+    }
+
+    spec held = held_by(outlets[..at], stage, outlet.owner(stage))
+    prove squares_held(outlets[..at + 1], stage)
+      == squares_held(outlets[..at], stage)
+        - held * held
+        + (held + outlet.sales.units) * (held + outlet.sales.units)
     if outlet.sales > 0 {
+      spec former = holdings
       holdings.get_or_insert(outlet.owner(stage), 0) += outlet.sales
+      spec now = holdings[outlet.owner(stage)].units
+      spec was = (former.get(outlet.owner(stage)) else 0).units
+      prove squares_of(holdings) == squares_of(former) - was * was + now * now
+      prove was == held and now == held + outlet.sales.units
     }
   }
 
@@ -145,6 +190,16 @@ pub fn measure(outlets: [Outlet]) -> Measures {
     hhi_after: ten_thousandths(after, monopoly),
     hhi_change: ten_thousandths(after - before, monopoly),
   }
+}
+
+pub fn is_overlapping(outlets: [Outlet]) -> Bool {
+  claim result == has_any_overlap(outlets)
+
+  outlets.any(outlet => {
+    outlet.sales > 0
+      and outlet.owner_before != outlet.owner_after
+      and outlets.any(other => joins_a_competitor(outlet, other))
+  })
 }
 
 fn largest_overlap(outlets: [Outlet], holdings: Map<OwnerId, Money>) -> OwnerId? {

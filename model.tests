@@ -183,6 +183,20 @@ fn World.is_affected(self, center: Int) -> Bool {
   @is_merging(center)
     or @members(center)
       .any(shop => @buyer(shop) is some(buyer) and @owner_of(buyer) == @owner_before(center))
+    or @without_sales().has_overlap(center)
+    or @has_overlap(center)
+}
+
+fn World.has_overlap(self, center: Int) -> Bool {
+  members = @members(center)
+  members.any(a => members.any(b => @are_combined(a, b)))
+}
+
+fn World.are_combined(self, a: Int, b: Int) -> Bool {
+  @shops[a].sales > 0
+    and @shops[b].sales > 0
+    and @owner_before(a) != @owner_before(b)
+    and @owner_after(a) == @owner_after(b)
 }
 
 fn World.owner_after(self, shop: Int) -> Str {
@@ -326,7 +340,7 @@ pub fn hard_town() -> World {
       Shop { chain: :acorn, sales: 2, place: 1 },
       Shop { chain: :birch, sales: 6, place: 2 },
       Shop { chain: :birch, sales: 6, place: 0 },
-      Shop { chain: :birch, sales: 6, place: 2 },
+      Shop { chain: :birch, sales: 1, place: 2 },
     ],
     uphill: true,
     limit: 1,

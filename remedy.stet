@@ -33,7 +33,9 @@ table effect(was_flagged: Bool, is_flagged: Bool) -> Effect {
 
 pub spec fn clears_every_market(region: Region, deal: Deal, rules: Rules) -> Bool {
   every center: StoreId {
-    if Int(center) < region.stores.size { not is_flagged_by(region, deal, rules, center) }
+    if Int(center) < region.stores.size and assess(region, deal, rules, center) returns area {
+      not area.is_flagged()
+    }
   }
 }
 
@@ -74,16 +76,17 @@ pub fn review(region: Region, deal: Deal, rules: Rules) -> Review {
   areas = screen(region, deal, rules)
   passes = not areas.any(area => area.is_flagged())
   prove every center: StoreId {
-    if Int(center) < region.stores.size and affects(region, deal, center, rules.travel_limit) {
+    if areas.count(area => area.center == center) == 1 {
       any area in areas { area.center == center }
     }
-  } by {
-    prove areas.count(area => area.center == center) == 1
+  }
+
+  prove every area in areas { Int(area.center) < region.stores.size } by {
+    prove areas.count(other => other.center == area.center) > 0
   }
 
   rechecks = areas.map(area => {
-    was_flagged = merger.is_party(region.stores[area.center].owner)
-      and assess(region, merger, rules, area.center).is_flagged()
+    was_flagged = assess(region, merger, rules, area.center).is_flagged()
     Recheck { area, effect: effect(was_flagged, area.is_flagged()) }
   })
 
@@ -104,7 +107,7 @@ pub proof fn no_buyer_is_made_dominant(
 
   spec buyer = region.stores[own].owner
 
-  require outlets_around(region, deal, own, rules.travel_limit) returns _
+  require assess(region, deal, rules, own) returns _
 
   spec market = outlets_around(region, deal, own, rules.travel_limit)
 

@@ -36,20 +36,22 @@ fn sale_to(buyer: Buyer) -> World {
 }
 
 test "a sale that clears both merging stores' markets can fail in the buyer's own" {
-  expect effects(sale_to(:damson)) == (false, [(0, :cleared), (1, :cleared), (2, :newly_flagged)])
+  expect effects(sale_to(:damson))
+    == (false, [(0, :cleared), (1, :cleared), (2, :still_flagged), (3, :cleared)])
 }
 
 test "a buyer's stores include those of its parent's other chains" {
   expect effects(sale_to(:cone))
-    == (false, [(0, :still_flagged), (1, :still_flagged), (3, :newly_flagged)])
+    == (false, [(0, :still_flagged), (1, :still_flagged), (2, :cleared), (3, :still_flagged)])
 }
 
 test "a sale to a newcomer removes the overlap" {
-  expect effects(sale_to(:newcomer)) == (true, [(0, :cleared), (1, :cleared)])
+  expect effects(sale_to(:newcomer))
+    == (true, [(0, :cleared), (1, :cleared), (2, :cleared), (3, :cleared)])
 }
 
 test "selling both chains' stores to one newcomer makes the same overlap again" {
   var world = sale_to(:newcomer)
   world.shops[0].sold_to = :newcomer
-  expect effects(world) == (false, [(0, :still_flagged), (1, :still_flagged)])
+  expect effects(world) == (false, List.filled_by(4, center => (center, Effect.still_flagged)))
 }

@@ -2,11 +2,13 @@
 
 pub module
 
-import ./concentration { Outlet }
+import ./concentration { Outlet, has_any_overlap, is_overlapping }
 import ./deal { Deal }
 import ./owners { OwnerId }
 import ./region { Minutes, Region, StoreId }
-import ./thresholds { Band, Bands, Thresholds, Verdict, breaks_any, exact_band }
+import ./thresholds {
+  Band, Bands, Thresholds, Verdict, breaks_any, exact_band, only_an_overlap_is_flagged,
+}
 
 pub data Rules { travel_limit: Minutes, thresholds: Thresholds, bands: Bands }
 
@@ -24,13 +26,16 @@ pub spec fn final_owner(region: Region, deal: Deal, store: StoreId) -> OwnerId {
   if region.stores[store].owner == deal.second { deal.first } else { region.stores[store].owner }
 }
 
-// A deal affects each store of the merging owners, and each of a buyer's existing stores that has a
-// store in reach which that buyer takes.
+// A deal affects each store of the merging owners, each of a buyer's existing stores that has a
+// store in reach which that buyer takes, and any store whose market has an overlap, under the
+// merger alone or after the sales.
 pub spec fn affects(region: Region, deal: Deal, center: StoreId, limit: Minutes) -> Bool {
   owner = region.stores[center].owner
   owner == deal.first
     or owner == deal.second
     or any sold, buyer in deal.buyers { buyer == owner and is_within(region, center, sold, limit) }
+    or has_any_overlap(outlets_around(region, deal.without_sales(), center, limit))
+    or has_any_overlap(outlets_around(region, deal, center, limit))
 }
 
 pub fn is_affected(region: Region, deal: Deal, center: StoreId, limit: Minutes) -> Bool {
@@ -38,6 +43,8 @@ pub fn is_affected(region: Region, deal: Deal, center: StoreId, limit: Minutes) 
 
   deal.is_party(center.owner)
     or region.market(center, limit).any(store => deal.buyers.get(store) == center.owner)
+    or is_overlapping(outlets_around(region, deal.without_sales(), center, limit))
+    or is_overlapping(outlets_around(region, deal, center, limit))
 }
 
 pub fn outlets_around(region: Region, deal: Deal, center: StoreId, limit: Minutes) -> List<Outlet> {
@@ -90,13 +97,19 @@ pub fn screen(region: Region, deal: Deal, rules: Rules) -> List<Area> {
       }
   }
 
-  // No market that breaks a threshold is left out.
+  // No market that `assess` would flag is left out.
   claim every center: StoreId {
-    if Int(center) < region.stores.size and is_flagged_by(region, deal, rules, center) {
-      result.count(area => area.center == center) == 1
+    if Int(center) < region.stores.size and assess(region, deal, rules, center) returns judged {
+      if judged.is_flagged() { result.count(area => area.center == center) == 1 }
     }
+  } by {
+    only_an_overlap_is_flagged(
+      rules.thresholds,
+      outlets_around(region, deal, center, rules.travel_limit),
+    )
   }
 
+  claim every area in result { assess(region, deal, rules, area.center) returns _ }
   claim every area in result {
     area.outlets == outlets_around(region, deal, area.center, rules.travel_limit)
       and area.verdict == rules.thresholds.judge(area.outlets)

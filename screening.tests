@@ -50,7 +50,7 @@ test "the stores of a merging chain's parent and of its subsidiaries are one com
   }.build()
 
   areas = screen(region, deal, rules)
-  expect areas.map(area => Int(area.center)) == [0, 1, 2]
+  expect areas.map(area => Int(area.center)) == [0, 1, 2, 3, 4]
   measures = areas[0].verdict.measures
   expect measures.overlap?.share == 40 and measures.overlap?.rivals == 1
   expect (measures.hhi_before, measures.hhi_after) == (4400, 5200)

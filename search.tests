@@ -127,7 +127,7 @@ test "one town can be cleared though another can't" {
   )
 
   expect finding.outcome == :impossible
-  expect after.screen() == [(0, false), (1, false), (2, true), (3, true)]
+  expect after.screen() == [(0, false), (1, false), (2, true), (3, true), (4, true)]
 }
 
 test "a list isn't called the fewest while any town's search is unfinished" {

@@ -4,7 +4,8 @@ pub module
 
 import ./deal { Deal }
 import ./region { Minutes, Region, StoreId }
-import ./screening { Rules, affects, assess, is_affected, is_flagged_by, screen }
+import ./screening { Rules, affects, assess, is_affected, is_flagged_by, outlets_around }
+import ./thresholds { only_an_overlap_is_flagged }
 
 // `flagged` has the verdict on the area around `center` at each limit.
 pub data Trend { center: StoreId, flagged: List<Bool> }
@@ -47,10 +48,12 @@ pub fn vary_limit(
   claim every center: StoreId {
     every travel_limit in result.limits {
       if Int(center) < region.stores.size
-          and is_flagged_by(region, deal, Rules { ..rules, travel_limit }, center) {
-        result.trends.count(trend => trend.center == center) == 1
+          and assess(region, deal, Rules { ..rules, travel_limit }, center) returns area {
+        if area.is_flagged() { result.trends.count(trend => trend.center == center) == 1 }
       }
     }
+  } by {
+    only_an_overlap_is_flagged(rules.thresholds, outlets_around(region, deal, center, travel_limit))
   }
 
   var limits: List<Minutes> = [rules.travel_limit]
@@ -58,15 +61,24 @@ pub fn vary_limit(
   limits.sort()
   limits.dedup()
 
-  // A buyer's store may be affected only at the wider limits.
-  widest = Rules { ..rules, travel_limit: limits[limits.size - 1] }
-  trends = screen(region, deal, widest).map(area => Trend {
-    center: area.center,
-    flagged: limits.map(travel_limit => {
-      is_affected(region, deal, area.center, travel_limit)
-        and assess(region, deal, Rules { ..rules, travel_limit }, area.center).is_flagged()
-    }),
-  })
+  var trends = List<Trend>()
+  for center: StoreId, _ in region.stores {
+    invariant every trend in trends { Int(trend.center) < center }
+    invariant every done: StoreId {
+      every limit in limits {
+        if Int(done) < center and affects(region, deal, done, limit) {
+          trends.count(trend => trend.center == done) == 1
+        }
+      }
+    }
+
+    if not limits.any(limit => is_affected(region, deal, center, limit)) { continue }
+    flagged = limits.map(travel_limit => {
+      assess(region, deal, Rules { ..rules, travel_limit }, center).is_flagged()
+    })
+
+    trends.push(Trend { center, flagged })
+  }
 
   Sensitivity { limits, trends }
 }

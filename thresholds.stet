@@ -3,8 +3,8 @@
 pub module
 
 import json { Json }
-import ./concentration { Measures, Outlet, Percent, has_overlap, held_by, measure }
-import ./concentration { sales_by_owner, squares_of, total_of }
+import ./concentration { Measures, Outlet, Percent, has_any_overlap, has_overlap, held_by, measure }
+import ./concentration { no_rise_without_overlap, sales_by_owner, squares_of, total_of }
 import ./owners { OwnerId }
 
 pub type Share = Percent where 0 <= it <= 100, "must be a percentage from 0 to 100"
@@ -93,6 +93,13 @@ pub fn Thresholds.judge(self, outlets: [Outlet]) -> Verdict {
     too_few_rivals: measures.overlap is some(overlap) and overlap.rivals < @min_rivals,
     too_concentrated: measures.hhi_after > @max_hhi and measures.hhi_change > @max_hhi_change,
   }
+}
+
+// So a screening can leave out the markets that have no overlap.
+pub proof fn only_an_overlap_is_flagged(thresholds: Thresholds, outlets: [Outlet]) {
+  claim if breaks_any(outlets, thresholds) { has_any_overlap(outlets) }
+
+  no_rise_without_overlap(outlets)
 }
 
 // A deal that leaves shoppers one owner, where they had a choice, is never waved through.

@@ -28,14 +28,21 @@ fn study_of(stores: [Str], times: [Str]) -> Files {
 test "screen lists the flagged areas and their towns" with scenarios {
   with_example(() => {
     stdout = """
-      town   store  owner  stores  share  rivals  hhi_before  hhi_after  change  band   flags
-      Ashby  A1     Acorn       5  50.00       2        2600       3800    1200  large  share hhi
-      Ashby  B1     Birch       5  50.00       2        2600       3800    1200  large  share hhi
-      Colne  A3     Acorn       3  60.00       1        3850       5200    1350  large  share rivals hhi
-      Colne  B3     Birch       3  60.00       1        3850       5200    1350  large  share rivals hhi
+      town   store  owner   stores  share  rivals  hhi_before  hhi_after  change  band      flags
+      Ashby  A1     Acorn        5  50.00       2        2600       3800    1200  large     share hhi
+      Ashby  B1     Birch        5  50.00       2        2600       3800    1200  large     share hhi
+      Ashby  C1     Cedar        4  62.50       1        3438       5313    1875  large     share rivals hhi
+      Ashby  C2     Cedar        5  50.00       2        2600       3800    1200  large     share hhi
+      Ashby  D1     Damson       4  66.67       2        3067       5200    2134  large     share hhi
+      Brill  C3     Cedar        5  20.00       3        2388       2538     150  moderate  hhi
+      Brill  E1     Elder        5  20.00       3        2388       2538     150  moderate  hhi
+      Brill  F1     Fir          4  27.59       2        3104       3389     286  large     hhi
+      Colne  A3     Acorn        3  60.00       1        3850       5200    1350  large     share rivals hhi
+      Colne  B3     Birch        3  60.00       1        3850       5200    1350  large     share rivals hhi
+      Colne  E2     Elder        3  60.00       1        3850       5200    1350  large     share rivals hhi
 
-      Areas flagged: 4 of 7, at a travel limit of 10 minutes.
-      Towns that need a closer look: Ashby, Colne.
+      Areas flagged: 11 of 15, at a travel limit of 10 minutes.
+      Towns that need a closer look: Ashby, Brill, Colne.
 
       """
     expect run_command("study screen") == CommandResult { exit_code: 1, stdout }
@@ -46,10 +53,10 @@ test "--all adds the clear areas, and --csv keeps the summary out of the table" 
   with_example(() => {
     outcome = run_command("study screen --all --csv")
     rows = outcome.stdout.lines()
-    expect rows.size == 8
-    expect rows[3] == "Brill,A2,Acorn,6,16.00,4,1928,2024,96,small,"
-    expect rows[7] == "Dent,A4,Acorn,2,,,6250,6250,0,no_rise,"
-    expect outcome.stderr.starts_with("Areas flagged: 4 of 7")
+    expect rows.size == 16
+    expect rows[6] == "Brill,A2,Acorn,6,16.00,4,1928,2024,96,small,"
+    expect rows[15] == "Dent,A4,Acorn,2,,,6250,6250,0,no_rise,"
+    expect outcome.stderr.starts_with("Areas flagged: 11 of 15")
   })
 }
 
@@ -77,16 +84,24 @@ test "market shows the working for one area" with scenarios {
 test "sensitivity shows flags that come and go with the limit" with scenarios {
   with_example(() => {
     stdout = """
-      town   store  owner  5_min  10_min  20_min  flagged
-      Ashby  A1     Acorn  flag   flag    flag    always
-      Ashby  B1     Birch  flag   flag    flag    always
-      Brill  A2     Acorn  flag   clear   clear   sometimes
-      Brill  B2     Birch  flag   clear   clear   sometimes
-      Colne  A3     Acorn  clear  flag    flag    sometimes
-      Colne  B3     Birch  clear  flag    flag    sometimes
-      Dent   A4     Acorn  clear  clear   flag    sometimes
+      town   store  owner   5_min  10_min  20_min  flagged
+      Ashby  A1     Acorn   flag   flag    flag    always
+      Ashby  B1     Birch   flag   flag    flag    always
+      Ashby  C1     Cedar   clear  flag    flag    sometimes
+      Ashby  C2     Cedar   flag   flag    flag    always
+      Ashby  D1     Damson  clear  flag    flag    sometimes
+      Brill  A2     Acorn   flag   clear   clear   sometimes
+      Brill  B2     Birch   flag   clear   clear   sometimes
+      Brill  C3     Cedar   flag   flag    flag    always
+      Brill  D2     Damson  clear  clear   flag    sometimes
+      Brill  E1     Elder   clear  flag    clear   sometimes
+      Brill  F1     Fir     clear  flag    flag    sometimes
+      Colne  A3     Acorn   clear  flag    flag    sometimes
+      Colne  B3     Birch   clear  flag    flag    sometimes
+      Colne  E2     Elder   clear  flag    flag    sometimes
+      Dent   A4     Acorn   clear  clear   flag    sometimes
 
-      Areas flagged at every limit: 2. At only some: 5. At none: 0.
+      Areas flagged at every limit: 4. At only some: 11. At none: 0.
       The longest travel time given is 19 minutes, so a wider limit adds no store.
 
       """
@@ -98,30 +113,36 @@ test "sensitivity shows flags that come and go with the limit" with scenarios {
 
 test "check passes sales to buyers from out of town" with scenarios {
   with_example(() => {
-    write_file("sales.csv", "store,buyer\nB1,Elder\nB3,Newcomer\n")
+    write_file("sales.csv", "store,buyer\nB1,Elder\nB2,Newcomer\nB3,Newcomer\n")
     outcome = run_command("study check sales.csv")
     expect outcome.exit_code == 0
     expect outcome.stdout.ends_with(
-      "Areas checked: 7. Cleared: 4. Still flagged: 0. Newly flagged: 0.\nThe remedy passes.\n"
+      "Areas checked: 15. Cleared: 11. Still flagged: 0. Newly flagged: 0.\nThe remedy passes.\n"
     )
   })
 }
 
 test "check fails a sale to a buyer that's already in town" with scenarios {
   with_example(() => {
-    write_file("sales.csv", "store,buyer\nB1,Newcomer\nB3,Elder\n")
+    write_file("sales.csv", "store,buyer\nB1,Elder\nB3,Elder\n")
     stdout = """
       town,store,owner,stores,share,rivals,hhi_before,hhi_after,change,band,flags,share_of,effect
       Ashby,A1,Acorn,5,,,2600,2600,0,no_rise,,,cleared
       Ashby,B1,Birch,5,,,2600,2600,0,no_rise,,,cleared
+      Ashby,C1,Cedar,4,,,3438,3438,0,no_rise,,,cleared
+      Ashby,C2,Cedar,5,,,2600,2600,0,no_rise,,,cleared
+      Ashby,D1,Damson,4,,,3067,3067,0,no_rise,,,cleared
+      "Brill","C3","Cedar","5","20.00","3","2388","2538","150","moderate","hhi","Acorn + Birch","still_flagged"
+      "Brill","E1","Elder","5","20.00","3","2388","2538","150","moderate","hhi","Acorn + Birch","still_flagged"
+      "Brill","F1","Fir","4","27.59","2","3104","3389","286","large","hhi","Acorn + Birch","still_flagged"
       Colne,A3,Acorn,3,55.00,1,3850,5050,1200,large,share rivals hhi,Elder,still_flagged
       Colne,B3,Birch,3,55.00,1,3850,5050,1200,large,share rivals hhi,Elder,still_flagged
-      Colne,E2,Elder,3,55.00,1,3850,5050,1200,large,share rivals hhi,Elder,newly_flagged
+      Colne,E2,Elder,3,55.00,1,3850,5050,1200,large,share rivals hhi,Elder,still_flagged
 
       """
     stderr = """
-      Areas checked: 8. Cleared: 2. Still flagged: 2. Newly flagged: 1.
-      The remedy fails in: Colne.
+      Areas checked: 15. Cleared: 5. Still flagged: 6. Newly flagged: 0.
+      The remedy fails in: Brill, Colne.
 
       """
     expect run_command("study check sales.csv --csv")
@@ -219,17 +240,19 @@ test "find sends each store to a buyer from out of town, and check accepts its l
     with scenarios {
   with_example(() => {
     stdout = """
-      town   store  owner  buyer  sales
-      Ashby  A1     Acorn  Elder  30.00
-      Colne  A3     Acorn  Cedar  18.00
+      town   store  owner  buyer     sales
+      Ashby  A1     Acorn  Elder     30.00
+      Brill  A2     Acorn  Newcomer  12.00
+      Colne  A3     Acorn  Cedar     18.00
 
-      Stores sold: 2. No remedy with these buyers sells fewer.
-      Areas checked: 7. Cleared: 4. Still flagged: 0. Newly flagged: 0.
+      Stores sold: 3. No remedy with these buyers sells fewer.
+      Areas checked: 15. Cleared: 11. Still flagged: 0. Newly flagged: 0.
       The remedy passes.
 
       """
-    expect run_command("study find Cedar Elder") == CommandResult { stdout }
-    write_file("sales.csv", run_command("study find Cedar Elder --csv").stdout)
+    expect run_command("study find Cedar Elder Newcomer") == CommandResult { stdout }
+    expect run_command("study find Newcomer").stdout.contains("Stores sold: 3. No remedy with")
+    write_file("sales.csv", run_command("study find Cedar Elder Newcomer --csv").stdout)
     expect run_command("study check sales.csv").exit_code == 0
   })
 }
@@ -239,7 +262,8 @@ test "find says where the buyers can't help, or that it stopped early" with scen
     outcome = run_command("study find Cedar")
     expect outcome.exit_code == 1
     expect outcome.stdout.contains("Stores sold: 1. No sales to these buyers clear every area.")
-    expect outcome.stdout.ends_with("The remedy fails in: Ashby.\n")
+    expect outcome.stdout.ends_with("The remedy fails in: Ashby, Brill.\n")
+    expect run_command("study find Cedar Elder").stdout.contains("No sales to these buyers clear")
     expect run_command("study find Cedar --effort 0").stdout.contains("No full remedy was found")
     expect run_command("study find Eldar") == refusal("Eldar isn't in the list of owners")
   })
@@ -305,7 +329,7 @@ test "market shows the times from its own store, and says if there are no sales"
 test "a town is named once, whatever its case" with scenarios {
   stores = example_files().stores.replace("B1,Ashby", "B1,ASHBY")
   with_study(Files { ..example_files(), stores }, () => {
-    expect run_command("study screen").stdout.ends_with("closer look: Ashby, Colne.\n")
+    expect run_command("study screen").stdout.ends_with("closer look: Ashby, Brill, Colne.\n")
   })
 }
 
@@ -378,7 +402,7 @@ test "check reads back find's list, even with names that a spreadsheet would cha
     with scenarios {
   name = each("=A1", "-A1", "'t Hoekje", "\"A1, east\"", "007", "@A1")
   with_study(renamed_example("A1", name), () => {
-    found = run_command("study find Cedar Elder --csv").stdout
+    found = run_command("study find Cedar Elder Newcomer --csv").stdout
     expect found.contains(name.trim_chars("\""))
     write_file("sales.csv", found)
     expect run_command("study check sales.csv").exit_code == 0
@@ -399,11 +423,11 @@ test "a name is shown as it's written, and means the same in each file and argum
   store = if former == "A1" { name } else { "A1" }
   buyer = if former == "Elder" { name } else { "Elder" }
   with_study(renamed_example(former, name), () => {
-    found = run_command("study find Cedar \"{buyer}\"").stdout
+    found = run_command("study find Cedar \"{buyer}\" Newcomer").stdout
     expect found.lines().any(row => "  {row}".contains("  {name}  "))
     expect run_command("study market \"{store}\"").exit_code == 1
 
-    write_file("sales.csv", "store,buyer\n{store},{buyer}\nA3,Cedar\n")
+    write_file("sales.csv", "store,buyer\n{store},{buyer}\nA2,Newcomer\nA3,Cedar\n")
     expect run_command("study check sales.csv").exit_code == 0
   })
 }

@@ -91,17 +91,24 @@ def compare(folder, table, sales_file=None):
     sales = {row["store"]: Fraction(row["sales"]) for row in stores}
     before = {row["store"]: row["owner"].replace("Twig", "Birch") for row in stores}
     sold = {row["store"]: row["buyer"] for row in read_table(sales_file)} if sales_file else {}
-    after = {store: owner.replace("Birch", "Acorn") for store, owner in before.items()} | sold
+    merged = {store: owner.replace("Birch", "Acorn") for store, owner in before.items()}
+    after = merged | sold
     markets = {store: {store} for store in sales}
     for row in read_table(f"{folder}/travel.csv"):
         if float(row["minutes"]) <= LIMIT:
             markets[row["from"]].add(row["to"])
             markets[row["to"]].add(row["from"])
 
+    def has_overlap(market, owner_of):
+        sources = {(owner_of[store], before[store]) for store in market}
+        return len(sources) > len({owner for owner, _ in sources})
+
     affected = [
         store
         for store, owner in before.items()
-        if owner in MERGING or any(sold.get(other) == owner for other in markets[store])
+        if owner in MERGING
+        or any(sold.get(other) == owner for other in markets[store])
+        or any(has_overlap(markets[store], owner_of) for owner_of in (merged, after))
     ]
     rows = list(read_table(table))
     assert sorted(row["store"] for row in rows) == sorted(affected)

@@ -21,7 +21,7 @@ expect_text() {
 cp -R "$(dirname "$0")/../example" example
 
 expect_exit 1 "$PROGRAM" example screen
-expect_text out 'Towns that need a closer look: Ashby, Colne.'
+expect_text out 'Towns that need a closer look: Ashby, Brill, Colne.'
 
 expect_exit 2 "$PROGRAM" missing screen
 expect_text err 'no such file or folder'
