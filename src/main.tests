@@ -305,6 +305,39 @@ test "every command points them out, since they'd look harmless" with scenarios 
   })
 }
 
+test "check names a sold store and its buyer's store that have no travel time" with scenarios {
+  files = study_of(
+    ["A1,Ashby,Acorn,30", "B1,Ashby,Birch,20", "C1,Ashby,Cedar,25", "D1,Ashby,Damson,25"],
+    ["A1,B1,4", "C1,D1,5", "A1,D1,12"],
+  )
+
+  with_study(files, () => {
+    write_file("sales.csv", "store,buyer\nB1,Cedar\n")
+    outcome = run_command("study check sales.csv")
+    expect outcome.exit_code == 0
+    expect outcome.stdout.ends_with(
+      "The remedy passes.\nPairs in one town with no travel time: 1 (B1 and C1).\n"
+    )
+
+    expect not run_command("study screen").stdout.contains("Pairs in one town")
+  })
+}
+
+test "screen counts all such pairs, and names the first ten" with scenarios {
+  acorn = ["A1", "A2", "A3", "A4"].map(name => "{name},Ashby,Acorn,10")
+  birch = ["B1", "B2", "B3"].map(name => "{name},Ashby,Birch,10")
+  stores = (acorn + birch).join("\n")
+  with_study(study_of([stores, "B4,Ashby,Birch,0"], ["B1,A1,30"]), () => {
+    stdout = """
+      Areas flagged: 0 of 8, at a travel limit of 10 minutes.
+      No travel times were given for these, so each was taken to stand alone: A2, A3, A4, B2, B3, B4.
+      Pairs in one town with no travel time: 11 (A1 and B2, A1 and B3, A2 and B1, A2 and B2, A2 and B3, A3 and B1, A3 and B2, A3 and B3, A4 and B1, A4 and B2).
+
+      """
+    expect run_command("study screen") == CommandResult { stdout }
+  })
+}
+
 test "market shows the times from its own store, and says if there are no sales" with scenarios {
   stores = "store,town,owner,sales\nA,Ashby,Acorn,0\nB,Ashby,Birch,0\n"
   with_study(
