@@ -49,6 +49,13 @@ fn Tree.is_merging(self, chain: Chain) -> Bool {
 
 pub type Small = Int where 0 <= it <= 6
 
+// Towns don't change any market. Two of these are one town, spelled in different ways.
+pub table Town | spelling: Str  | number: Int {
+  ashby        | "Åshby"        | 0
+  ashby_again  | "a\u{30a}SHBY" | 0
+  orby         | "Ørby"         | 1
+}
+
 // The stores stand along one road, a minute for each step, and going up it takes one more if
 // `uphill`. If bit n of `missing_rows` is set, no time is given from this shop to shop n.
 pub data Shop {
@@ -57,6 +64,7 @@ pub data Shop {
   place: Small,
   sold_to: Buyer? = none,
   missing_rows: u16 = 0,
+  town: Town = :ashby,
 }
 
 // The model is slow, so larger studies are left to the scripts in test/.
@@ -96,7 +104,7 @@ pub fn World.build(self) -> (Region, Deal, Rules) {
   companies.push(Company { name: "newcomer" })
   var region = Region(Owners(companies))
   for at, shop in @shops {
-    region.add_store("s{at}", "town", shop.chain.name, Sales(shop.sales))
+    region.add_store("s{at}", shop.town.spelling, shop.chain.name, Sales(shop.sales))
   }
 
   for from in 0..@shops.size {
@@ -137,7 +145,7 @@ pub fn World.files(self) -> Files {
   }
 
   for from, shop in @shops {
-    stores.add("s{from},town,{shop.chain.name.upper_ascii()},{shop.sales}\n")
+    stores.add("s{from},{shop.town.spelling},{shop.chain.name.upper_ascii()},{shop.sales}\n")
     for to in 0..@shops.size { travel.add("S{from},s{to},{@row(from, to) else continue}\n") }
   }
 
@@ -247,6 +255,19 @@ pub fn World.passes(self) -> Bool {
   }
 
   true
+}
+
+// Returns the pairs in one town that the deal combines, and that have no time either way.
+pub fn World.untimed_pairs(self) -> List<(Int, Int)> {
+  var pairs = List<(Int, Int)>()
+  for a in 0..@shops.size {
+    for b in a + 1..@shops.size {
+      if @shops[a].town.number != @shops[b].town.number or not @are_combined(a, b) { continue }
+      if @row(a, b) is none and @row(b, a) is none { pairs.push((a, b)) }
+    }
+  }
+
+  pairs
 }
 
 // Returns this world with the sales of one of the library's deals in place of its own.

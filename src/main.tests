@@ -2,7 +2,7 @@
 import csv
 import server/scenarios { CommandResult, run_command, write_file }
 import /fixtures { example_files }
-import /model { Buyer, World, hard_town, search_case }
+import /model { Buyer, Town, World, hard_town, search_case }
 
 fn with_example(scene: fn()) { with_study(example_files(), scene) }
 
@@ -381,7 +381,7 @@ data AreaRow is csv.Csv { store: Text, owner: Text, stores: Int, flags: Text?, e
 fn check_areas(command: Str, world: World) {
   outcome = run_command("study {command} --all --csv")
   before = world.without_sales().screen()
-  areas = world.screen()
+  areas = world.screen().sorted_by(((shop, _)) => world.shops[shop].town.number)
   rows = csv.decode<AreaRow>(outcome.stdout, ',', csv.RecordOptions { allow_missing: ["effect"] })
   expect rows.size == areas.size
   for at, (shop, is_flagged) in areas {
@@ -399,10 +399,39 @@ fn check_areas(command: Str, world: World) {
   }
 
   expect outcome.exit_code == if world.passes() { 0 } else { 1 }
+  check_pairs(outcome, world)
+}
+
+// The summary ends with the model's pairs that have no travel time, and has no such line otherwise.
+fn check_pairs(outcome: CommandResult, world: World) {
+  pairs = world.untimed_pairs()
+  if pairs.is_empty() {
+    expect not outcome.stderr.contains("Pairs in one town")
+    return
+  }
+
+  named = pairs.first_items(10).map(((a, b)) => "s{a} and s{b}").join(", ")
+  expect outcome.stderr.ends_with(
+    "\nPairs in one town with no travel time: {pairs.size} ({named}).\n"
+  )
+}
+
+data SaleRow is csv.Csv { store: Text, buyer: Text }
+
+fn with_sales_in(table: Str, world: World) -> World {
+  sales = csv.decode<SaleRow>(table, ',')
+  var after = copy world
+  for at, edit shop in after.shops {
+    taker = sales.first_where(sale => sale.store == "s{at}").map(sale => sale.buyer)
+    shop.sold_to = Buyer.all.first_where(buyer => taker == world.owner_of(buyer))
+  }
+
+  after
 }
 
 fn check_commands(world: World) {
   check_areas("screen", world.without_sales())
+  check_pairs(run_command("study sensitivity 3 --csv"), world.without_sales())
   write_file("sales.csv", world.sales_file())
   check_areas("check sales.csv", world)
 }
@@ -416,13 +445,18 @@ test "so they do in crowded studies, where find's list and exit code are the mod
     with scenarios {
   (merger, buyers) = search_case(u32(each(0..60)))
   var world = copy merger
-  for at, edit shop in world.shops { shop.sold_to = Buyer.all.get(at % 7) }
+  for at, edit shop in world.shops {
+    shop.sold_to = Buyer.all.get(at % 7)
+    shop.town = Town.all[at % Town.all.size]
+  }
+
   with_study(world.files(), () => {
     check_commands(world)
     if buyers.is_empty() { return }
     found = run_command("study find {buyers.map(buyer => buyer.name).join(" ")} --csv")
     write_file("sales.csv", found.stdout)
     expect run_command("study check sales.csv").exit_code == found.exit_code
+    check_pairs(found, with_sales_in(found.stdout, world))
     if merger.fewest_sales(buyers) is some(sales) {
       expect found.exit_code == 0 and found.stdout.lines().size == 1 + sales
     } else {
