@@ -3,11 +3,7 @@
 ## Open questions about the spec
 SPEC.md is a brief, so these were decided here. Each can change which areas are flagged.
 
-1. **What does a missing travel time mean?** The two stores are out of each other's reach. Times
-   aren't added up through a third store. So a remedy can pass because the row between a sold store
-   and its buyer's store was left out, and there's no warning if each has some other row. The
-   alternative is to require a time for any two stores in one town.
-2. **What if a merging owner has no stores, or none with sales?** The study is screened as it is, so
+1. **What if a merging owner has no stores, or none with sales?** The study is screened as it is, so
    nothing is flagged, and there's no warning. That's also what happens if the chain's `parent` was
    left blank by mistake, or unknown sales were given as 0. The alternative is to refuse the study.
 
@@ -31,8 +27,10 @@ SPEC.md is a brief, so these were decided here. Each can change which areas are 
 - The affected stores are those of the two merging owners, sold or not, each of a buyer's existing
   stores whose market holds a store that this buyer takes, and any store whose market has an
   overlap, under the merger alone or after the sales.
-- Names of stores and owners match whatever their case or outer spaces, except that Turkish `ı` and
-  `İ` don't match `I` and `i`.
+- A missing travel time means that the two stores are out of each other's reach, even in one town.
+  Times aren't added up through a third store.
+- Names of stores, towns and owners match whatever their case or outer spaces, except that Turkish
+  `ı` and `İ` don't match `I` and `i`.
 - Naming a subsidiary, as a merging chain or as a buyer, means its ultimate owner and all of that
   owner's stores. Tables show ultimate owners, as they were before the deal.
 - A store with no sales gets a market, but makes neither a rival nor an overlap. A market with no
@@ -53,3 +51,5 @@ SPEC.md is a brief, so these were decided here. Each can change which areas are 
   to one buyer. Among equally short lists, its choice means nothing.
 - A merging owner's or a buyer's store with no travel times at all is named below the table. It
   doesn't change the exit code.
+- The pairs in one town with no travel time come after that line. `market` doesn't name them, and
+  `find` goes by the sales that it lists, even if they don't pass.

@@ -65,6 +65,13 @@ A rise is banded `small` or `moderate` up to those two `bands`, and `large` abov
 shown rounded up, so one that looks within its threshold really is. [NOTES.md](NOTES.md) lists what
 was decided where the spec is silent.
 
+A missing row can hide an overlap. So `screen`, `sensitivity`, `check` and `find` end by counting the
+pairs of stores that are in one town, have sales, are brought under one owner and have no time either
+way, and name the first ten. `check` and `find` go by the owners after their sales. The exit code
+doesn't change. **A missing time between two towns goes unnoticed,** unless a store has no times at all.
+
+    Pairs in one town with no travel time: 2 (A1 and B1, A3 and B3).
+
 `find` looks for the fewest stores to sell. That can take exponential time, so it stops after
 `--effort` tries in each cluster of linked markets, and says whether its answer is final. For 40,000
 stores and 650,000 travel times, `screen` took under a second. `find` took under four seconds where
@@ -108,8 +115,8 @@ test "the README's example" {
 }
 ```
 
-`sensitivity.vary_limit` compares travel limits. [merger_screen.stet](merger_screen.stet) lists the
-modules.
+`sensitivity.vary_limit` compares travel limits. The verdicts don't warn of missing times, so also call
+`untimed.untimed_pairs`. [merger_screen.stet](merger_screen.stet) lists the modules.
 
 Use a deal, or the id of a store or an owner, only with the region that it came from. That isn't
 checked. With another region it can cause a panic, or a wrong answer such as "nothing is flagged".
@@ -154,6 +161,8 @@ Only tested:
   quick first draft, which could hide a mistake.
 - That a sound list of companies is accepted, and that one with a circle of parents is refused.
   Every family tree of four companies is tried.
+- Finding and counting the pairs with no travel time. That's compared with trying every pair, and
+  run on 40,000 stores in one town.
 - Which spellings are the same name. The proofs take that from Stet's `unicode.name_key`.
 - Reading the files and the command line, rounding travel times, passing all that to the library,
   and the printed tables and warnings.

@@ -3,6 +3,7 @@
 //
 // - To set up a study, use `inputs` on the text of its files, or `owners`, `region` and `deal`.
 // - To ask about it, use `screening`, `sensitivity`, `remedy` and `search`.
+// - `untimed` finds the missing travel times that could hide an overlap.
 // - `concentration` and `thresholds` have the figures and the verdict for one market.
 
 pub module

@@ -183,6 +183,16 @@ pub fn Region.has_travel_times(self, store: StoreId) -> Bool {
   not @trips[Int(store)].is_empty()
 }
 
+// Returns the other stores that have a time to or from this one, however long it is.
+pub fn Region.stores_timed_from(self, store: StoreId) -> List<StoreId> {
+  claim every other: StoreId {
+    result.count_of(other)
+      == if other != store and @travel_time(store, other) is not none { 1 } else { 0 }
+  }
+
+  @trips[Int(store)].keys()
+}
+
 pub fn Region.longest_travel_time(self) -> Minutes? {
   @trips.filter_map(trips => trips.map((_, trip) => trip.minutes).max()).max()
 }

@@ -224,7 +224,8 @@ test "check points out a buyer's store that has no travel times" with scenarios 
   with_example(() => {
     write_file("study/stores.csv", example_files().stores + "N1,Colne,Newcomer,50\n")
     write_file("sales.csv", "store,buyer\nB3,Newcomer\n")
-    expect run_command("study check sales.csv").stdout.ends_with("stand alone: N1.\n")
+    expect run_command("study check sales.csv").stdout
+      .ends_with("stand alone: N1.\nPairs in one town with no travel time: 1 (B3 and N1).\n")
   })
 }
 
@@ -284,6 +285,7 @@ test "stores with no travel times are pointed out" with scenarios {
     stdout = """
       Areas flagged: 0 of 7, at a travel limit of 10 minutes.
       No travel times were given for these, so each was taken to stand alone: B3, A4.
+      Pairs in one town with no travel time: 3 (A1 and B1, A2 and B2, A3 and B3).
 
       """
     expect run_command("study screen") == CommandResult { stdout }
@@ -294,14 +296,15 @@ test "every command points them out, since they'd look harmless" with scenarios 
   stores = example_files().stores + "A9,Colne,Acorn,50\nN1,Colne,Newcomer,50\n"
   with_study(Files { ..example_files(), stores }, () => {
     write_file("sales.csv", "store,buyer\nB3,Newcomer\n")
-    (command, names) = each(
-      ("market A9", "A9"),
-      ("sensitivity 5", "A9"),
-      ("check sales.csv", "A9, N1"),
-      ("find Newcomer", "A9, N1"),
+    pairs = "Pairs in one town with no travel time"
+    (command, names, last_line) = each<(Str, Str, Text)>(
+      ("market A9", "A9", ""),
+      ("sensitivity 5", "A9", "{pairs}: 1 (B3 and A9).\n"),
+      ("check sales.csv", "A9, N1", "{pairs}: 1 (B3 and N1).\n"),
+      ("find Newcomer", "A9, N1", "{pairs}: 2 (A3 and N1, B3 and A9).\n"),
     )
 
-    expect run_command("study {command}").stdout.ends_with("stand alone: {names}.\n")
+    expect run_command("study {command}").stdout.ends_with("stand alone: {names}.\n{last_line}")
   })
 }
 

@@ -3,6 +3,7 @@ import csv
 import printf
 import unicode
 import merger_screen/concentration { Outlet, Stage, sales_by_owner, share_of }
+import merger_screen/deal { Deal }
 import merger_screen/inputs { Study }
 import merger_screen/owners { OwnerId }
 import merger_screen/region { Minutes, Money, Region, StoreId }
@@ -11,6 +12,7 @@ import merger_screen/screening { Area }
 import merger_screen/search { Finding, Outcome }
 import merger_screen/sensitivity { Sensitivity }
 import merger_screen/thresholds { Verdict }
+import merger_screen/untimed { untimed_pairs }
 
 pub data Column { title: Text, align: unicode.Align }
 
@@ -59,6 +61,7 @@ pub fn of_screening(study: Study, areas: [Area], shows_all: Bool) -> Report {
   }
 
   notes.append(missing_times(region, areas.map(area => area.center)))
+  notes.append(missing_pairs(region, study.merger))
 
   Report {
     columns: area_columns(),
@@ -135,6 +138,7 @@ pub fn of_sensitivity(study: Study, sensitivity: Sensitivity) -> Report {
   }
 
   notes.append(missing_times(region, sensitivity.trends.map(trend => trend.center)))
+  notes.append(missing_pairs(region, study.merger))
   Report { columns, rows: by_town(rows), notes, needs_attention: not trends.is_empty() }
 }
 
@@ -205,7 +209,7 @@ fn review_notes(study: Study, review: Review, buyers: [OwnerId]) -> List<Text> {
     if review.deal.is_party(store.owner) or buyers.has(store.owner) { involved.push(id) }
   }
 
-  notes + missing_times(region, involved)
+  notes + missing_times(region, involved) + missing_pairs(region, review.deal)
 }
 
 fn store_cells(region: Region, store: StoreId) -> List<Text> {
@@ -291,4 +295,12 @@ fn missing_times(region: Region, stores: [StoreId]) -> List<Text> {
   names = stores.filter(store => not region.has_travel_times(store)).map(store => store.name)
   if names.is_empty() { return [] }
   ["No travel times were given for these, so each was taken to stand alone: {names.join(", ")}."]
+}
+
+// One row that was left out can clear a town, so say where that may have happened.
+fn missing_pairs(region: Region, deal: Deal) -> List<Text> {
+  pairs = untimed_pairs(region, deal)
+  if pairs.count == 0 { return [] }
+  named = pairs.first.map(((a, b)) => "{a.name} and {b.name}")
+  ["Pairs in one town with no travel time: {pairs.count} ({named.join(", ")})."]
 }
