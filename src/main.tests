@@ -378,6 +378,45 @@ test "input that can't be used ends with 2" with scenarios {
   })
 }
 
+fn without_sales_at(stores: [Str]) -> Files {
+  files = example_files()
+  rows = files.stores.lines().map(row => {
+    if stores.has(row.cut(',').0) { "{row.cut_last(',').0},0" } else { "{row}" }
+  })
+
+  Files { ..files, stores: rows.join("\n") }
+}
+
+test "every command refuses a merging owner with no sales, and names it" with scenarios {
+  merger = example_files().merger
+  (files, owner) = each(
+    (Files { ..example_files(), merger: merger.replace("Birch", "Newcomer") }, "Newcomer"),
+    (without_sales_at(["B1", "B2", "B3"]), "Birch"),
+    (
+      Files {
+        ..without_sales_at(["B1", "B2", "B3"]),
+        merger: merger.replace("Birch", "Birch Local"),
+      },
+      "Birch",
+    ),
+    (without_sales_at(["A1", "A2", "A3", "A4", "B1", "B2", "B3"]), "Acorn"),
+  )
+
+  with_study(files, () => {
+    write_file("sales.csv", "store,buyer\nA1,Fir\n")
+    for command in ["screen", "market A1", "sensitivity 5", "check sales.csv", "find Fir --csv"] {
+      expect run_command("study {command}")
+        == refusal("merger.json: the merging owner {owner} has no store with sales above 0")
+    }
+  })
+}
+
+test "a subsidiary's sales are enough for its owner to merge" with scenarios {
+  with_study(without_sales_at(["B1"]), () => {
+    expect run_command("study screen").stdout.ends_with("closer look: Brill, Colne.\n")
+  })
+}
+
 data AreaRow is csv.Csv { store: Text, owner: Text, stores: Int, flags: Text?, effect: Text = "" }
 
 // Runs a command, and compares its table of areas and its exit code with the model's.
