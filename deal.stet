@@ -32,10 +32,15 @@ pub DealError is Shown {
   }
 }
 
+pub spec fn trades(region: Region, owner: OwnerId) -> Bool {
+  any store in region.stores { store.owner == owner and store.sales > 0 }
+}
+
 // Naming a chain that has a parent brings in all of that parent's stores.
 pub fn Deal.merger(region: Region, first: Str, second: Str) -> Deal fails DealError | OwnerError {
   spec owners = (region.owners.owner_of(first), region.owners.owner_of(second))
-  claim succeeds == (owners is (some(a), some(b)) and a != b)
+  claim succeeds
+    == (owners is (some(a), some(b)) and a != b and trades(region, a) and trades(region, b))
   claim if succeeds {
     result.first == owners.0 and result.second == owners.1 and result.buyers.is_empty()
   }
