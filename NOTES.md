@@ -1,11 +1,7 @@
 # Notes
 
 ## Open questions about the spec
-SPEC.md is a brief, so these were decided here. Each can change which areas are flagged.
-
-1. **What if a merging owner has no stores, or none with sales?** The study is screened as it is, so
-   nothing is flagged, and there's no warning. That's also what happens if the chain's `parent` was
-   left blank by mistake, or unknown sales were given as 0. The alternative is to refuse the study.
+None.
 
 ## Rules that must always hold
 1. Stores under one owner always count as a single competitor.
@@ -27,6 +23,9 @@ SPEC.md is a brief, so these were decided here. Each can change which areas are 
 - The affected stores are those of the two merging owners, sold or not, each of a buyer's existing
   stores whose market holds a store that this buyer takes, and any store whose market has an
   overlap, under the merger alone or after the sales.
+- A merger is refused if either ultimate owner has no store with sales above 0, and the message
+  names that owner, or the first if it's both. A buyer needs no stores, and a remedy may sell all of
+  one side's.
 - A missing travel time means that the two stores are out of each other's reach, even in one town.
   Times aren't added up through a third store.
 - Names of stores, towns and owners match whatever their case or outer spaces, except that Turkish

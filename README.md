@@ -46,7 +46,8 @@ A folder like [example/](example), with four files:
 | travel.csv | `from,to,minutes`. A time holds both ways, unless the way back has a row too. A pair with no row is out of reach. |
 | merger.json | The two `merging` chains, `travel_minutes`, the `thresholds` and the `bands`. |
 
-The files have to be UTF-8, and none can be a link to a file outside the folder.
+The files have to be UTF-8, and none can be a link to a file outside the folder. Each merging
+chain's ultimate owner needs a store with sales above 0, or the study is refused.
 
 A market is a store and all the stores within `travel_minutes` of it. Its concentration (HHI) is the
 sum of its owners' squared percentage shares. Where the deal brings competitors under one owner, the
@@ -133,6 +134,8 @@ returns:
   and then nothing changes.
 - **Travel times.** Each direction has the time that was given for it, or else the one for the way
   back, or else none. A time is refused exactly when that direction was already given another.
+- **Mergers.** A merger is accepted exactly when its chains have different ultimate owners, and each
+  of those has a store with sales above 0.
 - **Markets.** A market has each store within the limit exactly once, and no other. Each owner in it
   is one competitor, with the sales of all its stores there. No sales are lost or counted twice.
 - **Verdicts.** Shares and HHIs are the exact figures, rounded up. An area's flags and its band are

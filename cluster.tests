@@ -1,7 +1,7 @@
-import ./model { Buyer, Chain, Shop, World }
+import ./model { Buyer, Chain, MergingWorld, Shop, World }
 
 test "trials flag what the model flags, however their sales were reached" (
-  world: World,
+  world: MergingWorld,
   detour: Buyer?,
 ) {
   (region, deal, rules) = world.build()
@@ -26,17 +26,20 @@ test "trials flag what the model flags, however their sales were reached" (
 }
 
 // Counts the clusters where Damson's store is in reach of Acorn's and of one on its other side.
+// The last store is far off, and is only there so that Birch can merge.
 fn clusters_across(far_side: Chain, buyer: Str) -> Int {
   (region, merger, rules) = World {
     shops: [
       Shop { chain: :acorn, sales: 1, place: 0 },
       Shop { chain: :damson, sales: 1, place: 1 },
       Shop { chain: far_side, sales: 1, place: 2 },
+      Shop { chain: :birch, sales: 1, place: 6 },
     ],
     limit: 1,
   }.build()
 
-  clusters(region, merger, rules, [region.owners.find(buyer)]).size
+  clusters(region, merger, rules, [region.owners.find(buyer)])
+    .count(cluster => not cluster.stores_in.has(StoreId(3)))
 }
 
 test "a buyer's store between two towns joins them into one cluster" {

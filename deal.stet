@@ -17,6 +17,7 @@ pub type Deal {
 
 pub type DealError =
   | already_one_owner(Text, Text)
+  | no_sales(owner: Text)
   | not_theirs_to_sell(store: Text)
   | buyer_is_merging(owner: Text)
   | sold_twice(store: Text)
@@ -25,6 +26,7 @@ pub DealError is Shown {
   fn text(self) -> Text {
     match self {
       :already_one_owner(first, second) => "{first} and {second} already have the same owner"
+      :no_sales(owner) => "the merging owner {owner} has no store with sales above 0"
       :not_theirs_to_sell(store) => "{store} doesn't belong to either merging owner"
       :buyer_is_merging(owner) => "the buyer is, or belongs to, the merging owner {owner}"
       :sold_twice(store) => "{store} is sold twice"
@@ -47,6 +49,14 @@ pub fn Deal.merger(region: Region, first: Str, second: Str) -> Deal fails DealEr
 
   deal = Deal { first: region.owners.find(first), second: region.owners.find(second) }
   if deal.first == deal.second { fail DealError.already_one_owner(first, second) }
+
+  // Such a merger would flag nothing, and most likely comes from a blank parent or unknown sales.
+  for owner in [deal.first, deal.second] {
+    if not region.stores.any(store => store.owner == owner and store.sales > 0) {
+      fail DealError.no_sales(region.owners.name(owner))
+    }
+  }
+
   deal
 }
 

@@ -36,7 +36,7 @@ test "a time is rounded up to hundredths, and one in hundredths is kept" (hundre
 expect round_up(each(-0.001, F64.infinity(), 1e17)) fails NotATime {}
 
 test "a spreadsheet's headings, extra columns and line endings are accepted" {
-  stores = "\u{feff}Sales, Owner,Notes,Town,Store\r\n 1.5 ,birch local,,\"Ash, Upper\",X\r\n"
+  stores = "\u{feff}Sales, Owner,Notes,Town,Store\r\n 1.5 ,birch local,,\"Ash, Upper\",X\r\n1,Acorn,,Ash,Y\r\n"
   study = read_study(Files { ..example_files(), stores, travel: "from,to,minutes" })
   store = study.region.stores[0]
   expect store.town == "Ash, Upper" and store.sales == 1.5 and store.owner == study.merger.second
@@ -55,6 +55,7 @@ test "a name that was guarded for a spreadsheet is read as it was" (picks: List<
   var writer = csv.Writer.for_people(',', [format, format])
   writer.write_row(["store", "town", "owner", "sales"])
   writer.write_row([name, name, "Acorn", "1"])
+  writer.write_row(["B1", "Brill", "Birch", "1"])
   files = Files { ..example_files(), stores: writer.take_text(), travel: "from,to,minutes" }
   store = read_study(files).region.stores[0]
   expect store.name == name and store.town == name

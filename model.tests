@@ -81,6 +81,16 @@ pub data World {
   change_hundreds: Small = 0,
 }
 
+// The library refuses any other world.
+pub type MergingWorld = World where it.idle_party() is none
+
+// Returns the first merging owner that has no store with sales.
+pub fn World.idle_party(self) -> Chain? {
+  [@tree.top(:acorn), @tree.top(:birch)].first_where(owner => {
+    not @shops.any(shop => shop.sales > 0 and @tree.top(shop.chain) == owner)
+  })
+}
+
 fn World.row(self, from: Int, to: Int) -> Int? {
   if ((@shops[from].missing_rows >> to) & 1) == 1 { return none }
   steps = @shops[to].place - @shops[from].place
@@ -309,6 +319,13 @@ const most_to_sell = [9, 9, 7, 6, 6]
 // order of stores and missing times all vary.
 pub fn search_case(seed: u32) -> (World, List<Buyer>) {
   var rng = random.new(seed)
+  loop {
+    (world, buyers) = draw_case(edit rng)
+    if world.idle_party() is none { return (world, buyers) }
+  }
+}
+
+fn draw_case(edit rng: random.Rng) -> (World, List<Buyer>) {
   var buyers = Buyer.all.filter(buyer => rng.below(8) < if buyer is :newcomer { 2 } else { 5 })
   rng.shuffle(edit buyers)
   var world = World {
@@ -348,6 +365,13 @@ pub fn search_case(seed: u32) -> (World, List<Buyer>) {
   }
 
   (world, buyers)
+}
+
+// Each merging chain has one store, and they're out of each other's reach.
+pub fn two_stores() -> World {
+  World {
+    shops: [Shop { chain: :acorn, sales: 1, place: 0 }, Shop { chain: :birch, sales: 1, place: 6 }],
+  }
 }
 
 // With Damson and Elder as buyers, the draft sells three stores here, where two would do.

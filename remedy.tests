@@ -1,4 +1,4 @@
-import ./model { Buyer, Shop, World }
+import ./model { Buyer, MergingWorld, Shop, World }
 
 fn effects(world: World) -> (Bool, List<(Int, Effect)>) {
   (region, deal, rules) = world.build()
@@ -6,7 +6,7 @@ fn effects(world: World) -> (Bool, List<(Int, Effect)>) {
   (reviewed.passes, reviewed.rechecks.map(recheck => (Int(recheck.area.center), recheck.effect)))
 }
 
-test "a review agrees with the model" (world: World) {
+test "a review agrees with the model" (world: MergingWorld) {
   before = world.without_sales().screen()
   after = world.screen()
   expected = after.map(((center, is_flagged)) => {

@@ -1,13 +1,13 @@
-import ./model { Shop, Tree, World }
+import ./model { MergingWorld, Shop, Tree, World, two_stores }
 import ./region { Sales }
 
-test "screening agrees with the model" (world: World) {
+test "screening agrees with the model" (world: MergingWorld) {
   (region, deal, rules) = world.build()
   expect screen(region, deal, rules).map(area => (Int(area.center), area.is_flagged()))
     == world.screen()
 }
 
-test "the market around any store holds the model's stores and owners" (world: World) {
+test "the market around any store holds the model's stores and owners" (world: MergingWorld) {
   (region, deal, rules) = world.build()
   for center: StoreId, _ in region.stores {
     outlets = assess(region, deal, rules, center).outlets
@@ -67,7 +67,7 @@ test "an area is banded by its rise, and a rise just past an edge is in the next
   )
 
   // Acorn has 10% of the market, so each 1% of Birch's adds 20 points.
-  var (region, deal, rules) = World { shops: [] }.build()
+  var (region, deal, rules) = two_stores().build()
   region.add_store("a", "town", "acorn", 100)
   region.add_store("b", "town", "birch", second)
   region.add_store("c", "town", "cedar", 900 - second)
@@ -75,11 +75,12 @@ test "an area is banded by its rise, and a rise just past an edge is in the next
     region.add_travel_time(region.find("a"), region.find(other), 0)
   }
 
-  expect screen(region, deal, rules)[0].band == band
+  expect screen(region, deal, rules).first_where(area => area.center == region.find("a"))?.band
+    == band
 }
 
 test "chains that have one owner can't merge" {
-  (region, _, _) = World { shops: [] }.build()
+  (region, _, _) = two_stores().build()
   expect Deal.merger(region, "twig", "birch") fails :already_one_owner("twig", "birch")
   expect Deal.merger(region, "acorn", "elm") fails :unknown("elm")
 }

@@ -1,5 +1,7 @@
 import random
-import ./model { Buyer, Chain, Shop, Small, World, hard_town, search_case }
+import ./model {
+  Buyer, Chain, MergingWorld, Shop, Small, World, hard_town, search_case, two_stores,
+}
 
 // Returns the finding, and the world with the sales that were found.
 fn search(world: World, buyers: [Buyer], effort: Size) -> (Finding, World) {
@@ -98,7 +100,7 @@ test "so they are where the draft is too long, or finds nothing" {
 }
 
 test "the sales go to the given buyers, flag nothing new, and are all needed" (
-  world: World,
+  world: MergingWorld,
   buyers: Set<Buyer>,
   effort: u8,
 ) {
@@ -107,7 +109,10 @@ test "the sales go to the given buyers, flag nothing new, and are all needed" (
   check_sales(after, buyers.keys())
 }
 
-test "with a newcomer among the buyers, a remedy is always found" (world: World, other: Buyer) {
+test "with a newcomer among the buyers, a remedy is always found" (
+  world: MergingWorld,
+  other: Buyer,
+) {
   expect search(world, [other, :newcomer], effort: 0).1.passes()
 }
 
@@ -147,7 +152,7 @@ test "a list isn't called the fewest while any town's search is unfinished" {
 }
 
 test "a merging owner's own chain can't be a buyer" {
-  (region, merger, rules) = World { shops: [] }.build()
+  (region, merger, rules) = two_stores().build()
   expect find_remedy(region, merger, rules, [region.owners.find("twig")]) fails :buyer_is_merging(
     "birch"
   )

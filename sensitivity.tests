@@ -1,6 +1,9 @@
-import ./model { Shop, Small, World }
+import ./model { MergingWorld, Shop, Small, World }
 
-test "each limit gives the model's verdicts for that limit" (world: World, others: List<Small>) {
+test "each limit gives the model's verdicts for that limit" (
+  world: MergingWorld,
+  others: List<Small>,
+) {
   (region, deal, rules) = world.build()
   sensitivity = vary_limit(region, deal, rules, others.map(limit => Minutes(limit)))
 
@@ -23,6 +26,7 @@ test "a buyer's market counts from the limit at which it reaches the store that'
     shops: [
       Shop { chain: :acorn, sales: 1, place: 0, sold_to: :damson },
       Shop { chain: :damson, sales: 1, place: 2 },
+      Shop { chain: :birch, sales: 1, place: 6 },
     ],
     limit: 1,
   }.build()

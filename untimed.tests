@@ -1,5 +1,5 @@
 import random
-import ./model { Buyer, Town, World, search_case }
+import ./model { Buyer, MergingWorld, Town, World, search_case }
 
 fn check_pairs(world: World, most_listed: Size) {
   (region, deal, _) = world.build()
@@ -9,7 +9,7 @@ fn check_pairs(world: World, most_listed: Size) {
   expect pairs.first.map(((a, b)) => (Int(a), Int(b))) == expected.first_items(most_listed)
 }
 
-test "the pairs are those that trying every pair finds" (world: World, most_listed: u8) {
+test "the pairs are those that trying every pair finds" (world: MergingWorld, most_listed: u8) {
   check_pairs(world, most_listed)
 }
 

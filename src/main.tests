@@ -2,7 +2,7 @@
 import csv
 import server/scenarios { CommandResult, run_command, write_file }
 import /fixtures { example_files }
-import /model { Buyer, Town, World, hard_town, search_case }
+import /model { Buyer, MergingWorld, Town, World, hard_town, search_case }
 
 fn with_example(scene: fn()) { with_study(example_files(), scene) }
 
@@ -342,7 +342,8 @@ test "screen counts all such pairs, and names the first ten" with scenarios {
 }
 
 test "market shows the times from its own store, and says if there are no sales" with scenarios {
-  stores = "store,town,owner,sales\nA,Ashby,Acorn,0\nB,Ashby,Birch,0\n"
+  stores =
+    "store,town,owner,sales\nA,Ashby,Acorn,0\nB,Ashby,Birch,0\nA2,Brill,Acorn,1\nB2,Colne,Birch,1\n"
   with_study(
     Files { ..example_files(), stores, travel: "from,to,minutes\nA,B,4\nB,A,11\n" },
     () => {
@@ -478,7 +479,7 @@ fn check_commands(world: World) {
   check_areas("check sales.csv", world)
 }
 
-test "screen and check print the model's areas, from any study's files" (world: World)
+test "screen and check print the model's areas, from any study's files" (world: MergingWorld)
     with scenarios {
   with_study(world.files(), () => check_commands(world))
 }
