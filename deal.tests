@@ -1,7 +1,11 @@
 import ./fixtures { example_files }
 import ./inputs { read_sales, read_study }
 import ./model { World }
+import ./owners { Company, Owners }
 import ./remedy { review }
+import ./screening { screen }
+import ./search { find_remedy }
+import ./sensitivity { vary_limit }
 
 test "only a merging owner's store is sold, once, and to an outsider" {
   study = read_study(example_files())
@@ -31,4 +35,39 @@ test "a buyer needs no stores, and may take all of one side's" {
   study = read_study(example_files())
   deal = read_sales(study, "sales.csv", "store,buyer\nB1,Newcomer\nB2,Newcomer\nB3,Newcomer\n")
   expect review(study.region, deal, study.rules).passes
+}
+
+// README.md's region, with its owners and its stores in these orders.
+fn region_of(owners: [Str], stores: [Str]) -> Region {
+  var region = Region(Owners(owners.map(name => Company { name })))
+  for store in stores {
+    if store == "A1" { region.add_store(store, "Ashby", "Acorn", 30) }
+    if store == "B1" { region.add_store(store, "Ashby", "Birch", 20) }
+  }
+
+  region.add_travel_time(region.find("A1"), region.find("B1"), 4)
+  region
+}
+
+test "a merger is judged for the owners that it named, in whatever order they're listed" {
+  rules = read_study(example_files()).rules
+  first = region_of(["Acorn", "Birch", "Cedar"], ["A1", "B1"])
+  second = region_of(["Cedar", "Acorn", "Birch"], ["A1", "B1"])
+  deal = Deal.merger(first, "Acorn", "Birch")
+  expect screen(second, deal, rules).count(area => area.is_flagged()) == 2
+  expect vary_limit(second, deal, rules, [5]).trends.count(trend => trend.is_always_flagged()) == 2
+  expect not review(second, deal, rules).passes
+  expect find_remedy(second, deal, rules, [second.owners.find("Cedar")]).review.deal.buyers.size
+    == 1
+}
+
+test "a sale is judged for the store that it named, wherever that's listed" {
+  rules = read_study(example_files()).rules
+  first = region_of(["Acorn", "Birch", "Cedar"], ["A1", "B1"])
+  second = region_of(["Acorn", "Birch", "Cedar"], ["B1", "A1"])
+  var deal = Deal.merger(first, "Acorn", "Birch")
+  deal.sell(first, first.find("B1"), first.owners.find("Cedar"))
+  outlets = review(second, deal, rules).rechecks[0].area.outlets
+  expect outlets.filter(outlet => outlet.owner_after != deal.first).map(outlet => outlet.sales)
+    == [20]
 }
