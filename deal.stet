@@ -6,8 +6,9 @@ import ./owners { OwnerError, OwnerId }
 import ./region { Region, StoreId }
 
 // A merger of two ultimate owners, and the buyer of each store that they sell as a remedy. The
-// merged firm goes by the id of the first.
+// merged firm goes by the id of the first. The ids only mean something in the deal's own region.
 pub type Deal {
+  pub readonly region: read Region,
   pub readonly first: OwnerId,
   pub readonly second: OwnerId,
   pub readonly buyers: Map<StoreId, OwnerId> = Map(),
@@ -40,14 +41,16 @@ pub spec fn trades(region: Region, owner: OwnerId) -> Bool {
 
 // Naming a chain that has a parent brings in all of that parent's stores.
 pub fn Deal.merger(region: Region, first: Str, second: Str) -> Deal fails DealError | OwnerError {
+  from region
+
   spec owners = (region.owners.owner_of(first), region.owners.owner_of(second))
   claim succeeds
     == (owners is (some(a), some(b)) and a != b and trades(region, a) and trades(region, b))
   claim if succeeds {
-    result.first == owners.0 and result.second == owners.1 and result.buyers.is_empty()
+    identical(result.region, region) and result.first == owners.0 and result.second == owners.1 and result.buyers.is_empty()
   }
 
-  deal = Deal { first: region.owners.find(first), second: region.owners.find(second) }
+  deal = Deal { region, first: region.owners.find(first), second: region.owners.find(second) }
   if deal.first == deal.second { fail DealError.already_one_owner(first, second) }
 
   // Such a merger would flag nothing, and most likely comes from a blank parent or unknown sales.
@@ -95,9 +98,10 @@ pub fn Deal.sell(edit self, region: Region, store: StoreId, buyer: OwnerId) fail
 pub fn Deal.cancel_sale(edit self, store: StoreId) { _ = @buyers.swap_remove(store) }
 
 pub fn Deal.without_sales(self) -> Deal {
+  claim identical(result.region, @region)
   claim result.first == @first and result.second == @second and result.buyers.is_empty()
 
-  Deal { first: @first, second: @second }
+  Deal { region: @region, first: @first, second: @second }
 }
 
 pub fn Deal.owner_after(self, region: Region, store: StoreId) -> OwnerId {

@@ -13,7 +13,14 @@ import ./thresholds { Bands, Thresholds }
 // The text of owners.csv, stores.csv, travel.csv and merger.json.
 pub data Files { owners: Text, stores: Text, travel: Text, merger: Text }
 
-pub data Study { region: Region, merger: Deal, rules: Rules }
+pub data Study { region: Region, merging: (Text, Text), rules: Rules }
+
+// A deal borrows its region, so the study keeps the chains' names, and makes the deal when asked.
+pub fn Study.merger(self) -> Deal fails InputError {
+  Deal.merger(@region, @merging.0, @merging.1) catch e {
+    fail InputError { message: "merger.json: {e}" }
+  }
+}
 
 // The message begins with the file's name, and its line if that's known.
 pub data InputError { message: Text }
@@ -52,23 +59,23 @@ pub fn read_study(files: Files) -> Study fails InputError {
     fail InputError { message: "merger.json: {e}" }
   }
 
-  merger = Deal.merger(region, file.merging.0, file.merging.1) catch e {
-    fail InputError { message: "merger.json: {e}" }
-  }
-
   rules = Rules {
     travel_limit: file.travel_minutes,
     thresholds: file.thresholds,
     bands: file.bands,
   }
 
-  Study { region, merger, rules }
+  study = Study { region, merging: file.merging, rules }
+  _ = study.merger()  // A merger that can't be made is refused with the files' other mistakes.
+  study
 }
 
 // Returns the study's merger, with the sales that `text` lists. `file` names it in messages.
 pub fn read_sales(study: Study, file: Str, text: Str) -> Deal fails InputError {
+  from study
+
   region = study.region
-  var deal = study.merger
+  var deal = study.merger()
   each_row<SaleRow>(file, text, row => {
     deal.sell(region, region.find(name_in(row.store)), region.owners.find(name_in(row.buyer)))
   })

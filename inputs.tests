@@ -39,7 +39,7 @@ test "a spreadsheet's headings, extra columns and line endings are accepted" {
   stores = "\u{feff}Sales, Owner,Notes,Town,Store\r\n 1.5 ,birch local,,\"Ash, Upper\",X\r\n1,Acorn,,Ash,Y\r\n"
   study = read_study(Files { ..example_files(), stores, travel: "from,to,minutes" })
   store = study.region.stores[0]
-  expect store.town == "Ash, Upper" and store.sales == 1.5 and store.owner == study.merger.second
+  expect store.town == "Ash, Upper" and store.sales == 1.5 and store.owner == study.merger().second
 }
 
 type Piece = Int where 0 <= it < pieces.size
@@ -107,5 +107,5 @@ test "damaged files are refused or screened, and never cause a panic" (
   at = Int(position) % text.size
   text = "{text[..at]}{replacement}{text[at + 1..]}"
   study = read_study(files) catch _ { return }
-  _ = screen(study.region, study.merger, study.rules)
+  _ = screen(study.region, study.merger(), study.rules)
 }

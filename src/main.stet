@@ -71,26 +71,27 @@ fn run(options: Options) -> Report {
   }
 
   study = read_study(options.dir.path())
+  merger = study.merger()
   match options.command {
     :screen(listing) => {
-      areas = screening.screen(study.region, study.merger, study.rules)
-      report.of_screening(study, areas, listing.all)
+      areas = screening.screen(study.region, merger, study.rules)
+      report.of_screening(merger, study.rules, areas, listing.all)
     }
     :market(store) => {
       center = study.region.find(store)
-      report.of_market(study, screening.assess(study.region, study.merger, study.rules, center))
+      report.of_market(merger, study.rules, screening.assess(study.region, merger, study.rules, center))
     }
     :sensitivity(limits) => {
-      report.of_sensitivity(study, vary_limit(study.region, study.merger, study.rules, limits))
+      report.of_sensitivity(merger, vary_limit(study.region, merger, study.rules, limits))
     }
     :check(sales, listing) => {
       deal = inputs.read_sales(study, "{sales}", io.read_text(sales.path()))
-      report.of_review(study, remedy.review(study.region, deal, study.rules), listing.all)
+      report.of_review(remedy.review(study.region, deal, study.rules), listing.all)
     }
     :find(names, search) => {
       buyers = names.map(name => study.region.owners.find(name))
-      finding = find_remedy(study.region, study.merger, study.rules, buyers, search.effort)
-      report.of_finding(study, finding, buyers)
+      finding = find_remedy(study.region, merger, study.rules, buyers, search.effort)
+      report.of_finding(finding, buyers)
     }
   }
 }

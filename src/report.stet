@@ -4,11 +4,10 @@ import printf
 import unicode
 import merger_screen/concentration { Outlet, Stage, sales_by_owner, share_of }
 import merger_screen/deal { Deal }
-import merger_screen/inputs { Study }
 import merger_screen/owners { OwnerId }
 import merger_screen/region { Minutes, Money, Region, StoreId }
 import merger_screen/remedy { Review }
-import merger_screen/screening { Area }
+import merger_screen/screening { Area, Rules }
 import merger_screen/search { Finding, Outcome }
 import merger_screen/sensitivity { Sensitivity }
 import merger_screen/thresholds { Verdict }
@@ -47,13 +46,13 @@ fn Report.titles(self) -> List<Text> { @columns.map(column => column.title) }
 fn words(title: Str) -> Column { Column { title, align: :left } }
 fn figures(title: Str) -> Column { Column { title, align: :right } }
 
-pub fn of_screening(study: Study, areas: [Area], shows_all: Bool) -> Report {
+pub fn of_screening(merger: Deal, rules: Rules, areas: [Area], shows_all: Bool) -> Report {
   claim result.needs_attention == areas.any(area => area.is_flagged())
 
-  region = study.region
+  region = merger.region
   flagged = areas.filter(area => area.is_flagged())
   var notes: List<Text> = [
-    "Areas flagged: {flagged.size} of {areas.size}, at {limit_phrase(study)}.",
+    "Areas flagged: {flagged.size} of {areas.size}, at {limit_phrase(rules)}.",
   ]
 
   if not flagged.is_empty() {
@@ -61,7 +60,7 @@ pub fn of_screening(study: Study, areas: [Area], shows_all: Bool) -> Report {
   }
 
   notes.append(missing_times(region, areas.map(area => area.center)))
-  notes.append(missing_pairs(region, study.merger))
+  notes.append(missing_pairs(region, merger))
 
   Report {
     columns: area_columns(),
@@ -73,10 +72,10 @@ pub fn of_screening(study: Study, areas: [Area], shows_all: Bool) -> Report {
   }
 }
 
-pub fn of_market(study: Study, area: Area) -> Report {
+pub fn of_market(merger: Deal, rules: Rules, area: Area) -> Report {
   claim result.needs_attention == area.is_flagged()
 
-  region = study.region
+  region = merger.region
   var rows = List<List<Text>>()
   trips = area.outlets.map(outlet => {
     time =
@@ -91,9 +90,9 @@ pub fn of_market(study: Study, area: Area) -> Report {
   measures = area.verdict.measures
   verdict = if area.is_flagged() { "Flagged for: {flags(area.verdict)}." } else { "Not flagged." }
   var notes: List<Text> = [
-    "Before: {shares(study, area.outlets, :before)}. HHI {measures.hhi_before}.",
-    "After: {shares(study, area.outlets, :after)}. HHI {measures.hhi_after}.",
-    "Change: {measures.hhi_change} ({area.band.name}), at {limit_phrase(study)}. {verdict}",
+    "Before: {shares(merger, area.outlets, :before)}. HHI {measures.hhi_before}.",
+    "After: {shares(merger, area.outlets, :after)}. HHI {measures.hhi_after}.",
+    "Change: {measures.hhi_change} ({area.band.name}), at {limit_phrase(rules)}. {verdict}",
   ]
 
   notes.append(missing_times(region, [area.center]))
@@ -105,10 +104,10 @@ pub fn of_market(study: Study, area: Area) -> Report {
   }
 }
 
-pub fn of_sensitivity(study: Study, sensitivity: Sensitivity) -> Report {
+pub fn of_sensitivity(merger: Deal, sensitivity: Sensitivity) -> Report {
   claim result.needs_attention == sensitivity.trends.any(trend => trend.flagged.has(true))
 
-  region = study.region
+  region = merger.region
   var columns: List<Column> = [words("town"), words("store"), words("owner")]
   for limit in sensitivity.limits { columns.push(words("{short(limit)}_min")) }
   columns.push(words("flagged"))
@@ -138,34 +137,34 @@ pub fn of_sensitivity(study: Study, sensitivity: Sensitivity) -> Report {
   }
 
   notes.append(missing_times(region, sensitivity.trends.map(trend => trend.center)))
-  notes.append(missing_pairs(region, study.merger))
+  notes.append(missing_pairs(region, merger))
   Report { columns, rows: by_town(rows), notes, needs_attention: not trends.is_empty() }
 }
 
-pub fn of_review(study: Study, review: Review, shows_all: Bool) -> Report {
+pub fn of_review(review: Review, shows_all: Bool) -> Report {
   claim result.needs_attention == not review.passes
 
   rows = review.rechecks
     .filter(recheck => shows_all or recheck.effect is not :stays_clear)
     .map(recheck => {
       overlap = recheck.area.verdict.measures.overlap
-      holder = overlap.map(found => owner_name(study, found.owner, :after)) else ""
-      area_row(study.region, recheck.area) + [holder, recheck.effect.name]
+      holder = overlap.map(found => owner_name(review.deal, found.owner, :after)) else ""
+      area_row(review.deal.region, recheck.area) + [holder, recheck.effect.name]
     })
 
   Report {
     columns: area_columns() + [words("share_of"), words("effect")],
     rows: by_town(rows),
-    notes: review_notes(study, review, review.deal.buyers.values()),
+    notes: review_notes(review, review.deal.buyers.values()),
     needs_attention: not review.passes,
   }
 }
 
 // As CSV, this is a file of sales that `inputs.read_sales` accepts.
-pub fn of_finding(study: Study, finding: Finding, buyers: [OwnerId]) -> Report {
+pub fn of_finding(finding: Finding, buyers: [OwnerId]) -> Report {
   claim result.needs_attention == not finding.review.passes
 
-  region = study.region
+  region = finding.review.deal.region
   sold = finding.review.deal.buyers
   rows = sold.keys().sorted().map(store => {
     store_cells(region, store) + [region.owners.name(sold[store]), "{region.stores[store].sales}"]
@@ -175,7 +174,7 @@ pub fn of_finding(study: Study, finding: Finding, buyers: [OwnerId]) -> Report {
     columns: [words("town"), words("store"), words("owner"), words("buyer"), figures("sales")],
     rows: by_town(rows),
     notes: ["Stores sold: {sold.size}. {explain(finding.outcome)}"]
-      + review_notes(study, finding.review, buyers),
+      + review_notes(finding.review, buyers),
     needs_attention: not finding.review.passes,
   }
 }
@@ -187,8 +186,8 @@ table explain(outcome: Outcome) -> Str {
   :gave_up    => "No full remedy was found, but a higher --effort or another buyer might give one."
 }
 
-fn review_notes(study: Study, review: Review, buyers: [OwnerId]) -> List<Text> {
-  region = study.region
+fn review_notes(review: Review, buyers: [OwnerId]) -> List<Text> {
+  region = review.deal.region
   rechecks = review.rechecks
   cleared = rechecks.count(recheck => recheck.effect is :cleared)
   still = rechecks.count(recheck => recheck.effect is :still_flagged)
@@ -216,20 +215,20 @@ fn store_cells(region: Region, store: StoreId) -> List<Text> {
   [store.town, store.name, region.owners.name(store.owner)]
 }
 
-fn shares(study: Study, outlets: [Outlet], stage: Stage) -> Text {
+fn shares(deal: Deal, outlets: [Outlet], stage: Stage) -> Text {
   total: Money = outlets.sum(outlet => outlet.sales)
   if total == 0 { return "no sales" }
   sales_by_owner(outlets, stage)
     .entry_list()
     .sorted_by(holding => -holding.value)
-    .map(holding => "{owner_name(study, holding.key, stage)} {share_of(holding.value, total)}%")
+    .map(holding => "{owner_name(deal, holding.key, stage)} {share_of(holding.value, total)}%")
     .join(", ")
 }
 
-fn owner_name(study: Study, owner: OwnerId, stage: Stage) -> Text {
-  owners = study.region.owners
-  if stage is :after and owner == study.merger.first {
-    "{owners.name(owner)} + {owners.name(study.merger.second)}"
+fn owner_name(deal: Deal, owner: OwnerId, stage: Stage) -> Text {
+  owners = deal.region.owners
+  if stage is :after and owner == deal.first {
+    "{owners.name(owner)} + {owners.name(deal.second)}"
   } else {
     owners.name(owner)
   }
@@ -284,8 +283,8 @@ fn towns(region: Region, areas: [Area]) -> Text {
   names.join(", ")
 }
 
-fn limit_phrase(study: Study) -> Text {
-  "a travel limit of {short(study.rules.travel_limit)} minutes"
+fn limit_phrase(rules: Rules) -> Text {
+  "a travel limit of {short(rules.travel_limit)} minutes"
 }
 
 fn short(time: Minutes) -> Text { time.text().without_trailing_zeros() }
