@@ -14,6 +14,7 @@ None.
    only when that's so.
 7. If `market` flags any store's area, `screen` lists it. A remedy passes only if no market, around
    anyone's store, breaks a threshold after the sales.
+8. A deal is never judged for owners or stores other than those it named.
 
 ## Other rules
 - The thresholds apply only where there's an *overlap*: after the deal, one owner holds stores that

@@ -83,7 +83,8 @@ expect a list that passes, but may not be the shortest.
 
 The modules at the top of this folder are the library, which reads no file and prints nothing, and
 src/ is the command. In a project of your own, run `stet add THIS_FOLDER local/merger_screen`.
-`inputs.read_study` takes the four files' text, or you can build a study yourself:
+`inputs.read_study` takes the four files' text, and `study.merger()` then gives its deal. Or you can
+build a study yourself:
 
 ```stet
 import local/merger_screen/deal { Deal }
@@ -106,21 +107,25 @@ test "the README's example" {
   }
 
   var deal = Deal.merger(region, "Acorn", "Birch")
-  expect screen(region, deal, rules).count(area => area.is_flagged()) == 2
+  expect screen(deal, rules).count(area => area.is_flagged()) == 2
 
   cedar = region.owners.find("Cedar")
-  expect find_remedy(region, deal, rules, [cedar]).outcome == :fewest
+  expect find_remedy(deal, rules, [cedar]).outcome == :fewest
 
-  deal.sell(region, region.find("B1"), cedar)
-  expect review(region, deal, rules).passes
+  deal.sell(region.find("B1"), cedar)
+  expect review(deal, rules).passes
 }
 ```
 
 `sensitivity.vary_limit` compares travel limits. The verdicts don't warn of missing times, so also call
 `untimed.untimed_pairs`. [merger_screen.stet](merger_screen.stet) lists the modules.
 
-Use a deal, or the id of a store or an owner, only with the region that it came from. That isn't
-checked. With another region it can cause a panic, or a wrong answer such as "nothing is flagged".
+A deal borrows the region that it was made in, and is always judged there. The compiler refuses a
+change to that region while the deal is in use. For another year's region, make the deal again from
+the same names.
+
+Use the bare id of a store or an owner only with the region that it came from, or a deal made in that
+region. That isn't checked. Anywhere else it can cause a panic, or mean another store or owner.
 
 ## What's proved, and what's tested
 
@@ -174,4 +179,5 @@ Only tested:
 Screening, remedies and the command are also compared with a plain model, in generated studies with
 varied family trees and one-way or missing times. On 10,000 stores, they're compared with a separate
 calculation in exact fractions. A script runs the example above from a separate project, and
+checks that it doesn't compile if the deal is given another region.
 slow/memory.py, which is run by hand, measures the search's memory.

@@ -3,7 +3,7 @@
 import graph
 import ./deal { Deal }
 import ./owners { OwnerId }
-import ./region { Region, StoreId }
+import ./region { StoreId }
 import ./screening { Area, Rules, assess }
 
 // Markets that are linked by merging stores that they share, and share none with any other market.
@@ -14,19 +14,25 @@ pub data Cluster {
 }
 
 // Between them, the clusters have every market that could be flagged, whatever is sold to `buyers`.
-pub fn clusters(region: Region, merger: Deal, rules: Rules, buyers: [OwnerId]) -> List<Cluster> {
+pub fn clusters(merger: Deal, rules: Rules, buyers: [OwnerId]) -> List<Cluster> {
+  region = merger.region
   var markets = Map<StoreId, List<StoreId>>(), links = graph.UnionFind()
   for center: StoreId, _ in region.stores {
-    involved = region.market(center, rules.travel_limit)
-      .filter(member => merger.is_party(member.owner) or buyers.has(member.owner))
+    involved = region.market(center, rules.travel_limit).filter(
+      member => merger.is_party(region.stores[member].owner)
+        or buyers.has(region.stores[member].owner)
+    )
 
     // An overlap takes two of these owners, and a rival's market without them would only join
     // clusters that can be searched apart.
-    if not involved.has(center) and involved.all(member => member.owner == involved[0].owner) {
+    if not involved.has(center)
+        and involved.all(
+          member => region.stores[member].owner == region.stores[involved[0]].owner
+        ) {
       continue
     }
 
-    merging = involved.filter(member => merger.is_party(member.owner))
+    merging = involved.filter(member => merger.is_party(region.stores[member].owner))
     for member in merging { _ = links.union(Int(center), Int(member)) }
     if not merging.is_empty() { markets[center] = merging }
   }
@@ -43,17 +49,16 @@ pub fn clusters(region: Region, merger: Deal, rules: Rules, buyers: [OwnerId]) -
 
 // Some sales in one cluster, and the centers of the areas that are flagged after them.
 pub type Trial {
-  pub readonly region: read Region,
   pub readonly cluster: read Cluster,
   pub readonly rules: Rules,
   pub readonly deal: Deal,
   pub readonly flagged: Set<StoreId> = Set(),
 }
 
-pub fn Trial.new(region: Region, cluster: Cluster, rules: Rules, take deal: Deal) -> Trial {
+pub fn Trial.new(cluster: Cluster, rules: Rules, take deal: Deal) -> Trial {
   claim identical(result.deal, old deal)
 
-  var trial = Trial { region, cluster, rules, deal }
+  var trial = Trial { cluster, rules, deal }
   for center, _ in cluster.stores_in { trial.judge_again(center) }
   trial
 }
@@ -67,7 +72,7 @@ pub fn Trial.unsold_in(self, center: StoreId) -> List<StoreId> {
 pub fn Trial.assign(edit self, store: StoreId, buyer: OwnerId?) {
   claim is_reassigned(old @deal, @deal, store, buyer)
 
-  reassign(edit @deal, @region, store, buyer)
+  reassign(edit @deal, store, buyer)
   for center in @cluster.markets_of[store] { @judge_again(center) }
 }
 
@@ -81,10 +86,10 @@ pub fn Trial.assign_if_harmless(edit self, store: StoreId, buyer: OwnerId?) -> B
   )
 
   former = copy @deal.buyers.get(store)
-  reassign(edit @deal, @region, store, buyer)
+  reassign(edit @deal, store, buyer)
   markets = @cluster.markets_of[store]
   if markets.any(center => not @flagged.has(center) and @is_flagged(center)) {
-    reassign(edit @deal, @region, store, former)
+    reassign(edit @deal, store, former)
     return false
   }
 
@@ -101,15 +106,13 @@ pub fn Trial.preview(edit self, center: StoreId, store: StoreId, buyer: OwnerId)
   require not @deal.buyers.has(store)
   claim is_reassigned(old @deal, @deal, store, none)
 
-  reassign(edit @deal, @region, store, buyer)
-  area = assess(@region, @deal, @rules, center)
+  reassign(edit @deal, store, buyer)
+  area = assess(@deal, @rules, center)
   @deal.cancel_sale(store)
   area
 }
 
-fn Trial.is_flagged(self, center: StoreId) -> Bool {
-  assess(@region, @deal, @rules, center).is_flagged()
-}
+fn Trial.is_flagged(self, center: StoreId) -> Bool { assess(@deal, @rules, center).is_flagged() }
 
 fn Trial.judge_again(edit self, center: StoreId) {
   if @is_flagged(center) { _ = @flagged.add(center) } else { _ = @flagged.swap_remove(center) }
@@ -122,12 +125,12 @@ pub spec fn is_reassigned(before: Deal, after: Deal, store: StoreId, buyer: Owne
   }
 }
 
-pub fn reassign(edit deal: Deal, region: Region, store: StoreId, buyer: OwnerId?) {
+pub fn reassign(edit deal: Deal, store: StoreId, buyer: OwnerId?) {
   claim is_reassigned(old deal, deal, store, buyer)
-  claim if (old deal).sells_only_its_own(region) { deal.sells_only_its_own(region) }
+  claim if (old deal).sells_only_its_own() { deal.sells_only_its_own() }
 
   deal.cancel_sale(store)
   if buyer is some(outsider) {
-    deal.sell(region, store, outsider) catch e { panic("the search only tries valid sales: {e}") }
+    deal.sell(store, outsider) catch e { panic("the search only tries valid sales: {e}") }
   }
 }

@@ -4,18 +4,19 @@ test "trials flag what the model flags, however their sales were reached" (
   world: MergingWorld,
   detour: Buyer?,
 ) {
-  (region, deal, rules) = world.build()
+  region = world.region()
+  (deal, rules) = world.deal_in(region)
   merger = deal.without_sales()
   buyers = Buyer.all.map(buyer => region.owners.find(buyer.name))
 
   var flagged = List<Int>()
-  for cluster in clusters(region, merger, rules, buyers) {
-    var trial = Trial(region, cluster, rules, merger)
+  for cluster in clusters(merger, rules, buyers) {
+    var trial = Trial(cluster, rules, merger)
     for store, _ in cluster.markets_of {
       before = copy trial.flagged
       _ = trial.assign_if_harmless(store, detour.map(buyer => buyers[Int(buyer)]))
       expect before.has_all(trial.flagged)
-      expect trial.flagged == Trial(region, cluster, rules, trial.deal).flagged
+      expect trial.flagged == Trial(cluster, rules, trial.deal).flagged
       trial.assign(store, deal.buyers.get(store))
     }
 
@@ -28,7 +29,7 @@ test "trials flag what the model flags, however their sales were reached" (
 // Counts the clusters where Damson's store is in reach of Acorn's and of one on its other side.
 // The last store is far off, and is only there so that Birch can merge.
 fn clusters_across(far_side: Chain, buyer: Str) -> Int {
-  (region, merger, rules) = World {
+  world = World {
     shops: [
       Shop { chain: :acorn, sales: 1, place: 0 },
       Shop { chain: :damson, sales: 1, place: 1 },
@@ -36,9 +37,11 @@ fn clusters_across(far_side: Chain, buyer: Str) -> Int {
       Shop { chain: :birch, sales: 1, place: 6 },
     ],
     limit: 1,
-  }.build()
+  }
 
-  clusters(region, merger, rules, [region.owners.find(buyer)])
+  region = world.region()
+  (merger, rules) = world.deal_in(region)
+  clusters(merger, rules, [region.owners.find(buyer)])
     .count(cluster => not cluster.stores_in.has(StoreId(3)))
 }
 

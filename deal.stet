@@ -6,7 +6,8 @@ import ./owners { OwnerError, OwnerId }
 import ./region { Region, StoreId }
 
 // A merger of two ultimate owners, and the buyer of each store that they sell as a remedy. The
-// merged firm goes by the id of the first. The ids only mean something in the deal's own region.
+// merged firm goes by the id of the first. The ids only mean something in the deal's own region,
+// so no function takes a deal and a region too.
 pub type Deal {
   pub readonly region: read Region,
   pub readonly first: OwnerId,
@@ -47,7 +48,10 @@ pub fn Deal.merger(region: Region, first: Str, second: Str) -> Deal fails DealEr
   claim succeeds
     == (owners is (some(a), some(b)) and a != b and trades(region, a) and trades(region, b))
   claim if succeeds {
-    identical(result.region, region) and result.first == owners.0 and result.second == owners.1 and result.buyers.is_empty()
+    identical(result.region, region)
+      and result.first == owners.0
+      and result.second == owners.1
+      and result.buyers.is_empty()
   }
 
   deal = Deal { region, first: region.owners.find(first), second: region.owners.find(second) }
@@ -69,9 +73,9 @@ pub fn Deal.is_party(self, owner: OwnerId) -> Bool {
   owner == @first or owner == @second
 }
 
-pub spec fn Deal.sells_only_its_own(self, region: Region) -> Bool {
+pub spec fn Deal.sells_only_its_own(self) -> Bool {
   every store, _ in @buyers {
-    Int(store) < region.stores.size and @is_party(region.stores[store].owner)
+    Int(store) < @region.stores.size and @is_party(@region.stores[store].owner)
   }
 }
 
@@ -79,9 +83,9 @@ pub spec fn Deal.sells_only_to(self, buyers: [OwnerId]) -> Bool {
   every _, buyer in @buyers { buyers.has(buyer) }
 }
 
-pub fn Deal.sell(edit self, region: Region, store: StoreId, buyer: OwnerId) fails DealError {
+pub fn Deal.sell(edit self, store: StoreId, buyer: OwnerId) fails DealError {
   claim succeeds
-    == (@is_party(region.stores[store].owner)
+    == (@is_party(@region.stores[store].owner)
       and not @is_party(buyer)
       and not (old @buyers).has(store))
   claim if succeeds { @buyers.get(store) == buyer } else { identical(self, old self) }
@@ -90,7 +94,7 @@ pub fn Deal.sell(edit self, region: Region, store: StoreId, buyer: OwnerId) fail
   }
 
   if not @is_party(store.owner) { fail DealError.not_theirs_to_sell(store.name) }
-  if @is_party(buyer) { fail DealError.buyer_is_merging(region.owners.name(buyer)) }
+  if @is_party(buyer) { fail DealError.buyer_is_merging(@region.owners.name(buyer)) }
   if @buyers.has(store) { fail DealError.sold_twice(store.name) }
   @buyers[store] = buyer
 }
@@ -104,6 +108,6 @@ pub fn Deal.without_sales(self) -> Deal {
   Deal { region: @region, first: @first, second: @second }
 }
 
-pub fn Deal.owner_after(self, region: Region, store: StoreId) -> OwnerId {
+pub fn Deal.owner_after(self, store: StoreId) -> OwnerId {
   @buyers.get(store) else if @is_party(store.owner) { @first } else { store.owner }
 }

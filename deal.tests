@@ -1,5 +1,5 @@
 import ./fixtures { example_files }
-import ./inputs { read_sales, read_study }
+import ./inputs { Study, read_sales, read_study }
 import ./model { World }
 import ./owners { Company, Owners }
 import ./remedy { review }
@@ -12,29 +12,30 @@ test "only a merging owner's store is sold, once, and to an outsider" {
   region = study.region
   (b1, cedar) = (region.find("B1"), region.owners.find("Cedar"))
   var deal = study.merger()
-  expect deal.sell(region, region.find("D1"), cedar) fails :not_theirs_to_sell("D1")
-  expect deal.sell(region, b1, region.owners.find("Birch Local")) fails :buyer_is_merging("Birch")
-  expect deal.owner_after(region, b1) == region.owners.find("Acorn")
+  expect deal.sell(region.find("D1"), cedar) fails :not_theirs_to_sell("D1")
+  expect deal.sell(b1, region.owners.find("Birch Local")) fails :buyer_is_merging("Birch")
+  expect deal.owner_after(b1) == region.owners.find("Acorn")
 
-  deal.sell(region, b1, region.owners.find("Cedar Express"))
-  expect deal.owner_after(region, b1) == cedar
-  expect deal.sell(region, b1, region.owners.find("Fir")) fails :sold_twice("B1")
+  deal.sell(b1, region.owners.find("Cedar Express"))
+  expect deal.owner_after(b1) == cedar
+  expect deal.sell(b1, region.owners.find("Fir")) fails :sold_twice("B1")
 }
 
 test "a merger is refused just if an owner has no sales, and the first such is named" (
   world: World,
 ) {
+  region = world.region()
   if world.idle_party() is some(owner) {
-    expect world.build() fails DealError.no_sales("{owner.name}")
+    expect world.deal_in(region) fails DealError.no_sales("{owner.name}")
   } else {
-    _ = world.build()
+    _ = world.deal_in(region)
   }
 }
 
 test "a buyer needs no stores, and may take all of one side's" {
   study = read_study(example_files())
   deal = read_sales(study, "sales.csv", "store,buyer\nB1,Newcomer\nB2,Newcomer\nB3,Newcomer\n")
-  expect review(study.region, deal, study.rules).passes
+  expect review(deal, study.rules).passes
 }
 
 // README.md's region, with its owners and its stores in these orders.
@@ -49,25 +50,28 @@ fn region_of(owners: [Str], stores: [Str]) -> Region {
   region
 }
 
-test "a merger is judged for the owners that it named, in whatever order they're listed" {
+// test/library.sh checks that a deal can't be used with a region other than its own.
+test "a deal is judged for the owners and stores that it named, in whatever order they're listed" {
   rules = read_study(example_files()).rules
-  first = region_of(["Acorn", "Birch", "Cedar"], ["A1", "B1"])
-  second = region_of(["Cedar", "Acorn", "Birch"], ["A1", "B1"])
-  deal = Deal.merger(first, "Acorn", "Birch")
-  expect screen(second, deal, rules).count(area => area.is_flagged()) == 2
-  expect vary_limit(second, deal, rules, [5]).trends.count(trend => trend.is_always_flagged()) == 2
-  expect not review(second, deal, rules).passes
-  expect find_remedy(second, deal, rules, [second.owners.find("Cedar")]).review.deal.buyers.size
-    == 1
+  region = region_of(
+    each(["Acorn", "Birch", "Cedar"], ["Cedar", "Acorn", "Birch"]),
+    each(["A1", "B1"], ["B1", "A1"]),
+  )
+
+  cedar = region.owners.find("Cedar")
+  var deal = Deal.merger(region, "Acorn", "Birch")
+  expect screen(deal, rules).count(area => area.is_flagged()) == 2
+  expect vary_limit(deal, rules, [5]).trends.count(trend => trend.is_always_flagged()) == 2
+  expect not review(deal, rules).passes
+  expect find_remedy(deal, rules, [cedar]).review.deal.buyers.size == 1
+
+  deal.sell(region.find("B1"), cedar)
+  outlets = review(deal, rules).rechecks[0].area.outlets
+  expect outlets.filter(outlet => outlet.owner_after == cedar).map(outlet => outlet.sales) == [20]
 }
 
-test "a sale is judged for the store that it named, wherever that's listed" {
-  rules = read_study(example_files()).rules
-  first = region_of(["Acorn", "Birch", "Cedar"], ["A1", "B1"])
-  second = region_of(["Acorn", "Birch", "Cedar"], ["B1", "A1"])
-  var deal = Deal.merger(first, "Acorn", "Birch")
-  deal.sell(first, first.find("B1"), first.owners.find("Cedar"))
-  outlets = review(second, deal, rules).rechecks[0].area.outlets
-  expect outlets.filter(outlet => outlet.owner_after != deal.first).map(outlet => outlet.sales)
-    == [20]
+test "a study that's given another region finds its merging owners there by name" {
+  region = region_of(["Cedar", "Acorn", "Birch"], ["A1", "B1"])
+  study = Study { ..read_study(example_files()), region }
+  expect screen(study.merger(), study.rules).count(area => area.is_flagged()) == 2
 }

@@ -93,12 +93,10 @@ fn sell_everything(start: Trial, seller: OwnerId, buyer: OwnerId) -> Trial {
 
   var deal = start.deal
   for store, _ in start.cluster.markets_of {
-    if start.region.stores[store].owner == seller {
-      reassign(edit deal, start.region, store, buyer)
-    }
+    if start.deal.region.stores[store].owner == seller { reassign(edit deal, store, buyer) }
   }
 
-  Trial(start.region, start.cluster, start.rules, deal)
+  Trial(start.cluster, start.rules, deal)
 }
 
 // Small stores are taken back first, since large ones do more to clear an area.
@@ -106,7 +104,7 @@ pub fn drop_needless_sales(edit trial: Trial) {
   claim every store, buyer in trial.deal.buyers { (old trial).deal.buyers.get(store) == buyer }
 
   loop {
-    sold = trial.deal.buyers.keys().sorted_by(store => trial.region.stores[store].sales)
+    sold = trial.deal.buyers.keys().sorted_by(store => trial.deal.region.stores[store].sales)
     for store in sold { _ = trial.assign_if_harmless(store, none) }
     if trial.deal.buyers.size == sold.size { return }
   }

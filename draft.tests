@@ -6,10 +6,11 @@ test "however many stores were sold, none that's left sold can be taken back" {
   for seed in 0..1000 {
     (world, named) = search_case(u32(seed))
     if named.is_empty() { continue }
-    (region, merger, rules) = world.build()
+    region = world.region()
+    (merger, rules) = world.deal_in(region)
     buyers = named.map(buyer => region.owners.find(buyer.name))
-    for cluster in clusters(region, merger, rules, buyers) {
-      var trial = Trial(region, cluster, rules, merger)
+    for cluster in clusters(merger, rules, buyers) {
+      var trial = Trial(cluster, rules, merger)
       for store, _ in cluster.markets_of { trial.assign(store, buyers[Int(store) % buyers.size]) }
       flagged_before = copy trial.flagged
       drop_needless_sales(edit trial)
@@ -18,7 +19,7 @@ test "however many stores were sold, none that's left sold can be taken back" {
       for store, _ in trial.deal.buyers {
         var fewer = copy trial.deal
         fewer.cancel_sale(store)
-        expect not trial.flagged.has_all(Trial(region, cluster, rules, fewer).flagged)
+        expect not trial.flagged.has_all(Trial(cluster, rules, fewer).flagged)
       }
     }
   }

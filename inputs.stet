@@ -77,7 +77,7 @@ pub fn read_sales(study: Study, file: Str, text: Str) -> Deal fails InputError {
   region = study.region
   var deal = study.merger()
   each_row<SaleRow>(file, text, row => {
-    deal.sell(region, region.find(name_in(row.store)), region.owners.find(name_in(row.buyer)))
+    deal.sell(region.find(name_in(row.store)), region.owners.find(name_in(row.buyer)))
   })
 
   deal

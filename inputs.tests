@@ -107,5 +107,5 @@ test "damaged files are refused or screened, and never cause a panic" (
   at = Int(position) % text.size
   text = "{text[..at]}{replacement}{text[at + 1..]}"
   study = read_study(files) catch _ { return }
-  _ = screen(study.region, study.merger(), study.rules)
+  _ = screen(study.merger(), study.rules)
 }

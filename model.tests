@@ -105,7 +105,7 @@ fn World.max_share(self) -> Int { 40 + 10 * @share_tenths }
 fn World.rivals_needed(self) -> Int { @min_rivals / 2 }
 fn World.max_hhi(self) -> Int { 3000 + 1000 * @hhi_thousands }
 
-pub fn World.build(self) -> (Region, Deal, Rules) {
+pub fn World.region(self) -> Region {
   var companies = Chain.all.map(chain => Company {
     name: chain.name,
     parent: @tree.parent(chain).map(parent => parent.name),
@@ -123,6 +123,13 @@ pub fn World.build(self) -> (Region, Deal, Rules) {
     }
   }
 
+  region
+}
+
+// `region` is this world's own, which the deal borrows.
+pub fn World.deal_in(self, region: Region) -> (Deal, Rules) {
+  from region
+
   rules = Rules {
     travel_limit: Minutes(@limit),
     thresholds: Thresholds {
@@ -136,12 +143,10 @@ pub fn World.build(self) -> (Region, Deal, Rules) {
 
   var deal = Deal.merger(region, "acorn", "birch")
   for shop in 0..@shops.size {
-    if @buyer(shop) is some(buyer) {
-      deal.sell(region, StoreId(shop), region.owners.find(buyer.name))
-    }
+    if @buyer(shop) is some(buyer) { deal.sell(StoreId(shop), region.owners.find(buyer.name)) }
   }
 
-  (region, deal, rules)
+  (deal, rules)
 }
 
 // The same study as the analysts would supply it, with names in whatever case.
@@ -281,11 +286,11 @@ pub fn World.untimed_pairs(self) -> List<(Int, Int)> {
 }
 
 // Returns this world with the sales of one of the library's deals in place of its own.
-pub fn World.with_sales_of(self, region: Region, deal: Deal) -> World {
+pub fn World.with_sales_of(self, deal: Deal) -> World {
   var world = @without_sales()
   for store, buyer in deal.buyers {
     world.shops[Int(store)].sold_to = Buyer.all.first_where(
-      known => @owner_of(known) == region.owners.name(buyer)
+      known => @owner_of(known) == deal.region.owners.name(buyer)
     ) else panic("that's not a buyer")
   }
 

@@ -4,7 +4,7 @@ pub module
 
 import ./concentration { has_overlap, held_by, total_of }
 import ./deal { Deal }
-import ./region { Region, StoreId }
+import ./region { StoreId }
 import ./screening {
   Area, Rules, affects, assess, is_flagged_by, is_within, outlets_around, screen,
 }
@@ -31,22 +31,22 @@ table effect(was_flagged: Bool, is_flagged: Bool) -> Effect {
   false | true  => :newly_flagged
 }
 
-pub spec fn clears_every_market(region: Region, deal: Deal, rules: Rules) -> Bool {
+pub spec fn clears_every_market(deal: Deal, rules: Rules) -> Bool {
   every center: StoreId {
-    if Int(center) < region.stores.size and assess(region, deal, rules, center) returns area {
+    if Int(center) < deal.region.stores.size and assess(deal, rules, center) returns area {
       not area.is_flagged()
     }
   }
 }
 
-pub fn review(region: Region, deal: Deal, rules: Rules) -> Review {
+pub fn review(take deal: Deal, rules: Rules) -> Review {
   claim identical(result.deal, deal)
-  claim result.passes == clears_every_market(region, deal, rules)
+  claim result.passes == clears_every_market(deal, rules)
 
   // Each affected market is listed once, and no other is.
   claim every center: StoreId {
     result.rechecks.count(recheck => recheck.area.center == center)
-      == if Int(center) < region.stores.size and affects(region, deal, center, rules.travel_limit) {
+      == if Int(center) < deal.region.stores.size and affects(deal, center, rules.travel_limit) {
         1
       } else {
         0
@@ -56,7 +56,7 @@ pub fn review(region: Region, deal: Deal, rules: Rules) -> Review {
   // Its figures are those after the sales.
   claim every recheck in result.rechecks {
     area = recheck.area
-    area.outlets == outlets_around(region, deal, area.center, rules.travel_limit)
+    area.outlets == outlets_around(deal, area.center, rules.travel_limit)
       and area.verdict == rules.thresholds.judge(area.outlets)
       and area.band == exact_band(area.outlets, rules.bands)
   }
@@ -69,11 +69,11 @@ pub fn review(region: Region, deal: Deal, rules: Rules) -> Review {
 
   claim every recheck in result.rechecks {
     (recheck.effect is :still_flagged | :cleared)
-      == is_flagged_by(region, deal.without_sales(), rules, recheck.area.center)
+      == is_flagged_by(deal.without_sales(), rules, recheck.area.center)
   }
 
   merger = deal.without_sales()
-  areas = screen(region, deal, rules)
+  areas = screen(deal, rules)
   passes = not areas.any(area => area.is_flagged())
   prove every center: StoreId {
     if areas.count(area => area.center == center) == 1 {
@@ -81,12 +81,12 @@ pub fn review(region: Region, deal: Deal, rules: Rules) -> Review {
     }
   }
 
-  prove every area in areas { Int(area.center) < region.stores.size } by {
+  prove every area in areas { Int(area.center) < deal.region.stores.size } by {
     prove areas.count(other => other.center == area.center) > 0
   }
 
   rechecks = areas.map(area => {
-    was_flagged = assess(region, merger, rules, area.center).is_flagged()
+    was_flagged = assess(merger, rules, area.center).is_flagged()
     Recheck { area, effect: effect(was_flagged, area.is_flagged()) }
   })
 
@@ -96,28 +96,22 @@ pub fn review(region: Region, deal: Deal, rules: Rules) -> Review {
 // A remedy that passes never just moves the problem to the buyer. If a buyer takes a store that's
 // in reach of one of its own, then all that it holds around its own store is within the share
 // threshold.
-pub proof fn no_buyer_is_made_dominant(
-  region: Region,
-  deal: Deal,
-  rules: Rules,
-  own: StoreId,
-  bought: StoreId,
-) {
-  require Int(own) < region.stores.size, Int(bought) < region.stores.size
+pub proof fn no_buyer_is_made_dominant(deal: Deal, rules: Rules, own: StoreId, bought: StoreId) {
+  require Int(own) < deal.region.stores.size, Int(bought) < deal.region.stores.size
 
-  spec buyer = region.stores[own].owner
+  spec buyer = deal.region.stores[own].owner
 
-  require assess(region, deal, rules, own) returns _
+  require assess(deal, rules, own) returns _
 
-  spec market = outlets_around(region, deal, own, rules.travel_limit)
+  spec market = outlets_around(deal, own, rules.travel_limit)
 
   require deal.buyers.get(bought) == buyer,
     not deal.buyers.has(own),
-    region.stores[bought].owner != buyer
-  require region.stores[own].sales > 0, region.stores[bought].sales > 0
-  require is_within(region, own, bought, rules.travel_limit)
+    deal.region.stores[bought].owner != buyer
+  require deal.region.stores[own].sales > 0, deal.region.stores[bought].sales > 0
+  require is_within(deal.region, own, bought, rules.travel_limit)
 
-  claim if clears_every_market(region, deal, rules) {
+  claim if clears_every_market(deal, rules) {
     10_000 * held_by(market, :after, buyer) <= rules.thresholds.max_share.units * total_of(market)
   }
 

@@ -1,8 +1,9 @@
 import ./model { Buyer, MergingWorld, Shop, World }
 
 fn effects(world: World) -> (Bool, List<(Int, Effect)>) {
-  (region, deal, rules) = world.build()
-  reviewed = review(region, deal, rules)
+  region = world.region()
+  (deal, rules) = world.deal_in(region)
+  reviewed = review(deal, rules)
   (reviewed.passes, reviewed.rechecks.map(recheck => (Int(recheck.area.center), recheck.effect)))
 }
 

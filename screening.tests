@@ -2,15 +2,16 @@ import ./model { MergingWorld, Shop, Tree, World, two_stores }
 import ./region { Sales }
 
 test "screening agrees with the model" (world: MergingWorld) {
-  (region, deal, rules) = world.build()
-  expect screen(region, deal, rules).map(area => (Int(area.center), area.is_flagged()))
-    == world.screen()
+  region = world.region()
+  (deal, rules) = world.deal_in(region)
+  expect screen(deal, rules).map(area => (Int(area.center), area.is_flagged())) == world.screen()
 }
 
 test "the market around any store holds the model's stores and owners" (world: MergingWorld) {
-  (region, deal, rules) = world.build()
+  region = world.region()
+  (deal, rules) = world.deal_in(region)
   for center: StoreId, _ in region.stores {
-    outlets = assess(region, deal, rules, center).outlets
+    outlets = assess(deal, rules, center).outlets
     expect outlets.map(outlet => Int(outlet.store)).sorted() == world.members(Int(center))
     expect outlets.all(
       outlet => region.owners.name(outlet.owner_before) == world.owner_before(Int(outlet.store))
@@ -19,7 +20,7 @@ test "the market around any store holds the model's stores and owners" (world: M
 }
 
 test "neighbouring stores get markets of their own" {
-  (region, deal, rules) = World {
+  world = World {
     shops: [
       Shop { chain: :acorn, sales: 3, place: 0 },
       Shop { chain: :twig, sales: 2, place: 1 },
@@ -28,9 +29,11 @@ test "neighbouring stores get markets of their own" {
       Shop { chain: :birch, sales: 6, place: 6 },
     ],
     limit: 1,
-  }.build()
+  }
 
-  areas = screen(region, deal, rules)
+  region = world.region()
+  (deal, rules) = world.deal_in(region)
+  areas = screen(deal, rules)
   expect areas.map(area => (Int(area.center), area.outlets.size, area.band))
     == [(0, 2, Band.large), (1, 4, :large), (4, 1, :no_rise)]
   expect areas.map(area => area.verdict.measures.hhi_after) == [10_000, 5000, 10_000]
@@ -38,7 +41,7 @@ test "neighbouring stores get markets of their own" {
 }
 
 test "the stores of a merging chain's parent and of its subsidiaries are one competitor" {
-  (region, deal, rules) = World {
+  world = World {
     shops: [
       Shop { chain: :oak, sales: 1, place: 0 },
       Shop { chain: :twig, sales: 1, place: 0 },
@@ -47,9 +50,11 @@ test "the stores of a merging chain's parent and of its subsidiaries are one com
       Shop { chain: :elder, sales: 3, place: 0 },
     ],
     tree: Tree { twig_parent: :acorn, oak_owns: :acorn, elder_owns_cedar: true },
-  }.build()
+  }
 
-  areas = screen(region, deal, rules)
+  region = world.region()
+  (deal, rules) = world.deal_in(region)
+  areas = screen(deal, rules)
   expect areas.map(area => Int(area.center)) == [0, 1, 2, 3, 4]
   measures = areas[0].verdict.measures
   expect measures.overlap?.share == 40 and measures.overlap?.rivals == 1
@@ -67,7 +72,7 @@ test "an area is banded by its rise, and a rise just past an edge is in the next
   )
 
   // Acorn has 10% of the market, so each 1% of Birch's adds 20 points.
-  var (region, deal, rules) = two_stores().build()
+  var region = two_stores().region()
   region.add_store("a", "town", "acorn", 100)
   region.add_store("b", "town", "birch", second)
   region.add_store("c", "town", "cedar", 900 - second)
@@ -75,12 +80,12 @@ test "an area is banded by its rise, and a rise just past an edge is in the next
     region.add_travel_time(region.find("a"), region.find(other), 0)
   }
 
-  expect screen(region, deal, rules).first_where(area => area.center == region.find("a"))?.band
-    == band
+  (deal, rules) = two_stores().deal_in(region)
+  expect screen(deal, rules).first_where(area => area.center == region.find("a"))?.band == band
 }
 
 test "chains that have one owner can't merge" {
-  (region, _, _) = two_stores().build()
+  region = two_stores().region()
   expect Deal.merger(region, "twig", "birch") fails :already_one_owner("twig", "birch")
   expect Deal.merger(region, "acorn", "elm") fails :unknown("elm")
 }

@@ -6,7 +6,6 @@ import ./cluster { Trial, clusters, reassign }
 import ./deal { Deal, DealError }
 import ./draft { best_draft }
 import ./owners { OwnerId }
-import ./region { Region }
 import ./remedy { Review, clears_every_market }
 import ./screening { Rules }
 import ./smallest { find_smallest }
@@ -33,24 +32,24 @@ table outcome_of(passes: Bool, is_all_searched: Bool, is_hopeless: Bool) -> Outc
 // draft, at most `effort` more sales are tried in each cluster of linked markets. `merger` can't
 // have any sales yet, so pass `deal.without_sales()` for one that has.
 pub fn find_remedy(
-  region: Region,
   merger: Deal,
   rules: Rules,
   buyers: [OwnerId],
   effort: Size = default_effort,
 ) -> Finding fails DealError {
   require merger.buyers.is_empty()
+  claim if succeeds { identical(result.review.deal.region, merger.region) }
   claim if succeeds {
     result.review.deal.first == merger.first and result.review.deal.second == merger.second
   }
 
   claim if succeeds {
-    (result.outcome is :fewest | :enough) == clears_every_market(region, result.review.deal, rules)
+    (result.outcome is :fewest | :enough) == clears_every_market(result.review.deal, rules)
   }
 
   // The review is the one that these sales would get by themselves, and the outcome agrees with it.
   claim if succeeds {
-    identical(result.review, remedy.review(region, result.review.deal, rules))
+    identical(result.review, remedy.review(result.review.deal, rules))
   }
 
   claim if succeeds {
@@ -58,21 +57,23 @@ pub fn find_remedy(
   }
 
   // Only the merging owners' stores are sold, and only to the given buyers.
-  claim if succeeds { result.review.deal.sells_only_its_own(region) }
+  claim if succeeds { result.review.deal.sells_only_its_own() }
   claim if succeeds { result.review.deal.sells_only_to(buyers) }
 
   claim succeeds == every buyer in buyers { not merger.is_party(buyer) }
 
   for buyer in buyers {
-    if merger.is_party(buyer) { fail DealError.buyer_is_merging(region.owners.name(buyer)) }
+    if merger.is_party(buyer) {
+      fail DealError.buyer_is_merging(merger.region.owners.name(buyer))
+    }
   }
 
   outsiders = Set.of(buyers).keys()
   var deal = merger, is_all_clear = true, is_all_searched = true, is_hopeless = false
-  for cluster in clusters(region, merger, rules, outsiders) {
-    invariant deal.sells_only_its_own(region) and deal.sells_only_to(buyers)
+  for cluster in clusters(merger, rules, outsiders) {
+    invariant deal.sells_only_its_own() and deal.sells_only_to(buyers)
 
-    start = Trial(region, cluster, rules, copy merger)
+    start = Trial(cluster, rules, copy merger)
     if start.flagged.is_empty() { continue }
     draft = best_draft(start, outsiders)
     smallest = find_smallest(start, draft, outsiders, effort)
@@ -80,14 +81,14 @@ pub fn find_remedy(
     if smallest.best is none and smallest.is_complete { is_hopeless = true }
     if not smallest.is_complete { is_all_searched = false }
     for store, buyer in (smallest.best else draft.deal).buyers {
-      invariant deal.sells_only_its_own(region) and deal.sells_only_to(buyers)
+      invariant deal.sells_only_its_own() and deal.sells_only_to(buyers)
 
-      reassign(edit deal, region, store, buyer)
+      reassign(edit deal, store, buyer)
     }
   }
 
   // The search only proposes. The verdict comes from the check that any other remedy gets.
-  review = remedy.review(region, deal, rules)
+  review = remedy.review(deal, rules)
   if review.passes != is_all_clear { panic("the search and the review disagree") }
   Finding { outcome: outcome_of(review.passes, is_all_searched, is_hopeless), review }
 }

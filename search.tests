@@ -3,12 +3,20 @@ import ./model {
   Buyer, Chain, MergingWorld, Shop, Small, World, hard_town, search_case, two_stores,
 }
 
+// The parts of a finding that don't borrow its region.
+data Found { outcome: Outcome, passes: Bool, sales: Int }
+
 // Returns the finding, and the world with the sales that were found.
-fn search(world: World, buyers: [Buyer], effort: Size) -> (Finding, World) {
-  (region, merger, rules) = world.without_sales().build()
+fn search(world: World, buyers: [Buyer], effort: Size) -> (Found, World) {
+  region = world.region()
+  (merger, rules) = world.without_sales().deal_in(region)
   ids = buyers.map(buyer => region.owners.find(buyer.name))
-  finding = find_remedy(region, merger, rules, ids, effort)
-  (finding, world.with_sales_of(region, finding.review.deal))
+  finding = find_remedy(merger, rules, ids, effort)
+  review = finding.review
+  (
+    Found { outcome: finding.outcome, passes: review.passes, sales: review.deal.buyers.size },
+    world.with_sales_of(review.deal),
+  )
 }
 
 // Generated worlds are often too sparse to need a remedy. These have a store of each merging chain
@@ -38,16 +46,16 @@ fn check_outcomes(world: World, buyers: [Buyer]) -> List<(Outcome, Int)> {
   var outcomes = List<(Outcome, Int)>()
   for effort in [0, 3, 12, 1_000_000] {
     (finding, after) = search(world, buyers, effort)
-    expect after.passes() == finding.review.passes
+    expect after.passes() == finding.passes
     match finding.outcome {
-      :fewest => expect after.passes() and finding.review.deal.buyers.size == fewest
+      :fewest => expect after.passes() and finding.sales == fewest
       :impossible => expect fewest is none
       :enough => expect after.passes() and effort < 1_000_000
       :gave_up => expect not after.passes() and effort < 1_000_000
     }
 
     check_sales(after, buyers)
-    outcomes.push((finding.outcome, finding.review.deal.buyers.size))
+    outcomes.push((finding.outcome, finding.sales))
   }
 
   outcomes
@@ -105,7 +113,7 @@ test "the sales go to the given buyers, flag nothing new, and are all needed" (
   effort: u8,
 ) {
   (finding, after) = search(world, buyers.keys(), effort)
-  expect finding.review.passes == after.passes()
+  expect finding.passes == after.passes()
   check_sales(after, buyers.keys())
 }
 
@@ -152,8 +160,7 @@ test "a list isn't called the fewest while any town's search is unfinished" {
 }
 
 test "a merging owner's own chain can't be a buyer" {
-  (region, merger, rules) = two_stores().build()
-  expect find_remedy(region, merger, rules, [region.owners.find("twig")]) fails :buyer_is_merging(
-    "birch"
-  )
+  region = two_stores().region()
+  (merger, rules) = two_stores().deal_in(region)
+  expect find_remedy(merger, rules, [region.owners.find("twig")]) fails :buyer_is_merging("birch")
 }

@@ -3,7 +3,7 @@
 pub module
 
 import ./deal { Deal }
-import ./region { Minutes, Region, StoreId }
+import ./region { Minutes, StoreId }
 import ./screening { Rules, affects, assess, is_affected, is_flagged_by, outlets_around }
 import ./thresholds { only_an_overlap_is_flagged }
 
@@ -17,12 +17,7 @@ pub fn Trend.is_ever_flagged(self) -> Bool { @flagged.has(true) }
 
 // Screens the deal at the rules' own limit and at the others, from the shortest up. Every limit is
 // tried, since a wider market can bring in a rival or the other merging chain.
-pub fn vary_limit(
-  region: Region,
-  deal: Deal,
-  rules: Rules,
-  other_limits: [Minutes],
-) -> Sensitivity {
+pub fn vary_limit(deal: Deal, rules: Rules, other_limits: [Minutes]) -> Sensitivity {
   claim every limit: Minutes {
     result.limits.has(limit) == (limit == rules.travel_limit or other_limits.has(limit))
   }
@@ -30,15 +25,14 @@ pub fn vary_limit(
   // Each verdict is that of the market at that limit.
   claim every trend in result.trends {
     trend.flagged.size == result.limits.size and every at, travel_limit in result.limits {
-      trend.flagged[at]
-        == is_flagged_by(region, deal, Rules { ..rules, travel_limit }, trend.center)
+      trend.flagged[at] == is_flagged_by(deal, Rules { ..rules, travel_limit }, trend.center)
     }
   }
 
   // An area that's affected at any of the limits is listed, once.
   claim every center: StoreId {
     every limit in result.limits {
-      if Int(center) < region.stores.size and affects(region, deal, center, limit) {
+      if Int(center) < deal.region.stores.size and affects(deal, center, limit) {
         result.trends.count(trend => trend.center == center) == 1
       }
     }
@@ -47,13 +41,13 @@ pub fn vary_limit(
   // No market that breaks a threshold at any of the limits is left out.
   claim every center: StoreId {
     every travel_limit in result.limits {
-      if Int(center) < region.stores.size
-          and assess(region, deal, Rules { ..rules, travel_limit }, center) returns area {
+      if Int(center) < deal.region.stores.size
+          and assess(deal, Rules { ..rules, travel_limit }, center) returns area {
         if area.is_flagged() { result.trends.count(trend => trend.center == center) == 1 }
       }
     }
   } by {
-    only_an_overlap_is_flagged(rules.thresholds, outlets_around(region, deal, center, travel_limit))
+    only_an_overlap_is_flagged(rules.thresholds, outlets_around(deal, center, travel_limit))
   }
 
   var limits: List<Minutes> = [rules.travel_limit]
@@ -62,19 +56,19 @@ pub fn vary_limit(
   limits.dedup()
 
   var trends = List<Trend>()
-  for center: StoreId, _ in region.stores {
+  for center: StoreId, _ in deal.region.stores {
     invariant every trend in trends { Int(trend.center) < center }
     invariant every done: StoreId {
       every limit in limits {
-        if Int(done) < center and affects(region, deal, done, limit) {
+        if Int(done) < center and affects(deal, done, limit) {
           trends.count(trend => trend.center == done) == 1
         }
       }
     }
 
-    if not limits.any(limit => is_affected(region, deal, center, limit)) { continue }
+    if not limits.any(limit => is_affected(deal, center, limit)) { continue }
     flagged = limits.map(travel_limit => {
-      assess(region, deal, Rules { ..rules, travel_limit }, center).is_flagged()
+      assess(deal, Rules { ..rules, travel_limit }, center).is_flagged()
     })
 
     trends.push(Trend { center, flagged })

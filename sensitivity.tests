@@ -4,8 +4,9 @@ test "each limit gives the model's verdicts for that limit" (
   world: MergingWorld,
   others: List<Small>,
 ) {
-  (region, deal, rules) = world.build()
-  sensitivity = vary_limit(region, deal, rules, others.map(limit => Minutes(limit)))
+  region = world.region()
+  (deal, rules) = world.deal_in(region)
+  sensitivity = vary_limit(deal, rules, others.map(limit => Minutes(limit)))
 
   limits = List
     .filled_by(7, limit => Small(limit))
@@ -22,14 +23,16 @@ test "each limit gives the model's verdicts for that limit" (
 }
 
 test "a buyer's market counts from the limit at which it reaches the store that's bought" {
-  (region, deal, rules) = World {
+  world = World {
     shops: [
       Shop { chain: :acorn, sales: 1, place: 0, sold_to: :damson },
       Shop { chain: :damson, sales: 1, place: 2 },
       Shop { chain: :birch, sales: 1, place: 6 },
     ],
     limit: 1,
-  }.build()
+  }
 
-  expect vary_limit(region, deal, rules, [2]).trends[1].flagged == [false, true]
+  region = world.region()
+  (deal, rules) = world.deal_in(region)
+  expect vary_limit(deal, rules, [2]).trends[1].flagged == [false, true]
 }

@@ -6,7 +6,7 @@ pub module
 import unicode
 import ./deal { Deal }
 import ./owners { OwnerId }
-import ./region { Region, StoreId }
+import ./region { StoreId }
 
 // How many pairs there are, and the first few. Stores and pairs are in the order of the stores.
 pub data UntimedPairs { count: Int, first: List<(StoreId, StoreId)> }
@@ -16,14 +16,14 @@ data Holding { town: Text, owner_before: OwnerId, owner_after: OwnerId }
 
 // Counts the pairs of stores that are in one town, have sales, are brought under one owner by the
 // deal, and have no time in either direction. At most `most_listed` of them are listed.
-pub fn untimed_pairs(region: Region, deal: Deal, most_listed: Size = 10) -> UntimedPairs {
+pub fn untimed_pairs(deal: Deal, most_listed: Size = 10) -> UntimedPairs {
   var holdings = Map<StoreId, Holding>()
-  for id: StoreId, store in region.stores {
+  for id: StoreId, store in deal.region.stores {
     if store.sales == 0 { continue }
     holdings[id] = Holding {
       town: unicode.name_key(store.town),
       owner_before: store.owner,
-      owner_after: deal.owner_after(region, id),
+      owner_after: deal.owner_after(id),
     }
   }
 
@@ -40,7 +40,7 @@ pub fn untimed_pairs(region: Region, deal: Deal, most_listed: Size = 10) -> Unti
   for store, holding in holdings {
     later[(holding.town, holding.owner_after)] -= 1
     later_alike[holding] -= 1
-    timed = region.stores_timed_from(store).count(other => {
+    timed = deal.region.stores_timed_from(store).count(other => {
       other > store and holdings.get(other) is some(theirs) and holding.is_combined_with(theirs)
     })
 
@@ -51,7 +51,7 @@ pub fn untimed_pairs(region: Region, deal: Deal, most_listed: Size = 10) -> Unti
       if pairs.first.size == most_listed { break }
       if other > store
           and holding.is_combined_with(theirs)
-          and region.travel_time(store, other) is none {
+          and deal.region.travel_time(store, other) is none {
         pairs.first.push((store, other))
       }
     }

@@ -2,9 +2,10 @@ import random
 import ./model { Buyer, MergingWorld, Town, World, search_case }
 
 fn check_pairs(world: World, most_listed: Size) {
-  (region, deal, _) = world.build()
+  region = world.region()
+  (deal, _) = world.deal_in(region)
   expected = world.untimed_pairs()
-  pairs = untimed_pairs(region, deal, most_listed)
+  pairs = untimed_pairs(deal, most_listed)
   expect pairs.count == expected.size
   expect pairs.first.map(((a, b)) => (Int(a), Int(b))) == expected.first_items(most_listed)
 }

@@ -52,19 +52,19 @@ fn run(options: Options) -> Report {
   // This gives the exit code, so it has to follow the library's answer.
   claim if succeeds {
     match options.command {
-      :screen(_) => any screening.screen(_, _, _) returned areas {
+      :screen(_) => any screening.screen(_, _) returned areas {
         result.needs_attention == areas.any(area => area.is_flagged())
       }
-      :market(_) => any screening.assess(_, _, _, _) returned area {
+      :market(_) => any screening.assess(_, _, _) returned area {
         result.needs_attention == area.is_flagged()
       }
-      :sensitivity(_) => any vary_limit(_, _, _, _) returned varied {
+      :sensitivity(_) => any vary_limit(_, _, _) returned varied {
         result.needs_attention == varied.trends.any(trend => trend.flagged.has(true))
       }
-      :check(_, _) => any remedy.review(_, _, _) returned review {
+      :check(_, _) => any remedy.review(_, _) returned review {
         result.needs_attention == not review.passes
       }
-      :find(_, _) => any find_remedy(_, _, _, _, _) returned finding {
+      :find(_, _) => any find_remedy(_, _, _, _) returned finding {
         result.needs_attention == (finding.outcome is :impossible | :gave_up)
       }
     }
@@ -74,23 +74,23 @@ fn run(options: Options) -> Report {
   merger = study.merger()
   match options.command {
     :screen(listing) => {
-      areas = screening.screen(study.region, merger, study.rules)
+      areas = screening.screen(merger, study.rules)
       report.of_screening(merger, study.rules, areas, listing.all)
     }
     :market(store) => {
       center = study.region.find(store)
-      report.of_market(merger, study.rules, screening.assess(study.region, merger, study.rules, center))
+      report.of_market(merger, study.rules, screening.assess(merger, study.rules, center))
     }
     :sensitivity(limits) => {
-      report.of_sensitivity(merger, vary_limit(study.region, merger, study.rules, limits))
+      report.of_sensitivity(merger, vary_limit(merger, study.rules, limits))
     }
     :check(sales, listing) => {
       deal = inputs.read_sales(study, "{sales}", io.read_text(sales.path()))
-      report.of_review(remedy.review(study.region, deal, study.rules), listing.all)
+      report.of_review(remedy.review(deal, study.rules), listing.all)
     }
     :find(names, search) => {
       buyers = names.map(name => study.region.owners.find(name))
-      finding = find_remedy(study.region, merger, study.rules, buyers, search.effort)
+      finding = find_remedy(merger, study.rules, buyers, search.effort)
       report.of_finding(finding, buyers)
     }
   }

@@ -19,11 +19,11 @@ test "the README's example" {
   }
 
   var deal = Deal.merger(region, "Acorn", "Birch")
-  expect screen(region, deal, rules).count(area => area.is_flagged()) == 2
+  expect screen(deal, rules).count(area => area.is_flagged()) == 2
 
   cedar = region.owners.find("Cedar")
-  expect find_remedy(region, deal, rules, [cedar]).outcome == :fewest
+  expect find_remedy(deal, rules, [cedar]).outcome == :fewest
 
-  deal.sell(region, region.find("B1"), cedar)
-  expect review(region, deal, rules).passes
+  deal.sell(region.find("B1"), cedar)
+  expect review(deal, rules).passes
 }

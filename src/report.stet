@@ -60,7 +60,7 @@ pub fn of_screening(merger: Deal, rules: Rules, areas: [Area], shows_all: Bool) 
   }
 
   notes.append(missing_times(region, areas.map(area => area.center)))
-  notes.append(missing_pairs(region, merger))
+  notes.append(missing_pairs(merger))
 
   Report {
     columns: area_columns(),
@@ -137,7 +137,7 @@ pub fn of_sensitivity(merger: Deal, sensitivity: Sensitivity) -> Report {
   }
 
   notes.append(missing_times(region, sensitivity.trends.map(trend => trend.center)))
-  notes.append(missing_pairs(region, merger))
+  notes.append(missing_pairs(merger))
   Report { columns, rows: by_town(rows), notes, needs_attention: not trends.is_empty() }
 }
 
@@ -208,7 +208,7 @@ fn review_notes(review: Review, buyers: [OwnerId]) -> List<Text> {
     if review.deal.is_party(store.owner) or buyers.has(store.owner) { involved.push(id) }
   }
 
-  notes + missing_times(region, involved) + missing_pairs(region, review.deal)
+  notes + missing_times(region, involved) + missing_pairs(review.deal)
 }
 
 fn store_cells(region: Region, store: StoreId) -> List<Text> {
@@ -283,9 +283,7 @@ fn towns(region: Region, areas: [Area]) -> Text {
   names.join(", ")
 }
 
-fn limit_phrase(rules: Rules) -> Text {
-  "a travel limit of {short(rules.travel_limit)} minutes"
-}
+fn limit_phrase(rules: Rules) -> Text { "a travel limit of {short(rules.travel_limit)} minutes" }
 
 fn short(time: Minutes) -> Text { time.text().without_trailing_zeros() }
 
@@ -297,9 +295,10 @@ fn missing_times(region: Region, stores: [StoreId]) -> List<Text> {
 }
 
 // One row that was left out can clear a town, so say where that may have happened.
-fn missing_pairs(region: Region, deal: Deal) -> List<Text> {
-  pairs = untimed_pairs(region, deal)
+fn missing_pairs(deal: Deal) -> List<Text> {
+  pairs = untimed_pairs(deal)
   if pairs.count == 0 { return [] }
-  named = pairs.first.map(((a, b)) => "{a.name} and {b.name}")
+  region = deal.region
+  named = pairs.first.map(((a, b)) => "{region.stores[a].name} and {region.stores[b].name}")
   ["Pairs in one town with no travel time: {pairs.count} ({named.join(", ")})."]
 }
