@@ -79,6 +79,8 @@ pub proof fn no_rise_without_overlap(outlets: [Outlet]) {
     no_rise_without_overlap(rest)
     if last.sales > 0 {
       prove not has_overlap(outlets, last.owner_after)
+
+      // Whatever its new owner holds here belonged to its old owner too.
       prove held_by(rest, :after, last.owner_after) <= held_by(rest, :before, last.owner_before)
     }
   }

@@ -115,9 +115,12 @@ pub proof fn no_buyer_is_made_dominant(deal: Deal, rules: Rules, own: StoreId, b
     10_000 * held_by(market, :after, buyer) <= rules.thresholds.max_share.units * total_of(market)
   }
 
+  // The buyer's own store is in this market.
   prove market.count(outlet => outlet.store == own) == 1
+
+  // So is the one that it bought.
   prove market.count(outlet => outlet.store == bought) == 1
 
-  // Both stores are in this market, so the buyer has an overlap and the share threshold applies.
+  // So the buyer has an overlap, and the share threshold applies.
   prove has_overlap(market, buyer)
 }
