@@ -17,22 +17,15 @@ pub data Cluster {
 pub fn clusters(merger: Deal, rules: Rules, buyers: [OwnerId]) -> List<Cluster> {
   region = merger.region
   var markets = Map<StoreId, List<StoreId>>(), links = graph.UnionFind()
-  for center: StoreId, _ in region.stores {
-    involved = region.market(center, rules.travel_limit).filter(
-      member => merger.is_party(region.stores[member].owner)
-        or buyers.has(region.stores[member].owner)
-    )
+  for center: StoreId, store in region.stores {
+    members = region.market(center, rules.travel_limit)
+    owners = members.map(member => region.stores[member].owner)
+    involved = Set.of(owners.filter(owner => merger.is_party(owner) or buyers.has(owner)))
 
     // An overlap takes two of these owners, and a rival's market without them would only join
     // clusters that can be searched apart.
-    if not involved.has(center)
-        and involved.all(
-          member => region.stores[member].owner == region.stores[involved[0]].owner
-        ) {
-      continue
-    }
-
-    merging = involved.filter(member => merger.is_party(region.stores[member].owner))
+    if involved.size < 2 and not involved.has(store.owner) { continue }
+    merging = members.filter(member => merger.is_party(region.stores[member].owner))
     for member in merging { _ = links.union(Int(center), Int(member)) }
     if not merging.is_empty() { markets[center] = merging }
   }

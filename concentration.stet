@@ -197,11 +197,28 @@ pub fn measure(outlets: [Outlet]) -> Measures {
 pub fn is_overlapping(outlets: [Outlet]) -> Bool {
   claim result == has_any_overlap(outlets)
 
-  outlets.any(outlet => {
-    outlet.sales > 0
-      and outlet.owner_before != outlet.owner_after
-      and outlets.any(other => joins_a_competitor(outlet, other))
-  })
+  // For each owner after the deal, the one that its stores so far came from.
+  var sources = Map<OwnerId, OwnerId>()
+  for at, outlet in outlets {
+    invariant every done in outlets[..at] {
+      done.sales == 0 or sources.get(done.owner_after) == done.owner_before
+    }
+
+    invariant every owner, source in sources {
+      any done in outlets[..at] {
+        done.sales > 0 and done.owner_after == owner and done.owner_before == source
+      }
+    }
+
+    if outlet.sales == 0 { continue }
+    source = sources.get_or_insert(outlet.owner_after, outlet.owner_before)
+    if source != outlet.owner_before {
+      prove has_overlap(outlets, outlet.owner_after)
+      return true
+    }
+  }
+
+  false
 }
 
 fn largest_overlap(outlets: [Outlet], holdings: Map<OwnerId, Money>) -> OwnerId? {
