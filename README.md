@@ -66,17 +66,19 @@ A rise is banded `small` or `moderate` up to those two `bands`, and `large` abov
 shown rounded up, so one that looks within its threshold really is. [NOTES.md](NOTES.md) lists what
 was decided where the spec is silent.
 
-A missing row can hide an overlap. So `screen`, `sensitivity`, `check` and `find` end by counting the
-pairs of stores that are in one town, have sales, are brought under one owner and have no time either
-way, and name the first ten. `check` and `find` go by the owners after their sales. The exit code
-doesn't change. **A missing time between two towns goes unnoticed,** unless a store has no times at all.
+A missing row can hide an overlap. So `screen`, `sensitivity`, `check` and `find` count the pairs of
+stores that are in one town, have sales, are brought under one owner and have no time either way.
+`check` and `find` go by the owners after their sales. If there are any, the summary ends with a
+line like this, which names the first ten and doesn't change the exit code:
 
     Pairs in one town with no travel time: 2 (A1 and B1, A3 and B3).
 
+**A missing time between towns goes unnoticed.**
+
 `find` looks for the fewest stores to sell. That can take exponential time, so it stops after
 `--effort` tries in each cluster of linked markets, and says whether its answer is final. For 40,000
-stores and 650,000 travel times, `screen` took under a second. `find` took under four seconds where
-the towns were separate, and about eight where all the markets were linked. In a cluster that large,
+stores and 650,000 travel times, `screen` took under a second. `find` took about ten seconds where
+the towns were separate, and about 25 where all the markets were linked. In a cluster that large,
 expect a list that passes, but may not be the shortest.
 
 ## The library
@@ -178,6 +180,6 @@ Only tested:
 
 Screening, remedies and the command are also compared with a plain model, in generated studies with
 varied family trees and one-way or missing times. On 10,000 stores, they're compared with a separate
-calculation in exact fractions. A script runs the example above from a separate project, and
-checks that it doesn't compile if the deal is given another region.
-slow/memory.py, which is run by hand, measures the search's memory.
+calculation in exact fractions. One script runs the commands at the top of this page. Another runs the
+library's example from a separate project, and checks that it doesn't compile if the deal is given
+another region. slow/memory.py, which is run by hand, measures the search's memory.
