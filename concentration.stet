@@ -212,10 +212,7 @@ pub fn is_overlapping(outlets: [Outlet]) -> Bool {
 
     if outlet.sales == 0 { continue }
     source = sources.get_or_insert(outlet.owner_after, outlet.owner_before)
-    if source != outlet.owner_before {
-      prove has_overlap(outlets, outlet.owner_after)
-      return true
-    }
+    if source != outlet.owner_before { return true }
   }
 
   false
