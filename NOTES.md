@@ -1,7 +1,10 @@
 # Notes
 
 ## Open questions about the spec
-None.
+- If a store has both a `sell` with a buyer and one without, and a list doesn't sell it, are one or
+  two terms broken? The ticket calls them "one agreed sale", so only `sell B3 to Cedar` is shown, in
+  that row's place.
+- Does a terms file with no rows make `find` say "on these terms"? It doesn't, unless there's a cap.
 
 ## Rules that must always hold
 1. Stores under one owner always count as a single competitor.
@@ -10,11 +13,15 @@ None.
 4. An area is flagged exactly when the deal breaks a threshold there. Rounding never decides it.
 5. A remedy passes only after every affected market has been checked again, with the buyer's
    existing stores included.
-6. Sales that the search offers as a remedy pass that same check. It says "fewest" or "impossible"
-   only when that's so.
-7. If `market` flags any store's area, `screen` lists it. A remedy passes only if no market, around
-   anyone's store, breaks a threshold after the sales.
+6. Sales that the search offers as a remedy pass that same check. It says that nothing sells fewer,
+   sells less or clears every area only when that's so, within the terms.
+7. If `market` flags any store's area, `screen` lists it. A remedy passes exactly when no market,
+   around anyone's store, breaks a threshold after the sales, and no term or cap is broken.
 8. A deal is never judged for owners or stores other than those it named.
+9. `find` never sells a kept store, sells to a barred buyer, drops an agreed sale or exceeds the cap,
+   even in a list that fails.
+10. `find --least sales` finds a remedy whenever the same command without it does, and never one with
+    more sales.
 
 ## Other rules
 - The thresholds apply only where there's an *overlap*: after the deal, one owner holds stores that
@@ -47,9 +54,13 @@ None.
 - If a deal makes several overlaps in a market, the table shows the one with the largest share.
 - In any market, every overlap is judged, whether it's a buyer's or the merging owners'.
 - Only a merging owner's store can be sold, once, and only to an owner outside the merger.
-- The search counts stores, and not their sales. It may sell either side's stores, and any number
-  to one buyer. Among equally short lists, its choice means nothing.
+- The search may sell either side's stores, and any number to one buyer. Among equally good lists,
+  its choice means nothing.
+- A list from `find` that fails flags no area that the merger and the agreed sales leave clear. So it
+  leaves a `sell` unplaced sooner than flag an area with it.
+- `check` counts the buyers in its list against the cap, and not those of agreed sales that it lacks.
+- A `bar` on a merging owner is refused, as a sale to one is. A `bar` on a kept store is accepted.
 - A merging owner's or a buyer's store with no travel times at all is named below the table. It
-  doesn't change the exit code.
+  doesn't change the exit code. For `find`, the buyers include those of the agreed sales.
 - The pairs in one town with no travel time come after that line. `market` doesn't name them, and
   `find` goes by the sales that it lists, even if they don't pass.
