@@ -4,15 +4,17 @@ pub module
 
 import ./owners { OwnerError, OwnerId }
 import ./region { Region, StoreId }
+import ./terms { Term, TermError, Terms }
 
-// A merger of two ultimate owners, and the buyer of each store that they sell as a remedy. The
-// merged firm goes by the id of the first. The ids only mean something in the deal's own region,
-// so no function takes a deal and a region too.
+// A merger of two ultimate owners, the buyer of each store that they sell as a remedy, and the
+// terms that a remedy has to meet. The merged firm goes by the id of the first. The ids only mean
+// something in the deal's own region, so no function takes a deal and a region too.
 pub type Deal {
   pub readonly region: read Region,
   pub readonly first: OwnerId,
   pub readonly second: OwnerId,
   pub readonly buyers: Map<StoreId, OwnerId> = Map(),
+  pub readonly terms: Frozen<Terms> = Frozen.of(Terms()),  // The search's many copies share these.
 }
   // No store is "sold" to the merging owners themselves.
   claim every _, buyer in @buyers { buyer != @first and buyer != @second }
@@ -52,6 +54,7 @@ pub fn Deal.merger(region: Region, first: Str, second: Str) -> Deal fails DealEr
       and result.first == owners.0
       and result.second == owners.1
       and result.buyers.is_empty()
+      and result.terms.is_empty()
   }
 
   deal = Deal { region, first: region.owners.find(first), second: region.owners.find(second) }
@@ -101,11 +104,25 @@ pub fn Deal.sell(edit self, store: StoreId, buyer: OwnerId) fails DealError {
 
 pub fn Deal.cancel_sale(edit self, store: StoreId) { _ = @buyers.swap_remove(store) }
 
+// A term makes no sale by itself. One that's refused changes nothing.
+pub fn Deal.add_term(edit self, term: Term) fails TermError {
+  if term is :keep(store) | :sell(store) | :sell_to(store, _) | :bar(store, _)
+      and not @is_party(store.owner) {
+    fail :not_theirs(store.name)
+  }
+
+  if term is :sell_to(store, buyer) | :bar(store, buyer) and @is_party(buyer) {
+    fail :merging_buyer(store.name, @region.owners.name(buyer))
+  }
+
+  @terms.edit_value(terms => terms.add(@region, term))
+}
+
 pub fn Deal.without_sales(self) -> Deal {
-  claim identical(result.region, @region)
+  claim identical(result.region, @region) and identical(result.terms, @terms)
   claim result.first == @first and result.second == @second and result.buyers.is_empty()
 
-  Deal { region: @region, first: @first, second: @second }
+  Deal { region: @region, first: @first, second: @second, terms: @terms }
 }
 
 pub fn Deal.owner_after(self, store: StoreId) -> OwnerId {
