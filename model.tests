@@ -194,7 +194,7 @@ pub fn World.owner_of(self, buyer: Buyer) -> Str {
   @tree.top(buyer.chain else return buyer.name).name
 }
 
-fn World.buyer(self, shop: Int) -> Buyer? {
+pub fn World.buyer(self, shop: Int) -> Buyer? {
   if @is_merging(shop) { @shops[shop].sold_to } else { none }
 }
 

@@ -1,4 +1,5 @@
-// Tests a proposed sale of stores, by judging every affected market afresh.
+// Tests a proposed sale of stores, by judging every affected market afresh, and by the deal's
+// terms.
 
 pub module
 
@@ -8,6 +9,7 @@ import ./region { StoreId }
 import ./screening {
   Area, Rules, affects, assess, is_flagged_by, is_within, outlets_around, screen,
 }
+import ./terms { Term }
 import ./thresholds { breaks_any, exact_band }
 
 pub type Effect = stays_clear | cleared | still_flagged | newly_flagged
@@ -19,10 +21,13 @@ pub data Recheck { area: Area, effect: Effect }
 pub type Review {
   pub readonly deal: Deal,
   pub readonly rechecks: List<Recheck>,
+  pub readonly broken_terms: List<Term>,
   pub readonly passes: Bool,
 }
-  // The verdict never contradicts the areas that are listed with it.
-  claim @passes == every recheck in @rechecks { recheck.effect is :stays_clear | :cleared }
+  // The verdict never contradicts the areas and terms that are listed with it.
+  claim @passes
+    == (@broken_terms.is_empty()
+      and every recheck in @rechecks { recheck.effect is :stays_clear | :cleared })
 
 table effect(was_flagged: Bool, is_flagged: Bool) -> Effect {
   false | false => :stays_clear
@@ -39,9 +44,13 @@ pub spec fn clears_every_market(deal: Deal, rules: Rules) -> Bool {
   }
 }
 
+pub spec fn meets_every_term(deal: Deal) -> Bool {
+  every term in deal.terms.given { term.is_met_by(deal.buyers) }
+}
+
 pub fn review(take deal: Deal, rules: Rules) -> Review {
   claim identical(result.deal, deal)
-  claim result.passes == clears_every_market(deal, rules)
+  claim result.passes == (clears_every_market(deal, rules) and meets_every_term(deal))
 
   // Each affected market is listed once, and no other is.
   claim every center: StoreId {
@@ -74,7 +83,8 @@ pub fn review(take deal: Deal, rules: Rules) -> Review {
 
   merger = deal.without_sales()
   areas = screen(deal, rules)
-  passes = not areas.any(area => area.is_flagged())
+  broken_terms = deal.terms.broken_by(deal.buyers)
+  passes = broken_terms.is_empty() and not areas.any(area => area.is_flagged())
   prove every center: StoreId {
     if areas.count(area => area.center == center) == 1 {
       any area in areas { area.center == center }
@@ -90,7 +100,7 @@ pub fn review(take deal: Deal, rules: Rules) -> Review {
     Recheck { area, effect: effect(was_flagged, area.is_flagged()) }
   })
 
-  Review { deal, rechecks, passes }
+  Review { deal, rechecks, broken_terms, passes }
 }
 
 // A remedy that passes never just moves the problem to the buyer. If a buyer takes a store that's

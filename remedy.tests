@@ -1,4 +1,5 @@
-import ./model { Buyer, MergingWorld, Shop, World }
+import ./model { Buyer, MergingWorld, Shop, World, search_case }
+import ./talks { draw_talks }
 
 fn effects(world: World) -> (Bool, List<(Int, Effect)>) {
   region = world.region()
@@ -55,4 +56,22 @@ test "selling both chains' stores to one newcomer makes the same overlap again" 
   var world = sale_to(:newcomer)
   world.shops[0].sold_to = :newcomer
   expect effects(world) == (false, List.filled_by(4, center => (center, Effect.still_flagged)))
+}
+
+test "a remedy passes exactly when the model finds no flag and no broken term" {
+  var passed = 0, failed_by_terms_alone = 0
+  for seed in 0..2000 {
+    var world = search_case(u32(seed)).0
+    for at, edit shop in world.shops { shop.sold_to = Buyer.all.get((seed >> at) % 7) }
+    talks = draw_talks(world, u32(seed))
+    region = world.region()
+    (deal, rules) = world.deal_in(region)
+    reviewed = review(talks.added_to(deal), rules)
+    broken = talks.broken_in(world)
+    expect reviewed.broken_terms == broken.map(row => row.term_in(region))
+    expect reviewed.passes == (world.passes() and broken.is_empty())
+    if reviewed.passes { passed += 1 } else if world.passes() { failed_by_terms_alone += 1 }
+  }
+
+  expect passed > 0 and failed_by_terms_alone > 0
 }

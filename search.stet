@@ -38,6 +38,7 @@ pub fn find_remedy(
   effort: Size = default_effort,
 ) -> Finding fails DealError {
   require merger.buyers.is_empty()
+  require merger.terms.is_empty()  // The search can't follow terms yet.
   claim if succeeds { identical(result.review.deal.region, merger.region) }
   claim if succeeds {
     result.review.deal.first == merger.first and result.review.deal.second == merger.second

@@ -14,6 +14,17 @@ pub type Term =
   | bar(StoreId, OwnerId)      // That buyer doesn't take that store.
   | max_buyers(Cap)            // At most this many owners take stores.
 
+// `sales` has the buyer of each store that's sold.
+pub spec fn Term.is_met_by(self, sales: Map<StoreId, OwnerId>) -> Bool {
+  match self {
+    :keep(store) => not sales.has(store)
+    :sell(store) => sales.has(store)
+    :sell_to(store, buyer) => sales.get(store) == buyer
+    :bar(store, buyer) => sales.get(store) != buyer
+    :max_buyers(cap) => Set.of(sales.values()).size <= cap
+  }
+}
+
 // Terms that don't contradict each other. `given` has each once, in the order that they came, and
 // the other fields are drawn from it.
 pub type Terms {
@@ -83,4 +94,16 @@ internal fn Terms.add(edit self, region: Region, term: Term) fails TermError {
   }
 
   _ = @given.add(term)
+}
+
+// Returns the terms that these sales break, in the order that they were given. An agreed sale
+// stands for any plain `sell` of its store too.
+pub fn Terms.broken_by(self, sales: Map<StoreId, OwnerId>) -> List<Term> {
+  @given.keys().filter(term => match term {
+    :keep(store) => sales.has(store)
+    :sell(store) => not sales.has(store) and not @agreed.has(store)
+    :sell_to(store, buyer) => sales.get(store) != buyer
+    :bar(store, buyer) => sales.get(store) == buyer
+    :max_buyers(cap) => Set.of(sales.values()).size > cap
+  })
 }

@@ -1,5 +1,8 @@
+import random
 import ./fixtures { example_files }
 import ./inputs { read_study }
+import ./model { search_case }
+import ./talks { draw_any_talks }
 
 // Adds terms to the example's merger, and returns the first refusal.
 fn refusal(terms: [Term]) -> TermError? {
@@ -51,4 +54,17 @@ test "the agreed sales can't exceed the cap, whenever it's given" {
 test "terms may repeat or overlap" {
   expect refusal([:sell_to(a1, cedar), :sell_to(a1, cedar), :sell(a1), :bar(a1, elder)]) is none
   expect refusal([:keep(a1), :keep(a1), :bar(a1, cedar), :sell(b1), :bar(b1, cedar)]) is none
+}
+
+test "terms are accepted exactly when the model finds them sound" {
+  var rng = random.new(1)
+  for seed in 0..2000 {
+    world = search_case(u32(seed)).0
+    var talks = draw_any_talks(world, edit rng)
+    rng.shuffle(edit talks.rows)
+    region = world.region()
+    var is_accepted = true
+    _ = talks.added_to(world.deal_in(region).0) catch TermError(_) { is_accepted = false }
+    expect (seed, is_accepted) == (seed, talks.is_sound(world))
+  }
 }

@@ -1,0 +1,110 @@
+// Generated terms for the model's worlds, and a slow, obvious model of what they mean. Only
+// `term_in` and `added_to` call the library.
+import random
+import ./deal { Deal }
+import ./model { Buyer, World }
+import ./region { Region, StoreId }
+import ./terms { Cap, Term }
+
+// A row of the terms file, which names a shop by its position, or else the cap.
+pub type Row = keep(Int) | sell(Int) | agree(Int, Buyer) | bar(Int, Buyer) | cap(Cap)
+pub data Talks { rows: List<Row> = [] }
+
+pub fn Row.term_in(self, region: Region) -> Term {
+  match self {
+    :keep(shop) => :keep(StoreId(shop))
+    :sell(shop) => :sell(StoreId(shop))
+    :agree(shop, buyer) => :sell_to(StoreId(shop), region.owners.find(buyer.name))
+    :bar(shop, buyer) => :bar(StoreId(shop), region.owners.find(buyer.name))
+    :cap(most) => :max_buyers(most)
+  }
+}
+
+pub fn Talks.added_to(self, take deal: Deal) -> Deal {
+  for row in @rows { deal.add_term(row.term_in(deal.region)) }
+  deal
+}
+
+fn taker(world: World, shop: Int) -> Text? {
+  world.buyer(shop).map(buyer => "{world.owner_of(buyer)}")
+}
+
+fn Row.holds_in(self, world: World) -> Bool {
+  match self {
+    :keep(shop) => taker(world, shop) is none
+    :sell(shop) => taker(world, shop) is not none
+    :agree(shop, buyer) => taker(world, shop) == world.owner_of(buyer)
+    :bar(shop, buyer) => taker(world, shop) != world.owner_of(buyer)
+    :cap(most) => Set.of(
+      List.filled_by(world.shops.size, shop => taker(world, shop)).filter_map(name => name)
+    ).size <= most
+  }
+}
+
+// Whether this row adds nothing to `other`, so that only one of them is reported.
+fn Row.repeats(self, other: Row, world: World) -> Bool {
+  match (self, other) {
+    (:agree(a, x), :agree(b, y)) | (:bar(a, x), :bar(b, y)) =>
+      a == b and world.owner_of(x) == world.owner_of(y)
+    else => self == other
+  }
+}
+
+pub fn Talks.agreed_buyer(self, shop: Int) -> Buyer? {
+  for row in @rows {
+    if row is :agree(sold, buyer) and sold == shop { return buyer }
+  }
+
+  none
+}
+
+// Returns the rows that the world's sales break, each once.
+pub fn Talks.broken_in(self, world: World) -> List<Row> {
+  var broken = List<Row>()
+  for row in @rows {
+    if row.holds_in(world) or broken.any(earlier => row.repeats(earlier, world)) { continue }
+    if row is :sell(shop) and @agreed_buyer(shop) is not none { continue }
+    broken.push(row)
+  }
+
+  broken
+}
+
+// Returns the world with the agreed sales, and no others.
+pub fn Talks.agreed_in(self, world: World) -> World {
+  var agreed = copy world
+  for at, edit shop in agreed.shops { shop.sold_to = @agreed_buyer(at) }
+  agreed
+}
+
+// Terms are sound if the agreed sales alone break nothing but a `sell`, of a store that isn't kept.
+pub fn Talks.is_sound(self, world: World) -> Bool {
+  @broken_in(@agreed_in(world)).all(row => row is :sell(shop) and not @rows.has(:keep(shop)))
+}
+
+// Returns up to six rows about the merging owners' shops, and often a cap. They may be unsound.
+pub fn draw_any_talks(world: World, edit rng: random.Rng) -> Talks {
+  shops = List.filled_by(world.shops.size, shop => shop).filter(shop => world.is_merging(shop))
+  var talks = Talks {}
+  for _ in 0..rng.below(7) {
+    shop = shops[rng.below(shops.size)]
+    buyer = Buyer.all[rng.below(Buyer.all.size)]
+    talks.rows.push(match rng.below(6) {
+      0 => :keep(shop)
+      1 | 2 => :sell(shop)
+      3 => :agree(shop, buyer)
+      else => :bar(shop, buyer)
+    })
+  }
+
+  if rng.below(3) > 0 { talks.rows.push(:cap(Cap(1 + rng.below(2) * rng.below(3)))) }
+  talks
+}
+
+pub fn draw_talks(world: World, seed: u32) -> Talks {
+  var rng = random.new(~seed)  // `search_case` draws the world from the seed itself.
+  loop {
+    talks = draw_any_talks(world, edit rng)
+    if talks.is_sound(world) { return talks }
+  }
+}
