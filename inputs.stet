@@ -4,10 +4,12 @@ pub module
 
 import csv
 import json { Json }
+import unicode
 import ./deal { Deal }
-import ./owners { Company, Owners }
+import ./owners { Company, OwnerId, Owners }
 import ./region { Minutes, Region, Sales, TravelTime }
 import ./screening { Rules }
+import ./terms { Term }
 import ./thresholds { Bands, Thresholds }
 
 // The text of owners.csv, stores.csv, travel.csv and merger.json.
@@ -35,6 +37,7 @@ data OwnerRow is csv.Csv { owner: Text, parent: Text? }
 data StoreRow is csv.Csv { store: Text, town: Text, owner: Text, sales: Sales }
 data TravelRow is csv.Csv { from: Text, to: Text, minutes: F64 }
 data SaleRow is csv.Csv { store: Text, buyer: Text }
+data TermRow is csv.Csv { term: Text, store: Text, buyer: Text? }
 
 data MergerFile is Json {
   merging: (Text, Text),
@@ -81,6 +84,27 @@ pub fn read_sales(study: Study, file: Str, text: Str) -> Deal fails InputError {
   })
 
   deal
+}
+
+// Returns `deal` with the terms that `text` lists too. `file` names it in messages.
+pub fn read_terms(take deal: Deal, file: Str, text: Str) -> Deal fails InputError {
+  each_row<TermRow>(file, text, row => deal.add_term(term_in(deal.region, row)))
+  deal
+}
+
+fn term_in(region: Region, row: TermRow) -> Term {
+  store = region.find(name_in(row.store))
+  var buyer: OwnerId? = none
+  if row.buyer is some(name) { buyer = region.owners.find(name_in(name)) }
+  match (unicode.name_key(row.term), buyer) {
+    ("keep", none) => :keep(store)
+    ("keep", some(_)) => fail InputError { message: "keep {store.name} can't have a buyer" }
+    ("sell", none) => :sell(store)
+    ("sell", some(owner)) => :sell_to(store, owner)
+    ("bar", none) => fail InputError { message: "bar {store.name} needs a buyer" }
+    ("bar", some(owner)) => :bar(store, owner)
+    else => fail InputError { message: "the term {row.term} isn't keep, sell or bar" }
+  }
 }
 
 // Drops a ' only where a name needs one, to stop a spreadsheet from running it or taking it for a

@@ -2,12 +2,14 @@
 import cli
 import io
 import system
+import merger_screen/deal { Deal }
 import merger_screen/inputs { Files, InputError, Study }
 import merger_screen/region { Minutes }
 import merger_screen/remedy
 import merger_screen/screening
 import merger_screen/search { default_effort, find_remedy }
 import merger_screen/sensitivity { vary_limit }
+import merger_screen/terms { Cap }
 import ./report { Report }
 
 // Screens a merger of two store chains. DIR holds owners.csv, stores.csv, travel.csv and
@@ -23,7 +25,7 @@ type Command =
   | market(store: Text)           // show the stores and owners in the market around one store
   | sensitivity(minutes: Limits)  // compare the verdicts at these travel limits too
   // test the sales in a CSV file with the columns store and buyer
-  | check(sales: cli.File, Listing)
+  | check(sales: cli.File, Listing, TermOptions)
   | find(buyers: Buyers, SearchOptions)  // find sales to these owners that would pass
 
 type Buyers = List<Text> where it.size > 0
@@ -31,6 +33,11 @@ type Limits = List<Minutes> where it.size > 0
 
 data Listing {
   all: Bool,  // list the areas that were never flagged too
+}
+
+data TermOptions {
+  terms: cli.File?,  // a CSV file with the columns term (keep, sell or bar), store and buyer
+  max_buyers: Cap?,  // the most ultimate owners that may take stores
 }
 
 data SearchOptions {
@@ -48,6 +55,16 @@ fn read_study(dir: Path) -> Study {
   })
 }
 
+fn with_terms(take deal: Deal, options: TermOptions) -> Deal {
+  if options.terms is some(file) {
+    deal = inputs.read_terms(deal, "{file}", io.read_text(file.path()))
+  }
+
+  // The cap is added last, since broken terms are reported in this order.
+  if options.max_buyers is some(cap) { deal.add_term(:max_buyers(cap)) }
+  deal
+}
+
 fn run(options: Options) -> Report {
   // This gives the exit code, so it has to follow the library's answer.
   claim if succeeds {
@@ -61,7 +78,7 @@ fn run(options: Options) -> Report {
       :sensitivity(_) => any vary_limit(_, _, _) returned varied {
         result.needs_attention == varied.trends.any(trend => trend.flagged.has(true))
       }
-      :check(_, _) => any remedy.review(_, _) returned review {
+      :check(_, _, _) => any remedy.review(_, _) returned review {
         result.needs_attention == not review.passes
       }
       :find(_, _) => any find_remedy(_, _, _, _) returned finding {
@@ -84,9 +101,9 @@ fn run(options: Options) -> Report {
     :sensitivity(limits) => {
       report.of_sensitivity(merger, vary_limit(merger, study.rules, limits))
     }
-    :check(sales, listing) => {
+    :check(sales, listing, terms) => {
       deal = inputs.read_sales(study, "{sales}", io.read_text(sales.path()))
-      report.of_review(remedy.review(deal, study.rules), listing.all)
+      report.of_review(remedy.review(with_terms(deal, terms), study.rules), listing.all)
     }
     :find(names, search) => {
       buyers = names.map(name => study.region.owners.find(name))

@@ -279,6 +279,95 @@ test "find doesn't call a list the shortest if it stopped early" with scenarios 
   })
 }
 
+fn write_terms(rows: [Str]) {
+  write_file("terms.csv", "term,store,buyer\n{rows.join("\n")}")
+}
+
+test "check names each broken term once, in the file's order, and judges the list as given"
+    with scenarios {
+  with_example(() => {
+    write_file("sales.csv", "store,buyer\nB1,Newcomer\nB2,Newcomer\nB3,Cedar\n")
+    plain = run_command("study check sales.csv --csv")
+    expect plain.exit_code == 0
+
+    write_terms([])
+    expect run_command("study check sales.csv --csv --terms terms.csv --max-buyers 2") == plain
+
+    write_terms([
+      "sell,A4,",
+      "Keep,b1,",
+      "sell,B2,Fir",
+      "keep,A1,",
+      "bar,B3,Cedar Express",
+      "bar,B3,Cedar",
+    ])
+
+    stderr = """
+      Areas checked: 15. Cleared: 11. Still flagged: 0. Newly flagged: 0.
+      Terms broken: sell A4, keep B1, sell B2 to Fir, bar B3 to Cedar, max-buyers 1.
+
+      """
+    expect run_command("study check sales.csv --csv --max-buyers 1 --terms terms.csv")
+      == CommandResult { exit_code: 1, stdout: plain.stdout, stderr }
+  })
+}
+
+test "broken terms come after the towns that fail, and before the missing times" with scenarios {
+  stores = example_files().stores + "N1,Colne,Newcomer,50\n"
+  with_study(Files { ..example_files(), stores }, () => {
+    write_file("sales.csv", "store,buyer\nB3,Newcomer\n")
+    write_terms(["sell,B1,", "sell,B1,Cedar", "sell,B1,Cedar Express"])
+    stderr = """
+      Areas checked: 15. Cleared: 3. Still flagged: 8. Newly flagged: 0.
+      The remedy fails in: Ashby, Brill.
+      Terms broken: sell B1 to Cedar.
+      No travel times were given for these, so each was taken to stand alone: N1.
+      Pairs in one town with no travel time: 1 (B3 and N1).
+
+      """
+    expect run_command("study check sales.csv --csv --terms terms.csv").stderr == stderr
+  })
+}
+
+const commands_with_terms: List<Text> = ["check sales.csv"]
+
+test "terms that can't be used are refused, by the store or the word" with scenarios {
+  (rows, message) = each<(Str, Str)>(
+    ("hold,A1,", "2: the term hold isn't keep, sell or bar"),
+    ("keep,Z9,", "2: Z9 isn't in the list of stores"),
+    ("bar,A1,Eldar", "2: Eldar isn't in the list of owners"),
+    ("keep,C1,", "2: C1 doesn't belong to either merging owner"),
+    ("sell,A1,Birch Local", "2: the buyer for A1 is, or belongs to, the merging owner Birch"),
+    ("keep,A1,Cedar", "2: keep A1 can't have a buyer"),
+    ("bar,A1,", "2: bar A1 needs a buyer"),
+    ("keep,A1,\nsell,a1,", "3: A1 is both kept and sold"),
+    ("sell,B3,Cedar\nsell,B3,Fir", "3: B3 is agreed to two owners"),
+    ("sell,B3,Cedar\nbar,B3,Cedar Express", "3: B3 is agreed to Cedar, which is barred from it"),
+  )
+
+  with_example(() => {
+    write_file("sales.csv", "store,buyer\n")
+    write_terms([rows])
+    for command in commands_with_terms {
+      expect run_command("study {command} --terms terms.csv")
+        == refusal("terms.csv: line {message}")
+    }
+  })
+}
+
+test "a cap is refused if it's 0, or below the agreed sales' buyers" with scenarios {
+  with_example(() => {
+    write_file("sales.csv", "store,buyer\n")
+    write_terms(["sell,B1,Elder", "sell,B3,Cedar"])
+    for command in commands_with_terms {
+      zero = run_command("study {command} --max-buyers 0")
+      expect zero.exit_code == 2 and zero.stdout == "" and zero.stderr.contains("--max-buyers")
+      expect run_command("study {command} --terms terms.csv --max-buyers 1")
+        == refusal("the agreed sales alone have more buyers than max-buyers 1")
+    }
+  })
+}
+
 test "stores with no travel times are pointed out" with scenarios {
   with_example(() => {
     write_file("study/travel.csv", "from,to,minutes\nA1,C1,1\nB1,A2,20\nB2,A3,20\n")

@@ -10,6 +10,7 @@ import merger_screen/remedy { Review }
 import merger_screen/screening { Area, Rules }
 import merger_screen/search { Finding, Outcome }
 import merger_screen/sensitivity { Sensitivity }
+import merger_screen/terms { Term }
 import merger_screen/thresholds { Verdict }
 import merger_screen/untimed { untimed_pairs }
 
@@ -196,12 +197,11 @@ fn review_notes(review: Review, buyers: [OwnerId]) -> List<Text> {
     "Areas checked: {rechecks.size}. Cleared: {cleared}. Still flagged: {still}. Newly flagged: {newly}.",
   ]
 
-  if review.passes {
-    notes.push("The remedy passes.")
-  } else {
-    flagged = rechecks.map(recheck => recheck.area).filter(area => area.is_flagged())
-    notes.push("The remedy fails in: {towns(region, flagged)}.")
-  }
+  flagged = rechecks.filter(recheck => recheck.area.is_flagged()).map(recheck => recheck.area)
+  broken = review.broken_terms.map(term => term_phrase(region, term))
+  if review.passes { notes.push("The remedy passes.") }
+  if not flagged.is_empty() { notes.push("The remedy fails in: {towns(region, flagged)}.") }
+  if not broken.is_empty() { notes.push("Terms broken: {broken.join(", ")}.") }
 
   var involved = List<StoreId>()
   for id: StoreId, store in region.stores {
@@ -209,6 +209,16 @@ fn review_notes(review: Review, buyers: [OwnerId]) -> List<Text> {
   }
 
   notes + missing_times(region, involved) + missing_pairs(review.deal)
+}
+
+fn term_phrase(region: Region, term: Term) -> Text {
+  match term {
+    :keep(store) => "keep {store.name}"
+    :sell(store) => "sell {store.name}"
+    :sell_to(store, buyer) => "sell {store.name} to {region.owners.name(buyer)}"
+    :bar(store, buyer) => "bar {store.name} to {region.owners.name(buyer)}"
+    :max_buyers(cap) => "max-buyers {cap}"
+  }
 }
 
 fn store_cells(region: Region, store: StoreId) -> List<Text> {
