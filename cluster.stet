@@ -11,16 +11,20 @@ import ./screening { Area, Rules, assess }
 pub data Cluster {
   stores_in: Map<StoreId, List<StoreId>> = Map(),   // The merging stores in each market.
   markets_of: Map<StoreId, List<StoreId>> = Map(),  // The markets that hold each merging store.
+  must_sell: List<StoreId> = [],                    // The stores that the terms say to sell.
 }
 
-// Between them, the clusters have every market that could be flagged, whatever is sold to `buyers`.
+// Between them, the clusters have every market that could be flagged, whatever is sold to `buyers`
+// on top of the agreed sales.
 pub fn clusters(merger: Deal, rules: Rules, buyers: [OwnerId]) -> List<Cluster> {
   region = merger.region
   var markets = Map<StoreId, List<StoreId>>(), links = graph.UnionFind()
   for center: StoreId, store in region.stores {
     members = region.market(center, rules.travel_limit)
     owners = members.map(member => region.stores[member].owner)
-    involved = Set.of(owners.filter(owner => merger.is_party(owner) or buyers.has(owner)))
+    involved = Set.of(owners.filter(owner => {
+      merger.is_party(owner) or buyers.has(owner) or merger.terms.agreed_buyers.has(owner)
+    }))
 
     // An overlap takes two of these owners, and a rival's market without them would only join
     // clusters that can be searched apart.
@@ -35,6 +39,7 @@ pub fn clusters(merger: Deal, rules: Rules, buyers: [OwnerId]) -> List<Cluster> 
     edit cluster = by_root.get_or_insert(links.find(Int(center)), Cluster {})
     for member in merging { cluster.markets_of.get_or_insert(member, []).push(center) }
     cluster.stores_in[center] = merging
+    if merger.terms.must_sell(center) { cluster.must_sell.push(center) }
   }
 
   by_root.values()
@@ -55,6 +60,20 @@ pub fn Trial.new(cluster: Cluster, rules: Rules, take deal: Deal) -> Trial {
   for center, _ in cluster.stores_in { trial.judge_again(center) }
   trial
 }
+
+// Returns the trial with the cluster's agreed sales, which every search starts from.
+pub fn Trial.as_agreed(cluster: Cluster, rules: Rules, merger: Deal) -> Trial {
+  var deal = merger
+  for store in cluster.must_sell { reassign(edit deal, store, merger.terms.agreed.get(store)) }
+  Trial(cluster, rules, deal)
+}
+
+// Returns the stores that must be sold, and haven't been.
+pub fn Trial.unplaced(self) -> List<StoreId> {
+  @cluster.must_sell.filter(store => not @deal.buyers.has(store))
+}
+
+pub fn Trial.is_remedy(self) -> Bool { @flagged.is_empty() and @unplaced().is_empty() }
 
 // Returns the merging stores in a market that haven't been sold.
 pub fn Trial.unsold_in(self, center: StoreId) -> List<StoreId> {

@@ -82,8 +82,11 @@ pub spec fn Deal.sells_only_its_own(self) -> Bool {
   }
 }
 
+// Each sale was agreed, or else goes to one of `buyers` that the terms allow for that store.
 pub spec fn Deal.sells_only_to(self, buyers: [OwnerId]) -> Bool {
-  every _, buyer in @buyers { buyers.has(buyer) }
+  every store, buyer in @buyers {
+    @terms.agreed.get(store) == buyer or (buyers.has(buyer) and @terms.may_choose(store, buyer))
+  }
 }
 
 pub fn Deal.sell(edit self, store: StoreId, buyer: OwnerId) fails DealError {

@@ -11,7 +11,9 @@ pub fn best_draft(start: Trial, buyers: [OwnerId]) -> Trial {
   claim result.deal.sells_only_to(buyers)
 
   var best = start
+  place_stores(edit best, buyers)
   for center in start.flagged { clear_area(edit best, center, buyers) }
+  place_stores(edit best, buyers)  // Those sales may have made room at a buyer.
   drop_needless_sales(edit best)
 
   // Selling one whole side to a buyer with no stores nearby always works, where clearing one area
@@ -19,15 +21,22 @@ pub fn best_draft(start: Trial, buyers: [OwnerId]) -> Trial {
   for seller in [start.deal.first, start.deal.second] {
     for buyer in buyers {
       var draft = sell_everything(start, seller, buyer)
-      if not draft.flagged.is_empty() { continue }
+      place_stores(edit draft, buyers)
+      if not draft.is_remedy() { continue }
       drop_needless_sales(edit draft)
-      if not best.flagged.is_empty() or draft.deal.buyers.size < best.deal.buyers.size {
-        best = draft
-      }
+      if not best.is_remedy() or draft.deal.buyers.size < best.deal.buyers.size { best = draft }
     }
   }
 
   best
+}
+
+// Finds a buyer for each store that must be sold, unless every one would flag another area.
+fn place_stores(edit trial: Trial, buyers: [OwnerId]) {
+  proved require trial.deal.sells_only_to(buyers)
+  claim trial.deal.sells_only_to(buyers)
+
+  for store in trial.unplaced() { _ = sell_one(edit trial, store, [store], buyers) }
 }
 
 // Sells stores in one area until it's clear, and takes those sales back if it never is.
@@ -37,7 +46,7 @@ fn clear_area(edit trial: Trial, center: StoreId, buyers: [OwnerId]) {
 
   var sold = List<StoreId>()
   while trial.flagged.has(center) {
-    store = sell_one(edit trial, center, buyers) else {
+    store = sell_one(edit trial, center, trial.unsold_in(center), buyers) else {
       for undone in sold { trial.assign(undone, none) }
       return
     }
@@ -46,13 +55,14 @@ fn clear_area(edit trial: Trial, center: StoreId, buyers: [OwnerId]) {
   }
 }
 
-// Makes the most promising sale in an area that flags no other area, and returns the store.
-fn sell_one(edit trial: Trial, center: StoreId, buyers: [OwnerId]) -> StoreId? {
+// Of the sales of `stores` that flag no other area, makes the most promising for the area around
+// `center`, and returns the store.
+fn sell_one(edit trial: Trial, center: StoreId, stores: [StoreId], buyers: [OwnerId]) -> StoreId? {
   proved require trial.deal.sells_only_to(buyers)
   claim trial.deal.sells_only_to(buyers)
 
   var options = List<((Int, Int, Int), StoreId, OwnerId)>()
-  for store in trial.unsold_in(center) {
+  for store in stores {
     invariant trial.deal.sells_only_to(buyers)
     invariant every option in options { buyers.has(option.2) }
 
@@ -61,6 +71,7 @@ fn sell_one(edit trial: Trial, center: StoreId, buyers: [OwnerId]) -> StoreId? {
       invariant trial.deal.sells_only_to(buyers)
       invariant every option in options { buyers.has(option.2) }
 
+      if not trial.deal.terms.may_choose(store, buyer) { continue }
       area = trial.preview(center, store, buyer)
       options.push(
         ((sales_to_go(trial, area), -reach, area.verdict.measures.hhi_change), store, buyer)
@@ -93,7 +104,9 @@ fn sell_everything(start: Trial, seller: OwnerId, buyer: OwnerId) -> Trial {
 
   var deal = start.deal
   for store, _ in start.cluster.markets_of {
-    if start.deal.region.stores[store].owner == seller { reassign(edit deal, store, buyer) }
+    if start.deal.region.stores[store].owner == seller and deal.terms.may_choose(store, buyer) {
+      reassign(edit deal, store, buyer)
+    }
   }
 
   Trial(start.cluster, start.rules, deal)
@@ -105,7 +118,10 @@ pub fn drop_needless_sales(edit trial: Trial) {
 
   loop {
     sold = trial.deal.buyers.keys().sorted_by(store => trial.deal.region.stores[store].sales)
-    for store in sold { _ = trial.assign_if_harmless(store, none) }
+    for store in sold {
+      if not trial.deal.terms.must_sell(store) { _ = trial.assign_if_harmless(store, none) }
+    }
+
     if trial.deal.buyers.size == sold.size { return }
   }
 }

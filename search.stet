@@ -6,19 +6,21 @@ import ./cluster { Trial, clusters, reassign }
 import ./deal { Deal, DealError }
 import ./draft { best_draft }
 import ./owners { OwnerId }
-import ./remedy { Review, clears_every_market }
+import ./remedy { Review, clears_every_market, meets_every_term }
 import ./screening { Rules }
 import ./smallest { find_smallest }
 
 pub const default_effort = 2000
 
+// Each of these is meant within the deal's terms.
 pub type Outcome =
   | fewest      // The sales pass, and no smaller set of sales to these buyers does.
   | enough      // The sales pass, and each is needed, but the effort ran out before a full search.
   | impossible  // No set of sales to these buyers passes.
   | gave_up     // The effort ran out before any set of sales had passed.
 
-// If the sales in `review` don't pass, they clear what the search could, and flag no other area.
+// If the sales in `review` don't pass, they clear what the search could, and flag no area that the
+// agreed sales alone leave clear. The only terms that they can break are `sell`s with no buyer.
 pub data Finding { outcome: Outcome, review: Review }
 
 table outcome_of(passes: Bool, is_all_searched: Bool, is_hopeless: Bool) -> Outcome {
@@ -38,14 +40,15 @@ pub fn find_remedy(
   effort: Size = default_effort,
 ) -> Finding fails DealError {
   require merger.buyers.is_empty()
-  require merger.terms.is_empty()  // The search can't follow terms yet.
+  require merger.terms.cap is none  // The search can't follow a cap yet.
   claim if succeeds { identical(result.review.deal.region, merger.region) }
   claim if succeeds {
     result.review.deal.first == merger.first and result.review.deal.second == merger.second
   }
 
   claim if succeeds {
-    (result.outcome is :fewest | :enough) == clears_every_market(result.review.deal, rules)
+    (result.outcome is :fewest | :enough)
+      == (clears_every_market(result.review.deal, rules) and meets_every_term(result.review.deal))
   }
 
   // The review is the one that these sales would get by themselves, and the outcome agrees with it.
@@ -57,7 +60,7 @@ pub fn find_remedy(
     (result.outcome is :fewest | :enough) == result.review.passes
   }
 
-  // Only the merging owners' stores are sold, and only to the given buyers.
+  // Only the merging owners' stores are sold, and only as agreed or to the given buyers.
   claim if succeeds { result.review.deal.sells_only_its_own() }
   claim if succeeds { result.review.deal.sells_only_to(buyers) }
 
@@ -74,8 +77,8 @@ pub fn find_remedy(
   for cluster in clusters(merger, rules, outsiders) {
     invariant deal.sells_only_its_own() and deal.sells_only_to(buyers)
 
-    start = Trial(cluster, rules, copy merger)
-    if start.flagged.is_empty() { continue }
+    start = Trial.as_agreed(cluster, rules, merger)
+    if start.is_remedy() and start.deal.buyers.is_empty() { continue }
     draft = best_draft(start, outsiders)
     smallest = find_smallest(start, draft, outsiders, effort)
     if smallest.best is none { is_all_clear = false }

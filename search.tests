@@ -2,16 +2,17 @@ import random
 import ./model {
   Buyer, Chain, MergingWorld, Shop, Small, World, hard_town, search_case, two_stores,
 }
+import ./talks { Talks, draw_talks, sold_in }
 
 // The parts of a finding that don't borrow its region.
 data Found { outcome: Outcome, passes: Bool, sales: Int }
 
 // Returns the finding, and the world with the sales that were found.
-fn search(world: World, buyers: [Buyer], effort: Size) -> (Found, World) {
+fn search(world: World, buyers: [Buyer], effort: Size, talks: Talks = Talks {}) -> (Found, World) {
   region = world.region()
   (merger, rules) = world.without_sales().deal_in(region)
   ids = buyers.map(buyer => region.owners.find(buyer.name))
-  finding = find_remedy(merger, rules, ids, effort)
+  finding = find_remedy(talks.added_to(merger), rules, ids, effort)
   review = finding.review
   (
     Found { outcome: finding.outcome, passes: review.passes, sales: review.deal.buyers.size },
@@ -163,4 +164,62 @@ test "a merging owner's own chain can't be a buyer" {
   region = two_stores().region()
   (merger, rules) = two_stores().deal_in(region)
   expect find_remedy(merger, rules, [region.owners.find("twig")]) fails :buyer_is_merging("birch")
+}
+
+// Compares the search on these terms, at several efforts, with trying every set of sales. Returns
+// the outcomes.
+fn check_terms(world: World, buyers: [Buyer], talks: Talks) -> List<Outcome> {
+  fewest = talks.remedies(world, buyers).map(sold => sold.1).min()
+  var outcomes = List<Outcome>()
+  for effort in [0, 3, 12, 1_000_000] {
+    (finding, after) = search(world, buyers, effort, talks)
+    expect finding.passes == (after.passes() and talks.broken_in(after).is_empty())
+    match finding.outcome {
+      :fewest => expect finding.passes and sold_in(after).1 == fewest
+      :impossible => expect fewest is none
+      :enough => expect finding.passes and effort < 1_000_000
+      :gave_up => expect not finding.passes and effort < 1_000_000
+    }
+
+    check_list(after, buyers, talks)
+    outcomes.push(finding.outcome)
+  }
+
+  outcomes
+}
+
+// Even a list that fails breaks no term but a plain `sell`, flags nothing that the agreed sales
+// don't, and has no sale to spare. Only the given buyers take more than was agreed.
+fn check_list(after: World, buyers: [Buyer], talks: Talks) {
+  broken = talks.broken_in(after)
+  expect broken.all(row => row is :sell(_))
+  before = talks.agreed_in(after).screen()
+  flagged = after.screen().filter(area => area.1)
+  expect flagged.all(area => before.has(area))
+  for at, shop in after.shops {
+    taker = shop.sold_to else continue
+    expect talks.agreed_buyer(at) is not none
+      or buyers.any(buyer => after.owner_of(buyer) == after.owner_of(taker))
+    var fewer = copy after
+    fewer.shops[at].sold_to = none
+    expect talks.broken_in(fewer).size > broken.size
+      or fewer.screen().any(area => area.1 and not flagged.has(area))
+  }
+}
+
+test "on any terms, the search's word agrees with trying every set of sales" {
+  set_time_limit(120s)
+  var seen = Set<(Outcome, Outcome)>()
+  for seed in 0..1000 {
+    (world, buyers) = search_case(u32(seed))
+    talks = Talks { rows: draw_talks(world, u32(seed)).rows.filter(row => row is not :cap(_)) }
+    outcomes = check_terms(world, buyers, talks)
+    _ = seen.add((outcomes[0], outcomes[outcomes.size - 1]))
+  }
+
+  expect seen.has_all(Set.of([
+    (Outcome.enough, Outcome.fewest),
+    (:gave_up, :fewest),
+    (:gave_up, :impossible),
+  ]))
 }

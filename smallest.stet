@@ -2,7 +2,8 @@
 //
 // An area's verdict depends only on who owns its stores. So if it's flagged, any remedy that has
 // the sales so far must also sell one of its unsold stores. The search tries each of those with
-// each buyer, and then rules that store out for the branches that follow.
+// each buyer, and then rules that store out for the branches that follow. A store that must be
+// sold is treated like a flagged area with that one store in it.
 import ./cluster { Trial }
 import ./deal { Deal }
 import ./draft { drop_needless_sales }
@@ -14,7 +15,7 @@ pub data Smallest { best: Deal?, is_complete: Bool }
 
 type Search {
   buyers: [OwnerId],
-  stuck: Set<StoreId>,  // The areas that the draft couldn't clear.
+  stuck: Set<StoreId>,  // The areas that the draft couldn't clear, and stores it couldn't place.
   tries_left: Int,
   best: Deal?,
   is_complete: Bool = true,
@@ -29,9 +30,9 @@ pub fn find_smallest(take start: Trial, draft: Trial, buyers: [OwnerId], effort:
 
   var search = Search {
     buyers,
-    stuck: draft.flagged,
+    stuck: draft.flagged.union(Set.of(draft.unplaced())),
     tries_left: effort,
-    best: if draft.flagged.is_empty() { draft.deal } else { none },
+    best: if draft.is_remedy() { draft.deal } else { none },
   }
 
   search.explore(edit start)
@@ -56,6 +57,7 @@ fn Search.explore(edit self, edit trial: Trial) {
   for store in choices {
     for buyer in @buyers {
       if not @could_improve(at_least) { break }
+      if not trial.deal.terms.may_choose(store, buyer) { continue }
       if @tries_left == 0 {
         @is_complete = false
         return
@@ -81,14 +83,21 @@ fn Search.explore(edit self, edit trial: Trial) {
 fn Search.next_choices(self, trial: Trial) -> (List<StoreId>, Int)? {
   // Areas with the fewest choices come first. Ahead of them go those that the draft couldn't clear,
   // since they're the likeliest to show quickly that nothing works.
-  var areas = trial.flagged.map(center => {
-    (center, trial.unsold_in(center).filter(store => not @ruled_out.has(store)))
-  })
+  var areas = trial.unplaced().map(store => (store, @choices_among(trial, [store])))
+  for center in trial.flagged {
+    areas.push((center, @choices_among(trial, trial.unsold_in(center))))
+  }
 
   areas.sort_by(((center, choices)) => (not @stuck.has(center), choices.size))
   if areas.any(((_, choices)) => choices.is_empty()) { return none }
   (_, first) = areas.first() else return ([], 0)
   (first, separate_areas(areas))
+}
+
+fn Search.choices_among(self, trial: Trial, stores: [StoreId]) -> List<StoreId> {
+  stores.filter(store => {
+    not @ruled_out.has(store) and @buyers.any(buyer => trial.deal.terms.may_choose(store, buyer))
+  })
 }
 
 fn Search.could_improve(self, sales: Int) -> Bool {

@@ -108,3 +108,43 @@ pub fn draw_talks(world: World, seed: u32) -> Talks {
     if talks.is_sound(world) { return talks }
   }
 }
+
+// The sales of the shops that are sold, and how many they are.
+pub fn sold_in(world: World) -> (Int, Int) {
+  sold =
+    List.filled_by(world.shops.size, shop => shop).filter(shop => world.buyer(shop) is not none)
+  (sold.sum(shop => Int(world.shops[shop].sales)), sold.size)
+}
+
+// Tries every way to add sales to the agreed ones, and returns `sold_in` for each that passes.
+pub fn Talks.remedies(self, world: World, buyers: [Buyer]) -> Set<(Int, Int)> {
+  var trial = @agreed_in(world), found = Set<(Int, Int)>()
+  @try_sales(edit trial, buyers, 0, edit found)
+  found
+}
+
+fn Talks.try_sales(
+  self,
+  edit world: World,
+  buyers: [Buyer],
+  shop: Int,
+  edit found: Set<(Int, Int)>,
+) {
+  if shop == world.shops.size {
+    sold = sold_in(world)
+    if not found.has(sold) and @rows.all(row => row.holds_in(world)) and world.passes() {
+      _ = found.add(sold)
+    }
+
+    return
+  }
+
+  @try_sales(edit world, buyers, shop + 1, edit found)
+  if not world.is_merging(shop) or @agreed_buyer(shop) is not none { return }
+  for buyer in buyers {
+    world.shops[shop].sold_to = buyer
+    @try_sales(edit world, buyers, shop + 1, edit found)
+  }
+
+  world.shops[shop].sold_to = none
+}

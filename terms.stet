@@ -65,6 +65,11 @@ pub fn Terms.must_sell(self, store: StoreId) -> Bool {
   @given.has(:sell(store)) or @agreed.has(store)
 }
 
+// Whether the terms leave it open to sell this store to this buyer.
+pub fn Terms.may_choose(self, store: StoreId, buyer: OwnerId) -> Bool {
+  not @given.has(:keep(store)) and not @agreed.has(store) and not @given.has(:bar(store, buyer))
+}
+
 // `region` only gives the names for a refusal. Callers use `Deal.add_term`.
 internal fn Terms.add(edit self, region: Region, term: Term) fails TermError {
   match term {
