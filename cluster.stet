@@ -73,7 +73,8 @@ pub fn Trial.unplaced(self) -> List<StoreId> {
   @cluster.must_sell.filter(store => not @deal.buyers.has(store))
 }
 
-pub fn Trial.is_remedy(self) -> Bool { @flagged.is_empty() and @unplaced().is_empty() }
+pub fn Trial.faults(self) -> Int { @flagged.size + @unplaced().size }
+pub fn Trial.is_remedy(self) -> Bool { @faults() == 0 }
 
 // Returns the merging stores in a market that haven't been sold.
 pub fn Trial.unsold_in(self, center: StoreId) -> List<StoreId> {

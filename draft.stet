@@ -1,30 +1,33 @@
 // Quick ways to a good set of sales in one cluster. They can miss the smallest set, or any.
 import ./cluster { Trial, reassign }
 import ./owners { OwnerId }
-import ./region { StoreId }
+import ./region { Money, StoreId }
+import ./score { Least, Score }
 import ./screening { Area }
 
-// Returns the draft that leaves the fewest areas flagged, and of those the one with the fewest
-// sales. It never flags an area that's clear in `start`.
-pub fn best_draft(start: Trial, buyers: [OwnerId]) -> Trial {
+// Returns the draft that leaves the fewest faults, and of those the one that sells the least. It
+// never flags an area that's clear in `start`.
+pub fn best_draft(start: Trial, buyers: [OwnerId], least: Least) -> Trial {
   proved require start.deal.sells_only_to(buyers)
   claim result.deal.sells_only_to(buyers)
 
   var best = start
-  place_stores(edit best, buyers)
-  for center in start.flagged { clear_area(edit best, center, buyers) }
-  place_stores(edit best, buyers)  // Those sales may have made room at a buyer.
-  drop_needless_sales(edit best)
+  place_stores(edit best, buyers, least)
+  for center in start.flagged { clear_area(edit best, center, buyers, least) }
+  place_stores(edit best, buyers, least)  // Those sales may have made room at a buyer.
+  drop_needless_sales(edit best, least)
 
   // Selling one whole side to a buyer with no stores nearby always works, where clearing one area
   // at a time can reach a dead end.
   for seller in [start.deal.first, start.deal.second] {
     for buyer in buyers {
       var draft = sell_everything(start, seller, buyer)
-      place_stores(edit draft, buyers)
+      place_stores(edit draft, buyers, least)
       if not draft.is_remedy() { continue }
-      drop_needless_sales(edit draft)
-      if not best.is_remedy() or draft.deal.buyers.size < best.deal.buyers.size { best = draft }
+      drop_needless_sales(edit draft, least)
+      if least.rank(Score.of(draft.deal)) < least.rank(Score.of(best.deal, best.faults())) {
+        best = draft
+      }
     }
   }
 
@@ -32,21 +35,21 @@ pub fn best_draft(start: Trial, buyers: [OwnerId]) -> Trial {
 }
 
 // Finds a buyer for each store that must be sold, unless every one would flag another area.
-fn place_stores(edit trial: Trial, buyers: [OwnerId]) {
+fn place_stores(edit trial: Trial, buyers: [OwnerId], least: Least) {
   proved require trial.deal.sells_only_to(buyers)
   claim trial.deal.sells_only_to(buyers)
 
-  for store in trial.unplaced() { _ = sell_one(edit trial, store, [store], buyers) }
+  for store in trial.unplaced() { _ = sell_one(edit trial, store, [store], buyers, least) }
 }
 
 // Sells stores in one area until it's clear, and takes those sales back if it never is.
-fn clear_area(edit trial: Trial, center: StoreId, buyers: [OwnerId]) {
+fn clear_area(edit trial: Trial, center: StoreId, buyers: [OwnerId], least: Least) {
   proved require trial.deal.sells_only_to(buyers)
   claim trial.deal.sells_only_to(buyers)
 
   var sold = List<StoreId>()
   while trial.flagged.has(center) {
-    store = sell_one(edit trial, center, trial.unsold_in(center), buyers) else {
+    store = sell_one(edit trial, center, trial.unsold_in(center), buyers, least) else {
       for undone in sold { trial.assign(undone, none) }
       return
     }
@@ -57,15 +60,22 @@ fn clear_area(edit trial: Trial, center: StoreId, buyers: [OwnerId]) {
 
 // Of the sales of `stores` that flag no other area, makes the most promising for the area around
 // `center`, and returns the store.
-fn sell_one(edit trial: Trial, center: StoreId, stores: [StoreId], buyers: [OwnerId]) -> StoreId? {
+fn sell_one(
+  edit trial: Trial,
+  center: StoreId,
+  stores: [StoreId],
+  buyers: [OwnerId],
+  least: Least,
+) -> StoreId? {
   proved require trial.deal.sells_only_to(buyers)
   claim trial.deal.sells_only_to(buyers)
 
-  var options = List<((Int, Int, Int), StoreId, OwnerId)>()
+  var options = List<((Int, Money, Int, Int), StoreId, OwnerId)>()
   for store in stores {
     invariant trial.deal.sells_only_to(buyers)
     invariant every option in options { buyers.has(option.2) }
 
+    price = least.weigh(trial.deal.region.stores[store].sales)
     reach = trial.cluster.markets_of[store].count(market => trial.flagged.has(market))
     for buyer in buyers {
       invariant trial.deal.sells_only_to(buyers)
@@ -74,7 +84,7 @@ fn sell_one(edit trial: Trial, center: StoreId, stores: [StoreId], buyers: [Owne
       if not trial.deal.terms.may_choose(store, buyer) { continue }
       area = trial.preview(center, store, buyer)
       options.push(
-        ((sales_to_go(trial, area), -reach, area.verdict.measures.hhi_change), store, buyer)
+        ((sales_to_go(trial, area), price, -reach, area.verdict.measures.hhi_change), store, buyer)
       )
     }
   }
@@ -112,12 +122,17 @@ fn sell_everything(start: Trial, seller: OwnerId, buyer: OwnerId) -> Trial {
   Trial(start.cluster, start.rules, deal)
 }
 
-// Small stores are taken back first, since large ones do more to clear an area.
-pub fn drop_needless_sales(edit trial: Trial) {
+// Small stores are taken back first, since large ones do more to clear an area, unless it's
+// their sales that count.
+pub fn drop_needless_sales(edit trial: Trial, least: Least = :stores) {
   claim every store, buyer in trial.deal.buyers { (old trial).deal.buyers.get(store) == buyer }
 
   loop {
-    sold = trial.deal.buyers.keys().sorted_by(store => trial.deal.region.stores[store].sales)
+    sold = trial.deal.buyers.keys().sorted_by(store => {
+      sales = trial.deal.region.stores[store].sales
+      (-least.weigh(sales), sales)
+    })
+
     for store in sold {
       if not trial.deal.terms.must_sell(store) { _ = trial.assign_if_harmless(store, none) }
     }

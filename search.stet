@@ -4,17 +4,20 @@ pub module
 
 import ./cluster { Trial, clusters, reassign }
 import ./deal { Deal, DealError }
-import ./draft { best_draft }
 import ./owners { OwnerId }
+import ./plans { Part, Pick, Proposal, total_score }
 import ./remedy { Review, clears_every_market, meets_every_term }
+import ./score
 import ./screening { Rules }
-import ./smallest { find_smallest }
 
 pub const default_effort = 2000
 
+// What a remedy should sell the least of: `:stores`, or `:sales` and then stores.
+pub type Least = score.Least
+
 // Each of these is meant within the deal's terms.
 pub type Outcome =
-  | fewest      // The sales pass, and no smaller set of sales to these buyers does.
+  | fewest      // The sales pass, and no remedy with these buyers sells less.
   | enough      // The sales pass, and each is needed, but the effort ran out before a full search.
   | impossible  // No set of sales to these buyers passes.
   | gave_up     // The effort ran out before any set of sales had passed.
@@ -23,21 +26,23 @@ pub type Outcome =
 // agreed sales alone leave clear. The only terms that they can break are `sell`s with no buyer.
 pub data Finding { outcome: Outcome, review: Review }
 
-table outcome_of(passes: Bool, is_all_searched: Bool, is_hopeless: Bool) -> Outcome {
-  true  | true  | _     => :fewest
-  true  | false | _     => :enough
-  false | _     | true  => :impossible
-  false | _     | false => :gave_up
+table outcome_of(passes: Bool, is_final: Bool) -> Outcome {
+  true  | true  => :fewest
+  true  | false => :enough
+  false | true  => :impossible
+  false | false => :gave_up
 }
 
 // A buyer may take any number of stores. A full search can take exponential time, so after a quick
-// draft, at most `effort` more sales are tried in each cluster of linked markets. `merger` can't
-// have any sales yet, so pass `deal.without_sales()` for one that has.
+// draft, at most `effort` more sales are tried in each cluster of linked markets, and as many again
+// for the least sales. `merger` can't have any sales yet, so pass `deal.without_sales()` for one
+// that has.
 pub fn find_remedy(
   merger: Deal,
   rules: Rules,
   buyers: [OwnerId],
   effort: Size = default_effort,
+  least: Least = :stores,
 ) -> Finding fails DealError {
   require merger.buyers.is_empty()
   require merger.terms.cap is none  // The search can't follow a cap yet.
@@ -73,26 +78,53 @@ pub fn find_remedy(
   }
 
   outsiders = Set.of(buyers).keys()
-  var deal = merger, is_all_clear = true, is_all_searched = true, is_hopeless = false
-  for cluster in clusters(merger, rules, outsiders) {
-    invariant deal.sells_only_its_own() and deal.sells_only_to(buyers)
-
+  all_clusters = clusters(merger, rules, outsiders)
+  var parts = List<Part>()
+  for cluster in all_clusters {
     start = Trial.as_agreed(cluster, rules, merger)
-    if start.is_remedy() and start.deal.buyers.is_empty() { continue }
-    draft = best_draft(start, outsiders)
-    smallest = find_smallest(start, draft, outsiders, effort)
-    if smallest.best is none { is_all_clear = false }
-    if smallest.best is none and smallest.is_complete { is_hopeless = true }
-    if not smallest.is_complete { is_all_searched = false }
-    for store, buyer in (smallest.best else draft.deal).buyers {
-      invariant deal.sells_only_its_own() and deal.sells_only_to(buyers)
+    if not start.is_remedy() { parts.push(Part(start)) }
+  }
 
-      reassign(edit deal, store, buyer)
-    }
+  // Starting from the fewest stores means that seeking the least sales never does worse.
+  var proposal = propose(edit parts, outsiders, :stores, effort)
+  if least is :sales {
+    proposal = improve_sales(edit parts, outsiders, effort, proposal)
+  }
+
+  var deal = merger
+  for store, buyer in merger.terms.agreed { reassign(edit deal, store, buyer) }
+  for pick in proposal.picks {
+    for store, buyer in pick.plan.sales { reassign(edit deal, store, buyer) }
   }
 
   // The search only proposes. The verdict comes from the check that any other remedy gets.
   review = remedy.review(deal, rules)
-  if review.passes != is_all_clear { panic("the search and the review disagree") }
-  Finding { outcome: outcome_of(review.passes, is_all_searched, is_hopeless), review }
+  if review.passes != (total_score(proposal.picks).faults == 0) {
+    panic("the search and the review disagree")
+  }
+
+  Finding { outcome: outcome_of(review.passes, proposal.is_final), review }
+}
+
+fn propose(edit parts: List<Part>, buyers: [OwnerId], least: Least, effort: Size) -> Proposal {
+  var picks = List<Pick>()
+  for edit part in parts { picks.push(part.search(buyers, least, effort)) }
+  Proposal.of(picks)
+}
+
+// Searches again for the least sales, and returns `earlier`'s sales if they're better still.
+fn improve_sales(
+  edit parts: List<Part>,
+  buyers: [OwnerId],
+  effort: Size,
+  take earlier: Proposal,
+) -> Proposal {
+  var proposal = propose(edit parts, buyers, :sales, effort)
+  former = total_score(earlier.picks)
+  if earlier.is_final and former.faults > 0 { proposal.is_final = true }
+  if Least.sales.rank(former) < Least.sales.rank(total_score(proposal.picks)) {
+    proposal.picks = earlier.picks
+  }
+
+  proposal
 }

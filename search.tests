@@ -8,11 +8,17 @@ import ./talks { Talks, draw_talks, sold_in }
 data Found { outcome: Outcome, passes: Bool, sales: Int }
 
 // Returns the finding, and the world with the sales that were found.
-fn search(world: World, buyers: [Buyer], effort: Size, talks: Talks = Talks {}) -> (Found, World) {
+fn search(
+  world: World,
+  buyers: [Buyer],
+  effort: Size,
+  talks: Talks = Talks {},
+  least: Least = :stores,
+) -> (Found, World) {
   region = world.region()
   (merger, rules) = world.without_sales().deal_in(region)
   ids = buyers.map(buyer => region.owners.find(buyer.name))
-  finding = find_remedy(talks.added_to(merger), rules, ids, effort)
+  finding = find_remedy(talks.added_to(merger), rules, ids, effort, least)
   review = finding.review
   (
     Found { outcome: finding.outcome, passes: review.passes, sales: review.deal.buyers.size },
@@ -167,22 +173,31 @@ test "a merging owner's own chain can't be a buyer" {
 }
 
 // Compares the search on these terms, at several efforts, with trying every set of sales. Returns
-// the outcomes.
-fn check_terms(world: World, buyers: [Buyer], talks: Talks) -> List<Outcome> {
-  fewest = talks.remedies(world, buyers).map(sold => sold.1).min()
-  var outcomes = List<Outcome>()
+// the outcomes for the fewest stores and for the least sales.
+fn check_terms(world: World, buyers: [Buyer], talks: Talks) -> List<(Outcome, Outcome)> {
+  remedies = talks.remedies(world, buyers).keys()
+  var outcomes = List<(Outcome, Outcome)>()
   for effort in [0, 3, 12, 1_000_000] {
-    (finding, after) = search(world, buyers, effort, talks)
-    expect finding.passes == (after.passes() and talks.broken_in(after).is_empty())
-    match finding.outcome {
-      :fewest => expect finding.passes and sold_in(after).1 == fewest
-      :impossible => expect fewest is none
-      :enough => expect finding.passes and effort < 1_000_000
-      :gave_up => expect not finding.passes and effort < 1_000_000
+    (by_stores, shortest) = search(world, buyers, effort, talks)
+    (by_sales, cheapest) = search(world, buyers, effort, talks, :sales)
+    for (finding, after) in [(by_stores, shortest), (by_sales, cheapest)] {
+      expect finding.passes == (after.passes() and talks.broken_in(after).is_empty())
+      expect finding.passes == (finding.outcome is :fewest | :enough)
+      if finding.outcome is :impossible { expect remedies.is_empty() }
+      if finding.outcome is :enough | :gave_up { expect effort < 1_000_000 }
+      check_list(after, buyers, talks)
     }
 
-    check_list(after, buyers, talks)
-    outcomes.push(finding.outcome)
+    if by_stores.outcome is :fewest {
+      expect sold_in(shortest).1 == remedies.map(sold => sold.1).min()
+    }
+
+    if by_sales.outcome is :fewest { expect sold_in(cheapest) == remedies.min() }
+    if by_stores.passes {
+      expect by_sales.passes and sold_in(cheapest) <= sold_in(shortest)
+    }
+
+    outcomes.push((by_stores.outcome, by_sales.outcome))
   }
 
   outcomes
@@ -214,7 +229,7 @@ test "on any terms, the search's word agrees with trying every set of sales" {
     (world, buyers) = search_case(u32(seed))
     talks = Talks { rows: draw_talks(world, u32(seed)).rows.filter(row => row is not :cap(_)) }
     outcomes = check_terms(world, buyers, talks)
-    _ = seen.add((outcomes[0], outcomes[outcomes.size - 1]))
+    _ = seen.add((outcomes[0].1, outcomes[outcomes.size - 1].1))
   }
 
   expect seen.has_all(Set.of([

@@ -1,4 +1,4 @@
-// A branch-and-bound search for the fewest sales that clear one cluster.
+// A branch-and-bound search for the remedy that sells the least in one cluster.
 //
 // An area's verdict depends only on who owns its stores. So if it's flagged, any remedy that has
 // the sales so far must also sell one of its unsold stores. The search tries each of those with
@@ -8,31 +8,42 @@ import ./cluster { Trial }
 import ./deal { Deal }
 import ./draft { drop_needless_sales }
 import ./owners { OwnerId }
-import ./region { StoreId }
+import ./region { Region, StoreId }
+import ./score { Least, Score }
 
-// If `is_complete`, no remedy has fewer sales than `best`, and there's no remedy if that's none.
+// If `is_complete`, no remedy sells less than `best`, and there's no remedy if that's none.
 pub data Smallest { best: Deal?, is_complete: Bool }
 
 type Search {
   buyers: [OwnerId],
+  least: Least,
   stuck: Set<StoreId>,  // The areas that the draft couldn't clear, and stores it couldn't place.
   tries_left: Int,
   best: Deal?,
+  best_score: Score,
   is_complete: Bool = true,
   ruled_out: Set<StoreId> = Set(),
 }
   claim if @best is some(best) { best.sells_only_to(@buyers) }
 
 // Tries at most `effort` sales, in search of something better than `draft`.
-pub fn find_smallest(take start: Trial, draft: Trial, buyers: [OwnerId], effort: Size) -> Smallest {
+pub fn find_smallest(
+  take start: Trial,
+  draft: Trial,
+  buyers: [OwnerId],
+  effort: Size,
+  least: Least = :stores,
+) -> Smallest {
   proved require start.deal.sells_only_to(buyers), draft.deal.sells_only_to(buyers)
   claim if result.best is some(best) { best.sells_only_to(buyers) }
 
   var search = Search {
     buyers,
+    least,
     stuck: draft.flagged.union(Set.of(draft.unplaced())),
     tries_left: effort,
     best: if draft.is_remedy() { draft.deal } else { none },
+    best_score: Score.of(draft.deal, draft.faults()),
   }
 
   search.explore(edit start)
@@ -44,17 +55,18 @@ fn Search.explore(edit self, edit trial: Trial) {
   proved require trial.deal.sells_only_to(@buyers)
   claim @buyers == old @buyers and trial.deal.sells_only_to(@buyers)
 
-  (choices, sales_to_go) = @next_choices(trial) else return
-  at_least = trial.deal.buyers.size + sales_to_go
-  if not @could_improve(at_least) { return }
-  if choices.is_empty() {
+  (choices, elsewhere) = @next_choices(trial) else return
+  so_far = Score.of(trial.deal)
+  if choices.is_empty() and @could_improve(so_far) {
     var found = copy trial
-    drop_needless_sales(edit found)
+    drop_needless_sales(edit found, @least)
     @best = found.deal
-    return
+    @best_score = Score.of(found.deal)
   }
 
   for store in choices {
+    sale = Score { sales: trial.deal.region.stores[store].sales, stores: 1 }
+    at_least = so_far.plus(sale).plus(elsewhere)
     for buyer in @buyers {
       if not @could_improve(at_least) { break }
       if not trial.deal.terms.may_choose(store, buyer) { continue }
@@ -76,11 +88,11 @@ fn Search.explore(edit self, edit trial: Trial) {
   for store in choices { _ = @ruled_out.swap_remove(store) }
 }
 
-// Returns the stores to try next, and how many more sales are needed at the least. There are no
-// stores if every area is clear, and the result is none if some area can't be cleared.
+// Returns the stores to try next, and the least that other areas need besides one of them. There
+// are no stores if every area is clear, and the result is none if some area can't be cleared.
 //
 // This is apart from `explore` so that the list of all the areas isn't kept at each of its levels.
-fn Search.next_choices(self, trial: Trial) -> (List<StoreId>, Int)? {
+fn Search.next_choices(self, trial: Trial) -> (List<StoreId>, Score)? {
   // Areas with the fewest choices come first. Ahead of them go those that the draft couldn't clear,
   // since they're the likeliest to show quickly that nothing works.
   var areas = trial.unplaced().map(store => (store, @choices_among(trial, [store])))
@@ -90,8 +102,12 @@ fn Search.next_choices(self, trial: Trial) -> (List<StoreId>, Int)? {
 
   areas.sort_by(((center, choices)) => (not @stuck.has(center), choices.size))
   if areas.any(((_, choices)) => choices.is_empty()) { return none }
-  (_, first) = areas.first() else return ([], 0)
-  (first, separate_areas(areas))
+  (_, first) = areas.first() else return ([], Score {})
+  region = trial.deal.region
+  (
+    first.sorted_by(store => @least.weigh(region.stores[store].sales)),
+    needed_apart(region, first, areas),
+  )
 }
 
 fn Search.choices_among(self, trial: Trial, stores: [StoreId]) -> List<StoreId> {
@@ -100,18 +116,21 @@ fn Search.choices_among(self, trial: Trial, stores: [StoreId]) -> List<StoreId> 
   })
 }
 
-fn Search.could_improve(self, sales: Int) -> Bool {
-  if @best is some(best) { sales < best.buyers.size } else { true }
+fn Search.could_improve(self, score: Score) -> Bool {
+  @least.rank(score) < @least.rank(@best_score)
 }
 
-// Counts some areas that have no choice in common. Each of those needs a sale of its own.
-fn separate_areas(areas: [(StoreId, List<StoreId>)]) -> Int {
-  var taken = Set<StoreId>(), count = 0
+// Finds some areas that have no choice in common, with each other or with `first`. Each of those
+// needs a sale of its own, so this adds up their smallest stores.
+fn needed_apart(region: Region, first: [StoreId], areas: [(StoreId, List<StoreId>)]) -> Score {
+  var taken = Set.of(first), needed = Score {}
   for (_, choices) in areas {
     if choices.any(store => taken.has(store)) { continue }
     taken.extend(choices)
-    count += 1
+    smallest =
+      choices.map(store => region.stores[store].sales).min() else panic("each has a choice")
+    needed = needed.plus(Score { sales: smallest, stores: 1 })
   }
 
-  count
+  needed
 }

@@ -1,0 +1,36 @@
+// How the search compares one list of sales with another.
+import ./deal { Deal }
+import ./region { Money }
+
+// What a remedy should sell the least of. Between equal sales, it's the fewest stores.
+pub type Least = stores | sales
+
+// A fault is a flagged area, or a store that must be sold and isn't. A remedy has none.
+pub data Score { faults: Int = 0, sales: Money = 0, stores: Int = 0 }
+
+pub fn Score.of(deal: Deal, faults: Int = 0) -> Score {
+  var sales: Money = 0
+  for store, _ in deal.buyers { sales += deal.region.stores[store].sales }
+  Score { faults, sales, stores: deal.buyers.size }
+}
+
+pub fn Score.plus(self, other: Score) -> Score {
+  Score {
+    faults: @faults + other.faults,
+    sales: @sales + other.sales,
+    stores: @stores + other.stores,
+  }
+}
+
+internal fn Least.weigh(self, sales: Money) -> Money {
+  match self {
+    :stores => 0
+    :sales => sales
+  }
+}
+
+// The better score has the lower rank. Adding one score to both never changes which that is, so
+// the best lists for separate clusters make the best list for them all.
+internal fn Least.rank(self, score: Score) -> (Int, Money, Int) {
+  (score.faults, @weigh(score.sales), score.stores)
+}
