@@ -8,12 +8,16 @@ import ./score { Least, Score }
 import ./smallest { find_smallest }
 
 // Sales in one cluster, beyond the agreed ones. None of them can be dropped without a new fault.
-pub data Plan { sales: Map<StoreId, OwnerId>, score: Score }
+pub data Plan { sales: Map<StoreId, OwnerId>, takers: Set<OwnerId>, score: Score }
 
 fn Plan.of(deal: Deal, faults: Int) -> Plan {
   var sales = copy deal.buyers
   sales.retain((store, _) => not deal.terms.agreed.has(store))
-  Plan { sales, score: Score.of(deal, faults) }
+  Plan { sales, takers: Set.of(sales.values()), score: Score.of(deal, faults) }
+}
+
+pub fn Plan.sells_only_to(self, buyers: [OwnerId]) -> Bool {
+  @takers.all(taker => buyers.has(taker))
 }
 
 // If `is_final`, no remedy for the cluster is better than `plan`, and there's none if it has
@@ -30,36 +34,71 @@ pub fn is_hopeless(picks: [Pick]) -> Bool {
   picks.any(pick => pick.is_final and pick.plan.score.faults > 0)
 }
 
+pub fn is_settled(picks: [Pick]) -> Bool { is_hopeless(picks) or picks.all(pick => pick.is_final) }
+
 // A pick for each cluster. `is_final` means what it does for a pick, but of the whole study.
 pub data Proposal { picks: List<Pick>, is_final: Bool }
 
 pub fn Proposal.of(take picks: List<Pick>) -> Proposal {
-  is_final = is_hopeless(picks) or picks.all(pick => pick.is_final)
-  Proposal { picks, is_final }
+  Proposal { is_final: is_settled(picks), picks }
 }
 
-// A cluster with its agreed sales, and every plan that's been found for it.
-pub type Part { start: Trial, known: List<Frozen<Plan>> }
+// A cluster with its agreed sales, and every plan that's been found for it. The first of those
+// sells nothing more.
+pub type Part {
+  start: Trial,
+  known: List<Frozen<Plan>>,
+  pub readonly tries: Int = 0,  // A draft counts as one for each store and buyer.
+}
 
 pub fn Part.new(take start: Trial) -> Part {
   known: List<Frozen<Plan>> = [Frozen.of(Plan.of(start.deal, start.faults()))]
   Part { start, known }
 }
 
-// The answer is never worse than a plan that was known already.
-pub fn Part.search(edit self, buyers: [OwnerId], least: Least, effort: Size) -> Pick {
+// The answer is never worse than a plan that was known already. No remedy may sell less than
+// `floor`.
+pub fn Part.search(
+  edit self,
+  buyers: [OwnerId],
+  least: Least,
+  effort: Size,
+  floor: Score = Score {},
+) -> Pick {
   draft = best_draft(@start, buyers, least)
-  smallest = find_smallest(@start, draft, buyers, effort, least)
+  smallest = find_smallest(@start, draft, buyers, effort, least, floor)
+  @tries += @start.cluster.markets_of.size * buyers.size + smallest.tries
   found = if smallest.best is some(best) {
     Plan.of(best, 0)
   } else {
     Plan.of(draft.deal, draft.faults())
   }
 
-  @known.push(Frozen.of(found))
-  Pick { plan: @best_known(least), is_final: smallest.is_complete }
+  if not @known.any(plan => plan.sales == found.sales) { @known.push(Frozen.of(found)) }
+  Pick { plan: @best_known(buyers, least), is_final: smallest.is_complete }
 }
 
-fn Part.best_known(self, least: Least) -> Frozen<Plan> {
-  @known.min_by(plan => least.rank(plan.score)) else panic("selling nothing more is always a plan")
+// Returns a pick for `buyers`, given the one for those and some more.
+pub fn Part.narrow(edit self, wider: Pick, buyers: [OwnerId], least: Least, effort: Size) -> Pick {
+  plan = @best_known(buyers, least)
+  if least.rank(plan.score) <= least.rank(wider.plan.score) {
+    return Pick { plan, is_final: wider.is_final }
+  }
+
+  if not wider.is_final { return @search(buyers, least, effort) }
+  if wider.plan.score.faults == 0 { return @search(buyers, least, effort, wider.plan.score) }
+
+  // There's still no remedy, so a draft will do.
+  Pick { plan: @search(buyers, least, effort: 0).plan, is_final: true }
+}
+
+pub fn Part.best_known(self, buyers: [OwnerId], least: Least) -> Frozen<Plan> {
+  var best = @known[0]
+  for plan in @known {
+    if least.rank(plan.score) < least.rank(best.score) and plan.sells_only_to(buyers) {
+      best = plan
+    }
+  }
+
+  best
 }

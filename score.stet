@@ -22,6 +22,10 @@ pub fn Score.plus(self, other: Score) -> Score {
   }
 }
 
+pub fn Score.minus(self, other: Score) -> Score {
+  @plus(Score { faults: -other.faults, sales: -other.sales, stores: -other.stores })
+}
+
 internal fn Least.weigh(self, sales: Money) -> Money {
   match self {
     :stores => 0

@@ -2,6 +2,7 @@
 
 pub module
 
+import ./capped { fit_cap }
 import ./cluster { Trial, clusters, reassign }
 import ./deal { Deal, DealError }
 import ./owners { OwnerId }
@@ -9,6 +10,7 @@ import ./plans { Part, Pick, Proposal, total_score }
 import ./remedy { Review, clears_every_market, meets_every_term }
 import ./score
 import ./screening { Rules }
+import ./terms { Terms }
 
 pub const default_effort = 2000
 
@@ -33,10 +35,11 @@ table outcome_of(passes: Bool, is_final: Bool) -> Outcome {
   false | false => :gave_up
 }
 
-// A buyer may take any number of stores. A full search can take exponential time, so after a quick
-// draft, at most `effort` more sales are tried in each cluster of linked markets, and as many again
-// for the least sales. `merger` can't have any sales yet, so pass `deal.without_sales()` for one
-// that has.
+// A buyer may take any number of stores, within `merger`'s terms. A full search can take
+// exponential time, so after a quick draft, at most `effort` more sales are tried in each cluster
+// of linked markets. Choosing buyers under a cap gets as many again for each cluster and each
+// buyer, and seeking the least sales doubles all that. `merger` can't have any sales yet, so pass
+// `deal.without_sales()` for one that has.
 pub fn find_remedy(
   merger: Deal,
   rules: Rules,
@@ -45,7 +48,6 @@ pub fn find_remedy(
   least: Least = :stores,
 ) -> Finding fails DealError {
   require merger.buyers.is_empty()
-  require merger.terms.cap is none  // The search can't follow a cap yet.
   claim if succeeds { identical(result.review.deal.region, merger.region) }
   claim if succeeds {
     result.review.deal.first == merger.first and result.review.deal.second == merger.second
@@ -86,9 +88,9 @@ pub fn find_remedy(
   }
 
   // Starting from the fewest stores means that seeking the least sales never does worse.
-  var proposal = propose(edit parts, outsiders, :stores, effort)
+  var proposal = propose(edit parts, outsiders, merger.terms, :stores, effort)
   if least is :sales {
-    proposal = improve_sales(edit parts, outsiders, effort, proposal)
+    proposal = improve_sales(edit parts, outsiders, merger.terms, effort, proposal)
   }
 
   var deal = merger
@@ -106,20 +108,28 @@ pub fn find_remedy(
   Finding { outcome: outcome_of(review.passes, proposal.is_final), review }
 }
 
-fn propose(edit parts: List<Part>, buyers: [OwnerId], least: Least, effort: Size) -> Proposal {
+fn propose(
+  edit parts: List<Part>,
+  buyers: [OwnerId],
+  terms: Terms,
+  least: Least,
+  effort: Size,
+) -> Proposal {
   var picks = List<Pick>()
   for edit part in parts { picks.push(part.search(buyers, least, effort)) }
-  Proposal.of(picks)
+  cap = terms.cap else return Proposal.of(picks)
+  fit_cap(edit parts, picks, buyers, terms.agreed_buyers, cap, least, effort)
 }
 
 // Searches again for the least sales, and returns `earlier`'s sales if they're better still.
 fn improve_sales(
   edit parts: List<Part>,
   buyers: [OwnerId],
+  terms: Terms,
   effort: Size,
   take earlier: Proposal,
 ) -> Proposal {
-  var proposal = propose(edit parts, buyers, :sales, effort)
+  var proposal = propose(edit parts, buyers, terms, :sales, effort)
   former = total_score(earlier.picks)
   if earlier.is_final and former.faults > 0 { proposal.is_final = true }
   if Least.sales.rank(former) < Least.sales.rank(total_score(proposal.picks)) {

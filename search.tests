@@ -2,7 +2,7 @@ import random
 import ./model {
   Buyer, Chain, MergingWorld, Shop, Small, World, hard_town, search_case, two_stores,
 }
-import ./talks { Talks, draw_talks, sold_in }
+import ./talks { Row, Talks, draw_talks, sold_in }
 
 // The parts of a finding that don't borrow its region.
 data Found { outcome: Outcome, passes: Bool, sales: Int }
@@ -225,9 +225,9 @@ fn check_list(after: World, buyers: [Buyer], talks: Talks) {
 test "on any terms, the search's word agrees with trying every set of sales" {
   set_time_limit(120s)
   var seen = Set<(Outcome, Outcome)>()
-  for seed in 0..1000 {
+  for seed in 0..1500 {
     (world, buyers) = search_case(u32(seed))
-    talks = Talks { rows: draw_talks(world, u32(seed)).rows.filter(row => row is not :cap(_)) }
+    talks = draw_talks(world, u32(seed))
     outcomes = check_terms(world, buyers, talks)
     _ = seen.add((outcomes[0].1, outcomes[outcomes.size - 1].1))
   }
@@ -237,4 +237,56 @@ test "on any terms, the search's word agrees with trying every set of sales" {
     (:gave_up, :fewest),
     (:gave_up, :impossible),
   ]))
+}
+
+// Three towns that are out of each other's reach, so that only a cap ties them together. Each has
+// a store of both merging chains, and some of the buyers'.
+fn three_towns(seed: u32) -> World {
+  var rng = random.new(seed)
+  var world = World {
+    shops: [],
+    min_rivals: Small(rng.below(5)),
+    hhi_thousands: Small(rng.below(3)),
+  }
+
+  for town in 0..3 {
+    var chains: List<Chain> = [:acorn, :birch]
+    for rival in [Chain.cedar, :damson, :elder] {
+      if rng.below(2) == 0 and world.shops.size + chains.size < 14 { chains.push(rival) }
+    }
+
+    for chain in chains {
+      world.shops.push(Shop { chain, sales: Small(1 + rng.below(6)), place: Small(town) })
+    }
+  }
+
+  world
+}
+
+test "so it does where a cap ties separate towns together" {
+  set_time_limit(120s)
+  var bound = 0
+  for seed in 0..400 {
+    world = three_towns(u32(seed))
+    buyers = Buyer.all.first_items(3 + seed % 2)
+    rows = draw_talks(world, u32(seed)).rows.filter(row => row is not :cap(_))
+    talks = Talks { rows: rows + [Row.cap(if seed % 3 == 0 { 2 } else { 1 })] }
+    if not talks.is_sound(world) { continue }
+    _ = check_terms(world, buyers, talks)
+    if talks.remedies(world, buyers).keys().min()
+        != Talks { rows }.remedies(world, buyers).keys().min() {
+      bound += 1
+    }
+  }
+
+  expect bound > 50
+}
+
+test "with a newcomer among the buyers, a remedy is always found under any cap" (
+  world: MergingWorld,
+  others: List<Buyer>,
+  least: Least,
+) {
+  talks = Talks { rows: [:cap(each(1, 2))] }
+  expect search(world, others + [:newcomer], 0, talks, least).0.passes
 }

@@ -12,11 +12,12 @@ import ./region { Region, StoreId }
 import ./score { Least, Score }
 
 // If `is_complete`, no remedy sells less than `best`, and there's no remedy if that's none.
-pub data Smallest { best: Deal?, is_complete: Bool }
+pub data Smallest { best: Deal?, is_complete: Bool, tries: Int }
 
 type Search {
   buyers: [OwnerId],
   least: Least,
+  floor: Score,
   stuck: Set<StoreId>,  // The areas that the draft couldn't clear, and stores it couldn't place.
   tries_left: Int,
   best: Deal?,
@@ -26,13 +27,15 @@ type Search {
 }
   claim if @best is some(best) { best.sells_only_to(@buyers) }
 
-// Tries at most `effort` sales, in search of something better than `draft`.
+// Tries at most `effort` sales, in search of something better than `draft`. It stops at a remedy
+// as good as `floor`, which the caller knows can't be beaten.
 pub fn find_smallest(
   take start: Trial,
   draft: Trial,
   buyers: [OwnerId],
   effort: Size,
   least: Least = :stores,
+  floor: Score = Score {},
 ) -> Smallest {
   proved require start.deal.sells_only_to(buyers), draft.deal.sells_only_to(buyers)
   claim if result.best is some(best) { best.sells_only_to(buyers) }
@@ -40,6 +43,7 @@ pub fn find_smallest(
   var search = Search {
     buyers,
     least,
+    floor,
     stuck: draft.flagged.union(Set.of(draft.unplaced())),
     tries_left: effort,
     best: if draft.is_remedy() { draft.deal } else { none },
@@ -47,7 +51,7 @@ pub fn find_smallest(
   }
 
   search.explore(edit start)
-  Smallest { best: search.best, is_complete: search.is_complete }
+  Smallest { best: search.best, is_complete: search.is_complete, tries: effort - search.tries_left }
 }
 
 // Leaves the trial as it found it, unless the tries run out.
@@ -117,7 +121,8 @@ fn Search.choices_among(self, trial: Trial, stores: [StoreId]) -> List<StoreId> 
 }
 
 fn Search.could_improve(self, score: Score) -> Bool {
-  @least.rank(score) < @least.rank(@best_score)
+  best = @least.rank(@best_score)
+  @least.rank(score) < best and @least.rank(@floor) < best
 }
 
 // Finds some areas that have no choice in common, with each other or with `first`. Each of those
