@@ -143,8 +143,8 @@ fn Search.most_promising(
     }
   }
 
-  best = guesses.min_by(guess => (guess.able_buyers, @least.rank(guess.total), -guess.uses))
-  best?.buyer else panic("the plans have a buyer who isn't chosen")
+  best = guesses.find_min_by(guess => (guess.able_buyers, @least.rank(guess.total), -guess.uses))
+  open[best else panic("the plans have a buyer who isn't chosen")]
 }
 
 // What's known about choosing one more buyer, over the clusters that the chosen ones fall short in.

@@ -7,7 +7,7 @@ import merger_screen/inputs { Files, InputError, Study }
 import merger_screen/region { Minutes }
 import merger_screen/remedy
 import merger_screen/screening
-import merger_screen/search { default_effort, find_remedy }
+import merger_screen/search { Least, default_effort, find_remedy }
 import merger_screen/sensitivity { vary_limit }
 import merger_screen/terms { Cap }
 import ./report { Report }
@@ -26,7 +26,7 @@ type Command =
   | sensitivity(minutes: Limits)  // compare the verdicts at these travel limits too
   // test the sales in a CSV file with the columns store and buyer
   | check(sales: cli.File, Listing, TermOptions)
-  | find(buyers: Buyers, SearchOptions)  // find sales to these owners that would pass
+  | find(buyers: Buyers, SearchOptions, TermOptions)  // find sales to these owners that would pass
 
 type Buyers = List<Text> where it.size > 0
 type Limits = List<Minutes> where it.size > 0
@@ -42,9 +42,11 @@ data TermOptions {
 
 data SearchOptions {
   effort: Size = default_effort,  // how many sales to try in each cluster of linked markets
+  least: Least = :stores,         // what to sell the least of
 }
 
 Options is cli.Cli { dir as "DIR", command as "COMMAND" }
+SearchOptions is cli.Cli { least as "--least" }
 
 fn read_study(dir: Path) -> Study {
   inputs.read_study(Files {
@@ -81,7 +83,7 @@ fn run(options: Options) -> Report {
       :check(_, _, _) => any remedy.review(_, _) returned review {
         result.needs_attention == not review.passes
       }
-      :find(_, _) => any find_remedy(_, _, _, _) returned finding {
+      :find(_, _, _) => any find_remedy(_, _, _, _, _) returned finding {
         result.needs_attention == (finding.outcome is :impossible | :gave_up)
       }
     }
@@ -105,10 +107,11 @@ fn run(options: Options) -> Report {
       deal = inputs.read_sales(study, "{sales}", io.read_text(sales.path()))
       report.of_review(remedy.review(with_terms(deal, terms), study.rules), listing.all)
     }
-    :find(names, search) => {
+    :find(names, search, terms) => {
       buyers = names.map(name => study.region.owners.find(name))
-      finding = find_remedy(merger, study.rules, buyers, search.effort)
-      report.of_finding(finding, buyers)
+      finding =
+        find_remedy(with_terms(merger, terms), study.rules, buyers, search.effort, search.least)
+      report.of_finding(finding, buyers, search.least)
     }
   }
 }

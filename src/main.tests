@@ -329,7 +329,7 @@ test "broken terms come after the towns that fail, and before the missing times"
   })
 }
 
-const commands_with_terms: List<Text> = ["check sales.csv"]
+const commands_with_terms: List<Text> = ["check sales.csv", "find Newcomer"]
 
 test "terms that can't be used are refused, by the store or the word" with scenarios {
   (rows, message) = each<(Str, Str)>(
@@ -366,6 +366,185 @@ test "a cap is refused if it's 0, or below the agreed sales' buyers" with scenar
         == refusal("the agreed sales alone have more buyers than max-buyers 1")
     }
   })
+}
+
+// What `find` lists, as in "B1 to Elder", and the lines of its summary.
+data Found { exit_code: Int, sales: List<Text>, summary: List<Text> }
+
+// Runs `find`, with a terms file if there are any rows for one.
+fn find_on(terms: [Str], arguments: Str) -> Found {
+  write_terms(terms)
+  option = if terms.is_empty() { "" } else { " --terms terms.csv" }
+  outcome = run_command("study find {arguments} --csv{option}")
+  Found {
+    exit_code: outcome.exit_code,
+    sales: csv.decode<SaleRow>(outcome.stdout, ',').map(sale => "{sale.store} to {sale.buyer}"),
+    summary: outcome.stderr.lines().map(line => "{line}"),
+  }
+}
+
+// A remedy for the example, which is known to sell the least on its terms.
+fn least_on_terms(sales: List<Text>, total: Str) -> Found {
+  Found {
+    exit_code: 0,
+    sales,
+    summary: [
+      "Stores sold: {sales.size}, with sales of {total}. No remedy with these buyers, on these terms, sells less.",
+      "Areas checked: 15. Cleared: 11. Still flagged: 0. Newly flagged: 0.",
+      "The remedy passes.",
+    ],
+  }
+}
+
+const none_on_terms = "No sales to these buyers, on these terms, clear every area."
+
+test "find seeks the least sales, around a kept store or one that must be sold" with scenarios {
+  with_example(() => {
+    stdout = """
+      town   store  owner  buyer     sales
+      Ashby  B1     Birch  Newcomer  20.00
+      Brill  B2     Birch  Newcomer   4.00
+      Colne  B3     Birch  Newcomer   6.00
+
+      Stores sold: 3, with sales of 30.00. No remedy with these buyers sells less.
+      Areas checked: 15. Cleared: 11. Still flagged: 0. Newly flagged: 0.
+      The remedy passes.
+
+      """
+    expect run_command("study find Newcomer --least sales") == CommandResult { stdout }
+    expect find_on(["keep,B1,"], "Newcomer --least sales")
+      == least_on_terms(["A1 to Newcomer", "B2 to Newcomer", "B3 to Newcomer"], "40.00")
+    expect find_on(["sell,A4,"], "Newcomer --least sales")
+      == least_on_terms(["B1", "B2", "B3", "A4"].map(store => "{store} to Newcomer"), "39.00")
+  })
+}
+
+test "find's first line mentions terms only if there's a row or a cap" with scenarios {
+  with_example(() => {
+    write_terms([])
+    expect run_command("study find Newcomer --least stores --terms terms.csv")
+      == run_command("study find Newcomer")
+    expect find_on([], "Newcomer --max-buyers 1").summary[0]
+      == "Stores sold: 3. No remedy with these buyers, on these terms, sells fewer."
+  })
+}
+
+test "an agreed sale is listed and counts against the cap, and its buyer takes nothing else"
+    with scenarios {
+  with_example(() => {
+    terms = ["keep,B1,", "sell,b3,Cedar Express"]
+    expect find_on(terms, "Newcomer --least sales")
+      == least_on_terms(["A1 to Newcomer", "B2 to Newcomer", "B3 to Cedar"], "40.00")
+    write_file(
+      "sales.csv",
+      run_command("study find Newcomer --least sales --terms terms.csv --csv").stdout,
+    )
+    expect run_command("study check sales.csv --terms terms.csv").exit_code == 0
+
+    capped = find_on(terms, "Newcomer --least sales --max-buyers 1")
+    expect capped.exit_code == 1 and capped.sales == ["B3 to Cedar"]
+    expect capped.summary[0] == "Stores sold: 1, with sales of 6.00. {none_on_terms}"
+
+    expect find_on(["sell,B3,Cedar", "sell,B3,Cedar Express", "sell,B3,"], "Newcomer --least sales")
+      == least_on_terms(["B1 to Newcomer", "B2 to Newcomer", "B3 to Cedar"], "30.00")
+  })
+}
+
+test "a tighter cap can take more sales" with scenarios {
+  with_example(() => {
+    bars = ["bar,B1,Newcomer", "bar,B3,Newcomer"]
+    arguments = "Cedar Elder Newcomer --least sales"
+    expect find_on(bars, arguments)
+      == least_on_terms(["B1 to Elder", "B2 to Newcomer", "B3 to Cedar"], "30.00")
+    expect find_on(bars, "{arguments} --max-buyers 2")
+      == least_on_terms(["A1 to Newcomer", "B2 to Newcomer", "B3 to Cedar"], "40.00")
+    expect find_on(bars, "{arguments} --max-buyers 1")
+      == least_on_terms(["A1 to Newcomer", "B2 to Newcomer", "A3 to Newcomer"], "52.00")
+  })
+}
+
+test "with no remedy, find's best attempt still keeps to the terms that it can" with scenarios {
+  (terms, sales, last_line) = each<(Str, Str, Str)>(
+    ("keep,A1,\nkeep,B1,", "A2 to Newcomer, A3 to Newcomer", "The remedy fails in: Ashby."),
+    (
+      "sell,A4,Fir",
+      "A1 to Newcomer, A2 to Newcomer, A3 to Newcomer, A4 to Fir",
+      "The remedy fails in: Dent.",
+    ),
+    (
+      "sell,A4,\nbar,A4,Newcomer",
+      "A1 to Newcomer, A2 to Newcomer, A3 to Newcomer",
+      "Terms broken: sell A4.",
+    ),
+  )
+
+  with_example(() => {
+    found = find_on([terms], "Newcomer")
+    expect found.exit_code == 1 and found.sales.join(", ") == sales
+    expect found.summary[0].ends_with(none_on_terms) and found.summary[2..] == [last_line]
+  })
+}
+
+// Returns the rows that put all of these stores 5 minutes apart.
+fn close_together(stores: [Str]) -> Text {
+  stores.flat_map(from => stores.map(to => "{from},{to},5")).join("\n")
+}
+
+test "between equal sales, find sells the fewest stores" with scenarios {
+  (a1, sales, total) = each<(Str, Str, Str)>(
+    ("10", "A1 to Newcomer", "1, with sales of 10.00"),
+    ("10.01", "B1 to Newcomer, B2 to Newcomer", "2, with sales of 10.00"),
+  )
+
+  files = study_of(
+    [
+      "A1,Ashby,Acorn,{a1}",
+      "B1,Ashby,Birch,5",
+      "B2,Ashby,Birch,5",
+      "C1,Ashby,Cedar,20",
+      "D1,Ashby,Damson,20",
+    ],
+    [close_together(["A1", "B1", "B2", "C1", "D1"])],
+  )
+
+  with_study(files, () => {
+    found = find_on([], "Newcomer --least sales")
+    expect found.sales.join(", ") == sales and found.summary[0].starts_with("Stores sold: {total}.")
+    expect find_on([], "Newcomer").sales == ["A1 to Newcomer"]
+  })
+}
+
+test "find clears an area that an agreed sale flags" with scenarios {
+  files = study_of(
+    [
+      "A1,Ashby,Acorn,10", "A2,Ashby,Acorn,30", "A3,Ashby,Acorn,40", "C1,Ashby,Cedar,20",
+      "B1,Brill,Birch,10",
+    ],
+    [close_together(["A1", "A2", "A3", "C1"]), "A1,B1,30"],
+  )
+
+  with_study(files, () => {
+    expect find_on([], "Newcomer").sales.is_empty()
+    found = find_on(["sell,A1,Cedar"], "Newcomer --least sales")
+    expect found.exit_code == 0 and found.sales == ["A1 to Cedar", "A2 to Newcomer"]
+    expect found.summary[0].starts_with("Stores sold: 2, with sales of 40.00.")
+  })
+}
+
+test "find doesn't say that nothing sells less if it stopped early" with scenarios {
+  with_study(hard_town().files(), () => {
+    expect find_on([], "damson elder --least sales --effort 0").summary[0]
+      .ends_with(". Each is needed, but a higher --effort might find a list that sells less.")
+  })
+}
+
+test "find points out an agreed buyer's store that has no travel times" with scenarios {
+  with_study(
+    Files { ..example_files(), stores: example_files().stores + "C9,Eyam,Cedar,5\n" },
+    () => {
+      expect find_on(["sell,B3,Cedar"], "Newcomer").summary[3].ends_with("stand alone: C9.")
+    },
+  )
 }
 
 test "stores with no travel times are pointed out" with scenarios {

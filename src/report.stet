@@ -8,7 +8,7 @@ import merger_screen/owners { OwnerId }
 import merger_screen/region { Minutes, Money, Region, StoreId }
 import merger_screen/remedy { Review }
 import merger_screen/screening { Area, Rules }
-import merger_screen/search { Finding, Outcome }
+import merger_screen/search { Finding, Least }
 import merger_screen/sensitivity { Sensitivity }
 import merger_screen/terms { Term }
 import merger_screen/thresholds { Verdict }
@@ -162,7 +162,7 @@ pub fn of_review(review: Review, shows_all: Bool) -> Report {
 }
 
 // As CSV, this is a file of sales that `inputs.read_sales` accepts.
-pub fn of_finding(finding: Finding, buyers: [OwnerId]) -> Report {
+pub fn of_finding(finding: Finding, buyers: [OwnerId], least: Least) -> Report {
   claim result.needs_attention == not finding.review.passes
 
   region = finding.review.deal.region
@@ -174,17 +174,29 @@ pub fn of_finding(finding: Finding, buyers: [OwnerId]) -> Report {
   Report {
     columns: [words("town"), words("store"), words("owner"), words("buyer"), figures("sales")],
     rows: by_town(rows),
-    notes: ["Stores sold: {sold.size}. {explain(finding.outcome)}"]
-      + review_notes(finding.review, buyers),
+    notes: [headline(finding, least)]
+      + review_notes(finding.review, buyers + finding.review.deal.terms.agreed_buyers.keys()),
     needs_attention: not finding.review.passes,
   }
 }
 
-table explain(outcome: Outcome) -> Str {
-  :fewest     => "No remedy with these buyers sells fewer."
-  :enough     => "Each is needed, but a higher --effort might find a shorter list."
-  :impossible => "No sales to these buyers clear every area."
-  :gave_up    => "No full remedy was found, but a higher --effort or another buyer might give one."
+fn headline(finding: Finding, least: Least) -> Text {
+  deal = finding.review.deal
+  total: Money = deal.buyers.keys().sum(store => deal.region.stores[store].sales)
+  (amount, less, better_list) = match least {
+    :stores => ("", "fewer", "a shorter list")
+    :sales => (", with sales of {total}", "less", "a list that sells less")
+  }
+
+  buyers = if deal.terms.is_empty() { "these buyers" } else { "these buyers, on these terms," }
+  explanation = match finding.outcome {
+    :fewest => "No remedy with {buyers} sells {less}."
+    :enough => "Each is needed, but a higher --effort might find {better_list}."
+    :impossible => "No sales to {buyers} clear every area."
+    :gave_up => "No full remedy was found, but a higher --effort or another buyer might give one."
+  }
+
+  "Stores sold: {deal.buyers.size}{amount}. {explanation}"
 }
 
 fn review_notes(review: Review, buyers: [OwnerId]) -> List<Text> {
