@@ -81,6 +81,22 @@ pub fn Trial.unsold_in(self, center: StoreId) -> List<StoreId> {
   @cluster.stores_in[center].filter(store => not @deal.buyers.has(store))
 }
 
+// Returns the buyers that nothing in this cluster tells apart. They have no store in its markets,
+// no sale in it and no bar on its stores.
+pub fn Trial.strangers(self, buyers: [OwnerId]) -> List<OwnerId> {
+  var present = Set<OwnerId>()
+  for center, _ in @cluster.stores_in {
+    for store in @deal.region.market(center, @rules.travel_limit) {
+      _ = present.add(@deal.owner_after(store))
+    }
+  }
+
+  buyers.filter(buyer => {
+    not present.has(buyer)
+      and not @cluster.markets_of.any((store, _) => @deal.terms.given.has(:bar(store, buyer)))
+  })
+}
+
 // Sells a merging store to `buyer`, or keeps it if that's none.
 pub fn Trial.assign(edit self, store: StoreId, buyer: OwnerId?) {
   claim is_reassigned(old @deal, @deal, store, buyer)

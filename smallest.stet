@@ -16,6 +16,7 @@ pub data Smallest { best: Deal?, is_complete: Bool, tries: Int }
 
 type Search {
   buyers: [OwnerId],
+  strangers: List<OwnerId>,
   least: Least,
   floor: Score,
   stuck: Set<StoreId>,  // The areas that the draft couldn't clear, and stores it couldn't place.
@@ -40,8 +41,11 @@ pub fn find_smallest(
   proved require start.deal.sells_only_to(buyers), draft.deal.sells_only_to(buyers)
   claim if result.best is some(best) { best.sells_only_to(buyers) }
 
+  // Skipping strangers changes how far an effort goes, and the plain search's answers have to stay.
+  is_plain = least is :stores and start.deal.terms.is_empty()
   var search = Search {
     buyers,
+    strangers: if is_plain { [] } else { start.strangers(buyers) },
     least,
     floor,
     stuck: draft.flagged.union(Set.of(draft.unplaced())),
@@ -73,7 +77,7 @@ fn Search.explore(edit self, edit trial: Trial) {
     at_least = so_far.plus(sale).plus(elsewhere)
     for buyer in @buyers {
       if not @could_improve(at_least) { break }
-      if not trial.deal.terms.may_choose(store, buyer) { continue }
+      if not trial.deal.terms.may_choose(store, buyer) or @is_repeat(trial, buyer) { continue }
       if @tries_left == 0 {
         @is_complete = false
         return
@@ -118,6 +122,12 @@ fn Search.choices_among(self, trial: Trial, stores: [StoreId]) -> List<StoreId> 
   stores.filter(store => {
     not @ruled_out.has(store) and @buyers.any(buyer => trial.deal.terms.may_choose(store, buyer))
   })
+}
+
+// Any stranger with no sale yet would do the same as any other, so they're brought in in order.
+fn Search.is_repeat(self, trial: Trial, buyer: OwnerId) -> Bool {
+  at = @strangers.find(buyer) else return false
+  at > 0 and not trial.deal.buyers.any((_, taker) => taker == @strangers[at - 1])
 }
 
 fn Search.could_improve(self, score: Score) -> Bool {

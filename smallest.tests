@@ -1,5 +1,7 @@
 import ./cluster { clusters }
 import ./model { search_case }
+import ./region { Money }
+import ./talks { Talks, draw_talks }
 
 // A good draft would hide a branch that's wrongly cut off, so here the search gets none.
 test "with no draft, the search alone finds what trying every set of sales finds" {
@@ -33,5 +35,32 @@ test "with no draft, the search alone finds what trying every set of sales finds
     }
 
     expect (seed, if is_possible { sales } else { none }) == (seed, world.fewest_sales(named))
+  }
+}
+
+test "so it does on any terms but a cap, for the fewest stores or the least sales" {
+  set_time_limit(120s)
+  least = each(Least.all)
+  for seed in 4000..5000 {
+    (world, named) = search_case(u32(seed))
+    talks = Talks { rows: draw_talks(world, u32(seed)).rows.filter(row => row is not :cap(_)) }
+    region = world.region()
+    (bare, rules) = world.deal_in(region)
+    merger = talks.added_to(bare)
+    buyers = Set.of(named.map(buyer => region.owners.find(buyer.name))).keys()
+
+    var total = Score {}
+    for cluster in clusters(merger, rules, buyers) {
+      start = Trial.as_agreed(cluster, rules, merger)
+      full = find_smallest(start, start, buyers, 1_000_000, least)
+      expect full.is_complete
+      total = total.plus(if full.best is some(best) { Score.of(best) } else { Score { faults: 1 } })
+    }
+
+    ranks = talks.remedies(world, named).map(((sales, stores)) => {
+      (0, if least is :sales { Money(sales) } else { Money(0) }, stores)
+    })
+
+    expect (seed, if total.faults == 0 { least.rank(total) } else { none }) == (seed, ranks.min())
   }
 }

@@ -538,6 +538,15 @@ test "find doesn't say that nothing sells less if it stopped early" with scenari
   })
 }
 
+test "twenty buyers with no stores don't use up the effort" with scenarios {
+  buyers = List.filled_by(20, at => "N{at}")
+  files = hard_town().files()
+  with_study(Files { ..files, owners: files.owners + buyers.join(",\n") + ",\n" }, () => {
+    expect find_on([], "{buyers.join(" ")} --least sales --effort 100").summary[0]
+      .ends_with("these buyers sells less.")
+  })
+}
+
 test "find points out an agreed buyer's store that has no travel times" with scenarios {
   with_study(
     Files { ..example_files(), stores: example_files().stores + "C9,Eyam,Cedar,5\n" },
