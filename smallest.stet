@@ -118,10 +118,15 @@ fn Search.next_choices(self, trial: Trial) -> (List<StoreId>, Score)? {
   )
 }
 
-fn Search.choices_among(self, trial: Trial, stores: [StoreId]) -> List<StoreId> {
-  stores.filter(store => {
-    not @ruled_out.has(store) and @buyers.any(buyer => trial.deal.terms.may_choose(store, buyer))
-  })
+// This runs for every flagged area at every try, so it skips the terms if there are none.
+fn Search.choices_among(self, trial: Trial, take stores: List<StoreId>) -> List<StoreId> {
+  terms = trial.deal.terms
+  stores.retain(store => not @ruled_out.has(store))
+  if not terms.is_empty() {
+    stores.retain(store => @buyers.any(buyer => terms.may_choose(store, buyer)))
+  }
+
+  stores
 }
 
 // Any stranger with no sale yet would do the same as any other, so they're brought in in order.
