@@ -93,12 +93,12 @@ fn Search.narrow(
   var total = total_score(picks)
   for at, edit pick in picks {
     if not @could_improve(total) { return false }
-    if pick.plan.sells_only_to(allowed) { continue }
     if @best is not none and @tries / (parts.size + @buyers.size) >= @effort {
       if not is_hopeless(picks) { @is_final = false }
       return false
     }
 
+    if pick.plan.sells_only_to(allowed) { continue }
     total = total.minus(pick.plan.score)
     earlier = parts[at].tries
     pick = parts[at].narrow(pick, allowed, @least, @effort)
