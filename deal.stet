@@ -109,6 +109,12 @@ pub fn Deal.cancel_sale(edit self, store: StoreId) { _ = @buyers.swap_remove(sto
 
 // A term makes no sale by itself. One that's refused changes nothing.
 pub fn Deal.add_term(edit self, term: Term) fails TermError {
+  claim every other: Term {
+    @terms.given.has(other) == ((old @terms).given.has(other) or (succeeds and other == term))
+  }
+
+  claim identical(self, Deal { ..old self, terms: @terms })
+
   if term is :keep(store) | :sell(store) | :sell_to(store, _) | :bar(store, _)
       and not @is_party(store.owner) {
     fail :not_theirs(store.name)

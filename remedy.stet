@@ -52,6 +52,8 @@ pub fn review(take deal: Deal, rules: Rules) -> Review {
   claim identical(result.deal, deal)
   claim result.passes == (clears_every_market(deal, rules) and meets_every_term(deal))
 
+  claim result.broken_terms == deal.terms.broken_by(deal.buyers)
+
   // Each affected market is listed once, and no other is.
   claim every center: StoreId {
     result.rechecks.count(recheck => recheck.area.center == center)

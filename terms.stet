@@ -33,6 +33,19 @@ pub type Terms {
   pub readonly agreed_buyers: Set<OwnerId> = Set(),
   pub readonly cap: Cap? = none,
 }
+  claim every store, buyer in @agreed { @given.has(:sell_to(store, buyer)) }
+  claim every term in @given {
+    match term {
+      :keep(store) => not @agreed.has(store) and not @given.has(:sell(store))
+      :sell(_) => true
+      :sell_to(store, buyer) => @agreed.get(store) == buyer
+      :bar(store, buyer) => @agreed.get(store) != buyer
+      :max_buyers(most) => @cap is some(cap) and cap <= most
+    }
+  }
+
+  claim every _, buyer in @agreed { @agreed_buyers.has(buyer) }
+  claim if @cap is some(cap) { @agreed_buyers.size <= cap }
 
 pub type TermError =
   | not_theirs(store: Text)
@@ -104,6 +117,9 @@ internal fn Terms.add(edit self, region: Region, term: Term) fails TermError {
 // Returns the terms that these sales break, in the order that they were given. An agreed sale
 // stands for any plain `sell` of its store too.
 pub fn Terms.broken_by(self, sales: Map<StoreId, OwnerId>) -> List<Term> {
+  claim result.is_empty() == every term in @given { term.is_met_by(sales) }
+  claim every term in result { @given.has(term) and not term.is_met_by(sales) }
+
   @given.keys().filter(term => match term {
     :keep(store) => sales.has(store)
     :sell(store) => not sales.has(store) and not @agreed.has(store)
