@@ -5,13 +5,14 @@
 // bound what any choice among them can do, and are the answer if they fit under the cap. If they
 // don't, the search takes one buyer, and tries first with it chosen and then with it ruled out.
 import ./owners { OwnerId }
-import ./plans { Part, Pick, Proposal, is_hopeless, is_settled, total_score }
+import ./plans { Part, Pick, Proposal, are_on_terms, is_hopeless, is_settled, total_score }
+import ./region { StoreId }
 import ./score { Least, Score }
-import ./terms { Cap }
+import ./terms { Terms }
 
 type Search {
   buyers: List<OwnerId>,
-  cap: Cap,
+  terms: Terms,
   least: Least,
   effort: Size,
   tries: Int = 0,
@@ -19,19 +20,52 @@ type Search {
   best_score: Score = Score {},
   is_final: Bool = true,
 }
+  claim if @best is some(picks) { are_within(picks, @terms, @buyers) }
 
-// `picks` are the parts' plans with all of `buyers`, and `agreed` count against the cap already.
-// After its first choice, this stops at `effort` tries for each part and each buyer.
-pub fn fit_cap(
+pub spec fn are_allowed(picks: [Pick], terms: Terms, buyers: [OwnerId]) -> Bool {
+  every pick in picks { pick.is_allowed(terms, buyers) }
+}
+
+pub spec fn are_within(picks: [Pick], terms: Terms, buyers: [OwnerId]) -> Bool {
+  are_allowed(picks, terms, buyers) and is_under_cap(picks, terms)
+}
+
+spec fn is_under_cap(picks: [Pick], terms: Terms) -> Bool {
+  cap = terms.cap else return true
+  takers(picks, terms) returns _ and takers(picks, terms).size <= cap
+}
+
+pub spec fn is_taker(picks: [Pick], terms: Terms, buyer: OwnerId) -> Bool {
+  terms.agreed_buyers.has(buyer) or any pick in picks { pick.plan.takers.has(buyer) }
+}
+
+// Sales that go only to the buyers who were counted are within the cap.
+pub proof fn within_the_cap(sales: Map<StoreId, OwnerId>, picks: [Pick], terms: Terms) {
+  require is_under_cap(picks, terms), every _, buyer in sales { is_taker(picks, terms, buyer) }
+  claim if terms.cap is some(cap) and Set.of(sales.values()) returns _ {
+    Set.of(sales.values()).size <= cap
+  }
+
+  if terms.cap is not none and Set.of(sales.values()) returns _ {
+    pigeonhole(Set.of(sales.values()).keys(), buyer => buyer, takers(picks, terms).keys())
+  }
+}
+
+// `picks` are the parts' plans with all of `buyers`. Once it has made one choice among those, this
+// stops at `effort` tries for each part and each buyer.
+pub fn choose_buyers(
   edit parts: List<Part>,
   take picks: List<Pick>,
   buyers: [OwnerId],
-  agreed: Set<OwnerId>,
-  cap: Cap,
+  terms: Terms,
   least: Least,
   effort: Size,
 ) -> Proposal {
-  if takers(picks, agreed).size <= cap { return Proposal.of(picks) }
+  proved require are_on_terms(parts, terms), are_allowed(picks, terms, buyers)
+  claim are_on_terms(parts, terms) and are_within(result.picks, terms, buyers)
+
+  if fits_cap(picks, terms) { return Proposal.of(picks) }
+  agreed = terms.agreed_buyers
   open = buyers.filter(buyer => not agreed.has(buyer))
 
   // A quick draft with each buyer shows where that buyer is of use.
@@ -40,7 +74,7 @@ pub fn fit_cap(
     for edit part in parts { _ = part.search(allowed, least, effort: 0) }
   }
 
-  var search = Search { buyers, cap, least, effort }
+  var search = Search { buyers, terms, least, effort }
   search.explore(edit parts, picks, agreed, open)
   Proposal {
     picks: search.best else panic("the first choice of buyers is always finished"),
@@ -48,10 +82,20 @@ pub fn fit_cap(
   }
 }
 
-fn takers(picks: [Pick], besides: Set<OwnerId>) -> Set<OwnerId> {
-  var all = copy besides
+fn takers(picks: [Pick], terms: Terms) -> Set<OwnerId> {
+  claim every buyer in terms.agreed_buyers { result.has(buyer) }
+  claim every pick in picks {
+    every buyer in pick.plan.takers { result.has(buyer) }
+  }
+
+  var all = copy terms.agreed_buyers
   for pick in picks { all.add_all(pick.plan.takers) }
   all
+}
+
+fn fits_cap(picks: [Pick], terms: Terms) -> Bool {
+  cap = terms.cap else return true
+  takers(picks, terms).size <= cap
 }
 
 // Covers every set of buyers that has `chosen`, and otherwise only some of `open`.
@@ -62,13 +106,16 @@ fn Search.explore(
   chosen: Set<OwnerId>,
   take open: List<OwnerId>,
 ) {
-  if chosen.size >= @cap { open.clear() }
+  proved require are_on_terms(parts, @terms), are_allowed(picks, @terms, @buyers)
+  claim identical(@terms, old @terms) and @buyers == old @buyers and are_on_terms(parts, @terms)
+
+  if chosen.size == @terms.cap { open.clear() }
   while @narrow(
     edit parts,
     edit picks,
     @buyers.filter(buyer => chosen.has(buyer) or open.has(buyer)),
   ) {
-    if takers(picks, chosen).size <= @cap {
+    if fits_cap(picks, @terms) {
       @best_score = total_score(picks)
       @best = copy picks
       break
@@ -90,6 +137,10 @@ fn Search.narrow(
   edit picks: List<Pick>,
   allowed: [OwnerId],
 ) -> Bool {
+  proved require are_on_terms(parts, @terms), are_allowed(picks, @terms, @buyers)
+  proved require every buyer in allowed { @buyers.has(buyer) }
+  claim are_on_terms(parts, @terms) and are_allowed(picks, @terms, @buyers)
+
   var total = total_score(picks)
   for at, edit pick in picks {
     if not @could_improve(total) { return false }

@@ -63,6 +63,9 @@ pub fn Trial.new(cluster: Cluster, rules: Rules, take deal: Deal) -> Trial {
 
 // Returns the trial with the cluster's agreed sales, which every search starts from.
 pub fn Trial.as_agreed(cluster: Cluster, rules: Rules, merger: Deal) -> Trial {
+  proved require merger.buyers.is_empty()
+  claim identical(result.deal.terms, merger.terms) and result.deal.sells_only_to([])
+
   var deal = merger
   for store in cluster.must_sell { reassign(edit deal, store, merger.terms.agreed.get(store)) }
   Trial(cluster, rules, deal)
@@ -147,9 +150,10 @@ fn Trial.judge_again(edit self, center: StoreId) {
   if @is_flagged(center) { _ = @flagged.add(center) } else { _ = @flagged.swap_remove(center) }
 }
 
-// Whether `store` now goes to `buyer`, or is kept if that's none, and no other sale has changed.
+// Whether `store` now goes to `buyer`, or is kept if that's none, and no other sale or term has
+// changed.
 pub spec fn is_reassigned(before: Deal, after: Deal, store: StoreId, buyer: OwnerId?) -> Bool {
-  every other: StoreId {
+  identical(after.terms, before.terms) and every other: StoreId {
     after.buyers.get(other) == if other == store { buyer } else { before.buyers.get(other) }
   }
 }

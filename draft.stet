@@ -9,7 +9,7 @@ import ./screening { Area }
 // never flags an area that's clear in `start`.
 pub fn best_draft(start: Trial, buyers: [OwnerId], least: Least) -> Trial {
   proved require start.deal.sells_only_to(buyers)
-  claim result.deal.sells_only_to(buyers)
+  claim result.deal.sells_only_to(buyers) and identical(result.deal.terms, start.deal.terms)
 
   var best = start
   place_stores(edit best, buyers, least)
@@ -37,7 +37,7 @@ pub fn best_draft(start: Trial, buyers: [OwnerId], least: Least) -> Trial {
 // Finds a buyer for each store that must be sold, unless every one would flag another area.
 fn place_stores(edit trial: Trial, buyers: [OwnerId], least: Least) {
   proved require trial.deal.sells_only_to(buyers)
-  claim trial.deal.sells_only_to(buyers)
+  claim trial.deal.sells_only_to(buyers) and identical(trial.deal.terms, (old trial).deal.terms)
 
   for store in trial.unplaced() { _ = sell_one(edit trial, store, [store], buyers, least) }
 }
@@ -45,7 +45,7 @@ fn place_stores(edit trial: Trial, buyers: [OwnerId], least: Least) {
 // Sells stores in one area until it's clear, and takes those sales back if it never is.
 fn clear_area(edit trial: Trial, center: StoreId, buyers: [OwnerId], least: Least) {
   proved require trial.deal.sells_only_to(buyers)
-  claim trial.deal.sells_only_to(buyers)
+  claim trial.deal.sells_only_to(buyers) and identical(trial.deal.terms, (old trial).deal.terms)
 
   var sold = List<StoreId>()
   while trial.flagged.has(center) {
@@ -68,18 +68,22 @@ fn sell_one(
   least: Least,
 ) -> StoreId? {
   proved require trial.deal.sells_only_to(buyers)
-  claim trial.deal.sells_only_to(buyers)
+  claim trial.deal.sells_only_to(buyers) and identical(trial.deal.terms, (old trial).deal.terms)
 
   var options = List<((Int, Money, Int, Int), StoreId, OwnerId)>()
   for store in stores {
     invariant trial.deal.sells_only_to(buyers)
-    invariant every option in options { buyers.has(option.2) }
+    invariant every option in options {
+      buyers.has(option.2) and trial.deal.terms.may_choose(option.1, option.2)
+    }
 
     price = least.weigh(trial.deal.region.stores[store].sales)
     reach = trial.cluster.markets_of[store].count(market => trial.flagged.has(market))
     for buyer in buyers {
       invariant trial.deal.sells_only_to(buyers)
-      invariant every option in options { buyers.has(option.2) }
+      invariant every option in options {
+        buyers.has(option.2) and trial.deal.terms.may_choose(option.1, option.2)
+      }
 
       if not trial.deal.terms.may_choose(store, buyer) { continue }
       area = trial.preview(center, store, buyer)
@@ -92,7 +96,7 @@ fn sell_one(
   for (_, store, buyer) in options.sorted() {
     invariant trial.deal.sells_only_to(buyers)
 
-    prove buyers.has(buyer)
+    prove buyers.has(buyer) and trial.deal.terms.may_choose(store, buyer)
     if trial.assign_if_harmless(store, buyer) { return store }
   }
 
@@ -108,8 +112,10 @@ fn sales_to_go(trial: Trial, area: Area) -> Int {
 }
 
 fn sell_everything(start: Trial, seller: OwnerId, buyer: OwnerId) -> Trial {
+  claim identical(result.deal.terms, start.deal.terms)
   claim every store, taker in result.deal.buyers {
-    taker == buyer or start.deal.buyers.get(store) == taker
+    (taker == buyer and start.deal.terms.may_choose(store, buyer))
+      or start.deal.buyers.get(store) == taker
   }
 
   var deal = start.deal
@@ -126,6 +132,7 @@ fn sell_everything(start: Trial, seller: OwnerId, buyer: OwnerId) -> Trial {
 // their sales that count.
 pub fn drop_needless_sales(edit trial: Trial, least: Least = :stores) {
   claim every store, buyer in trial.deal.buyers { (old trial).deal.buyers.get(store) == buyer }
+  claim identical(trial.deal.terms, (old trial).deal.terms)
 
   loop {
     sold = trial.deal.buyers.keys().sorted_by(store => {

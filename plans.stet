@@ -6,11 +6,24 @@ import ./owners { OwnerId }
 import ./region { StoreId }
 import ./score { Least, Score }
 import ./smallest { find_smallest }
+import ./terms { Terms }
 
 // Sales in one cluster, beyond the agreed ones. None of them can be dropped without a new fault.
 pub data Plan { sales: Map<StoreId, OwnerId>, takers: Set<OwnerId>, score: Score }
 
+pub spec fn Plan.is_allowed_by(self, terms: Terms) -> Bool {
+  every store, buyer in @sales { terms.may_choose(store, buyer) and @takers.has(buyer) }
+}
+
 fn Plan.of(deal: Deal, faults: Int) -> Plan {
+  claim every store, buyer in result.sales {
+    deal.buyers.get(store) == buyer
+      and not deal.terms.agreed.has(store)
+      and result.takers.has(buyer)
+  }
+
+  claim if result.sales.is_empty() { result.takers.is_empty() }
+
   var sales = copy deal.buyers
   sales.retain((store, _) => not deal.terms.agreed.has(store))
   Plan { sales, takers: Set.of(sales.values()), score: Score.of(deal, faults) }
@@ -23,6 +36,10 @@ pub fn Plan.sells_only_to(self, buyers: [OwnerId]) -> Bool {
 // If `is_final`, no remedy for the cluster is better than `plan`, and there's none if it has
 // faults.
 pub data Pick { plan: Frozen<Plan>, is_final: Bool }
+
+pub spec fn Pick.is_allowed(self, terms: Terms, buyers: [OwnerId]) -> Bool {
+  @plan.is_allowed_by(terms) and every taker in @plan.takers { buyers.has(taker) }
+}
 
 pub fn total_score(picks: [Pick]) -> Score {
   var total = Score {}
@@ -46,12 +63,22 @@ pub fn Proposal.of(take picks: List<Pick>) -> Proposal {
 // A cluster with its agreed sales, and every plan that's been found for it. The first of those
 // sells nothing more.
 pub type Part {
-  start: Trial,
+  pub readonly start: Trial,
   known: List<Frozen<Plan>>,
   pub readonly tries: Int = 0,  // A draft counts as one for each store and buyer.
 }
+  claim @start.deal.sells_only_to([])
+  claim @known.first() is some(plan) and plan.takers.is_empty()
+  claim every plan in @known { plan.is_allowed_by(@start.deal.terms.value) }
+
+pub spec fn are_on_terms(parts: [Part], terms: Terms) -> Bool {
+  every part in parts { identical(part.start.deal.terms.value, terms) }
+}
 
 pub fn Part.new(take start: Trial) -> Part {
+  proved require start.deal.sells_only_to([])
+  claim identical(result.start, old start)
+
   known: List<Frozen<Plan>> = [Frozen.of(Plan.of(start.deal, start.faults()))]
   Part { start, known }
 }
@@ -65,6 +92,8 @@ pub fn Part.search(
   effort: Size,
   floor: Score = Score {},
 ) -> Pick {
+  claim identical(@start, old @start) and result.is_allowed(@start.deal.terms.value, buyers)
+
   draft = best_draft(@start, buyers, least)
   smallest = find_smallest(@start, draft, buyers, effort, least, floor)
   @tries += @start.cluster.markets_of.size * buyers.size + smallest.tries
@@ -80,6 +109,8 @@ pub fn Part.search(
 
 // Returns a pick for `buyers`, given the one for those and some more.
 pub fn Part.narrow(edit self, wider: Pick, buyers: [OwnerId], least: Least, effort: Size) -> Pick {
+  claim identical(@start, old @start) and result.is_allowed(@start.deal.terms.value, buyers)
+
   plan = @best_known(buyers, least)
   if least.rank(plan.score) <= least.rank(wider.plan.score) {
     return Pick { plan, is_final: wider.is_final }
@@ -93,6 +124,9 @@ pub fn Part.narrow(edit self, wider: Pick, buyers: [OwnerId], least: Least, effo
 }
 
 pub fn Part.best_known(self, buyers: [OwnerId], least: Least) -> Frozen<Plan> {
+  claim result.is_allowed_by(@start.deal.terms.value)
+  claim every taker in result.takers { buyers.has(taker) }
+
   var best = @known[0]
   for plan in @known {
     if least.rank(plan.score) < least.rank(best.score) and plan.sells_only_to(buyers) {

@@ -2,11 +2,11 @@
 
 pub module
 
-import ./capped { fit_cap }
+import ./capped { are_allowed, are_within, choose_buyers, is_taker, within_the_cap }
 import ./cluster { Trial, clusters, reassign }
 import ./deal { Deal, DealError }
 import ./owners { OwnerId }
-import ./plans { Part, Pick, Proposal, total_score }
+import ./plans { Part, Pick, Proposal, are_on_terms, total_score }
 import ./remedy { Review, clears_every_market, meets_every_term }
 import ./score
 import ./screening { Rules }
@@ -71,6 +71,14 @@ pub fn find_remedy(
   claim if succeeds { result.review.deal.sells_only_its_own() }
   claim if succeeds { result.review.deal.sells_only_to(buyers) }
 
+  // Even a list that fails has each agreed sale, and respects each keep, each bar and the cap.
+  claim if succeeds { identical(result.review.deal.terms, merger.terms) }
+  claim if succeeds {
+    every term in merger.terms.given {
+      term is :sell(_) or term.is_met_by(result.review.deal.buyers)
+    }
+  }
+
   claim succeeds == every buyer in buyers { not merger.is_party(buyer) }
 
   for buyer in buyers {
@@ -83,6 +91,8 @@ pub fn find_remedy(
   all_clusters = clusters(merger, rules, outsiders)
   var parts = List<Part>()
   for cluster in all_clusters {
+    invariant are_on_terms(parts, merger.terms)
+
     start = Trial.as_agreed(cluster, rules, merger)
     if not start.is_remedy() { parts.push(Part(start)) }
   }
@@ -93,19 +103,51 @@ pub fn find_remedy(
     proposal = improve_sales(edit parts, outsiders, merger.terms, effort, proposal)
   }
 
-  var deal = merger
-  for store, buyer in merger.terms.agreed { reassign(edit deal, store, buyer) }
-  for pick in proposal.picks {
-    for store, buyer in pick.plan.sales { reassign(edit deal, store, buyer) }
-  }
-
   // The search only proposes. The verdict comes from the check that any other remedy gets.
-  review = remedy.review(deal, rules)
+  review = remedy.review(with_sales(merger, proposal.picks, outsiders), rules)
   if review.passes != (total_score(proposal.picks).faults == 0) {
     panic("the search and the review disagree")
   }
 
   Finding { outcome: outcome_of(review.passes, proposal.is_final), review }
+}
+
+// Returns the merger with its agreed sales, and those of `picks`.
+fn with_sales(merger: Deal, picks: [Pick], buyers: [OwnerId]) -> Deal {
+  from merger
+
+  proved require merger.buyers.is_empty(), are_within(picks, merger.terms, buyers)
+  claim identical(result.region, merger.region) and identical(result.terms, merger.terms)
+  claim result.first == merger.first and result.second == merger.second
+  claim result.sells_only_its_own() and result.sells_only_to(buyers)
+  claim every term in merger.terms.given { term is :sell(_) or term.is_met_by(result.buyers) }
+
+  var deal = merger
+  for store, buyer in merger.terms.agreed {
+    invariant deal.sells_only_its_own() and deal.sells_only_to([])
+    invariant every sold, taker in merger.terms.agreed {
+      _rest.has(sold) or deal.buyers.get(sold) == taker
+    }
+
+    reassign(edit deal, store, buyer)
+  }
+
+  for pick in picks {
+    invariant deal.sells_only_its_own() and deal.sells_only_to(buyers)
+    invariant every sold, taker in merger.terms.agreed { deal.buyers.get(sold) == taker }
+    invariant every _, taker in deal.buyers { is_taker(picks, merger.terms, taker) }
+
+    for store, buyer in pick.plan.sales {
+      invariant deal.sells_only_its_own() and deal.sells_only_to(buyers)
+      invariant every sold, taker in merger.terms.agreed { deal.buyers.get(sold) == taker }
+      invariant every _, taker in deal.buyers { is_taker(picks, merger.terms, taker) }
+
+      reassign(edit deal, store, buyer)
+    }
+  }
+
+  proof within_the_cap(deal.buyers, picks, merger.terms)
+  deal
 }
 
 fn propose(
@@ -115,10 +157,17 @@ fn propose(
   least: Least,
   effort: Size,
 ) -> Proposal {
+  proved require are_on_terms(parts, terms)
+  claim are_on_terms(parts, terms) and are_within(result.picks, terms, buyers)
+
   var picks = List<Pick>()
-  for edit part in parts { picks.push(part.search(buyers, least, effort)) }
-  cap = terms.cap else return Proposal.of(picks)
-  fit_cap(edit parts, picks, buyers, terms.agreed_buyers, cap, least, effort)
+  for edit part in parts {
+    invariant are_on_terms(parts, terms) and are_allowed(picks, terms, buyers)
+
+    picks.push(part.search(buyers, least, effort))
+  }
+
+  choose_buyers(edit parts, picks, buyers, terms, least, effort)
 }
 
 // Searches again for the least sales, and returns `earlier`'s sales if they're better still.
@@ -129,6 +178,9 @@ fn improve_sales(
   effort: Size,
   take earlier: Proposal,
 ) -> Proposal {
+  proved require are_on_terms(parts, terms), are_within(earlier.picks, terms, buyers)
+  claim are_within(result.picks, terms, buyers)
+
   var proposal = propose(edit parts, buyers, terms, :sales, effort)
   former = total_score(earlier.picks)
   if earlier.is_final and former.faults > 0 { proposal.is_final = true }

@@ -39,7 +39,10 @@ pub fn find_smallest(
   floor: Score = Score {},
 ) -> Smallest {
   proved require start.deal.sells_only_to(buyers), draft.deal.sells_only_to(buyers)
-  claim if result.best is some(best) { best.sells_only_to(buyers) }
+  proved require identical(draft.deal.terms, start.deal.terms)
+  claim if result.best is some(best) {
+    best.sells_only_to(buyers) and identical(best.terms, draft.deal.terms)
+  }
 
   // Skipping strangers changes how far an effort goes, and the plain search's answers have to stay.
   is_plain = least is :stores and start.deal.terms.is_empty()
@@ -61,7 +64,10 @@ pub fn find_smallest(
 // Leaves the trial as it found it, unless the tries run out.
 fn Search.explore(edit self, edit trial: Trial) {
   proved require trial.deal.sells_only_to(@buyers)
+  proved require if @best is some(best) { identical(best.terms, trial.deal.terms) }
   claim @buyers == old @buyers and trial.deal.sells_only_to(@buyers)
+  claim identical(trial.deal.terms, (old trial).deal.terms)
+  claim if @best is some(best) { identical(best.terms, trial.deal.terms) }
 
   (choices, elsewhere) = @next_choices(trial) else return
   so_far = Score.of(trial.deal)
