@@ -33,7 +33,7 @@ The first of those commands prints:
     Towns that need a closer look: Ashby, Brill, Colne.
 
 Every command takes `--csv`. It exits with 0 if nothing is flagged or the remedy passes, 1 if
-something is flagged, 2 for input that it can't use, and 3 if its output was lost.
+something is flagged or a term is broken, 2 for input that it can't use, and 3 if its output was lost.
 
 ## What you supply
 
@@ -81,6 +81,49 @@ stores and 650,000 travel times, `screen` took under a second. `find` took about
 the towns were separate, and about 25 where all the markets were linked. In a cluster that large,
 expect a list that passes, but may not be the shortest.
 
+## Terms, a cap and the least sales
+
+`find` and `check` take `--terms FILE`, a CSV file with the columns `term,store,buyer`:
+
+| Row | What it means |
+|-|-|
+| `keep,B1,` | B1 isn't sold. |
+| `sell,B3,Cedar` | An agreed sale, made even if needless. If Cedar isn't among `find`'s buyers, it takes nothing else. |
+| `sell,A4,` | A4 must be sold. `find` chooses among its buyers, unless another row agrees one. |
+| `bar,B1,Elder` | Elder doesn't take B1. |
+
+Both also take `--max-buyers N`, which lets at most N ultimate owners take stores across the whole
+study, counting agreed sales. Terms are refused if they contradict each other or the cap.
+`find --least sales` seeks the smallest total sales, and then the fewest stores.
+[example/terms.csv](example/terms.csv) keeps B1, and agrees B3 to Cedar:
+
+    tmp/main example find Newcomer --terms example/terms.csv --max-buyers 2 --least sales
+
+That prints:
+
+    town   store  owner  buyer     sales
+    Ashby  A1     Acorn  Newcomer  30.00
+    Brill  B2     Birch  Newcomer   4.00
+    Colne  B3     Birch  Cedar      6.00
+
+    Stores sold: 3, with sales of 40.00. No remedy with these buyers, on these terms, sells less.
+    Areas checked: 15. Cleared: 11. Still flagged: 0. Newly flagged: 0.
+    The remedy passes.
+
+`check` judges its list as given, and adds nothing from the terms. A list that breaks any fails, with
+a line like this:
+
+    Terms broken: keep B1, sell B3 to Cedar, max-buyers 1.
+
+If `find` has no remedy, its best attempt still has every agreed sale, and respects each `keep`, each
+`bar` and the cap. A `sell` that it couldn't place is shown as broken.
+
+Under a cap, `find` makes one choice of buyers, and then tries others for up to `--effort` more tries
+for each cluster and each buyer. `--least sales` runs the search for the fewest stores first, and then
+a second one, so it never finds a worse remedy. With both, 2,000 stores in 200 towns and twenty buyers
+took up to five seconds, and 40,000 stores with three buyers took about 30. In one large cluster of
+linked markets, `--least sales` may do little better than the default.
+
 ## The library
 
 The modules at the top of this folder are the library, which reads no file and prints nothing, and
@@ -114,10 +157,17 @@ test "the README's example" {
   cedar = region.owners.find("Cedar")
   expect find_remedy(deal, rules, [cedar]).outcome == :fewest
 
+  deal.add_term(:keep(region.find("A1")))
+  deal.add_term(:max_buyers(1))
+  expect find_remedy(deal, rules, [cedar], least: :sales).outcome == :fewest
+
   deal.sell(region.find("B1"), cedar)
   expect review(deal, rules).passes
 }
 ```
+
+A deal holds its terms, so `review` and `find_remedy` both go by them. `inputs.read_terms` adds those
+of a terms file, and a review lists its `broken_terms`.
 
 `sensitivity.vary_limit` compares travel limits. The verdicts don't warn of missing times, so also call
 `untimed.untimed_pairs`. [merger_screen.stet](merger_screen.stet) lists the modules.
@@ -152,11 +202,14 @@ returns:
   whoever owns its store. Sensitivity does the same for all of its limits, and gives each store the
   verdict on its market at each one.
 - **Remedies.** A remedy passes exactly when no market, around anyone's store, breaks a threshold
-  after the sales. Its review lists each affected market once, with its figures after the sales and
-  the right label, such as `cleared`.
+  after the sales, and no term or cap that the deal accepted is broken. Its review lists each affected
+  market once, with its figures after the sales and the right label, such as `cleared`. Each term that
+  it lists as broken really is.
 - If a remedy passes, and a buyer takes a store in reach of its own, that buyer is within the share
   threshold around its own store, provided that both stores have sales.
-- **The search** sells only the merging owners' stores, and only to the buyers that it was given.
+- **The search** sells only the merging owners' stores, and only as agreed or to the buyers that it was
+  given. Even in a list that fails, it never sells a kept store, sells to a barred buyer, drops an
+  agreed sale or exceeds the cap.
 - **Exit codes.** Once a command has the library's answer, it exits with 3 if writing the table or
   the summary fails. Otherwise it exits with 1 for a flagged area or a failed remedy, or else with 0.
 
@@ -169,6 +222,10 @@ Only tested:
   It's compared with trying every set of sales in 4,000 fixed studies and in generated ones, with up
   to nine merging stores and up to four buyers. Half of the 4,000 run the exact search without its
   quick first draft, which could hide a mistake.
+- The same word on terms, under a cap or for the least sales, and that `--least sales` never does
+  worse than the default. That's compared with trying every set of sales in over 1,500 more studies.
+- Which terms are refused, and that every broken one is listed, once and in order. Both are compared
+  with a plain model.
 - That a sound list of companies is accepted, and that one with a circle of parents is refused.
   Every family tree of four companies is tried.
 - Finding and counting the pairs with no travel time. That's compared with trying every pair, and
@@ -180,6 +237,7 @@ Only tested:
 
 Screening, remedies and the command are also compared with a plain model, in generated studies with
 varied family trees and one-way or missing times. On 10,000 stores, they're compared with a separate
-calculation in exact fractions. One script runs the commands at the top of this page. Another runs the
-library's example from a separate project, and checks that it doesn't compile if the deal is given
-another region. slow/memory.py, which is run by hand, measures the search's memory.
+calculation in exact fractions. One script runs the commands on this page, and one runs 200 towns
+under a cap. Another runs the library's example from a separate project, and checks that it doesn't
+compile if the deal is given another region. slow/memory.py, which is run by hand, measures the
+search's memory.

@@ -24,6 +24,10 @@ test "the README's example" {
   cedar = region.owners.find("Cedar")
   expect find_remedy(deal, rules, [cedar]).outcome == :fewest
 
+  deal.add_term(:keep(region.find("A1")))
+  deal.add_term(:max_buyers(1))
+  expect find_remedy(deal, rules, [cedar], least: :sales).outcome == :fewest
+
   deal.sell(region.find("B1"), cedar)
   expect review(deal, rules).passes
 }

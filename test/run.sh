@@ -23,9 +23,9 @@ cp -R "$(dirname "$0")/../example" example
 expect_exit 1 "$PROGRAM" example screen
 expect_text out 'Towns that need a closer look: Ashby, Brill, Colne.'
 
-# README.md's commands run as shown. Its screening is the one printed, and its remedy passes.
+# README.md's commands run as shown. Its tables are the ones printed, and its remedy passes.
 readme=$(dirname "$0")/../README.md
-sed -n '/^    town /,/^    Towns /{s/^    //;p;}' "$readme" | diff - out
+sed -n '/^    town .* flags$/,/^    Towns /{s/^    //;p;}' "$readme" | diff - out
 mkdir -p tmp
 sed -n 's|^    tmp/main \(.*\)|"$PROGRAM" \1|p' "$readme" > commands
 codes=
@@ -34,7 +34,8 @@ while read -r command; do
   sh -c "$command" > out || code=$?
   codes="$codes$code"
 done < commands
-[ "$codes" = 111000 ] || { echo "README.md's commands exited with $codes"; exit 1; }
+[ "$codes" = 1110000 ] || { echo "README.md's commands exited with $codes"; exit 1; }
+sed -n '/^    town .* sales$/,/^    The remedy /{s/^    //;p;}' "$readme" | diff - out
 
 expect_exit 2 "$PROGRAM" missing screen
 expect_text err 'no such file or folder'

@@ -1,0 +1,3 @@
+term,store,buyer
+keep,B1,
+sell,B3,Cedar Express
