@@ -1,10 +1,10 @@
 # Notes
 
 ## Open questions about the spec
-- If a store has both a `sell` with a buyer and one without, and a list doesn't sell it, are one or
-  two terms broken? The ticket calls them "one agreed sale", so only `sell B3 to Cedar` is shown, in
-  that row's place.
-- Does a terms file with no rows make `find` say "on these terms"? It doesn't, unless there's a cap.
+- Is an owner with 4.995% a rival, if `min_rival_share` is 5? The ticket goes by the share on the
+  "After" line, which is rounded up to 5.00%, and so says yes. But rounding could then clear an area,
+  against rule 4. So the exact share decides, and `market` shows that owner at 5.00% and names it as
+  too small. The two differ only for a share less than 0.01 below `min_rival_share`.
 
 ## Rules that must always hold
 1. Stores under one owner always count as a single competitor.
@@ -22,12 +22,19 @@
    even in a list that fails.
 10. `find --least sales` finds a remedy whenever the same command without it does, and never one with
     more sales.
+11. Raising `min_rival_share` never clears a flagged area, and changes no market's shares, HHIs or
+    band. At 0, or left out, every owner with sales counts.
 
 ## Other rules
 - The thresholds apply only where there's an *overlap*: after the deal, one owner holds stores that
   belonged to different owners. So a remedy can clear an area by removing the overlap, even if one
   chain was over the share threshold there already.
 - Any one threshold flags an area. A figure that's exactly on a threshold passes.
+- An owner is a rival in a market only if its exact share there after the deal is at least
+  `min_rival_share`. That goes for a buyer, with the stores that it takes. A smaller owner still
+  counts in the shares and the HHI, and can have an overlap.
+- Just after its "Change" line, `market` names each owner on the "After" line that's too small, even
+  if it's the merged firm or the market has no overlap.
 - The affected stores are those of the two merging owners, sold or not, each of a buyer's existing
   stores whose market holds a store that this buyer takes, and any store whose market has an
   overlap, under the merger alone or after the sales.
@@ -59,6 +66,8 @@
 - A list from `find` that fails flags no area that the merger and the agreed sales leave clear. So it
   leaves a `sell` unplaced sooner than flag an area with it.
 - `check` counts the buyers in its list against the cap, and not those of agreed sales that it lacks.
+- A plain `sell` beside an agreed one is one broken term, shown as the agreed sale in that row's place.
+- A terms file with no rows doesn't make `find` say "on these terms", unless there's a cap.
 - A `bar` on a merging owner is refused, as a sale to one is. A `bar` on a kept store is accepted.
 - A merging owner's or a buyer's store with no travel times at all is named below the table. It
   doesn't change the exit code. For `find`, the buyers include those of the agreed sales.
