@@ -5,7 +5,7 @@
 //
 // Every figure is worked out exactly, and then rounded up to the precision of its threshold. A
 // figure is then above its threshold exactly when the unrounded one is, which rounding to the
-// nearest wouldn't give.
+// nearest wouldn't give. The least share for a rival is a floor, so it's compared with the sales.
 
 pub module
 
@@ -26,7 +26,7 @@ fn Outlet.owner(self, stage: Stage) -> OwnerId {
 }
 
 // An owner that the deal gives stores of formerly separate competitors, with its share after the
-// deal, and how many other owners it then competes with.
+// deal, and how many other owners are then large enough to count as its rivals.
 pub data Overlap { owner: OwnerId, share: Percent, rivals: Int }
 
 // If the deal makes several overlaps in the market, `overlap` is the one with the largest share.
@@ -56,6 +56,14 @@ pub spec fn has_overlap(outlets: [Outlet], owner: OwnerId) -> Bool {
 
 pub spec fn has_any_overlap(outlets: [Outlet]) -> Bool {
   any owner: OwnerId { has_overlap(outlets, owner) }
+}
+
+// How many owners besides `owner` have sales after the deal, and at least `min_share` of the total.
+pub spec fn rivals_of(outlets: [Outlet], owner: OwnerId, min_share: Percent) -> Int {
+  sales_by_owner(outlets, :after).keys().count(other => {
+    other != owner
+      and 10_000 * held_by(outlets, :after, other) >= min_share.units * total_of(outlets)
+  })
 }
 
 pub spec fn squares_of(holdings: Map<OwnerId, Money>) -> Int {
@@ -141,8 +149,15 @@ pub fn share_of(sales: Money, total: Money) -> Percent {
   Percent.units(ten_thousandths(sales.units, total.units))
 }
 
+// This can't go by `share_of`, since rounding up would make a rival of an owner that's just short.
+pub fn is_too_small(sales: Money, total: Money, min_rival_share: Percent) -> Bool {
+  claim result == (10_000 * sales.units < min_rival_share.units * total.units)
+
+  10_000 * i128(sales.units) < i128(min_rival_share.units) * total.units
+}
+
 // A market with no sales has no competitors, and its concentration is given as 0.
-pub fn measure(outlets: [Outlet]) -> Measures {
+pub fn measure(outlets: [Outlet], min_rival_share: Percent = 0) -> Measures {
   spec whole = total_of(outlets)
   spec squares_before = squares_of(sales_by_owner(outlets, :before))
   spec squares_after = squares_of(sales_by_owner(outlets, :after))
@@ -161,14 +176,15 @@ pub fn measure(outlets: [Outlet]) -> Measures {
         10_000 * held_by(outlets, :after, overlap.owner),
         whole,
       )
-      and overlap.rivals == sales_by_owner(outlets, :after).size - 1
+      and overlap.rivals == rivals_of(outlets, overlap.owner, min_rival_share)
   }
 
-  // No overlap is missed, and none has a larger share than the one that's reported.
+  // No overlap is missed, and none has a larger share or fewer rivals than the one that's reported.
   claim every owner: OwnerId {
     if has_overlap(outlets, owner) {
       result.overlap is some(overlap)
         and 10_000 * held_by(outlets, :after, owner) <= overlap.share.units * whole
+        and rivals_of(outlets, owner, min_rival_share) >= overlap.rivals
     }
   }
 
@@ -186,7 +202,9 @@ pub fn measure(outlets: [Outlet]) -> Measures {
     overlap: largest_overlap(outlets, holdings).map(owner => Overlap {
       owner,
       share: share_of(holdings[owner], total),
-      rivals: holdings.size - 1,
+      rivals: holdings.count((other, sales) => {
+        other != owner and not is_too_small(sales, total, min_rival_share)
+      }),
     }),
     hhi_before: ten_thousandths(before, monopoly),
     hhi_after: ten_thousandths(after, monopoly),

@@ -32,10 +32,32 @@ test "a store with no sales makes neither an overlap nor a rival" {
     == Measures { overlap: none, hhi_before: 0, hhi_after: 0, hhi_change: 0 }
 }
 
+test "an owner is a rival if its stores together have at least the least share" {
+  outlets = market([(30, 0, 0), (20, 1, 0), (45, 2, 2), (2, 3, 3), (3, 3, 3)])
+  expect measure(outlets, min_rival_share: each<Percent>(0, 4, 5)).overlap?.rivals == 2
+  expect measure(outlets, min_rival_share: each<Percent>(5.01, 45)).overlap?.rivals == 1
+  expect measure(outlets, min_rival_share: each<Percent>(45.01, 100)).overlap?.rivals == 0
+}
+
+test "a buyer is a rival by what it has after the deal, and so is the merged firm" {
+  outlets = market([(4, 0, 0), (90, 1, 2), (2, 2, 2), (2, 1, 3), (2, 3, 3)])
+  expect measure(outlets, min_rival_share: 4).overlap
+    == Overlap { owner: OwnerId(2), share: 92, rivals: 2 }
+  expect measure(outlets, min_rival_share: 4.01).overlap?.rivals == 0
+}
+
+test "an owner that's too small to be a rival still has its overlap, and all of its own rivals" {
+  outlets = market([(1, 0, 0), (1, 1, 0), (49, 2, 2), (49, 3, 3)])
+  expect measure(outlets, min_rival_share: 5) == measure(outlets)
+  expect measure(outlets, min_rival_share: 50).overlap
+    == Overlap { owner: OwnerId(0), share: 2, rivals: 0 }
+}
+
 test "one cent in the largest market still shows" {
   half = Sales(max_total_sales.div(2, :down))
   measures = measure(market([(half, 0, 0), (0.01, 1, 0), (half - 0.01, 2, 2)]))
   expect measures.overlap?.share == 50.01
   expect measures.hhi_after == 5001 and measures.hhi_change == 1
+  expect measure(market([(half, 0, 0), (0.01, 1, 0), (half - 0.01, 2, 2)]), 50).overlap?.rivals == 0
   expect measure(market([(half, 0, 0), (half, 1, 0)])).hhi_after == 10_000
 }

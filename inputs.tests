@@ -92,6 +92,15 @@ test "a mistake is reported with its file and place" {
   expect complaint(": 250", ": 25") == `merger.json: "bands": small can't be above moderate`
 }
 
+test "min_rival_share is read and refused as max_share is" {
+  merger = example_files().merger.replace(": 35", `: 35, "min_rival_share": 0.5`)
+  expect read_study(Files { ..example_files(), merger }).rules.thresholds.min_rival_share == 0.5
+
+  value = each("0", "100", "5.000", "5e0", "-1", "100.01", "5.001", "null", `"5"`, "true")
+  expect complaint(": 35", ": 35, \"min_rival_share\": {value}")
+    == complaint(": 35", ": {value}").replace("max_share", "min_rival_share")
+}
+
 test "damaged files are refused or screened, and never cause a panic" (
   position: u16,
   replacement: Char,

@@ -1,6 +1,7 @@
 // Small generated worlds, and a slow, obvious model of the rules in SPEC.md and NOTES.md. The model
 // works on the world's own numbers, and calls none of the library.
 import random
+import ./concentration { Percent }
 import ./deal { Deal }
 import ./inputs { Files }
 import ./owners { Company, Owners }
@@ -67,6 +68,19 @@ pub data Shop {
   town: Town = :ashby,
 }
 
+// The least share for a rival. Some are just above a seventh, a sixth or a third, which are shares
+// that small markets often have, and that round up to them.
+pub table RivalShare | hundredths: Int {
+  nothing            | 0
+  tenth              | 1000
+  over_a_seventh     | 1429
+  over_a_sixth       | 1667
+  fifth              | 2000
+  quarter            | 2500
+  over_a_third       | 3334
+  half               | 5000
+}
+
 // The model is slow, so larger studies are left to the scripts in test/.
 pub type Shops = List<Shop> where it.size <= 14
 
@@ -79,6 +93,7 @@ pub data World {
   min_rivals: Small = 0,
   hhi_thousands: Small = 0,
   change_hundreds: Small = 0,
+  rival_share: RivalShare = :nothing,
 }
 
 // The library refuses any other world.
@@ -103,6 +118,7 @@ fn World.is_in_reach(self, from: Int, to: Int) -> Bool {
 
 fn World.max_share(self) -> Int { 40 + 10 * @share_tenths }
 fn World.rivals_needed(self) -> Int { @min_rivals / 2 }
+fn World.min_rival_share(self) -> Share { Share(Percent.units(@rival_share.hundredths)) }
 fn World.max_hhi(self) -> Int { 3000 + 1000 * @hhi_thousands }
 
 pub fn World.region(self) -> Region {
@@ -137,6 +153,7 @@ pub fn World.deal_in(self, region: Region) -> (Deal, Rules) {
       min_rivals: @rivals_needed(),
       max_hhi: @max_hhi(),
       max_hhi_change: 100 * @change_hundreds,
+      min_rival_share: @min_rival_share(),
     },
     bands: Bands { small: 100, moderate: 250 },
   }
@@ -171,6 +188,7 @@ pub fn World.files(self) -> Files {
       "thresholds": \{
         "max_share": {@max_share()},
         "min_rivals": {@rivals_needed()},
+        "min_rival_share": {@min_rival_share()},
         "max_hhi": {@max_hhi()},
         "max_hhi_change": {100 * @change_hundreds}
       },
@@ -234,7 +252,6 @@ pub fn World.members(self, center: Int) -> List<Int> {
 fn World.is_flagged(self, center: Int) -> Bool {
   trading = @members(center).filter(shop => @shops[shop].sales > 0)
   total = trading.sum(shop => Int(@shops[shop].sales))
-  competitors = Set.of(trading.map(shop => @owner_after(shop))).size
 
   // An owner's squared sales are the sum of the products over all pairs of its stores.
   var before = 0, after = 0
@@ -248,12 +265,21 @@ fn World.is_flagged(self, center: Int) -> Bool {
 
     if held.any(b => @owner_before(b) != @owner_before(a)) {
       if 100 * held.sum(b => Int(@shops[b].sales)) > @max_share() * total { return true }
-      if competitors - 1 < @rivals_needed() { return true }
+      if @rivals(trading, a) < @rivals_needed() { return true }
     }
   }
 
   10_000 * after > @max_hhi() * total * total
     and 10_000 * (after - before) > 100 * @change_hundreds * total * total
+}
+
+// Counts the owners of the `trading` shops, other than `shop`'s, that have enough of their sales.
+fn World.rivals(self, trading: [Int], shop: Int) -> Int {
+  total = trading.sum(other => Int(@shops[other].sales))
+  Set.of(trading.map(other => @owner_after(other))).count(owner => {
+    held = trading.filter(b => @owner_after(b) == owner).sum(b => Int(@shops[b].sales))
+    owner != @owner_after(shop) and 10_000 * held >= @rival_share.hundredths * total
+  })
 }
 
 // Returns each affected store, and whether its area is flagged.

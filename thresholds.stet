@@ -4,7 +4,7 @@ pub module
 
 import json { Json }
 import ./concentration { Measures, Outlet, Percent, has_any_overlap, has_overlap, held_by, measure }
-import ./concentration { no_rise_without_overlap, sales_by_owner, squares_of, total_of }
+import ./concentration { no_rise_without_overlap, rivals_of, sales_by_owner, squares_of, total_of }
 import ./owners { OwnerId }
 
 pub type Share = Percent where 0 <= it <= 100, "must be a percentage from 0 to 100"
@@ -17,6 +17,7 @@ pub data Thresholds is Json {
   min_rivals: Rivals,
   max_hhi: Points,
   max_hhi_change: Points,
+  min_rival_share: Share = 0,  // An owner with less of a market doesn't count toward `min_rivals`.
 }
 
 // The largest rises in the index that count as small and as moderate.
@@ -60,8 +61,10 @@ pub spec fn breaks_share(outlets: [Outlet], thresholds: Thresholds) -> Bool {
 }
 
 pub spec fn breaks_rivals(outlets: [Outlet], thresholds: Thresholds) -> Bool {
-  sales_by_owner(outlets, :after).size - 1 < thresholds.min_rivals
-    and any owner: OwnerId { has_overlap(outlets, owner) }
+  any owner: OwnerId {
+    has_overlap(outlets, owner)
+      and rivals_of(outlets, owner, thresholds.min_rival_share) < thresholds.min_rivals
+  }
 }
 
 pub spec fn breaks_concentration(outlets: [Outlet], thresholds: Thresholds) -> Bool {
@@ -80,13 +83,13 @@ pub spec fn breaks_any(outlets: [Outlet], thresholds: Thresholds) -> Bool {
 }
 
 pub fn Thresholds.judge(self, outlets: [Outlet]) -> Verdict {
-  claim result.measures == measure(outlets)
+  claim result.measures == measure(outlets, @min_rival_share)
   claim result.share_too_high == breaks_share(outlets, self)
   claim result.too_few_rivals == breaks_rivals(outlets, self)
   claim result.too_concentrated == breaks_concentration(outlets, self)
   claim result.is_flagged() == breaks_any(outlets, self)
 
-  measures = measure(outlets)
+  measures = measure(outlets, @min_rival_share)
   Verdict {
     measures,
     share_too_high: measures.overlap is some(overlap) and overlap.share > @max_share,

@@ -27,6 +27,12 @@ test "a share that would round down to the threshold is flagged" {
   expect Thresholds { ..lenient, max_share: 35 }.judge(outlets).is_flagged()
 }
 
+test "a share that would round up to the least for a rival doesn't clear an area" {
+  thresholds = Thresholds { ..lenient, min_rivals: 1, min_rival_share: 5 }
+  expect thresholds.judge(market([(900, 0, 0), (50.01, 1, 0), (49.99, 2, 2)])).too_few_rivals
+  expect not thresholds.judge(market([(900, 0, 0), (50, 1, 0), (50, 2, 2)])).is_flagged()
+}
+
 test "with no overlap, even the strictest thresholds flag nothing" (rows: [(u16, u8)], cut: u8) {
   // Owner 1 passes all its stores to a newcomer, and owner 2 passes some to another.
   outlets = market(rows.map(((sales, number)) => {
