@@ -556,6 +556,139 @@ test "find points out an agreed buyer's store that has no travel times" with sce
   )
 }
 
+fn with_rival_share(files: Files, share: Str) -> Files {
+  Files { ..files, merger: files.merger.replace(": 35", ": 35, \"min_rival_share\": {share}") }
+}
+
+// Each row has a store, its owner and its sales. The stores are in Ashby, and 5 minutes apart.
+fn ashby(stores: [(Str, Str, Str)]) -> Files {
+  rows = stores.map(((store, owner, sales)) => "{store},Ashby,{owner},{sales}")
+  study_of([rows.join("\n")], [close_together(stores.map(row => row.0))])
+}
+
+fn two_kiosks() -> Files {
+  ashby([
+    ("A1", "Acorn", "30"),
+    ("B1", "Birch", "1.50"),
+    ("C1", "Cedar", "67"),
+    ("D1", "Damson", "0.50"),
+    ("E1", "Elder", "1"),
+  ])
+}
+
+test "owners below min_rival_share aren't rivals, and change no other figure" with scenarios {
+  (share, rivals, flags) = each<(Str?, Int, Str)>(
+    (none, 3, ""),
+    ("0", 3, ""),
+    ("0.5", 3, ""),
+    ("1", 2, ""),
+    ("5", 1, "rivals"),
+  )
+
+  files = if share is some(given) { with_rival_share(two_kiosks(), given) } else { two_kiosks() }
+  with_study(files, () => {
+    outcome = run_command("study screen --all --csv")
+    expect outcome.stdout.lines()[1..].join("\n")
+      == ["A1,Acorn", "B1,Birch", "C1,Cedar", "D1,Damson", "E1,Elder"]
+        .map(store => "Ashby,{store},5,31.50,{rivals},5393,5483,90,small,{flags}")
+        .join("\n")
+
+    (flagged, exit_code) = if flags.is_empty() { (0, 0) } else { (5, 1) }
+    expect outcome.stderr.starts_with("Areas flagged: {flagged} of 5,")
+    expect run_command("study screen").exit_code == exit_code
+  })
+}
+
+test "market names the owners that are too small, and sensitivity leaves them out too"
+    with scenarios {
+  with_study(with_rival_share(two_kiosks(), "5"), () => {
+    stdout = """
+      town   store  owner   minutes  sales
+      Ashby  A1     Acorn      0.00  30.00
+      Ashby  B1     Birch      5.00   1.50
+      Ashby  C1     Cedar      5.00  67.00
+      Ashby  D1     Damson     5.00   0.50
+      Ashby  E1     Elder      5.00   1.00
+
+      Before: Cedar 67.00%, Acorn 30.00%, Birch 1.50%, Elder 1.00%, Damson 0.50%. HHI 5393.
+      After: Cedar 67.00%, Acorn + Birch 31.50%, Elder 1.00%, Damson 0.50%. HHI 5483.
+      Change: 90 (small), at a travel limit of 10 minutes. Flagged for: rivals.
+      Too small to count as a rival: Elder, Damson.
+
+      """
+    expect run_command("study market A1") == CommandResult { exit_code: 1, stdout }
+
+    rows = run_command("study sensitivity 4 --csv").stdout.lines().map(row => "{row}")
+    expect rows[0] == "town,store,owner,4_min,10_min,flagged"
+    expect rows.size == 6 and rows[1..].all(row => row.ends_with(",clear,flag,sometimes"))
+  })
+}
+
+test "market names no owner that's at min_rival_share, and any that's below it" with scenarios {
+  (share, ending) = each<(Str, Str)>(
+    ("0.5", "Not flagged."),
+    ("1", "Not flagged.\nToo small to count as a rival: Damson."),
+    ("31.51", "rivals.\nToo small to count as a rival: Acorn + Birch, Elder, Damson."),
+  )
+
+  with_study(with_rival_share(two_kiosks(), share), () => {
+    expect run_command("study market A1").stdout.ends_with("{ending}\n")
+  })
+}
+
+test "it names them where there's no overlap too, but no owner without sales" with scenarios {
+  files = ashby([("A1", "Acorn", "99"), ("C1", "Cedar", "1"), ("D1", "Damson", "0")])
+  stores = files.stores + "\nB1,Brill,Birch,1\nB2,Colne,Birch,0"
+  with_study(with_rival_share(Files { ..files, stores }, "5"), () => {
+    outcome = run_command("study market A1 --csv")
+    expect outcome.exit_code == 0
+    expect outcome.stderr.ends_with("Not flagged.\nToo small to count as a rival: Cedar.\n")
+    expect not run_command("study market B2").stdout.contains("Too small")
+  })
+}
+
+test "an owner that's only rounded up to min_rival_share doesn't clear an area" with scenarios {
+  files = ashby([
+    ("A1", "Acorn", "300"),
+    ("B1", "Birch", "10"),
+    ("C1", "Cedar", "640.05"),
+    ("D1", "Damson", "49.95"),
+  ])
+
+  with_study(with_rival_share(files, "5"), () => {
+    outcome = run_command("study market A1")
+    expect outcome.exit_code == 1 and outcome.stdout.contains("Damson 5.00%")
+    expect outcome.stdout.ends_with("for: rivals.\nToo small to count as a rival: Damson.\n")
+  })
+}
+
+test "in the example, a min_rival_share of 5 changes no row, and 10 changes only D1's"
+    with scenarios {
+  with_example(() => {
+    table = run_command("study screen --all --csv")
+    write_file("study/merger.json", with_rival_share(example_files(), "5").merger)
+    expect run_command("study screen --all --csv") == table
+
+    write_file("study/merger.json", with_rival_share(example_files(), "10").merger)
+    stdout = table.stdout.replace(
+      "D1,Damson,4,66.67,2,3067,5200,2134,large,share hhi",
+      "D1,Damson,4,66.67,1,3067,5200,2134,large,share rivals hhi",
+    )
+
+    expect stdout != table.stdout
+    expect run_command("study screen --all --csv") == CommandResult { ..table, stdout }
+    expect run_command("study market D1").stdout.ends_with("count as a rival: Cedar.\n")
+  })
+}
+
+test "a min_rival_share that isn't a percentage in hundredths is refused" with scenarios {
+  with_study(with_rival_share(example_files(), each("-1", "100.01", "5.001")), () => {
+    outcome = run_command("study screen")
+    expect outcome.exit_code == 2 and outcome.stdout.is_empty()
+    expect outcome.stderr.contains("min_rival_share")
+  })
+}
+
 test "stores with no travel times are pointed out" with scenarios {
   with_example(() => {
     write_file("study/travel.csv", "from,to,minutes\nA1,C1,1\nB1,A2,20\nB2,A3,20\n")

@@ -2,7 +2,7 @@
 import csv
 import printf
 import unicode
-import merger_screen/concentration { Outlet, Stage, sales_by_owner, share_of }
+import merger_screen/concentration { Outlet, Stage, is_too_small, sales_by_owner, share_of }
 import merger_screen/deal { Deal }
 import merger_screen/owners { OwnerId }
 import merger_screen/region { Minutes, Money, Region, StoreId }
@@ -96,6 +96,7 @@ pub fn of_market(merger: Deal, rules: Rules, area: Area) -> Report {
     "Change: {measures.hhi_change} ({area.band.name}), at {limit_phrase(rules)}. {verdict}",
   ]
 
+  notes.append(small_owners(merger, rules, area.outlets))
   notes.append(missing_times(region, [area.center]))
   Report {
     columns: [words("town"), words("store"), words("owner"), figures("minutes"), figures("sales")],
@@ -240,11 +241,22 @@ fn store_cells(region: Region, store: StoreId) -> List<Text> {
 fn shares(deal: Deal, outlets: [Outlet], stage: Stage) -> Text {
   total: Money = outlets.sum(outlet => outlet.sales)
   if total == 0 { return "no sales" }
-  sales_by_owner(outlets, stage)
-    .entry_list()
-    .sorted_by(holding => -holding.value)
+  largest_first(outlets, stage)
     .map(holding => "{owner_name(deal, holding.key, stage)} {share_of(holding.value, total)}%")
     .join(", ")
+}
+
+fn small_owners(deal: Deal, rules: Rules, outlets: [Outlet]) -> List<Text> {
+  total: Money = outlets.sum(outlet => outlet.sales)
+  names = largest_first(outlets, :after)
+    .filter(holding => is_too_small(holding.value, total, rules.thresholds.min_rival_share))
+    .map(holding => owner_name(deal, holding.key, :after))
+  if names.is_empty() { return [] }
+  ["Too small to count as a rival: {names.join(", ")}."]
+}
+
+fn largest_first(outlets: [Outlet], stage: Stage) -> List<MapEntry<OwnerId, Money>> {
+  sales_by_owner(outlets, stage).entry_list().sorted_by(holding => -holding.value)
 }
 
 fn owner_name(deal: Deal, owner: OwnerId, stage: Stage) -> Text {
