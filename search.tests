@@ -1,6 +1,6 @@
 import random
 import ./model {
-  Buyer, Chain, MergingWorld, Shop, Small, World, hard_town, search_case, two_stores,
+  Buyer, Chain, MergingWorld, RivalShare, Shop, Small, World, hard_town, search_case, two_stores,
 }
 import ./talks { Row, Talks, draw_talks, sold_in }
 
@@ -237,6 +237,28 @@ test "on any terms, the search's word agrees with trying every set of sales" {
     (:gave_up, :fewest),
     (:gave_up, :impossible),
   ]))
+}
+
+// A buyer may then need several stores to count, and a sale can leave the merged firm too small to.
+test "so it does where small owners aren't rivals, with terms or without" {
+  set_time_limit(120s)
+  var changed = 0
+  for seed in 5000..5500 {
+    // These need one or two rivals, and have other thresholds that are too loose to hide that.
+    (drawn, buyers) = search_case(u32(seed))
+    plain = World {
+      ..drawn,
+      min_rivals: Small(2 + 2 * (seed % 2)),
+      share_tenths: 5,
+      hhi_thousands: 6,
+    }
+
+    world = World { ..plain, rival_share: RivalShare.all[1 + seed % (RivalShare.all.size - 1)] }
+    if check_outcomes(world, buyers) != check_outcomes(plain, buyers) { changed += 1 }
+    _ = check_terms(world, buyers, draw_talks(world, u32(seed)))
+  }
+
+  expect changed > 50
 }
 
 // Three towns that are out of each other's reach, so that only a cap ties them together. Each has

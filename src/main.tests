@@ -689,6 +689,56 @@ test "a min_rival_share that isn't a percentage in hundredths is refused" with s
   })
 }
 
+fn two_small_birches() -> Files {
+  ashby([
+    ("A1", "Acorn", "30"),
+    ("B1", "Birch", "1"),
+    ("B2", "Birch", "0.20"),
+    ("C1", "Cedar", "68.80"),
+  ])
+}
+
+test "find doesn't clear an area by making a rival that's too small" with scenarios {
+  (files, stores, total) = each<(Files, List<Text>, Str)>(
+    (two_small_birches(), ["B2"], "0.20"),
+    (with_rival_share(two_small_birches(), "1"), ["B1"], "1.00"),
+    (with_rival_share(two_small_birches(), "5"), ["B1", "B2"], "1.20"),
+  )
+
+  with_study(files, () => {
+    expect find_on([], "Newcomer --least sales") == Found {
+      exit_code: 0,
+      sales: stores.map(store => "{store} to Newcomer"),
+      summary: [
+        "Stores sold: {stores.size}, with sales of {total}. No remedy with these buyers sells less.",
+        "Areas checked: 4. Cleared: 4. Still flagged: 0. Newly flagged: 0.",
+        "The remedy passes.",
+      ],
+    }
+  })
+}
+
+test "check fails a sale that makes such a rival, and find sells one larger store" with scenarios {
+  with_study(with_rival_share(two_small_birches(), "5"), () => {
+    write_file("sales.csv", "store,buyer\nB2,Newcomer\n")
+    stdout = """
+      town   store  owner  stores  share  rivals  hhi_before  hhi_after  change  band   flags   share_of       effect
+      Ashby  A1     Acorn       4  31.00       1        5635       5695      60  small  rivals  Acorn + Birch  still_flagged
+      Ashby  B1     Birch       4  31.00       1        5635       5695      60  small  rivals  Acorn + Birch  still_flagged
+      Ashby  B2     Birch       4  31.00       1        5635       5695      60  small  rivals  Acorn + Birch  still_flagged
+      Ashby  C1     Cedar       4  31.00       1        5635       5695      60  small  rivals  Acorn + Birch  still_flagged
+
+      Areas checked: 4. Cleared: 0. Still flagged: 4. Newly flagged: 0.
+      The remedy fails in: Ashby.
+
+      """
+    expect run_command("study check sales.csv") == CommandResult { exit_code: 1, stdout }
+
+    found = find_on([], "Newcomer")
+    expect found.exit_code == 0 and found.sales == ["A1 to Newcomer"]
+  })
+}
+
 test "stores with no travel times are pointed out" with scenarios {
   with_example(() => {
     write_file("study/travel.csv", "from,to,minutes\nA1,C1,1\nB1,A2,20\nB2,A3,20\n")

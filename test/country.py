@@ -1,6 +1,7 @@
 """A helper for large.sh.
 
-write DIR STORES             makes a study with a few cities and many small towns
+write DIR STORES [SHARE]     makes a study with a few cities and many small towns, and with SHARE as
+                             its min_rival_share
 compare DIR TABLE [SALES]    checks a table of areas against a calculation in exact fractions
 """
 import csv
@@ -31,7 +32,7 @@ def read_table(path):
         yield from csv.DictReader(file)
 
 
-def write(folder, store_count):
+def write(folder, store_count, min_rival_share=None):
     rng = random.Random(1)
     stores, trips = [], []
     while len(stores) < store_count:
@@ -53,11 +54,12 @@ def write(folder, store_count):
     write_table(f"{folder}/travel.csv", "from to minutes", trips)
     with open(f"{folder}/merger.json", "w") as file:
         bands = {"small": BANDS["small"], "moderate": BANDS["moderate"]}
-        settings = {"travel_minutes": LIMIT, "thresholds": THRESHOLDS, "bands": bands}
+        optional = {"min_rival_share": float(min_rival_share)} if min_rival_share else {}
+        settings = {"travel_minutes": LIMIT, "thresholds": THRESHOLDS | optional, "bands": bands}
         json.dump({"merging": MERGING, **settings}, file)
 
 
-def expected_figures(market, sales, before, after):
+def expected_figures(market, sales, before, after, min_rival_share):
     total = sum(sales[store] for store in market)
 
     def shares(owner_of):
@@ -69,15 +71,17 @@ def expected_figures(market, sales, before, after):
     old, new = (sum(share**2 for share in shares(owners).values()) for owners in (before, after))
     sources = Counter(owner for owner, _ in {(after[store], before[store]) for store in market})
     combined = [share for owner, share in shares(after).items() if sources[owner] > 1]
+    large = {owner for owner, share in shares(after).items() if share >= min_rival_share}
+    rivals = [len(large - {owner}) for owner in sources if sources[owner] > 1]
     tests = {
         "share": combined and max(combined) > THRESHOLDS["max_share"],
-        "rivals": combined and len(sources) - 1 < THRESHOLDS["min_rivals"],
+        "rivals": combined and min(rivals) < THRESHOLDS["min_rivals"],
         "hhi": new > THRESHOLDS["max_hhi"] and new - old > THRESHOLDS["max_hhi_change"],
     }
     return {
         "stores": str(len(market)),
         "share": "%d.%02d" % divmod(math.ceil(100 * max(combined)), 100) if combined else "",
-        "rivals": str(len(sources) - 1) if combined else "",
+        "rivals": str(min(rivals)) if combined else "",
         "hhi_before": str(math.ceil(old)),
         "hhi_after": str(math.ceil(new)),
         "change": str(math.ceil(new - old)),
@@ -87,6 +91,8 @@ def expected_figures(market, sales, before, after):
 
 
 def compare(folder, table, sales_file=None):
+    with open(f"{folder}/merger.json") as file:
+        min_rival_share = json.load(file, parse_float=Fraction)["thresholds"].get("min_rival_share", 0)
     stores = list(read_table(f"{folder}/stores.csv"))
     sales = {row["store"]: Fraction(row["sales"]) for row in stores}
     before = {row["store"]: row["owner"].replace("Twig", "Birch") for row in stores}
@@ -113,11 +119,11 @@ def compare(folder, table, sales_file=None):
     rows = list(read_table(table))
     assert sorted(row["store"] for row in rows) == sorted(affected)
     for row in rows:
-        expected = expected_figures(markets[row["store"]], sales, before, after)
+        expected = expected_figures(markets[row["store"]], sales, before, after, min_rival_share)
         assert {name: row[name] for name in expected} == expected, (row, expected)
 
 
 if sys.argv[1] == "write":
-    write(sys.argv[2], int(sys.argv[3]))
+    write(sys.argv[2], int(sys.argv[3]), *sys.argv[4:])
 else:
     compare(*sys.argv[2:])

@@ -1,8 +1,9 @@
 #!/bin/sh
 # Runs every command on a made-up country, and checks the screening against exact fractions.
+# An argument is its min_rival_share.
 set -eu
 
-python3 "$(dirname "$0")/country.py" write study 10000
+python3 "$(dirname "$0")/country.py" write study 10000 "$@"
 
 # Each of these finds something that's flagged, and so exits with 1.
 finds_trouble() {
