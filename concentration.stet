@@ -60,10 +60,30 @@ pub spec fn has_any_overlap(outlets: [Outlet]) -> Bool {
 
 // How many owners besides `owner` have sales after the deal, and at least `min_share` of the total.
 pub spec fn rivals_of(outlets: [Outlet], owner: OwnerId, min_share: Percent) -> Int {
-  sales_by_owner(outlets, :after).keys().count(other => {
-    other != owner
-      and 10_000 * held_by(outlets, :after, other) >= min_share.units * total_of(outlets)
-  })
+  others_with(sales_by_owner(outlets, :after), owner, min_share.units * total_of(outlets))
+}
+
+// `floor` is in ten-thousandths of a unit of sales, so that it needs no rounding.
+pub spec fn others_with(holdings: Map<OwnerId, Money>, owner: OwnerId, floor: Int) -> Int {
+  holdings.entry_list().count(other => other.key != owner and 10_000 * other.value.units >= floor)
+}
+
+// Leaving an owner out takes one from the count, unless it was too small to be in it.
+pub proof fn all_but_one(holdings: Map<OwnerId, Money>, owner: OwnerId, floor: Int) {
+  require holdings.has(owner)
+  claim others_with(holdings, owner, floor)
+    == holdings.entry_list().count(other => 10_000 * other.value.units >= floor)
+      - Int(10_000 * holdings[owner].units >= floor)
+
+  entries = holdings.entry_list()
+  if entries.find_where(other => other.key == owner) is some(at) {
+    count_differs_at(
+      entries,
+      at,
+      other => other.key != owner and 10_000 * other.value.units >= floor,
+      other => 10_000 * other.value.units >= floor,
+    )
+  }
 }
 
 pub spec fn squares_of(holdings: Map<OwnerId, Money>) -> Int {
@@ -179,6 +199,11 @@ pub fn measure(outlets: [Outlet], min_rival_share: Percent = 0) -> Measures {
       and overlap.rivals == rivals_of(outlets, overlap.owner, min_rival_share)
   }
 
+  // With no least share, every other owner with sales is a rival.
+  claim if min_rival_share == 0 and result.overlap is some(overlap) {
+    overlap.rivals == sales_by_owner(outlets, :after).size - 1
+  }
+
   // No overlap is missed, and none has a larger share or fewer rivals than the one that's reported.
   claim every owner: OwnerId {
     if has_overlap(outlets, owner) {
@@ -202,14 +227,35 @@ pub fn measure(outlets: [Outlet], min_rival_share: Percent = 0) -> Measures {
     overlap: largest_overlap(outlets, holdings).map(owner => Overlap {
       owner,
       share: share_of(holdings[owner], total),
-      rivals: holdings.count((other, sales) => {
-        other != owner and not is_too_small(sales, total, min_rival_share)
-      }),
+      rivals: count_rivals(holdings, owner, total, min_rival_share),
     }),
     hhi_before: ten_thousandths(before, monopoly),
     hhi_after: ten_thousandths(after, monopoly),
     hhi_change: ten_thousandths(after - before, monopoly),
   }
+}
+
+fn count_rivals(
+  holdings: Map<OwnerId, Money>,
+  owner: OwnerId,
+  total: Money,
+  min_share: Percent,
+) -> Int {
+  proved require holdings.has(owner), every _, sales in holdings { sales > 0 }
+
+  spec floor = min_share.units * total.units
+  claim result == others_with(holdings, owner, floor)
+  claim if min_share == 0 { result == holdings.size - 1 } by { all_but_one(holdings, owner, floor) }
+
+  // A smaller owner has as many rivals, or more.
+  claim every other, sales in holdings {
+    if sales <= holdings[owner] { others_with(holdings, other, floor) >= result }
+  } by {
+    all_but_one(holdings, owner, floor)
+    all_but_one(holdings, other, floor)
+  }
+
+  holdings.count((other, sales) => other != owner and not is_too_small(sales, total, min_share))
 }
 
 pub fn is_overlapping(outlets: [Outlet]) -> Bool {

@@ -120,3 +120,41 @@ pub proof fn a_new_monopoly_is_flagged(
   prove has_overlap(outlets, a.owner_after)
   prove held_by(outlets, :after, a.owner_after) == total_of(outlets)
 }
+
+// Asking more of a rival never clears an area, and changes only the count of rivals and its flag.
+pub proof fn a_higher_rival_share_clears_nothing(
+  thresholds: Thresholds,
+  outlets: [Outlet],
+  higher: Share,
+) {
+  require higher >= thresholds.min_rival_share
+
+  spec was = thresholds.judge(outlets)
+  spec now = Thresholds { ..thresholds, min_rival_share: higher }.judge(outlets)
+  claim if was.is_flagged() { now.is_flagged() }
+  claim now.share_too_high == was.share_too_high and now.too_concentrated == was.too_concentrated
+  claim now.measures.overlap?.share == was.measures.overlap?.share
+  claim now.measures.hhi_before == was.measures.hhi_before
+    and now.measures.hhi_after == was.measures.hhi_after
+    and now.measures.hhi_change == was.measures.hhi_change
+}
+
+// An area that's really down to two chains is never cleared by its kiosks, however many there are.
+pub proof fn kiosks_never_clear_an_area(
+  thresholds: Thresholds,
+  outlets: [Outlet],
+  merged: OwnerId,
+  chain: OwnerId,
+) {
+  require thresholds.min_rivals >= 2, has_overlap(outlets, merged)
+  require every kiosk: OwnerId {
+    kiosk == merged
+      or kiosk == chain
+      or 10_000 * held_by(outlets, :after, kiosk)
+        < thresholds.min_rival_share.units * total_of(outlets)
+  }
+
+  claim thresholds.judge(outlets).is_flagged()
+
+  prove rivals_of(outlets, merged, thresholds.min_rival_share) <= 1
+}
