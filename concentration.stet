@@ -64,26 +64,8 @@ pub spec fn rivals_of(outlets: [Outlet], owner: OwnerId, min_share: Percent) -> 
 }
 
 // `floor` is in ten-thousandths of a unit of sales, so that it needs no rounding.
-pub spec fn others_with(holdings: Map<OwnerId, Money>, owner: OwnerId, floor: Int) -> Int {
+spec fn others_with(holdings: Map<OwnerId, Money>, owner: OwnerId, floor: Int) -> Int {
   holdings.entry_list().count(other => other.key != owner and 10_000 * other.value.units >= floor)
-}
-
-// Leaving an owner out takes one from the count, unless it was too small to be in it.
-pub proof fn all_but_one(holdings: Map<OwnerId, Money>, owner: OwnerId, floor: Int) {
-  require holdings.has(owner)
-  claim others_with(holdings, owner, floor)
-    == holdings.entry_list().count(other => 10_000 * other.value.units >= floor)
-      - Int(10_000 * holdings[owner].units >= floor)
-
-  entries = holdings.entry_list()
-  if entries.find_where(other => other.key == owner) is some(at) {
-    count_differs_at(
-      entries,
-      at,
-      other => other.key != owner and 10_000 * other.value.units >= floor,
-      other => 10_000 * other.value.units >= floor,
-    )
-  }
 }
 
 pub spec fn squares_of(holdings: Map<OwnerId, Money>) -> Int {
@@ -245,14 +227,11 @@ fn count_rivals(
 
   spec floor = min_share.units * total.units
   claim result == others_with(holdings, owner, floor)
-  claim if min_share == 0 { result == holdings.size - 1 } by { all_but_one(holdings, owner, floor) }
+  claim if min_share == 0 { result == holdings.size - 1 }
 
   // A smaller owner has as many rivals, or more.
   claim every other, sales in holdings {
     if sales <= holdings[owner] { others_with(holdings, other, floor) >= result }
-  } by {
-    all_but_one(holdings, owner, floor)
-    all_but_one(holdings, other, floor)
   }
 
   holdings.count((other, sales) => other != owner and not is_too_small(sales, total, min_share))
