@@ -54,8 +54,17 @@ sum of its owners' squared percentage shares. Where the deal brings competitors 
 area is flagged for:
 
 - `share`, if that owner's share is above `max_share` percent
-- `rivals`, if fewer than `min_rivals` other owners remain
+- `rivals`, if fewer than `min_rivals` other owners remain with at least `min_rival_share` percent
 - `hhi`, if the HHI is above `max_hhi` and has risen by more than `max_hhi_change`
+
+`min_rival_share` is the one threshold that may be left out, and is then 0. An owner below it, even a
+buyer with the stores that it takes, isn't a rival in that market. Its sales stay in the shares and
+the HHI, and it can still have an overlap. `market` names such owners after its "Change" line:
+
+    Too small to count as a rival: Elder, Damson.
+
+**The exact share decides.** An owner with 4.995% is shown at 5.00%, but is too small for a
+`min_rival_share` of 5.
 
 A store is affected if it's a merging owner's, or a buyer's with a store in reach that this buyer
 takes. So is anyone's store whose market has such an *overlap* of competitors, under the merger alone
@@ -63,7 +72,7 @@ or after the sales. In `check`, an area's `effect` compares it with the same mar
 alone, so `newly_flagged` means that the sales caused it.
 
 A rise is banded `small` or `moderate` up to those two `bands`, and `large` above them. Figures are
-shown rounded up, so one that looks within its threshold really is. [NOTES.md](NOTES.md) lists what
+shown rounded up, so one that looks within its maximum really is. [NOTES.md](NOTES.md) lists what
 was decided where the spec is silent.
 
 A missing row can hide an overlap. So `screen`, `sensitivity`, `check` and `find` count the pairs of
@@ -167,7 +176,8 @@ test "the README's example" {
 ```
 
 A deal holds its terms, so `review` and `find_remedy` both go by them. `inputs.read_terms` adds those
-of a terms file, and a review lists its `broken_terms`.
+of a terms file, and a review lists its `broken_terms`. `Thresholds` also takes a `min_rival_share`,
+and `concentration.is_too_small` says whether an owner's sales fall short of it.
 
 `sensitivity.vary_limit` compares travel limits. The verdicts don't warn of missing times, so also call
 `untimed.untimed_pairs`. [merger_screen.stet](merger_screen.stet) lists the modules.
@@ -198,6 +208,10 @@ returns:
 - **Verdicts.** Shares and HHIs are the exact figures, rounded up. An area's flags and its band are
   those of the unrounded figures. A deal that makes a monopoly out of competitors is flagged under
   any share threshold below 100%. A market with no overlap is never flagged.
+- **Rivals.** An overlap's rivals are the other owners with sales whose exact share after the deal is
+  at least `min_rival_share`. At 0, that's all of them. Raising it never clears a flagged market, and
+  changes neither the overlap's share, the HHIs nor the band. If two rivals are needed, a market with
+  an overlap is flagged whenever only one other owner is large enough, however many small ones it has.
 - **Screening** covers each affected store once, and leaves out no market that would be flagged,
   whoever owns its store. Sensitivity does the same for all of its limits, and gives each store the
   verdict on its market at each one.
@@ -224,6 +238,7 @@ Only tested:
   quick first draft, which could hide a mistake.
 - The same word on terms, under a cap or for the least sales, and that `--least sales` never does
   worse than the default. That's compared with trying every set of sales in over 1,500 more studies.
+- The same word where small owners aren't rivals, in 500 more studies, each with terms and without.
 - Which terms are refused, and that every broken one is listed, once and in order. Both are compared
   with a plain model.
 - That a sound list of companies is accepted, and that one with a circle of parents is refused.
@@ -232,12 +247,12 @@ Only tested:
   run on 40,000 stores in one town.
 - Which spellings are the same name. The proofs take that from Stet's `unicode.name_key`.
 - Reading the files and the command line, rounding travel times, passing all that to the library,
-  and the printed tables and warnings.
+  and the printed tables and warnings, including the names of the owners that are too small.
 - That no files cause a panic.
 
 Screening, remedies and the command are also compared with a plain model, in generated studies with
 varied family trees and one-way or missing times. On 10,000 stores, they're compared with a separate
-calculation in exact fractions. One script runs the commands on this page, and one runs 200 towns
-under a cap. Another runs the library's example from a separate project, and checks that it doesn't
-compile if the deal is given another region. slow/memory.py, which is run by hand, measures the
-search's memory.
+calculation in exact fractions, with a `min_rival_share` and without. One script runs the commands on
+this page, and one runs 200 towns under a cap. Another runs the library's example from a separate
+project, and checks that it doesn't compile if the deal is given another region. slow/memory.py,
+which is run by hand, measures the search's memory.
