@@ -191,8 +191,11 @@ region. That isn't checked. Anywhere else it can cause a panic, or mean another 
 
 ## What's proved, and what's tested
 
-Proved, for any companies, stores and travel times that the library is given, whenever a call
-returns:
+The proofs cover the library's answers, for any companies, stores and travel times that it's given.
+They don't say that a call will finish, or how soon. They also take a pair of stores with no travel
+time to be out of reach, so a missing row can still give a false all-clear.
+
+Proved:
 
 - **Owners.** If a list of companies is accepted, each has the same ultimate owner as its parent,
   and different companies with no parent are different owners. An unlisted name has no owner.
@@ -208,22 +211,22 @@ returns:
 - **Verdicts.** Shares and HHIs are the exact figures, rounded up. An area's flags and its band are
   those of the unrounded figures. A deal that makes a monopoly out of competitors is flagged under
   any share threshold below 100%. A market with no overlap is never flagged.
-- **Rivals.** An overlap's rivals are the other owners with sales whose exact share after the deal is
-  at least `min_rival_share`. At 0, that's all of them. Raising it never clears a flagged market, and
-  changes neither the overlap's share, the HHIs nor the band. If two rivals are needed, a market with
-  an overlap is flagged whenever only one other owner is large enough, however many small ones it has.
+- **Rivals.** Another owner counts as a rival exactly when it has sales in the market, and its
+  unrounded share after the deal is at least `min_rival_share`. Raising that setting never clears a
+  flagged market, and doesn't change its share, HHIs or band. If `min_rivals` is 2 or more, a market
+  with an overlap and only one such rival is flagged, however many small owners it has.
 - **Screening** covers each affected store once, and leaves out no market that would be flagged,
-  whoever owns its store. Sensitivity does the same for all of its limits, and gives each store the
-  verdict on its market at each one.
-- **Remedies.** A remedy passes exactly when no market, around anyone's store, breaks a threshold
-  after the sales, and no term or cap that the deal accepted is broken. Its review lists each affected
-  market once, with its figures after the sales and the right label, such as `cleared`. Each term that
-  it lists as broken really is.
-- If a remedy passes, and a buyer takes a store in reach of its own, that buyer is within the share
-  threshold around its own store, provided that both stores have sales.
+  whoever owns its store.
+- **Sensitivity** leaves out no market that would be flagged at any of its travel limits, and gives
+  the right verdict at each limit.
+- **Remedies.** A remedy passes exactly when no market, around anyone's store, is flagged after the
+  sales, and no term or cap is broken. Its review lists each affected market once, with its figures
+  after the sales and the right label, such as `cleared`. Each term that it lists as broken really is.
+- **Buyers.** Say that a buyer takes a store in reach of one that it already has, and both have sales.
+  If the remedy passes, the buyer is within `max_share` in the market around the store that it had.
 - **The search** sells only the merging owners' stores, and only as agreed or to the buyers that it was
   given. Even in a list that fails, it never sells a kept store, sells to a barred buyer, drops an
-  agreed sale or exceeds the cap.
+  agreed sale or exceeds the cap. That its list is the best one is only tested.
 - **Exit codes.** Once a command has the library's answer, it exits with 3 if writing the table or
   the summary fails. Otherwise it exits with 1 for a flagged area or a failed remedy, or else with 0.
 
@@ -232,13 +235,13 @@ remedy exactly when they pass. It panics if the search had expected otherwise.
 
 Only tested:
 
-- The search's word that a list is the shortest, that each sale is needed, or that no remedy exists.
-  It's compared with trying every set of sales in 4,000 fixed studies and in generated ones, with up
-  to nine merging stores and up to four buyers. Half of the 4,000 run the exact search without its
-  quick first draft, which could hide a mistake.
-- The same word on terms, under a cap or for the least sales, and that `--least sales` never does
-  worse than the default. That's compared with trying every set of sales in over 1,500 more studies.
-- The same word where small owners aren't rivals, in 500 more studies, each with terms and without.
+- That `find` is right when it says that no remedy sells fewer stores or less in sales, that each sale
+  is needed, or that no remedy exists. Also that `--least sales` never does worse than the default.
+  Its answers are compared with trying every set of sales, in small studies:
+  - 4,000 fixed studies and some generated ones, with up to nine merging stores and four buyers. Half
+    of the 4,000 skip the search's quick first guess, so that a good guess can't hide a mistake.
+  - Over 1,500 more with terms, with a cap or for the least sales.
+  - 500 more with a `min_rival_share`, each with terms and without.
 - Which terms are refused, and that every broken one is listed, once and in order. Both are compared
   with a plain model.
 - That a sound list of companies is accepted, and that one with a circle of parents is refused.
@@ -248,7 +251,7 @@ Only tested:
 - Which spellings are the same name. The proofs take that from Stet's `unicode.name_key`.
 - Reading the files and the command line, rounding travel times, passing all that to the library,
   and the printed tables and warnings, including the names of the owners that are too small.
-- That no files cause a panic.
+- That no input file causes a panic.
 
 Screening, remedies and the command are also compared with a plain model, in generated studies with
 varied family trees and one-way or missing times. On 10,000 stores, they're compared with a separate
