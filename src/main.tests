@@ -368,6 +368,34 @@ test "a cap is refused if it's 0, or below the agreed sales' buyers" with scenar
   })
 }
 
+test "a second --terms or --max-buyers is refused, even with the same value" with scenarios {
+  (options, repeated) = each<(Str, Str)>(
+    ("--terms keep.csv --terms agreed.csv", "--terms"),
+    ("--terms=keep.csv --max-buyers 2 --terms keep.csv", "--terms"),
+    ("--max-buyers 1 --max-buyers 2", "--max-buyers"),
+    ("--max-buyers 2 --csv --max-buyers=2", "--max-buyers"),
+  )
+
+  with_example(() => {
+    write_file("sales.csv", "store,buyer\nA1,Newcomer\nB2,Newcomer\nB3,Cedar\n")
+    write_file("keep.csv", "term,store,buyer\nkeep,A1,\n")
+    write_file("agreed.csv", "term,store,buyer\nsell,B3,Cedar\n")
+    for command in commands_with_terms + ["find Newcomer Fir"] {
+      outcome = run_command("study {command} {options}")
+      expect outcome.exit_code == 2 and outcome.stdout == ""
+      expect outcome.stderr.contains("{repeated} was given twice")
+    }
+  })
+}
+
+test "a keep and an agreed sale in one file both hold" with scenarios {
+  with_example(() => {
+    found = find_on(["keep,A1,", "sell,B3,Cedar"], "Newcomer")
+    expect found.exit_code == 0 and found.sales.size == 3
+    expect found.sales.has("B3 to Cedar") and not found.sales.has("A1 to Newcomer")
+  })
+}
+
 // What `find` lists, as in "B1 to Elder", and the lines of its summary.
 data Found { exit_code: Int, sales: List<Text>, summary: List<Text> }
 
