@@ -34,6 +34,7 @@ The first of those commands prints:
 
 Every command takes `--csv`. It exits with 0 if nothing is flagged or the remedy passes, 1 if
 something is flagged or a term is broken, 2 for input that it can't use, and 3 if its output was lost.
+An option that's given twice is refused, even with the same value, so put all your terms in one file.
 
 ## What you supply
 

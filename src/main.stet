@@ -133,7 +133,11 @@ fn main() -> u8 {
     result == if not (print returned _) { 3 } else if answer.needs_attention { 1 } else { 0 }
   }
 
-  options = cli.read<Options>("merger-screen") catch e { return cli.report(e) }
+  // Otherwise a second --terms or --max-buyers would silently replace the first.
+  options = cli.read<Options>("merger-screen", reject_repeats: true) catch e {
+    return cli.report(e)
+  }
+
   answer = run(options) catch e {
     return io.report(2, "merger-screen: {system.unquoted_line("{e}")}")
   }
