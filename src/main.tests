@@ -396,6 +396,25 @@ test "a keep and an agreed sale in one file both hold" with scenarios {
   })
 }
 
+test "check refuses a terms file as its list of sales" with scenarios {
+  heading = each("term,store,buyer", "Term,Store,Buyer")
+  rows = each("sell,B3,Cedar\nbar,B1,Newcomer\nbar,B2,Newcomer\n", "sell,B3,Cedar\n")
+  with_example(() => {
+    write_file("terms.csv", "{heading}\n{rows}")
+    expect run_command("study check terms.csv")
+      == refusal("terms.csv: a list of sales can't have a term column. Give terms with --terms")
+  })
+}
+
+test "check still judges a list of sales with another extra column" with scenarios {
+  with_example(() => {
+    write_file("sales.csv", "store,buyer,note\nB3,Cedar,agreed\n")
+    outcome = run_command("study check sales.csv")
+    expect outcome.exit_code == 1
+    expect outcome.stdout.ends_with("The remedy fails in: Ashby, Brill.\n")
+  })
+}
+
 // What `find` lists, as in "B1 to Elder", and the lines of its summary.
 data Found { exit_code: Int, sales: List<Text>, summary: List<Text> }
 
