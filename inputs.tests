@@ -1,3 +1,4 @@
+import random
 import ./fixtures { example_files }
 import ./screening { screen }
 
@@ -99,6 +100,51 @@ test "min_rival_share is read and refused as max_share is" {
   value = each("0", "100", "5.000", "5e0", "-1", "100.01", "5.001", "null", `"5"`, "true")
   expect complaint(": 35", ": 35, \"min_rival_share\": {value}")
     == complaint(": 35", ": {value}").replace("max_share", "min_rival_share")
+}
+
+// Returns a file with these columns, in any order and spelling, and up to three rows of terms.
+fn draw_table(take columns: List<Text>, edit rng: random.Rng) -> Text {
+  rng.shuffle(edit columns)
+  headings = columns.map(name => match rng.below(4) {
+    0 => name.upper_ascii()
+    1 => " {name} "
+    2 => "\"{name}\""
+    else => name
+  })
+
+  var text = "{if rng.below(2) == 0 { "\u{feff}" } else { "" }}{headings.join(",")}\n"
+  for row in 0..rng.below(4) {
+    cells = columns.map(name => match name {
+      "store" => "B{row + 1}"
+      "buyer" => "Cedar"
+      else => if rng.below(2) == 0 { "sell" } else { "bar" }
+    })
+
+    text.add("{cells.join(",")}\n")
+  }
+
+  text
+}
+
+// Returns why a file is refused as terms, and why as a list of sales.
+fn complaints_about(study: Study, text: Str) -> (Text?, Text?) {
+  var as_terms: Text? = none, as_sales: Text? = none
+  _ = read_terms(study.merger(), "file", text) catch e { as_terms = e.message }
+  _ = read_sales(study, "file", text) catch e { as_sales = e.message }
+  (as_terms, as_sales)
+}
+
+test "a file is read as terms or as sales, and never as both" (seed: u32) {
+  study = read_study(example_files())
+  var rng = random.new(seed)
+  columns = ["term", "store", "buyer", "note", "terms", "long term"].filter(_ => rng.below(4) > 0)
+  text = draw_table(columns.map(name => "{name}"), edit rng)
+
+  (as_terms, as_sales) = complaints_about(study, text)
+  is_complete = columns.has("store") and columns.has("buyer")
+  expect (as_terms is none) == (is_complete and columns.has("term"))
+  expect (as_sales is none) == (is_complete and not columns.has("term"))
+  expect (as_sales is some(message) and message.contains("--terms")) == columns.has("term")
 }
 
 test "damaged files are refused or screened, and never cause a panic" (
