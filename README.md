@@ -125,6 +125,9 @@ a line like this:
 
     Terms broken: keep B1, sell B3 to Cedar, max-buyers 1.
 
+A list of sales with a `term` column is refused, since it's most likely a terms file. Any other extra
+column is ignored.
+
 If `find` has no remedy, its best attempt still has every agreed sale, and respects each `keep`, each
 `bar` and the cap. A `sell` that it couldn't place is shown as broken.
 

@@ -73,9 +73,17 @@ pub fn read_study(files: Files) -> Study fails InputError {
   study
 }
 
-// Returns the study's merger, with the sales that `text` lists. `file` names it in messages.
+// Returns the study's merger, with the sales that `text` lists. `file` names it in messages. A list
+// with a `term` column is refused.
 pub fn read_sales(study: Study, file: Str, text: Str) -> Deal fails InputError {
   from study
+
+  // A terms file has both of a sale's columns, so each of its bars would be read as a sale.
+  if open_table(file, text).names.has("term") {
+    fail InputError {
+      message: "{file}: a list of sales can't have a term column. Give terms with --terms",
+    }
+  }
 
   region = study.region
   var deal = study.merger()
@@ -144,7 +152,7 @@ fn read_owners(text: Str) -> Owners {
 }
 
 fn each_row<Row: csv.Csv + Owned, E: Shown>(file: Str, text: Str, handle: fn(Row) fails E) {
-  var reader = open_table(text) catch e { fail InputError { message: "{file}: {e}" } }
+  var reader = open_table(file, text)
   for column in csv.column_names<Row>() {
     if not reader.names.has(column) {
       fail InputError { message: "{file}: the first line has no column named {column}" }
@@ -159,10 +167,16 @@ fn each_row<Row: csv.Csv + Owned, E: Shown>(file: Str, text: Str, handle: fn(Row
   }
 }
 
-fn open_table(text: Str) -> csv.Reader {
-  var reader = csv.named_reader(text, ',')
-  reader.rename_columns(name => name.trim().lower_ascii())
-  reader
+fn open_table(file: Str, text: Str) -> csv.Reader {
+  from text
+
+  {
+    var reader = csv.named_reader(text, ',')
+    reader.rename_columns(name => name.trim().lower_ascii())
+    reader
+  } catch e {
+    fail InputError { message: "{file}: {e}" }
+  }
 }
 
 fn next_row<Row: csv.Csv + Owned>(edit reader: csv.Reader) -> Row? {
