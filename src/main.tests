@@ -815,6 +815,35 @@ test "every command points them out, since they'd look harmless" with scenarios 
   })
 }
 
+fn distant_chains(times: [Str]) -> Files {
+  study_of(["A1,Ashby,Acorn,30", "B1,Ashby,Birch,30", "C1,Ashby,Cedar,40"], ["A1,B1,15"] + times)
+}
+
+test "a rival's store with no travel times is pointed out on a line of its own" with scenarios {
+  with_study(distant_chains([]), () => {
+    line = "Other stores with no travel times: 1 (C1).\n"
+    expect run_command("study screen")
+      == CommandResult { stdout: "Areas flagged: 0 of 2, at a travel limit of 10 minutes.\n{line}" }
+
+    write_file("sales.csv", "store,buyer\nB1,Newcomer\n")
+    for command in ["sensitivity 20", "find Newcomer", "check sales.csv"] {
+      expect run_command("study {command}").stdout.ends_with(line)
+    }
+
+    as_buyer = run_command("study find Cedar").stdout
+    expect as_buyer.ends_with("stand alone: C1.\n") and not as_buyer.contains("Other stores")
+  })
+}
+
+test "with its travel times, that store's area is flagged and there's no warning" with scenarios {
+  with_study(distant_chains(["A1,C1,8", "B1,C1,8"]), () => {
+    outcome = run_command("study screen --csv")
+    expect outcome.exit_code == 1 and outcome.stdout.lines()[1].starts_with("Ashby,C1,")
+    expect outcome.stderr
+      == "Areas flagged: 1 of 3, at a travel limit of 10 minutes.\nTowns that need a closer look: Ashby.\n"
+  })
+}
+
 test "check names a sold store and its buyer's store that have no travel time" with scenarios {
   files = study_of(
     ["A1,Ashby,Acorn,30", "B1,Ashby,Birch,20", "C1,Ashby,Cedar,25", "D1,Ashby,Damson,25"],
