@@ -311,6 +311,20 @@ pub fn World.untimed_pairs(self) -> List<(Int, Int)> {
   pairs
 }
 
+// Whether a time is given between this shop and any other, either way.
+pub fn World.has_times(self, shop: Int) -> Bool {
+  List
+    .filled_by(@shops.size, other => other)
+    .any(other => other != shop and (@row(shop, other) else @row(other, shop)) is not none)
+}
+
+// Drops every time to or from a shop, but for any to itself.
+pub fn World.drop_times(edit self, shop: Int) {
+  for at, edit other in @shops {
+    other.missing_rows |= if at == shop { ~(u16(1) << shop) } else { u16(1) << shop }
+  }
+}
+
 // Returns this world with the sales of one of the library's deals in place of its own.
 pub fn World.with_sales_of(self, deal: Deal) -> World {
   var world = @without_sales()

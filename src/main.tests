@@ -1,5 +1,6 @@
 // These tests run the real main on a simulated machine, with a study in the folder "study".
 import csv
+import random
 import server/scenarios { CommandResult, run_command, write_file }
 import /fixtures { example_files }
 import /model { Buyer, MergingWorld, Town, World, hard_town, search_case }
@@ -978,21 +979,44 @@ fn check_areas(command: Str, world: World) {
   }
 
   expect outcome.exit_code == if world.passes() { 0 } else { 1 }
-  check_pairs(outcome, world)
+  buyers = List.filled_by(world.shops.size, shop => world.buyer(shop)).filter_map(buyer => buyer)
+  check_warnings(outcome, world, buyers)
 }
 
-// The summary ends with the model's pairs that have no travel time, and has no such line otherwise.
-fn check_pairs(outcome: CommandResult, world: World) {
-  pairs = world.untimed_pairs()
-  if pairs.is_empty() {
-    expect not outcome.stderr.contains("Pairs in one town")
-    return
+const verdict_openings: List<Text> = ["Areas ", "Towns ", "The ", "Stores sold"]
+
+// After its verdict, a summary has the model's warnings, and nothing else.
+fn check_warnings(outcome: CommandResult, world: World, buyers: [Buyer]) {
+  lines = outcome.stderr.lines()
+  verdict = lines.count(line => verdict_openings.any(opening => line.starts_with(opening)))
+  expect lines[verdict..].join("\n") == expected_warnings(world, buyers).join("\n")
+}
+
+fn expected_warnings(world: World, buyers: [Buyer]) -> List<Text> {
+  var involved = List<Text>(), others = List<Text>()
+  for at in 0..world.shops.size {
+    if world.has_times(at) { continue }
+    is_buyers = buyers.any(buyer => world.owner_of(buyer) == world.owner_before(at))
+    if world.is_merging(at) or is_buyers { involved.push("s{at}") } else { others.push("s{at}") }
   }
 
-  named = pairs.first_items(10).map(((a, b)) => "s{a} and s{b}").join(", ")
-  expect outcome.stderr.ends_with(
-    "\nPairs in one town with no travel time: {pairs.size} ({named}).\n"
-  )
+  var lines = List<Text>()
+  if not involved.is_empty() {
+    lines.push(
+      "No travel times were given for these, so each was taken to stand alone: {involved.join(", ")}."
+    )
+  }
+
+  pairs = world.untimed_pairs().map(((a, b)) => "s{a} and s{b}")
+  for (title, names) in [
+    ("Other stores with no travel times", others),
+    ("Pairs in one town with no travel time", pairs),
+  ] {
+    if names.is_empty() { continue }
+    lines.push("{title}: {names.size} ({names.first_items(10).join(", ")}).")
+  }
+
+  lines
 }
 
 data SaleRow is csv.Csv { store: Text, buyer: Text }
@@ -1010,7 +1034,7 @@ fn with_sales_in(table: Str, world: World) -> World {
 
 fn check_commands(world: World) {
   check_areas("screen", world.without_sales())
-  check_pairs(run_command("study sensitivity 3 --csv"), world.without_sales())
+  check_warnings(run_command("study sensitivity 3 --csv"), world.without_sales(), [])
   write_file("sales.csv", world.sales_file())
   check_areas("check sales.csv", world)
 }
@@ -1035,12 +1059,30 @@ test "so they do in crowded studies, where find's list and exit code are the mod
     found = run_command("study find {buyers.map(buyer => buyer.name).join(" ")} --csv")
     write_file("sales.csv", found.stdout)
     expect run_command("study check sales.csv").exit_code == found.exit_code
-    check_pairs(found, with_sales_in(found.stdout, world))
+    check_warnings(found, with_sales_in(found.stdout, world), buyers)
     if merger.fewest_sales(buyers) is some(sales) {
       expect found.exit_code == 0 and found.stdout.lines().size == 1 + sales
     } else {
       expect found.exit_code == 1 and found.stderr.contains("No sales to these buyers clear")
     }
+  })
+}
+
+test "every summary has the model's warnings, whoever's stores have gaps in their data"
+    with scenarios {
+  seed = u32(each(100..160))
+  (drawn, buyers) = search_case(seed)
+  var world = copy drawn, rng = random.new(~seed)
+  for at in 0..world.shops.size {
+    world.shops[at].sold_to = Buyer.all.get(rng.below(12))
+    if rng.below(3) == 0 { world.drop_times(at) }
+  }
+
+  with_study(world.files(), () => {
+    check_commands(world)
+    if buyers.is_empty() { return }
+    found = run_command("study find {buyers.map(buyer => buyer.name).join(" ")} --csv")
+    check_warnings(found, with_sales_in(found.stdout, world), buyers)
   })
 }
 
