@@ -25,6 +25,7 @@
 11. Raising `min_rival_share` never clears a flagged area, and changes no market's shares, HHIs or
     band. At 0, or left out, every owner with sales counts.
 12. `find` and `check` never ignore a term or a cap that they were given.
+13. Every summary but `market`'s names or counts each store with no travel times.
 
 ## Other rules
 - The thresholds apply only where there's an *overlap*: after the deal, one owner holds stores that
@@ -70,7 +71,8 @@
 - A plain `sell` beside an agreed one is one broken term, shown as the agreed sale in that row's place.
 - A terms file with no rows doesn't make `find` say "on these terms", unless there's a cap.
 - A `bar` on a merging owner is refused, as a sale to one is. A `bar` on a kept store is accepted.
-- A merging owner's or a buyer's store with no travel times at all is named below the table. It
-  doesn't change the exit code. For `find`, the buyers include those of the agreed sales.
-- The pairs in one town with no travel time come after that line. `market` doesn't name them, and
-  `find` goes by the sales that it lists, even if they don't pass.
+- In the warnings on stores with no travel times, `check`'s buyers are those in its list. `find`'s are
+  those that it was given, used or not, and those of the agreed sales.
+- `market` only warns if its own store has no travel times.
+- For the pairs in one town with no travel time, `find` goes by the sales that it lists, even if they
+  don't pass.

@@ -76,12 +76,18 @@ A rise is banded `small` or `moderate` up to those two `bands`, and `large` abov
 shown rounded up, so one that looks within its maximum really is. [NOTES.md](NOTES.md) lists what
 was decided where the spec is silent.
 
-A missing row can hide an overlap. So `screen`, `sensitivity`, `check` and `find` count the pairs of
-stores that are in one town, have sales, are brought under one owner and have no time either way.
-`check` and `find` go by the owners after their sales. If there are any, the summary ends with a
-line like this, which names the first ten and doesn't change the exit code:
+A gap in the data can hide an overlap. So the summaries of `screen`, `sensitivity`, `check` and `find`
+end with any of these warnings that apply, in this order. They don't change the exit code.
 
+    No travel times were given for these, so each was taken to stand alone: A4.
+    Other stores with no travel times: 1 (C1).
     Pairs in one town with no travel time: 2 (A1 and B1, A3 and B3).
+
+- A store with no time to or from any other is named in the first line on times if it's a merging
+  owner's or a buyer's, and is otherwise counted in the second.
+- The pairs are of stores that are in one town, have sales, are brought under one owner and have no
+  time either way. `check` and `find` go by the owners after their sales.
+- A line with a count names only the first ten, in the order of stores.csv.
 
 **A missing time between towns goes unnoticed.**
 

@@ -793,6 +793,7 @@ test "stores with no travel times are pointed out" with scenarios {
     stdout = """
       Areas flagged: 0 of 7, at a travel limit of 10 minutes.
       No travel times were given for these, so each was taken to stand alone: B3, A4.
+      Other stores with no travel times: 8 (C2, D1, C3, D2, E1, F1, E2, F2).
       Pairs in one town with no travel time: 3 (A1 and B1, A2 and B2, A3 and B3).
 
       """
@@ -805,14 +806,18 @@ test "every command points them out, since they'd look harmless" with scenarios 
   with_study(Files { ..example_files(), stores }, () => {
     write_file("sales.csv", "store,buyer\nB3,Newcomer\n")
     pairs = "Pairs in one town with no travel time"
-    (command, names, last_line) = each<(Str, Str, Text)>(
+    (command, names, rest) = each<(Str, Str, Text)>(
       ("market A9", "A9", ""),
-      ("sensitivity 5", "A9", "{pairs}: 1 (B3 and A9).\n"),
+      (
+        "sensitivity 5",
+        "A9",
+        "Other stores with no travel times: 1 (N1).\n{pairs}: 1 (B3 and A9).\n",
+      ),
       ("check sales.csv", "A9, N1", "{pairs}: 1 (B3 and N1).\n"),
       ("find Newcomer", "A9, N1", "{pairs}: 2 (A3 and N1, B3 and A9).\n"),
     )
 
-    expect run_command("study {command}").stdout.ends_with("stand alone: {names}.\n{last_line}")
+    expect run_command("study {command}").stdout.ends_with("stand alone: {names}.\n{rest}")
   })
 }
 

@@ -14,6 +14,9 @@ import merger_screen/terms { Term }
 import merger_screen/thresholds { Verdict }
 import merger_screen/untimed { untimed_pairs }
 
+// A warning that gives a count names only this many of the stores or pairs.
+const most_named = 10
+
 pub data Column { title: Text, align: unicode.Align }
 
 // A table, and the sentences that go below it.
@@ -60,8 +63,7 @@ pub fn of_screening(merger: Deal, rules: Rules, areas: [Area], shows_all: Bool) 
     notes.push("Towns that need a closer look: {towns(region, flagged)}.")
   }
 
-  notes.append(missing_times(region, areas.map(area => area.center)))
-  notes.append(missing_pairs(merger))
+  notes.append(warnings(merger))
 
   Report {
     columns: area_columns(),
@@ -138,8 +140,7 @@ pub fn of_sensitivity(merger: Deal, sensitivity: Sensitivity) -> Report {
     )
   }
 
-  notes.append(missing_times(region, sensitivity.trends.map(trend => trend.center)))
-  notes.append(missing_pairs(merger))
+  notes.append(warnings(merger))
   Report { columns, rows: by_town(rows), notes, needs_attention: not trends.is_empty() }
 }
 
@@ -215,13 +216,7 @@ fn review_notes(review: Review, buyers: [OwnerId]) -> List<Text> {
   if review.passes { notes.push("The remedy passes.") }
   if not flagged.is_empty() { notes.push("The remedy fails in: {towns(region, flagged)}.") }
   if not broken.is_empty() { notes.push("Terms broken: {broken.join(", ")}.") }
-
-  var involved = List<StoreId>()
-  for id: StoreId, store in region.stores {
-    if review.deal.is_party(store.owner) or buyers.has(store.owner) { involved.push(id) }
-  }
-
-  notes + missing_times(region, involved) + missing_pairs(review.deal)
+  notes + warnings(review.deal, buyers)
 }
 
 fn term_phrase(region: Region, term: Term) -> Text {
@@ -321,6 +316,29 @@ fn limit_phrase(rules: Rules) -> Text { "a travel limit of {short(rules.travel_l
 
 fn short(time: Minutes) -> Text { time.text().without_trailing_zeros() }
 
+// The gaps in a study that could hide an overlap. Every summary but `market`'s ends with these.
+fn warnings(deal: Deal, buyers: [OwnerId] = []) -> List<Text> {
+  region = deal.region
+  var involved = List<StoreId>(), untimed_others = List<StoreId>()
+  for id: StoreId, store in region.stores {
+    if deal.is_party(store.owner) or buyers.has(store.owner) {
+      involved.push(id)
+    } else if not region.has_travel_times(id) {
+      untimed_others.push(id)
+    }
+  }
+
+  missing_times(region, involved)
+    + counted("Other stores with no travel times", region, untimed_others)
+    + missing_pairs(deal)
+}
+
+fn counted(title: Str, region: Region, stores: [StoreId]) -> List<Text> {
+  if stores.is_empty() { return [] }
+  names = stores.first_items(most_named).map(store => region.stores[store].name)
+  ["{title}: {stores.size} ({names.join(", ")})."]
+}
+
 // A store that was left out of the travel times looks harmless, so say which those are.
 fn missing_times(region: Region, stores: [StoreId]) -> List<Text> {
   names = stores.filter(store => not region.has_travel_times(store)).map(store => store.name)
@@ -330,7 +348,7 @@ fn missing_times(region: Region, stores: [StoreId]) -> List<Text> {
 
 // One row that was left out can clear a town, so say where that may have happened.
 fn missing_pairs(deal: Deal) -> List<Text> {
-  pairs = untimed_pairs(deal)
+  pairs = untimed_pairs(deal, most_named)
   if pairs.count == 0 { return [] }
   region = deal.region
   named = pairs.first.map(((a, b)) => "{region.stores[a].name} and {region.stores[b].name}")
