@@ -954,6 +954,49 @@ test "every command refuses a merging owner with no sales, and names it" with sc
   })
 }
 
+test "a store with no sales is pointed out, since it can clear its town" with scenarios {
+  with_study(without_sales_at(["B1"]), () => {
+    outcome = run_command("study screen")
+    expect outcome.exit_code == 1 and outcome.stdout.contains("Areas flagged: 6 of 12,")
+    expect outcome.stdout.ends_with("\nStores with no sales: 1 (B1).\n")
+  })
+}
+
+test "so is a buyer's, since it can pass a remedy" with scenarios {
+  (stores, exit_code, ending) = each<(List<Text>, Int, Str)>(
+    (["C1", "C2"], 0, "The remedy passes.\nStores with no sales: 2 (C1, C2).\n"),
+    ([], 1, "The remedy fails in: Ashby.\n"),
+  )
+
+  with_study(without_sales_at(stores), () => {
+    write_file("sales.csv", "store,buyer\nB1,Cedar\nB2,Newcomer\nB3,Newcomer\n")
+    outcome = run_command("study check sales.csv")
+    expect outcome.exit_code == exit_code and outcome.stdout.ends_with(ending)
+  })
+}
+
+test "the warnings come in order, count every store and name ten, and market has no new one"
+    with scenarios {
+  cedar = List.filled_by(12, at => "C{at + 1},Brill,Cedar,0").join("\n")
+  with_study(study_of(["A1,Ashby,Acorn,30", "B1,Ashby,Birch,30", cedar], ["C1,C1,0"]), () => {
+    summary = """
+      Areas flagged: 0 of 2, at a travel limit of 10 minutes.
+      Stores with no sales: 12 (C1, C2, C3, C4, C5, C6, C7, C8, C9, C10).
+      No travel times were given for these, so each was taken to stand alone: A1, B1.
+      Other stores with no travel times: 12 (C1, C2, C3, C4, C5, C6, C7, C8, C9, C10).
+      Pairs in one town with no travel time: 1 (A1 and B1).
+
+      """
+    expect run_command("study screen") == CommandResult { stdout: summary }
+
+    heading = "town,store,owner,stores,share,rivals,hhi_before,hhi_after,change,band,flags\n"
+    expect run_command("study screen --csv") == CommandResult { stdout: heading, stderr: summary }
+    expect run_command("study market C1").stdout.ends_with(
+      "Not flagged.\nNo travel times were given for these, so each was taken to stand alone: C1.\n"
+    )
+  })
+}
+
 test "a subsidiary's sales are enough for its owner to merge" with scenarios {
   with_study(without_sales_at(["B1"]), () => {
     expect run_command("study screen").stdout.ends_with("closer look: Brill, Colne.\n")
