@@ -1041,14 +1041,15 @@ fn check_warnings(outcome: CommandResult, world: World, buyers: [Buyer]) {
 }
 
 fn expected_warnings(world: World, buyers: [Buyer]) -> List<Text> {
-  var involved = List<Text>(), others = List<Text>()
-  for at in 0..world.shops.size {
+  var idle = List<Text>(), involved = List<Text>(), others = List<Text>()
+  for at, shop in world.shops {
+    if shop.sales == 0 { idle.push("s{at}") }
     if world.has_times(at) { continue }
     is_buyers = buyers.any(buyer => world.owner_of(buyer) == world.owner_before(at))
     if world.is_merging(at) or is_buyers { involved.push("s{at}") } else { others.push("s{at}") }
   }
 
-  var lines = List<Text>()
+  var lines = count_and_ten("Stores with no sales", idle)
   if not involved.is_empty() {
     lines.push(
       "No travel times were given for these, so each was taken to stand alone: {involved.join(", ")}."
@@ -1056,15 +1057,17 @@ fn expected_warnings(world: World, buyers: [Buyer]) -> List<Text> {
   }
 
   pairs = world.untimed_pairs().map(((a, b)) => "s{a} and s{b}")
-  for (title, names) in [
-    ("Other stores with no travel times", others),
-    ("Pairs in one town with no travel time", pairs),
-  ] {
-    if names.is_empty() { continue }
-    lines.push("{title}: {names.size} ({names.first_items(10).join(", ")}).")
-  }
-
   lines
+    + count_and_ten("Other stores with no travel times", others)
+    + count_and_ten("Pairs in one town with no travel time", pairs)
+}
+
+fn count_and_ten(title: Str, names: [Text]) -> List<Text> {
+  if names.is_empty() {
+    []
+  } else {
+    ["{title}: {names.size} ({names.first_items(10).join(", ")})."]
+  }
 }
 
 data SaleRow is csv.Csv { store: Text, buyer: Text }
@@ -1124,6 +1127,8 @@ test "every summary has the model's warnings, whoever's stores have gaps in thei
   for at in 0..world.shops.size {
     world.shops[at].sold_to = Buyer.all.get(rng.below(12))
     if rng.below(3) == 0 { world.drop_times(at) }
+    if rng.below(4) == 0 { world.shops[at].sales = 0 }
+    if world.idle_party() is not none { world.shops[at].sales = drawn.shops[at].sales }
   }
 
   with_study(world.files(), () => {
