@@ -25,7 +25,8 @@
 11. Raising `min_rival_share` never clears a flagged area, and changes no market's shares, HHIs or
     band. At 0, or left out, every owner with sales counts.
 12. `find` and `check` never ignore a term or a cap that they were given.
-13. Every summary but `market`'s names or counts each store with no travel times.
+13. Every summary but `market`'s names or counts each store with no travel times, and each store with
+    no sales.
 
 ## Other rules
 - The thresholds apply only where there's an *overlap*: after the deal, one owner holds stores that

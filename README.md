@@ -79,10 +79,13 @@ was decided where the spec is silent.
 A gap in the data can hide an overlap. So the summaries of `screen`, `sensitivity`, `check` and `find`
 end with any of these warnings that apply, in this order. They don't change the exit code.
 
+    Stores with no sales: 1 (B1).
     No travel times were given for these, so each was taken to stand alone: A4.
     Other stores with no travel times: 1 (C1).
     Pairs in one town with no travel time: 2 (A1 and B1, A3 and B3).
 
+- Unknown sales that are given as 0 can clear a town. So each store at 0 is counted, whoever owns it,
+  and sold or not.
 - A store with no time to or from any other is named in the first line on times if it's a merging
   owner's or a buyer's, and is otherwise counted in the second.
 - The pairs are of stores that are in one town, have sales, are brought under one owner and have no
@@ -189,8 +192,9 @@ A deal holds its terms, so `review` and `find_remedy` both go by them. `inputs.r
 of a terms file, and a review lists its `broken_terms`. `Thresholds` also takes a `min_rival_share`,
 and `concentration.is_too_small` says whether an owner's sales fall short of it.
 
-`sensitivity.vary_limit` compares travel limits. The verdicts don't warn of missing times, so also call
-`untimed.untimed_pairs`. [merger_screen.stet](merger_screen.stet) lists the modules.
+`sensitivity.vary_limit` compares travel limits. The verdicts don't warn of gaps in the data, so also
+call `untimed.untimed_pairs`, and look at each store's `sales` and `region.has_travel_times`.
+[merger_screen.stet](merger_screen.stet) lists the modules.
 
 A deal borrows the region that it was made in, and is always judged there. The compiler refuses a
 change to that region while the deal is in use. For another year's region, make the deal again from

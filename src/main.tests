@@ -875,6 +875,7 @@ test "screen counts all such pairs, and names the first ten" with scenarios {
   with_study(study_of([stores, "B4,Ashby,Birch,0"], ["B1,A1,30"]), () => {
     stdout = """
       Areas flagged: 0 of 8, at a travel limit of 10 minutes.
+      Stores with no sales: 1 (B4).
       No travel times were given for these, so each was taken to stand alone: A2, A3, A4, B2, B3, B4.
       Pairs in one town with no travel time: 11 (A1 and B2, A1 and B3, A2 and B1, A2 and B2, A2 and B3, A3 and B1, A3 and B2, A3 and B3, A4 and B1, A4 and B2).
 
@@ -999,7 +1000,8 @@ test "the warnings come in order, count every store and name ten, and market has
 
 test "a subsidiary's sales are enough for its owner to merge" with scenarios {
   with_study(without_sales_at(["B1"]), () => {
-    expect run_command("study screen").stdout.ends_with("closer look: Brill, Colne.\n")
+    expect run_command("study screen").stdout
+      .ends_with("closer look: Brill, Colne.\nStores with no sales: 1 (B1).\n")
   })
 }
 

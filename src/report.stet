@@ -319,8 +319,9 @@ fn short(time: Minutes) -> Text { time.text().without_trailing_zeros() }
 // The gaps in a study that could hide an overlap. Every summary but `market`'s ends with these.
 fn warnings(deal: Deal, buyers: [OwnerId] = []) -> List<Text> {
   region = deal.region
-  var involved = List<StoreId>(), untimed_others = List<StoreId>()
+  var without_sales = List<StoreId>(), involved = List<StoreId>(), untimed_others = List<StoreId>()
   for id: StoreId, store in region.stores {
+    if store.sales == 0 { without_sales.push(id) }
     if deal.is_party(store.owner) or buyers.has(store.owner) {
       involved.push(id)
     } else if not region.has_travel_times(id) {
@@ -328,7 +329,8 @@ fn warnings(deal: Deal, buyers: [OwnerId] = []) -> List<Text> {
     }
   }
 
-  missing_times(region, involved)
+  counted("Stores with no sales", region, without_sales)
+    + missing_times(region, involved)
     + counted("Other stores with no travel times", region, untimed_others)
     + missing_pairs(deal)
 }
