@@ -1,10 +1,7 @@
 # Notes
 
 ## Open questions about the spec
-- Is an owner with 4.995% a rival, if `min_rival_share` is 5? The ticket goes by the share on the
-  "After" line, which is rounded up to 5.00%, and so says yes. But rounding could then clear an area,
-  against rule 4. So the exact share decides, and `market` shows that owner at 5.00% and names it as
-  too small. The two differ only for a share less than 0.01 below `min_rival_share`.
+None.
 
 ## Rules that must always hold
 1. Stores under one owner always count as a single competitor.
@@ -36,6 +33,8 @@
 - An owner is a rival in a market only if its exact share there after the deal is at least
   `min_rival_share`. That goes for a buyer, with the stores that it takes. A smaller owner still
   counts in the shares and the HHI, and can have an overlap.
+- The share on `market`'s "After" line is rounded up, and doesn't decide who's a rival. An owner with
+  4.995% is shown at 5.00%, and named as too small for a `min_rival_share` of 5.
 - Just after its "Change" line, `market` names each owner on the "After" line that's too small, even
   if it's the merged firm or the market has no overlap.
 - The affected stores are those of the two merging owners, sold or not, each of a buyer's existing
