@@ -4,7 +4,8 @@ import graph
 import ./deal { Deal }
 import ./owners { OwnerId }
 import ./region { StoreId }
-import ./screening { Area, Rules, assess }
+import ./screening { Rules }
+import ./tally { Tally, Transfer }
 
 // Markets that are linked by merging stores that they share, and share none with any other market.
 // A market goes by the store at its center.
@@ -51,13 +52,19 @@ pub type Trial {
   pub readonly rules: Rules,
   pub readonly deal: Deal,
   pub readonly flagged: Set<StoreId> = Set(),
+  tallies: Map<StoreId, Tally> = Map(),     // Each market's, by its center.
+  flagged_with: Map<StoreId, Int> = Map(),  // How many flagged areas hold each merging store.
 }
 
 pub fn Trial.new(cluster: Cluster, rules: Rules, take deal: Deal) -> Trial {
   claim identical(result.deal, old deal)
 
   var trial = Trial { cluster, rules, deal }
-  for center, _ in cluster.stores_in { trial.judge_again(center) }
+  for center, _ in cluster.stores_in {
+    trial.tallies[center] = Tally(trial.deal, rules, center)
+    if trial.tallies[center].is_flagged() { trial.set_flagged(center, true) }
+  }
+
   trial
 }
 
@@ -104,8 +111,9 @@ pub fn Trial.strangers(self, buyers: [OwnerId]) -> List<OwnerId> {
 pub fn Trial.assign(edit self, store: StoreId, buyer: OwnerId?) {
   claim is_reassigned(old @deal, @deal, store, buyer)
 
+  transfer = Transfer.of(@deal, store, buyer)
   reassign(edit @deal, store, buyer)
-  for center in @cluster.markets_of[store] { @judge_again(center) }
+  @judge_again(store, transfer)
 }
 
 // Does as `assign` does, unless that would flag an area that's clear. Returns whether it did.
@@ -118,36 +126,52 @@ pub fn Trial.assign_if_harmless(edit self, store: StoreId, buyer: OwnerId?) -> B
   )
 
   former = copy @deal.buyers.get(store)
+  transfer = Transfer.of(@deal, store, buyer)
   reassign(edit @deal, store, buyer)
-  markets = @cluster.markets_of[store]
-  if markets.any(center => not @flagged.has(center) and @is_flagged(center)) {
-    reassign(edit @deal, store, former)
-    return false
+  for center in @cluster.markets_of[store] {
+    if not @flagged.has(center) and @would_flag(center, transfer) {
+      reassign(edit @deal, store, former)
+      return false
+    }
   }
 
-  for center in markets {
-    if @flagged.has(center) { @judge_again(center) }
-  }
-
+  @judge_again(store, transfer)
   true
 }
 
-// Returns the area around `center` as it would be after one more sale, and leaves the trial as it
-// was.
-pub fn Trial.preview(edit self, center: StoreId, store: StoreId, buyer: OwnerId) -> Area {
-  require not @deal.buyers.has(store)
-  claim is_reassigned(old @deal, @deal, store, none)
+// How an area would stand after one more sale.
+pub data Outlook { sales_to_go: Int, hhi_change: Int }
 
-  reassign(edit @deal, store, buyer)
-  area = assess(@deal, @rules, center)
-  @deal.cancel_sale(store)
-  area
+// Leaves the trial as it was.
+pub fn Trial.preview(edit self, center: StoreId, store: StoreId, buyer: OwnerId) -> Outlook {
+  claim identical(@deal, old @deal)
+
+  @tallies[center].preview(Transfer.of(@deal, store, buyer), after => {
+    Outlook { sales_to_go: after.sales_to_go(), hhi_change: after.hhi_change() }
+  })
 }
 
-fn Trial.is_flagged(self, center: StoreId) -> Bool { assess(@deal, @rules, center).is_flagged() }
+pub fn Trial.flagged_areas_with(self, store: StoreId) -> Int { @flagged_with.get(store) else 0 }
 
-fn Trial.judge_again(edit self, center: StoreId) {
-  if @is_flagged(center) { _ = @flagged.add(center) } else { _ = @flagged.swap_remove(center) }
+fn Trial.would_flag(edit self, center: StoreId, transfer: Transfer) -> Bool {
+  @tallies[center].preview(transfer, after => after.is_flagged())
+}
+
+fn Trial.judge_again(edit self, store: StoreId, transfer: Transfer) {
+  for center in @cluster.markets_of[store] {
+    edit tally = @tallies[center]
+    was_flagged = tally.is_flagged()
+    tally.apply(transfer)
+    if tally.is_flagged() != was_flagged { @set_flagged(center, not was_flagged) }
+  }
+}
+
+// Records that an area's verdict has changed.
+fn Trial.set_flagged(edit self, center: StoreId, is_flagged: Bool) {
+  if is_flagged { _ = @flagged.add(center) } else { _ = @flagged.swap_remove(center) }
+  for store in @cluster.stores_in[center] {
+    @flagged_with.get_or_insert(store, 0) += if is_flagged { 1 } else { -1 }
+  }
 }
 
 // Whether `store` now goes to `buyer`, or is kept if that's none, and no other sale or term has

@@ -20,6 +20,10 @@ test "trials flag what the model flags, however their sales were reached" (
       trial.assign(store, deal.buyers.get(store))
     }
 
+    for store, markets in cluster.markets_of {
+      expect trial.flagged_areas_with(store) == markets.count(center => trial.flagged.has(center))
+    }
+
     for center in trial.flagged { flagged.push(Int(center)) }
   }
 

@@ -296,13 +296,13 @@ fn joins_a_competitor(outlet: Outlet, other: Outlet) -> Bool {
     and other.owner_before != outlet.owner_before
 }
 
-fn sum_of_squares(holdings: Map<OwnerId, Money>) -> i128 {
+internal fn sum_of_squares(holdings: Map<OwnerId, Money>) -> i128 {
   claim result == squares_of(holdings)
 
   holdings.values().sum(sales => i128(sales.units) * sales.units)
 }
 
-fn ten_thousandths(part: i128, whole: i128) -> Int {
+internal fn ten_thousandths(part: i128, whole: i128) -> Int {
   require whole > 0
   claim is_rounded_up(result, 10_000 * part, whole)
 

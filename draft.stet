@@ -3,7 +3,6 @@ import ./cluster { Trial, reassign }
 import ./owners { OwnerId }
 import ./region { Money, StoreId }
 import ./score { Least, Score }
-import ./screening { Area }
 
 // Returns the draft that leaves the fewest faults, and of those the one that sells the least. It
 // never flags an area that's clear in `start`.
@@ -78,7 +77,7 @@ fn sell_one(
     }
 
     price = least.weigh(trial.deal.region.stores[store].sales)
-    reach = trial.cluster.markets_of[store].count(market => trial.flagged.has(market))
+    reach = trial.flagged_areas_with(store)
     for buyer in buyers {
       invariant trial.deal.sells_only_to(buyers)
       invariant every option in options {
@@ -86,10 +85,8 @@ fn sell_one(
       }
 
       if not trial.deal.terms.may_choose(store, buyer) { continue }
-      area = trial.preview(center, store, buyer)
-      options.push(
-        ((sales_to_go(trial, area), price, -reach, area.verdict.measures.hhi_change), store, buyer)
-      )
+      after = trial.preview(center, store, buyer)
+      options.push(((after.sales_to_go, price, -reach, after.hhi_change), store, buyer))
     }
   }
 
@@ -101,14 +98,6 @@ fn sell_one(
   }
 
   none
-}
-
-// A guess at how far an area is from clear, by how many stores keep the merger's overlap alive.
-fn sales_to_go(trial: Trial, area: Area) -> Int {
-  if not area.is_flagged() { return 0 }
-  kept = area.outlets.filter(outlet => outlet.owner_after == trial.deal.first)
-  of_first = kept.count(outlet => outlet.owner_before == trial.deal.first)
-  1 + min(of_first, kept.size - of_first)
 }
 
 fn sell_everything(start: Trial, seller: OwnerId, buyer: OwnerId) -> Trial {

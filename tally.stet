@@ -1,0 +1,162 @@
+// Running totals for one market, so that the search can judge it again after a sale without going
+// through its stores. A tally has to agree with `Thresholds.judge`, which gives the verdicts that
+// are reported.
+import ./concentration { sales_by_owner, sum_of_squares, ten_thousandths }
+import ./deal { Deal }
+import ./owners { OwnerId }
+import ./region { Money, Sales, StoreId }
+import ./screening { Rules, outlets_around }
+import ./thresholds { Share, Thresholds }
+
+// Which of the merging owners had a store before the deal.
+pub type Side = first | second
+
+fn side_of(deal: Deal, store: StoreId) -> Side {
+  if deal.region.stores[store].owner == deal.first { :first } else { :second }
+}
+
+// A merging store changes hands, between the merged firm and a buyer or between two buyers.
+pub data Transfer { side: Side, sales: Sales, from: OwnerId, to: OwnerId }
+
+// Gives `store` to `buyer`, or to the merged firm if that's none.
+pub fn Transfer.of(deal: Deal, store: StoreId, buyer: OwnerId?) -> Transfer {
+  Transfer {
+    side: side_of(deal, store),
+    sales: deal.region.stores[store].sales,
+    from: deal.owner_after(store),
+    to: buyer else deal.first,
+  }
+}
+
+// Some of one merging owner's stores.
+data Portion { stores: Int = 0, sales: Money = 0 }
+
+// What the merged firm or a buyer holds in the market, by who had it before the deal.
+data Stake {
+  owner: OwnerId,
+  own: Money,
+  of_first: Portion = Portion {},
+  of_second: Portion = Portion {},
+}
+
+fn Stake.sales(self) -> Money { @own + @of_first.sales + @of_second.sales }
+
+fn Stake.is_overlap(self) -> Bool { @sales() > max(@own, max(@of_first.sales, @of_second.sales)) }
+
+// The thresholds in terms of one market's sales. No deal changes its total or its earlier HHI.
+data Limits {
+  most_sales: Money,       // For an owner with an overlap.
+  least_for_rival: Money,  // This is never 0.
+  min_rivals: Int,
+  most_squares: i128,  // Above this, both the HHI and its rise are too high.
+}
+
+fn Limits.of(thresholds: Thresholds, total: Money, squares_before: i128) -> Limits {
+  monopoly = i128(total.units) * total.units
+  Limits {
+    most_sales: part_of(total, thresholds.max_share, :floor),
+    least_for_rival: max(part_of(total, thresholds.min_rival_share, :ceiling), 0.01),
+    min_rivals: thresholds.min_rivals,
+    most_squares: max(
+      thresholds.max_hhi * monopoly / 10_000,
+      squares_before + thresholds.max_hhi_change * monopoly / 10_000,
+    ),
+  }
+}
+
+fn part_of(total: Money, share: Share, rounding: Round) -> Money {
+  Money.units(
+    total.units.mul_div(share.units, 10_000, rounding) else panic("a part fits if its total does")
+  )
+}
+
+fn Limits.rivals_in(self, sales: Money) -> Int {
+  if sales >= @least_for_rival { 1 } else { 0 }
+}
+
+pub type Tally {
+  limits: Limits,
+  total: Money,
+  squares_before: i128,
+  outsiders: Frozen<Map<OwnerId, Money>>,  // The sales of the other owners' own stores.
+  stakes: List<Stake>,  // The merged firm's, and then one for each buyer that takes a store here.
+  squares: i128,  // The sum of all the owners' squared sales.
+  large_owners: Int,  // How many of them have enough to be a rival.
+}
+
+pub fn Tally.new(deal: Deal, rules: Rules, center: StoreId) -> Tally {
+  outlets = outlets_around(deal, center, rules.travel_limit)
+  total: Money = outlets.sum(outlet => outlet.sales)
+  holdings = sales_by_owner(outlets, :before)
+  squares_before = sum_of_squares(holdings)
+  limits = Limits.of(rules.thresholds, total, squares_before)
+
+  // It starts without the merging stores, and then gives each to its owner after the deal.
+  var outsiders = holdings
+  outsiders.retain((owner, _) => not deal.is_party(owner))
+  var tally = Tally {
+    limits,
+    total,
+    squares_before,
+    stakes: [Stake { owner: deal.first, own: 0 }],
+    squares: sum_of_squares(outsiders),
+    large_owners: outsiders.values().sum(sales => limits.rivals_in(sales)),
+    outsiders: Frozen.of(outsiders),
+  }
+
+  for outlet in outlets {
+    if not deal.is_party(outlet.owner_before) { continue }
+    tally.add(outlet.owner_after, side_of(deal, outlet.store), 1, outlet.sales)
+  }
+
+  tally
+}
+
+pub fn Tally.apply(edit self, transfer: Transfer) {
+  @add(transfer.from, transfer.side, -1, -transfer.sales)
+  @add(transfer.to, transfer.side, 1, transfer.sales)
+}
+
+// Returns what `look` finds after `transfer`, and leaves the tally as it was.
+pub fn Tally.preview<T: Plain>(edit self, transfer: Transfer, look: fn(Tally) -> T) -> T {
+  @apply(transfer)
+  found = look(self)
+  @apply(Transfer { ..transfer, from: transfer.to, to: transfer.from })
+  found
+}
+
+fn Tally.add(edit self, owner: OwnerId, side: Side, stores: Int, sales: Money) {
+  at = @stakes.find_where(stake => stake.owner == owner) else {
+    @stakes.push(Stake { owner, own: @outsiders.get(owner) else 0 })
+    @stakes.size - 1
+  }
+
+  edit stake = @stakes[at]
+  was = stake.sales()
+  now = was + sales
+  @squares += i128(now.units) * now.units - i128(was.units) * was.units
+  @large_owners += @limits.rivals_in(now) - @limits.rivals_in(was)
+
+  edit portion = if side is :first { stake.of_first } else { stake.of_second }
+  portion.stores += stores
+  portion.sales += sales
+  if at > 0 and stake.of_first.stores + stake.of_second.stores == 0 { _ = @stakes.swap_remove(at) }
+}
+
+pub fn Tally.is_flagged(self) -> Bool {
+  @squares > @limits.most_squares or @stakes.any(stake => {
+    rivals = @large_owners - @limits.rivals_in(stake.sales())
+    stake.is_overlap() and (stake.sales() > @limits.most_sales or rivals < @limits.min_rivals)
+  })
+}
+
+pub fn Tally.hhi_change(self) -> Int {
+  if @total == 0 { return 0 }
+  ten_thousandths(@squares - @squares_before, i128(@total.units) * @total.units)
+}
+
+// A guess at how far the area is from clear, by how many stores keep the merger's overlap alive.
+pub fn Tally.sales_to_go(self) -> Int {
+  if not @is_flagged() { return 0 }
+  1 + min(@stakes[0].of_first.stores, @stakes[0].of_second.stores)
+}
