@@ -153,6 +153,9 @@ pub fn Trial.preview(edit self, center: StoreId, store: StoreId, buyer: OwnerId)
 
 pub fn Trial.flagged_areas_with(self, store: StoreId) -> Int { @flagged_with.get(store) else 0 }
 
+// If this is true, no further sales can clear the area.
+pub fn Trial.is_past_clearing(self, center: StoreId) -> Bool { @tallies[center].is_past_clearing() }
+
 fn Trial.would_flag(edit self, center: StoreId, transfer: Transfer) -> Bool {
   @tallies[center].preview(transfer, after => after.is_flagged())
 }

@@ -47,13 +47,12 @@ fn clear_area(edit trial: Trial, center: StoreId, buyers: [OwnerId], least: Leas
   claim trial.deal.sells_only_to(buyers) and identical(trial.deal.terms, (old trial).deal.terms)
 
   var sold = List<StoreId>()
-  while trial.flagged.has(center) {
-    store = sell_one(edit trial, center, trial.unsold_in(center), buyers, least) else {
-      for undone in sold { trial.assign(undone, none) }
-      return
-    }
+  while trial.flagged.has(center) and not trial.is_past_clearing(center) {
+    sold.push(sell_one(edit trial, center, trial.unsold_in(center), buyers, least) else break)
+  }
 
-    sold.push(store)
+  if trial.flagged.has(center) {
+    for undone in sold { trial.assign(undone, none) }
   }
 }
 

@@ -150,6 +150,11 @@ pub fn Tally.is_flagged(self) -> Bool {
   })
 }
 
+// Whether a buyer's share is too high already. More sales can only add to it.
+pub fn Tally.is_past_clearing(self) -> Bool {
+  @stakes[1..].any(stake => stake.is_overlap() and stake.sales() > @limits.most_sales)
+}
+
 pub fn Tally.hhi_change(self) -> Int {
   if @total == 0 { return 0 }
   ten_thousandths(@squares - @squares_before, i128(@total.units) * @total.units)

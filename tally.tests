@@ -92,3 +92,40 @@ test "so it does right at each threshold, with the least and the greatest sales"
     check_transfers(Deal.merger(region, "Acorn", "Birch"), rules, StoreId(0), buyers, u32(seed))
   }
 }
+
+// Whether any further sales of `stores` to `buyers` clear the area around `center`.
+fn can_clear(
+  deal: Deal,
+  rules: Rules,
+  center: StoreId,
+  stores: [StoreId],
+  buyers: [OwnerId],
+) -> Bool {
+  store = stores.first() else return not assess(deal, rules, center).is_flagged()
+  if can_clear(deal, rules, center, stores[1..], buyers) { return true }
+  for buyer in buyers {
+    var further = copy deal
+    further.sell(store, buyer) catch _ { return false }  // It's sold already, or isn't theirs.
+    if can_clear(further, rules, center, stores[1..], buyers) { return true }
+  }
+
+  false
+}
+
+test "an area is past clearing only if no further sales clear it" {
+  var past = 0
+  for seed in 0..300 {
+    var world = search_case(u32(seed)).0, rng = random.new(~u32(seed))
+    for edit shop in world.shops { shop.sold_to = Buyer.all.get(rng.below(7)) }
+    region = world.region()
+    (deal, rules) = world.deal_in(region)
+    buyers = ["damson", "newcomer"].map(name => region.owners.find(name))
+    for center: StoreId, _ in region.stores {
+      if not Tally(deal, rules, center).is_past_clearing() { continue }
+      past += 1
+      expect not can_clear(deal, rules, center, region.market(center, rules.travel_limit), buyers)
+    }
+  }
+
+  expect past > 100
+}
