@@ -52,8 +52,9 @@ pub type Trial {
   pub readonly rules: Rules,
   pub readonly deal: Deal,
   pub readonly flagged: Set<StoreId> = Set(),
-  tallies: Map<StoreId, Tally> = Map(),     // Each market's, by its center.
-  flagged_with: Map<StoreId, Int> = Map(),  // How many flagged areas hold each merging store.
+  tallies: Map<StoreId, Tally> = Map(),        // Each market's, by its center.
+  flagged_with: Map<StoreId, Int> = Map(),     // How many flagged areas hold each merging store.
+  last_harmed: Map<StoreId, StoreId> = Map(),  // The area that last blocked each one's transfer.
 }
 
 pub fn Trial.new(cluster: Cluster, rules: Rules, take deal: Deal) -> Trial {
@@ -128,11 +129,9 @@ pub fn Trial.assign_if_harmless(edit self, store: StoreId, buyer: OwnerId?) -> B
   former = copy @deal.buyers.get(store)
   transfer = Transfer.of(@deal, store, buyer)
   reassign(edit @deal, store, buyer)
-  for center in @cluster.markets_of[store] {
-    if not @flagged.has(center) and @would_flag(center, transfer) {
-      reassign(edit @deal, store, former)
-      return false
-    }
+  if @is_harmful(store, transfer) {
+    reassign(edit @deal, store, former)
+    return false
   }
 
   @judge_again(store, transfer)
@@ -156,8 +155,22 @@ pub fn Trial.flagged_areas_with(self, store: StoreId) -> Int { @flagged_with.get
 // If this is true, no further sales can clear the area.
 pub fn Trial.is_past_clearing(self, center: StoreId) -> Bool { @tallies[center].is_past_clearing() }
 
-fn Trial.would_flag(edit self, center: StoreId, transfer: Transfer) -> Bool {
-  @tallies[center].preview(transfer, after => after.is_flagged())
+// A draft asks about the same store after every sale, and the same area usually stands in the way.
+// So that one is tried first.
+fn Trial.is_harmful(edit self, store: StoreId, transfer: Transfer) -> Bool {
+  if copy @last_harmed.get(store) is some(center) and @newly_flags(center, transfer) { return true }
+  for center in @cluster.markets_of[store] {
+    if @newly_flags(center, transfer) {
+      @last_harmed[store] = center
+      return true
+    }
+  }
+
+  false
+}
+
+fn Trial.newly_flags(edit self, center: StoreId, transfer: Transfer) -> Bool {
+  not @flagged.has(center) and @tallies[center].preview(transfer, after => after.is_flagged())
 }
 
 fn Trial.judge_again(edit self, store: StoreId, transfer: Transfer) {
