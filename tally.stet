@@ -150,9 +150,12 @@ pub fn Tally.is_flagged(self) -> Bool {
   })
 }
 
-// Whether a buyer's share is too high already. More sales can only add to it.
+// Whether the other owners break a threshold by themselves, however small the merged firm gets.
+// More sales can only add to what they hold.
 pub fn Tally.is_past_clearing(self) -> Bool {
-  @stakes[1..].any(stake => stake.is_overlap() and stake.sales() > @limits.most_sales)
+  merged = @stakes[0].sales().units
+  @squares - i128(merged) * merged > @limits.most_squares
+    or @stakes[1..].any(stake => stake.is_overlap() and stake.sales() > @limits.most_sales)
 }
 
 pub fn Tally.hhi_change(self) -> Int {

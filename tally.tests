@@ -114,9 +114,10 @@ fn can_clear(
 
 test "an area is past clearing only if no further sales clear it" {
   var past = 0
-  for seed in 0..300 {
+  for seed in 0..600 {
     var world = search_case(u32(seed)).0, rng = random.new(~u32(seed))
     for edit shop in world.shops { shop.sold_to = Buyer.all.get(rng.below(7)) }
+    if seed % 2 == 0 { world.share_tenths = 6 }  // That's 100%, which leaves it to the HHI.
     region = world.region()
     (deal, rules) = world.deal_in(region)
     buyers = ["damson", "newcomer"].map(name => region.owners.find(name))

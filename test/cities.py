@@ -3,16 +3,17 @@
 
 To draw other cities, give the first and the last seed.
 """
+import json
 import math
 import os
 import random
+import resource
 import shutil
 import subprocess
 import sys
-import time
 
 EXAMPLE = os.path.join(os.path.dirname(__file__), "..", "example")
-STORES, SECONDS = 300, 10
+STORES, CPU_SECONDS = 300, 10
 CHAINS = ["Acorn", "Birch", "Cedar", "Damson"]
 SHOPS = [f"Shop{n}" for n in range(STORES)]
 QUESTIONS = [
@@ -58,6 +59,13 @@ def write_city(shape, rng):
     with open("study/owners.csv", "a") as file:
         file.writelines(f"{shop},\n" for shop in SHOPS)
 
+    with open(f"{EXAMPLE}/merger.json") as file:
+        merger = json.load(file)
+    merger["thresholds"]["max_share"] = rng.choice([35, 100])
+    merger["thresholds"]["min_rival_share"] = rng.choice([0, 5])
+    with open("study/merger.json", "w") as file:
+        json.dump(merger, file)
+
     independent, most_sales = rng.choice([0, 0.2]), rng.choice([5, 60, 1000])
     owners = [shop if rng.random() < independent else rng.choice(CHAINS) for shop in SHOPS]
     in_reach = shape(rng, owners)
@@ -67,8 +75,13 @@ def write_city(shape, rng):
     write_rows("study/travel.csv", "from,to,minutes", trips)
 
     merging = [n for n, owner in enumerate(owners) if owner in CHAINS[:2]]
-    terms = (rng.choices(["keep,S{},", "bar,S{},Newcomer"], [1, 9])[0].format(n) for n in merging[5:])
+    terms = (f"keep,S{n}," if rng.random() < 0.1 else f"bar,S{n},Newcomer" for n in merging[5:])
     write_rows("terms.csv", "term,store,buyer", terms)
+
+
+def limit_time():
+    """The scripts run side by side, so this counts only the time that find itself works."""
+    resource.setrlimit(resource.RLIMIT_CPU, (CPU_SECONDS, CPU_SECONDS))
 
 
 first, last = map(int, sys.argv[1:] or [0, len(SHAPES) * len(QUESTIONS) - 1])
@@ -78,7 +91,6 @@ for seed in range(first, last + 1):
     write_city(shape, random.Random(seed))
     command = [os.environ["PROGRAM"], "study", "find", *question.split(), "--effort", "0"]
     print(f"seed {seed}, {shape.__name__}, find {question}: ", end="", flush=True)
-    start = time.monotonic()
-    code = subprocess.run(command, stdout=subprocess.DEVNULL, timeout=SECONDS).returncode
-    print(f"exit code {code} after {time.monotonic() - start:.1f} s")
+    code = subprocess.run(command, stdout=subprocess.DEVNULL, preexec_fn=limit_time).returncode
+    print(f"exit code {code}")
     assert code in ([0] if "--max-buyers" in question else [0, 1])
