@@ -96,9 +96,20 @@ end with any of these warnings that apply, in this order. They don't change the 
 
 `find` looks for the fewest stores to sell. That can take exponential time, so it stops after
 `--effort` tries in each cluster of linked markets, and says whether its answer is final. For 40,000
-stores and 650,000 travel times, `screen` took under a second. `find` took about ten seconds where
+stores and 650,000 travel times, `screen` took under a second. `find` took about four seconds where
 the towns were separate, and about 25 where all the markets were linked. In a cluster that large,
 expect a list that passes, but may not be the shortest.
+
+`find` first drafts a list, which `--effort` doesn't limit. That's slowest in a crowded city where a
+buyer has no remedy, and grows with about the cube of the stores that are in reach of each other.
+These cities are split evenly among Acorn, Birch, Cedar and Damson. `find Cedar` has no remedy in
+them, and the bidders' run is `find Newcomer Elder Cedar Damson --max-buyers 1`:
+
+| City | Cedar, `--effort 0` | Cedar, default | Bidders, `--effort 0` | Bidders, default |
+|-|-|-|-|-|
+| 500 stores, with up to 219 in a market | 0.3 s | 1.4 s | 0.6 s | 5 s |
+| 400 stores, all in one market | 1 s | 2 s | 2 s | 8 s |
+| 1,000 stores, all in one market | 14 s | 19 s | 27 s | 68 s |
 
 ## Terms, a cap and the least sales
 
@@ -143,7 +154,7 @@ If `find` has no remedy, its best attempt still has every agreed sale, and respe
 Under a cap, `find` makes one choice of buyers, and then tries others for up to `--effort` more tries
 for each cluster and each buyer. `--least sales` runs the search for the fewest stores first, and then
 a second one, so it never finds a worse remedy. With both, 2,000 stores in 200 towns and twenty buyers
-took up to five seconds, and 40,000 stores with three buyers took about 30. In one large cluster of
+took about two seconds, and 40,000 stores with three buyers took about ten. In one large cluster of
 linked markets, `--least sales` may do little better than the default.
 
 ## The library
@@ -256,12 +267,17 @@ Only tested:
     of the 4,000 skip the search's quick first guess, so that a good guess can't hide a mistake.
   - Over 1,500 more with terms, with a cap or for the least sales.
   - 500 more with a `min_rival_share`, each with terms and without.
+- That the running totals which the search keeps for each market give the proved verdict. They're
+  compared with it after drawn sales, right at each threshold too, and with sales near 10^15.
 - Which terms are refused, and that every broken one is listed, once and in order. Both are compared
   with a plain model.
 - That a sound list of companies is accepted, and that one with a circle of parents is refused.
   Every family tree of four companies is tried.
 - Finding and counting the pairs with no travel time. That's compared with trying every pair, and
   run on 40,000 stores in one town.
+- That each summary names or counts every store with no sales or no travel times. All its warnings
+  are compared with a plain model.
+- That a repeated option is refused, and that no file is read both as terms and as sales.
 - Which spellings are the same name. The proofs take that from Stet's `unicode.name_key`.
 - Reading the files and the command line, rounding travel times, passing all that to the library,
   and the printed tables and warnings, including the names of the owners that are too small.
@@ -270,6 +286,6 @@ Only tested:
 Screening, remedies and the command are also compared with a plain model, in generated studies with
 varied family trees and one-way or missing times. On 10,000 stores, they're compared with a separate
 calculation in exact fractions, with a `min_rival_share` and without. One script runs the commands on
-this page, and one runs 200 towns under a cap. Another runs the library's example from a separate
-project, and checks that it doesn't compile if the deal is given another region. slow/memory.py,
-which is run by hand, measures the search's memory.
+this page, one runs 200 towns under a cap, and two time `find` in crowded cities. Another runs the
+library's example from a separate project, and checks that it doesn't compile if the deal is given
+another region. slow/memory.py, which is run by hand, measures the search's memory.
