@@ -107,7 +107,7 @@ them, and the bidders' run is `find Newcomer Elder Cedar Damson --max-buyers 1`:
 
 | City | Cedar, `--effort 0` | Cedar, default | Bidders, `--effort 0` | Bidders, default |
 |-|-|-|-|-|
-| 500 stores, with up to 219 in a market | 0.3 s | 1.4 s | 0.6 s | 5 s |
+| 500 stores, with up to 220 in a market | 0.3 s | 1.4 s | 0.6 s | 5 s |
 | 400 stores, all in one market | 1 s | 2 s | 2 s | 8 s |
 | 1,000 stores, all in one market | 14 s | 19 s | 27 s | 68 s |
 
