@@ -58,9 +58,10 @@ area is flagged for:
 - `rivals`, if fewer than `min_rivals` other owners remain with at least `min_rival_share` percent
 - `hhi`, if the HHI is above `max_hhi` and has risen by more than `max_hhi_change`
 
-`min_rival_share` is the one threshold that may be left out, and is then 0. An owner below it, even a
-buyer with the stores that it takes, isn't a rival in that market. Its sales stay in the shares and
-the HHI, and it can still have an overlap. `market` names such owners after its "Change" line:
+`min_rival_share` is the one threshold that may be left out. It's then 0, and every owner with sales
+counts. An owner below it, even a buyer with the stores that it takes, isn't a rival in that market.
+Its sales stay in the shares and the HHI, and it can still have an overlap. `market` names such owners
+after its "Change" line:
 
     Too small to count as a rival: Elder, Damson.
 
@@ -91,6 +92,7 @@ end with any of these warnings that apply, in this order. They don't change the 
 - The pairs are of stores that are in one town, have sales, are brought under one owner and have no
   time either way. `check` and `find` go by the owners after their sales.
 - A line with a count names only the first ten, in the order of stores.csv.
+- `market` warns only if its own store has no travel times.
 
 **A missing time between towns goes unnoticed.**
 
