@@ -1175,6 +1175,122 @@ test "a name is shown as it's written, and means the same in each file and argum
   })
 }
 
+test "naming a subsidiary as a merging chain means its owner, with all of that owner's stores"
+    with scenarios {
+  with_example(() => {
+    by_owner = run_command("study screen --all")
+    expect by_owner.exit_code == 1 and by_owner.stdout.contains("Ashby  B1     Birch")
+
+    write_file("study/merger.json", example_files().merger.replace("Birch", "Birch Local"))
+    expect run_command("study screen --all") == by_owner
+  })
+}
+
+test "a blank parent leaves a chain out of the merger, with no warning" with scenarios {
+  owners = example_files().owners.replace("Birch Local,Birch", "Birch Local,")
+  with_study(Files { ..example_files(), owners }, () => {
+    outcome = run_command("study screen --csv")
+    expect outcome.exit_code == 1
+    expect outcome.stdout.lines()[1..].map(row => "{row.first_bytes(8)}")
+      == ["A1", "B1", "C1", "C2", "D1"].map(store => "Ashby,{store}")
+
+    stderr = """
+      Areas flagged: 5 of 8, at a travel limit of 10 minutes.
+      Towns that need a closer look: Ashby.
+
+      """
+    expect outcome.stderr == stderr
+  })
+}
+
+test "where nothing is flagged, screen and find print no table, or with --csv just its heading"
+    with scenarios {
+  merger = example_files().merger.replace(`"travel_minutes": 10`, `"travel_minutes": 2.5`)
+  with_study(Files { ..example_files(), merger }, () => {
+    expect run_command("study screen")
+      == CommandResult { stdout: "Areas flagged: 0 of 7, at a travel limit of 2.5 minutes.\n" }
+
+    summary = """
+      Stores sold: 0. No remedy with these buyers sells fewer.
+      Areas checked: 7. Cleared: 0. Still flagged: 0. Newly flagged: 0.
+      The remedy passes.
+
+      """
+    expect run_command("study find Newcomer") == CommandResult { stdout: summary }
+    expect run_command("study find Newcomer --csv")
+      == CommandResult { stdout: "town,store,owner,buyer,sales\n", stderr: summary }
+  })
+}
+
+test "sensitivity has one column for a limit, however often it's given" with scenarios {
+  with_example(() => {
+    outcome = run_command("study sensitivity 10 7.5 7.50 --csv")
+    rows = outcome.stdout.lines()
+    expect outcome.exit_code == 1 and rows.size == 1 + 14
+    expect rows[0] == "town,store,owner,7.5_min,10_min,flagged"
+    expect rows.has("Brill,D2,Damson,flag,clear,sometimes")
+    expect outcome.stderr == "Areas flagged at every limit: 6. At only some: 8. At none: 1.\n"
+  })
+}
+
+test "check judges a list with no rows as the merger alone" with scenarios {
+  with_example(() => {
+    write_file("sales.csv", "store,buyer\n")
+    outcome = run_command("study check sales.csv")
+    ending = """
+      Areas checked: 15. Cleared: 0. Still flagged: 11. Newly flagged: 0.
+      The remedy fails in: Ashby, Brill, Colne.
+
+      """
+    expect outcome.exit_code == 1 and outcome.stdout.ends_with(ending)
+  })
+}
+
+test "check refuses a list that sells a store twice, even to one buyer" with scenarios {
+  with_example(() => {
+    write_file("sales.csv", "store,buyer\nB3,Cedar\nb3,Cedar\n")
+    expect run_command("study check sales.csv") == refusal("sales.csv: line 3: B3 is sold twice")
+  })
+}
+
+test "find takes a buyer's subsidiary for that buyer, and refuses a merging owner's"
+    with scenarios {
+  with_example(() => {
+    by_owner = run_command("study find Cedar Newcomer")
+    expect by_owner.exit_code == 0 and by_owner.stdout.contains("Stores sold: 3.")
+    expect run_command(`study find "Cedar Express" Cedar cedar Newcomer`) == by_owner
+    expect run_command(`study find Newcomer "Birch Local"`)
+      == refusal("the buyer is, or belongs to, the merging owner Birch")
+  })
+}
+
+test "in the warnings, a buyer that's only in the terms is a buyer for find, but not for check"
+    with scenarios {
+  stores = example_files().stores + "F9,Eyam,Fir,5\n"
+  with_study(Files { ..example_files(), stores }, () => {
+    write_terms(["sell,B3,Fir"])
+    write_file("sales.csv", "store,buyer\nB1,Elder\nB2,Newcomer\nB3,Newcomer\n")
+    checked = run_command("study check sales.csv --terms terms.csv")
+    expect checked.exit_code == 1
+      and checked.stdout.ends_with(
+        "Terms broken: sell B3 to Fir.\nOther stores with no travel times: 1 (F9).\n"
+      )
+
+    found = run_command("study find Newcomer --terms terms.csv")
+    expect found.exit_code == 0 and found.stdout.contains("Stores sold: 3.")
+    expect found.stdout.ends_with(
+      "The remedy passes.\nNo travel times were given for these, so each was taken to stand alone: F9.\n"
+    )
+  })
+}
+
+test "a second --csv or --all is accepted, and changes nothing" with scenarios {
+  with_example(() => {
+    once = run_command("study screen --all --csv")
+    expect once.exit_code == 1 and run_command("study screen --all --csv --all --csv") == once
+  })
+}
+
 fn renamed_example(from: Str, to: Str) -> Files {
   files = example_files()
   Files {
