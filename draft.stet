@@ -1,8 +1,8 @@
 // Quick ways to a good set of sales in one cluster. They can miss the smallest set, or any.
-import ./cluster { Trial, reassign }
 import ./owners { OwnerId }
 import ./region { Money, StoreId }
 import ./score { Least, Score }
+import ./trial { Trial, reassign }
 
 // Returns the draft that leaves the fewest faults, and of those the one that sells the least. It
 // never flags an area that's clear in `start`.

@@ -1,5 +1,4 @@
 // Runs the searches in each cluster, and remembers what they found.
-import ./cluster { Trial }
 import ./deal { Deal }
 import ./draft { best_draft }
 import ./owners { OwnerId }
@@ -7,6 +6,7 @@ import ./region { StoreId }
 import ./score { Least, Score }
 import ./smallest { find_smallest }
 import ./terms { Terms }
+import ./trial { Trial }
 
 // Sales in one cluster, beyond the agreed ones. None of them can be dropped without a new fault.
 pub data Plan { sales: Map<StoreId, OwnerId>, takers: Set<OwnerId>, score: Score }

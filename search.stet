@@ -3,7 +3,7 @@
 pub module
 
 import ./capped { are_allowed, are_within, choose_buyers, is_taker, within_the_cap }
-import ./cluster { Trial, clusters, reassign }
+import ./cluster { clusters }
 import ./deal { Deal, DealError }
 import ./owners { OwnerId }
 import ./plans { Part, Pick, Proposal, are_on_terms, total_score }
@@ -11,6 +11,7 @@ import ./remedy { Review, clears_every_market, meets_every_term }
 import ./score
 import ./screening { Rules }
 import ./terms { Terms }
+import ./trial { Trial, reassign }
 
 pub const default_effort = 2000
 

@@ -4,12 +4,12 @@
 // the sales so far must also sell one of its unsold stores. The search tries each of those with
 // each buyer, and then rules that store out for the branches that follow. A store that must be
 // sold is treated like a flagged area with that one store in it.
-import ./cluster { Trial }
 import ./deal { Deal }
 import ./draft { drop_needless_sales }
 import ./owners { OwnerId }
 import ./region { Region, StoreId }
 import ./score { Least, Score }
+import ./trial { Trial }
 
 // If `is_complete`, no remedy sells less than `best`, and there's no remedy if that's none.
 pub data Smallest { best: Deal?, is_complete: Bool, tries: Int }
