@@ -1,17 +1,32 @@
 // Finds store sales that bring every affected area under the thresholds.
+//
+// `find_remedy` does that in four steps, with the private modules in search/:
+//
+// 1. `cluster` splits the study into clusters of markets, which can be searched apart.
+// 2. `plans` finds the sales for each cluster. It gets a quick list from `draft`, and then has
+//    `smallest` look for a better one until the effort runs out.
+// 3. If the clusters together use more buyers than a cap allows, `capped` chooses among the buyers.
+//    It has `plans` search some of the clusters again, with fewer of them.
+// 4. The sales go through `remedy.review`, as any other list does. Only that gives the verdict.
+//
+// To seek the least takings, it does steps 2 and 3 twice, and keeps the better list.
+//
+// The other three modules serve those steps. A `trial` has the sales that are being tried in one
+// cluster, and knows which areas they leave flagged. It keeps a `tally` for each market, so that it
+// can judge one again quickly. A `score` says which of two lists is better.
 
 pub module
 
-import ./capped { are_allowed, are_within, choose_buyers, is_taker, within_the_cap }
-import ./cluster { clusters }
 import ./deal { Deal, DealError }
 import ./owners { OwnerId }
-import ./plans { Part, Pick, Proposal, are_on_terms, total_score }
 import ./remedy { Review, clears_every_market, meets_every_term }
-import ./score
 import ./screening { Rules }
+import ./search/capped { are_allowed, are_within, choose_buyers, is_taker, within_the_cap }
+import ./search/cluster { clusters }
+import ./search/plans { Part, Pick, Proposal, are_on_terms, total_score }
+import ./search/score
+import ./search/trial { Trial, reassign }
 import ./terms { Terms }
-import ./trial { Trial, reassign }
 
 pub const default_effort = 2000
 
@@ -185,9 +200,7 @@ fn improve_sales(
   var proposal = propose(edit parts, buyers, terms, :sales, effort)
   former = total_score(earlier.picks)
   if earlier.is_final and former.faults > 0 { proposal.is_final = true }
-  if Least.sales.rank(former) < Least.sales.rank(total_score(proposal.picks)) {
-    proposal.picks = earlier.picks
-  }
+  if former.beats(total_score(proposal.picks), :sales) { proposal.picks = earlier.picks }
 
   proposal
 }

@@ -1,12 +1,12 @@
 // Running totals for one market, so that the search can judge it again after a sale without going
 // through its stores. A tally has to agree with `Thresholds.judge`, which gives the verdicts that
 // are reported.
-import ./concentration { sales_by_owner, sum_of_squares, ten_thousandths }
-import ./deal { Deal }
-import ./owners { OwnerId }
-import ./region { Money, Sales, StoreId }
-import ./screening { Rules, outlets_around }
-import ./thresholds { Share, Thresholds }
+import ../concentration { sales_by_owner, sum_of_squares, ten_thousandths }
+import ../deal { Deal }
+import ../owners { OwnerId }
+import ../region { Money, Sales, StoreId }
+import ../screening { Rules, outlets_around }
+import ../thresholds { Share, Thresholds }
 
 // Which of the merging owners had a store before the deal.
 pub type Side = first | second

@@ -1,6 +1,6 @@
 // Quick ways to a good set of sales in one cluster. They can miss the smallest set, or any.
-import ./owners { OwnerId }
-import ./region { Money, StoreId }
+import ../owners { OwnerId }
+import ../region { Money, StoreId }
 import ./score { Least, Score }
 import ./trial { Trial, reassign }
 
@@ -24,9 +24,7 @@ pub fn best_draft(start: Trial, buyers: [OwnerId], least: Least) -> Trial {
       place_stores(edit draft, buyers, least)
       if not draft.is_remedy() { continue }
       drop_needless_sales(edit draft, least)
-      if least.rank(Score.of(draft.deal)) < least.rank(Score.of(best.deal, best.faults())) {
-        best = draft
-      }
+      if Score.of(draft.deal).beats(Score.of(best.deal, best.faults()), least) { best = draft }
     }
   }
 

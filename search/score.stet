@@ -1,6 +1,6 @@
 // How the search compares one list of sales with another.
-import ./deal { Deal }
-import ./region { Money }
+import ../deal { Deal }
+import ../region { Money }
 
 // What a remedy should sell the least of. Between equal sales, it's the fewest stores.
 pub type Least = stores | sales
@@ -24,6 +24,10 @@ pub fn Score.plus(self, other: Score) -> Score {
 
 pub fn Score.minus(self, other: Score) -> Score {
   @plus(Score { faults: -other.faults, sales: -other.sales, stores: -other.stores })
+}
+
+pub fn Score.beats(self, other: Score, least: Least) -> Bool {
+  least.rank(self) < least.rank(other)
 }
 
 internal fn Least.weigh(self, sales: Money) -> Money {

@@ -1,9 +1,9 @@
 // Splits a study into clusters of markets. A sale in one cluster can't affect any other.
 import graph
-import ./deal { Deal }
-import ./owners { OwnerId }
-import ./region { StoreId }
-import ./screening { Rules }
+import ../deal { Deal }
+import ../owners { OwnerId }
+import ../region { StoreId }
+import ../screening { Rules }
 
 // Markets that are linked by merging stores that they share, and share none with any other market.
 // A market goes by the store at its center.

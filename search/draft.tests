@@ -1,5 +1,5 @@
+import ../model { search_case }
 import ./cluster { clusters }
-import ./model { search_case }
 
 // Taking one sale back can make room at a buyer, or remove the reason for an earlier sale.
 test "however many stores were sold, none that's left sold can be taken back" {

@@ -1,5 +1,5 @@
+import ../model { Buyer, MergingWorld }
 import ./cluster { clusters }
-import ./model { Buyer, MergingWorld }
 
 test "trials flag what the model flags, however their sales were reached" (
   world: MergingWorld,

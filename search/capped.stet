@@ -4,11 +4,11 @@
 // No cluster does better with fewer buyers. So the best plans with every buyer that's still open
 // bound what any choice among them can do, and are the answer if they fit under the cap. If they
 // don't, the search takes one buyer, and tries first with it chosen and then with it ruled out.
-import ./owners { OwnerId }
+import ../owners { OwnerId }
+import ../region { StoreId }
+import ../terms { Terms }
 import ./plans { Part, Pick, Proposal, are_on_terms, is_hopeless, is_settled, total_score }
-import ./region { StoreId }
 import ./score { Least, Score }
-import ./terms { Terms }
 
 type Search {
   buyers: List<OwnerId>,
@@ -164,7 +164,7 @@ fn Search.narrow(
 fn Search.could_improve(self, score: Score) -> Bool {
   if @best is none { return true }
   if score.faults > 0 { return score.faults < @best_score.faults }
-  @least.rank(score) < @least.rank(@best_score)
+  score.beats(@best_score, @least)
 }
 
 // Guesses from the known plans. First comes a buyer for the cluster that the fewest can clear, then
@@ -180,7 +180,7 @@ fn Search.most_promising(
     open.map(buyer => Guess { buyer, allowed: chosen.keys() + [buyer], able_buyers: open.size + 1 })
   for at, part in parts {
     now = part.best_known(chosen.keys(), @least).score
-    if @least.rank(now) <= @least.rank(picks[at].plan.score) { continue }
+    if not picks[at].plan.score.beats(now, @least) { continue }
     @tries += open.size
     scores = guesses.map(guess => part.best_known(guess.allowed, @least).score)
     able = scores.count(score => score.faults == 0)

@@ -1,11 +1,11 @@
 // Runs the searches in each cluster, and remembers what they found.
-import ./deal { Deal }
+import ../deal { Deal }
+import ../owners { OwnerId }
+import ../region { StoreId }
+import ../terms { Terms }
 import ./draft { best_draft }
-import ./owners { OwnerId }
-import ./region { StoreId }
 import ./score { Least, Score }
 import ./smallest { find_smallest }
-import ./terms { Terms }
 import ./trial { Trial }
 
 // Sales in one cluster, beyond the agreed ones. None of them can be dropped without a new fault.
@@ -112,7 +112,7 @@ pub fn Part.narrow(edit self, wider: Pick, buyers: [OwnerId], least: Least, effo
   claim identical(@start, old @start) and result.is_allowed(@start.deal.terms.value, buyers)
 
   plan = @best_known(buyers, least)
-  if least.rank(plan.score) <= least.rank(wider.plan.score) {
+  if not wider.plan.score.beats(plan.score, least) {
     return Pick { plan, is_final: wider.is_final }
   }
 
@@ -129,9 +129,7 @@ pub fn Part.best_known(self, buyers: [OwnerId], least: Least) -> Frozen<Plan> {
 
   var best = @known[0]
   for plan in @known {
-    if least.rank(plan.score) < least.rank(best.score) and plan.sells_only_to(buyers) {
-      best = plan
-    }
+    if plan.score.beats(best.score, least) and plan.sells_only_to(buyers) { best = plan }
   }
 
   best

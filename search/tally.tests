@@ -1,10 +1,10 @@
 import random
-import ./concentration { Percent }
-import ./model { Buyer, MergingWorld, RivalShare, World, search_case }
-import ./owners { Company, Owners }
-import ./region { Region }
-import ./screening { assess }
-import ./thresholds { Bands, Share }
+import ../concentration { Percent }
+import ../model { Buyer, MergingWorld, RivalShare, World, search_case }
+import ../owners { Company, Owners }
+import ../region { Region }
+import ../screening { assess }
+import ../thresholds { Bands, Share }
 
 fn check_tally(tally: Tally, deal: Deal, rules: Rules, center: StoreId) {
   area = assess(deal, rules, center)

@@ -1,9 +1,9 @@
 // Keeps track of which areas are flagged as sales are tried in one cluster.
+import ../deal { Deal }
+import ../owners { OwnerId }
+import ../region { StoreId }
+import ../screening { Rules }
 import ./cluster { Cluster }
-import ./deal { Deal }
-import ./owners { OwnerId }
-import ./region { StoreId }
-import ./screening { Rules }
 import ./tally { Tally, Transfer }
 
 // Some sales in one cluster, and the centers of the areas that are flagged after them.

@@ -4,10 +4,10 @@
 // the sales so far must also sell one of its unsold stores. The search tries each of those with
 // each buyer, and then rules that store out for the branches that follow. A store that must be
 // sold is treated like a flagged area with that one store in it.
-import ./deal { Deal }
+import ../deal { Deal }
+import ../owners { OwnerId }
+import ../region { Region, StoreId }
 import ./draft { drop_needless_sales }
-import ./owners { OwnerId }
-import ./region { Region, StoreId }
 import ./score { Least, Score }
 import ./trial { Trial }
 
@@ -142,8 +142,7 @@ fn Search.is_repeat(self, trial: Trial, buyer: OwnerId) -> Bool {
 }
 
 fn Search.could_improve(self, score: Score) -> Bool {
-  best = @least.rank(@best_score)
-  @least.rank(score) < best and @least.rank(@floor) < best
+  score.beats(@best_score, @least) and @floor.beats(@best_score, @least)
 }
 
 // Finds some areas that have no choice in common, with each other or with `first`. Each of those

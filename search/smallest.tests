@@ -1,7 +1,7 @@
+import ../model { search_case }
+import ../region { Money }
+import ../talks { Talks, draw_talks }
 import ./cluster { clusters }
-import ./model { search_case }
-import ./region { Money }
-import ./talks { Talks, draw_talks }
 
 // A good draft would hide a branch that's wrongly cut off, so here the search gets none.
 test "with no draft, the search alone finds what trying every set of sales finds" {
