@@ -23,7 +23,7 @@ import ./remedy { Review, clears_every_market, meets_every_term }
 import ./screening { Rules }
 import ./search/capped { are_allowed, are_within, choose_buyers, is_taker, within_the_cap }
 import ./search/cluster { clusters }
-import ./search/plans { Part, Pick, Proposal, are_on_terms, total_score }
+import ./search/plans { ClusterAnswer, Planner, StudyAnswer, are_on_terms, total_score }
 import ./search/score
 import ./search/trial { Trial, reassign }
 import ./terms { Terms }
@@ -105,34 +105,34 @@ pub fn find_remedy(
 
   outsiders = Set.of(buyers).keys()
   all_clusters = clusters(merger, rules, outsiders)
-  var parts = List<Part>()
+  var planners = List<Planner>()
   for cluster in all_clusters {
-    invariant are_on_terms(parts, merger.terms)
+    invariant are_on_terms(planners, merger.terms)
 
     start = Trial.as_agreed(cluster, rules, merger)
-    if not start.is_remedy() { parts.push(Part(start)) }
+    if not start.is_remedy() { planners.push(Planner(start)) }
   }
 
   // Starting from the fewest stores means that seeking the least sales never does worse.
-  var proposal = propose(edit parts, outsiders, merger.terms, :stores, effort)
+  var best = propose(edit planners, outsiders, merger.terms, :stores, effort)
   if least is :sales {
-    proposal = improve_sales(edit parts, outsiders, merger.terms, effort, proposal)
+    best = improve_sales(edit planners, outsiders, merger.terms, effort, best)
   }
 
   // The search only proposes. The verdict comes from the check that any other remedy gets.
-  review = remedy.review(with_sales(merger, proposal.picks, outsiders), rules)
-  if review.passes != (total_score(proposal.picks).faults == 0) {
+  review = remedy.review(with_sales(merger, best.by_cluster, outsiders), rules)
+  if review.passes != (total_score(best.by_cluster).faults == 0) {
     panic("the search and the review disagree")
   }
 
-  Finding { outcome: outcome_of(review.passes, proposal.is_final), review }
+  Finding { outcome: outcome_of(review.passes, best.is_final), review }
 }
 
-// Returns the merger with its agreed sales, and those of `picks`.
-fn with_sales(merger: Deal, picks: [Pick], buyers: [OwnerId]) -> Deal {
+// Returns the merger with its agreed sales, and those of `answers`.
+fn with_sales(merger: Deal, answers: [ClusterAnswer], buyers: [OwnerId]) -> Deal {
   from merger
 
-  proved require merger.buyers.is_empty(), are_within(picks, merger.terms, buyers)
+  proved require merger.buyers.is_empty(), are_within(answers, merger.terms, buyers)
   claim identical(result.region, merger.region) and identical(result.terms, merger.terms)
   claim result.first == merger.first and result.second == merger.second
   claim result.sells_only_its_own() and result.sells_only_to(buyers)
@@ -148,59 +148,59 @@ fn with_sales(merger: Deal, picks: [Pick], buyers: [OwnerId]) -> Deal {
     reassign(edit deal, store, buyer)
   }
 
-  for pick in picks {
+  for answer in answers {
     invariant deal.sells_only_its_own() and deal.sells_only_to(buyers)
     invariant every sold, taker in merger.terms.agreed { deal.buyers.get(sold) == taker }
-    invariant every _, taker in deal.buyers { is_taker(picks, merger.terms, taker) }
+    invariant every _, taker in deal.buyers { is_taker(answers, merger.terms, taker) }
 
-    for store, buyer in pick.plan.sales {
+    for store, buyer in answer.plan.sales {
       invariant deal.sells_only_its_own() and deal.sells_only_to(buyers)
       invariant every sold, taker in merger.terms.agreed { deal.buyers.get(sold) == taker }
-      invariant every _, taker in deal.buyers { is_taker(picks, merger.terms, taker) }
+      invariant every _, taker in deal.buyers { is_taker(answers, merger.terms, taker) }
 
       reassign(edit deal, store, buyer)
     }
   }
 
-  proof within_the_cap(deal.buyers, picks, merger.terms)
+  proof within_the_cap(deal.buyers, answers, merger.terms)
   deal
 }
 
 fn propose(
-  edit parts: List<Part>,
+  edit planners: List<Planner>,
   buyers: [OwnerId],
   terms: Terms,
   least: Least,
   effort: Size,
-) -> Proposal {
-  proved require are_on_terms(parts, terms)
-  claim are_on_terms(parts, terms) and are_within(result.picks, terms, buyers)
+) -> StudyAnswer {
+  proved require are_on_terms(planners, terms)
+  claim are_on_terms(planners, terms) and are_within(result.by_cluster, terms, buyers)
 
-  var picks = List<Pick>()
-  for edit part in parts {
-    invariant are_on_terms(parts, terms) and are_allowed(picks, terms, buyers)
+  var answers = List<ClusterAnswer>()
+  for edit planner in planners {
+    invariant are_on_terms(planners, terms) and are_allowed(answers, terms, buyers)
 
-    picks.push(part.search(buyers, least, effort))
+    answers.push(planner.search(buyers, least, effort))
   }
 
-  choose_buyers(edit parts, picks, buyers, terms, least, effort)
+  choose_buyers(edit planners, answers, buyers, terms, least, effort)
 }
 
 // Searches again for the least sales, and returns `earlier`'s sales if they're better still.
 fn improve_sales(
-  edit parts: List<Part>,
+  edit planners: List<Planner>,
   buyers: [OwnerId],
   terms: Terms,
   effort: Size,
-  take earlier: Proposal,
-) -> Proposal {
-  proved require are_on_terms(parts, terms), are_within(earlier.picks, terms, buyers)
-  claim are_within(result.picks, terms, buyers)
+  take earlier: StudyAnswer,
+) -> StudyAnswer {
+  proved require are_on_terms(planners, terms), are_within(earlier.by_cluster, terms, buyers)
+  claim are_within(result.by_cluster, terms, buyers)
 
-  var proposal = propose(edit parts, buyers, terms, :sales, effort)
-  former = total_score(earlier.picks)
-  if earlier.is_final and former.faults > 0 { proposal.is_final = true }
-  if former.beats(total_score(proposal.picks), :sales) { proposal.picks = earlier.picks }
+  var best = propose(edit planners, buyers, terms, :sales, effort)
+  former = total_score(earlier.by_cluster)
+  if earlier.is_final and former.faults > 0 { best.is_final = true }
+  if former.beats(total_score(best.by_cluster), :sales) { best.by_cluster = earlier.by_cluster }
 
-  proposal
+  best
 }

@@ -7,182 +7,184 @@
 import ../owners { OwnerId }
 import ../region { StoreId }
 import ../terms { Terms }
-import ./plans { Part, Pick, Proposal, are_on_terms, is_hopeless, is_settled, total_score }
+import ./plans {
+  ClusterAnswer, Planner, StudyAnswer, are_on_terms, is_hopeless, is_final, total_score,
+}
 import ./score { Least, Score }
 
-type Search {
+type BuyerSearch {
   buyers: List<OwnerId>,
   terms: Terms,
   least: Least,
   effort: Size,
   tries: Int = 0,
-  best: List<Pick>? = none,
+  best: List<ClusterAnswer>? = none,
   best_score: Score = Score {},
   is_final: Bool = true,
 }
-  claim if @best is some(picks) { are_within(picks, @terms, @buyers) }
+  claim if @best is some(answers) { are_within(answers, @terms, @buyers) }
 
-pub spec fn are_allowed(picks: [Pick], terms: Terms, buyers: [OwnerId]) -> Bool {
-  every pick in picks { pick.is_allowed(terms, buyers) }
+pub spec fn are_allowed(answers: [ClusterAnswer], terms: Terms, buyers: [OwnerId]) -> Bool {
+  every answer in answers { answer.is_allowed(terms, buyers) }
 }
 
-pub spec fn are_within(picks: [Pick], terms: Terms, buyers: [OwnerId]) -> Bool {
-  are_allowed(picks, terms, buyers) and is_under_cap(picks, terms)
+pub spec fn are_within(answers: [ClusterAnswer], terms: Terms, buyers: [OwnerId]) -> Bool {
+  are_allowed(answers, terms, buyers) and is_under_cap(answers, terms)
 }
 
-spec fn is_under_cap(picks: [Pick], terms: Terms) -> Bool {
+spec fn is_under_cap(answers: [ClusterAnswer], terms: Terms) -> Bool {
   cap = terms.cap else return true
-  takers(picks, terms) returns _ and takers(picks, terms).size <= cap
+  takers(answers, terms) returns _ and takers(answers, terms).size <= cap
 }
 
-pub spec fn is_taker(picks: [Pick], terms: Terms, buyer: OwnerId) -> Bool {
-  terms.agreed_buyers.has(buyer) or any pick in picks { pick.plan.takers.has(buyer) }
+pub spec fn is_taker(answers: [ClusterAnswer], terms: Terms, buyer: OwnerId) -> Bool {
+  terms.agreed_buyers.has(buyer) or any answer in answers { answer.plan.takers.has(buyer) }
 }
 
 // Sales that go only to the buyers who were counted are within the cap.
-pub proof fn within_the_cap(sales: Map<StoreId, OwnerId>, picks: [Pick], terms: Terms) {
-  require is_under_cap(picks, terms), every _, buyer in sales { is_taker(picks, terms, buyer) }
+pub proof fn within_the_cap(sales: Map<StoreId, OwnerId>, answers: [ClusterAnswer], terms: Terms) {
+  require is_under_cap(answers, terms), every _, buyer in sales { is_taker(answers, terms, buyer) }
   claim if terms.cap is some(cap) and Set.of(sales.values()) returns _ {
     Set.of(sales.values()).size <= cap
   }
 
   if terms.cap is not none and Set.of(sales.values()) returns _ {
-    pigeonhole(Set.of(sales.values()).keys(), buyer => buyer, takers(picks, terms).keys())
+    pigeonhole(Set.of(sales.values()).keys(), buyer => buyer, takers(answers, terms).keys())
   }
 }
 
-// `picks` are the parts' plans with all of `buyers`. Once it has made one choice among those, this
-// stops at `effort` tries for each part and each buyer.
+// `answers` are the clusters' best with all of `buyers`. Once it has made one choice among those,
+// this stops at `effort` tries for each cluster and each buyer.
 pub fn choose_buyers(
-  edit parts: List<Part>,
-  take picks: List<Pick>,
+  edit planners: List<Planner>,
+  take answers: List<ClusterAnswer>,
   buyers: [OwnerId],
   terms: Terms,
   least: Least,
   effort: Size,
-) -> Proposal {
-  proved require are_on_terms(parts, terms), are_allowed(picks, terms, buyers)
-  claim are_on_terms(parts, terms) and are_within(result.picks, terms, buyers)
+) -> StudyAnswer {
+  proved require are_on_terms(planners, terms), are_allowed(answers, terms, buyers)
+  claim are_on_terms(planners, terms) and are_within(result.by_cluster, terms, buyers)
 
-  if fits_cap(picks, terms) { return Proposal.of(picks) }
+  if fits_cap(answers, terms) { return StudyAnswer.of(answers) }
   agreed = terms.agreed_buyers
   open = buyers.filter(buyer => not agreed.has(buyer))
 
   // A quick draft with each buyer shows where that buyer is of use.
   for extra in open {
     allowed = buyers.filter(buyer => buyer == extra or agreed.has(buyer))
-    for edit part in parts { _ = part.search(allowed, least, effort: 0) }
+    for edit planner in planners { _ = planner.search(allowed, least, effort: 0) }
   }
 
-  var search = Search { buyers, terms, least, effort }
-  search.explore(edit parts, picks, agreed, open)
-  Proposal {
-    picks: search.best else panic("the first choice of buyers is always finished"),
+  var search = BuyerSearch { buyers, terms, least, effort }
+  search.explore(edit planners, answers, agreed, open)
+  StudyAnswer {
+    by_cluster: search.best else panic("the first choice of buyers is always finished"),
     is_final: search.is_final,
   }
 }
 
-fn takers(picks: [Pick], terms: Terms) -> Set<OwnerId> {
+fn takers(answers: [ClusterAnswer], terms: Terms) -> Set<OwnerId> {
   claim every buyer in terms.agreed_buyers { result.has(buyer) }
-  claim every pick in picks {
-    every buyer in pick.plan.takers { result.has(buyer) }
+  claim every answer in answers {
+    every buyer in answer.plan.takers { result.has(buyer) }
   }
 
   var all = copy terms.agreed_buyers
-  for pick in picks { all.add_all(pick.plan.takers) }
+  for answer in answers { all.add_all(answer.plan.takers) }
   all
 }
 
-fn fits_cap(picks: [Pick], terms: Terms) -> Bool {
+fn fits_cap(answers: [ClusterAnswer], terms: Terms) -> Bool {
   cap = terms.cap else return true
-  takers(picks, terms).size <= cap
+  takers(answers, terms).size <= cap
 }
 
 // Covers every set of buyers that has `chosen`, and otherwise only some of `open`.
-fn Search.explore(
+fn BuyerSearch.explore(
   edit self,
-  edit parts: List<Part>,
-  take picks: List<Pick>,
+  edit planners: List<Planner>,
+  take answers: List<ClusterAnswer>,
   chosen: Set<OwnerId>,
   take open: List<OwnerId>,
 ) {
-  proved require are_on_terms(parts, @terms), are_allowed(picks, @terms, @buyers)
-  claim identical(@terms, old @terms) and @buyers == old @buyers and are_on_terms(parts, @terms)
+  proved require are_on_terms(planners, @terms), are_allowed(answers, @terms, @buyers)
+  claim identical(@terms, old @terms) and @buyers == old @buyers and are_on_terms(planners, @terms)
 
   if chosen.size == @terms.cap { open.clear() }
   while @narrow(
-    edit parts,
-    edit picks,
+    edit planners,
+    edit answers,
     @buyers.filter(buyer => chosen.has(buyer) or open.has(buyer)),
   ) {
-    if fits_cap(picks, @terms) {
-      @best_score = total_score(picks)
-      @best = copy picks
+    if fits_cap(answers, @terms) {
+      @best_score = total_score(answers)
+      @best = copy answers
       break
     }
 
-    next = @most_promising(parts, picks, chosen, open)
+    next = @most_promising(planners, answers, chosen, open)
     open.retain(buyer => buyer != next)
-    @explore(edit parts, copy picks, Set.of(chosen.keys() + [next]), copy open)
+    @explore(edit planners, copy answers, Set.of(chosen.keys() + [next]), copy open)
   }
 
-  if not is_settled(picks) { @is_final = false }
+  if not is_final(answers) { @is_final = false }
 }
 
 // Replaces each plan that has a buyer who isn't allowed. Stops and returns false if the plans can't
 // beat the best so far, or the tries run out.
-fn Search.narrow(
+fn BuyerSearch.narrow(
   edit self,
-  edit parts: List<Part>,
-  edit picks: List<Pick>,
+  edit planners: List<Planner>,
+  edit answers: List<ClusterAnswer>,
   allowed: [OwnerId],
 ) -> Bool {
-  proved require are_on_terms(parts, @terms), are_allowed(picks, @terms, @buyers)
+  proved require are_on_terms(planners, @terms), are_allowed(answers, @terms, @buyers)
   proved require every buyer in allowed { @buyers.has(buyer) }
-  claim are_on_terms(parts, @terms) and are_allowed(picks, @terms, @buyers)
+  claim are_on_terms(planners, @terms) and are_allowed(answers, @terms, @buyers)
 
-  var total = total_score(picks)
-  for at, edit pick in picks {
+  var total = total_score(answers)
+  for at, edit answer in answers {
     if not @could_improve(total) { return false }
-    if @best is not none and @tries / (parts.size + @buyers.size) >= @effort {
-      if not is_hopeless(picks) { @is_final = false }
+    if @best is not none and @tries / (planners.size + @buyers.size) >= @effort {
+      if not is_hopeless(answers) { @is_final = false }
       return false
     }
 
-    if pick.plan.sells_only_to(allowed) { continue }
-    total = total.minus(pick.plan.score)
-    earlier = parts[at].tries
-    pick = parts[at].narrow(pick, allowed, @least, @effort)
-    @tries += 1 + parts[at].tries - earlier
-    total = total.plus(pick.plan.score)
+    if answer.plan.sells_only_to(allowed) { continue }
+    total = total.minus(answer.plan.score)
+    earlier = planners[at].tries
+    answer = planners[at].narrow(answer, allowed, @least, @effort)
+    @tries += 1 + planners[at].tries - earlier
+    total = total.plus(answer.plan.score)
   }
 
   @could_improve(total)
 }
 
 // A list that fails is only worth more tries if it would have fewer faults.
-fn Search.could_improve(self, score: Score) -> Bool {
+fn BuyerSearch.could_improve(self, score: Score) -> Bool {
   if @best is none { return true }
   if score.faults > 0 { return score.faults < @best_score.faults }
   score.beats(@best_score, @least)
 }
 
 // Guesses from the known plans. First comes a buyer for the cluster that the fewest can clear, then
-// the one that helps the most, and then the one that the most of `picks` use.
-fn Search.most_promising(
+// the one that helps the most, and then the one that the most of `answers` use.
+fn BuyerSearch.most_promising(
   edit self,
-  parts: [Part],
-  picks: [Pick],
+  planners: [Planner],
+  answers: [ClusterAnswer],
   chosen: Set<OwnerId>,
   open: [OwnerId],
 ) -> OwnerId {
   var guesses =
     open.map(buyer => Guess { buyer, allowed: chosen.keys() + [buyer], able_buyers: open.size + 1 })
-  for at, part in parts {
-    now = part.best_known(chosen.keys(), @least).score
-    if not picks[at].plan.score.beats(now, @least) { continue }
+  for at, planner in planners {
+    now = planner.best_known(chosen.keys(), @least).score
+    if not answers[at].plan.score.beats(now, @least) { continue }
     @tries += open.size
-    scores = guesses.map(guess => part.best_known(guess.allowed, @least).score)
+    scores = guesses.map(guess => planner.best_known(guess.allowed, @least).score)
     able = scores.count(score => score.faults == 0)
     for which, edit guess in guesses {
       guess.total = guess.total.plus(scores[which])
@@ -190,7 +192,7 @@ fn Search.most_promising(
         guess.able_buyers = min(guess.able_buyers, able)
       }
 
-      if picks[at].plan.takers.has(guess.buyer) { guess.uses += 1 }
+      if answers[at].plan.takers.has(guess.buyer) { guess.uses += 1 }
     }
   }
 

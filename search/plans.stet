@@ -1,4 +1,11 @@
 // Runs the searches in each cluster, and remembers what they found.
+//
+// A `Plan` is a list of sales for one cluster. That cluster's `Planner` keeps every plan that's
+// been found for it, and returns the best for some buyers as a `ClusterAnswer`. A `StudyAnswer` has
+// one of those for each cluster.
+//
+// Throughout the search, an answer `is_final` if more effort couldn't change what it says: no
+// remedy is better, or else there's no remedy at all.
 import ../deal { Deal }
 import ../owners { OwnerId }
 import ../region { StoreId }
@@ -33,36 +40,37 @@ pub fn Plan.sells_only_to(self, buyers: [OwnerId]) -> Bool {
   @takers.all(taker => buyers.has(taker))
 }
 
-// If `is_final`, no remedy for the cluster is better than `plan`, and there's none if it has
-// faults.
-pub data Pick { plan: Frozen<Plan>, is_final: Bool }
+// If it's final and the plan has faults, the cluster has no remedy.
+pub data ClusterAnswer { plan: Frozen<Plan>, is_final: Bool }
 
-pub spec fn Pick.is_allowed(self, terms: Terms, buyers: [OwnerId]) -> Bool {
+pub spec fn ClusterAnswer.is_allowed(self, terms: Terms, buyers: [OwnerId]) -> Bool {
   @plan.is_allowed_by(terms) and every taker in @plan.takers { buyers.has(taker) }
 }
 
-pub fn total_score(picks: [Pick]) -> Score {
+pub fn total_score(answers: [ClusterAnswer]) -> Score {
   var total = Score {}
-  for pick in picks { total = total.plus(pick.plan.score) }
+  for answer in answers { total = total.plus(answer.plan.score) }
   total
 }
 
-pub fn is_hopeless(picks: [Pick]) -> Bool {
-  picks.any(pick => pick.is_final and pick.plan.score.faults > 0)
+pub fn is_hopeless(answers: [ClusterAnswer]) -> Bool {
+  answers.any(answer => answer.is_final and answer.plan.score.faults > 0)
 }
 
-pub fn is_settled(picks: [Pick]) -> Bool { is_hopeless(picks) or picks.all(pick => pick.is_final) }
+// One cluster that has no remedy settles it for the whole study.
+pub fn is_final(answers: [ClusterAnswer]) -> Bool {
+  is_hopeless(answers) or answers.all(answer => answer.is_final)
+}
 
-// A pick for each cluster. `is_final` means what it does for a pick, but of the whole study.
-pub data Proposal { picks: List<Pick>, is_final: Bool }
+pub data StudyAnswer { by_cluster: List<ClusterAnswer>, is_final: Bool }
 
-pub fn Proposal.of(take picks: List<Pick>) -> Proposal {
-  Proposal { is_final: is_settled(picks), picks }
+pub fn StudyAnswer.of(take answers: List<ClusterAnswer>) -> StudyAnswer {
+  StudyAnswer { is_final: is_final(answers), by_cluster: answers }
 }
 
 // A cluster with its agreed sales, and every plan that's been found for it. The first of those
 // sells nothing more.
-pub type Part {
+pub type Planner {
   pub readonly start: Trial,
   known: List<Frozen<Plan>>,
   pub readonly tries: Int = 0,  // A draft counts as one for each store and buyer.
@@ -71,27 +79,27 @@ pub type Part {
   claim @known.first() is some(plan) and plan.takers.is_empty()
   claim every plan in @known { plan.is_allowed_by(@start.deal.terms.value) }
 
-pub spec fn are_on_terms(parts: [Part], terms: Terms) -> Bool {
-  every part in parts { identical(part.start.deal.terms.value, terms) }
+pub spec fn are_on_terms(planners: [Planner], terms: Terms) -> Bool {
+  every planner in planners { identical(planner.start.deal.terms.value, terms) }
 }
 
-pub fn Part.new(take start: Trial) -> Part {
+pub fn Planner.new(take start: Trial) -> Planner {
   proved require start.deal.sells_only_to([])
   claim identical(result.start, old start)
 
   known: List<Frozen<Plan>> = [Frozen.of(Plan.of(start.deal, start.faults()))]
-  Part { start, known }
+  Planner { start, known }
 }
 
 // The answer is never worse than a plan that was known already. No remedy may sell less than
 // `floor`.
-pub fn Part.search(
+pub fn Planner.search(
   edit self,
   buyers: [OwnerId],
   least: Least,
   effort: Size,
   floor: Score = Score {},
-) -> Pick {
+) -> ClusterAnswer {
   claim identical(@start, old @start) and result.is_allowed(@start.deal.terms.value, buyers)
 
   draft = best_draft(@start, buyers, least)
@@ -104,26 +112,32 @@ pub fn Part.search(
   }
 
   if not @known.any(plan => plan.sales == found.sales) { @known.push(Frozen.of(found)) }
-  Pick { plan: @best_known(buyers, least), is_final: smallest.is_complete }
+  ClusterAnswer { plan: @best_known(buyers, least), is_final: smallest.is_final }
 }
 
-// Returns a pick for `buyers`, given the one for those and some more.
-pub fn Part.narrow(edit self, wider: Pick, buyers: [OwnerId], least: Least, effort: Size) -> Pick {
+// Returns an answer for `buyers`, given the one for those and some more.
+pub fn Planner.narrow(
+  edit self,
+  wider: ClusterAnswer,
+  buyers: [OwnerId],
+  least: Least,
+  effort: Size,
+) -> ClusterAnswer {
   claim identical(@start, old @start) and result.is_allowed(@start.deal.terms.value, buyers)
 
   plan = @best_known(buyers, least)
   if not wider.plan.score.beats(plan.score, least) {
-    return Pick { plan, is_final: wider.is_final }
+    return ClusterAnswer { plan, is_final: wider.is_final }
   }
 
   if not wider.is_final { return @search(buyers, least, effort) }
   if wider.plan.score.faults == 0 { return @search(buyers, least, effort, wider.plan.score) }
 
   // There's still no remedy, so a draft will do.
-  Pick { plan: @search(buyers, least, effort: 0).plan, is_final: true }
+  ClusterAnswer { plan: @search(buyers, least, effort: 0).plan, is_final: true }
 }
 
-pub fn Part.best_known(self, buyers: [OwnerId], least: Least) -> Frozen<Plan> {
+pub fn Planner.best_known(self, buyers: [OwnerId], least: Least) -> Frozen<Plan> {
   claim result.is_allowed_by(@start.deal.terms.value)
   claim every taker in result.takers { buyers.has(taker) }
 

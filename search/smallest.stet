@@ -11,10 +11,10 @@ import ./draft { drop_needless_sales }
 import ./score { Least, Score }
 import ./trial { Trial }
 
-// If `is_complete`, no remedy sells less than `best`, and there's no remedy if that's none.
-pub data Smallest { best: Deal?, is_complete: Bool, tries: Int }
+// If `is_final`, no remedy sells less than `best`, and there's no remedy if that's none.
+pub data Smallest { best: Deal?, is_final: Bool, tries: Int }
 
-type Search {
+type StoreSearch {
   buyers: [OwnerId],
   strangers: List<OwnerId>,
   least: Least,
@@ -23,7 +23,7 @@ type Search {
   tries_left: Int,
   best: Deal?,
   best_score: Score,
-  is_complete: Bool = true,
+  is_final: Bool = true,
   ruled_out: Set<StoreId> = Set(),
 }
   claim if @best is some(best) { best.sells_only_to(@buyers) }
@@ -46,7 +46,7 @@ pub fn find_smallest(
 
   // Skipping strangers changes how far an effort goes, and the plain search's answers have to stay.
   is_plain = least is :stores and start.deal.terms.is_empty()
-  var search = Search {
+  var search = StoreSearch {
     buyers,
     strangers: if is_plain { [] } else { start.strangers(buyers) },
     least,
@@ -58,11 +58,11 @@ pub fn find_smallest(
   }
 
   search.explore(edit start)
-  Smallest { best: search.best, is_complete: search.is_complete, tries: effort - search.tries_left }
+  Smallest { best: search.best, is_final: search.is_final, tries: effort - search.tries_left }
 }
 
 // Leaves the trial as it found it, unless the tries run out.
-fn Search.explore(edit self, edit trial: Trial) {
+fn StoreSearch.explore(edit self, edit trial: Trial) {
   proved require trial.deal.sells_only_to(@buyers)
   proved require if @best is some(best) { identical(best.terms, trial.deal.terms) }
   claim @buyers == old @buyers and trial.deal.sells_only_to(@buyers)
@@ -85,14 +85,14 @@ fn Search.explore(edit self, edit trial: Trial) {
       if not @could_improve(at_least) { break }
       if not trial.deal.terms.may_choose(store, buyer) or @is_repeat(trial, buyer) { continue }
       if @tries_left == 0 {
-        @is_complete = false
+        @is_final = false
         return
       }
 
       @tries_left -= 1
       trial.assign(store, buyer)
       @explore(edit trial)
-      if not @is_complete { return }
+      if not @is_final { return }
       trial.assign(store, none)
     }
 
@@ -106,7 +106,7 @@ fn Search.explore(edit self, edit trial: Trial) {
 // are no stores if every area is clear, and the result is none if some area can't be cleared.
 //
 // This is apart from `explore` so that the list of all the areas isn't kept at each of its levels.
-fn Search.next_choices(self, trial: Trial) -> (List<StoreId>, Score)? {
+fn StoreSearch.next_choices(self, trial: Trial) -> (List<StoreId>, Score)? {
   // Areas with the fewest choices come first. Ahead of them go those that the draft couldn't clear,
   // since they're the likeliest to show quickly that nothing works.
   var areas = trial.unplaced().map(store => (store, @choices_among(trial, [store])))
@@ -125,7 +125,7 @@ fn Search.next_choices(self, trial: Trial) -> (List<StoreId>, Score)? {
 }
 
 // This runs for every flagged area at every try, so it skips the terms if there are none.
-fn Search.choices_among(self, trial: Trial, take stores: List<StoreId>) -> List<StoreId> {
+fn StoreSearch.choices_among(self, trial: Trial, take stores: List<StoreId>) -> List<StoreId> {
   terms = trial.deal.terms
   stores.retain(store => not @ruled_out.has(store))
   if not terms.is_empty() {
@@ -136,12 +136,12 @@ fn Search.choices_among(self, trial: Trial, take stores: List<StoreId>) -> List<
 }
 
 // Any stranger with no sale yet would do the same as any other, so they're brought in in order.
-fn Search.is_repeat(self, trial: Trial, buyer: OwnerId) -> Bool {
+fn StoreSearch.is_repeat(self, trial: Trial, buyer: OwnerId) -> Bool {
   at = @strangers.find(buyer) else return false
   at > 0 and not trial.deal.buyers.any((_, taker) => taker == @strangers[at - 1])
 }
 
-fn Search.could_improve(self, score: Score) -> Bool {
+fn StoreSearch.could_improve(self, score: Score) -> Bool {
   score.beats(@best_score, @least) and @floor.beats(@best_score, @least)
 }
 

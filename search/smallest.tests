@@ -16,13 +16,13 @@ test "with no draft, the search alone finds what trying every set of sales finds
     for cluster in clusters(merger, rules, buyers) {
       start = Trial(cluster, rules, merger)
       full = find_smallest(start, start, buyers, 1_000_000)
-      expect full.is_complete
+      expect full.is_final
       if full.best is some(best) { sales += best.buyers.size } else { is_possible = false }
 
       // Wherever it's stopped, it has a list with nothing to spare or none, and knows if it's done.
       for effort in 0..8 {
         partial = find_smallest(start, start, buyers, effort)
-        if partial.is_complete { expect partial.best == full.best }
+        if partial.is_final { expect partial.best == full.best }
         if partial.best is some(best) {
           expect Trial(cluster, rules, best).flagged.is_empty()
           for store, _ in best.buyers {
@@ -53,7 +53,7 @@ test "so it does on any terms but a cap, for the fewest stores or the least sale
     for cluster in clusters(merger, rules, buyers) {
       start = Trial.as_agreed(cluster, rules, merger)
       full = find_smallest(start, start, buyers, 1_000_000, least)
-      expect full.is_complete
+      expect full.is_final
       total = total.plus(if full.best is some(best) { Score.of(best) } else { Score { faults: 1 } })
     }
 
