@@ -2,7 +2,7 @@
 import ../owners { OwnerId }
 import ../region { Money, StoreId }
 import ./score { Least, Score }
-import ./trial { Trial, reassign }
+import ./trial { Outlook, Trial, reassign }
 
 // Returns the draft that leaves the fewest faults, and of those the one that sells the least. It
 // never flags an area that's clear in `start`.
@@ -54,6 +54,20 @@ fn clear_area(edit trial: Trial, center: StoreId, buyers: [OwnerId], least: Leas
   }
 }
 
+// A sale that a draft could make next, to clear one area.
+data Candidate {
+  store: StoreId,
+  buyer: OwnerId,
+  outlook: Outlook,    // How that area would then stand.
+  price: Money,        // The store's takings, if they're to be kept low.
+  flagged_areas: Int,  // How many flagged areas hold the store.
+}
+
+// The most promising has the lowest rank. The ids only break ties.
+fn Candidate.rank(self) -> (Int, Money, Int, Int, StoreId, OwnerId) {
+  (@outlook.sales_to_go, @price, -@flagged_areas, @outlook.hhi_change, @store, @buyer)
+}
+
 // Of the sales of `stores` that flag no other area, makes the most promising for the area around
 // `center`, and returns the store.
 fn sell_one(
@@ -66,30 +80,32 @@ fn sell_one(
   proved require trial.deal.sells_only_to(buyers)
   claim trial.deal.sells_only_to(buyers) and identical(trial.deal.terms, (old trial).deal.terms)
 
-  var options = List<((Int, Money, Int, Int), StoreId, OwnerId)>()
+  var candidates = List<Candidate>()
   for store in stores {
     invariant trial.deal.sells_only_to(buyers)
-    invariant every option in options {
-      buyers.has(option.2) and trial.deal.terms.may_choose(option.1, option.2)
+    invariant every candidate in candidates {
+      buyers.has(candidate.buyer) and trial.deal.terms.may_choose(candidate.store, candidate.buyer)
     }
 
     price = least.weigh(trial.deal.region.stores[store].sales)
-    reach = trial.flagged_areas_with(store)
+    flagged_areas = trial.flagged_areas_with(store)
     for buyer in buyers {
       invariant trial.deal.sells_only_to(buyers)
-      invariant every option in options {
-        buyers.has(option.2) and trial.deal.terms.may_choose(option.1, option.2)
+      invariant every candidate in candidates {
+        buyers.has(candidate.buyer)
+          and trial.deal.terms.may_choose(candidate.store, candidate.buyer)
       }
 
       if not trial.deal.terms.may_choose(store, buyer) { continue }
-      after = trial.preview(center, store, buyer)
-      options.push(((after.sales_to_go, price, -reach, after.hhi_change), store, buyer))
+      outlook = trial.preview(center, store, buyer)
+      candidates.push(Candidate { store, buyer, outlook, price, flagged_areas })
     }
   }
 
-  for (_, store, buyer) in options.sorted() {
+  for candidate in candidates.sorted_by(candidate => candidate.rank()) {
     invariant trial.deal.sells_only_to(buyers)
 
+    (store, buyer) = (candidate.store, candidate.buyer)
     prove buyers.has(buyer) and trial.deal.terms.may_choose(store, buyer)
     if trial.assign_if_harmless(store, buyer) { return store }
   }
