@@ -43,6 +43,12 @@ fn Stake.sales(self) -> Money { @own + @of_first.sales + @of_second.sales }
 
 fn Stake.is_overlap(self) -> Bool { @sales() > max(@own, max(@of_first.sales, @of_second.sales)) }
 
+fn Stake.add(edit self, side: Side, stores: Int, sales: Money) {
+  edit portion = if side is :first { @of_first } else { @of_second }
+  portion.stores += stores
+  portion.sales += sales
+}
+
 // The thresholds in terms of one market's sales. No deal changes its total or its earlier HHI.
 data Limits {
   most_sales: Money,       // For an owner with an overlap.
@@ -79,9 +85,10 @@ pub type Tally {
   total: Money,
   squares_before: i128,
   outsiders: Frozen<Map<OwnerId, Money>>,  // The sales of the other owners' own stores.
-  stakes: List<Stake>,  // The merged firm's, and then one for each buyer that takes a store here.
-  squares: i128,  // The sum of all the owners' squared sales.
-  large_owners: Int,  // How many of them have enough to be a rival.
+  merged: Stake,
+  buyers: List<Stake>,  // One for each buyer that takes a store here.
+  squares: i128,        // The sum of all the owners' squared sales.
+  large_owners: Int,    // How many of them have enough to be a rival.
 }
 
 pub fn Tally.new(deal: Deal, rules: Rules, center: StoreId) -> Tally {
@@ -98,7 +105,8 @@ pub fn Tally.new(deal: Deal, rules: Rules, center: StoreId) -> Tally {
     limits,
     total,
     squares_before,
-    stakes: [Stake { owner: deal.first, own: 0 }],
+    merged: Stake { owner: deal.first, own: 0 },
+    buyers: [],
     squares: sum_of_squares(outsiders),
     large_owners: outsiders.values().sum(sales => limits.rivals_in(sales)),
     outsiders: Frozen.of(outsiders),
@@ -126,36 +134,47 @@ pub fn Tally.preview<T: Plain>(edit self, transfer: Transfer, look: fn(Tally) ->
 }
 
 fn Tally.add(edit self, owner: OwnerId, side: Side, stores: Int, sales: Money) {
-  at = @stakes.find_where(stake => stake.owner == owner) else {
-    @stakes.push(Stake { owner, own: @outsiders.get(owner) else 0 })
-    @stakes.size - 1
+  if owner == @merged.owner {
+    @update_totals(@merged.sales(), sales)
+    return @merged.add(side, stores, sales)
   }
 
-  edit stake = @stakes[at]
-  was = stake.sales()
-  now = was + sales
+  at = @buyers.find_where(stake => stake.owner == owner) else {
+    @buyers.push(Stake { owner, own: @outsiders.get(owner) else 0 })
+    @buyers.size - 1
+  }
+
+  @update_totals(@buyers[at].sales(), sales)
+  edit stake = @buyers[at]
+  stake.add(side, stores, sales)
+  if stake.of_first.stores + stake.of_second.stores == 0 { _ = @buyers.swap_remove(at) }
+}
+
+// Records that an owner which had `was` now has `gain` more.
+fn Tally.update_totals(edit self, was: Money, gain: Money) {
+  now = was + gain
   @squares += i128(now.units) * now.units - i128(was.units) * was.units
   @large_owners += @limits.rivals_in(now) - @limits.rivals_in(was)
-
-  edit portion = if side is :first { stake.of_first } else { stake.of_second }
-  portion.stores += stores
-  portion.sales += sales
-  if at > 0 and stake.of_first.stores + stake.of_second.stores == 0 { _ = @stakes.swap_remove(at) }
 }
 
 pub fn Tally.is_flagged(self) -> Bool {
-  @squares > @limits.most_squares or @stakes.any(stake => {
-    rivals = @large_owners - @limits.rivals_in(stake.sales())
-    stake.is_overlap() and (stake.sales() > @limits.most_sales or rivals < @limits.min_rivals)
-  })
+  @squares > @limits.most_squares
+    or @is_flagged_for(@merged)
+    or @buyers.any(stake => @is_flagged_for(stake))
+}
+
+// Whether this owner has an overlap, with too large a share or too few rivals.
+fn Tally.is_flagged_for(self, stake: Stake) -> Bool {
+  rivals = @large_owners - @limits.rivals_in(stake.sales())
+  stake.is_overlap() and (stake.sales() > @limits.most_sales or rivals < @limits.min_rivals)
 }
 
 // Whether the other owners break a threshold by themselves, however small the merged firm gets.
 // More sales can only add to what they hold.
 pub fn Tally.is_past_clearing(self) -> Bool {
-  merged = @stakes[0].sales().units
+  merged = @merged.sales().units
   @squares - i128(merged) * merged > @limits.most_squares
-    or @stakes[1..].any(stake => stake.is_overlap() and stake.sales() > @limits.most_sales)
+    or @buyers.any(stake => stake.is_overlap() and stake.sales() > @limits.most_sales)
 }
 
 pub fn Tally.hhi_change(self) -> Int {
@@ -166,5 +185,5 @@ pub fn Tally.hhi_change(self) -> Int {
 // A guess at how far the area is from clear, by how many stores keep the merger's overlap alive.
 pub fn Tally.sales_to_go(self) -> Int {
   if not @is_flagged() { return 0 }
-  1 + min(@stakes[0].of_first.stores, @stakes[0].of_second.stores)
+  1 + min(@merged.of_first.stores, @merged.of_second.stores)
 }
