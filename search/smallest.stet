@@ -7,6 +7,7 @@
 import ../deal { Deal }
 import ../owners { OwnerId }
 import ../region { Region, StoreId }
+import ../terms { Terms }
 import ./draft { drop_needless_sales }
 import ./score { Least, Score }
 import ./trial { Trial }
@@ -16,7 +17,7 @@ pub data Smallest { best: Deal?, is_final: Bool, tries: Int }
 
 type StoreSearch {
   buyers: [OwnerId],
-  strangers: List<OwnerId>,
+  strangers: List<OwnerId>,  // The buyers that are taken to be alike.
   least: Least,
   floor: Score,
   stuck: Set<StoreId>,  // The areas that the draft couldn't clear, and stores it couldn't place.
@@ -44,11 +45,13 @@ pub fn find_smallest(
     best.sells_only_to(buyers) and identical(best.terms, draft.deal.terms)
   }
 
-  // Skipping strangers changes how far an effort goes, and the plain search's answers have to stay.
-  is_plain = least is :stores and start.deal.terms.is_empty()
   var search = StoreSearch {
     buyers,
-    strangers: if is_plain { [] } else { start.strangers(buyers) },
+    strangers: if tries_every_buyer(start.deal.terms, least) {
+      []
+    } else {
+      start.strangers(buyers)
+    },
     least,
     floor,
     stuck: draft.flagged.union(Set.of(draft.unplaced())),
@@ -60,6 +63,16 @@ pub fn find_smallest(
   search.explore(edit start)
   Smallest { best: search.best, is_final: search.is_final, tries: effort - search.tries_left }
 }
+
+// With terms, a cap or `--least sales`, buyers that nothing in a cluster tells apart are tried as
+// one, so a user can name twenty newcomers and still get a final answer. A search for the fewest
+// stores with no terms spends effort on each of them, and so may need a higher `--effort` to
+// finish.
+//
+// Trying them as one there too would be sound. But the same command, at the same effort, could then
+// print another list or outcome, and users rely on getting the same one when they run a study
+// again.
+fn tries_every_buyer(terms: Terms, least: Least) -> Bool { least is :stores and terms.is_empty() }
 
 // Leaves the trial as it found it, unless the tries run out.
 fn StoreSearch.explore(edit self, edit trial: Trial) {

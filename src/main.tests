@@ -595,6 +595,17 @@ test "twenty buyers with no stores don't use up the effort" with scenarios {
   })
 }
 
+test "for the fewest stores, such buyers do use up the effort, unless there's a term or a cap"
+    with scenarios {
+  buyers = List.filled_by(20, at => "N{at}")
+  files = hard_town().files()
+  with_study(Files { ..files, owners: files.owners + buyers.join(",\n") + ",\n" }, () => {
+    arguments = "{buyers.join(" ")} --effort 100"
+    expect find_on([], arguments).summary[0].ends_with("might find a shorter list.")
+    expect find_on([], "{arguments} --max-buyers 20").summary[0].ends_with("sells fewer.")
+  })
+}
+
 test "find points out an agreed buyer's store that has no travel times" with scenarios {
   with_study(
     Files { ..example_files(), stores: example_files().stores + "C9,Eyam,Cedar,5\n" },
