@@ -1,5 +1,5 @@
-import ./fixtures { market }
 import ./region { max_total_sales }
+import ./testing/fixtures { market }
 
 test "a merger of shares of 30 and 20 adds 2 * 30 * 20 points" {
   expect measure(market([(30, 0, 0), (20, 1, 0), (30, 2, 2), (20, 3, 3)])) == Measures {

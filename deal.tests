@@ -1,11 +1,11 @@
-import ./fixtures { example_files }
 import ./inputs { Study, read_sales, read_study }
-import ./model { World }
 import ./owners { Company, Owners }
 import ./remedy { review }
 import ./screening { screen }
 import ./search { find_remedy }
 import ./sensitivity { vary_limit }
+import ./testing/fixtures { example_files }
+import ./testing/model { World }
 
 test "only a merging owner's store is sold, once, and to an outsider" {
   study = read_study(example_files())

@@ -1,19 +1,10 @@
 import random
-import ./fixtures { example_files }
 import ./screening { screen }
+import ./testing/fixtures { example_files, renamed_example }
 
 // Changes some text in whichever of the example's files have it, and returns the complaint.
 fn complaint(from: Str, to: Str) -> Text {
-  files = example_files()
-  _ = read_study(Files {
-    owners: files.owners.replace(from, to),
-    stores: files.stores.replace(from, to),
-    travel: files.travel.replace(from, to),
-    merger: files.merger.replace(from, to),
-  }) catch e {
-    return e.message
-  }
-
+  _ = read_study(renamed_example(from, to)) catch e { return e.message }
   "accepted"
 }
 

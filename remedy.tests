@@ -1,5 +1,5 @@
-import ./model { Buyer, MergingWorld, Shop, World, search_case }
-import ./talks { draw_talks }
+import ./testing/model { Buyer, MergingWorld, Shop, World, search_case }
+import ./testing/talks { draw_talks }
 
 fn effects(world: World) -> (Bool, List<(Int, Effect)>) {
   region = world.region()

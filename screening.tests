@@ -1,5 +1,5 @@
-import ./model { MergingWorld, Shop, Tree, World, two_stores }
 import ./region { Sales }
+import ./testing/model { MergingWorld, Shop, Tree, World, two_stores }
 
 test "screening agrees with the model" (world: MergingWorld) {
   region = world.region()

@@ -1,8 +1,8 @@
 import random
-import ./model {
+import ./testing/model {
   Buyer, Chain, MergingWorld, RivalShare, Shop, Small, World, hard_town, search_case, two_stores,
 }
-import ./talks { Row, Talks, draw_talks, sold_in }
+import ./testing/talks { Row, Talks, draw_talks, sold_in }
 
 // The parts of a finding that don't borrow its region.
 data Found { outcome: Outcome, passes: Bool, sales: Int }

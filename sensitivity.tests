@@ -1,4 +1,4 @@
-import ./model { MergingWorld, Shop, Small, World }
+import ./testing/model { MergingWorld, Shop, Small, World }
 
 test "each limit gives the model's verdicts for that limit" (
   world: MergingWorld,

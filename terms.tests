@@ -1,8 +1,8 @@
 import random
-import ./fixtures { example_files }
 import ./inputs { read_study }
-import ./model { search_case }
-import ./talks { draw_any_talks }
+import ./testing/fixtures { example_files }
+import ./testing/model { search_case }
+import ./testing/talks { draw_any_talks }
 
 // Adds terms to the example's merger, and returns the first refusal.
 fn refusal(terms: [Term]) -> TermError? {

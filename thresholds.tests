@@ -1,5 +1,5 @@
-import ./fixtures { market }
 import ./region { Sales }
+import ./testing/fixtures { market }
 
 const lenient = Thresholds { max_share: 100, min_rivals: 0, max_hhi: 10_000, max_hhi_change: 0 }
 

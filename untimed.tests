@@ -1,5 +1,5 @@
 import random
-import ./model { Buyer, MergingWorld, Town, World, search_case }
+import ./testing/model { Buyer, MergingWorld, Town, World, search_case }
 
 fn check_pairs(world: World, most_listed: Size) {
   region = world.region()

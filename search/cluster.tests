@@ -1,4 +1,4 @@
-import ../model { Chain, Shop, World }
+import ../testing/model { Chain, Shop, World }
 
 // Counts the clusters where Damson's store is in reach of Acorn's and of one on its other side.
 // The last store is far off, and is only there so that Birch can merge.

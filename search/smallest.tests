@@ -1,6 +1,6 @@
-import ../model { search_case }
 import ../region { Money }
-import ../talks { Talks, draw_talks }
+import ../testing/model { search_case }
+import ../testing/talks { Talks, draw_talks }
 import ./cluster { clusters }
 
 // A good draft would hide a branch that's wrongly cut off, so here the search gets none.

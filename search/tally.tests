@@ -1,9 +1,9 @@
 import random
 import ../concentration { Percent }
-import ../model { Buyer, MergingWorld, RivalShare, World, search_case }
 import ../owners { Company, Owners }
 import ../region { Region }
 import ../screening { assess }
+import ../testing/model { Buyer, MergingWorld, RivalShare, World, search_case }
 import ../thresholds { Bands, Share }
 
 fn check_tally(tally: Tally, deal: Deal, rules: Rules, center: StoreId) {

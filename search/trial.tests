@@ -1,4 +1,4 @@
-import ../model { Buyer, MergingWorld }
+import ../testing/model { Buyer, MergingWorld }
 import ./cluster { clusters }
 
 test "trials flag what the model flags, however their sales were reached" (

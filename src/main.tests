@@ -2,12 +2,16 @@
 import csv
 import random
 import server/scenarios { CommandResult, run_command, write_file }
-import /fixtures { example_files }
-import /model { Buyer, MergingWorld, Town, World, hard_town, search_case }
+import /testing/fixtures {
+  ashby, close_together, example_files, renamed_example, study_of, with_rival_share,
+  without_sales_at,
+}
+import /testing/model { Buyer, MergingWorld, Town, World, hard_town, search_case }
 
-fn with_example(scene: fn()) { with_study(example_files(), scene) }
+pub fn with_example(scene: fn()) { with_study(example_files(), scene) }
 
-fn with_study(files: Files, scene: fn()) {
+// Runs `scene` on a machine that has these files in the folder "study".
+pub fn with_study(files: Files, scene: fn()) {
   scenarios.run(main, autostart: false, () => {
     write_file("study/owners.csv", files.owners)
     write_file("study/stores.csv", files.stores)
@@ -17,12 +21,29 @@ fn with_study(files: Files, scene: fn()) {
   })
 }
 
-// The example's owners and merger, with these rows of stores and travel times.
-fn study_of(stores: [Str], times: [Str]) -> Files {
-  Files {
-    ..example_files(),
-    stores: "store,town,owner,sales\n{stores.join("\n")}",
-    travel: "from,to,minutes\n{times.join("\n")}",
+// How a command ends if it can't use its input.
+pub fn refusal(message: Str) -> CommandResult {
+  CommandResult { exit_code: 2, stderr: "merger-screen: {message}\n" }
+}
+
+pub fn write_terms(rows: [Str]) {
+  write_file("terms.csv", "term,store,buyer\n{rows.join("\n")}")
+}
+
+pub data SaleRow is csv.Csv { store: Text, buyer: Text }
+
+// What `find` lists, as in "B1 to Elder", and the lines of its summary.
+pub data Found { exit_code: Int, sales: List<Text>, summary: List<Text> }
+
+// Runs `find`, with a terms file if there are any rows for one.
+pub fn find_on(terms: [Str], arguments: Str) -> Found {
+  write_terms(terms)
+  option = if terms.is_empty() { "" } else { " --terms terms.csv" }
+  outcome = run_command("study find {arguments} --csv{option}")
+  Found {
+    exit_code: outcome.exit_code,
+    sales: csv.decode<SaleRow>(outcome.stdout, ',').map(sale => "{sale.store} to {sale.buyer}"),
+    summary: outcome.stderr.lines().map(line => "{line}"),
   }
 }
 
@@ -280,10 +301,6 @@ test "find doesn't call a list the shortest if it stopped early" with scenarios 
   })
 }
 
-fn write_terms(rows: [Str]) {
-  write_file("terms.csv", "term,store,buyer\n{rows.join("\n")}")
-}
-
 test "check names each broken term once, in the file's order, and judges the list as given"
     with scenarios {
   with_example(() => {
@@ -416,21 +433,6 @@ test "check still judges a list of sales with another extra column" with scenari
   })
 }
 
-// What `find` lists, as in "B1 to Elder", and the lines of its summary.
-data Found { exit_code: Int, sales: List<Text>, summary: List<Text> }
-
-// Runs `find`, with a terms file if there are any rows for one.
-fn find_on(terms: [Str], arguments: Str) -> Found {
-  write_terms(terms)
-  option = if terms.is_empty() { "" } else { " --terms terms.csv" }
-  outcome = run_command("study find {arguments} --csv{option}")
-  Found {
-    exit_code: outcome.exit_code,
-    sales: csv.decode<SaleRow>(outcome.stdout, ',').map(sale => "{sale.store} to {sale.buyer}"),
-    summary: outcome.stderr.lines().map(line => "{line}"),
-  }
-}
-
 // A remedy for the example, which is known to sell the least on its terms.
 fn least_on_terms(sales: List<Text>, total: Str) -> Found {
   Found {
@@ -533,11 +535,6 @@ test "with no remedy, find's best attempt still keeps to the terms that it can" 
   })
 }
 
-// Returns the rows that put all of these stores 5 minutes apart.
-fn close_together(stores: [Str]) -> Text {
-  stores.flat_map(from => stores.map(to => "{from},{to},5")).join("\n")
-}
-
 test "between equal sales, find sells the fewest stores" with scenarios {
   (a1, sales, total) = each<(Str, Str, Str)>(
     ("10", "A1 to Newcomer", "1, with sales of 10.00"),
@@ -613,16 +610,6 @@ test "find points out an agreed buyer's store that has no travel times" with sce
       expect find_on(["sell,B3,Cedar"], "Newcomer").summary[3].ends_with("stand alone: C9.")
     },
   )
-}
-
-fn with_rival_share(files: Files, share: Str) -> Files {
-  Files { ..files, merger: files.merger.replace(": 35", ": 35, \"min_rival_share\": {share}") }
-}
-
-// Each row has a store, its owner and its sales. The stores are in Ashby, and 5 minutes apart.
-fn ashby(stores: [(Str, Str, Str)]) -> Files {
-  rows = stores.map(((store, owner, sales)) => "{store},Ashby,{owner},{sales}")
-  study_of([rows.join("\n")], [close_together(stores.map(row => row.0))])
 }
 
 fn two_kiosks() -> Files {
@@ -933,15 +920,6 @@ test "input that can't be used ends with 2" with scenarios {
   })
 }
 
-fn without_sales_at(stores: [Str]) -> Files {
-  files = example_files()
-  rows = files.stores.lines().map(row => {
-    if stores.has(row.cut(',').0) { "{row.cut_last(',').0},0" } else { "{row}" }
-  })
-
-  Files { ..files, stores: rows.join("\n") }
-}
-
 test "every command refuses a merging owner with no sales, and names it" with scenarios {
   merger = example_files().merger
   (files, owner) = each(
@@ -1082,8 +1060,6 @@ fn count_and_ten(title: Str, names: [Text]) -> List<Text> {
     ["{title}: {names.size} ({names.first_items(10).join(", ")})."]
   }
 }
-
-data SaleRow is csv.Csv { store: Text, buyer: Text }
 
 fn with_sales_in(table: Str, world: World) -> World {
   sales = csv.decode<SaleRow>(table, ',')
@@ -1300,18 +1276,4 @@ test "a second --csv or --all is accepted, and changes nothing" with scenarios {
     once = run_command("study screen --all --csv")
     expect once.exit_code == 1 and run_command("study screen --all --csv --all --csv") == once
   })
-}
-
-fn renamed_example(from: Str, to: Str) -> Files {
-  files = example_files()
-  Files {
-    owners: files.owners.replace(from, to),
-    stores: files.stores.replace(from, to),
-    travel: files.travel.replace(from, to),
-    merger: files.merger.replace(from, to),
-  }
-}
-
-fn refusal(message: Str) -> CommandResult {
-  CommandResult { exit_code: 2, stderr: "merger-screen: {message}\n" }
 }

@@ -1,13 +1,13 @@
 // Small generated worlds, and a slow, obvious model of the rules in SPEC.md and NOTES.md. The model
 // works on the world's own numbers, and calls none of the library.
 import random
-import ./concentration { Percent }
-import ./deal { Deal }
-import ./inputs { Files }
-import ./owners { Company, Owners }
-import ./region { Minutes, Region, Sales, StoreId }
-import ./screening { Rules }
-import ./thresholds { Bands, Share, Thresholds }
+import ../concentration { Percent }
+import ../deal { Deal }
+import ../inputs { Files }
+import ../owners { Company, Owners }
+import ../region { Minutes, Region, Sales, StoreId }
+import ../screening { Rules }
+import ../thresholds { Bands, Share, Thresholds }
 
 // Acorn and Birch merge.
 pub type Chain = acorn | birch | twig | oak | cedar | cone | damson | elder

@@ -1,10 +1,10 @@
 // Generated terms for the model's worlds, and a slow, obvious model of what they mean. Only
 // `term_in` and `added_to` call the library.
 import random
-import ./deal { Deal }
+import ../deal { Deal }
+import ../region { Region, StoreId }
+import ../terms { Cap, Term }
 import ./model { Buyer, World }
-import ./region { Region, StoreId }
-import ./terms { Cap, Term }
 
 // A row of the terms file, which names a shop by its position, or else the cap.
 pub type Row = keep(Int) | sell(Int) | agree(Int, Buyer) | bar(Int, Buyer) | cap(Cap)
