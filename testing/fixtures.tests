@@ -77,3 +77,11 @@ pub fn ashby(stores: [(Str, Str, Str)]) -> Files {
   rows = stores.map(((store, owner, sales)) => "{store},Ashby,{owner},{sales}")
   study_of([rows.join("\n")], [close_together(stores.map(row => row.0))])
 }
+
+// Acorn and Birch are out of each other's reach, and Cedar reaches both.
+pub fn rival_halfway() -> Files {
+  study_of(
+    ["A1,Ashby,Acorn,45", "B1,Ashby,Birch,45", "C1,Ashby,Cedar,10"],
+    ["A1,C1,6", "B1,C1,6", "A1,B1,12"],
+  )
+}
