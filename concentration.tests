@@ -53,7 +53,7 @@ test "an owner that's too small to be a rival still has its overlap, and all of 
     == Overlap { owner: OwnerId(0), share: 2, rivals: 0 }
 }
 
-test "one cent in the largest market still shows" {
+test "one cent in the largest market still shows in its share, HHI and rivals" {
   half = Sales(max_total_sales.div(2, :down))
   measures = measure(market([(half, 0, 0), (0.01, 1, 0), (half - 0.01, 2, 2)]))
   expect measures.overlap?.share == 50.01

@@ -8,7 +8,7 @@ fn complaint(from: Str, to: Str) -> Text {
   "accepted"
 }
 
-test "reads the example" {
+test "the example's stores, travel times and rules are read" {
   study = read_study(example_files())
   expect study.region.stores.size == 16
   expect study.region.travel_time(study.region.find("F1"), study.region.find("A2")) == 9.5
@@ -19,7 +19,7 @@ test "reads the example" {
   }
 }
 
-test "a time is rounded up to hundredths, and one in hundredths is kept" (hundredths: u32) {
+test "a travel time is rounded up to hundredths, and one in hundredths is kept" (hundredths: u32) {
   exact = TravelTime.units(hundredths)
   expect round_up(exact.text().to_float() else panic("a number")) == exact
   expect round_up("{exact}001".to_float() else panic("a number")) == exact + 0.01
@@ -53,7 +53,7 @@ test "a name that was guarded for a spreadsheet is read as it was" (picks: List<
   expect store.name == name and store.town == name
 }
 
-test "a mistake is reported with its file and place" {
+test "a mistake in a study is reported with its file and place" {
   expect complaint("owner,parent", "owner,parents")
     == "owners.csv: the first line has no column named parent"
   expect complaint("Local,Birch", "Local,Brich") == "owners.csv: Brich isn't in the list of owners"

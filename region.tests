@@ -23,7 +23,7 @@ test "a market reaches up to the limit, and not on through another store" {
   expect region.around("b", 10) == "b a c"
 }
 
-test "each direction keeps its own time, whichever is given first" {
+test "each direction of a trip keeps its own time, whichever is given first" {
   var region = three_stores()
   is_outward_first = each(true, false)
   if is_outward_first { region.link("a", "b", 5) }

@@ -90,13 +90,15 @@ test "fewest and impossible are said only when trying every set of sales agrees"
   _ = check_outcomes(crowded_world(seed), Set.of([first, second]).keys())
 }
 
-test "so they are in worlds of every shape, with from none to four buyers" (seed: u32) {
+test "the search agrees with trying every set of sales in worlds of every shape, with up to four buyers" (
+  seed: u32,
+) {
   (world, buyers) = search_case(seed)
   _ = check_outcomes(world, buyers)
 }
 
 // The draft is already the best in 99 cases of 100, so a few generated cases would miss the rest.
-test "so they are where the draft is too long, or finds nothing" {
+test "the search agrees with trying every set of sales where the draft is too long, or finds nothing" {
   set_time_limit(120s)
   var shortened = 0, rescued = 0, impossible = 0
   for seed in 0..2000 {
@@ -114,7 +116,7 @@ test "so they are where the draft is too long, or finds nothing" {
   expect shortened > 0 and rescued > 0 and impossible > 0
 }
 
-test "the sales go to the given buyers, flag nothing new, and are all needed" (
+test "the search's sales go to the given buyers, flag nothing new, and are all needed" (
   world: MergingWorld,
   buyers: Set<Buyer>,
   effort: u8,
@@ -222,7 +224,7 @@ fn check_list(after: World, buyers: [Buyer], talks: Talks) {
   }
 }
 
-test "on any terms, the search's word agrees with trying every set of sales" {
+test "the search agrees with trying every set of sales on any terms" {
   set_time_limit(120s)
   var seen = Set<(Outcome, Outcome)>()
   for seed in 0..1500 {
@@ -240,7 +242,7 @@ test "on any terms, the search's word agrees with trying every set of sales" {
 }
 
 // A buyer may then need several stores to count, and a sale can leave the merged firm too small to.
-test "so it does where small owners aren't rivals, with terms or without" {
+test "the search agrees with trying every set of sales where small owners aren't rivals, on any terms" {
   set_time_limit(120s)
   var changed = 0
   for seed in 5000..5500 {
@@ -285,7 +287,7 @@ fn three_towns(seed: u32) -> World {
   world
 }
 
-test "so it does where a cap ties separate towns together" {
+test "the search agrees with trying every set of sales where a cap ties separate towns together" {
   set_time_limit(120s)
   var bound = 0
   for seed in 0..400 {

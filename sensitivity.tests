@@ -1,6 +1,6 @@
 import ./testing/model { MergingWorld, Shop, Small, World }
 
-test "each limit gives the model's verdicts for that limit" (
+test "each travel limit gives the model's verdicts for that limit" (
   world: MergingWorld,
   others: List<Small>,
 ) {

@@ -17,7 +17,7 @@ test "a figure on its threshold passes, and one just past it doesn't" {
   expect flags(Thresholds { ..lenient, max_hhi: 3799 }) == (false, false, true)
 }
 
-test "a high index needs a large enough rise too" {
+test "a high HHI flags a market only with a large enough rise" {
   expect flags(Thresholds { ..lenient, max_hhi: 0, max_hhi_change: 1200 }) == (false, false, false)
   expect flags(Thresholds { ..lenient, max_hhi: 0, max_hhi_change: 1199 }) == (false, false, true)
 }

@@ -10,11 +10,14 @@ fn check_pairs(world: World, most_listed: Size) {
   expect pairs.first.map(((a, b)) => (Int(a), Int(b))) == expected.first_items(most_listed)
 }
 
-test "the pairs are those that trying every pair finds" (world: MergingWorld, most_listed: u8) {
+test "the pairs with no travel time are those that trying every pair finds" (
+  world: MergingWorld,
+  most_listed: u8,
+) {
   check_pairs(world, most_listed)
 }
 
-test "so they are in crowded towns, where most times are missing" {
+test "the pairs with no travel time are the model's in crowded towns, where most times are missing" {
   var longest = 0
   for seed in 0..1000 {
     var rng = random.new(u32(seed)), world = search_case(u32(seed)).0

@@ -23,7 +23,7 @@ test "a buyer's store between two towns joins them into one cluster" {
   expect clusters_across(each(Chain.acorn, :birch), "damson") == 1
 }
 
-test "a rival's store joins them only if there can be an overlap around it" {
+test "a rival's store joins two towns into one cluster only if there can be an overlap around it" {
   expect clusters_across(:birch, "cedar") == 1
   expect clusters_across(:acorn, "cedar") == 2
 }

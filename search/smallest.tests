@@ -38,7 +38,7 @@ test "with no draft, the search alone finds what trying every set of sales finds
   }
 }
 
-test "so it does on any terms but a cap, for the fewest stores or the least sales" {
+test "with no draft, the search finds the fewest stores or the least sales on any terms but a cap" {
   set_time_limit(120s)
   least = each(Least.all)
   for seed in 4000..5000 {

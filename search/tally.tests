@@ -53,7 +53,7 @@ test "a tally agrees with judging its market afresh, after any transfers" (
   check_world(world, seed)
 }
 
-test "so it does in crowded markets, where small owners may not be rivals" {
+test "a tally agrees with judging afresh in crowded markets, where small owners may not be rivals" {
   for seed in 0..200 {
     rival_share = RivalShare.all[seed % RivalShare.all.size]
     check_world(World { ..search_case(u32(seed)).0, rival_share }, u32(seed))
@@ -62,7 +62,7 @@ test "so it does in crowded markets, where small owners may not be rivals" {
 
 // Sales of a few hundredths are often exactly on a limit, or as close to it as they can be. The
 // larger scale brings the total near 10^15. Only one threshold is set, so no other can hide it.
-test "so it does right at each threshold, with the least and the greatest sales" {
+test "a tally agrees with judging afresh right at each threshold, with the least and greatest takings" {
   scale = each(1, 3_000_000_000_000_000)
   threshold = each(0..3)
   chains = ["Acorn", "Birch", "Cedar", "Damson", "Newcomer"]
