@@ -1,5 +1,5 @@
-import ./testing/model { Buyer, MergingWorld, Shop, World, search_case }
-import ./testing/talks { draw_talks }
+import ./testing/model { Buyer, MergingWorld, Shop, World }
+import ./testing/worlds { draw_talks, search_case }
 
 fn effects(world: World) -> (Bool, List<(Int, Effect)>) {
   region = world.region()

@@ -1,5 +1,6 @@
 import ./region { Sales }
-import ./testing/model { MergingWorld, Shop, Tree, World, two_stores }
+import ./testing/model { MergingWorld, Shop, Tree, World }
+import ./testing/worlds { two_stores }
 
 test "screening agrees with the model" (world: MergingWorld) {
   region = world.region()

@@ -1,8 +1,7 @@
 import random
-import ./testing/model {
-  Buyer, Chain, MergingWorld, RivalShare, Shop, Small, World, hard_town, search_case, two_stores,
-}
-import ./testing/talks { Row, Talks, draw_talks, sold_in }
+import ./testing/model { Buyer, Chain, MergingWorld, RivalShare, Shop, Small, World }
+import ./testing/talks { Row, Talks, sold_in }
+import ./testing/worlds { draw_talks, hard_town, search_case, two_stores }
 
 // The parts of a finding that don't borrow its region.
 data Found { outcome: Outcome, passes: Bool, sales: Int }

@@ -1,8 +1,7 @@
 import random
 import ./inputs { read_study }
 import ./testing/fixtures { example_files }
-import ./testing/model { search_case }
-import ./testing/talks { draw_any_talks }
+import ./testing/worlds { draw_any_talks, search_case }
 
 // Adds terms to the example's merger, and returns the first refusal.
 fn refusal(terms: [Term]) -> TermError? {

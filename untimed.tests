@@ -1,5 +1,6 @@
 import random
-import ./testing/model { Buyer, MergingWorld, Town, World, search_case }
+import ./testing/model { Buyer, MergingWorld, Town, World }
+import ./testing/worlds { search_case }
 
 fn check_pairs(world: World, most_listed: Size) {
   region = world.region()

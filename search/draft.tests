@@ -1,4 +1,4 @@
-import ../testing/model { search_case }
+import ../testing/worlds { search_case }
 import ./cluster { clusters }
 
 // Taking one sale back can make room at a buyer, or remove the reason for an earlier sale.

@@ -1,6 +1,6 @@
 import ../region { Money }
-import ../testing/model { search_case }
-import ../testing/talks { Talks, draw_talks }
+import ../testing/talks { Talks }
+import ../testing/worlds { draw_talks, search_case }
 import ./cluster { clusters }
 
 // A good draft would hide a branch that's wrongly cut off, so here the search gets none.

@@ -3,7 +3,8 @@ import ../concentration { Percent }
 import ../owners { Company, Owners }
 import ../region { Region }
 import ../screening { assess }
-import ../testing/model { Buyer, MergingWorld, RivalShare, World, search_case }
+import ../testing/model { Buyer, MergingWorld, RivalShare, World }
+import ../testing/worlds { search_case }
 import ../thresholds { Bands, Share }
 
 fn check_tally(tally: Tally, deal: Deal, rules: Rules, center: StoreId) {

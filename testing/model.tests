@@ -1,6 +1,5 @@
 // Small generated worlds, and a slow, obvious model of the rules in SPEC.md and NOTES.md. The model
 // works on the world's own numbers, and calls none of the library.
-import random
 import ../concentration { Percent }
 import ../deal { Deal }
 import ../inputs { Files }
@@ -44,7 +43,7 @@ fn Tree.parent(self, chain: Chain) -> Chain? {
 
 fn Tree.top(self, chain: Chain) -> Chain { @top(@parent(chain) else return chain) }
 
-fn Tree.is_merging(self, chain: Chain) -> Bool {
+pub fn Tree.is_merging(self, chain: Chain) -> Bool {
   @top(chain) == @top(:acorn) or @top(chain) == @top(:birch)
 }
 
@@ -318,13 +317,6 @@ pub fn World.has_times(self, shop: Int) -> Bool {
     .any(other => other != shop and (@row(shop, other) else @row(other, shop)) is not none)
 }
 
-// Drops every time to or from a shop, but for any to itself.
-pub fn World.drop_times(edit self, shop: Int) {
-  for at, edit other in @shops {
-    other.missing_rows |= if at == shop { ~(u16(1) << shop) } else { u16(1) << shop }
-  }
-}
-
 // Returns this world with the sales of one of the library's deals in place of its own.
 pub fn World.with_sales_of(self, deal: Deal) -> World {
   var world = @without_sales()
@@ -355,88 +347,4 @@ fn World.can_pass(self, buyers: [Buyer], sales: Int, first: Int) -> Bool {
   }
 
   false
-}
-
-// The most merging stores for which every set of sales can be tried, by the number of buyers.
-const most_to_sell = [9, 9, 7, 6, 6]
-
-// Returns a world that's likely to need a remedy, and from none to four buyers. Its size, owners,
-// order of stores and missing times all vary.
-pub fn search_case(seed: u32) -> (World, List<Buyer>) {
-  var rng = random.new(seed)
-  loop {
-    (world, buyers) = draw_case(edit rng)
-    if world.idle_party() is none { return (world, buyers) }
-  }
-}
-
-fn draw_case(edit rng: random.Rng) -> (World, List<Buyer>) {
-  var buyers = Buyer.all.filter(buyer => rng.below(8) < if buyer is :newcomer { 2 } else { 5 })
-  rng.shuffle(edit buyers)
-  var world = World {
-    shops: [],
-    tree: Tree {
-      twig_parent: rng.choice(Chain.all),
-      cone_parent: if rng.below(4) == 0 { :damson } else { :cedar },
-      oak_owns: if rng.below(4) == 0 { :acorn } else { none },
-      elder_owns_cedar: rng.below(4) == 0,
-    },
-    uphill: rng.below(2) == 0,
-    limit: Small(rng.below(3)),
-    share_tenths: Small(rng.below(3)),
-    min_rivals: Small(rng.below(7)),
-    hhi_thousands: Small(rng.below(7)),
-    change_hundreds: Small(rng.below(7)),
-  }
-
-  var merging_left = most_to_sell[buyers.size] - rng.below(2), others_left = 1 + rng.below(5)
-  road = 2 + rng.below(6)
-  has_gaps = rng.below(2) == 0
-  while merging_left + others_left > 0 {
-    chain = Chain.all[rng.below(Chain.all.size)]
-    edit left = if world.tree.is_merging(chain) { merging_left } else { others_left }
-    if left == 0 { continue }
-    left -= 1
-
-    missing_rows = if has_gaps { u16(rng.below(1 << 16)) } else { 0 }
-    shop = Shop {
-      chain,
-      sales: Small(min(rng.below(9), 6)),
-      place: Small(rng.below(road)),
-      missing_rows,
-    }
-
-    world.shops.insert(rng.below(world.shops.size + 1), shop)
-  }
-
-  (world, buyers)
-}
-
-// Each merging chain has one store, and they're out of each other's reach.
-pub fn two_stores() -> World {
-  World {
-    shops: [Shop { chain: :acorn, sales: 1, place: 0 }, Shop { chain: :birch, sales: 1, place: 6 }],
-  }
-}
-
-// With Damson and Elder as buyers, the draft sells three stores here, where two would do.
-pub fn hard_town() -> World {
-  World {
-    shops: [
-      Shop { chain: :damson, sales: 4, place: 2 },
-      Shop { chain: :acorn, sales: 3, place: 1 },
-      Shop { chain: :birch, sales: 2, place: 1 },
-      Shop { chain: :acorn, sales: 5, place: 1 },
-      Shop { chain: :acorn, sales: 2, place: 1 },
-      Shop { chain: :birch, sales: 6, place: 2 },
-      Shop { chain: :birch, sales: 6, place: 0 },
-      Shop { chain: :birch, sales: 1, place: 2 },
-    ],
-    uphill: true,
-    limit: 1,
-    share_tenths: 2,
-    min_rivals: 5,
-    hhi_thousands: 3,
-    change_hundreds: 4,
-  }
 }

@@ -1,6 +1,5 @@
-// Generated terms for the model's worlds, and a slow, obvious model of what they mean. Only
+// Terms for the model's worlds, and a slow, obvious model of what they mean. Only
 // `term_in` and `added_to` call the library.
-import random
 import ../deal { Deal }
 import ../region { Region, StoreId }
 import ../terms { Cap, Term }
@@ -80,33 +79,6 @@ pub fn Talks.agreed_in(self, world: World) -> World {
 // Terms are sound if the agreed sales alone break nothing but a `sell`, of a store that isn't kept.
 pub fn Talks.is_sound(self, world: World) -> Bool {
   @broken_in(@agreed_in(world)).all(row => row is :sell(shop) and not @rows.has(:keep(shop)))
-}
-
-// Returns up to six rows about the merging owners' shops, and often a cap. They may be unsound.
-pub fn draw_any_talks(world: World, edit rng: random.Rng) -> Talks {
-  shops = List.filled_by(world.shops.size, shop => shop).filter(shop => world.is_merging(shop))
-  var talks = Talks {}
-  for _ in 0..rng.below(7) {
-    shop = shops[rng.below(shops.size)]
-    buyer = Buyer.all[rng.below(Buyer.all.size)]
-    talks.rows.push(match rng.below(6) {
-      0 => :keep(shop)
-      1 | 2 => :sell(shop)
-      3 => :agree(shop, buyer)
-      else => :bar(shop, buyer)
-    })
-  }
-
-  if rng.below(3) > 0 { talks.rows.push(:cap(Cap(1 + rng.below(2) * rng.below(3)))) }
-  talks
-}
-
-pub fn draw_talks(world: World, seed: u32) -> Talks {
-  var rng = random.new(~seed)  // `search_case` draws the world from the seed itself.
-  loop {
-    talks = draw_any_talks(world, edit rng)
-    if talks.is_sound(world) { return talks }
-  }
 }
 
 // The sales of the shops that are sold, and how many they are.

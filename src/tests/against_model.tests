@@ -2,8 +2,9 @@
 import csv
 import random
 import server/scenarios { CommandResult, run_command, write_file }
-import /testing/model { Buyer, MergingWorld, Town, World, search_case }
+import /testing/model { Buyer, MergingWorld, Town, World }
 import /testing/warnings { expected_warnings }
+import /testing/worlds { drop_times, search_case }
 import ../main { SaleRow, with_study }
 
 data AreaRow is csv.Csv { store: Text, owner: Text, stores: Int, flags: Text?, effect: Text = "" }
@@ -96,7 +97,7 @@ test "every summary has the model's warnings, whoever's stores have gaps in thei
   var world = copy drawn, rng = random.new(~seed)
   for at in 0..world.shops.size {
     world.shops[at].sold_to = Buyer.all.get(rng.below(12))
-    if rng.below(3) == 0 { world.drop_times(at) }
+    if rng.below(3) == 0 { drop_times(edit world, at) }
     if rng.below(4) == 0 { world.shops[at].sales = 0 }
     if world.idle_party() is not none { world.shops[at].sales = drawn.shops[at].sales }
   }

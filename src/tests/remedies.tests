@@ -2,7 +2,7 @@
 import merger_screen/inputs { Files }
 import server/scenarios { CommandResult, run_command, write_file }
 import /testing/fixtures { close_together, rival_halfway, study_of }
-import /testing/model { hard_town }
+import /testing/worlds { hard_town }
 import ../main { find_on, refusal, with_example, with_study }
 
 test "check passes sales to buyers from out of town" with scenarios {

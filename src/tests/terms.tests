@@ -2,7 +2,6 @@
 import merger_screen/inputs { Files }
 import server/scenarios { CommandResult, run_command, write_file }
 import /testing/fixtures { close_together, example_files, study_of }
-import /testing/model { Buyer }
 import ../main { Found, find_on, refusal, with_example, with_study, write_terms }
 
 test "check names each broken term once, in the file's order, and judges the list as given"

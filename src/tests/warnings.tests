@@ -5,7 +5,7 @@ import server/scenarios { CommandResult, run_command, write_file }
 import /testing/fixtures { example_files, study_of, without_sales_at }
 import ../main { find_on, with_example, with_study, write_terms }
 
-test "the warnings come in order, count every store and name ten, and market warns only of its own store"
+test "the warnings come in order, count every store and name ten, and market has only its store's"
     with scenarios {
   cedar = List.filled_by(12, at => "C{at + 1},Brill,Cedar,0").join("\n")
   with_study(study_of(["A1,Ashby,Acorn,30", "B1,Ashby,Birch,30", cedar], ["C1,C1,0"]), () => {
