@@ -33,7 +33,7 @@ fn sale_to(buyer: Buyer) -> World {
       Shop { chain: :cedar, sales: 6, place: 0 },
     ],
     limit: 1,
-    hhi_thousands: 6,
+    max_hhi: 9000,
   }
 }
 

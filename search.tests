@@ -1,5 +1,8 @@
 import random
-import ./testing/model { Buyer, Chain, MergingWorld, RivalShare, Shop, Small, World }
+import ./testing/model {
+  Buyer, Chain, MaxHhi, MaxHhiChange, MaxShare, MergingWorld, MinRivals, RivalShare, Shop, Small,
+  World,
+}
 import ./testing/talks { Row, Talks, sold_in }
 import ./testing/worlds { draw_talks, hard_town, search_case, two_stores }
 
@@ -38,10 +41,10 @@ fn crowded_world(seed: u32) -> World {
     }),
     uphill: rng.below(2) == 0,
     limit: Small(1 + rng.below(2)),
-    share_tenths: Small(rng.below(5)),
-    min_rivals: Small(rng.below(6)),
-    hhi_thousands: Small(rng.below(7)),
-    change_hundreds: Small(rng.below(7)),
+    max_share: MaxShare(40 + 10 * rng.below(5)),
+    min_rivals: MinRivals(rng.below(6) / 2),
+    max_hhi: MaxHhi(3000 + 1000 * rng.below(7)),
+    max_hhi_change: MaxHhiChange(100 * rng.below(7)),
   }
 }
 
@@ -247,12 +250,7 @@ test "the search agrees with trying every set of sales where small owners aren't
   for seed in 5000..5500 {
     // These need one or two rivals, and have other thresholds that are too loose to hide that.
     (drawn, buyers) = search_case(u32(seed))
-    plain = World {
-      ..drawn,
-      min_rivals: Small(2 + 2 * (seed % 2)),
-      share_tenths: 5,
-      hhi_thousands: 6,
-    }
+    plain = World { ..drawn, min_rivals: MinRivals(1 + seed % 2), max_share: 90, max_hhi: 9000 }
 
     world = World { ..plain, rival_share: RivalShare.all[1 + seed % (RivalShare.all.size - 1)] }
     if check_outcomes(world, buyers) != check_outcomes(plain, buyers) { changed += 1 }
@@ -268,8 +266,8 @@ fn three_towns(seed: u32) -> World {
   var rng = random.new(seed)
   var world = World {
     shops: [],
-    min_rivals: Small(rng.below(5)),
-    hhi_thousands: Small(rng.below(3)),
+    min_rivals: MinRivals(rng.below(5) / 2),
+    max_hhi: MaxHhi(3000 + 1000 * rng.below(3)),
   }
 
   for town in 0..3 {

@@ -118,7 +118,7 @@ test "an area is past clearing only if no further sales clear it" {
   for seed in 0..600 {
     var world = search_case(u32(seed)).0, rng = random.new(~u32(seed))
     for edit shop in world.shops { shop.sold_to = Buyer.all.get(rng.below(7)) }
-    if seed % 2 == 0 { world.share_tenths = 6 }  // That's 100%, which leaves it to the HHI.
+    if seed % 2 == 0 { world.max_share = 100 }  // That leaves it to the HHI.
     region = world.region()
     (deal, rules) = world.deal_in(region)
     buyers = ["damson", "newcomer"].map(name => region.owners.find(name))

@@ -67,6 +67,12 @@ pub data Shop {
   town: Town = :ashby,
 }
 
+// The thresholds, in merger.json's units. They're round, so that small markets often land on one.
+pub type MaxShare = Int where it is 40 | 50 | 60 | 70 | 80 | 90 | 100
+pub type MinRivals = Int where 0 <= it <= 3
+pub type MaxHhi = Int where it is 3000 | 4000 | 5000 | 6000 | 7000 | 8000 | 9000
+pub type MaxHhiChange = Int where it is 0 | 100 | 200 | 300 | 400 | 500 | 600
+
 // The least share for a rival. Some are just above a seventh, a sixth or a third, which are shares
 // that small markets often have, and that round up to them.
 pub table RivalShare | hundredths: Int {
@@ -88,10 +94,10 @@ pub data World {
   tree: Tree = Tree {},
   uphill: Bool = false,
   limit: Small = 0,
-  share_tenths: Small = 0,
-  min_rivals: Small = 0,
-  hhi_thousands: Small = 0,
-  change_hundreds: Small = 0,
+  max_share: MaxShare = 40,
+  min_rivals: MinRivals = 0,
+  max_hhi: MaxHhi = 3000,
+  max_hhi_change: MaxHhiChange = 0,
   rival_share: RivalShare = :nothing,
 }
 
@@ -115,10 +121,7 @@ fn World.is_in_reach(self, from: Int, to: Int) -> Bool {
   from == to or ((@row(from, to) else @row(to, from)) is some(minutes) and minutes <= @limit)
 }
 
-fn World.max_share(self) -> Int { 40 + 10 * @share_tenths }
-fn World.rivals_needed(self) -> Int { @min_rivals / 2 }
 fn World.min_rival_share(self) -> Share { Share(Percent.units(@rival_share.hundredths)) }
-fn World.max_hhi(self) -> Int { 3000 + 1000 * @hhi_thousands }
 
 pub fn World.region(self) -> Region {
   var companies = Chain.all.map(chain => Company {
@@ -148,10 +151,10 @@ pub fn World.deal_in(self, region: Region) -> (Deal, Rules) {
   rules = Rules {
     travel_limit: Minutes(@limit),
     thresholds: Thresholds {
-      max_share: Share(@max_share()),
-      min_rivals: @rivals_needed(),
-      max_hhi: @max_hhi(),
-      max_hhi_change: 100 * @change_hundreds,
+      max_share: Share(@max_share),
+      min_rivals: @min_rivals,
+      max_hhi: @max_hhi,
+      max_hhi_change: @max_hhi_change,
       min_rival_share: @min_rival_share(),
     },
     bands: Bands { small: 100, moderate: 250 },
@@ -185,11 +188,11 @@ pub fn World.files(self) -> Files {
       "merging": ["Acorn", "Birch"],
       "travel_minutes": {@limit},
       "thresholds": \{
-        "max_share": {@max_share()},
-        "min_rivals": {@rivals_needed()},
+        "max_share": {@max_share},
+        "min_rivals": {@min_rivals},
         "min_rival_share": {@min_rival_share()},
-        "max_hhi": {@max_hhi()},
-        "max_hhi_change": {100 * @change_hundreds}
+        "max_hhi": {@max_hhi},
+        "max_hhi_change": {@max_hhi_change}
       },
       "bands": \{ "small": 100, "moderate": 250 }
     }
@@ -263,13 +266,13 @@ fn World.is_flagged(self, center: Int) -> Bool {
     }
 
     if held.any(b => @owner_before(b) != @owner_before(a)) {
-      if 100 * held.sum(b => Int(@shops[b].sales)) > @max_share() * total { return true }
-      if @rivals(trading, a) < @rivals_needed() { return true }
+      if 100 * held.sum(b => Int(@shops[b].sales)) > @max_share * total { return true }
+      if @rivals(trading, a) < @min_rivals { return true }
     }
   }
 
-  10_000 * after > @max_hhi() * total * total
-    and 10_000 * (after - before) > 100 * @change_hundreds * total * total
+  10_000 * after > @max_hhi * total * total
+    and 10_000 * (after - before) > @max_hhi_change * total * total
 }
 
 // Counts the owners of the `trading` shops, other than `shop`'s, that have enough of their sales.

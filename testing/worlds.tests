@@ -2,7 +2,7 @@
 // one.
 import random
 import ../terms { Cap }
-import ./model { Buyer, Chain, Shop, Small, Tree, World }
+import ./model { Buyer, Chain, MaxHhi, MaxHhiChange, MaxShare, MinRivals, Shop, Small, Tree, World }
 import ./talks { Talks }
 
 // The most merging stores for which every set of sales can be tried, by the number of buyers.
@@ -31,10 +31,10 @@ fn draw_case(edit rng: random.Rng) -> (World, List<Buyer>) {
     },
     uphill: rng.below(2) == 0,
     limit: Small(rng.below(3)),
-    share_tenths: Small(rng.below(3)),
-    min_rivals: Small(rng.below(7)),
-    hhi_thousands: Small(rng.below(7)),
-    change_hundreds: Small(rng.below(7)),
+    max_share: MaxShare(40 + 10 * rng.below(3)),
+    min_rivals: MinRivals(rng.below(7) / 2),
+    max_hhi: MaxHhi(3000 + 1000 * rng.below(7)),
+    max_hhi_change: MaxHhiChange(100 * rng.below(7)),
   }
 
   var merging_left = most_to_sell[buyers.size] - rng.below(2), others_left = 1 + rng.below(5)
@@ -116,9 +116,9 @@ pub fn hard_town() -> World {
     ],
     uphill: true,
     limit: 1,
-    share_tenths: 2,
-    min_rivals: 5,
-    hhi_thousands: 3,
-    change_hundreds: 4,
+    max_share: 60,
+    min_rivals: 2,
+    max_hhi: 6000,
+    max_hhi_change: 400,
   }
 }
