@@ -6,6 +6,7 @@ import ./search { find_remedy }
 import ./sensitivity { vary_limit }
 import ./testing/fixtures { example_files }
 import ./testing/model { World }
+import ./testing/setup { Setup }
 
 test "only a merging owner's store is sold, once, and to an outsider" {
   study = read_study(example_files())
@@ -24,11 +25,10 @@ test "only a merging owner's store is sold, once, and to an outsider" {
 test "a merger is refused just if an owner has no sales, and the first such is named" (
   world: World,
 ) {
-  region = world.region()
   if world.idle_party() is some(owner) {
-    expect world.deal_in(region) fails DealError.no_sales("{owner.name}")
+    expect Setup(world).deal() fails DealError.no_sales("{owner.name}")
   } else {
-    _ = world.deal_in(region)
+    _ = Setup(world).deal()
   }
 }
 

@@ -1,10 +1,10 @@
 import ./testing/model { Buyer, MergingWorld, Shop, World }
+import ./testing/setup { Setup, term_of }
 import ./testing/worlds { draw_talks, search_case }
 
 fn effects(world: World) -> (Bool, List<(Int, Effect)>) {
-  region = world.region()
-  (deal, rules) = world.deal_in(region)
-  reviewed = review(deal, rules)
+  setup = Setup(world)
+  reviewed = review(setup.deal(), setup.rules)
   (reviewed.passes, reviewed.rechecks.map(recheck => (Int(recheck.area.center), recheck.effect)))
 }
 
@@ -64,11 +64,10 @@ test "a remedy passes exactly when the model finds no flag and no broken term" {
     var world = search_case(u32(seed)).0
     for at, edit shop in world.shops { shop.sold_to = Buyer.all.get((seed >> at) % 7) }
     talks = draw_talks(world, u32(seed))
-    region = world.region()
-    (deal, rules) = world.deal_in(region)
-    reviewed = review(talks.added_to(deal), rules)
+    setup = Setup(world, talks: talks)
+    reviewed = review(setup.deal(), setup.rules)
     broken = talks.broken_in(world)
-    expect reviewed.broken_terms == broken.map(row => row.term_in(region))
+    expect reviewed.broken_terms == broken.map(row => term_of(row, setup.region))
     expect reviewed.passes == (world.passes() and broken.is_empty())
     if reviewed.passes { passed += 1 } else if world.passes() { failed_by_terms_alone += 1 }
   }

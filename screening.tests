@@ -1,21 +1,22 @@
 import ./region { Sales }
 import ./testing/model { MergingWorld, Shop, Tree, World }
+import ./testing/setup { Setup }
 import ./testing/worlds { two_stores }
 
 test "screening agrees with the model" (world: MergingWorld) {
-  region = world.region()
-  (deal, rules) = world.deal_in(region)
-  expect screen(deal, rules).map(area => (Int(area.center), area.is_flagged())) == world.screen()
+  setup = Setup(world)
+  expect screen(setup.deal(), setup.rules).map(area => (Int(area.center), area.is_flagged()))
+    == world.screen()
 }
 
 test "the market around any store holds the model's stores and owners" (world: MergingWorld) {
-  region = world.region()
-  (deal, rules) = world.deal_in(region)
-  for center: StoreId, _ in region.stores {
-    outlets = assess(deal, rules, center).outlets
+  setup = Setup(world)
+  for center: StoreId, _ in setup.region.stores {
+    outlets = assess(setup.deal(), setup.rules, center).outlets
     expect outlets.map(outlet => Int(outlet.store)).sorted() == world.members(Int(center))
     expect outlets.all(
-      outlet => region.owners.name(outlet.owner_before) == world.owner_before(Int(outlet.store))
+      outlet => setup.region.owners.name(outlet.owner_before)
+        == world.owner_before(Int(outlet.store))
     )
   }
 }
@@ -32,9 +33,8 @@ test "neighbouring stores get markets of their own" {
     limit: 1,
   }
 
-  region = world.region()
-  (deal, rules) = world.deal_in(region)
-  areas = screen(deal, rules)
+  setup = Setup(world)
+  areas = screen(setup.deal(), setup.rules)
   expect areas.map(area => (Int(area.center), area.outlets.size, area.band))
     == [(0, 2, Band.large), (1, 4, :large), (4, 1, :no_rise)]
   expect areas.map(area => area.verdict.measures.hhi_after) == [10_000, 5000, 10_000]
@@ -53,9 +53,8 @@ test "the stores of a merging chain's parent and of its subsidiaries are one com
     tree: Tree { twig_parent: :acorn, oak_owns: :acorn, elder_owns_cedar: true },
   }
 
-  region = world.region()
-  (deal, rules) = world.deal_in(region)
-  areas = screen(deal, rules)
+  setup = Setup(world)
+  areas = screen(setup.deal(), setup.rules)
   expect areas.map(area => Int(area.center)) == [0, 1, 2, 3, 4]
   measures = areas[0].verdict.measures
   expect measures.overlap?.share == 40 and measures.overlap?.rivals == 1
@@ -73,7 +72,8 @@ test "an area is banded by its rise, and a rise just past an edge is in the next
   )
 
   // Acorn has 10% of the market, so each 1% of Birch's adds 20 points.
-  var region = two_stores().region()
+  var setup = Setup(two_stores())
+  edit region = setup.region
   region.add_store("a", "town", "acorn", 100)
   region.add_store("b", "town", "birch", second)
   region.add_store("c", "town", "cedar", 900 - second)
@@ -81,12 +81,12 @@ test "an area is banded by its rise, and a rise just past an edge is in the next
     region.add_travel_time(region.find("a"), region.find(other), 0)
   }
 
-  (deal, rules) = two_stores().deal_in(region)
-  expect screen(deal, rules).first_where(area => area.center == region.find("a"))?.band == band
+  areas = screen(setup.deal(), setup.rules)
+  expect areas.first_where(area => area.center == setup.region.find("a"))?.band == band
 }
 
 test "chains that have one owner can't merge" {
-  region = two_stores().region()
+  region = Setup(two_stores()).region
   expect Deal.merger(region, "twig", "birch") fails :already_one_owner("twig", "birch")
   expect Deal.merger(region, "acorn", "elm") fails :unknown("elm")
 }

@@ -3,6 +3,7 @@ import ./testing/model {
   Buyer, Chain, MaxHhi, MaxHhiChange, MaxShare, MergingWorld, MinRivals, RivalShare, Shop, Small,
   World,
 }
+import ./testing/setup { Setup, with_sales_of }
 import ./testing/talks { Row, Talks, sold_in }
 import ./testing/worlds { draw_talks, hard_town, search_case, two_stores }
 
@@ -17,14 +18,12 @@ fn search(
   talks: Talks = Talks {},
   least: Least = :stores,
 ) -> (Found, World) {
-  region = world.region()
-  (merger, rules) = world.without_sales().deal_in(region)
-  ids = buyers.map(buyer => region.owners.find(buyer.name))
-  finding = find_remedy(talks.added_to(merger), rules, ids, effort, least)
+  setup = Setup(world, buyers, talks)
+  finding = find_remedy(setup.merger(), setup.rules, setup.buyers, effort, least)
   review = finding.review
   (
     Found { outcome: finding.outcome, passes: review.passes, sales: review.deal.buyers.size },
-    world.with_sales_of(review.deal),
+    with_sales_of(world, review.deal),
   )
 }
 
@@ -171,9 +170,9 @@ test "a list isn't called the fewest while any town's search is unfinished" {
 }
 
 test "a merging owner's own chain can't be a buyer" {
-  region = two_stores().region()
-  (merger, rules) = two_stores().deal_in(region)
-  expect find_remedy(merger, rules, [region.owners.find("twig")]) fails :buyer_is_merging("birch")
+  setup = Setup(two_stores())
+  twig = setup.region.owners.find("twig")
+  expect find_remedy(setup.merger(), setup.rules, [twig]) fails :buyer_is_merging("birch")
 }
 
 // Compares the search on these terms, at several efforts, with trying every set of sales. Returns

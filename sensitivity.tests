@@ -1,12 +1,12 @@
 import ./testing/model { MergingWorld, Shop, Small, World }
+import ./testing/setup { Setup }
 
 test "each travel limit gives the model's verdicts for that limit" (
   world: MergingWorld,
   others: List<Small>,
 ) {
-  region = world.region()
-  (deal, rules) = world.deal_in(region)
-  sensitivity = vary_limit(deal, rules, others.map(limit => Minutes(limit)))
+  setup = Setup(world)
+  sensitivity = vary_limit(setup.deal(), setup.rules, others.map(limit => Minutes(limit)))
 
   limits = List
     .filled_by(7, limit => Small(limit))
@@ -32,7 +32,6 @@ test "a buyer's market counts from the limit at which it reaches the store that'
     limit: 1,
   }
 
-  region = world.region()
-  (deal, rules) = world.deal_in(region)
-  expect vary_limit(deal, rules, [2]).trends[1].flagged == [false, true]
+  setup = Setup(world)
+  expect vary_limit(setup.deal(), setup.rules, [2]).trends[1].flagged == [false, true]
 }

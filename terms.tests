@@ -1,6 +1,7 @@
 import random
 import ./inputs { read_study }
 import ./testing/fixtures { example_files }
+import ./testing/setup { Setup }
 import ./testing/worlds { draw_any_talks, search_case }
 
 // Adds terms to the example's merger, and returns the first refusal.
@@ -61,9 +62,8 @@ test "terms are accepted exactly when the model finds them sound" {
     world = search_case(u32(seed)).0
     var talks = draw_any_talks(world, edit rng)
     rng.shuffle(edit talks.rows)
-    region = world.region()
     var is_accepted = true
-    _ = talks.added_to(world.deal_in(region).0) catch TermError(_) { is_accepted = false }
+    _ = Setup(world, talks: talks).merger() catch TermError(_) { is_accepted = false }
     expect (seed, is_accepted) == (seed, talks.is_sound(world))
   }
 }

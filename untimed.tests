@@ -1,12 +1,12 @@
 import random
 import ./testing/model { Buyer, MergingWorld, Town, World }
+import ./testing/setup { Setup }
 import ./testing/worlds { search_case }
 
 fn check_pairs(world: World, most_listed: Size) {
-  region = world.region()
-  (deal, _) = world.deal_in(region)
+  setup = Setup(world)
   expected = world.untimed_pairs()
-  pairs = untimed_pairs(deal, most_listed)
+  pairs = untimed_pairs(setup.deal(), most_listed)
   expect pairs.count == expected.size
   expect pairs.first.map(((a, b)) => (Int(a), Int(b))) == expected.first_items(most_listed)
 }

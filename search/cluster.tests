@@ -1,4 +1,5 @@
 import ../testing/model { Chain, Shop, World }
+import ../testing/setup { Setup }
 
 // Counts the clusters where Damson's store is in reach of Acorn's and of one on its other side.
 // The last store is far off, and is only there so that Birch can merge.
@@ -13,9 +14,8 @@ fn clusters_across(far_side: Chain, buyer: Str) -> Int {
     limit: 1,
   }
 
-  region = world.region()
-  (merger, rules) = world.deal_in(region)
-  clusters(merger, rules, [region.owners.find(buyer)])
+  setup = Setup(world)
+  clusters(setup.merger(), setup.rules, [setup.region.owners.find(buyer)])
     .count(cluster => not cluster.stores_in.has(StoreId(3)))
 }
 

@@ -1,3 +1,4 @@
+import ../testing/setup { Setup }
 import ../testing/worlds { search_case }
 import ./cluster { clusters }
 
@@ -6,9 +7,8 @@ test "however many stores were sold, none that's left sold can be taken back" {
   for seed in 0..1000 {
     (world, named) = search_case(u32(seed))
     if named.is_empty() { continue }
-    region = world.region()
-    (merger, rules) = world.deal_in(region)
-    buyers = named.map(buyer => region.owners.find(buyer.name))
+    setup = Setup(world, named)
+    (merger, rules, buyers) = (setup.merger(), setup.rules, setup.buyers)
     for cluster in clusters(merger, rules, buyers) {
       var trial = Trial(cluster, rules, merger)
       for store, _ in cluster.markets_of { trial.assign(store, buyers[Int(store) % buyers.size]) }

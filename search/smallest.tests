@@ -1,4 +1,5 @@
 import ../region { Money }
+import ../testing/setup { Setup }
 import ../testing/talks { Talks }
 import ../testing/worlds { draw_talks, search_case }
 import ./cluster { clusters }
@@ -8,9 +9,8 @@ test "with no draft, the search alone finds what trying every set of sales finds
   set_time_limit(120s)
   for seed in 2000..4000 {
     (world, named) = search_case(u32(seed))
-    region = world.region()
-    (merger, rules) = world.deal_in(region)
-    buyers = Set.of(named.map(buyer => region.owners.find(buyer.name))).keys()
+    setup = Setup(world, named)
+    (merger, rules, buyers) = (setup.merger(), setup.rules, Set.of(setup.buyers).keys())
 
     var sales = 0, is_possible = true
     for cluster in clusters(merger, rules, buyers) {
@@ -44,10 +44,8 @@ test "with no draft, the search finds the fewest stores or the least sales on an
   for seed in 4000..5000 {
     (world, named) = search_case(u32(seed))
     talks = Talks { rows: draw_talks(world, u32(seed)).rows.filter(row => row is not :cap(_)) }
-    region = world.region()
-    (bare, rules) = world.deal_in(region)
-    merger = talks.added_to(bare)
-    buyers = Set.of(named.map(buyer => region.owners.find(buyer.name))).keys()
+    setup = Setup(world, named, talks)
+    (merger, rules, buyers) = (setup.merger(), setup.rules, Set.of(setup.buyers).keys())
 
     var total = Score {}
     for cluster in clusters(merger, rules, buyers) {

@@ -4,6 +4,7 @@ import ../owners { Company, Owners }
 import ../region { Region }
 import ../screening { assess }
 import ../testing/model { Buyer, MergingWorld, RivalShare, World }
+import ../testing/setup { Setup }
 import ../testing/worlds { search_case }
 import ../thresholds { Bands, Share }
 
@@ -41,10 +42,10 @@ fn check_transfers(take deal: Deal, rules: Rules, center: StoreId, buyers: [Owne
 }
 
 fn check_world(world: World, seed: u32) {
-  region = world.region()
-  (deal, rules) = world.deal_in(region)
-  buyers = Buyer.all.map(buyer => region.owners.find(buyer.name))
-  for center: StoreId, _ in region.stores { check_transfers(deal, rules, center, buyers, seed) }
+  setup = Setup(world, Buyer.all)
+  for center: StoreId, _ in setup.region.stores {
+    check_transfers(setup.deal(), setup.rules, center, setup.buyers, seed)
+  }
 }
 
 test "a tally agrees with judging its market afresh, after any transfers" (
@@ -119,13 +120,13 @@ test "an area is past clearing only if no further sales clear it" {
     var world = search_case(u32(seed)).0, rng = random.new(~u32(seed))
     for edit shop in world.shops { shop.sold_to = Buyer.all.get(rng.below(7)) }
     if seed % 2 == 0 { world.max_share = 100 }  // That leaves it to the HHI.
-    region = world.region()
-    (deal, rules) = world.deal_in(region)
-    buyers = ["damson", "newcomer"].map(name => region.owners.find(name))
+    setup = Setup(world, [:damson, :newcomer])
+    (region, deal, rules) = (setup.region, setup.deal(), setup.rules)
     for center: StoreId, _ in region.stores {
       if not Tally(deal, rules, center).is_past_clearing() { continue }
       past += 1
-      expect not can_clear(deal, rules, center, region.market(center, rules.travel_limit), buyers)
+      stores = region.market(center, rules.travel_limit)
+      expect not can_clear(deal, rules, center, stores, setup.buyers)
     }
   }
 

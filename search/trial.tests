@@ -1,14 +1,13 @@
 import ../testing/model { Buyer, MergingWorld }
+import ../testing/setup { Setup }
 import ./cluster { clusters }
 
 test "trials flag what the model flags, however their sales were reached" (
   world: MergingWorld,
   detour: Buyer?,
 ) {
-  region = world.region()
-  (deal, rules) = world.deal_in(region)
-  merger = deal.without_sales()
-  buyers = Buyer.all.map(buyer => region.owners.find(buyer.name))
+  setup = Setup(world, Buyer.all)
+  (merger, deal, rules, buyers) = (setup.merger(), setup.deal(), setup.rules, setup.buyers)
 
   var flagged = List<Int>()
   for cluster in clusters(merger, rules, buyers) {

@@ -1,12 +1,6 @@
-// Small generated worlds, and a slow, obvious model of the rules in SPEC.md and NOTES.md. The model
-// works on the world's own numbers, and calls none of the library.
-import ../concentration { Percent }
-import ../deal { Deal }
-import ../inputs { Files }
-import ../owners { Company, Owners }
-import ../region { Minutes, Region, Sales, StoreId }
-import ../screening { Rules }
-import ../thresholds { Bands, Share, Thresholds }
+// Small worlds, and a slow, obvious model of the rules in SPEC.md and NOTES.md. The model works on
+// the world's own numbers, and imports none of the library. worlds.tests draws worlds, and
+// setup.tests hands them to the library.
 
 // Acorn and Birch merge.
 pub type Chain = acorn | birch | twig | oak | cedar | cone | damson | elder
@@ -31,7 +25,7 @@ pub data Tree {
   elder_owns_cedar: Bool = false,
 }
 
-fn Tree.parent(self, chain: Chain) -> Chain? {
+pub fn Tree.parent(self, chain: Chain) -> Chain? {
   match chain {
     :acorn | :birch => if @oak_owns == chain { :oak } else { none }
     :twig => if @twig_parent == :twig { none } else { @twig_parent }
@@ -111,7 +105,8 @@ pub fn World.idle_party(self) -> Chain? {
   })
 }
 
-fn World.row(self, from: Int, to: Int) -> Int? {
+// The row of travel.csv for this direction, if there is one.
+pub fn World.row(self, from: Int, to: Int) -> Int? {
   if ((@shops[from].missing_rows >> to) & 1) == 1 { return none }
   steps = @shops[to].place - @shops[from].place
   steps.abs() + if @uphill and steps > 0 { 1 } else { 0 }
@@ -119,91 +114,6 @@ fn World.row(self, from: Int, to: Int) -> Int? {
 
 fn World.is_in_reach(self, from: Int, to: Int) -> Bool {
   from == to or ((@row(from, to) else @row(to, from)) is some(minutes) and minutes <= @limit)
-}
-
-fn World.min_rival_share(self) -> Share { Share(Percent.units(@rival_share.hundredths)) }
-
-pub fn World.region(self) -> Region {
-  var companies = Chain.all.map(chain => Company {
-    name: chain.name,
-    parent: @tree.parent(chain).map(parent => parent.name),
-  })
-
-  companies.push(Company { name: "newcomer" })
-  var region = Region(Owners(companies))
-  for at, shop in @shops {
-    region.add_store("s{at}", shop.town.spelling, shop.chain.name, Sales(shop.sales))
-  }
-
-  for from in 0..@shops.size {
-    for to in 0..@shops.size {
-      region.add_travel_time(StoreId(from), StoreId(to), Minutes(@row(from, to) else continue))
-    }
-  }
-
-  region
-}
-
-// `region` is this world's own, which the deal borrows.
-pub fn World.deal_in(self, region: Region) -> (Deal, Rules) {
-  from region
-
-  rules = Rules {
-    travel_limit: Minutes(@limit),
-    thresholds: Thresholds {
-      max_share: Share(@max_share),
-      min_rivals: @min_rivals,
-      max_hhi: @max_hhi,
-      max_hhi_change: @max_hhi_change,
-      min_rival_share: @min_rival_share(),
-    },
-    bands: Bands { small: 100, moderate: 250 },
-  }
-
-  var deal = Deal.merger(region, "acorn", "birch")
-  for shop in 0..@shops.size {
-    if @buyer(shop) is some(buyer) { deal.sell(StoreId(shop), region.owners.find(buyer.name)) }
-  }
-
-  (deal, rules)
-}
-
-// The same study as the analysts would supply it, with names in whatever case.
-pub fn World.files(self) -> Files {
-  var owners = "owner,parent\nnewcomer,\n", stores = "store,town,owner,sales\n"
-  var travel = "from,to,minutes\n"
-  for chain in Chain.all {
-    owners.add(
-      "{chain.name},{@tree.parent(chain).map(parent => parent.name.upper_ascii()) else ""}\n"
-    )
-  }
-
-  for from, shop in @shops {
-    stores.add("s{from},{shop.town.spelling},{shop.chain.name.upper_ascii()},{shop.sales}\n")
-    for to in 0..@shops.size { travel.add("S{from},s{to},{@row(from, to) else continue}\n") }
-  }
-
-  merger = """
-    \{
-      "merging": ["Acorn", "Birch"],
-      "travel_minutes": {@limit},
-      "thresholds": \{
-        "max_share": {@max_share},
-        "min_rivals": {@min_rivals},
-        "min_rival_share": {@min_rival_share()},
-        "max_hhi": {@max_hhi},
-        "max_hhi_change": {@max_hhi_change}
-      },
-      "bands": \{ "small": 100, "moderate": 250 }
-    }
-    """
-  Files { owners, stores, travel, merger }
-}
-
-pub fn World.sales_file(self) -> Text {
-  var text = "store,buyer\n"
-  for shop in 0..@shops.size { text.add("s{shop},{(@buyer(shop) else continue).name}\n") }
-  text
 }
 
 pub fn World.is_merging(self, shop: Int) -> Bool { @tree.is_merging(@shops[shop].chain) }
@@ -318,18 +228,6 @@ pub fn World.has_times(self, shop: Int) -> Bool {
   List
     .filled_by(@shops.size, other => other)
     .any(other => other != shop and (@row(shop, other) else @row(other, shop)) is not none)
-}
-
-// Returns this world with the sales of one of the library's deals in place of its own.
-pub fn World.with_sales_of(self, deal: Deal) -> World {
-  var world = @without_sales()
-  for store, buyer in deal.buyers {
-    world.shops[Int(store)].sold_to = Buyer.all.first_where(
-      known => @owner_of(known) == deal.region.owners.name(buyer)
-    ) else panic("that's not a buyer")
-  }
-
-  world
 }
 
 // Tries every set of sales, from the smallest up, and returns the size of the first that passes.

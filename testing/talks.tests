@@ -1,28 +1,12 @@
-// Terms for the model's worlds, and a slow, obvious model of what they mean. Only
-// `term_in` and `added_to` call the library.
-import ../deal { Deal }
-import ../region { Region, StoreId }
-import ../terms { Cap, Term }
+// Terms for the model's worlds, and a slow, obvious model of what they mean. It imports none of the
+// library.
 import ./model { Buyer, World }
 
+pub type MostBuyers = Int where it >= 1
+
 // A row of the terms file, which names a shop by its position, or else the cap.
-pub type Row = keep(Int) | sell(Int) | agree(Int, Buyer) | bar(Int, Buyer) | cap(Cap)
+pub type Row = keep(Int) | sell(Int) | agree(Int, Buyer) | bar(Int, Buyer) | cap(MostBuyers)
 pub data Talks { rows: List<Row> = [] }
-
-pub fn Row.term_in(self, region: Region) -> Term {
-  match self {
-    :keep(shop) => :keep(StoreId(shop))
-    :sell(shop) => :sell(StoreId(shop))
-    :agree(shop, buyer) => :sell_to(StoreId(shop), region.owners.find(buyer.name))
-    :bar(shop, buyer) => :bar(StoreId(shop), region.owners.find(buyer.name))
-    :cap(most) => :max_buyers(most)
-  }
-}
-
-pub fn Talks.added_to(self, take deal: Deal) -> Deal {
-  for row in @rows { deal.add_term(row.term_in(deal.region)) }
-  deal
-}
 
 fn taker(world: World, shop: Int) -> Text? {
   world.buyer(shop).map(buyer => "{world.owner_of(buyer)}")

@@ -1,9 +1,8 @@
 // Draws worlds and terms for the models, and has two fixed worlds. A seed always draws the same
 // one.
 import random
-import ../terms { Cap }
 import ./model { Buyer, Chain, MaxHhi, MaxHhiChange, MaxShare, MinRivals, Shop, Small, Tree, World }
-import ./talks { Talks }
+import ./talks { MostBuyers, Talks }
 
 // The most merging stores for which every set of sales can be tried, by the number of buyers.
 const most_to_sell = [9, 9, 7, 6, 6]
@@ -75,7 +74,10 @@ pub fn draw_any_talks(world: World, edit rng: random.Rng) -> Talks {
     })
   }
 
-  if rng.below(3) > 0 { talks.rows.push(:cap(Cap(1 + rng.below(2) * rng.below(3)))) }
+  if rng.below(3) > 0 {
+    talks.rows.push(:cap(MostBuyers(1 + rng.below(2) * rng.below(3))))
+  }
+
   talks
 }
 

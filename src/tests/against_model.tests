@@ -3,6 +3,7 @@ import csv
 import random
 import server/scenarios { CommandResult, run_command, write_file }
 import /testing/model { Buyer, MergingWorld, Town, World }
+import /testing/setup { files_of, sales_file }
 import /testing/warnings { expected_warnings }
 import /testing/worlds { drop_times, search_case }
 import ../main { SaleRow, with_study }
@@ -58,13 +59,13 @@ fn with_sales_in(table: Str, world: World) -> World {
 fn check_commands(world: World) {
   check_areas("screen", world.without_sales())
   check_warnings(run_command("study sensitivity 3 --csv"), world.without_sales(), [])
-  write_file("sales.csv", world.sales_file())
+  write_file("sales.csv", sales_file(world))
   check_areas("check sales.csv", world)
 }
 
 test "screen and check print the model's areas, from any study's files" (world: MergingWorld)
     with scenarios {
-  with_study(world.files(), () => check_commands(world))
+  with_study(files_of(world), () => check_commands(world))
 }
 
 test "in crowded studies, the areas, find's list and its exit code are the model's" with scenarios {
@@ -75,7 +76,7 @@ test "in crowded studies, the areas, find's list and its exit code are the model
     shop.town = Town.all[at % Town.all.size]
   }
 
-  with_study(world.files(), () => {
+  with_study(files_of(world), () => {
     check_commands(world)
     if buyers.is_empty() { return }
     found = run_command("study find {buyers.map(buyer => buyer.name).join(" ")} --csv")
@@ -102,7 +103,7 @@ test "every summary has the model's warnings, whoever's stores have gaps in thei
     if world.idle_party() is not none { world.shops[at].sales = drawn.shops[at].sales }
   }
 
-  with_study(world.files(), () => {
+  with_study(files_of(world), () => {
     check_commands(world)
     if buyers.is_empty() { return }
     found = run_command("study find {buyers.map(buyer => buyer.name).join(" ")} --csv")

@@ -2,6 +2,7 @@
 import merger_screen/inputs { Files }
 import server/scenarios { CommandResult, run_command, write_file }
 import /testing/fixtures { close_together, rival_halfway, study_of }
+import /testing/setup { files_of }
 import /testing/worlds { hard_town }
 import ../main { find_on, refusal, with_example, with_study }
 
@@ -155,7 +156,7 @@ test "find says where the buyers can't help, or that it stopped early" with scen
 }
 
 test "find doesn't call a list the shortest if it stopped early" with scenarios {
-  with_study(hard_town().files(), () => {
+  with_study(files_of(hard_town()), () => {
     early = run_command("study find damson elder --effort 0")
     expect early.exit_code == 0
     expect early.stdout.contains("Stores sold: 3. Each is needed, but a higher --effort might")
@@ -188,7 +189,7 @@ test "between equal sales, find sells the fewest stores" with scenarios {
 }
 
 test "find doesn't say that nothing sells less if it stopped early" with scenarios {
-  with_study(hard_town().files(), () => {
+  with_study(files_of(hard_town()), () => {
     expect find_on([], "damson elder --least sales --effort 0").summary[0]
       .ends_with(". Each is needed, but a higher --effort might find a list that sells less.")
   })
@@ -196,7 +197,7 @@ test "find doesn't say that nothing sells less if it stopped early" with scenari
 
 test "for the least sales, twenty buyers with no stores don't use up the effort" with scenarios {
   buyers = List.filled_by(20, at => "N{at}")
-  files = hard_town().files()
+  files = files_of(hard_town())
   with_study(Files { ..files, owners: files.owners + buyers.join(",\n") + ",\n" }, () => {
     expect find_on([], "{buyers.join(" ")} --least sales --effort 100").summary[0]
       .ends_with("these buyers sells less.")
@@ -206,7 +207,7 @@ test "for the least sales, twenty buyers with no stores don't use up the effort"
 test "for the fewest stores, twenty buyers with no stores use up the effort, but not under a cap"
     with scenarios {
   buyers = List.filled_by(20, at => "N{at}")
-  files = hard_town().files()
+  files = files_of(hard_town())
   with_study(Files { ..files, owners: files.owners + buyers.join(",\n") + ",\n" }, () => {
     arguments = "{buyers.join(" ")} --effort 100"
     expect find_on([], arguments).summary[0].ends_with("might find a shorter list.")
