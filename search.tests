@@ -62,24 +62,29 @@ fn check_outcomes(world: World, buyers: [Buyer]) -> List<(Outcome, Int)> {
       :gave_up => expect not after.passes() and effort < 1_000_000
     }
 
-    check_sales(after, buyers)
+    check_list(after, buyers)
     outcomes.push((finding.outcome, finding.sales))
   }
 
   outcomes
 }
 
-// The sales go to the given buyers, flag nothing new, and are all needed.
-fn check_sales(after: World, buyers: [Buyer]) {
-  before = after.without_sales().screen()
+// Even a list that fails breaks no term but a plain `sell`, flags nothing that the agreed sales
+// don't, and has no sale to spare. Only the given buyers take more than was agreed.
+fn check_list(after: World, buyers: [Buyer], talks: Talks = Talks {}) {
+  broken = talks.broken_in(after)
+  expect broken.all(row => row is :sell(_))
+  before = talks.agreed_in(after).screen()
   flagged = after.screen().filter(area => area.1)
   expect flagged.all(area => before.has(area))
   for at, shop in after.shops {
     taker = shop.sold_to else continue
-    expect buyers.any(buyer => after.owner_of(buyer) == after.owner_of(taker))
+    expect talks.agreed_buyer(at) is not none
+      or buyers.any(buyer => after.owner_of(buyer) == after.owner_of(taker))
     var fewer = copy after
     fewer.shops[at].sold_to = none
-    expect fewer.screen().any(area => area.1 and not flagged.has(area))
+    expect talks.broken_in(fewer).size > broken.size
+      or fewer.screen().any(area => area.1 and not flagged.has(area))
   }
 }
 
@@ -124,7 +129,7 @@ test "the search's sales go to the given buyers, flag nothing new, and are all n
 ) {
   (finding, after) = search(world, buyers.keys(), effort)
   expect finding.passes == after.passes()
-  check_sales(after, buyers.keys())
+  check_list(after, buyers.keys())
 }
 
 test "with a newcomer among the buyers, a remedy is always found" (
@@ -204,25 +209,6 @@ fn check_terms(world: World, buyers: [Buyer], talks: Talks) -> List<(Outcome, Ou
   }
 
   outcomes
-}
-
-// Even a list that fails breaks no term but a plain `sell`, flags nothing that the agreed sales
-// don't, and has no sale to spare. Only the given buyers take more than was agreed.
-fn check_list(after: World, buyers: [Buyer], talks: Talks) {
-  broken = talks.broken_in(after)
-  expect broken.all(row => row is :sell(_))
-  before = talks.agreed_in(after).screen()
-  flagged = after.screen().filter(area => area.1)
-  expect flagged.all(area => before.has(area))
-  for at, shop in after.shops {
-    taker = shop.sold_to else continue
-    expect talks.agreed_buyer(at) is not none
-      or buyers.any(buyer => after.owner_of(buyer) == after.owner_of(taker))
-    var fewer = copy after
-    fewer.shops[at].sold_to = none
-    expect talks.broken_in(fewer).size > broken.size
-      or fewer.screen().any(area => area.1 and not flagged.has(area))
-  }
 }
 
 test "the search agrees with trying every set of sales on any terms" {
