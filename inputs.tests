@@ -119,10 +119,10 @@ fn draw_table(take columns: List<Text>, edit rng: random.Rng) -> Text {
 
 // Returns why a file is refused as terms, and why as a list of sales.
 fn complaints_about(study: Study, text: Str) -> (Text?, Text?) {
-  var as_terms: Text? = none, as_sales: Text? = none
+  var as_terms: Text? = none, as_sold_stores: Text? = none
   _ = read_terms(study.merger(), "file", text) catch e { as_terms = e.message }
-  _ = read_sales(study, "file", text) catch e { as_sales = e.message }
-  (as_terms, as_sales)
+  _ = read_sales(study, "file", text) catch e { as_sold_stores = e.message }
+  (as_terms, as_sold_stores)
 }
 
 test "a file is read as terms or as sales, and never as both" (seed: u32) {
@@ -131,11 +131,11 @@ test "a file is read as terms or as sales, and never as both" (seed: u32) {
   columns = ["term", "store", "buyer", "note", "terms", "long term"].filter(_ => rng.below(4) > 0)
   text = draw_table(columns.map(name => "{name}"), edit rng)
 
-  (as_terms, as_sales) = complaints_about(study, text)
+  (as_terms, as_sold_stores) = complaints_about(study, text)
   is_complete = columns.has("store") and columns.has("buyer")
   expect (as_terms is none) == (is_complete and columns.has("term"))
-  expect (as_sales is none) == (is_complete and not columns.has("term"))
-  expect (as_sales is some(message) and message.contains("--terms")) == columns.has("term")
+  expect (as_sold_stores is none) == (is_complete and not columns.has("term"))
+  expect (as_sold_stores is some(message) and message.contains("--terms")) == columns.has("term")
 }
 
 test "damaged files are refused or screened, and never cause a panic" (

@@ -9,7 +9,7 @@ fn effects(world: World) -> (Bool, List<(Int, Effect)>) {
 }
 
 test "a review agrees with the model" (world: MergingWorld) {
-  before = world.without_sales().screen()
+  before = world.merger_alone().screen()
   after = world.screen()
   expected = after.map(((center, is_flagged)) => {
     if before.has((center, true)) {
@@ -27,10 +27,10 @@ test "a review agrees with the model" (world: MergingWorld) {
 fn sale_to(buyer: Buyer) -> World {
   World {
     shops: [
-      Shop { chain: :acorn, sales: 4, place: 1 },
-      Shop { chain: :birch, sales: 2, place: 1, sold_to: buyer },
-      Shop { chain: :damson, sales: 2, place: 2 },
-      Shop { chain: :cedar, sales: 6, place: 0 },
+      Shop { chain: :acorn, takings: 4, place: 1 },
+      Shop { chain: :birch, takings: 2, place: 1, sold_to: buyer },
+      Shop { chain: :damson, takings: 2, place: 2 },
+      Shop { chain: :cedar, takings: 6, place: 0 },
     ],
     limit: 1,
     max_hhi: 9000,

@@ -24,11 +24,11 @@ test "the market around any store holds the model's stores and owners" (world: M
 test "neighbouring stores get markets of their own" {
   world = World {
     shops: [
-      Shop { chain: :acorn, sales: 3, place: 0 },
-      Shop { chain: :twig, sales: 2, place: 1 },
-      Shop { chain: :cedar, sales: 3, place: 2 },
-      Shop { chain: :cone, sales: 2, place: 2 },
-      Shop { chain: :birch, sales: 6, place: 6 },
+      Shop { chain: :acorn, takings: 3, place: 0 },
+      Shop { chain: :twig, takings: 2, place: 1 },
+      Shop { chain: :cedar, takings: 3, place: 2 },
+      Shop { chain: :cone, takings: 2, place: 2 },
+      Shop { chain: :birch, takings: 6, place: 6 },
     ],
     limit: 1,
   }
@@ -44,11 +44,11 @@ test "neighbouring stores get markets of their own" {
 test "the stores of a merging chain's parent and of its subsidiaries are one competitor" {
   world = World {
     shops: [
-      Shop { chain: :oak, sales: 1, place: 0 },
-      Shop { chain: :twig, sales: 1, place: 0 },
-      Shop { chain: :birch, sales: 2, place: 0 },
-      Shop { chain: :cone, sales: 3, place: 0 },
-      Shop { chain: :elder, sales: 3, place: 0 },
+      Shop { chain: :oak, takings: 1, place: 0 },
+      Shop { chain: :twig, takings: 1, place: 0 },
+      Shop { chain: :birch, takings: 2, place: 0 },
+      Shop { chain: :cone, takings: 3, place: 0 },
+      Shop { chain: :elder, takings: 3, place: 0 },
     ],
     tree: Tree { twig_parent: :acorn, oak_owns: :acorn, elder_owns_cedar: true },
   }

@@ -3,12 +3,12 @@ import ./testing/model {
   Buyer, Chain, MaxHhi, MaxHhiChange, MaxShare, MergingWorld, MinRivals, RivalShare, Shop, Small,
   World,
 }
-import ./testing/setup { Setup, with_sales_of }
+import ./testing/setup { Setup, sold_as_in_deal }
 import ./testing/talks { Row, Talks, sold_in }
 import ./testing/worlds { draw_talks, hard_town, search_case, two_stores }
 
 // The parts of a finding that don't borrow its region.
-data Found { outcome: Outcome, passes: Bool, sales: Int }
+data Summary { outcome: Outcome, passes: Bool, stores_sold: Int }
 
 // Returns the finding, and the world with the sales that were found.
 fn search(
@@ -17,13 +17,17 @@ fn search(
   effort: Size,
   talks: Talks = Talks {},
   least: Least = :stores,
-) -> (Found, World) {
+) -> (Summary, World) {
   setup = Setup(world, buyers, talks)
   finding = find_remedy(setup.merger(), setup.rules, setup.buyers, effort, least)
   review = finding.review
   (
-    Found { outcome: finding.outcome, passes: review.passes, sales: review.deal.buyers.size },
-    with_sales_of(world, review.deal),
+    Summary {
+      outcome: finding.outcome,
+      passes: review.passes,
+      stores_sold: review.deal.buyers.size,
+    },
+    sold_as_in_deal(world, review.deal),
   )
 }
 
@@ -35,7 +39,7 @@ fn crowded_world(seed: u32) -> World {
   World {
     shops: chains.map(chain => Shop {
       chain,
-      sales: Small(1 + rng.below(6)),
+      takings: Small(1 + rng.below(6)),
       place: Small(rng.below(5)),
     }),
     uphill: rng.below(2) == 0,
@@ -48,22 +52,22 @@ fn crowded_world(seed: u32) -> World {
 }
 
 // Compares the search, at several efforts, with trying every set of sales. Returns the outcomes,
-// with the number of sales for each.
+// with the number of stores sold for each.
 fn check_outcomes(world: World, buyers: [Buyer]) -> List<(Outcome, Int)> {
-  fewest = world.fewest_sales(buyers)
+  fewest = world.fewest_to_sell(buyers)
   var outcomes = List<(Outcome, Int)>()
   for effort in [0, 3, 12, 1_000_000] {
     (finding, after) = search(world, buyers, effort)
     expect after.passes() == finding.passes
     match finding.outcome {
-      :fewest => expect after.passes() and finding.sales == fewest
+      :fewest => expect after.passes() and finding.stores_sold == fewest
       :impossible => expect fewest is none
       :enough => expect after.passes() and effort < 1_000_000
       :gave_up => expect not after.passes() and effort < 1_000_000
     }
 
     check_list(after, buyers)
-    outcomes.push((finding.outcome, finding.sales))
+    outcomes.push((finding.outcome, finding.stores_sold))
   }
 
   outcomes
@@ -143,11 +147,11 @@ test "one town can be cleared though another can't" {
   (finding, after) = search(
     World {
       shops: [
-        Shop { chain: :acorn, sales: 2, place: 0 },
-        Shop { chain: :birch, sales: 1, place: 0 },
-        Shop { chain: :acorn, sales: 2, place: 6 },
-        Shop { chain: :birch, sales: 2, place: 6 },
-        Shop { chain: :damson, sales: 2, place: 6 },
+        Shop { chain: :acorn, takings: 2, place: 0 },
+        Shop { chain: :birch, takings: 1, place: 0 },
+        Shop { chain: :acorn, takings: 2, place: 6 },
+        Shop { chain: :birch, takings: 2, place: 6 },
+        Shop { chain: :damson, takings: 2, place: 6 },
       ],
     },
     [:damson],
@@ -161,8 +165,8 @@ test "one town can be cleared though another can't" {
 test "a list isn't called the fewest while any town's search is unfinished" {
   hard = hard_town()
   easy: List<Shop> = [
-    Shop { chain: :acorn, sales: 1, place: 6 },
-    Shop { chain: :birch, sales: 1, place: 6 },
+    Shop { chain: :acorn, takings: 1, place: 6 },
+    Shop { chain: :birch, takings: 1, place: 6 },
   ]
 
   world = World {
@@ -187,8 +191,8 @@ fn check_terms(world: World, buyers: [Buyer], talks: Talks) -> List<(Outcome, Ou
   var outcomes = List<(Outcome, Outcome)>()
   for effort in [0, 3, 12, 1_000_000] {
     (by_stores, shortest) = search(world, buyers, effort, talks)
-    (by_sales, cheapest) = search(world, buyers, effort, talks, :sales)
-    for (finding, after) in [(by_stores, shortest), (by_sales, cheapest)] {
+    (by_takings, cheapest) = search(world, buyers, effort, talks, :sales)
+    for (finding, after) in [(by_stores, shortest), (by_takings, cheapest)] {
       expect finding.passes == (after.passes() and talks.broken_in(after).is_empty())
       expect finding.passes == (finding.outcome is :fewest | :enough)
       if finding.outcome is :impossible { expect remedies.is_empty() }
@@ -200,12 +204,12 @@ fn check_terms(world: World, buyers: [Buyer], talks: Talks) -> List<(Outcome, Ou
       expect sold_in(shortest).1 == remedies.map(sold => sold.1).min()
     }
 
-    if by_sales.outcome is :fewest { expect sold_in(cheapest) == remedies.min() }
+    if by_takings.outcome is :fewest { expect sold_in(cheapest) == remedies.min() }
     if by_stores.passes {
-      expect by_sales.passes and sold_in(cheapest) <= sold_in(shortest)
+      expect by_takings.passes and sold_in(cheapest) <= sold_in(shortest)
     }
 
-    outcomes.push((by_stores.outcome, by_sales.outcome))
+    outcomes.push((by_stores.outcome, by_takings.outcome))
   }
 
   outcomes
@@ -262,7 +266,7 @@ fn three_towns(seed: u32) -> World {
     }
 
     for chain in chains {
-      world.shops.push(Shop { chain, sales: Small(1 + rng.below(6)), place: Small(town) })
+      world.shops.push(Shop { chain, takings: Small(1 + rng.below(6)), place: Small(town) })
     }
   }
 

@@ -25,9 +25,9 @@ test "each travel limit gives the model's verdicts for that limit" (
 test "a buyer's market counts from the limit at which it reaches the store that's bought" {
   world = World {
     shops: [
-      Shop { chain: :acorn, sales: 1, place: 0, sold_to: :damson },
-      Shop { chain: :damson, sales: 1, place: 2 },
-      Shop { chain: :birch, sales: 1, place: 6 },
+      Shop { chain: :acorn, takings: 1, place: 0, sold_to: :damson },
+      Shop { chain: :damson, takings: 1, place: 2 },
+      Shop { chain: :birch, takings: 1, place: 6 },
     ],
     limit: 1,
   }

@@ -35,10 +35,10 @@ test "a share that would round up to the least for a rival doesn't clear an area
 
 test "with no overlap, even the strictest thresholds flag nothing" (rows: [(u16, u8)], cut: u8) {
   // Owner 1 passes all its stores to a newcomer, and owner 2 passes some to another.
-  outlets = market(rows.map(((sales, number)) => {
+  outlets = market(rows.map(((takings, number)) => {
     owner = number % 4
     (
-      Sales(sales),
+      Sales(takings),
       owner,
       if owner == 1 { 8 } else if owner == 2 and number < cut { 9 } else { owner },
     )

@@ -6,10 +6,10 @@ import ../testing/setup { Setup }
 fn clusters_across(far_side: Chain, buyer: Str) -> Int {
   world = World {
     shops: [
-      Shop { chain: :acorn, sales: 1, place: 0 },
-      Shop { chain: :damson, sales: 1, place: 1 },
-      Shop { chain: far_side, sales: 1, place: 2 },
-      Shop { chain: :birch, sales: 1, place: 6 },
+      Shop { chain: :acorn, takings: 1, place: 0 },
+      Shop { chain: :damson, takings: 1, place: 1 },
+      Shop { chain: far_side, takings: 1, place: 2 },
+      Shop { chain: :birch, takings: 1, place: 6 },
     ],
     limit: 1,
   }

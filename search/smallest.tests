@@ -12,12 +12,12 @@ test "with no draft, the search alone finds what trying every set of sales finds
     setup = Setup(world, named)
     (merger, rules, buyers) = (setup.merger(), setup.rules, Set.of(setup.buyers).keys())
 
-    var sales = 0, is_possible = true
+    var stores_sold = 0, is_possible = true
     for cluster in clusters(merger, rules, buyers) {
       start = Trial(cluster, rules, merger)
       full = find_smallest(start, start, buyers, 1_000_000)
       expect full.is_final
-      if full.best is some(best) { sales += best.buyers.size } else { is_possible = false }
+      if full.best is some(best) { stores_sold += best.buyers.size } else { is_possible = false }
 
       // Wherever it's stopped, it has a list with nothing to spare or none, and knows if it's done.
       for effort in 0..8 {
@@ -34,7 +34,8 @@ test "with no draft, the search alone finds what trying every set of sales finds
       }
     }
 
-    expect (seed, if is_possible { sales } else { none }) == (seed, world.fewest_sales(named))
+    expect (seed, if is_possible { stores_sold } else { none })
+      == (seed, world.fewest_to_sell(named))
   }
 }
 
@@ -55,8 +56,8 @@ test "with no draft, the search finds the fewest stores or the least sales on an
       total = total.plus(if full.best is some(best) { Score.of(best) } else { Score { faults: 1 } })
     }
 
-    ranks = talks.remedies(world, named).map(((sales, stores)) => {
-      (0, if least is :sales { Money(sales) } else { Money(0) }, stores)
+    ranks = talks.remedies(world, named).map(((takings, stores)) => {
+      (0, if least is :sales { Money(takings) } else { Money(0) }, stores)
     })
 
     expect (seed, if total.faults == 0 { least.rank(total) } else { none }) == (seed, ranks.min())

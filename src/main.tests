@@ -35,7 +35,7 @@ pub fn write_terms(rows: [Str]) {
 pub data SaleRow is csv.Csv { store: Text, buyer: Text }
 
 // What `find` lists, as in "B1 to Elder", and the lines of its summary.
-pub data Found { exit_code: Int, sales: List<Text>, summary: List<Text> }
+pub data Found { exit_code: Int, sold: List<Text>, summary: List<Text> }
 
 // Runs `find`, with a terms file if there are any rows for one.
 pub fn find_on(terms: [Str], arguments: Str) -> Found {
@@ -44,7 +44,7 @@ pub fn find_on(terms: [Str], arguments: Str) -> Found {
   outcome = run_command("study find {arguments} --csv{option}")
   Found {
     exit_code: outcome.exit_code,
-    sales: csv.decode<SaleRow>(outcome.stdout, ',').map(sale => "{sale.store} to {sale.buyer}"),
+    sold: csv.decode<SaleRow>(outcome.stdout, ',').map(sale => "{sale.store} to {sale.buyer}"),
     summary: outcome.stderr.lines().map(line => "{line}"),
   }
 }

@@ -4,13 +4,13 @@ import ../inputs { Files }
 import ../owners { OwnerId }
 import ../region { Sales, StoreId }
 
-// Each row has a store's sales, and the numbers of its owners before and after the deal.
+// Each row has a store's takings, and the numbers of its owners before and after the deal.
 pub fn market(rows: [(Sales, u8, u8)]) -> List<Outlet> {
   var outlets = List<Outlet>()
-  for at, (sales, before, after) in rows {
+  for at, (takings, before, after) in rows {
     outlets.push(Outlet {
       store: StoreId(at),
-      sales,
+      sales: takings,
       owner_before: OwnerId(before),
       owner_after: OwnerId(after),
     })
@@ -54,7 +54,7 @@ pub fn renamed_example(from: Str, to: Str) -> Files {
 }
 
 // The example, where these stores take nothing.
-pub fn without_sales_at(stores: [Str]) -> Files {
+pub fn no_takings_at(stores: [Str]) -> Files {
   files = example_files()
   rows = files.stores.lines().map(row => {
     if stores.has(row.cut(',').0) { "{row.cut_last(',').0},0" } else { "{row}" }
@@ -72,9 +72,9 @@ pub fn close_together(stores: [Str]) -> Text {
   stores.flat_map(from => stores.map(to => "{from},{to},5")).join("\n")
 }
 
-// Each row has a store, its owner and its sales. The stores are in Ashby, and 5 minutes apart.
+// Each row has a store, its owner and its takings. The stores are in Ashby, and 5 minutes apart.
 pub fn ashby(stores: [(Str, Str, Str)]) -> Files {
-  rows = stores.map(((store, owner, sales)) => "{store},Ashby,{owner},{sales}")
+  rows = stores.map(((store, owner, takings)) => "{store},Ashby,{owner},{takings}")
   study_of([rows.join("\n")], [close_together(stores.map(row => row.0))])
 }
 

@@ -54,7 +54,7 @@ pub table Town | spelling: Str  | number: Int {
 // `uphill`. If bit n of `missing_rows` is set, no time is given from this shop to shop n.
 pub data Shop {
   chain: Chain,
-  sales: Small,
+  takings: Small,
   place: Small,
   sold_to: Buyer? = none,
   missing_rows: u16 = 0,
@@ -98,10 +98,10 @@ pub data World {
 // The library refuses any other world.
 pub type MergingWorld = World where it.idle_party() is none
 
-// Returns the first merging owner that has no store with sales.
+// Returns the first merging owner that has no store with takings.
 pub fn World.idle_party(self) -> Chain? {
   [@tree.top(:acorn), @tree.top(:birch)].first_where(owner => {
-    not @shops.any(shop => shop.sales > 0 and @tree.top(shop.chain) == owner)
+    not @shops.any(shop => shop.takings > 0 and @tree.top(shop.chain) == owner)
   })
 }
 
@@ -128,7 +128,7 @@ pub fn World.buyer(self, shop: Int) -> Buyer? {
   if @is_merging(shop) { @shops[shop].sold_to } else { none }
 }
 
-pub fn World.without_sales(self) -> World {
+pub fn World.merger_alone(self) -> World {
   World { ..self, shops: @shops.map(shop => Shop { ..shop, sold_to: none }) }
 }
 
@@ -136,7 +136,7 @@ fn World.is_affected(self, center: Int) -> Bool {
   @is_merging(center)
     or @members(center)
       .any(shop => @buyer(shop) is some(buyer) and @owner_of(buyer) == @owner_before(center))
-    or @without_sales().has_overlap(center)
+    or @merger_alone().has_overlap(center)
     or @has_overlap(center)
 }
 
@@ -146,8 +146,8 @@ fn World.has_overlap(self, center: Int) -> Bool {
 }
 
 fn World.are_combined(self, a: Int, b: Int) -> Bool {
-  @shops[a].sales > 0
-    and @shops[b].sales > 0
+  @shops[a].takings > 0
+    and @shops[b].takings > 0
     and @owner_before(a) != @owner_before(b)
     and @owner_after(a) == @owner_after(b)
 }
@@ -162,21 +162,21 @@ pub fn World.members(self, center: Int) -> List<Int> {
 }
 
 fn World.is_flagged(self, center: Int) -> Bool {
-  trading = @members(center).filter(shop => @shops[shop].sales > 0)
-  total = trading.sum(shop => Int(@shops[shop].sales))
+  trading = @members(center).filter(shop => @shops[shop].takings > 0)
+  total = trading.sum(shop => Int(@shops[shop].takings))
 
-  // An owner's squared sales are the sum of the products over all pairs of its stores.
+  // An owner's squared takings are the sum of the products over all pairs of its stores.
   var before = 0, after = 0
   for a in trading {
     held = trading.filter(b => @owner_after(b) == @owner_after(a))
     for b in trading {
-      product = @shops[a].sales * @shops[b].sales
+      product = @shops[a].takings * @shops[b].takings
       if @owner_before(a) == @owner_before(b) { before += product }
       if held.has(b) { after += product }
     }
 
     if held.any(b => @owner_before(b) != @owner_before(a)) {
-      if 100 * held.sum(b => Int(@shops[b].sales)) > @max_share * total { return true }
+      if 100 * held.sum(b => Int(@shops[b].takings)) > @max_share * total { return true }
       if @rivals(trading, a) < @min_rivals { return true }
     }
   }
@@ -185,11 +185,11 @@ fn World.is_flagged(self, center: Int) -> Bool {
     and 10_000 * (after - before) > @max_hhi_change * total * total
 }
 
-// Counts the owners of the `trading` shops, other than `shop`'s, that have enough of their sales.
+// Counts the owners of the `trading` shops, other than `shop`'s, that have enough of their takings.
 fn World.rivals(self, trading: [Int], shop: Int) -> Int {
-  total = trading.sum(other => Int(@shops[other].sales))
+  total = trading.sum(other => Int(@shops[other].takings))
   Set.of(trading.map(other => @owner_after(other))).count(owner => {
-    held = trading.filter(b => @owner_after(b) == owner).sum(b => Int(@shops[b].sales))
+    held = trading.filter(b => @owner_after(b) == owner).sum(b => Int(@shops[b].takings))
     owner != @owner_after(shop) and 10_000 * held >= @rival_share.hundredths * total
   })
 }
@@ -231,19 +231,19 @@ pub fn World.has_times(self, shop: Int) -> Bool {
 }
 
 // Tries every set of sales, from the smallest up, and returns the size of the first that passes.
-pub fn World.fewest_sales(self, buyers: [Buyer]) -> Int? {
-  List.filled_by(@shops.size + 1, sales => sales).first_where(sales => @can_pass(buyers, sales, 0))
+pub fn World.fewest_to_sell(self, buyers: [Buyer]) -> Int? {
+  List.filled_by(@shops.size + 1, count => count).first_where(count => @can_pass(buyers, count, 0))
 }
 
-// Whether it passes with exactly `sales` more sales, of shops from `first` on.
-fn World.can_pass(self, buyers: [Buyer], sales: Int, first: Int) -> Bool {
-  if sales == 0 { return @passes() }
+// Whether it passes with exactly `count` more shops sold, from `first` on.
+fn World.can_pass(self, buyers: [Buyer], count: Int, first: Int) -> Bool {
+  if count == 0 { return @passes() }
   for shop in first..@shops.size {
     if not @is_merging(shop) { continue }
     for buyer in buyers {
       var next = copy self
       next.shops[shop].sold_to = buyer
-      if next.can_pass(buyers, sales - 1, shop + 1) { return true }
+      if next.can_pass(buyers, count - 1, shop + 1) { return true }
     }
   }
 

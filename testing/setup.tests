@@ -61,7 +61,7 @@ fn region_of(world: World) -> Region {
   companies.push(Company { name: "newcomer" })
   var region = Region(Owners(companies))
   for at, shop in world.shops {
-    region.add_store("s{at}", shop.town.spelling, shop.chain.name, Sales(shop.sales))
+    region.add_store("s{at}", shop.town.spelling, shop.chain.name, Sales(shop.takings))
   }
 
   for from in 0..world.shops.size {
@@ -110,7 +110,7 @@ pub fn files_of(world: World) -> Files {
   }
 
   for from, shop in world.shops {
-    stores.add("s{from},{shop.town.spelling},{shop.chain.name.upper_ascii()},{shop.sales}\n")
+    stores.add("s{from},{shop.town.spelling},{shop.chain.name.upper_ascii()},{shop.takings}\n")
     for to in 0..world.shops.size {
       travel.add("S{from},s{to},{world.row(from, to) else continue}\n")
     }
@@ -133,7 +133,7 @@ pub fn files_of(world: World) -> Files {
   Files { owners, stores, travel, merger }
 }
 
-pub fn sales_file(world: World) -> Text {
+pub fn sold_stores_file(world: World) -> Text {
   var text = "store,buyer\n"
   for shop in 0..world.shops.size {
     text.add("s{shop},{(world.buyer(shop) else continue).name}\n")
@@ -143,8 +143,8 @@ pub fn sales_file(world: World) -> Text {
 }
 
 // Returns `world` with the sales of one of the library's deals in place of its own.
-pub fn with_sales_of(world: World, deal: Deal) -> World {
-  var after = world.without_sales()
+pub fn sold_as_in_deal(world: World, deal: Deal) -> World {
+  var after = world.merger_alone()
   for store, buyer in deal.buyers {
     after.shops[Int(store)].sold_to = Buyer.all.first_where(
       known => world.owner_of(known) == deal.region.owners.name(buyer)

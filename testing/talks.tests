@@ -65,21 +65,21 @@ pub fn Talks.is_sound(self, world: World) -> Bool {
   @broken_in(@agreed_in(world)).all(row => row is :sell(shop) and not @rows.has(:keep(shop)))
 }
 
-// The sales of the shops that are sold, and how many they are.
+// The takings of the shops that are sold, and how many they are.
 pub fn sold_in(world: World) -> (Int, Int) {
   sold =
     List.filled_by(world.shops.size, shop => shop).filter(shop => world.buyer(shop) is not none)
-  (sold.sum(shop => Int(world.shops[shop].sales)), sold.size)
+  (sold.sum(shop => Int(world.shops[shop].takings)), sold.size)
 }
 
 // Tries every way to add sales to the agreed ones, and returns `sold_in` for each that passes.
 pub fn Talks.remedies(self, world: World, buyers: [Buyer]) -> Set<(Int, Int)> {
   var trial = @agreed_in(world), found = Set<(Int, Int)>()
-  @try_sales(edit trial, buyers, 0, edit found)
+  @try_selling(edit trial, buyers, 0, edit found)
   found
 }
 
-fn Talks.try_sales(
+fn Talks.try_selling(
   self,
   edit world: World,
   buyers: [Buyer],
@@ -95,11 +95,11 @@ fn Talks.try_sales(
     return
   }
 
-  @try_sales(edit world, buyers, shop + 1, edit found)
+  @try_selling(edit world, buyers, shop + 1, edit found)
   if not world.is_merging(shop) or @agreed_buyer(shop) is not none { return }
   for buyer in buyers {
     world.shops[shop].sold_to = buyer
-    @try_sales(edit world, buyers, shop + 1, edit found)
+    @try_selling(edit world, buyers, shop + 1, edit found)
   }
 
   world.shops[shop].sold_to = none

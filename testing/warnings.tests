@@ -5,7 +5,7 @@ import ./model { Buyer, World }
 pub fn expected_warnings(world: World, buyers: [Buyer]) -> List<Text> {
   var idle = List<Text>(), involved = List<Text>(), others = List<Text>()
   for at, shop in world.shops {
-    if shop.sales == 0 { idle.push("s{at}") }
+    if shop.takings == 0 { idle.push("s{at}") }
     if world.has_times(at) { continue }
     is_buyers = buyers.any(buyer => world.owner_of(buyer) == world.owner_before(at))
     if world.is_merging(at) or is_buyers { involved.push("s{at}") } else { others.push("s{at}") }

@@ -48,7 +48,7 @@ fn draw_case(edit rng: random.Rng) -> (World, List<Buyer>) {
     missing_rows = if has_gaps { u16(rng.below(1 << 16)) } else { 0 }
     shop = Shop {
       chain,
-      sales: Small(min(rng.below(9), 6)),
+      takings: Small(min(rng.below(9), 6)),
       place: Small(rng.below(road)),
       missing_rows,
     }
@@ -99,7 +99,10 @@ pub fn drop_times(edit world: World, shop: Int) {
 // Each merging chain has one store, and they're out of each other's reach.
 pub fn two_stores() -> World {
   World {
-    shops: [Shop { chain: :acorn, sales: 1, place: 0 }, Shop { chain: :birch, sales: 1, place: 6 }],
+    shops: [
+      Shop { chain: :acorn, takings: 1, place: 0 },
+      Shop { chain: :birch, takings: 1, place: 6 },
+    ],
   }
 }
 
@@ -107,14 +110,14 @@ pub fn two_stores() -> World {
 pub fn hard_town() -> World {
   World {
     shops: [
-      Shop { chain: :damson, sales: 4, place: 2 },
-      Shop { chain: :acorn, sales: 3, place: 1 },
-      Shop { chain: :birch, sales: 2, place: 1 },
-      Shop { chain: :acorn, sales: 5, place: 1 },
-      Shop { chain: :acorn, sales: 2, place: 1 },
-      Shop { chain: :birch, sales: 6, place: 2 },
-      Shop { chain: :birch, sales: 6, place: 0 },
-      Shop { chain: :birch, sales: 1, place: 2 },
+      Shop { chain: :damson, takings: 4, place: 2 },
+      Shop { chain: :acorn, takings: 3, place: 1 },
+      Shop { chain: :birch, takings: 2, place: 1 },
+      Shop { chain: :acorn, takings: 5, place: 1 },
+      Shop { chain: :acorn, takings: 2, place: 1 },
+      Shop { chain: :birch, takings: 6, place: 2 },
+      Shop { chain: :birch, takings: 6, place: 0 },
+      Shop { chain: :birch, takings: 1, place: 2 },
     ],
     uphill: true,
     limit: 1,

@@ -3,7 +3,7 @@ import csv
 import random
 import server/scenarios { CommandResult, run_command, write_file }
 import /testing/model { Buyer, MergingWorld, Town, World }
-import /testing/setup { files_of, sales_file }
+import /testing/setup { files_of, sold_stores_file }
 import /testing/warnings { expected_warnings }
 import /testing/worlds { drop_times, search_case }
 import ../main { SaleRow, with_study }
@@ -13,7 +13,7 @@ data AreaRow is csv.Csv { store: Text, owner: Text, stores: Int, flags: Text?, e
 // Runs a command, and compares its table of areas and its exit code with the model's.
 fn check_areas(command: Str, world: World) {
   outcome = run_command("study {command} --all --csv")
-  before = world.without_sales().screen()
+  before = world.merger_alone().screen()
   areas = world.screen().sorted_by(((shop, _)) => world.shops[shop].town.number)
   rows = csv.decode<AreaRow>(outcome.stdout, ',', csv.RecordOptions { allow_missing: ["effect"] })
   expect rows.size == areas.size
@@ -45,11 +45,11 @@ fn check_warnings(outcome: CommandResult, world: World, buyers: [Buyer]) {
   expect lines[verdict..].join("\n") == expected_warnings(world, buyers).join("\n")
 }
 
-fn with_sales_in(table: Str, world: World) -> World {
-  sales = csv.decode<SaleRow>(table, ',')
+fn sold_as_in_table(table: Str, world: World) -> World {
+  rows = csv.decode<SaleRow>(table, ',')
   var after = copy world
   for at, edit shop in after.shops {
-    taker = sales.first_where(sale => sale.store == "s{at}").map(sale => sale.buyer)
+    taker = rows.first_where(sale => sale.store == "s{at}").map(sale => sale.buyer)
     shop.sold_to = Buyer.all.first_where(buyer => taker == world.owner_of(buyer))
   }
 
@@ -57,9 +57,9 @@ fn with_sales_in(table: Str, world: World) -> World {
 }
 
 fn check_commands(world: World) {
-  check_areas("screen", world.without_sales())
-  check_warnings(run_command("study sensitivity 3 --csv"), world.without_sales(), [])
-  write_file("sales.csv", sales_file(world))
+  check_areas("screen", world.merger_alone())
+  check_warnings(run_command("study sensitivity 3 --csv"), world.merger_alone(), [])
+  write_file("sales.csv", sold_stores_file(world))
   check_areas("check sales.csv", world)
 }
 
@@ -82,9 +82,9 @@ test "in crowded studies, the areas, find's list and its exit code are the model
     found = run_command("study find {buyers.map(buyer => buyer.name).join(" ")} --csv")
     write_file("sales.csv", found.stdout)
     expect run_command("study check sales.csv").exit_code == found.exit_code
-    check_warnings(found, with_sales_in(found.stdout, world), buyers)
-    if merger.fewest_sales(buyers) is some(sales) {
-      expect found.exit_code == 0 and found.stdout.lines().size == 1 + sales
+    check_warnings(found, sold_as_in_table(found.stdout, world), buyers)
+    if merger.fewest_to_sell(buyers) is some(fewest) {
+      expect found.exit_code == 0 and found.stdout.lines().size == 1 + fewest
     } else {
       expect found.exit_code == 1 and found.stderr.contains("No sales to these buyers clear")
     }
@@ -99,14 +99,14 @@ test "every summary has the model's warnings, whoever's stores have gaps in thei
   for at in 0..world.shops.size {
     world.shops[at].sold_to = Buyer.all.get(rng.below(12))
     if rng.below(3) == 0 { drop_times(edit world, at) }
-    if rng.below(4) == 0 { world.shops[at].sales = 0 }
-    if world.idle_party() is not none { world.shops[at].sales = drawn.shops[at].sales }
+    if rng.below(4) == 0 { world.shops[at].takings = 0 }
+    if world.idle_party() is not none { world.shops[at].takings = drawn.shops[at].takings }
   }
 
   with_study(files_of(world), () => {
     check_commands(world)
     if buyers.is_empty() { return }
     found = run_command("study find {buyers.map(buyer => buyer.name).join(" ")} --csv")
-    check_warnings(found, with_sales_in(found.stdout, world), buyers)
+    check_warnings(found, sold_as_in_table(found.stdout, world), buyers)
   })
 }

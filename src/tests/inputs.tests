@@ -1,7 +1,7 @@
 // Studies that are refused, whom a subsidiary's name stands for, and how names are read and shown.
 import merger_screen/inputs { Files }
 import server/scenarios { run_command, write_file }
-import /testing/fixtures { example_files, renamed_example, without_sales_at }
+import /testing/fixtures { example_files, no_takings_at, renamed_example }
 import ../main { refusal, with_example, with_study }
 
 test "input that can't be used ends with 2" with scenarios {
@@ -17,15 +17,12 @@ test "every command refuses a merging owner with no sales, and names it" with sc
   merger = example_files().merger
   (files, owner) = each(
     (Files { ..example_files(), merger: merger.replace("Birch", "Newcomer") }, "Newcomer"),
-    (without_sales_at(["B1", "B2", "B3"]), "Birch"),
+    (no_takings_at(["B1", "B2", "B3"]), "Birch"),
     (
-      Files {
-        ..without_sales_at(["B1", "B2", "B3"]),
-        merger: merger.replace("Birch", "Birch Local"),
-      },
+      Files { ..no_takings_at(["B1", "B2", "B3"]), merger: merger.replace("Birch", "Birch Local") },
       "Birch",
     ),
-    (without_sales_at(["A1", "A2", "A3", "A4", "B1", "B2", "B3"]), "Acorn"),
+    (no_takings_at(["A1", "A2", "A3", "A4", "B1", "B2", "B3"]), "Acorn"),
   )
 
   with_study(files, () => {
@@ -38,7 +35,7 @@ test "every command refuses a merging owner with no sales, and names it" with sc
 }
 
 test "a subsidiary's sales are enough for its owner to merge" with scenarios {
-  with_study(without_sales_at(["B1"]), () => {
+  with_study(no_takings_at(["B1"]), () => {
     expect run_command("study screen").stdout
       .ends_with("closer look: Brill, Colne.\nStores with no sales: 1 (B1).\n")
   })

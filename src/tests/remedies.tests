@@ -165,7 +165,7 @@ test "find doesn't call a list the shortest if it stopped early" with scenarios 
 }
 
 test "between equal sales, find sells the fewest stores" with scenarios {
-  (a1, sales, total) = each<(Str, Str, Str)>(
+  (a1, sold, total) = each<(Str, Str, Str)>(
     ("10", "A1 to Newcomer", "1, with sales of 10.00"),
     ("10.01", "B1 to Newcomer, B2 to Newcomer", "2, with sales of 10.00"),
   )
@@ -183,8 +183,8 @@ test "between equal sales, find sells the fewest stores" with scenarios {
 
   with_study(files, () => {
     found = find_on([], "Newcomer --least sales")
-    expect found.sales.join(", ") == sales and found.summary[0].starts_with("Stores sold: {total}.")
-    expect find_on([], "Newcomer").sales == ["A1 to Newcomer"]
+    expect found.sold.join(", ") == sold and found.summary[0].starts_with("Stores sold: {total}.")
+    expect find_on([], "Newcomer").sold == ["A1 to Newcomer"]
   })
 }
 

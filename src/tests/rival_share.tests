@@ -147,7 +147,7 @@ test "find doesn't clear an area by making a rival that's too small" with scenar
   with_study(files, () => {
     expect find_on([], "Newcomer --least sales") == Found {
       exit_code: 0,
-      sales: stores.map(store => "{store} to Newcomer"),
+      sold: stores.map(store => "{store} to Newcomer"),
       summary: [
         "Stores sold: {stores.size}, with sales of {total}. No remedy with these buyers sells less.",
         "Areas checked: 4. Cleared: 4. Still flagged: 0. Newly flagged: 0.",
@@ -175,6 +175,6 @@ test "check fails a sale that makes too small a rival, and find sells one larger
     expect run_command("study check sales.csv") == CommandResult { exit_code: 1, stdout }
 
     found = find_on([], "Newcomer")
-    expect found.exit_code == 0 and found.sales == ["A1 to Newcomer"]
+    expect found.exit_code == 0 and found.sold == ["A1 to Newcomer"]
   })
 }

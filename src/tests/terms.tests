@@ -120,12 +120,12 @@ test "check refuses a terms file as its list of sales" with scenarios {
 }
 
 // A remedy for the example, which is known to sell the least on its terms.
-fn least_on_terms(sales: List<Text>, total: Str) -> Found {
+fn least_on_terms(sold: List<Text>, total: Str) -> Found {
   Found {
     exit_code: 0,
-    sales,
+    sold,
     summary: [
-      "Stores sold: {sales.size}, with sales of {total}. No remedy with these buyers, on these terms, sells less.",
+      "Stores sold: {sold.size}, with sales of {total}. No remedy with these buyers, on these terms, sells less.",
       "Areas checked: 15. Cleared: 11. Still flagged: 0. Newly flagged: 0.",
       "The remedy passes.",
     ],
@@ -137,8 +137,8 @@ const none_on_terms = "No sales to these buyers, on these terms, clear every are
 test "a keep and an agreed sale in one file both hold" with scenarios {
   with_example(() => {
     found = find_on(["keep,A1,", "sell,B3,Cedar"], "Newcomer")
-    expect found.exit_code == 0 and found.sales.size == 3
-    expect found.sales.has("B3 to Cedar") and not found.sales.has("A1 to Newcomer")
+    expect found.exit_code == 0 and found.sold.size == 3
+    expect found.sold.has("B3 to Cedar") and not found.sold.has("A1 to Newcomer")
   })
 }
 
@@ -186,7 +186,7 @@ test "an agreed sale is listed and counts against the cap, and its buyer takes n
     expect run_command("study check sales.csv --terms terms.csv").exit_code == 0
 
     capped = find_on(terms, "Newcomer --least sales --max-buyers 1")
-    expect capped.exit_code == 1 and capped.sales == ["B3 to Cedar"]
+    expect capped.exit_code == 1 and capped.sold == ["B3 to Cedar"]
     expect capped.summary[0] == "Stores sold: 1, with sales of 6.00. {none_on_terms}"
 
     expect find_on(["sell,B3,Cedar", "sell,B3,Cedar Express", "sell,B3,"], "Newcomer --least sales")
@@ -208,7 +208,7 @@ test "a tighter cap can take more sales" with scenarios {
 }
 
 test "with no remedy, find's best attempt still keeps to the terms that it can" with scenarios {
-  (terms, sales, last_line) = each<(Str, Str, Str)>(
+  (terms, sold, last_line) = each<(Str, Str, Str)>(
     ("keep,A1,\nkeep,B1,", "A2 to Newcomer, A3 to Newcomer", "The remedy fails in: Ashby."),
     (
       "sell,A4,Fir",
@@ -224,7 +224,7 @@ test "with no remedy, find's best attempt still keeps to the terms that it can" 
 
   with_example(() => {
     found = find_on([terms], "Newcomer")
-    expect found.exit_code == 1 and found.sales.join(", ") == sales
+    expect found.exit_code == 1 and found.sold.join(", ") == sold
     expect found.summary[0].ends_with(none_on_terms) and found.summary[2..] == [last_line]
   })
 }
@@ -239,9 +239,9 @@ test "find clears an area that an agreed sale flags" with scenarios {
   )
 
   with_study(files, () => {
-    expect find_on([], "Newcomer").sales.is_empty()
+    expect find_on([], "Newcomer").sold.is_empty()
     found = find_on(["sell,A1,Cedar"], "Newcomer --least sales")
-    expect found.exit_code == 0 and found.sales == ["A1 to Cedar", "A2 to Newcomer"]
+    expect found.exit_code == 0 and found.sold == ["A1 to Cedar", "A2 to Newcomer"]
     expect found.summary[0].starts_with("Stores sold: 2, with sales of 40.00.")
   })
 }

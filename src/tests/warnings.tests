@@ -2,7 +2,7 @@
 // compares them with a slow model, in generated studies.
 import merger_screen/inputs { Files }
 import server/scenarios { CommandResult, run_command, write_file }
-import /testing/fixtures { example_files, study_of, without_sales_at }
+import /testing/fixtures { example_files, no_takings_at, study_of }
 import ../main { find_on, with_example, with_study, write_terms }
 
 test "the warnings come in order, count every store and name ten, and market has only its store's"
@@ -28,7 +28,7 @@ test "the warnings come in order, count every store and name ten, and market has
 }
 
 test "a store with no sales is pointed out, since it can clear its town" with scenarios {
-  with_study(without_sales_at(["B1"]), () => {
+  with_study(no_takings_at(["B1"]), () => {
     outcome = run_command("study screen")
     expect outcome.exit_code == 1 and outcome.stdout.contains("Areas flagged: 6 of 12,")
     expect outcome.stdout.ends_with("\nStores with no sales: 1 (B1).\n")
@@ -41,7 +41,7 @@ test "a buyer's store with no sales is pointed out, since it can pass a remedy" 
     ([], 1, "The remedy fails in: Ashby.\n"),
   )
 
-  with_study(without_sales_at(stores), () => {
+  with_study(no_takings_at(stores), () => {
     write_file("sales.csv", "store,buyer\nB1,Cedar\nB2,Newcomer\nB3,Newcomer\n")
     outcome = run_command("study check sales.csv")
     expect outcome.exit_code == exit_code and outcome.stdout.ends_with(ending)
