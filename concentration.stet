@@ -6,6 +6,8 @@
 // Every figure is worked out exactly, and then rounded up to the precision of its threshold. A
 // figure is then above its threshold exactly when the unrounded one is, which rounding to the
 // nearest wouldn't give. The least share for a rival is a floor, so it's compared with the sales.
+//
+// In this module, sales are always takings, in money.
 
 pub module
 

@@ -21,7 +21,7 @@ pub type Deal {
 
 pub type DealError =
   | already_one_owner(Text, Text)
-  | no_sales(owner: Text)
+  | no_sales(owner: Text)  // None of that owner's stores has any takings.
   | not_theirs_to_sell(store: Text)
   | buyer_is_merging(owner: Text)
   | sold_twice(store: Text)
@@ -60,7 +60,7 @@ pub fn Deal.merger(region: Region, first: Str, second: Str) -> Deal fails DealEr
   deal = Deal { region, first: region.owners.find(first), second: region.owners.find(second) }
   if deal.first == deal.second { fail DealError.already_one_owner(first, second) }
 
-  // Such a merger would flag nothing, and most likely comes from a blank parent or unknown sales.
+  // Such a merger would flag nothing, and most likely comes from a blank parent or unknown takings.
   for owner in [deal.first, deal.second] {
     if not region.stores.any(store => store.owner == owner and store.sales > 0) {
       fail DealError.no_sales(region.owners.name(owner))
@@ -127,6 +127,7 @@ pub fn Deal.add_term(edit self, term: Term) fails TermError {
   @terms.edit_value(terms => terms.add(@region, term))
 }
 
+// Returns the merger alone, on the same terms, with no store sold. No store's takings change.
 pub fn Deal.without_sales(self) -> Deal {
   claim identical(result.region, @region) and identical(result.terms, @terms)
   claim result.first == @first and result.second == @second and result.buyers.is_empty()

@@ -73,8 +73,8 @@ pub fn read_study(files: Files) -> Study fails InputError {
   study
 }
 
-// Returns the study's merger, with the sales that `text` lists. `file` names it in messages. A list
-// with a `term` column is refused.
+// Returns the study's merger, with each store that `text` lists sold to its buyer. `file` names it
+// in messages. A list with a `term` column is refused.
 pub fn read_sales(study: Study, file: Str, text: Str) -> Deal fails InputError {
   from study
 

@@ -7,14 +7,18 @@ import ./owners { OwnerError, OwnerId, Owners, is_same_name }
 
 pub type Money = Decimal(2)
 
-// Up to this total, squares of sales fit in 128 bits, so concentration can be worked out exactly.
+// The most that all the stores may take together. Up to this total, squares of takings fit in 128
+// bits, so concentration can be worked out exactly.
 pub const max_total_sales: Money = 1_000_000_000_000_000
 
+// What one store takes in money.
 pub type Sales = Money where 0 <= it <= max_total_sales, "must be from 0 to 10^15"
 pub type TravelTime = Decimal(2)
 pub type Minutes = TravelTime where it >= 0, "can't be negative"
 
 pub type StoreId = index of Region.stores
+
+// `sales` is the store's takings.
 pub data Store { name: Text, town: Text, owner: OwnerId, sales: Sales }
 
 // A trip that isn't `is_given` was taken from the opposite direction.
@@ -25,7 +29,7 @@ pub type Region {
   pub readonly stores: List<Store> = [],
   trips: List<Map<StoreId, Trip>> = [],  // The trips from each store, in the order of `stores`.
   by_key: Map<Text, StoreId> = Map(),
-  total_sales: Sales = 0,
+  total_takings: Sales = 0,
 }
   // Each store has one name that leads to it, so a store can't be added again under that name.
   claim @by_key.size == @stores.size
@@ -34,8 +38,8 @@ pub type Region {
     every b, second in @by_key { a == b or first != second }
   }
 
-  // The limit on the total applies to the sales of all the stores, each counted once.
-  claim @total_sales.units == @stores.sum(store => store.sales.units)
+  // The limit on the total applies to the takings of all the stores, each counted once.
+  claim @total_takings.units == @stores.sum(store => store.sales.units)
 
   // A trip that wasn't given has the time that was given for the way back, and no time that was
   // given lacks a way back.
@@ -129,7 +133,7 @@ pub fn Region.add_store(edit self, name: Str, town: Str, owner: Str, sales: Sale
     sales,
   }
 
-  @total_sales = Sales.of(@total_sales + sales) else fail RegionError.too_much_in_sales
+  @total_takings = Sales.of(@total_takings + sales) else fail RegionError.too_much_in_sales
   @stores.push(store)
   @trips.push(Map())
   @by_key[key] = StoreId.at(@stores, @stores.size - 1)

@@ -30,7 +30,8 @@ import ./terms { Terms }
 
 pub const default_effort = 2000
 
-// What a remedy should sell the least of: `:stores`, or `:sales` and then stores.
+// What a remedy should sell the least of. `:stores` seeks the fewest stores. `:sales` seeks the
+// lowest total takings of the stores that are sold, and then the fewest stores.
 pub type Least = score.Least
 
 // Each of these is meant within the deal's terms.
@@ -54,8 +55,8 @@ table outcome_of(passes: Bool, is_final: Bool) -> Outcome {
 // A buyer may take any number of stores, within `merger`'s terms. A full search can take
 // exponential time, so after a quick draft, at most `effort` more sales are tried in each cluster
 // of linked markets. Choosing buyers under a cap gets as many again for each cluster and each
-// buyer, and seeking the least sales doubles all that. `merger` can't have any sales yet, so pass
-// `deal.without_sales()` for one that has.
+// buyer, and seeking the least takings doubles all that. `merger` can't have sold any store yet, so
+// pass `deal.without_sales()` for one that has.
 pub fn find_remedy(
   merger: Deal,
   rules: Rules,
@@ -113,14 +114,14 @@ pub fn find_remedy(
     if not start.is_remedy() { planners.push(Planner(start)) }
   }
 
-  // Starting from the fewest stores means that seeking the least sales never does worse.
+  // Starting from the fewest stores means that seeking the least takings never does worse.
   var best = propose(edit planners, outsiders, merger.terms, :stores, effort)
   if least is :sales {
-    best = improve_sales(edit planners, outsiders, merger.terms, effort, best)
+    best = seek_least_takings(edit planners, outsiders, merger.terms, effort, best)
   }
 
   // The search only proposes. The verdict comes from the check that any other remedy gets.
-  review = remedy.review(with_sales(merger, best.by_cluster, outsiders), rules)
+  review = remedy.review(sell_as_planned(merger, best.by_cluster, outsiders), rules)
   if review.passes != (total_score(best.by_cluster).faults == 0) {
     panic("the search and the review disagree")
   }
@@ -129,7 +130,7 @@ pub fn find_remedy(
 }
 
 // Returns the merger with its agreed sales, and those of `answers`.
-fn with_sales(merger: Deal, answers: [ClusterAnswer], buyers: [OwnerId]) -> Deal {
+fn sell_as_planned(merger: Deal, answers: [ClusterAnswer], buyers: [OwnerId]) -> Deal {
   from merger
 
   proved require merger.buyers.is_empty(), are_within(answers, merger.terms, buyers)
@@ -153,7 +154,7 @@ fn with_sales(merger: Deal, answers: [ClusterAnswer], buyers: [OwnerId]) -> Deal
     invariant every sold, taker in merger.terms.agreed { deal.buyers.get(sold) == taker }
     invariant every _, taker in deal.buyers { is_taker(answers, merger.terms, taker) }
 
-    for store, buyer in answer.plan.sales {
+    for store, buyer in answer.plan.buyer_of {
       invariant deal.sells_only_its_own() and deal.sells_only_to(buyers)
       invariant every sold, taker in merger.terms.agreed { deal.buyers.get(sold) == taker }
       invariant every _, taker in deal.buyers { is_taker(answers, merger.terms, taker) }
@@ -186,8 +187,8 @@ fn propose(
   choose_buyers(edit planners, answers, buyers, terms, least, effort)
 }
 
-// Searches again for the least sales, and returns `earlier`'s sales if they're better still.
-fn improve_sales(
+// Searches again for the least takings, and returns `earlier`'s list if that's better still.
+fn seek_least_takings(
   edit planners: List<Planner>,
   buyers: [OwnerId],
   terms: Terms,

@@ -114,8 +114,8 @@ internal fn Terms.add(edit self, region: Region, term: Term) fails TermError {
   _ = @given.add(term)
 }
 
-// Returns the terms that these sales break, in the order that they were given. An agreed sale
-// stands for any plain `sell` of its store too.
+// `sales` has the buyer of each store that's sold. Returns the terms which that breaks, in the
+// order that they were given. An agreed sale stands for any plain `sell` of its store too.
 pub fn Terms.broken_by(self, sales: Map<StoreId, OwnerId>) -> List<Term> {
   claim result.is_empty() == every term in @given { term.is_met_by(sales) }
   claim every term in result { @given.has(term) and not term.is_met_by(sales) }

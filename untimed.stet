@@ -11,10 +11,10 @@ import ./region { StoreId }
 // How many pairs there are, and the first few. Stores and pairs are in the order of the stores.
 pub data UntimedPairs { count: Int, first: List<(StoreId, StoreId)> }
 
-// A store with sales, as the pairs see it. Its town is given as the key of that name.
+// A store with takings, as the pairs see it. Its town is given as the key of that name.
 data Holding { town: Text, owner_before: OwnerId, owner_after: OwnerId }
 
-// Counts the pairs of stores that are in one town, have sales, are brought under one owner by the
+// Counts the pairs of stores that are in one town, have takings, are brought under one owner by the
 // deal, and have no time in either direction. At most `most_listed` of them are listed.
 pub fn untimed_pairs(deal: Deal, most_listed: Size = 10) -> UntimedPairs {
   var holdings = Map<StoreId, Holding>()

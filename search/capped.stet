@@ -42,14 +42,19 @@ pub spec fn is_taker(answers: [ClusterAnswer], terms: Terms, buyer: OwnerId) -> 
 }
 
 // Sales that go only to the buyers who were counted are within the cap.
-pub proof fn within_the_cap(sales: Map<StoreId, OwnerId>, answers: [ClusterAnswer], terms: Terms) {
-  require is_under_cap(answers, terms), every _, buyer in sales { is_taker(answers, terms, buyer) }
-  claim if terms.cap is some(cap) and Set.of(sales.values()) returns _ {
-    Set.of(sales.values()).size <= cap
+pub proof fn within_the_cap(
+  buyer_of: Map<StoreId, OwnerId>,
+  answers: [ClusterAnswer],
+  terms: Terms,
+) {
+  require is_under_cap(answers, terms),
+    every _, buyer in buyer_of { is_taker(answers, terms, buyer) }
+  claim if terms.cap is some(cap) and Set.of(buyer_of.values()) returns _ {
+    Set.of(buyer_of.values()).size <= cap
   }
 
-  if terms.cap is not none and Set.of(sales.values()) returns _ {
-    pigeonhole(Set.of(sales.values()).keys(), buyer => buyer, takers(answers, terms).keys())
+  if terms.cap is not none and Set.of(buyer_of.values()) returns _ {
+    pigeonhole(Set.of(buyer_of.values()).keys(), buyer => buyer, takers(answers, terms).keys())
   }
 }
 

@@ -14,7 +14,7 @@ pub fn best_draft(start: Trial, buyers: [OwnerId], least: Least) -> Trial {
   place_stores(edit best, buyers, least)
   for center in start.flagged { clear_area(edit best, center, buyers, least) }
   place_stores(edit best, buyers, least)  // Those sales may have made room at a buyer.
-  drop_needless_sales(edit best, least)
+  take_back_needless_stores(edit best, least)
 
   // Selling one whole side to a buyer with no stores nearby always works, where clearing one area
   // at a time can reach a dead end.
@@ -23,7 +23,7 @@ pub fn best_draft(start: Trial, buyers: [OwnerId], least: Least) -> Trial {
       var draft = sell_everything(start, seller, buyer)
       place_stores(edit draft, buyers, least)
       if not draft.is_remedy() { continue }
-      drop_needless_sales(edit draft, least)
+      take_back_needless_stores(edit draft, least)
       if Score.of(draft.deal).beats(Score.of(best.deal, best.faults()), least) { best = draft }
     }
   }
@@ -65,7 +65,7 @@ data Candidate {
 
 // The most promising has the lowest rank. The ids only break ties.
 fn Candidate.rank(self) -> (Int, Money, Int, Int, StoreId, OwnerId) {
-  (@outlook.sales_to_go, @price, -@flagged_areas, @outlook.hhi_change, @store, @buyer)
+  (@outlook.stores_to_go, @price, -@flagged_areas, @outlook.hhi_change, @store, @buyer)
 }
 
 // Of the sales of `stores` that flag no other area, makes the most promising for the area around
@@ -131,15 +131,15 @@ fn sell_everything(start: Trial, seller: OwnerId, buyer: OwnerId) -> Trial {
 }
 
 // Small stores are taken back first, since large ones do more to clear an area, unless it's
-// their sales that count.
-pub fn drop_needless_sales(edit trial: Trial, least: Least = :stores) {
+// their takings that count.
+pub fn take_back_needless_stores(edit trial: Trial, least: Least = :stores) {
   claim every store, buyer in trial.deal.buyers { (old trial).deal.buyers.get(store) == buyer }
   claim identical(trial.deal.terms, (old trial).deal.terms)
 
   loop {
     sold = trial.deal.buyers.keys().sorted_by(store => {
-      sales = trial.deal.region.stores[store].sales
-      (-least.weigh(sales), sales)
+      takings = trial.deal.region.stores[store].sales
+      (-least.weigh(takings), takings)
     })
 
     for store in sold {

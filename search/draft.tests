@@ -13,7 +13,7 @@ test "however many stores were sold, none that's left sold can be taken back" {
       var trial = Trial(cluster, rules, merger)
       for store, _ in cluster.markets_of { trial.assign(store, buyers[Int(store) % buyers.size]) }
       flagged_before = copy trial.flagged
-      drop_needless_sales(edit trial)
+      take_back_needless_stores(edit trial)
       expect flagged_before.has_all(trial.flagged)
 
       for store, _ in trial.deal.buyers {

@@ -16,24 +16,24 @@ import ./smallest { find_smallest }
 import ./trial { Trial }
 
 // Sales in one cluster, beyond the agreed ones. None of them can be dropped without a new fault.
-pub data Plan { sales: Map<StoreId, OwnerId>, takers: Set<OwnerId>, score: Score }
+pub data Plan { buyer_of: Map<StoreId, OwnerId>, takers: Set<OwnerId>, score: Score }
 
 pub spec fn Plan.is_allowed_by(self, terms: Terms) -> Bool {
-  every store, buyer in @sales { terms.may_choose(store, buyer) and @takers.has(buyer) }
+  every store, buyer in @buyer_of { terms.may_choose(store, buyer) and @takers.has(buyer) }
 }
 
 fn Plan.of(deal: Deal, faults: Int) -> Plan {
-  claim every store, buyer in result.sales {
+  claim every store, buyer in result.buyer_of {
     deal.buyers.get(store) == buyer
       and not deal.terms.agreed.has(store)
       and result.takers.has(buyer)
   }
 
-  claim if result.sales.is_empty() { result.takers.is_empty() }
+  claim if result.buyer_of.is_empty() { result.takers.is_empty() }
 
-  var sales = copy deal.buyers
-  sales.retain((store, _) => not deal.terms.agreed.has(store))
-  Plan { sales, takers: Set.of(sales.values()), score: Score.of(deal, faults) }
+  var buyer_of = copy deal.buyers
+  buyer_of.retain((store, _) => not deal.terms.agreed.has(store))
+  Plan { buyer_of, takers: Set.of(buyer_of.values()), score: Score.of(deal, faults) }
 }
 
 pub fn Plan.sells_only_to(self, buyers: [OwnerId]) -> Bool {
@@ -111,7 +111,7 @@ pub fn Planner.search(
     Plan.of(draft.deal, draft.faults())
   }
 
-  if not @known.any(plan => plan.sales == found.sales) { @known.push(Frozen.of(found)) }
+  if not @known.any(plan => plan.buyer_of == found.buyer_of) { @known.push(Frozen.of(found)) }
   ClusterAnswer { plan: @best_known(buyers, least), is_final: smallest.is_final }
 }
 

@@ -2,43 +2,45 @@
 import ../deal { Deal }
 import ../region { Money }
 
-// What a remedy should sell the least of. Between equal sales, it's the fewest stores.
+// What a remedy should sell the least of. `sales` means takings, and between equal takings it's the
+// fewest stores.
 pub type Least = stores | sales
 
-// A fault is a flagged area, or a store that must be sold and isn't. A remedy has none.
-pub data Score { faults: Int = 0, sales: Money = 0, stores: Int = 0 }
+// A fault is a flagged area, or a store that must be sold and isn't. A remedy has none. The
+// takings and the stores are those that the list sells.
+pub data Score { faults: Int = 0, takings: Money = 0, stores: Int = 0 }
 
 pub fn Score.of(deal: Deal, faults: Int = 0) -> Score {
-  var sales: Money = 0
-  for store, _ in deal.buyers { sales += deal.region.stores[store].sales }
-  Score { faults, sales, stores: deal.buyers.size }
+  var takings: Money = 0
+  for store, _ in deal.buyers { takings += deal.region.stores[store].sales }
+  Score { faults, takings, stores: deal.buyers.size }
 }
 
 pub fn Score.plus(self, other: Score) -> Score {
   Score {
     faults: @faults + other.faults,
-    sales: @sales + other.sales,
+    takings: @takings + other.takings,
     stores: @stores + other.stores,
   }
 }
 
 pub fn Score.minus(self, other: Score) -> Score {
-  @plus(Score { faults: -other.faults, sales: -other.sales, stores: -other.stores })
+  @plus(Score { faults: -other.faults, takings: -other.takings, stores: -other.stores })
 }
 
 pub fn Score.beats(self, other: Score, least: Least) -> Bool {
   least.rank(self) < least.rank(other)
 }
 
-internal fn Least.weigh(self, sales: Money) -> Money {
+internal fn Least.weigh(self, takings: Money) -> Money {
   match self {
     :stores => 0
-    :sales => sales
+    :sales => takings
   }
 }
 
 // The better score has the lower rank. Adding one score to both never changes which that is, so
 // the best lists for separate clusters make the best list for them all.
 internal fn Least.rank(self, score: Score) -> (Int, Money, Int) {
-  (score.faults, @weigh(score.sales), score.stores)
+  (score.faults, @weigh(score.takings), score.stores)
 }

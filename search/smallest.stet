@@ -8,7 +8,7 @@ import ../deal { Deal }
 import ../owners { OwnerId }
 import ../region { Region, StoreId }
 import ../terms { Terms }
-import ./draft { drop_needless_sales }
+import ./draft { take_back_needless_stores }
 import ./score { Least, Score }
 import ./trial { Trial }
 
@@ -86,14 +86,14 @@ fn StoreSearch.explore(edit self, edit trial: Trial) {
   so_far = Score.of(trial.deal)
   if choices.is_empty() and @could_improve(so_far) {
     var found = copy trial
-    drop_needless_sales(edit found, @least)
+    take_back_needless_stores(edit found, @least)
     @best = found.deal
     @best_score = Score.of(found.deal)
   }
 
   for store in choices {
-    sale = Score { sales: trial.deal.region.stores[store].sales, stores: 1 }
-    at_least = so_far.plus(sale).plus(elsewhere)
+    this_store = Score { takings: trial.deal.region.stores[store].sales, stores: 1 }
+    at_least = so_far.plus(this_store).plus(elsewhere)
     for buyer in @buyers {
       if not @could_improve(at_least) { break }
       if not trial.deal.terms.may_choose(store, buyer) or @is_repeat(trial, buyer) { continue }
@@ -167,7 +167,7 @@ fn needed_apart(region: Region, first: [StoreId], areas: [(StoreId, List<StoreId
     taken.extend(choices)
     smallest =
       choices.map(store => region.stores[store].sales).min() else panic("each has a choice")
-    needed = needed.plus(Score { sales: smallest, stores: 1 })
+    needed = needed.plus(Score { takings: smallest, stores: 1 })
   }
 
   needed

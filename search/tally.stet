@@ -16,20 +16,20 @@ fn side_of(deal: Deal, store: StoreId) -> Side {
 }
 
 // A merging store changes hands, between the merged firm and a buyer or between two buyers.
-pub data Transfer { side: Side, sales: Sales, from: OwnerId, to: OwnerId }
+pub data Transfer { side: Side, takings: Sales, from: OwnerId, to: OwnerId }
 
 // Gives `store` to `buyer`, or to the merged firm if that's none.
 pub fn Transfer.of(deal: Deal, store: StoreId, buyer: OwnerId?) -> Transfer {
   Transfer {
     side: side_of(deal, store),
-    sales: deal.region.stores[store].sales,
+    takings: deal.region.stores[store].sales,
     from: deal.owner_after(store),
     to: buyer else deal.first,
   }
 }
 
 // Some of one merging owner's stores.
-data Portion { stores: Int = 0, sales: Money = 0 }
+data Portion { stores: Int = 0, takings: Money = 0 }
 
 // What the merged firm or a buyer holds in the market, by who had it before the deal.
 data Stake {
@@ -39,19 +39,21 @@ data Stake {
   of_second: Portion = Portion {},
 }
 
-fn Stake.sales(self) -> Money { @own + @of_first.sales + @of_second.sales }
+fn Stake.takings(self) -> Money { @own + @of_first.takings + @of_second.takings }
 
-fn Stake.is_overlap(self) -> Bool { @sales() > max(@own, max(@of_first.sales, @of_second.sales)) }
-
-fn Stake.add(edit self, side: Side, stores: Int, sales: Money) {
-  edit portion = if side is :first { @of_first } else { @of_second }
-  portion.stores += stores
-  portion.sales += sales
+fn Stake.is_overlap(self) -> Bool {
+  @takings() > max(@own, max(@of_first.takings, @of_second.takings))
 }
 
-// The thresholds in terms of one market's sales. No deal changes its total or its earlier HHI.
+fn Stake.add(edit self, side: Side, stores: Int, takings: Money) {
+  edit portion = if side is :first { @of_first } else { @of_second }
+  portion.stores += stores
+  portion.takings += takings
+}
+
+// The thresholds in terms of one market's takings. No deal changes its total or its earlier HHI.
 data Limits {
-  most_sales: Money,       // For an owner with an overlap.
+  most_takings: Money,     // For an owner with an overlap.
   least_for_rival: Money,  // This is never 0.
   min_rivals: Int,
   most_squares: i128,  // Above this, both the HHI and its rise are too high.
@@ -60,7 +62,7 @@ data Limits {
 fn Limits.of(thresholds: Thresholds, total: Money, squares_before: i128) -> Limits {
   monopoly = i128(total.units) * total.units
   Limits {
-    most_sales: part_of(total, thresholds.max_share, :floor),
+    most_takings: part_of(total, thresholds.max_share, :floor),
     least_for_rival: max(part_of(total, thresholds.min_rival_share, :ceiling), 0.01),
     min_rivals: thresholds.min_rivals,
     most_squares: max(
@@ -76,18 +78,18 @@ fn part_of(total: Money, share: Share, rounding: Round) -> Money {
   )
 }
 
-fn Limits.rivals_in(self, sales: Money) -> Int {
-  if sales >= @least_for_rival { 1 } else { 0 }
+fn Limits.rivals_in(self, takings: Money) -> Int {
+  if takings >= @least_for_rival { 1 } else { 0 }
 }
 
 pub type Tally {
   limits: Limits,
   total: Money,
   squares_before: i128,
-  outsiders: Frozen<Map<OwnerId, Money>>,  // The sales of the other owners' own stores.
+  outsiders: Frozen<Map<OwnerId, Money>>,  // The takings of the other owners' own stores.
   merged: Stake,
   buyers: List<Stake>,  // One for each buyer that takes a store here.
-  squares: i128,        // The sum of all the owners' squared sales.
+  squares: i128,        // The sum of all the owners' squared takings.
   large_owners: Int,    // How many of them have enough to be a rival.
 }
 
@@ -108,7 +110,7 @@ pub fn Tally.new(deal: Deal, rules: Rules, center: StoreId) -> Tally {
     merged: Stake { owner: deal.first, own: 0 },
     buyers: [],
     squares: sum_of_squares(outsiders),
-    large_owners: outsiders.values().sum(sales => limits.rivals_in(sales)),
+    large_owners: outsiders.values().sum(takings => limits.rivals_in(takings)),
     outsiders: Frozen.of(outsiders),
   }
 
@@ -121,8 +123,8 @@ pub fn Tally.new(deal: Deal, rules: Rules, center: StoreId) -> Tally {
 }
 
 pub fn Tally.apply(edit self, transfer: Transfer) {
-  @add(transfer.from, transfer.side, -1, -transfer.sales)
-  @add(transfer.to, transfer.side, 1, transfer.sales)
+  @add(transfer.from, transfer.side, -1, -transfer.takings)
+  @add(transfer.to, transfer.side, 1, transfer.takings)
 }
 
 // Returns what `look` finds after `transfer`, and leaves the tally as it was.
@@ -133,10 +135,10 @@ pub fn Tally.preview<T: Plain>(edit self, transfer: Transfer, look: fn(Tally) ->
   found
 }
 
-fn Tally.add(edit self, owner: OwnerId, side: Side, stores: Int, sales: Money) {
+fn Tally.add(edit self, owner: OwnerId, side: Side, stores: Int, takings: Money) {
   if owner == @merged.owner {
-    @update_totals(@merged.sales(), sales)
-    return @merged.add(side, stores, sales)
+    @update_totals(@merged.takings(), takings)
+    return @merged.add(side, stores, takings)
   }
 
   at = @buyers.find_where(stake => stake.owner == owner) else {
@@ -144,9 +146,9 @@ fn Tally.add(edit self, owner: OwnerId, side: Side, stores: Int, sales: Money) {
     @buyers.size - 1
   }
 
-  @update_totals(@buyers[at].sales(), sales)
+  @update_totals(@buyers[at].takings(), takings)
   edit stake = @buyers[at]
-  stake.add(side, stores, sales)
+  stake.add(side, stores, takings)
   if stake.of_first.stores + stake.of_second.stores == 0 { _ = @buyers.swap_remove(at) }
 }
 
@@ -165,16 +167,16 @@ pub fn Tally.is_flagged(self) -> Bool {
 
 // Whether this owner has an overlap, with too large a share or too few rivals.
 fn Tally.is_flagged_for(self, stake: Stake) -> Bool {
-  rivals = @large_owners - @limits.rivals_in(stake.sales())
-  stake.is_overlap() and (stake.sales() > @limits.most_sales or rivals < @limits.min_rivals)
+  rivals = @large_owners - @limits.rivals_in(stake.takings())
+  stake.is_overlap() and (stake.takings() > @limits.most_takings or rivals < @limits.min_rivals)
 }
 
 // Whether the other owners break a threshold by themselves, however small the merged firm gets.
-// More sales can only add to what they hold.
+// Selling more stores can only add to what they hold.
 pub fn Tally.is_past_clearing(self) -> Bool {
-  merged = @merged.sales().units
+  merged = @merged.takings().units
   @squares - i128(merged) * merged > @limits.most_squares
-    or @buyers.any(stake => stake.is_overlap() and stake.sales() > @limits.most_sales)
+    or @buyers.any(stake => stake.is_overlap() and stake.takings() > @limits.most_takings)
 }
 
 pub fn Tally.hhi_change(self) -> Int {
@@ -183,7 +185,7 @@ pub fn Tally.hhi_change(self) -> Int {
 }
 
 // A guess at how far the area is from clear, by how many stores keep the merger's overlap alive.
-pub fn Tally.sales_to_go(self) -> Int {
+pub fn Tally.stores_to_go(self) -> Int {
   if not @is_flagged() { return 0 }
   1 + min(@merged.of_first.stores, @merged.of_second.stores)
 }

@@ -15,7 +15,7 @@ fn check_tally(tally: Tally, deal: Deal, rules: Rules, center: StoreId) {
 
   kept = area.outlets.filter(outlet => outlet.owner_after == deal.first)
   of_first = kept.count(outlet => outlet.owner_before == deal.first)
-  expect tally.sales_to_go()
+  expect tally.stores_to_go()
     == if area.is_flagged() { 1 + min(of_first, kept.size - of_first) } else { 0 }
 }
 

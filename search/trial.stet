@@ -99,14 +99,14 @@ pub fn Trial.assign_if_harmless(edit self, store: StoreId, buyer: OwnerId?) -> B
 }
 
 // How an area would stand after one more sale.
-pub data Outlook { sales_to_go: Int, hhi_change: Int }
+pub data Outlook { stores_to_go: Int, hhi_change: Int }
 
 // Leaves the trial as it was.
 pub fn Trial.preview(edit self, center: StoreId, store: StoreId, buyer: OwnerId) -> Outlook {
   claim identical(@deal, old @deal)
 
   @tallies[center].preview(Transfer.of(@deal, store, buyer), after => {
-    Outlook { sales_to_go: after.sales_to_go(), hhi_change: after.hhi_change() }
+    Outlook { stores_to_go: after.stores_to_go(), hhi_change: after.hhi_change() }
   })
 }
 

@@ -103,8 +103,8 @@ fn run(options: Options) -> Report {
     :sensitivity(limits) => {
       report.of_sensitivity(merger, vary_limit(merger, study.rules, limits))
     }
-    :check(sales, listing, terms) => {
-      deal = inputs.read_sales(study, "{sales}", io.read_text(sales.path()))
+    :check(file, listing, terms) => {
+      deal = inputs.read_sales(study, "{file}", io.read_text(file.path()))
       report.of_review(remedy.review(with_terms(deal, terms), study.rules), listing.all)
     }
     :find(names, search, terms) => {

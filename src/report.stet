@@ -163,7 +163,7 @@ pub fn of_review(review: Review, shows_all: Bool) -> Report {
   }
 }
 
-// As CSV, this is a file of sales that `inputs.read_sales` accepts.
+// As CSV, this is a list of sold stores that `inputs.read_sales` accepts.
 pub fn of_finding(finding: Finding, buyers: [OwnerId], least: Least) -> Report {
   claim result.needs_attention == not finding.review.passes
 
@@ -319,9 +319,9 @@ fn short(time: Minutes) -> Text { time.text().without_trailing_zeros() }
 // The gaps in a study that could hide an overlap. Every summary but `market`'s ends with these.
 fn warnings(deal: Deal, buyers: [OwnerId] = []) -> List<Text> {
   region = deal.region
-  var without_sales = List<StoreId>(), involved = List<StoreId>(), untimed_others = List<StoreId>()
+  var no_takings = List<StoreId>(), involved = List<StoreId>(), untimed_others = List<StoreId>()
   for id: StoreId, store in region.stores {
-    if store.sales == 0 { without_sales.push(id) }
+    if store.sales == 0 { no_takings.push(id) }
     if deal.is_party(store.owner) or buyers.has(store.owner) {
       involved.push(id)
     } else if not region.has_travel_times(id) {
@@ -329,7 +329,7 @@ fn warnings(deal: Deal, buyers: [OwnerId] = []) -> List<Text> {
     }
   }
 
-  counted("Stores with no sales", region, without_sales)
+  counted("Stores with no sales", region, no_takings)
     + missing_times(region, involved)
     + counted("Other stores with no travel times", region, untimed_others)
     + missing_pairs(deal)
