@@ -8,6 +8,9 @@ import ./deal { Deal }
 import ./owners { OwnerId }
 import ./region { StoreId }
 
+// A gap can affect thousands of stores, so a warning counts them all and names only this many.
+pub const default_most_listed = 10
+
 // How many pairs there are, and the first few. Stores and pairs are in the order of the stores.
 pub data UntimedPairs { count: Int, first: List<(StoreId, StoreId)> }
 
@@ -16,7 +19,7 @@ data Holding { town: Text, owner_before: OwnerId, owner_after: OwnerId }
 
 // Counts the pairs of stores that are in one town, have takings, are brought under one owner by the
 // deal, and have no time in either direction. At most `most_listed` of them are listed.
-pub fn untimed_pairs(deal: Deal, most_listed: Size = 10) -> UntimedPairs {
+pub fn untimed_pairs(deal: Deal, most_listed: Size = default_most_listed) -> UntimedPairs {
   var holdings = Map<StoreId, Holding>()
   for id: StoreId, store in deal.region.stores {
     if store.sales == 0 { continue }

@@ -12,10 +12,7 @@ import merger_screen/search { Finding, Least }
 import merger_screen/sensitivity { Sensitivity }
 import merger_screen/terms { Term }
 import merger_screen/thresholds { Verdict }
-import merger_screen/untimed { untimed_pairs }
-
-// A warning that gives a count names only this many of the stores or pairs.
-const most_named = 10
+import ./warnings
 
 pub data Column { title: Text, align: unicode.Align }
 
@@ -63,7 +60,7 @@ pub fn of_screening(merger: Deal, rules: Rules, areas: [Area], shows_all: Bool) 
     notes.push("Towns that need a closer look: {towns(region, flagged)}.")
   }
 
-  notes.append(warnings(merger))
+  notes.append(warnings.of_study(merger))
 
   Report {
     columns: area_columns(),
@@ -99,7 +96,7 @@ pub fn of_market(merger: Deal, rules: Rules, area: Area) -> Report {
   ]
 
   notes.append(small_owners(merger, rules, area.outlets))
-  notes.append(missing_times(region, [area.center]))
+  notes.append(warnings.of_market(region, area.center))
   Report {
     columns: [words("town"), words("store"), words("owner"), figures("minutes"), figures("sales")],
     rows,
@@ -140,7 +137,7 @@ pub fn of_sensitivity(merger: Deal, sensitivity: Sensitivity) -> Report {
     )
   }
 
-  notes.append(warnings(merger))
+  notes.append(warnings.of_study(merger))
   Report { columns, rows: by_town(rows), notes, needs_attention: not trends.is_empty() }
 }
 
@@ -216,7 +213,7 @@ fn review_notes(review: Review, buyers: [OwnerId]) -> List<Text> {
   if review.passes { notes.push("The remedy passes.") }
   if not flagged.is_empty() { notes.push("The remedy fails in: {towns(region, flagged)}.") }
   if not broken.is_empty() { notes.push("Terms broken: {broken.join(", ")}.") }
-  notes + warnings(review.deal, buyers)
+  notes + warnings.of_study(review.deal, buyers)
 }
 
 fn term_phrase(region: Region, term: Term) -> Text {
@@ -315,44 +312,3 @@ fn towns(region: Region, areas: [Area]) -> Text {
 fn limit_phrase(rules: Rules) -> Text { "a travel limit of {short(rules.travel_limit)} minutes" }
 
 fn short(time: Minutes) -> Text { time.text().without_trailing_zeros() }
-
-// The gaps in a study that could hide an overlap. Every summary but `market`'s ends with these.
-fn warnings(deal: Deal, buyers: [OwnerId] = []) -> List<Text> {
-  region = deal.region
-  var no_takings = List<StoreId>(), involved = List<StoreId>(), untimed_others = List<StoreId>()
-  for id: StoreId, store in region.stores {
-    if store.sales == 0 { no_takings.push(id) }
-    if deal.is_party(store.owner) or buyers.has(store.owner) {
-      involved.push(id)
-    } else if not region.has_travel_times(id) {
-      untimed_others.push(id)
-    }
-  }
-
-  counted("Stores with no sales", region, no_takings)
-    + missing_times(region, involved)
-    + counted("Other stores with no travel times", region, untimed_others)
-    + missing_pairs(deal)
-}
-
-fn counted(title: Str, region: Region, stores: [StoreId]) -> List<Text> {
-  if stores.is_empty() { return [] }
-  names = stores.first_items(most_named).map(store => region.stores[store].name)
-  ["{title}: {stores.size} ({names.join(", ")})."]
-}
-
-// A store that was left out of the travel times looks harmless, so say which those are.
-fn missing_times(region: Region, stores: [StoreId]) -> List<Text> {
-  names = stores.filter(store => not region.has_travel_times(store)).map(store => store.name)
-  if names.is_empty() { return [] }
-  ["No travel times were given for these, so each was taken to stand alone: {names.join(", ")}."]
-}
-
-// One row that was left out can clear a town, so say where that may have happened.
-fn missing_pairs(deal: Deal) -> List<Text> {
-  pairs = untimed_pairs(deal, most_named)
-  if pairs.count == 0 { return [] }
-  region = deal.region
-  named = pairs.first.map(((a, b)) => "{region.stores[a].name} and {region.stores[b].name}")
-  ["Pairs in one town with no travel time: {pairs.count} ({named.join(", ")})."]
-}
