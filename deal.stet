@@ -3,7 +3,7 @@
 pub module
 
 import ./owners { OwnerError, OwnerId }
-import ./region { Region, StoreId }
+import ./region { Money, Region, StoreId }
 import ./terms { Term, TermError, Terms }
 
 // A merger of two ultimate owners, the buyer of each store that they sell as a remedy, and the
@@ -133,6 +133,13 @@ pub fn Deal.without_sales(self) -> Deal {
   claim result.first == @first and result.second == @second and result.buyers.is_empty()
 
   Deal { region: @region, first: @first, second: @second, terms: @terms }
+}
+
+// The total takings of the stores that are sold.
+pub fn Deal.takings_sold(self) -> Money {
+  var total: Money = 0
+  for store, _ in @buyers { total += @region.stores[store].sales }
+  total
 }
 
 pub fn Deal.owner_after(self, store: StoreId) -> OwnerId {

@@ -38,6 +38,12 @@ test "a buyer needs no stores, and may take all of one side's" {
   expect review(deal, study.rules).passes
 }
 
+test "a deal adds up the takings of the stores that it sells" {
+  study = read_study(example_files())
+  expect study.merger().takings_sold() == 0
+  expect read_sales(study, "sales.csv", "store,buyer\nA1,Fir\nB2,Cedar\n").takings_sold() == 34
+}
+
 // README.md's region, with its owners and its stores in these orders.
 fn region_of(owners: [Str], stores: [Str]) -> Region {
   var region = Region(Owners(owners.map(name => Company { name })))

@@ -11,9 +11,7 @@ pub type Least = stores | sales
 pub data Score { faults: Int = 0, takings: Money = 0, stores: Int = 0 }
 
 pub fn Score.of(deal: Deal, faults: Int = 0) -> Score {
-  var takings: Money = 0
-  for store, _ in deal.buyers { takings += deal.region.stores[store].sales }
-  Score { faults, takings, stores: deal.buyers.size }
+  Score { faults, takings: deal.takings_sold(), stores: deal.buyers.size }
 }
 
 pub fn Score.plus(self, other: Score) -> Score {

@@ -181,10 +181,9 @@ pub fn of_finding(finding: Finding, buyers: [OwnerId], least: Least) -> Report {
 
 fn headline(finding: Finding, least: Least) -> Text {
   deal = finding.review.deal
-  total: Money = deal.buyers.keys().sum(store => deal.region.stores[store].sales)
   (amount, less, better_list) = match least {
     :stores => ("", "fewer", "a shorter list")
-    :sales => (", with sales of {total}", "less", "a list that sells less")
+    :sales => (", with sales of {deal.takings_sold()}", "less", "a list that sells less")
   }
 
   buyers = if deal.terms.is_empty() { "these buyers" } else { "these buyers, on these terms," }
