@@ -290,4 +290,4 @@ varied family trees and one-way or missing times. On 10,000 stores, they're comp
 calculation in exact fractions, with a `min_rival_share` and without. One script runs the commands on
 this page, one runs 200 towns under a cap, and two time `find` in crowded cities. Another runs the
 library's example from a separate project, and checks that it doesn't compile if the deal is given
-another region. slow/memory.py, which is run by hand, measures the search's memory.
+another region. slow/find_memory.py, which is run by hand, measures the search's memory.

@@ -1,31 +1,26 @@
 #!/usr/bin/env python3
-"""Measures find's peak memory. Run it by hand, after stet build: slow/memory.py tmp/main
+"""Measures find's peak memory. Run it by hand, after stet build: slow/find_memory.py tmp/main
 
 The search goes one level deeper for each sale, so what it keeps at each level mustn't grow with the
 study. Each study here is one road, which links all of its markets into one cluster.
 """
 import os
 import random
-import shutil
 import subprocess
 import sys
 import tempfile
 
-EXAMPLE = os.path.join(os.path.dirname(__file__), "..", "example")
+sys.path.append(os.path.join(os.path.dirname(__file__), "..", "test"))
+from support.study import write_study
+
 OWNERS = 2 * ["Acorn", "Birch"] + ["Cedar", "Damson", "Elder", "Fir"]
 
 
-def write_road(folder, stores, reach):
-    shutil.copytree(EXAMPLE, folder, dirs_exist_ok=True)
+def write_road(folder, size, reach):
     rng = random.Random(1)
-    with open(f"{folder}/stores.csv", "w") as file:
-        file.write("store,town,owner,sales\n")
-        for n in range(stores):
-            file.write(f"S{n},Town,{rng.choice(OWNERS)},{rng.randint(10, 60)}\n")
-    with open(f"{folder}/travel.csv", "w") as file:
-        file.write("from,to,minutes\n")
-        for n in range(stores):
-            file.writelines(f"S{n},S{other},5\n" for other in range(max(n - reach, 0), n))
+    stores = ((f"S{n}", "Town", rng.choice(OWNERS), rng.randint(10, 60)) for n in range(size))
+    trips = ((f"S{a}", f"S{b}", 5) for a in range(size) for b in range(max(a - reach, 0), a))
+    write_study(stores, trips, folder=folder)
 
 
 def peak_megabytes(folder, buyers, effort):
