@@ -56,7 +56,7 @@ fn region_of(owners: [Str], stores: [Str]) -> Region {
   region
 }
 
-// test/library.sh checks that a deal can't be used with a region other than its own.
+// test/library_from_outside.sh checks that a deal can't be used with a region other than its own.
 test "a deal is judged for the owners and stores that it named, in whatever order they're listed" {
   rules = read_study(example_files()).rules
   region = region_of(

@@ -1,5 +1,6 @@
 #!/bin/sh
 # Adds the library to a new project, as README.md says to, and runs the README's example there.
+# Then it tests that the compiler refuses each way of giving a deal another region.
 set -eu
 
 project=$(cd "$(dirname "$0")/.." && pwd)
