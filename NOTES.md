@@ -33,8 +33,6 @@ These are the ones that neither SPEC.md nor README.md gives.
 - In a CSV file, a `'` that stops a spreadsheet from taking a name for a formula or a number, as in
   `'=A1` or `'007`, isn't part of the name. Any other is, as in `'t Hoekje 2`, which `--csv` writes
   as `''t Hoekje 2`. Both are read as that name.
-- Naming a subsidiary, as a merging chain or as a buyer, means its ultimate owner and all of that
-  owner's stores.
 - A store's sales have at most two decimal places.
 - Travel times are read to about 16 digits, and rounded up to hundredths of a minute. Two times for
   one direction are refused if they then differ, and a store's time to itself is ignored. Times aren't

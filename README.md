@@ -1,20 +1,23 @@
 # merger-screen
 
-Screens a merger of two store chains by local market concentration. It builds a market around each
-affected store, flags those that break your thresholds, shows how that depends on the travel limit,
-and tests or finds sales of stores that clear them. It's a Stet library, with a small command.
+When two store chains plan to merge, a regulator's analysts have to decide which towns need a closer
+look. This program tells them. It builds a local market around each affected store, and flags the
+areas where the merger would leave too little competition by their thresholds. It can then find stores
+whose sale to other owners would clear those areas, or test a list of sales that someone has proposed.
 
-## Run it
+It's a Stet library, with a small command. The shares, concentration and verdicts that it works out
+are proved. Reading the files, printing and finding the shortest list of sales are only tested.
+[The last section](#whats-proved-and-whats-tested) says exactly which is which.
+
+## Screen a merger
+
+The folder [example/](example) is a small study in which Acorn and Birch merge. From the top of this
+project, build the command and screen it:
 
     stet build
-    tmp/main example screen                # the flagged areas and their towns; --all for every area
-    tmp/main example market A1             # the stores and shares around one store
-    tmp/main example sensitivity 5 20      # the verdicts at these travel limits too
-    tmp/main example find Cedar Newcomer   # sales to these buyers that clear every area
-    tmp/main example find Cedar Newcomer --csv > tmp/sales.csv
-    tmp/main example check tmp/sales.csv   # test any list of sales, with the columns store and buyer
+    tmp/main example screen
 
-The first of those commands prints:
+That prints:
 
     town   store  owner   stores  share  rivals  hhi_before  hhi_after  change  band      flags
     Ashby  A1     Acorn        5  50.00       2        2600       3800    1200  large     share hhi
@@ -32,31 +35,86 @@ The first of those commands prints:
     Areas flagged: 11 of 15, at a travel limit of 10 minutes.
     Towns that need a closer look: Ashby, Brill, Colne.
 
-Every command takes `--csv`. It exits with 0 if nothing is flagged or the remedy passes, 1 if
-something is flagged or a term is broken, 2 for input that it can't use, and 3 if its output was lost.
-An option that's given twice is refused, even with the same value, so put all your terms in one file.
+Each row is a flagged area, which is the market around the store that it names. Around A1, five stores
+compete. The merged firm would have 50% of their sales and two rivals. The HHI, which measures
+concentration, would rise from 2600 to 3800. The last column says that this breaks the thresholds on
+share and on the HHI. Add `--all` to list the areas that are clear too.
 
-## What you supply
+To see why an area is flagged, list the stores and shares in its market. To see whether the verdicts
+depend on the travel limit, try other limits, here 5 and 20 minutes:
 
-A folder like [example/](example), with four files:
+    tmp/main example market A1
+    tmp/main example sensitivity 5 20
+
+## Find or test a remedy
+
+A *remedy* is a list of the merging owners' stores to sell, with a buyer for each. Give `find` the
+possible buyers, and it looks for the fewest stores whose sale clears every area:
+
+    tmp/main example find Cedar Newcomer
+
+That prints:
+
+    town   store  owner  buyer     sales
+    Ashby  A1     Acorn  Newcomer  30.00
+    Brill  A2     Acorn  Newcomer  12.00
+    Colne  A3     Acorn  Cedar     18.00
+
+    Stores sold: 3. No remedy with these buyers sells fewer.
+    Areas checked: 15. Cleared: 11. Still flagged: 0. Newly flagged: 0.
+    The remedy passes.
+
+The column `sales` is what each store takes in money. `check` tests any list, which is a CSV file with
+the columns `store` and `buyer`. This saves the list above, and tests it:
+
+    tmp/main example find Cedar Newcomer --csv > tmp/sales.csv
+    tmp/main example check tmp/sales.csv
+
+`check` judges every affected market again, with each buyer's existing stores included. An area's
+`effect` compares it with the same market under the merger alone, so `newly_flagged` means that the
+sales caused it.
+
+## Write your own study
+
+A study is a folder with these four files. It's easiest to start from a copy of the example.
 
 | File | What it holds |
 |-|-|
-| owners.csv | `owner,parent`. Every owner and possible buyer. Chains with one ultimate parent are one competitor. |
-| stores.csv | `store,town,owner,sales`. Every store, including the rivals'. |
-| travel.csv | `from,to,minutes`. A time holds both ways, unless the way back has a row too. A pair with no row is out of reach. |
-| merger.json | The two `merging` chains, `travel_minutes`, the `thresholds` and the `bands`. |
+| owners.csv | Its columns are `owner,parent`. It lists every chain and every possible buyer. |
+| stores.csv | Its columns are `store,town,owner,sales`. It lists every store, including the rivals'. |
+| travel.csv | Its columns are `from,to,minutes`. A time holds both ways, unless the way back has a row too. |
+| merger.json | It gives the two `merging` chains, `travel_minutes`, the `thresholds` and the `bands`. |
+
+Chains with one ultimate parent are one competitor. So naming a subsidiary, as a merging chain or as a
+buyer, means its ultimate owner and all of that owner's stores. In the example, a merger with Birch
+Local is a merger with the whole of Birch, including Birch's own store B1.
+
+Take care over two slips, since each can silently hide an area that should be flagged:
+
+- **A blank `parent` leaves a chain out of the deal, and this can go unnoticed.** The chain is taken
+  for a rival. If Birch Local's parent is left blank, Brill and Colne are no longer flagged, and there's
+  no warning.
+- **A missing time between towns goes unnoticed.** Two stores with no row in travel.csv are taken to be
+  out of each other's reach. [Some other gaps](#warnings-about-gaps-in-the-data) get a warning.
 
 The files have to be UTF-8, and none can be a link to a file outside the folder. Each merging
-chain's ultimate owner needs a store with sales above 0, or the study is refused.
+chain's ultimate owner needs a store with sales above 0. Otherwise the study is refused, and the
+message names that owner.
+
+## How an area is judged
 
 A market is a store and all the stores within `travel_minutes` of it. Its concentration (HHI) is the
-sum of its owners' squared percentage shares. Where the deal brings competitors under one owner, the
-area is flagged for:
+sum of its owners' squared percentage shares. A market has an *overlap* if the deal brings competitors
+there under one owner. Only such an area can be flagged, and any one of these is enough:
 
-- `share`, if that owner's share is above `max_share` percent
-- `rivals`, if fewer than `min_rivals` other owners remain with at least `min_rival_share` percent
-- `hhi`, if the HHI is above `max_hhi` and has risen by more than `max_hhi_change`
+- It's flagged for `share` if that owner's share is above `max_share` percent.
+- It's flagged for `rivals` if fewer than `min_rivals` other owners remain with at least
+  `min_rival_share` percent.
+- It's flagged for `hhi` if the HHI is above `max_hhi` and has risen by more than `max_hhi_change`.
+
+A figure that's exactly on a threshold passes. Figures are shown rounded up, so one that looks within
+its maximum really is. A rise in the HHI is banded `small` or `moderate` up to those two `bands`, and
+`large` above them.
 
 `min_rival_share` is the one threshold that may be left out. It's then 0, and every owner with sales
 counts. An owner below it, even a buyer with the stores that it takes, isn't a rival in that market.
@@ -65,17 +123,17 @@ after its "Change" line:
 
     Too small to count as a rival: Elder, Damson.
 
-**The exact share decides.** An owner with 4.995% is shown at 5.00%, but is too small for a
+The exact share decides. An owner with 4.995% is shown at 5.00%, but is too small for a
 `min_rival_share` of 5.
 
-A store is affected if it's a merging owner's, or a buyer's with a store in reach that this buyer
-takes. So is anyone's store whose market has such an *overlap* of competitors, under the merger alone
-or after the sales. In `check`, an area's `effect` compares it with the same market under the merger
-alone, so `newly_flagged` means that the sales caused it.
+The tables cover the areas around the affected stores. A store is affected if it's a merging owner's,
+or a buyer's with a store in reach that this buyer takes. So is anyone's store whose market has an
+overlap, under the merger alone or after the sales.
 
-A rise is banded `small` or `moderate` up to those two `bands`, and `large` above them. Figures are
-shown rounded up, so one that looks within its maximum really is. [NOTES.md](NOTES.md) lists what
-was decided where the spec is silent.
+[NOTES.md](NOTES.md) has the rules that must always hold, and the finer points that this page leaves
+out.
+
+## Warnings about gaps in the data
 
 A gap in the data can hide an overlap. So the summaries of `screen`, `sensitivity`, `check` and `find`
 end with any of these warnings that apply, in this order. They don't change the exit code.
@@ -93,25 +151,6 @@ end with any of these warnings that apply, in this order. They don't change the 
   time either way. `check` and `find` go by the owners after their sales.
 - A line with a count names only the first ten, in the order of stores.csv.
 - `market` warns only if its own store has no travel times.
-
-**A missing time between towns goes unnoticed.**
-
-`find` looks for the fewest stores to sell. That can take exponential time, so it stops after
-`--effort` tries in each cluster of linked markets, and says whether its answer is final. For 40,000
-stores and 650,000 travel times, `screen` took under a second. `find` took about four seconds where
-the towns were separate, and about 25 where all the markets were linked. In a cluster that large,
-expect a list that passes, but may not be the shortest.
-
-`find` first drafts a list, which `--effort` doesn't limit. That's slowest in a crowded city where a
-buyer has no remedy, and grows with about the cube of the stores that are in reach of each other.
-These cities are split evenly among Acorn, Birch, Cedar and Damson. `find Cedar` has no remedy in
-them, and the bidders' run is `find Newcomer Elder Cedar Damson --max-buyers 1`:
-
-| City | Cedar, `--effort 0` | Cedar, default | Bidders, `--effort 0` | Bidders, default |
-|-|-|-|-|-|
-| 500 stores, with up to 220 in a market | 0.3 s | 1.4 s | 0.6 s | 5 s |
-| 400 stores, all in one market | 1 s | 2 s | 2 s | 8 s |
-| 1,000 stores, all in one market | 14 s | 19 s | 27 s | 68 s |
 
 ## Terms, a cap and the least sales
 
@@ -153,18 +192,56 @@ column is ignored.
 If `find` has no remedy, its best attempt still has every agreed sale, and respects each `keep`, each
 `bar` and the cap. A `sell` that it couldn't place is shown as broken.
 
-Under a cap, `find` makes one choice of buyers, and then tries others for up to `--effort` more tries
-for each cluster and each buyer. `--least sales` runs the search for the fewest stores first, and then
-a second one, so it never finds a worse remedy. With both, 2,000 stores in 200 towns and twenty buyers
-took about two seconds, and 40,000 stores with three buyers took about ten. In one large cluster of
-linked markets, `--least sales` may do little better than the default.
+## Options and exit codes
+
+Every command takes `--csv`, which prints the table as CSV and the summary on standard error. An option
+that takes a value is refused if it's given twice, even with the same value, so put all your terms in
+one file. A second `--csv` or `--all` is accepted, and changes nothing.
+
+The command exits with 0 if nothing is flagged or the remedy passes, and with 1 if something is flagged
+or a term is broken. It exits with 2 for input that it can't use, and with 3 if its output was lost.
+
+## How long it takes
+
+`screen` is quick, but a full search for a remedy can take exponential time. So `find` first drafts a
+list, and then stops after `--effort` more tries in each cluster of linked markets. The default is
+2000. Its summary says whether its answer is final, or whether a higher effort might do better.
+
+- Under a cap, `find` makes one choice of buyers, and then tries others for up to `--effort` more tries
+  for each cluster and each buyer.
+- `--least sales` runs the search for the fewest stores first, and then a second one, so it never finds
+  a worse remedy.
+- With terms, a cap or `--least sales`, buyers that nothing in a cluster tells apart, such as several
+  newcomers, are tried as one. Otherwise each of them uses up some of the effort.
+- In one large cluster, expect a list that passes but may not be the shortest, and `--least sales` may
+  do little better than the default.
+
+These are the times for some large studies:
+
+| Study | Command | Time |
+|-|-|-|
+| 40,000 stores and 650,000 travel times | `screen` | under 1 s |
+| The same, in separate towns | `find` | about 4 s |
+| The same, with all the markets linked | `find` | about 25 s |
+| 2,000 stores in 200 towns, with twenty buyers | `find --least sales`, under a cap | about 2 s |
+| 40,000 stores, with three buyers | `find --least sales`, under a cap | about 10 s |
+
+`--effort` doesn't limit the draft. That's slowest in a crowded city where a buyer has no remedy, and
+grows with about the cube of the stores that are in reach of each other. The cities below are split
+evenly among Acorn, Birch, Cedar and Damson. `find Cedar` has no remedy in them, and the bidders' run
+is `find Newcomer Elder Cedar Damson --max-buyers 1`:
+
+| City | Cedar, `--effort 0` | Cedar, default | Bidders, `--effort 0` | Bidders, default |
+|-|-|-|-|-|
+| 500 stores, with up to 220 in a market | 0.3 s | 1.4 s | 0.6 s | 5 s |
+| 400 stores, all in one market | 1 s | 2 s | 2 s | 8 s |
+| 1,000 stores, all in one market | 14 s | 19 s | 27 s | 68 s |
 
 ## The library
 
-The modules at the top of this folder are the library, which reads no file and prints nothing, and
-src/ is the command. In a project of your own, run `stet add THIS_FOLDER local/merger_screen`.
-`inputs.read_study` takes the four files' text, and `study.merger()` then gives its deal. Or you can
-build a study yourself:
+The library reads no file and prints nothing. To use it in a project of your own, run
+`stet add THIS_FOLDER local/merger_screen`. `inputs.read_study` takes the four files' text, and
+`study.merger()` then gives its deal. Or you can build a study yourself:
 
 ```stet
 import local/merger_screen/deal { Deal }
@@ -216,13 +293,23 @@ the same names.
 Use the bare id of a store or an owner only with the region that it came from, or a deal made in that
 region. That isn't checked. Anywhere else it can cause a panic, or mean another store or owner.
 
+## Where things are
+
+- The modules at the top of this folder are the library, and each has its tests beside it.
+- search/ has the private modules behind `find`. [search.stet](search.stet) says how they fit together.
+- src/ is the command. Its tests are in src/tests/, with a file for each subject.
+- testing/ has the slow models that the tests compare with, and the code that draws their studies.
+- test/ has the scripts that run the built program, and test/support/ has their helpers.
+
+`stet prove` proves the claims, and `stet test --scripts` runs the tests.
+
 ## What's proved, and what's tested
 
 The proofs cover the library's answers, for any companies, stores and travel times that it's given.
 They don't say that a call will finish, or how soon. They also take a pair of stores with no travel
 time to be out of reach, so a missing row can still give a false all-clear.
 
-Proved:
+These are proved:
 
 - **Owners.** If a list of companies is accepted, each has the same ultimate owner as its parent,
   and different companies with no parent are different owners. An unlisted name has no owner.
@@ -257,10 +344,10 @@ Proved:
 - **Exit codes.** Once a command has the library's answer, it exits with 3 if writing the table or
   the summary fails. Otherwise it exits with 1 for a flagged area or a failed remedy, or else with 0.
 
-Checked on every call: `find` puts its sales through the same review as `check`, and calls them a
-remedy exactly when they pass. It panics if the search had expected otherwise.
+One rule is checked on every call. `find` puts its sales through the same review as `check`, and calls
+them a remedy exactly when they pass. It panics if the search had expected otherwise.
 
-Only tested:
+These are only tested:
 
 - That `find` is right when it says that no remedy sells fewer stores or less in sales, that each sale
   is needed, or that no remedy exists. Also that `--least sales` never does worse than the default.
@@ -279,7 +366,8 @@ Only tested:
   run on 40,000 stores in one town.
 - That each summary names or counts every store with no sales or no travel times. All its warnings
   are compared with a plain model.
-- That a repeated option is refused, and that no file is read both as terms and as sales.
+- That an option with a value is refused if it's repeated, and that no file is read both as terms
+  and as sales.
 - Which spellings are the same name. The proofs take that from Stet's `unicode.name_key`.
 - Reading the files and the command line, rounding travel times, passing all that to the library,
   and the printed tables and warnings, including the names of the owners that are too small.
@@ -287,7 +375,7 @@ Only tested:
 
 Screening, remedies and the command are also compared with a plain model, in generated studies with
 varied family trees and one-way or missing times. On 10,000 stores, they're compared with a separate
-calculation in exact fractions, with a `min_rival_share` and without. One script runs the commands on
-this page, one runs 200 towns under a cap, and two time `find` in crowded cities. Another runs the
+calculation in exact fractions, with a `min_rival_share` and without. Other scripts run the commands
+on this page, run 200 towns under a cap, and time `screen` and `find` in crowded cities. One runs the
 library's example from a separate project, and checks that it doesn't compile if the deal is given
 another region. slow/find_memory.py, which is run by hand, measures the search's memory.

@@ -9,6 +9,7 @@ from support.command import run
 from support.study import EXAMPLE, PROJECT
 
 EXIT_CODES = [1, 1, 1, 0, 0, 0, 0]  # One for each command, in the page's order.
+SHOWN = [0, 3, 6]  # The commands whose output the page shows.
 
 readme = (PROJECT / "README.md").read_text()
 shutil.copytree(EXAMPLE, "example")
@@ -24,4 +25,4 @@ for (arguments, saved_as), code in zip(commands, EXIT_CODES):
 
 # Each table is shown with its summary, after a blank line.
 tables = re.findall(r"^(?:    town .*\n)(?:    .*\n)+\n(?:    .*\n)+", readme, re.MULTILINE)
-assert [textwrap.dedent(table) for table in tables] == [printed[0], printed[-1]]
+assert [textwrap.dedent(table) for table in tables] == [printed[at] for at in SHOWN]
