@@ -9,7 +9,7 @@
 //
 // "Sales" has two meanings in the public names. In `Store.sales`, `Outlet.sales`, `Sales`,
 // `sales_by_owner` and `Least.sales`, it's takings, which are money. In `Deal.without_sales` and
-// `inputs.read_sales`, it's stores being sold to buyers. Private names say "takings" for the first,
-// and "sell", "sold" or "a sale" for the second.
+// `inputs.read_sales`, it's stores being sold to buyers. The search, which deals with both, says
+// "takings" for the first, and "sell", "sold" or "a sale" for the second.
 
 pub module

@@ -45,13 +45,10 @@ pub fn find_smallest(
     best.sells_only_to(buyers) and identical(best.terms, draft.deal.terms)
   }
 
+  terms = start.deal.terms
   var search = StoreSearch {
     buyers,
-    strangers: if tries_every_buyer(start.deal.terms, least) {
-      []
-    } else {
-      start.strangers(buyers)
-    },
+    strangers: if tries_every_buyer(terms, least) { [] } else { start.strangers(buyers) },
     least,
     floor,
     stuck: draft.flagged.union(Set.of(draft.unplaced())),
@@ -66,12 +63,10 @@ pub fn find_smallest(
 
 // With terms, a cap or `--least sales`, buyers that nothing in a cluster tells apart are tried as
 // one, so a user can name twenty newcomers and still get a final answer. A search for the fewest
-// stores with no terms spends effort on each of them, and so may need a higher `--effort` to
-// finish.
+// stores with no terms spends effort on each, and so may need a higher `--effort` to finish.
 //
-// Trying them as one there too would be sound. But the same command, at the same effort, could then
-// print another list or outcome, and users rely on getting the same one when they run a study
-// again.
+// Trying them as one there too would be sound. But a user who runs a study again, at the same
+// effort, could then get a different list or outcome from the one that they've already reported.
 fn tries_every_buyer(terms: Terms, least: Least) -> Bool { least is :stores and terms.is_empty() }
 
 // Leaves the trial as it found it, unless the tries run out.

@@ -1,5 +1,4 @@
-// Draws worlds and terms for the models, and has two fixed worlds. A seed always draws the same
-// one.
+// Draws worlds and terms for the models, and has two fixed worlds.
 import random
 import ./model { Buyer, Chain, MaxHhi, MaxHhiChange, MaxShare, MinRivals, Shop, Small, Tree, World }
 import ./talks { MostBuyers, Talks }
